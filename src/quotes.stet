@@ -1,0 +1,86 @@
+// A quote, and what it pays for each amount.
+import ./fraction { Fraction }
+
+// The largest amount of one currency in a line of the sheet or in a step, in minor units.
+pub const max_amount = 1_000_000_000_000_000_000
+
+pub type Amount = Int where 0 <= it <= max_amount
+
+// A position in the sheet's list of currencies.
+pub type CurrencyId = Size
+
+// The price of any conversion that spends from `low` to `high`. The rate is in minor units received
+// for each minor unit converted, after the spread and any percentage fees.
+pub data Tier { low: Amount, high: Amount, rate: Fraction } where rate.sign() > 0
+
+pub data Quote {
+  name: Text,
+  from: CurrencyId,
+  to: CurrencyId,
+  lag: Size = 0,           // business days until the money arrives
+  fee_before: Amount = 0,  // taken out of what's spent
+  fee_after: Amount = 0,   // taken out of what's received
+  tiers: List<Tier>,       // in rising order, and not overlapping
+}
+
+// Returns what spending this much brings, rounded down. Returns none if the quote doesn't take that
+// amount, or if the fees would leave nothing.
+pub fn Quote.payout(self, spend: Amount) -> Amount? {
+  tier = try @tiers.first_where(each => each.low <= spend <= each.high)
+  converted = tier.rate.times_int(spend - @fee_before).rounded(:floor)
+  received = try converted.sub_int(@fee_after).to_int()
+  if 1 <= received <= max_amount { received } else { none }
+}
+
+// Returns what spending this much at a tier's rate would bring if minor units could be split.
+pub fn Quote.unrounded_payout(self, tier: Tier, spend: Amount) -> Fraction {
+  tier.rate.times_int(spend - @fee_before).minus(fraction.whole(@fee_after))
+}
+
+// Returns the least spend that brings `wanted` at a tier's rate, whatever the tier's range. Returns
+// none if that's more than any amount.
+pub fn Quote.spend_for(self, tier: Tier, wanted: Int) -> Amount? {
+  converted = fraction.whole(wanted + @fee_after).over(tier.rate).rounded(:ceiling)
+  Amount.of(try converted.add_int(@fee_before).to_int())
+}
+
+// Returns the parts of the tiers that lie from `low` to `high`, and that `payout` accepts. Each is
+// trimmed at both ends to a spend that wastes nothing, where a unit less would bring less.
+pub fn Quote.tiers_within(self, low: Amount, high: Amount) -> List<Tier> {
+  @tiers.filter_map(tier => @trimmed(tier, max(low, tier.low), min(high, tier.high)))
+}
+
+fn Quote.trimmed(self, tier: Tier, low: Amount, high: Amount) -> Tier? {
+  first_paying = max(tier.low, try @spend_for(tier, 1))
+  last_paying = if @spend_for(tier, max_amount + 1) is some(too_much) {
+    min(high, too_much - 1)
+  } else {
+    high
+  }
+
+  if max(low, first_paying) > last_paying { return none }
+
+  paid = @sure_payout(last_paying)
+  top = max(first_paying, try @spend_for(tier, paid))
+  bottom = if low <= first_paying {
+    first_paying
+  } else {
+    try @spend_for(tier, @sure_payout(low - 1) + 1)
+  }
+
+  if bottom <= top { Tier { low: bottom, high: top, rate: tier.rate } } else { none }
+}
+
+// Like `payout`, for an amount that's within one of `tiers_within`.
+pub fn Quote.sure_payout(self, spend: Amount) -> Amount {
+  @payout(spend) else panic("the amount is within a tier, and is more than the fees")
+}
+
+pub fn Quote.best_rate(self) -> Fraction {
+  var best = fraction.whole(0)
+  for tier in @tiers {
+    if tier.rate.exceeds(best) { best = tier.rate }
+  }
+
+  best
+}

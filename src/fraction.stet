@@ -5,7 +5,9 @@ import big { Integer }
 // A fraction isn't kept in lowest terms, so compare two with `compare`, and not with `==`.
 pub data Fraction { top: Integer, bottom: Integer } where bottom.sign() > 0
 
-pub fn whole(number: Int) -> Fraction { ratio(number, 1) }
+pub fn whole(number: i128) -> Fraction {
+  Fraction { top: Integer.from_i128(number), bottom: Integer.from_int(1) }
+}
 
 pub fn ratio(top: Int, bottom: Int) -> Fraction {
   require bottom > 0

@@ -1,0 +1,37 @@
+// Everything that the finance lead has entered.
+import ./calendar { Calendar, Day }
+import ./fraction { Fraction }
+import ./quotes { Amount, CurrencyId, Quote }
+
+// Every sheet's first currency is the US dollar.
+pub const dollar: CurrencyId = 0
+
+// `worth` is what one minor unit is worth to the company, in US cents.
+pub data Currency { code: Text, places: u8, worth: Fraction }
+
+// Money that can be spent from `day` on.
+pub data Holding { currency: CurrencyId, amount: Amount, day: Day }
+
+pub data Bill { name: Text, cents: Amount, due: Day }
+
+pub data Sheet {
+  today: Day,
+  calendar: Calendar = Calendar {},
+  currencies: List<Currency> = [us_dollar()],
+  holdings: List<Holding> = [],
+  bills: List<Bill> = [],
+  quotes: List<Quote> = [],
+}
+
+pub fn us_dollar() -> Currency {
+  Currency { code: "USD", places: 2, worth: fraction.whole(1) }
+}
+
+// Writes a count of minor units as in "1,250.00 EUR".
+pub fn Currency.show(self, units: i128) -> Text {
+  number = fraction.whole(units).over(fraction.power_of_ten(@places))
+  "{number.fixed(@places)} {@code}"
+}
+
+// The last day on which a conversion can help to pay a bill.
+pub fn Sheet.last_due(self) -> Day { @bills.map(bill => bill.due).max() else @today }

@@ -1,0 +1,95 @@
+// Reads a sheet from its text. README.md describes the format.
+import ./fraction
+import ./sheet { Bill, Currency, Holding, Sheet, dollar, us_dollar }
+import ./words { Mistake, mistake }
+
+// `line` is none if the fault is in the sheet as a whole.
+pub data BadSheet { line: Int?, message: Text }
+
+// A line that has something on it besides a comment.
+data Line { number: Int, words: List<Str> }
+
+pub fn read(text: Str) -> Sheet {
+  lines = split_lines(text)
+  first = lines.first() else fail BadSheet { line: none, message: "the sheet is empty" }
+  var sheet = at(first, () => start(first.words))
+  for line in lines[1..] { at(line, () => add_entry(edit sheet, line.words)) }
+
+  if sheet.bills.is_empty() {
+    fail BadSheet { line: none, message: "the sheet has no bill" }
+  }
+
+  sheet
+}
+
+fn split_lines(text: Str) -> List<Line> {
+  var lines = List<Line>()
+  for index, line in text.trim_prefix("\u{FEFF}").lines() {
+    found = line.cut('#').0.words().list()
+    if not found.is_empty() { lines.push(Line { number: index + 1, words: found }) }
+  }
+
+  lines
+}
+
+// Blames this line for any mistake that `work` finds.
+fn at<T: Owned>(line: Line, work: fn() -> T fails Mistake) -> T {
+  work() catch e { fail BadSheet { line: line.number, message: e.message } }
+}
+
+fn start(line: [Str]) -> Sheet {
+  ["today", date] = line else fail mistake("a sheet starts with its date, as in 'today 2027-01-08'")
+  Sheet { today: words.day(date) }
+}
+
+fn add_entry(edit sheet: Sheet, line: [Str]) {
+  match line[0] {
+    "holiday" => {
+      [_, date] = line else fail mistake("expected 'holiday DATE'")
+      sheet.calendar.holidays.add(words.day(date))
+    }
+    "currency" => sheet.currencies.push(read_currency(sheet, line))
+    "hold" => sheet.holdings.push(read_holding(sheet, line))
+    "bill" => sheet.bills.push(read_bill(sheet, line))
+    "today" => fail mistake("the sheet already has its date")
+    else => fail mistake("expected holiday, currency, hold or bill, but found '{line[0]}'")
+  }
+}
+
+fn read_currency(sheet: Sheet, line: [Str]) -> Currency {
+  [_, code, "decimals", digits, "worth", ..] = line
+    else fail mistake("expected a line such as 'currency ARS decimals 2 worth 1450 ARS per USD'")
+  if code == "USD" {
+    fail mistake("USD is built in, and needs no 'currency' line")
+  }
+
+  if sheet.currencies.any(each => each.code == code) { fail mistake("{code} is listed twice") }
+  places = digits.parse_digits(10) else fail mistake("'{digits}' isn't a number of decimals")
+  if places > 18 { fail mistake("a currency has 0 to 18 decimals") }
+
+  unpriced = Currency { code: words.name(code), places: u8(places), worth: fraction.whole(0) }
+  Currency { ..unpriced, worth: words.rate(line[5..], unpriced, us_dollar()) }
+}
+
+fn read_holding(sheet: Sheet, line: [Str]) -> Holding {
+  day = match line {
+    [_, _, _] => sheet.today
+    [_, _, _, "from", date] => max(words.day(date), sheet.today)
+    else => fail mistake("expected 'hold AMOUNT CURRENCY', and perhaps 'from DATE'")
+  }
+
+  currency = words.currency(sheet.currencies, line[2])
+  Holding { currency, amount: words.amount(line[1], sheet.currencies[currency]), day }
+}
+
+fn read_bill(sheet: Sheet, line: [Str]) -> Bill {
+  [_, amount, "USD", "due", date, _, ..] =
+    line else fail mistake("expected 'bill AMOUNT USD due DATE SUPPLIER'")
+  due = words.day(date)
+  if due < sheet.today {
+    fail mistake("this bill is overdue: give the date that you'll pay it by")
+  }
+
+  name = words.name(line[5..].join(" "))
+  Bill { name, cents: words.amount(amount, sheet.currencies[dollar]), due }
+}

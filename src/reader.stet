@@ -1,6 +1,8 @@
 // Reads a sheet from its text. README.md describes the format.
 import ./fraction
 import ./sheet { Bill, Currency, Holding, Sheet, dollar, us_dollar }
+import ./quotes { Quote }
+import ./terms { Terms }
 import ./words { Mistake, mistake }
 
 // `line` is none if the fault is in the sheet as a whole.
@@ -13,7 +15,18 @@ pub fn read(text: Str) -> Sheet {
   lines = split_lines(text)
   first = lines.first() else fail BadSheet { line: none, message: "the sheet is empty" }
   var sheet = at(first, () => start(first.words))
-  for line in lines[1..] { at(line, () => add_entry(edit sheet, line.words)) }
+  var next = 1
+  while lines.get(next) is some(line) {
+    next += 1
+    if line.words[0] == "quote" {
+      rest = lines[next..]
+      count = rest.find_where(each => not terms.is_term(each.words[0])) else rest.size
+      sheet.quotes.push(read_quote(sheet, line, rest[..count]))
+      next += count
+    } else {
+      at(line, () => add_entry(edit sheet, line.words))
+    }
+  }
 
   if sheet.bills.is_empty() {
     fail BadSheet { line: none, message: "the sheet has no bill" }
@@ -52,7 +65,8 @@ fn add_entry(edit sheet: Sheet, line: [Str]) {
     "hold" => sheet.holdings.push(read_holding(sheet, line))
     "bill" => sheet.bills.push(read_bill(sheet, line))
     "today" => fail mistake("the sheet already has its date")
-    else => fail mistake("expected holiday, currency, hold or bill, but found '{line[0]}'")
+    word if terms.is_term(word) => fail mistake("'{word}' belongs under a 'quote' line")
+    word => fail mistake("expected holiday, currency, hold, bill or quote, but found '{word}'")
   }
 }
 
@@ -92,4 +106,10 @@ fn read_bill(sheet: Sheet, line: [Str]) -> Bill {
 
   name = words.name(line[5..].join(" "))
   Bill { name, cents: words.amount(amount, sheet.currencies[dollar]), due }
+}
+
+fn read_quote(sheet: Sheet, heading: Line, body: [Line]) -> Quote {
+  var found = at(heading, () => Terms.new(sheet, heading.words))
+  for line in body { at(line, () => found.add(line.words)) }
+  at(heading, () => found.finish())
 }

@@ -49,3 +49,51 @@ test "a mistake is reported with its line" {
 expect read("# nothing") fails BadSheet { line: none, message: "the sheet is empty" }
 expect read("today 2027-01-08") fails BadSheet { line: none, message: "the sheet has no bill" }
 expect read("hold 5 USD") fails BadSheet { line: some(1), .. }
+
+const bank = """
+  quote bank ARS to USD
+    rate 1000 ARS per USD
+    settles T+2
+
+  """
+
+test "a quote's spread, fees, limits and tiers all count" {
+  quote = read(
+    top + bank + """
+        spread 2%
+        fee 0.4%
+        fee 0.6%
+        fee 1,000 ARS
+        fee 3 USD
+        min 50,000 ARS
+        max 9,000,000 ARS
+        tier 1,001,000 ARS spread 1%
+        tier 2,001,000 ARS rate 800 ARS per USD
+        tier 4,001,000 ARS rate 500 ARS per USD spread 0%
+      hold 5 USD
+      """
+  ).quotes[0]
+  expect quote.lag == 2
+  expect quote.payout(49_999_99) is none
+  expect quote.payout(101_000_00) == 94_02       // 100 * 0.98 * 0.99 - 3
+  expect quote.payout(1_000_999_99) == 967_19    // just under 1000 * 0.98 * 0.99 - 3
+  expect quote.payout(1_001_000_00) == 977_10    // 1000 * 0.99 * 0.99 - 3
+  expect quote.payout(2_001_000_00) == 2_447_25  // 2500 * 0.99 * 0.99 - 3
+  expect quote.payout(4_001_000_00) == 7_917_00  // 8000 * 0.99 - 3
+  expect quote.payout(9_000_000_01) is none
+}
+
+test "a quote that's incomplete or contradicts itself is refused" {
+  expect complaint("quote q ARS to USD\nsettles T+0") == "4: q needs a 'rate' line"
+  expect complaint("quote q ARS to USD\nrate 9 ARS per USD").starts_with("4: q needs a line such")
+  expect complaint("quote q ARS to ARS") == "4: a quote is between two different currencies"
+  expect complaint("spread 1%") == "4: 'spread' belongs under a 'quote' line"
+  expect complaint(bank + bank) == "7: two quotes are named bank"
+  expect complaint(bank + "settles T+1") == "7: the quote already has this term"
+  expect complaint(bank + "max 5 USD") == "7: a size is in the currency that's spent, ARS"
+  expect complaint(bank + "fee 5 EUR") == "7: this quote's fees are in ARS or USD"
+  expect complaint(bank + "fee 50%\nfee 50%") == "4: bank has fees of 100% or more"
+  expect complaint(bank + "min 6 ARS\nmax 5 ARS").starts_with("4: bank takes no amount")
+  expect complaint(bank + "tier 6 ARS spread 1%\ntier 6 ARS spread 2%").starts_with("8: a tier")
+  expect complaint(bank + "tier 6 ARS").starts_with("7: expected 'tier AMOUNT CURRENCY'")
+}

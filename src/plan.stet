@@ -1,0 +1,79 @@
+// A plan, and the check that every plan has to pass. The search only proposes steps. Nothing
+// outside this module can make a Plan, so none is printed that hasn't been checked here.
+import ./calendar { Day }
+import ./quotes { Amount, CurrencyId }
+import ./sheet { Sheet, dollar }
+
+// One conversion. `quote` is a position in the sheet's list, and `spend` includes any fee.
+pub data Step {
+  quote: Size,
+  from: CurrencyId,
+  to: CurrencyId,
+  day: Day,
+  arrives: Day,
+  spend: Amount,
+  receive: Amount,
+}
+
+pub type Plan { pub readonly steps: List<Step> }
+
+// Returns none unless the steps can be carried out in this order, and pay every bill on time.
+pub fn approve(sheet: Sheet, steps: [Step]) -> Plan? {
+  if not steps.all(step => is_as_quoted(sheet, step)) { return none }
+  if not is_orderly(steps) or not is_funded(sheet, steps) { return none }
+  if not pays_bills(sheet, steps) { return none }
+  Plan { steps }
+}
+
+fn is_as_quoted(sheet: Sheet, step: Step) -> Bool {
+  quote = sheet.quotes.get(step.quote) else return false
+  step.from == quote.from
+    and step.to == quote.to
+    and step.from != dollar
+    and step.day >= sheet.today
+    and sheet.calendar.is_open(step.day)
+    and step.arrives == sheet.calendar.settlement(step.day, quote.lag)
+    and quote.payout(step.spend) == step.receive
+}
+
+// The steps are in order of date, and each has a quote of its own.
+fn is_orderly(steps: [Step]) -> Bool {
+  for at, step in steps {
+    if steps[..at].any(earlier => earlier.day > step.day or earlier.quote == step.quote) {
+      return false
+    }
+  }
+
+  true
+}
+
+// A step can only count on the steps before it, even on the same day.
+fn is_funded(sheet: Sheet, steps: [Step]) -> Bool {
+  for at, step in steps {
+    if balance(sheet, steps[..at], step.from, step.day) < step.spend { return false }
+  }
+
+  true
+}
+
+fn pays_bills(sheet: Sheet, steps: [Step]) -> Bool {
+  sheet.bills.all(bill => due_by(sheet, bill.due) <= balance(sheet, steps, dollar, bill.due))
+}
+
+// Returns what has arrived in a currency by the end of a day, less what the steps have spent of it
+// by then. Bills aren't taken off.
+pub fn balance(sheet: Sheet, steps: [Step], currency: CurrencyId, day: Day) -> i128 {
+  held = sheet.holdings.sum(
+    each => i128(if each.currency == currency and each.day <= day { each.amount } else { 0 })
+  )
+  received = steps.sum(
+    step => i128(if step.to == currency and step.arrives <= day { step.receive } else { 0 })
+  )
+  spent =
+    steps.sum(step => i128(if step.from == currency and step.day <= day { step.spend } else { 0 }))
+  held + received - spent
+}
+
+pub fn due_by(sheet: Sheet, day: Day) -> i128 {
+  sheet.bills.sum(bill => i128(if bill.due <= day { bill.cents } else { 0 }))
+}

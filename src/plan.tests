@@ -1,0 +1,76 @@
+import ./reader
+
+// 2027-01-08 is a Friday. Pesos reach dollars through USDT, on the same day or on Monday.
+fn example(due: Str) -> Sheet {
+  reader.read("""
+    today 2027-01-08
+    currency ARS decimals 0 worth 1000 ARS per USD
+    currency USDT decimals 0 worth 1 USDT per USD
+    hold 100,000 ARS
+    bill 60 USD due {due} Acme
+    bill 40 USD due {due} Bolt
+    quote exchange ARS to USDT
+      rate 1000 ARS per USDT
+      settles T+0
+    quote wire USDT to USD
+      rate 1 USDT per USD
+      settles T+1
+    quote slow ARS to USDT
+      rate 1000 ARS per USDT
+      settles T+1
+    """)
+}
+
+const friday = 20_826
+const monday = friday + 3
+
+const buy = Step {
+  quote: 0,
+  from: 1,
+  to: 2,
+  day: friday,
+  arrives: friday,
+  spend: 100_000,
+  receive: 100,
+}
+
+const wire = Step {
+  quote: 1,
+  from: 2,
+  to: 0,
+  day: friday,
+  arrives: monday,
+  spend: 100,
+  receive: 100_00,
+}
+
+fn is_approved(steps: [Step]) -> Bool { approve(example("2027-01-11"), steps) is not none }
+
+expect is_approved([buy, wire])
+
+test "dollars that arrive after a bill is due don't pay it" {
+  expect approve(example("2027-01-10"), [buy, wire]) is none
+}
+
+test "two bills aren't paid with the same dollars" {
+  expect not is_approved([buy, Step { ..wire, spend: 99, receive: 99_00 }])
+}
+
+test "money isn't spent before it has arrived" {
+  expect not is_approved([wire, buy])
+  expect not is_approved([Step { ..buy, quote: 2, arrives: monday }, wire])
+  expect not is_approved([Step { ..buy, spend: 100_001 }, wire])
+}
+
+test "a step has to be what its quote offers" {
+  expect not is_approved([Step { ..buy, spend: 99_999 }, wire])
+  expect not is_approved([Step { ..buy, quote: each(1, 2, 3) }, wire])
+  expect not is_approved([Step { ..buy, day: friday - 1, arrives: friday - 1 }, wire])
+  expect not is_approved([buy, Step { ..wire, day: friday + 1 }])
+  expect not is_approved([buy, Step { ..wire, arrives: friday }])
+}
+
+test "a quote is used once" {
+  half = Step { ..buy, spend: 50_000, receive: 50 }
+  expect not is_approved([half, half, wire])
+}

@@ -1,0 +1,217 @@
+// The dual simplex method, in exact arithmetic. It maximizes the total gain of columns that are
+// used in amounts of 0 or more, and whose entries add up to each row's supply.
+//
+// The dual method can go on from an earlier answer after columns are withdrawn, which is what a
+// branching search needs. Its parts are shared, so a Program is cheap to copy.
+import big { Integer }
+import ./fraction { Fraction }
+
+data Entry { row: Size, weight: Integer }
+
+// The gain and the entries are stored multiplied by `scale`, which makes them whole.
+pub type Column<T> { label: T, gain: Integer, entries: List<Entry>, scale: Integer }
+
+pub fn Column.new<T>(take label: T, gain: Fraction, entries: [(Size, Fraction)]) -> Column<T> {
+  var scale = gain.bottom
+  for (_, weight) in entries { scale = scale.mul(weight.bottom) }
+  Column {
+    label,
+    gain: scaled(gain, scale),
+    entries: entries.map(((row, weight)) => Entry { row, weight: scaled(weight, scale) }),
+    scale,
+  }
+}
+
+fn scaled(number: Fraction, scale: Integer) -> Integer {
+  number.top.mul(fraction.exact_quotient(scale, number.bottom))
+}
+
+// A row of the inverse of the basis, and the amount of its column. Both are over `scale`.
+data Row { weights: List<Integer>, level: Integer, scale: Integer }
+
+// The column that a row solves for. `index` is none once the column has been withdrawn.
+data Basic<T: Owned> { group: Size, index: Size?, column: Frozen<Column<T>> }
+
+pub type Program<T: Owned> {
+  groups: List<Frozen<List<Frozen<Column<T>>>>>,
+  rows: List<Frozen<Row>>,
+  basics: List<Basic<T>>,
+  prices: Row,  // Its weights are the rows' prices, and its level is the total gain.
+}
+
+pub data Use<T> { group: Size, label: T, amount: Fraction }
+
+// `start` names a column for each row, by its group and its index there. Each has to have an entry
+// in its row once those before it are eliminated. At the prices that these columns set, no other
+// column may show a profit. Their amounts may be negative.
+pub fn Program.new<T: Copy + Owned>(
+  supplies: [i128],
+  groups: [List<Column<T>>],
+  start: [(Size, Size)],
+) -> Program<T> {
+  require start.size == supplies.size
+
+  zeros = List.filled(supplies.size, Integer.from_int(0))
+  one = Integer.from_int(1)
+  var program = Program<T> {
+    groups: groups.map(columns => Frozen.of(columns.map(column => Frozen.of(column)))),
+    rows: [],
+    basics: [],
+    prices: Row { weights: zeros, level: Integer.from_int(0), scale: one },
+  }
+
+  for at, supply in supplies {
+    var weights = zeros
+    weights[at] = one
+    program.rows.push(Frozen.of(Row { weights, level: Integer.from_i128(supply), scale: one }))
+    (group, index) = start[at]
+    program.basics.push(Basic { group, index, column: program.groups[group][index] })
+  }
+
+  for at, (group, index) in start { program.pivot(at, group, index) }
+  program
+}
+
+// Swaps a group's columns for others, none of which may be better than a mix of the old ones.
+pub fn Program.narrow<T: Copy + Owned + Equal>(edit self, group: Size, columns: [Column<T>]) {
+  @groups[group] = Frozen.of(columns.map(column => Frozen.of(column)))
+  for edit basic in @basics {
+    if basic.group == group {
+      basic.index = columns.find_where(column => column.label == basic.column.label)
+    }
+  }
+}
+
+// Finds the best amounts. Returns false if there are none that meet the supplies.
+pub fn Program.solve<T: Copy + Owned>(edit self) -> Bool {
+  while @leaving_row() is some(at) {
+    (group, index) = @entering_column(@rows[at]) else return false
+    @pivot(at, group, index)
+  }
+
+  true
+}
+
+pub fn Program.gain<T: Owned>(self) -> Fraction {
+  Fraction { top: @prices.level, bottom: @prices.scale }
+}
+
+// Returns the columns that a solved program uses.
+pub fn Program.uses<T: Copy + Owned>(self) -> List<Use<T>> {
+  var found = List<Use<T>>()
+  for at, basic in @basics {
+    row = @rows[at]
+    if row.level.is_zero() { continue }
+    amount = Fraction { top: row.level.mul(basic.column.scale), bottom: row.scale }
+    found.push(Use { group: basic.group, label: basic.column.label, amount })
+  }
+
+  found
+}
+
+// Both this and `entering_column` take the first column that will do. That's Bland's rule, which
+// keeps the method from going round in circles.
+fn Program.leaving_row<T: Owned>(self) -> Size? {
+  var first: (Int, Int, Size)? = none
+  for at, basic in @basics {
+    level = @rows[at].level
+    is_wrong = level.negative or (basic.index is none and not level.is_zero())
+    rank = (Int(basic.group), basic.index else -1, at)
+    if is_wrong and not (first is some(best) and best < rank) { first = rank }
+  }
+
+  first?.2
+}
+
+// Returns the column that moves this row's amount toward 0 at the least loss for each unit.
+fn Program.entering_column<T: Owned>(self, leaving: Row) -> (Size, Size)? {
+  var best: (Size, Size)? = none, least = fraction.whole(0)
+  for group, columns in @groups {
+    for index, column in columns.value {
+      effect = leaving.dot(column.entries)
+      if effect.sign() != leaving.level.sign() { continue }
+      rate = Fraction { top: @loss(column), bottom: effect.abs() }
+      if rate.sign() == 0 { return (group, index) }
+      if best is none or least.exceeds(rate) {
+        best = (group, index)
+        least = rate
+      }
+    }
+  }
+
+  best
+}
+
+// How much more a column takes than it gives, at the current prices.
+fn Program.loss<T: Owned>(self, column: Column<T>) -> Integer {
+  cost = @prices.dot(column.entries)
+  if column.gain.is_zero() { cost } else { cost.sub(column.gain.mul(@prices.scale)) }
+}
+
+fn Program.pivot<T: Copy + Owned>(edit self, at: Size, group: Size, index: Size) {
+  column = @groups[group][index]
+  lead = @rows[at].solved_for(column.entries)
+  for other, edit row in @rows {
+    if other == at { continue }
+    effect = row.dot(column.entries)
+    if not effect.is_zero() { row = Frozen.of(row.less(effect, lead)) }
+  }
+
+  loss = @loss(column)
+  if not loss.is_zero() { @prices = @prices.less(loss, lead) }
+  @rows[at] = Frozen.of(lead)
+  @basics[at] = Basic { group, index, column }
+}
+
+fn Row.dot(self, entries: [Entry]) -> Integer {
+  var total = Integer.from_int(0)
+  for entry in entries {
+    weight = @weights[entry.row]
+    if not weight.is_zero() { total = total.add(weight.mul(entry.weight)) }
+  }
+
+  total
+}
+
+// Rescales the row so that it takes this column exactly once.
+fn Row.solved_for(self, entries: [Entry]) -> Row {
+  effect = @dot(entries)
+  if effect.is_zero() { panic("a column that enters has an entry in its row") }
+  if not effect.negative { return Row { ..self, scale: effect }.reduced() }
+  weights = @weights.map(weight => weight.neg())
+  Row { weights, level: @level.neg(), scale: effect.neg() }.reduced()
+}
+
+// Subtracts `lead`, as many times as `effect` over this row's scale.
+fn Row.less(self, effect: Integer, lead: Row) -> Row {
+  weights =
+    List.filled_by(@weights.size, at => cross(@weights[at], lead.scale, lead.weights[at], effect))
+  level = cross(@level, lead.scale, lead.level, effect)
+  Row { weights, level, scale: @scale.mul(lead.scale) }.reduced()
+}
+
+// Returns a * b - c * d. Most weights are zero.
+fn cross(a: Integer, b: Integer, c: Integer, d: Integer) -> Integer {
+  if not c.is_zero() { return a.mul(b).sub(c.mul(d)) }
+  if a.is_zero() { a } else { a.mul(b) }
+}
+
+// Divides out the common factor, which would otherwise grow with every pivot. The supplies are
+// whole, so whatever divides the weights divides the level.
+fn Row.reduced(take self) -> Row {
+  var common = @scale
+  for weight in @weights {
+    if not weight.is_zero() { common = fraction.gcd(weight, common) }
+  }
+
+  if common.to_int() == 1 { return self }
+  Row {
+    weights: @weights.map(weight => if weight.is_zero() {
+      weight
+    } else {
+      fraction.exact_quotient(weight, common)
+    }),
+    level: fraction.exact_quotient(@level, common),
+    scale: fraction.exact_quotient(@scale, common),
+  }
+}

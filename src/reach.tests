@@ -1,0 +1,38 @@
+import ./reader
+
+// 2027-01-04 is a Monday.
+fn example(bills: Str) -> Sheet {
+  reader.read("""
+    today 2027-01-04
+    currency ARS decimals 0 worth 1000 ARS per USD
+    currency EUR decimals 0 worth 1 EUR per USD
+    hold 100,000 ARS
+    hold 7 EUR
+    hold 500 USD
+    quote buy ARS to EUR
+      rate 1000 ARS per EUR
+      settles T+2
+    quote sell EUR to USD
+      rate 1 EUR per USD
+      settles T+1
+    quote back USD to EUR
+      rate 1 EUR per USD
+      settles T+0
+    {bills}
+    """)
+}
+
+fn days_from_today(bills: Str) -> List<List<Int>> {
+  sheet = example(bills)
+  trade_days(sheet).map(days => days.map(day => day - sheet.today))
+}
+
+test "a quote is tried once for each due date that it can meet" {
+  expect days_from_today("bill 1 USD due 2027-01-04 A") == [[], [], []]
+  expect days_from_today("bill 1 USD due 2027-01-05 A") == [[], [0], []]
+  expect days_from_today("bill 1 USD due 2099-01-01 A") == [[0], [2], []]
+  expect days_from_today("bill 1 USD due 2027-01-06 A\nbill 1 USD due 2027-01-07 B")
+    == [[0], [0, 2], []]
+}
+
+expect ceilings(example("bill 1 USD due 2027-01-08 A")) == [607_00, 100_000, 107]

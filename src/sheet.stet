@@ -35,3 +35,8 @@ pub fn Currency.show(self, units: i128) -> Text {
 
 // The last day on which a conversion can help to pay a bill.
 pub fn Sheet.last_due(self) -> Day { @bills.map(bill => bill.due).max() else @today }
+
+// What a conversion adds to the worth of the company's money, in US cents. It's usually negative.
+pub fn Sheet.gain(self, quote: Quote, spend: Fraction, receive: Fraction) -> Fraction {
+  receive.times(@currencies[quote.to].worth).minus(spend.times(@currencies[quote.from].worth))
+}

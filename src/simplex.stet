@@ -11,7 +11,7 @@ data Entry { row: Size, weight: Integer }
 // The gain and the entries are stored multiplied by `scale`, which makes them whole.
 pub type Column<T> { label: T, gain: Integer, entries: List<Entry>, scale: Integer }
 
-pub fn Column.new<T>(take label: T, gain: Fraction, entries: [(Size, Fraction)]) -> Column<T> {
+pub fn Column.new<T>(take label: T, gain: Fraction, entries: [(Int, Fraction)]) -> Column<T> {
   var scale = gain.bottom
   for (_, weight) in entries { scale = scale.mul(weight.bottom) }
   Column {
@@ -20,6 +20,19 @@ pub fn Column.new<T>(take label: T, gain: Fraction, entries: [(Size, Fraction)])
     entries: entries.map(((row, weight)) => Entry { row, weight: scaled(weight, scale) }),
     scale,
   }
+}
+
+// Returns the index of the first column with the largest gain.
+pub fn most_gainful<T>(columns: [Column<T>]) -> Size {
+  require not columns.is_empty()
+
+  gains = columns.map(column => Fraction { top: column.gain, bottom: column.scale })
+  var best = 0
+  for at, gain in gains {
+    if gain.exceeds(gains[best]) { best = at }
+  }
+
+  best
 }
 
 fn scaled(number: Fraction, scale: Integer) -> Integer {
@@ -47,7 +60,7 @@ pub data Use<T> { group: Size, label: T, amount: Fraction }
 pub fn Program.new<T: Copy + Owned>(
   supplies: [i128],
   groups: [List<Column<T>>],
-  start: [(Size, Size)],
+  start: [(Int, Size)],
 ) -> Program<T> {
   require start.size == supplies.size
 

@@ -1,0 +1,190 @@
+// The sheet as a generalized flow network, in which amounts change along every link.
+//
+// A node is a currency on a day. Holdings flow in, bills flow out, and money that isn't used is
+// carried to the currency's next node. A quote links the node where it's traded to the one where it
+// settles. Tiers, flat fees and whole units aren't linear, so the network relaxes them: a quote may
+// be any blend of its corners, which are the ends of each tier on each day, and not being used. So
+// no real plan gains more than the best flow does.
+import ./calendar { Day }
+import ./fraction { Fraction, whole }
+import ./quotes { Amount, CurrencyId, Quote }
+import ./reach
+import ./sheet { Sheet, dollar }
+import ./simplex { Column, Program }
+
+// The deals that a quote is still allowed. It may go unused only if `low` is 0.
+pub data Window { low: Amount, high: Amount, first_day: Day, last_day: Day }
+
+data Corner { day: Day, spend: Amount, receive: Fraction }
+
+// A column's label is none if it converts nothing.
+type Link = Column<Corner?>
+
+// The program has a row and a group for each quote. Then come a row for each node, and one group
+// for all the links that carry money forward.
+pub type Network {
+  sheet: Sheet,
+  trade_days: List<List<Day>>,  // by quote
+  node_days: List<List<Day>>,   // by currency
+}
+
+// The best flow within some windows.
+pub type Relaxation { program: Program<Corner?>, pub readonly windows: List<Window> }
+
+// What goes through one quote. `blend` spans the corners that it's made of.
+pub data Flow { quote: Size, spend: Fraction, receive: Fraction, blend: Window }
+
+pub fn Network.new(sheet: Sheet) -> Network {
+  trade_days = reach.trade_days(sheet)
+  node_days = List.filled_by(
+    sheet.currencies.size,
+    currency => reach.spending_days(sheet, trade_days, currency),
+  )
+  Network { sheet, trade_days, node_days }
+}
+
+// Returns none if not even a flow can cover the bills.
+pub fn Network.relax(self) -> Relaxation? {
+  ceilings = reach.ceilings(@sheet)
+  windows = @sheet.quotes.map(quote => Window {
+    low: 0,
+    high: ceilings[quote.from],
+    first_day: @sheet.today,
+    last_day: @sheet.last_due(),
+  })
+
+  var groups = List.filled_by(windows.size, at => @links(at, windows[at]))
+
+  // The method starts with each quote at its most gainful corner, whatever that overdraws.
+  var start = List.filled_by(groups.size, at => (at, simplex.most_gainful(groups[at])))
+  carries = @carries()
+  for at in 0..carries.size { start.push((groups.size, at)) }
+  groups.push(carries)
+
+  var program = Program(@supplies(), groups, start)
+  if program.solve() { Relaxation { program, windows } } else { none }
+}
+
+// Returns the best flow once some quotes' windows have been made smaller, if there still is one.
+pub fn Network.narrow(self, from: Relaxation, changes: [(Int, Window)]) -> Relaxation? {
+  var next = from
+  for (quote, window) in changes {
+    next.windows[quote] = window
+    next.program.narrow(quote, @links(quote, window))
+  }
+
+  if next.program.solve() { next } else { none }
+}
+
+// No plan within the windows gains more than this, in US cents.
+pub fn Relaxation.bound(self) -> Fraction { @program.gain() }
+
+// Returns a flow for each quote that's used, in the sheet's order.
+pub fn Relaxation.flows(self) -> List<Flow> {
+  var found = Map<Size, Flow>(), partly_unused = Set<Size>()
+  for each in @program.uses() {
+    if each.label is some(corner) {
+      part = corner.flow(each.group, each.amount)
+      found[each.group] = if found.get(each.group) is some(sum) { sum.plus(part) } else { part }
+    } else {
+      partly_unused.add(each.group)
+    }
+  }
+
+  var flows = found.values().sorted_by(flow => flow.quote)
+  for edit flow in flows {
+    if partly_unused.has(flow.quote) { flow.blend.low = 0 }
+  }
+
+  flows
+}
+
+fn Corner.flow(self, quote: Size, share: Fraction) -> Flow {
+  blend = Window { low: @spend, high: @spend, first_day: @day, last_day: @day }
+  Flow { quote, spend: share.times_int(@spend), receive: share.times(@receive), blend }
+}
+
+fn Flow.plus(self, other: Flow) -> Flow {
+  blend = Window {
+    low: min(@blend.low, other.blend.low),
+    high: max(@blend.high, other.blend.high),
+    first_day: min(@blend.first_day, other.blend.first_day),
+    last_day: max(@blend.last_day, other.blend.last_day),
+  }
+
+  Flow {
+    quote: @quote,
+    spend: @spend.plus(other.spend),
+    receive: @receive.plus(other.receive),
+    blend,
+  }
+}
+
+// The row of a currency's first node on or after this day.
+fn Network.node(self, currency: CurrencyId, day: Day) -> Int {
+  earlier = @node_days[..currency].sum(days => days.size)
+  @sheet.quotes.size + earlier + @node_days[currency].partition_point(each => each < day)
+}
+
+// Each quote's corners share one unit between them.
+fn Network.supplies(self) -> List<i128> {
+  var supplies = List.filled(@sheet.quotes.size, i128(1))
+  supplies.grow_by(@node_days.sum(days => days.size), 0)
+  last_due = @sheet.last_due()
+  for holding in @sheet.holdings {
+    if holding.day <= last_due {
+      supplies[@node(holding.currency, holding.day)] += holding.amount
+    }
+  }
+
+  for bill in @sheet.bills { supplies[@node(dollar, bill.due)] -= bill.cents }
+  supplies
+}
+
+fn Network.carries(self) -> List<Link> {
+  var carries = List<Link>()
+  for currency, days in @node_days {
+    for at, day in days {
+      row = @node(currency, day)
+      entries = [(row, whole(1)), (row + 1, whole(-1))]
+      carries.push(Link(none, whole(0), entries[..if at + 1 < days.size { 2 } else { 1 }]))
+    }
+  }
+
+  carries
+}
+
+fn Network.links(self, at: Int, window: Window) -> List<Link> {
+  quote = @sheet.quotes[at]
+  var links = List<Link>()
+  if window.low == 0 { links.push(Link(none, whole(0), [(at, whole(1))])) }
+  days = @trade_days[at].filter(day => window.first_day <= day <= window.last_day)
+  for (spend, receive) in corner_amounts(quote, window) {
+    gain = @sheet.gain(quote, whole(spend), receive).reduced()
+    for day in days {
+      source = @node(quote.from, day)
+      target = @node(quote.to, @sheet.calendar.settlement(day, quote.lag))
+      entries = [(at, whole(1)), (source, whole(spend)), (target, receive.times_int(-1))]
+      links.push(Link(Corner { day, spend, receive }, gain, entries))
+    }
+  }
+
+  links
+}
+
+// A tier's ends aren't rounded down, since the line between them has to pass above every payout in
+// the tier. Once only one amount is left, its payout is exact.
+fn corner_amounts(quote: Quote, window: Window) -> List<(Amount, Fraction)> {
+  var found = List<(Amount, Fraction)>()
+  for tier in quote.tiers_within(window.low, window.high) {
+    if tier.low == tier.high {
+      found.push((tier.low, whole(quote.sure_payout(tier.low))))
+    } else {
+      for spend in [tier.low, tier.high] {
+        found.push((spend, quote.unrounded_payout(tier, spend)))
+      }
+    }
+  }
+
+  found
+}

@@ -181,7 +181,7 @@ fn corner_amounts(quote: Quote, window: Window) -> List<(Amount, Fraction)> {
       found.push((tier.low, whole(quote.sure_payout(tier.low))))
     } else {
       for spend in [tier.low, tier.high] {
-        found.push((spend, quote.unrounded_payout(tier, spend)))
+        found.push((spend, quote.unrounded_payout(tier, whole(spend))))
       }
     }
   }

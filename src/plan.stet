@@ -15,6 +15,14 @@ pub data Step {
   receive: Amount,
 }
 
+// Fills in a step for an amount that the quote takes.
+pub fn Step.new(sheet: Sheet, at: Size, day: Day, spend: Amount) -> Step {
+  quote = sheet.quotes[at]
+  arrives = sheet.calendar.settlement(day, quote.lag)
+  receive = quote.sure_payout(spend)
+  Step { quote: at, from: quote.from, to: quote.to, day, arrives, spend, receive }
+}
+
 pub type Plan { pub readonly steps: List<Step> }
 
 // Returns none unless the steps can be carried out in this order, and pay every bill on time.

@@ -33,8 +33,8 @@ pub fn Quote.payout(self, spend: Amount) -> Amount? {
 }
 
 // Returns what spending this much at a tier's rate would bring if minor units could be split.
-pub fn Quote.unrounded_payout(self, tier: Tier, spend: Amount) -> Fraction {
-  tier.rate.times_int(spend - @fee_before).minus(fraction.whole(@fee_after))
+pub fn Quote.unrounded_payout(self, tier: Tier, spend: Fraction) -> Fraction {
+  tier.rate.times(spend.minus(fraction.whole(@fee_before))).minus(fraction.whole(@fee_after))
 }
 
 // Returns the least spend that brings `wanted` at a tier's rate, whatever the tier's range. Returns

@@ -1,0 +1,91 @@
+// Turns a flow whose routes are settled into steps in whole minor units.
+import ./fraction { whole }
+import ./network { Flow, Network, Relaxation, Window }
+import ./plan { Step }
+import ./quotes { Amount, Quote, Tier }
+import ./sheet { Sheet }
+
+// Returns the tier whose deal this flow is, apart from fractions of a unit. Returns none if it's a
+// blend that pays more than the quote really does for that amount.
+pub fn tier_of(quote: Quote, window: Window, flow: Flow) -> Tier? {
+  tiers = quote.tiers_within(window.low, window.high)
+  tier = try tiers.first_where(
+    each => not whole(each.low).exceeds(flow.spend) and not flow.spend.exceeds(whole(each.high))
+  )
+  if flow.receive.exceeds(quote.unrounded_payout(tier, flow.spend)) { none } else { tier }
+}
+
+// Returns the least spend that brings as much as the flow's does when it's rounded down.
+pub fn round_down(quote: Quote, tier: Tier, flow: Flow) -> Amount {
+  spend = flow.spend.rounded(:floor).to_int() else panic("the flow is within its tier")
+  part = quote.tiers_within(tier.low, spend).last() else panic("the flow is within its tier")
+  part.high
+}
+
+// Returns the least spend that brings all that the flow does, if the tier has one.
+fn round_up(quote: Quote, tier: Tier, flow: Flow) -> Amount? {
+  spend = try quote.spend_for(tier, try flow.receive.rounded(:ceiling).to_int())
+  if spend <= tier.high { max(spend, tier.low) } else { none }
+}
+
+// Each of `flows` has to be a real deal, and come after those that feed it. The steps are in the
+// same order. This is quick and loses little, but it can miss a rounding that exists.
+pub fn whole_steps(sheet: Sheet, network: Network, from: Relaxation, flows: [Flow]) -> List<Step>? {
+  var current = try network.narrow(from, only_these_deals(sheet, from, flows))
+
+  // A deal that drains its source has to be rounded down, which leaves less for the deals after it.
+  for flow in flows {
+    (down, up) = candidates(sheet, network, current, flow.quote) else continue
+    if up is none { current = try down }
+  }
+
+  // Any other can be rounded up, which asks more of the deals before it.
+  for flow in reverse flows {
+    (down, up) = candidates(sheet, network, current, flow.quote) else continue
+    is_down_better = down is some(less) and up is some(more) and less.bound().exceeds(more.bound())
+    current = try if is_down_better { down } else { up else down }
+  }
+
+  flows.map(flow => Step(sheet, flow.quote, flow.blend.first_day, current.windows[flow.quote].low))
+}
+
+// Holds each flow to its tier and its day, and closes every other quote.
+fn only_these_deals(sheet: Sheet, from: Relaxation, flows: [Flow]) -> List<(Int, Window)> {
+  var changes = List<(Int, Window)>()
+  for at, window in from.windows {
+    if flows.first_where(each => each.quote == at) is some(flow) {
+      tier = tier_of(sheet.quotes[at], window, flow) else panic("the flow is a real deal")
+      changes.push((at, Window { ..flow.blend, low: tier.low, high: tier.high }))
+    } else {
+      changes.push((at, Window { ..window, high: 0 }))
+    }
+  }
+
+  changes
+}
+
+// Returns the best flows with this quote's amount rounded down, and up. Returns none if its amount
+// is already fixed.
+fn candidates(
+  sheet: Sheet,
+  network: Network,
+  from: Relaxation,
+  at: Size,
+) -> (Relaxation?, Relaxation?)? {
+  (quote, window) = (sheet.quotes[at], from.windows[at])
+  if window.low == window.high { return none }
+  flow = from.flows().first_where(each => each.quote == at) else panic("the quote has to be used")
+  tier = tier_of(quote, window, flow) else panic("the quote has only one tier left")
+  down = pinned(network, from, at, round_down(quote, tier, flow))
+  up = if round_up(quote, tier, flow) is some(spend) {
+    pinned(network, from, at, spend)
+  } else {
+    none
+  }
+
+  (down, up)
+}
+
+fn pinned(network: Network, from: Relaxation, at: Size, spend: Amount) -> Relaxation? {
+  network.narrow(from, [(at, Window { ..from.windows[at], low: spend, high: spend })])
+}

@@ -1,0 +1,191 @@
+// Branch and bound over the network. Where the best flow does something that no plan could, the
+// search narrows a quote's window in each way that rules that out, and solves the flow again.
+import graph
+import ./fraction { Fraction, whole }
+import ./network { Flow, Network, Relaxation, Window }
+import ./plan { Plan, Step }
+import ./rounding
+import ./sheet { Sheet }
+import ./timetable
+
+pub data Limits {
+  // Choosing among tiers and flat fees is NP-hard, so the search gives up after this many branches.
+  branches: Size = 50_000,
+  // For each of a plan's steps, the search doesn't chase this many cents that are lost to rounding.
+  rounding_cents: Size = 2,
+}
+
+// The amounts are in US cents. `unrounded_cost` leaves out what's lost to rounding. `doubt` is how
+// much cheaper a plan might be, if the search gave up.
+pub data Found { plan: Plan, cost: Fraction, unrounded_cost: Fraction, doubt: Fraction? }
+
+pub type Outcome = found(Found) | impossible | undecided
+
+// `unrounded` is the most that was gained by any flow that could be rounded to a plan.
+data Best { steps: List<Step>, gain: Fraction, unrounded: Fraction }
+
+// One way to narrow a quote's window.
+type Branch = (Int, Window)
+
+type Search { sheet: Sheet, network: Network, limits: Limits, best: Best? = none }
+
+pub fn cheapest(sheet: Sheet, limits: Limits = Limits {}) -> Outcome {
+  var search = Search { sheet, network: Network(sheet), limits }
+  unexplored = search.run()
+  best = search.best else return if unexplored is none { :impossible } else { :undecided }
+  checked = plan.approve(sheet, timetable.earliest(sheet, best.steps))
+    else panic("the search's plan follows the rules")
+  :found(Found {
+    plan: checked,
+    cost: best.gain.times_int(-1),
+    unrounded_cost: search.target(best).times_int(-1),
+    doubt: unexplored.map(bound => bound.minus(best.gain)),
+  })
+}
+
+fn is_higher(a: Relaxation, b: Relaxation) -> Bool { a.bound().exceeds(b.bound()) }
+
+// Takes the most promising flow, and follows its better branches down, so that there's soon a plan
+// to measure the rest against. If it gives up, it returns the highest bound that was left.
+fn Search.run(edit self) -> Fraction? {
+  var waiting = Heap<Relaxation>.of([], is_higher)
+  var next = @network.relax(), tried = 0
+  loop {
+    current = next.take() else (try waiting.pop(is_higher))
+    if not @is_promising(current) { continue }
+    if tried >= @limits.branches {
+      waiting.push(current, is_higher)
+      return waiting.peek()?.bound()
+    }
+
+    branches = @examine(current)
+    if not @is_promising(current) { continue }
+    tried += branches.size
+    var children = branches.filter_map(branch => @network.narrow(current, [branch]))
+    children.retain(child => @is_promising(child))
+    children.sort_with((a, b) => is_higher(b, a))
+    next = children.pop()
+    for child in take children { waiting.push(child, is_higher) }
+  }
+}
+
+fn Search.is_promising(self, relaxation: Relaxation) -> Bool {
+  best = @best else return true
+  relaxation.bound().exceeds(@target(best))
+}
+
+// A flow has to gain more than this to be worth a look.
+fn Search.target(self, best: Best) -> Fraction {
+  allowed = best.gain.plus(whole(@limits.rounding_cents * best.steps.size))
+  if best.unrounded.exceeds(allowed) { allowed } else { best.unrounded }
+}
+
+// Returns branches that between them keep every plan but not this flow. If the flow's only fault is
+// its fractions, it also tries rounding them.
+fn Search.examine(edit self, current: Relaxation) -> List<Branch> {
+  flows = current.flows()
+  if @blend_branches(current, flows) is some(branches) { return branches }
+  match in_feeding_order(@sheet, flows) {
+    :cycle(quotes) => quotes.map(at => (at, Window { ..current.windows[at], high: 0 }))
+    :sorted(quotes) => {
+      ordered = quotes.flat_map(at => flows.filter(flow => flow.quote == at))
+      @round(current, ordered)
+    }
+  }
+}
+
+// Splits the most valuable flow that blends tiers, or else one that blends days.
+fn Search.blend_branches(self, current: Relaxation, flows: [Flow]) -> List<Branch>? {
+  blends = flows.filter(
+    flow => rounding.tier_of(@sheet.quotes[flow.quote], current.windows[flow.quote], flow) is none
+  )
+  if largest(blends, flow => @worth_of(flow, flow.receive)) is some(flow) {
+    window = current.windows[flow.quote]
+    tiers = @sheet.quotes[flow.quote].tiers
+    end = tiers.first_where(tier => tier.low <= flow.blend.low <= tier.high)?.high else 0
+    return [
+      (flow.quote, Window { ..window, high: end }),
+      (flow.quote, Window { ..window, low: end + 1 }),
+    ]
+  }
+
+  flow = try flows.first_where(each => each.blend.first_day < each.blend.last_day)
+  window = current.windows[flow.quote]
+  middle = (flow.blend.first_day + flow.blend.last_day).floor_div(2)
+  [
+    (flow.quote, Window { ..window, last_day: middle }),
+    (flow.quote, Window { ..window, first_day: middle + 1 }),
+  ]
+}
+
+// Sorts the quotes so that each follows those that feed it, or finds some that make a round trip.
+fn in_feeding_order(sheet: Sheet, flows: [Flow]) -> graph.SortResult<Int> {
+  used = flows.map(flow => Int(flow.quote))
+  edges = used.flat_map(later => {
+    feeders = used.filter(earlier => sheet.quotes[earlier].to == sheet.quotes[later].from)
+    feeders.map(earlier => (later, earlier))
+  })
+
+  graph.dependency_order(used, edges)
+}
+
+// Records a plan that's near this flow, and splits the amount that loses most when it's rounded.
+fn Search.round(edit self, current: Relaxation, flows: [Flow]) -> List<Branch> {
+  floored = flows.map(flow => {
+    (quote, window) = (@sheet.quotes[flow.quote], current.windows[flow.quote])
+    tier = rounding.tier_of(quote, window, flow) else panic("no flow is a blend")
+    step = Step(@sheet, flow.quote, flow.blend.first_day, rounding.round_down(quote, tier, flow))
+    (step, @worth_of(flow, flow.receive.minus(whole(step.receive))))
+  })
+
+  lossy = floored.filter(
+    ((step, _)) => flows.any(
+      flow => flow.quote == step.quote and flow.receive.exceeds(whole(step.receive))
+    )
+  )
+  (step, _) = largest(lossy, ((_, loss)) => loss) else {
+    @record(floored.map(((each, _)) => each), current.bound())
+    return []
+  }
+
+  if rounding.whole_steps(@sheet, @network, current, flows) is some(steps) {
+    @record(steps, current.bound())
+  }
+
+  window = current.windows[step.quote]
+  var branches: List<Branch> = [
+    (step.quote, Window { ..window, low: step.spend, high: step.spend }),
+    (step.quote, Window { ..window, high: step.spend - 1 }),
+  ]
+  if step.spend < window.high {
+    branches.push((step.quote, Window { ..window, low: step.spend + 1 }))
+  }
+
+  branches
+}
+
+fn Search.record(edit self, steps: [Step], unrounded: Fraction) {
+  var gain = whole(0)
+  for step in steps {
+    gain = gain.plus(@sheet.gain(@sheet.quotes[step.quote], whole(step.spend), whole(step.receive)))
+  }
+
+  var best = @best else Best { steps, gain, unrounded }
+  if gain.exceeds(best.gain) { best = Best { ..best, steps, gain } }
+  if unrounded.exceeds(best.unrounded) { best.unrounded = unrounded }
+  @best = best
+}
+
+// What so many units of the currency that a flow brings are worth.
+fn Search.worth_of(self, flow: Flow, units: Fraction) -> Fraction {
+  units.times(@sheet.currencies[@sheet.quotes[flow.quote].to].worth)
+}
+
+fn largest<T: Copy>(items: [T], size: fn(T) -> Fraction) -> T? {
+  var best = try items.first()
+  for item in items {
+    if size(item).exceeds(size(best)) { best = item }
+  }
+
+  best
+}

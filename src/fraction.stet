@@ -5,9 +5,11 @@ import big { Integer }
 // A fraction isn't kept in lowest terms, so compare two with `compare`, and not with `==`.
 pub data Fraction { top: Integer, bottom: Integer } where bottom.sign() > 0
 
-pub fn whole(number: i128) -> Fraction {
-  Fraction { top: Integer.from_i128(number), bottom: Integer.from_int(1) }
+pub fn of(take number: Integer) -> Fraction {
+  Fraction { top: number, bottom: Integer.from_int(1) }
 }
+
+pub fn whole(number: i128) -> Fraction { of(Integer.from_i128(number)) }
 
 pub fn ratio(top: Int, bottom: Int) -> Fraction {
   require bottom > 0
@@ -15,9 +17,7 @@ pub fn ratio(top: Int, bottom: Int) -> Fraction {
   Fraction { top: Integer.from_int(top), bottom: Integer.from_int(bottom) }
 }
 
-pub fn power_of_ten(exponent: Size) -> Fraction {
-  Fraction { top: Integer.from_int(10).pow(exponent), bottom: Integer.from_int(1) }
-}
+pub fn power_of_ten(exponent: Size) -> Fraction { of(Integer.from_int(10).pow(exponent)) }
 
 // Reads digits with an optional decimal point, such as 1450.25. It takes no sign and no commas.
 pub fn read(text: Str) -> Fraction? {

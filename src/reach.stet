@@ -41,7 +41,7 @@ fn earliest_days(sheet: Sheet) -> List<List<Day>> {
 
   var days = List.filled(sheet.quotes.size, Set<Day>())
   for _ in 1..sheet.currencies.size {
-    known = arrivals
+    known = copy arrivals
     for at, quote in sheet.quotes {
       if quote.from == dollar { continue }
       for arrival in known[quote.from] {
@@ -93,7 +93,7 @@ fn best_rates_from(sheet: Sheet, source: CurrencyId) -> List<Fraction> {
   var rates = List.filled(sheet.currencies.size, fraction.whole(0))
   rates[source] = fraction.whole(1)
   for _ in 1..sheet.currencies.size {
-    known = rates
+    known = copy rates
     for quote in sheet.quotes {
       if quote.from == dollar or quote.to == source { continue }
       rate = known[quote.from].times(quote.best_rate())

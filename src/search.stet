@@ -8,9 +8,11 @@ import ./rounding
 import ./sheet { Sheet }
 import ./timetable
 
+pub const usual_branches = 50_000
+
 pub data Limits {
   // Choosing among tiers and flat fees is NP-hard, so the search gives up after this many branches.
-  branches: Size = 50_000,
+  branches: Int = usual_branches,
   // For each of a plan's steps, the search doesn't chase this many cents that are lost to rounding.
   rounding_cents: Size = 2,
 }

@@ -1,0 +1,97 @@
+// Words the results for the finance lead.
+import unicode
+import ./calendar { date }
+import ./fraction { Fraction, whole }
+import ./loops { Loop }
+import ./plan { Plan }
+import ./search { Found }
+import ./sheet { Sheet, dollar }
+
+pub fn suspects(sheet: Sheet, found: [Loop]) -> Text {
+  var text = ""
+  for each in found {
+    var route = sheet.currencies[each.quotes[0].from].code
+    for quote in each.quotes {
+      route.add(" -[{quote.name}]-> {sheet.currencies[quote.to].code}")
+    }
+
+    percent = each.growth.minus(whole(1)).times_int(100).fixed(4)
+    profit = if percent == "0.0000" { "under 0.0001" } else { percent }
+    text.add("Suspect: {route} gains {profit}% before flat fees.\n")
+  }
+
+  text
+}
+
+pub fn plan_text(sheet: Sheet, found: Found) -> Text {
+  sections = [conversions(sheet, found.plan), bills(sheet, found.plan), totals(sheet, found)]
+  sections.join("\n") + warnings(sheet, found)
+}
+
+// Each step's cost is the change in the rounded running total, so that the column adds up.
+fn conversions(sheet: Sheet, chosen: Plan) -> Text {
+  if chosen.steps.is_empty() { return "No conversions are needed.\n" }
+  var rows: List<List<Text>> = [["#", "Trade on", "Quote", "Spend", "Receive", "Arrives", "Cost"]]
+  var total = whole(0)
+  for at, step in chosen.steps {
+    quote = sheet.quotes[step.quote]
+    before = total.rounded(:half_up)
+    total = total.minus(sheet.gain(quote, whole(step.spend), whole(step.receive)))
+    rows.push([
+      "{at + 1}",
+      "{date(step.day)}",
+      quote.name,
+      sheet.currencies[step.from].show(step.spend),
+      sheet.currencies[step.to].show(step.receive),
+      "{date(step.arrives)}",
+      dollars(fraction.of(total.rounded(:half_up).sub(before))),
+    ])
+  }
+
+  unicode.format_table(rows, [:right, :left, :left, :right, :right, :left, :right])
+}
+
+fn bills(sheet: Sheet, chosen: Plan) -> Text {
+  usd = sheet.currencies[dollar]
+  var rows: List<List<Text>> = [["Due", "Bill", "Amount", "Dollars left"]], paid: i128 = 0
+  for bill in sheet.bills.sorted_by(each => each.due) {
+    paid += bill.cents
+    left = plan.balance(sheet, chosen.steps, dollar, bill.due) - paid
+    rows.push(["{date(bill.due)}", bill.name, usd.show(bill.cents), usd.show(left)])
+  }
+
+  unicode.format_table(rows, [:left, :left, :right, :right])
+}
+
+fn totals(sheet: Sheet, found: Found) -> Text {
+  var kept = List<Text>()
+  for at, currency in sheet.currencies {
+    owed = if at == dollar { plan.due_by(sheet, sheet.last_due()) } else { 0 }
+    left = plan.balance(sheet, found.plan.steps, at, Int.max_value()) - owed
+    if left != 0 { kept.push(currency.show(left)) }
+  }
+
+  kept_text = if kept.is_empty() { "nothing" } else { kept.join(" + ") }
+  "Kept: {kept_text}\nTotal cost: {dollars(found.cost)}\n"
+}
+
+fn warnings(sheet: Sheet, found: Found) -> Text {
+  var text = ""
+  for step in found.plan.steps {
+    quote = sheet.quotes[step.quote]
+    if sheet.gain(quote, whole(step.spend), whole(step.receive)).sign() > 0 {
+      text.add("Note: {quote.name} pays more than your worths say, ")
+      text.add("so the plan may use it for more than the bills need.\n")
+    }
+  }
+
+  if found.doubt is some(doubt) {
+    most = dollars(fraction.of(doubt.rounded(:ceiling)))
+    text.add("Note: the search stopped early, and another plan may cost up to {most} less. ")
+    text.add("A higher --effort searches longer.\n")
+  }
+
+  text
+}
+
+fn dollars(cents: Fraction) -> Text { "{cents.over(whole(100)).fixed(2)} USD" }

@@ -40,7 +40,7 @@ pub fn Fraction.exceeds(self, other: Fraction) -> Bool { @compare(other) > 0 }
 
 pub fn Fraction.plus(self, other: Fraction) -> Fraction {
   if @bottom == other.bottom {
-    return Fraction { top: @top.add(other.top), bottom: @bottom }
+    return Fraction { top: @top.add(other.top), bottom: copy @bottom }
   }
 
   top = @top.mul(other.bottom).add(other.top.mul(@bottom))

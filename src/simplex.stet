@@ -40,7 +40,8 @@ fn scaled(number: Fraction, scale: Integer) -> Integer {
 }
 
 // A row of the inverse of the basis, and the amount of its column. Both are over `scale`.
-data Row { weights: List<Integer>, level: Integer, scale: Integer }
+// Most weights are zero, so only the others are kept, in the order of their rows.
+data Row { weights: List<Entry>, level: Integer, scale: Integer }
 
 // The column that a row solves for. `index` is none once the column has been withdrawn.
 data Basic<T: Owned> { group: Size, index: Size?, column: Frozen<Column<T>> }
@@ -64,18 +65,16 @@ pub fn Program.new<T: Copy + Owned>(
 ) -> Program<T> {
   require start.size == supplies.size
 
-  zeros = List.filled(supplies.size, Integer.from_int(0))
   one = Integer.from_int(1)
   var program = Program<T> {
     groups: groups.map(columns => Frozen.of(columns.map(column => Frozen.of(column)))),
     rows: [],
     basics: [],
-    prices: Row { weights: zeros, level: Integer.from_int(0), scale: one },
+    prices: Row { weights: [], level: Integer.from_int(0), scale: one },
   }
 
   for at, supply in supplies {
-    var weights = zeros
-    weights[at] = one
+    weights: List<Entry> = [Entry { row: at, weight: one }]
     program.rows.push(Frozen.of(Row { weights, level: Integer.from_i128(supply), scale: one }))
     (group, index) = start[at]
     program.basics.push(Basic { group, index, column: program.groups[group][index] })
@@ -179,8 +178,8 @@ fn Program.pivot<T: Copy + Owned>(edit self, at: Size, group: Size, index: Size)
 fn Row.dot(self, entries: [Entry]) -> Integer {
   var total = Integer.from_int(0)
   for entry in entries {
-    weight = @weights[entry.row]
-    if not weight.is_zero() { total = total.add(weight.mul(entry.weight)) }
+    found = @weights.get(@weights.partition_point(each => each.row < entry.row)) else continue
+    if found.row == entry.row { total = total.add(found.weight.mul(entry.weight)) }
   }
 
   total
@@ -191,40 +190,45 @@ fn Row.solved_for(self, entries: [Entry]) -> Row {
   effect = @dot(entries)
   if effect.is_zero() { panic("a column that enters has an entry in its row") }
   if not effect.negative { return Row { ..self, scale: effect }.reduced() }
-  weights = @weights.map(weight => weight.neg())
+  weights = @weights.map(each => Entry { row: each.row, weight: each.weight.neg() })
   Row { weights, level: @level.neg(), scale: effect.neg() }.reduced()
 }
 
 // Subtracts `lead`, as many times as `effect` over this row's scale.
 fn Row.less(self, effect: Integer, lead: Row) -> Row {
-  weights =
-    List.filled_by(@weights.size, at => cross(@weights[at], lead.scale, lead.weights[at], effect))
-  level = cross(@level, lead.scale, lead.level, effect)
-  Row { weights, level, scale: @scale.mul(lead.scale) }.reduced()
-}
+  common = fraction.gcd(effect, lead.scale)
+  own_factor = fraction.exact_quotient(lead.scale, common)
+  lead_factor = fraction.exact_quotient(effect, common).neg()
+  var weights = @weights.map(each => Entry { row: each.row, weight: each.weight.mul(own_factor) })
+  for each in lead.weights {
+    weight = each.weight.mul(lead_factor)
+    at = weights.partition_point(other => other.row < each.row)
+    if at < weights.size and weights[at].row == each.row {
+      weights[at].weight = weights[at].weight.add(weight)
+    } else {
+      weights.insert(at, Entry { row: each.row, weight })
+    }
+  }
 
-// Returns a * b - c * d. Most weights are zero.
-fn cross(a: Integer, b: Integer, c: Integer, d: Integer) -> Integer {
-  if not c.is_zero() { return a.mul(b).sub(c.mul(d)) }
-  if a.is_zero() { a } else { a.mul(b) }
+  weights.retain(each => not each.weight.is_zero())
+  level = @level.mul(own_factor).add(lead.level.mul(lead_factor))
+  Row { weights, level, scale: @scale.mul(own_factor) }.reduced()
 }
 
 // Divides out the common factor, which would otherwise grow with every pivot. The supplies are
 // whole, so whatever divides the weights divides the level.
 fn Row.reduced(take self) -> Row {
   var common = @scale
-  for weight in @weights {
-    if not weight.is_zero() { common = fraction.gcd(weight, common) }
+  for each in @weights {
+    common = fraction.gcd(each.weight, common)
+    if common.to_int() == 1 { return self }
   }
 
-  if common.to_int() == 1 { return self }
-  Row {
-    weights: @weights.map(weight => if weight.is_zero() {
-      weight
-    } else {
-      fraction.exact_quotient(weight, common)
-    }),
-    level: fraction.exact_quotient(@level, common),
-    scale: fraction.exact_quotient(@scale, common),
-  }
+  weights = @weights.map(each => Entry {
+    row: each.row,
+    weight: fraction.exact_quotient(each.weight, common),
+  })
+
+  level = fraction.exact_quotient(@level, common)
+  Row { weights, level, scale: fraction.exact_quotient(@scale, common) }
 }

@@ -8,7 +8,7 @@ import ./rounding
 import ./sheet { Sheet }
 import ./timetable
 
-pub const usual_branches = 50_000
+pub const usual_branches = 20_000
 
 pub data Limits {
   // Choosing among tiers and flat fees is NP-hard, so the search gives up after this many branches.

@@ -6,6 +6,9 @@
 import big { Integer }
 import ./fraction { Fraction }
 
+// After this many pivots for each row, a solve changes to the rule that's sure to end.
+const patience = 2
+
 data Entry { row: Size, weight: Integer }
 
 // The gain and the entries are stored multiplied by `scale`, which makes them whole.
@@ -96,7 +99,9 @@ pub fn Program.narrow<T: Copy + Owned + Equal>(edit self, group: Size, columns: 
 
 // Finds the best amounts. Returns false if there are none that meet the supplies.
 pub fn Program.solve<T: Copy + Owned>(edit self) -> Bool {
-  while @leaving_row() is some(at) {
+  var pivots = 0
+  while @leaving_row(is_careful: pivots > patience * @rows.size) is some(at) {
+    pivots += 1
     (group, index) = @entering_column(@rows[at]) else return false
     @pivot(at, group, index)
   }
@@ -121,18 +126,20 @@ pub fn Program.uses<T: Copy + Owned>(self) -> List<Use<T>> {
   found
 }
 
-// Both this and `entering_column` take the first column that will do. That's Bland's rule, which
-// keeps the method from going round in circles.
-fn Program.leaving_row<T: Owned>(self) -> Size? {
-  var first: (Int, Int, Size)? = none
+// Returns a row whose amount is negative, or belongs to a withdrawn column. Taking the one that's
+// furthest off, for the size of its weights, needs few pivots but could go round in circles. Taking
+// the first column, as `entering_column` does among ties, is Bland's rule, which can't.
+fn Program.leaving_row<T: Owned>(self, is_careful: Bool) -> Size? {
+  var first: (Int, Int, Int, Size)? = none
   for at, basic in @basics {
-    level = @rows[at].level
-    is_wrong = level.negative or (basic.index is none and not level.is_zero())
-    rank = (Int(basic.group), basic.index else -1, at)
-    if is_wrong and not (first is some(best) and best < rank) { first = rank }
+    row = @rows[at]
+    if not (row.level.negative or (basic.index is none and not row.level.is_zero())) { continue }
+    nearness = if is_careful { 0 } else { row.weight_bits() - row.level.magnitude.bit_length() }
+    rank = (nearness, Int(basic.group), basic.index else -1, at)
+    if not (first is some(best) and best < rank) { first = rank }
   }
 
-  first?.2
+  first?.3
 }
 
 // Returns the column that moves this row's amount toward 0 at the least loss for each unit.
@@ -173,6 +180,11 @@ fn Program.pivot<T: Copy + Owned>(edit self, at: Size, group: Size, index: Size)
   if not loss.is_zero() { @prices = @prices.less(loss, lead) }
   @rows[at] = Frozen.of(lead)
   @basics[at] = Basic { group, index, column }
+}
+
+fn Row.weight_bits(self) -> Int {
+  @weights.map(each => each.weight.magnitude.bit_length()).max()
+    else panic("an inverse has no empty row")
 }
 
 fn Row.dot(self, entries: [Entry]) -> Integer {

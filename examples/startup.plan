@@ -13,3 +13,4 @@ Due         Bill                     Amount   Dollars left
 
 Kept: 9,772,932.94 ARS + 0.000006 USDC
 Total cost: 384.13 USD
+One more dollar by 2027-01-20 costs 1.0144 USD

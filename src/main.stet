@@ -10,6 +10,7 @@ import ./reader
 import ./report
 import ./search { Limits }
 import ./sheet { Sheet }
+import ./what_if
 
 // Prints the currency conversions that cover a company's dollar bills and keep the most value.
 // Reads the sheet from standard input if none is named.
@@ -51,7 +52,7 @@ fn advise(sheet: Sheet, options: Options) -> Ending {
   limits = Limits { branches: options.effort }
   match search.cheapest(sheet, limits) {
     :found(found) => {
-      io.write_stdout(report.plan_text(sheet, found))
+      io.write_stdout(report.plan_text(sheet, found, what_if.next_dollar(sheet, found, limits)))
       :planned
     }
     :impossible => {

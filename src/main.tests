@@ -1,5 +1,6 @@
 // These tests run the real main on a simulated machine.
 import server/scenarios { CommandResult, run_command }
+import ./fraction
 
 const startup: [u8] = embed "../examples/startup.txt"
 
@@ -36,6 +37,7 @@ const wire_plan = """
 
   Kept: 495.00 EUR
   Total cost: 31.25 USD
+  One more dollar by 2027-01-11 costs 1.0417 USD
 
   """
 
@@ -87,6 +89,15 @@ test "a search that stops early says so" with scenarios {
   })
 }
 
+test "a plan that may not be the best comes with its doubt, and no cost for the next dollar" {
+  sheet = reader.read(euros + "bill 600 USD due 2027-01-11 Acme")
+  :found(sure) = search.cheapest(sheet) else panic("the bill can be covered")
+  found = search.Found { ..sure, doubt: fraction.ratio(1001, 10) }
+  printed = report.plan_text(sheet, found, what_if.next_dollar(sheet, found, Limits {}))
+  expect printed.contains("One more dollar by 2027-01-11 has no sure cost")
+  expect printed.contains("stopped early, and another plan may cost up to 1.01 USD less.")
+}
+
 test "bad input exits with 2" with scenarios {
   with_tool(() => {
     expect run_command("x")
@@ -105,5 +116,5 @@ test "a damaged sheet is refused or planned, without a panic" (position: u16, by
   input[Int(position) % input.size] = byte
   sheet = reader.read(input.utf8_lossy()) catch reader.BadSheet(_) { return }
   _ = report.suspects(sheet, loops.suspects(sheet))
-  if search.cheapest(sheet) is :found(found) { _ = report.plan_text(sheet, found) }
+  if search.cheapest(sheet) is :found(found) { _ = report.plan_text(sheet, found, :unknown) }
 }

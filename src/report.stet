@@ -6,6 +6,7 @@ import ./loops { Loop }
 import ./plan { Plan }
 import ./search { Found }
 import ./sheet { Sheet, dollar }
+import ./what_if { NextDollar }
 
 pub fn suspects(sheet: Sheet, found: [Loop]) -> Text {
   var text = ""
@@ -23,9 +24,9 @@ pub fn suspects(sheet: Sheet, found: [Loop]) -> Text {
   text
 }
 
-pub fn plan_text(sheet: Sheet, found: Found) -> Text {
+pub fn plan_text(sheet: Sheet, found: Found, next: NextDollar) -> Text {
   sections = [conversions(sheet, found.plan), bills(sheet, found.plan), totals(sheet, found)]
-  sections.join("\n") + warnings(sheet, found)
+  sections.join("\n") + next_dollar(sheet, next) + warnings(sheet, found)
 }
 
 // Each step's cost is the change in the rounded running total, so that the column adds up.
@@ -73,6 +74,16 @@ fn totals(sheet: Sheet, found: Found) -> Text {
 
   kept_text = if kept.is_empty() { "nothing" } else { kept.join(" + ") }
   "Kept: {kept_text}\nTotal cost: {dollars(found.cost)}\n"
+}
+
+fn next_dollar(sheet: Sheet, next: NextDollar) -> Text {
+  answer = match next {
+    :costs(cents) => "costs {cents.over(whole(100)).fixed(4)} USD"
+    :impossible => "can't be had"
+    :unknown => "has no sure cost, as the search stopped early"
+  }
+
+  "One more dollar by {date(sheet.last_due())} {answer}\n"
 }
 
 fn warnings(sheet: Sheet, found: Found) -> Text {

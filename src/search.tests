@@ -142,6 +142,16 @@ fn expect_as_good_as_any_plan(sheet: Sheet) -> Int {
 
   :found(usual) = cheapest(sheet) else panic("a plan was missed")
   expect least <= sixths(usual.cost) <= least + 6 * 2 * usual.plan.steps.size
+
+  // A search that's cut short never rules a plan out, or understates what it may have missed.
+  for branches in [1, 3, 6] {
+    match cheapest(sheet, Limits { branches, rounding_cents: 0 }) {
+      :found(early) => expect sixths(early.cost.minus(early.doubt else whole(0))) <= least
+      :undecided => {}
+      :impossible => panic("a plan was ruled out")
+    }
+  }
+
   exact.plan.steps.size
 }
 

@@ -56,7 +56,7 @@ fn advise(sheet: Sheet, options: Options) -> Ending {
       :planned
     }
     :impossible => {
-      io.write_stdout("The bills can't be covered.\n")
+      io.write_stdout(report.not_covered(sheet, what_if.shortfall(sheet, limits)))
       :not_covered
     }
     :undecided => {

@@ -57,9 +57,10 @@ test "dollars in hand are used first" with scenarios {
 }
 
 test "a route that settles on Monday isn't used for Sunday's bill" with scenarios {
+  gap = "By 2027-01-10 you owe 600.00 USD, and only about 0.00 USD can arrive in time: 600.00 USD short."
   with_tool(() => {
     expect run_command("", input: euros + "bill 600 USD due 2027-01-10 Acme")
-      == CommandResult { exit_code: 1, stdout: "The bills can't be covered.\n" }
+      == CommandResult { exit_code: 1, stdout: "The bills can't be covered.\n{gap}\n" }
   })
 }
 

@@ -6,7 +6,7 @@ import ./loops { Loop }
 import ./plan { Plan }
 import ./search { Found }
 import ./sheet { Sheet, dollar }
-import ./what_if { NextDollar }
+import ./what_if { NextDollar, Shortfall }
 
 pub fn suspects(sheet: Sheet, found: [Loop]) -> Text {
   var text = ""
@@ -22,6 +22,15 @@ pub fn suspects(sheet: Sheet, found: [Loop]) -> Text {
   }
 
   text
+}
+
+pub fn not_covered(sheet: Sheet, shortfall: Shortfall?) -> Text {
+  headline = "The bills can't be covered.\n"
+  gap = shortfall else return headline
+  usd = sheet.currencies[dollar]
+  owed = "By {date(gap.day)} you owe {usd.show(gap.owed)}"
+  raised = "only about {usd.show(gap.raised)} can arrive in time"
+  "{headline}{owed}, and {raised}: {usd.show(gap.owed - gap.raised)} short.\n"
 }
 
 pub fn plan_text(sheet: Sheet, found: Found, next: NextDollar) -> Text {

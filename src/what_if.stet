@@ -1,7 +1,9 @@
 // Questions that are answered by planning again with other bills.
+import ./calendar { Day }
 import ./fraction { Fraction, whole }
+import ./plan
 import ./search { Found, Limits }
-import ./sheet { Bill, Sheet }
+import ./sheet { Bill, Sheet, dollar }
 
 const cents_in_a_dollar = 100
 
@@ -20,4 +22,34 @@ pub fn next_dollar(sheet: Sheet, found: Found, limits: Limits) -> NextDollar {
     :found(_) | :undecided => :unknown
     :impossible => :impossible
   }
+}
+
+// `owed` is the total of the bills that are due by `day`, and `raised` is the most dollars that
+// were found for them, with the earlier bills paid on time. Both are in cents.
+pub data Shortfall { day: Day, owed: i128, raised: i128 }
+
+// For a sheet whose bills can't be covered, returns the first due date that can't be met. Returns
+// none if a search stopped before it could tell.
+pub fn shortfall(sheet: Sheet, limits: Limits) -> Shortfall? {
+  dates = Set.of(sheet.bills.map(bill => bill.due)).keys().sorted()
+  met = dates[..dates.size - 1].partition_point(
+    day => search.cheapest(
+      Sheet { ..sheet, bills: sheet.bills.filter(bill => bill.due <= day) },
+      limits,
+    ) is :found(_)
+  )
+  day = dates[met]
+
+  // If only dollars are worth anything, the cheapest plan is the one that brings the most of them.
+  var for_dollars = sheet
+  for_dollars.bills.retain(bill => bill.due < day)
+  for_dollars.bills.push(Bill { name: "the deadline", cents: 0, due: day })
+  for at, edit currency in for_dollars.currencies {
+    if at != dollar { currency.worth = whole(0) }
+  }
+
+  :found(most) = search.cheapest(for_dollars, limits) else return none
+
+  (owed, raised) = (plan.due_by(sheet, day), plan.balance(sheet, most.plan.steps, dollar, day))
+  if most.doubt is none and raised < owed { Shortfall { day, owed, raised } } else { none }
 }

@@ -39,3 +39,16 @@ test "the next dollar comes from savings, then from each route, and then can't b
   expect next_after("1,944") == "103.09"
   expect next_after("1,944.01") == "impossible"
 }
+
+test "the shortfall is on the first date that can't be met" {
+  var sheet = two_routes("2,000")
+  today = sheet.today
+  expect shortfall(sheet, Limits {}) == Shortfall { day: today + 1, owed: 2000_00, raised: 1945_00 }
+
+  sheet.bills.push(Bill { name: "later", cents: 5, due: today + 9 })
+  sheet.bills.push(Bill { name: "sooner", cents: 1000_00, due: today })
+  expect shortfall(sheet, Limits {}) == Shortfall { day: today + 1, owed: 3000_00, raised: 1945_00 }
+
+  sheet.bills.push(Bill { name: "a cent too many", cents: 1, due: today })
+  expect shortfall(sheet, Limits {}) == Shortfall { day: today, owed: 1000_01, raised: 1000_00 }
+}

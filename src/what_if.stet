@@ -32,12 +32,7 @@ pub data Shortfall { day: Day, owed: i128, raised: i128 }
 // none if a search stopped before it could tell.
 pub fn shortfall(sheet: Sheet, limits: Limits) -> Shortfall? {
   dates = Set.of(sheet.bills.map(bill => bill.due)).keys().sorted()
-  met = dates[..dates.size - 1].partition_point(
-    day => search.cheapest(
-      Sheet { ..sheet, bills: sheet.bills.filter(bill => bill.due <= day) },
-      limits,
-    ) is :found(_)
-  )
+  met = dates[..dates.size - 1].partition_point(day => can_meet(sheet, day, limits))
   day = dates[met]
 
   // If only dollars are worth anything, the cheapest plan is the one that brings the most of them.
@@ -52,4 +47,10 @@ pub fn shortfall(sheet: Sheet, limits: Limits) -> Shortfall? {
 
   (owed, raised) = (plan.due_by(sheet, day), plan.balance(sheet, most.plan.steps, dollar, day))
   if most.doubt is none and raised < owed { Shortfall { day, owed, raised } } else { none }
+}
+
+fn can_meet(sheet: Sheet, day: Day, limits: Limits) -> Bool {
+  var shorter = copy sheet
+  shorter.bills.retain(bill => bill.due <= day)
+  search.cheapest(shorter, limits) is :found(_)
 }

@@ -74,6 +74,11 @@ pub fn Fraction.rounded(self, rounding: Round) -> Integer {
   @top.div_rounded(@bottom, rounding) else panic("a fraction's bottom is positive")
 }
 
+// `floor` is this fraction of `amount`, rounded down.
+pub spec fn Fraction.floors_to(self, amount: Int, floor: Int) -> Bool {
+  floor * @bottom.value() <= amount * @top.value() < (floor + 1) * @bottom.value()
+}
+
 // Writes the nearest number that has so many decimal places, with commas between the thousands.
 pub fn Fraction.fixed(self, places: u8) -> Text {
   scaled = @times(power_of_ten(places)).rounded(:half_up)

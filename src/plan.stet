@@ -2,6 +2,7 @@
 // outside this module can make a Plan, so none is printed that hasn't been checked here.
 import ./calendar { Day }
 import ./quotes { Amount, CurrencyId }
+import ./rules
 import ./sheet { Sheet, dollar }
 
 // One conversion. `quote` is a position in the sheet's list, and `spend` includes any fee.
@@ -27,13 +28,33 @@ pub type Plan { pub readonly steps: List<Step> }
 
 // Returns none unless the steps can be carried out in this order, and pay every bill on time.
 pub fn approve(sheet: Sheet, steps: [Step]) -> Plan? {
+  claim if result is some(plan) { plan.steps == steps }
+  claim if result is not none {
+    every step in steps { rules.is_quoted(sheet, step) }
+  }
+
+  claim if result is not none { rules.is_orderly(steps) }
+  claim if result is not none { rules.spends_only_arrivals(sheet, steps) }
+  claim if result is not none { rules.pays_on_time(sheet, steps) }
+  claim if result is not none { rules.never_overdraws(sheet, steps) }
+
   if not steps.all(step => is_as_quoted(sheet, step)) { return none }
   if not is_orderly(steps) or not is_funded(sheet, steps) { return none }
   if not pays_bills(sheet, steps) { return none }
+  prove every currency: Int {
+    every day: Int {
+      rules.spent_by(steps, currency, day) <= rules.arrived(sheet, steps, currency, day)
+    }
+  } by {
+    rules.stays_in_credit(sheet, steps, currency, day)
+  }
+
   Plan { steps }
 }
 
 fn is_as_quoted(sheet: Sheet, step: Step) -> Bool {
+  claim if result { rules.is_quoted(sheet, step) }
+
   quote = sheet.quotes.get(step.quote) else return false
   step.from == quote.from
     and step.to == quote.to
@@ -46,6 +67,8 @@ fn is_as_quoted(sheet: Sheet, step: Step) -> Bool {
 
 // The steps are in order of date, and each has a quote of its own.
 fn is_orderly(steps: [Step]) -> Bool {
+  claim if result { rules.is_orderly(steps) }
+
   for at, step in steps {
     if steps[..at].any(earlier => earlier.day > step.day or earlier.quote == step.quote) {
       return false
@@ -57,6 +80,9 @@ fn is_orderly(steps: [Step]) -> Bool {
 
 // A step can only count on the steps before it, even on the same day.
 fn is_funded(sheet: Sheet, steps: [Step]) -> Bool {
+  proved require rules.is_orderly(steps)
+  claim if result { rules.spends_only_arrivals(sheet, steps) }
+
   for at, step in steps {
     if balance(sheet, steps[..at], step.from, step.day) < step.spend { return false }
   }
@@ -71,6 +97,8 @@ fn pays_bills(sheet: Sheet, steps: [Step]) -> Bool {
 // Returns what has arrived in a currency by the end of a day, less what the steps have spent of it
 // by then. Bills aren't taken off.
 pub fn balance(sheet: Sheet, steps: [Step], currency: CurrencyId, day: Day) -> i128 {
+  claim result == rules.arrived(sheet, steps, currency, day) - rules.spent_by(steps, currency, day)
+
   held = sheet.holdings.sum(
     each => i128(if each.currency == currency and each.day <= day { each.amount } else { 0 })
   )
@@ -83,5 +111,7 @@ pub fn balance(sheet: Sheet, steps: [Step], currency: CurrencyId, day: Day) -> i
 }
 
 pub fn due_by(sheet: Sheet, day: Day) -> i128 {
+  claim result == rules.owed(sheet, day)
+
   sheet.bills.sum(bill => i128(if bill.due <= day { bill.cents } else { 0 }))
 }

@@ -26,10 +26,20 @@ pub data Quote {
 // Returns what spending this much brings, rounded down. Returns none if the quote doesn't take that
 // amount, or if the fees would leave nothing.
 pub fn Quote.payout(self, spend: Amount) -> Amount? {
+  claim if result is some(paid) { @offers(spend, paid) }
+
   tier = try @tiers.first_where(each => each.low <= spend <= each.high)
   converted = tier.rate.times_int(spend - @fee_before).rounded(:floor)
   received = try converted.sub_int(@fee_after).to_int()
   if 1 <= received <= max_amount { received } else { none }
+}
+
+// A tier takes this spend, and `receive` is the last whole unit that it pays after both fees.
+pub spec fn Quote.offers(self, spend: Int, receive: Int) -> Bool {
+  receive >= 1 and any tier in @tiers {
+    tier.low <= spend <= tier.high
+      and tier.rate.floors_to(spend - @fee_before, receive + @fee_after)
+  }
 }
 
 // Returns what spending this much at a tier's rate would bring if minor units could be split.

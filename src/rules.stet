@@ -1,0 +1,87 @@
+// What a plan promises, written for the prover. None of this runs, and the code that checks a plan
+// shares nothing with it.
+import ./plan { Step }
+import ./sheet { Sheet, dollar }
+
+// The step is a deal that the sheet offers, on a business day, and it doesn't sell dollars.
+pub spec fn is_quoted(sheet: Sheet, step: Step) -> Bool {
+  quote = sheet.quotes.get(step.quote) else return false
+  step.from == quote.from
+    and step.to == quote.to
+    and step.from != dollar
+    and quote.offers(step.spend, step.receive)
+    and step.day >= sheet.today
+    and sheet.calendar.is_business_day(step.day)
+    and sheet.calendar.takes(step.day, quote.lag, step.arrives)
+}
+
+// The steps are in order of date, and no quote is used twice.
+pub spec fn is_orderly(steps: [Step]) -> Bool {
+  every later in 0..steps.size {
+    every earlier in 0..later {
+      steps[earlier].day <= steps[later].day and steps[earlier].quote != steps[later].quote
+    }
+  }
+}
+
+// What a step spends, with all that was spent before it, has come from holdings or from earlier
+// steps by the step's day.
+pub spec fn spends_only_arrivals(sheet: Sheet, steps: [Step]) -> Bool {
+  every at in 0..steps.size {
+    spent(steps[..at], steps[at].from) + steps[at].spend
+      <= arrived(sheet, steps[..at], steps[at].from, steps[at].day)
+  }
+}
+
+// On each due date, the dollars that have arrived and weren't spent cover all that's due by then.
+pub spec fn pays_on_time(sheet: Sheet, steps: [Step]) -> Bool {
+  every bill in sheet.bills {
+    owed(sheet, bill.due)
+      <= arrived(sheet, steps, dollar, bill.due) - spent_by(steps, dollar, bill.due)
+  }
+}
+
+pub spec fn arrived(sheet: Sheet, steps: [Step], currency: Int, day: Int) -> Int {
+  sheet.holdings.sum(each => if each.currency == currency and each.day <= day {
+    each.amount
+  } else {
+    0
+  }) + steps.sum(step => if step.to == currency and step.arrives <= day { step.receive } else { 0 })
+}
+
+pub spec fn spent(steps: [Step], currency: Int) -> Int {
+  steps.sum(step => if step.from == currency { step.spend } else { 0 })
+}
+
+pub spec fn spent_by(steps: [Step], currency: Int, day: Int) -> Int {
+  steps.sum(step => if step.from == currency and step.day <= day { step.spend } else { 0 })
+}
+
+pub spec fn owed(sheet: Sheet, day: Int) -> Int {
+  sheet.bills.sum(bill => if bill.due <= day { bill.cents } else { 0 })
+}
+
+// The harm that the rules are there to prevent: no account is ever overdrawn, on any day.
+pub spec fn never_overdraws(sheet: Sheet, steps: [Step]) -> Bool {
+  every currency: Int {
+    every day: Int {
+      spent_by(steps, currency, day) <= arrived(sheet, steps, currency, day)
+    }
+  }
+}
+
+pub proof fn stays_in_credit(sheet: Sheet, steps: [Step], currency: Int, day: Int) {
+  require spends_only_arrivals(sheet, steps)
+  claim spent_by(steps, currency, day) <= arrived(sheet, steps, currency, day)
+
+  if steps.size > 0 {
+    before = steps[..steps.size - 1]
+    last = steps[steps.size - 1]
+    prove every at in 0..before.size { before[..at] == steps[..at] }
+    stays_in_credit(sheet, before, currency, day)
+    prove spent_by(before, currency, day) <= spent(before, currency)
+    prove if last.day <= day {
+      arrived(sheet, before, currency, last.day) <= arrived(sheet, before, currency, day)
+    }
+  }
+}

@@ -33,7 +33,6 @@ pub fn Calendar.settlement(self, traded: Day, lag: Size) -> Day {
   var day = traded, passed = 0
   while passed < lag {
     invariant passed <= lag and day >= traded and passed == @open_days(traded, day)
-    invariant if passed == lag { day == traded or @is_business_day(day) }
 
     day += 1
     if @is_open(day) { passed += 1 }

@@ -75,5 +75,7 @@ pub proof fn stays_in_credit(sheet: Sheet, steps: [Step], currency: Int, day: In
   claim spent_by(steps, currency, day) <= arrived(sheet, steps, currency, day)
 
   // Either the last step doesn't spend this currency by this day, or its own check covers it all.
-  if steps.size > 0 { stays_in_credit(sheet, steps[..steps.size - 1], currency, day) }
+  if steps.size > 0 {
+    stays_in_credit(sheet, steps[..steps.size - 1], currency, day)
+  }
 }

@@ -13,8 +13,8 @@ pub const usual_branches = 20_000
 pub data Limits {
   // Choosing among tiers and flat fees is NP-hard, so the search gives up after this many branches.
   branches: Int = usual_branches,
-  // For each of a plan's steps, the search doesn't chase this many cents that are lost to rounding.
-  rounding_cents: Size = 2,
+  // The search doesn't try to win back a loss to rounding of up to this many cents.
+  rounding_cents: Size = 25,
 }
 
 // The amounts are in US cents. `unrounded_cost` leaves out what's lost to rounding. `doubt` is how
@@ -78,7 +78,7 @@ fn Search.is_promising(self, relaxation: Relaxation) -> Bool {
 
 // A flow has to gain more than this to be worth a look.
 fn Search.target(self, best: Best) -> Fraction {
-  allowed = best.gain.plus(whole(@limits.rounding_cents * best.steps.size))
+  allowed = best.gain.plus(whole(@limits.rounding_cents))
   if best.unrounded.exceeds(allowed) { allowed } else { best.unrounded }
 }
 
@@ -133,20 +133,18 @@ fn in_feeding_order(sheet: Sheet, flows: [Flow]) -> graph.SortResult<Int> {
 
 // Records a plan that's near this flow, and splits the amount that loses most when it's rounded.
 fn Search.round(edit self, current: Relaxation, flows: [Flow]) -> List<Branch> {
-  floored = flows.map(flow => {
+  var floored = List<Step>(), losses = List<(Step, Fraction)>()
+  for flow in flows {
     (quote, window) = (@sheet.quotes[flow.quote], current.windows[flow.quote])
     tier = rounding.tier_of(quote, window, flow) else panic("no flow is a blend")
     step = Step(@sheet, flow.quote, flow.blend.first_day, rounding.round_down(quote, tier, flow))
-    (step, @worth_of(flow, flow.receive.minus(whole(step.receive))))
-  })
+    floored.push(step)
+    lost = flow.receive.minus(whole(step.receive))
+    if lost.sign() > 0 { losses.push((step, @worth_of(flow, lost))) }
+  }
 
-  lossy = floored.filter(
-    ((step, _)) => flows.any(
-      flow => flow.quote == step.quote and flow.receive.exceeds(whole(step.receive))
-    )
-  )
-  (step, _) = largest(lossy, ((_, loss)) => loss) else {
-    @record(floored.map(((each, _)) => each), current.bound())
+  (step, _) = largest(losses, ((_, loss)) => loss) else {
+    @record(floored, current.bound())
     return []
   }
 

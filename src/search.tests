@@ -140,8 +140,8 @@ fn expect_as_good_as_any_plan(sheet: Sheet) -> Int {
   :found(exact) = cheapest(sheet, Limits { rounding_cents: 0 }) else panic("a plan was missed")
   expect sixths(exact.cost) == least and exact.doubt is none
 
-  :found(usual) = cheapest(sheet) else panic("a plan was missed")
-  expect least <= sixths(usual.cost) <= least + 6 * 2 * usual.plan.steps.size
+  :found(near) = cheapest(sheet, Limits { rounding_cents: 2 }) else panic("a plan was missed")
+  expect least <= sixths(near.cost) <= least + 6 * 2
 
   // A search that's cut short never rules a plan out, or understates what it may have missed.
   for branches in [1, 3, 6] {

@@ -5,6 +5,7 @@
 import cli
 import io
 import system
+import ./crumbs
 import ./loops
 import ./reader
 import ./report
@@ -51,7 +52,8 @@ fn advise(sheet: Sheet, options: Options) -> Ending {
 
   limits = Limits { branches: options.effort }
   match search.cheapest(sheet, limits) {
-    :found(found) => {
+    :found(cheapest) => {
+      found = crumbs.sweep(sheet, cheapest, limits)
       io.write_stdout(report.plan_text(sheet, found, what_if.next_dollar(sheet, found, limits)))
       :planned
     }

@@ -1,6 +1,7 @@
 // Compares the search with trying every plan, on sheets that are small enough for that.
 import random
 import ./quotes { Quote, Tier }
+import ./reader
 import ./sheet { Bill, Currency, Holding }
 
 const thursday = 0
@@ -164,4 +165,29 @@ test "the same on fixed sheets, many of which take several steps" {
   sizes = List.filled_by(3000, seed => expect_as_good_as_any_plan(random_sheet(seed)))
   expect sizes.count(size => size >= 2) > 200
   expect sizes.count(size => size >= 3) > 20
+}
+
+test "a step isn't paid for with its own proceeds, to reach a quote's minimum" {
+  // On paper, 1,000 ARS could go out and 900 come back on the same day. But only 100 are there.
+  sheet = reader.read("""
+    today 2027-01-04
+    currency ARS decimals 0 worth 1 ARS per USD
+    currency EUR decimals 0 worth 1 EUR per USD
+    hold 100 ARS
+    bill 50 USD due 2027-01-04 Acme
+    quote out ARS to EUR
+      rate 1 ARS per EUR
+      min 1,000 ARS
+      settles T+0
+    quote back EUR to ARS
+      rate 1 ARS per EUR
+      settles T+0
+    quote sell EUR to USD
+      rate 1 EUR per USD
+      settles T+0
+    # These pesos come too late to help, but keep the minimum from being ruled out at a glance.
+    hold 5,000 ARS from 2027-01-05
+    bill 0 USD due 2027-01-05 Later
+    """)
+  expect cheapest(sheet) is :impossible
 }

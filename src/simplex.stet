@@ -6,9 +6,6 @@
 import big { Integer }
 import ./fraction { Fraction }
 
-// After this many pivots for each row, a solve changes to the rule that's sure to end.
-const patience = 2
-
 data Entry { row: Size, weight: Integer }
 
 // The gain and the entries are stored multiplied by `scale`, which makes them whole.
@@ -97,10 +94,11 @@ pub fn Program.narrow<T: Copy + Owned + Equal>(edit self, group: Size, columns: 
   }
 }
 
-// Finds the best amounts. Returns false if there are none that meet the supplies.
-pub fn Program.solve<T: Copy + Owned>(edit self) -> Bool {
+// Finds the best amounts. Returns false if there are none that meet the supplies. After `patience`
+// pivots for each row, it changes to the rule that's sure to end.
+pub fn Program.solve<T: Copy + Owned>(edit self, patience: Size = 2) -> Bool {
   var pivots = 0
-  while @leaving_row(is_careful: pivots > patience * @rows.size) is some(at) {
+  while @leaving_row(is_careful: pivots >= patience * @rows.size) is some(at) {
     pivots += 1
     (group, index) = @entering_column(@rows[at]) else return false
     @pivot(at, group, index)

@@ -38,8 +38,8 @@ fn greedy(stock: Int, needed: Int, routes: [Route]) -> Fraction? {
   if missing.sign() > 0 or left.sign() < 0 { none } else { left.reduced() }
 }
 
-fn best(edit program: Program<Int>) -> Fraction? {
-  if program.solve() { program.gain().reduced() } else { none }
+fn best(edit program: Program<Int>, patience: Size) -> Fraction? {
+  if program.solve(patience) { program.gain().reduced() } else { none }
 }
 
 test "agrees with filling the best route first, also after a route is withdrawn" (
@@ -47,11 +47,12 @@ test "agrees with filling the best route first, also after a route is withdrawn"
   needed: Small,
   routes: [Route; 4],
 ) {
+  patience = each(0, 2)
   var program = routes_program(3 * stock, 2 * needed, routes)
-  expect best(edit program) == greedy(3 * stock, 2 * needed, routes)
+  expect best(edit program, patience) == greedy(3 * stock, 2 * needed, routes)
   for kept in reverse 0..4 {
     program.narrow(1, List.filled_by(kept, at => link(at, routes[at])))
-    expect best(edit program) == greedy(3 * stock, 2 * needed, routes[..kept])
+    expect best(edit program, patience) == greedy(3 * stock, 2 * needed, routes[..kept])
   }
 }
 

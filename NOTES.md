@@ -7,7 +7,8 @@
 - **May a quote be used twice?** No: a quote is one deal. So a plan never slices a conversion to get
   around a limit or a tier. To allow two deals, enter the quote twice under different names.
 - **What is "value"?** What's left after the bills, at the worth in dollars that the user gives each
-  currency. Argentina has several exchange rates, so the program doesn't guess one.
+  currency. Argentina has several exchange rates, so the program doesn't guess one. If a quote pays
+  more than the worths say, the plan may convert more than the bills need, and notes that.
 - **May a plan go out of a currency and back into it?** No, and it never sells dollars. That gives up
   a rare saving (buying a few euros to reach a better tier for selling euros), but no plan can trade
   on a loop, or pay for a step with that step's own proceeds.
@@ -20,6 +21,28 @@
 3. Every step is a deal that I was quoted, in whole minor units, and never counts on a fraction of a
    unit more than the quote pays, or on a day earlier than it settles.
 4. If my quotes form a profitable loop, I'm told before I see any plan.
-5. No other plan keeps more value, beyond the cents that rounding moves. If the search can't be sure
-   of that, it says so.
+5. No other plan keeps more value, beyond 25 cents of rounding. If the search can't be sure of that,
+   it says so.
 6. I'm never told that the bills can't be covered when they can.
+
+## Other rules
+- Money that arrives on a due date is in time. A bill that's due on a closed day needs its dollars by
+  then, and not on the next business day.
+- Quotes are taken to hold until the last due date. No conversion settles after it.
+- A step is made on the first day that its money allows. Steps on one day go in the printed order.
+- One calendar serves every currency.
+- Tiers, `min` and `max` go by all that a step spends, including a flat fee in that currency.
+- A flat fee in the currency that's spent comes off before the rate, and one in the currency that's
+  received comes off last. Fees of one kind add up. A tier keeps the rate or the spread of the tier
+  below if it doesn't give its own.
+- A step that brings less than a dollar's worth is left out if the other steps can do without it,
+  within the 25 cents.
+- The cost of one more dollar is worked out before rounding to minor units.
+- Loops are judged at each quote's best tier, after its spread and percentage fees. The loops that are
+  listed share no quote, and removing their quotes leaves no profitable loop.
+- A sheet needs a bill. Bills are in dollars, and an overdue one is refused. A holding that's dated
+  before today is there today.
+- Commas may set off thousands in an amount, but not in a rate. An amount with more decimals than its
+  currency has is refused, so that 1.500 ARS isn't taken for a peso and a half.
+- An amount in a line or a step is at most 10^18 minor units. A currency has at most 18 decimals, and
+  settlement takes at most 9,999 days.

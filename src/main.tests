@@ -1,5 +1,5 @@
 // These tests run the real main on a simulated machine.
-import server/scenarios { CommandResult, run_command }
+import server/scenarios { CommandResult, run_command, start_command }
 import ./fraction
 
 const startup: [u8] = embed "../examples/startup.txt"
@@ -109,6 +109,27 @@ test "bad input exits with 2" with scenarios {
     }
 
     expect run_command("startup --effort 0").exit_code == 2
+  })
+}
+
+test "lost output exits with 3, whatever the answer would have been" with scenarios {
+  with_tool(() => {
+    cases: List<(Text, Text, Int)> = [
+      ("", euros + "bill 600 USD due 2027-01-11 Acme", 0),
+      ("", euros + "bill 600 USD due 2027-01-10 Acme", 1),
+      ("", euros + way_back + "bill 600 USD due 2027-01-11 Acme", 4),
+      ("--effort 1", startup.utf8_lossy(), 5),
+    ]
+    for (arguments, input, usual_code) in cases {
+      expect run_command(arguments, input: input).exit_code == usual_code
+
+      tool = start_command(arguments)
+      tool.close_output()
+      tool.type_text(input)
+      tool.close_input()
+      expect tool.wait_for_exit(10s) == 3
+      expect tool.stderr().starts_with("cheapest-way: the output is incomplete: ")
+    }
   })
 }
 

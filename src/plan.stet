@@ -37,10 +37,13 @@ pub fn approve(sheet: Sheet, steps: [Step]) -> Plan? {
   claim if result is not none { rules.spends_only_arrivals(sheet, steps) }
   claim if result is not none { rules.pays_on_time(sheet, steps) }
   claim if result is not none { rules.never_overdraws(sheet, steps) }
+  claim if result is not none { rules.settles_in_time(sheet, steps) }
+  claim if result is not none { rules.makes_no_round_trip(steps) }
 
   if not steps.all(step => is_as_quoted(sheet, step)) { return none }
   if not is_orderly(steps) or not is_funded(sheet, steps) { return none }
   if not pays_bills(sheet, steps) { return none }
+  if not settles_in_time(sheet, steps) or not is_one_way(steps) { return none }
   prove every currency: Int {
     every day: Int {
       rules.spent_by(steps, currency, day) <= rules.arrived(sheet, steps, currency, day)
@@ -92,6 +95,42 @@ fn is_funded(sheet: Sheet, steps: [Step]) -> Bool {
 
 fn pays_bills(sheet: Sheet, steps: [Step]) -> Bool {
   sheet.bills.all(bill => due_by(sheet, bill.due) <= balance(sheet, steps, dollar, bill.due))
+}
+
+fn settles_in_time(sheet: Sheet, steps: [Step]) -> Bool {
+  steps.all(step => sheet.bills.any(bill => step.arrives <= bill.due))
+}
+
+// Tries to rank the currencies so that every step leads upward, which no round trip can.
+fn is_one_way(steps: [Step]) -> Bool {
+  claim if result { rules.makes_no_round_trip(steps) }
+
+  var ranks = Map<CurrencyId, Int>()
+  for _ in steps {
+    for step in steps {
+      ranks[step.to] = max(rank(ranks, step.to), rank(ranks, step.from) + 1)
+    }
+  }
+
+  if not steps.all(step => rank(ranks, step.from) < rank(ranks, step.to)) { return false }
+  prove every route: List<Step> {
+    if rules.is_route(steps, route) { route[0].from != route[route.size - 1].to }
+  } by {
+    leads_upward(steps, ranks, route)
+  }
+
+  true
+}
+
+// A currency that no step brings is at the bottom.
+fn rank(ranks: Map<CurrencyId, Int>, currency: CurrencyId) -> Int { ranks.get(currency) else 0 }
+
+proof fn leads_upward(steps: [Step], ranks: Map<CurrencyId, Int>, route: [Step]) {
+  require every step in steps { rank(ranks, step.from) < rank(ranks, step.to) }
+  require rules.is_route(steps, route)
+  claim rank(ranks, route[0].from) < rank(ranks, route[route.size - 1].to)
+
+  if route.size > 1 { leads_upward(steps, ranks, route[..route.size - 1]) }
 }
 
 // Returns what has arrived in a currency by the end of a day, less what the steps have spent of it

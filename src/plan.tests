@@ -1,7 +1,7 @@
 import ./reader
 
 // 2027-01-08 is a Friday. Pesos reach dollars through USDT, on the same day or on Monday.
-fn example(due: Str) -> Sheet {
+fn example(due: Str, more: Str = "") -> Sheet {
   reader.read("""
     today 2027-01-08
     currency ARS decimals 0 worth 1000 ARS per USD
@@ -18,6 +18,20 @@ fn example(due: Str) -> Sheet {
     quote slow ARS to USDT
       rate 1000 ARS per USDT
       settles T+1
+    currency EUR decimals 0 worth 1 EUR per USD
+    quote back USDT to ARS
+      rate 1000 ARS per USDT
+      settles T+0
+    quote aside USDT to EUR
+      rate 1 USDT per EUR
+      settles T+0
+    quote home EUR to ARS
+      rate 1000 ARS per EUR
+      settles T+0
+    quote sell USD to EUR
+      rate 1 USD per EUR
+      settles T+0
+    {more}
     """)
 }
 
@@ -74,3 +88,33 @@ test "a quote is used once" {
   half = Step { ..buy, spend: 50_000, receive: 50 }
   expect not is_approved([half, half, wire])
 }
+
+// There's enough of everything in hand, so these steps are funded and the bills are paid anyway.
+fn is_approved_when_rich(deals: [(Str, Day)]) -> Bool {
+  sheet = example("2027-01-11", "hold 9,000 USD\nhold 9,000 USDT\nhold 9,000 EUR")
+  steps = deals.map(((name, day)) => {
+    at = sheet.quotes.find_where(quote => quote.name == name) else panic("the sheet has that quote")
+    Step(sheet, at, day, 1000)
+  })
+
+  approve(sheet, steps) is not none
+}
+
+test "no step settles after the last due date, even if no bill needs it" {
+  expect is_approved_when_rich([("wire", friday), ("exchange", monday)])
+  expect not is_approved_when_rich([("wire", monday)])
+  expect not is_approved_when_rich([("exchange", monday + 1)])
+}
+
+test "a round trip is refused, in any order and across days" {
+  expect not is_approved_when_rich([("exchange", friday), ("back", friday)])
+  expect not is_approved_when_rich([("back", friday), ("exchange", monday)])
+  expect not is_approved_when_rich([("aside", friday), ("exchange", friday), ("home", monday)])
+}
+
+test "a currency may be sold and then bought from another, or bought twice" {
+  expect is_approved_when_rich([("wire", friday), ("exchange", friday), ("home", monday)])
+  expect is_approved_when_rich([("slow", friday), ("exchange", friday), ("aside", monday)])
+}
+
+expect not is_approved_when_rich([("sell", friday)])

@@ -41,6 +41,27 @@ pub spec fn pays_on_time(sheet: Sheet, steps: [Step]) -> Bool {
   }
 }
 
+// Each step's money arrives in time for some bill, so none settles after the last due date.
+pub spec fn settles_in_time(sheet: Sheet, steps: [Step]) -> Bool {
+  every step in steps {
+    any bill in sheet.bills { step.arrives <= bill.due }
+  }
+}
+
+// However the steps are strung together, on whatever days, they don't lead back to a currency.
+pub spec fn makes_no_round_trip(steps: [Step]) -> Bool {
+  every route: List<Step> {
+    if is_route(steps, route) { route[0].from != route[route.size - 1].to }
+  }
+}
+
+// The route is made of these steps, and each spends the currency that the one before it brings.
+pub spec fn is_route(steps: [Step], route: [Step]) -> Bool {
+  route.size > 0
+    and (every step in route { steps.has(step) })
+    and every at in 1..route.size { route[at - 1].to == route[at].from }
+}
+
 pub spec fn arrived(sheet: Sheet, steps: [Step], currency: Int, day: Int) -> Int {
   sheet.holdings.sum(each => if each.currency == currency and each.day <= day {
     each.amount

@@ -2,6 +2,7 @@
 // minor units that a large step left over through a quote with no flat fee, to gain part of a cent.
 import ./fraction { whole }
 import ./plan { Step }
+import ./rules
 import ./search { Found, Limits }
 import ./sheet { Sheet }
 
@@ -10,13 +11,17 @@ const crumb_cents = 100
 // Plans again without each step that brings less than a dollar's worth. It keeps the new plan if
 // that's still within the allowance for rounding.
 pub fn sweep(sheet: Sheet, take found: Found, limits: Limits) -> Found {
+  proved require rules.all_hold(sheet, found.plan.steps)
+  claim rules.all_hold(sheet, result.plan.steps)
+
   allowed = found.unrounded_cost.plus(whole(limits.rounding_cents))
   crumbs = found.plan.steps.filter(step => is_crumb(sheet, step))
   for crumb in crumbs {
     :found(other) = search.cheapest(without(sheet, found.plan.steps, crumb), limits) else continue
     if other.cost.exceeds(allowed) { continue }
     found.doubt = found.doubt.map(doubt => doubt.plus(other.cost).minus(found.cost))
-    found.plan = other.plan
+    found.plan = plan.approve(sheet, other.plan.steps)
+      else panic("a plan for some of the quotes is a plan for the whole sheet")
     found.cost = other.cost
   }
 

@@ -29,16 +29,7 @@ pub type Plan { pub readonly steps: List<Step> }
 // Returns none unless the steps can be carried out in this order, and pay every bill on time.
 pub fn approve(sheet: Sheet, steps: [Step]) -> Plan? {
   claim if result is some(plan) { plan.steps == steps }
-  claim if result is not none {
-    every step in steps { rules.is_quoted(sheet, step) }
-  }
-
-  claim if result is not none { rules.is_orderly(steps) }
-  claim if result is not none { rules.spends_only_arrivals(sheet, steps) }
-  claim if result is not none { rules.pays_on_time(sheet, steps) }
-  claim if result is not none { rules.never_overdraws(sheet, steps) }
-  claim if result is not none { rules.settles_in_time(sheet, steps) }
-  claim if result is not none { rules.makes_no_round_trip(steps) }
+  claim if result is not none { rules.all_hold(sheet, steps) }
 
   if not steps.all(step => is_as_quoted(sheet, step)) { return none }
   if not is_orderly(steps) or not is_funded(sheet, steps) { return none }

@@ -4,6 +4,7 @@ import ./calendar { date }
 import ./fraction { Fraction, whole }
 import ./loops { Loop }
 import ./plan { Plan }
+import ./rules
 import ./search { Found }
 import ./sheet { Sheet, dollar }
 import ./what_if { NextDollar, Shortfall }
@@ -34,6 +35,9 @@ pub fn not_covered(sheet: Sheet, shortfall: Shortfall?) -> Text {
 }
 
 pub fn plan_text(sheet: Sheet, found: Found, next: NextDollar) -> Text {
+  // The what-ifs and the sweep approve plans for altered sheets, and those mustn't be shown.
+  proved require rules.all_hold(sheet, found.plan.steps)
+
   sections = [conversions(sheet, found.plan), bills(sheet, found.plan), totals(sheet, found)]
   sections.join("\n") + next_dollar(sheet, next) + warnings(sheet, found)
 }

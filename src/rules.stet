@@ -3,6 +3,16 @@
 import ./plan { Step }
 import ./sheet { Sheet, dollar }
 
+pub spec fn all_hold(sheet: Sheet, steps: [Step]) -> Bool {
+  (every step in steps { is_quoted(sheet, step) })
+    and is_orderly(steps)
+    and spends_only_arrivals(sheet, steps)
+    and pays_on_time(sheet, steps)
+    and never_overdraws(sheet, steps)
+    and settles_in_time(sheet, steps)
+    and makes_no_round_trip(steps)
+}
+
 // The step is a deal that the sheet offers, on a business day, and it doesn't sell dollars.
 pub spec fn is_quoted(sheet: Sheet, step: Step) -> Bool {
   quote = sheet.quotes.get(step.quote) else return false

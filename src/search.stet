@@ -5,6 +5,7 @@ import ./fraction { Fraction, whole }
 import ./network { Flow, Network, Relaxation, Window }
 import ./plan { Plan, Step }
 import ./rounding
+import ./rules
 import ./sheet { Sheet }
 import ./timetable
 
@@ -32,6 +33,8 @@ type Branch = (Int, Window)
 type Search { sheet: Sheet, network: Network, limits: Limits, best: Best? = none }
 
 pub fn cheapest(sheet: Sheet, limits: Limits = Limits {}) -> Outcome {
+  claim if result is :found(found) { rules.all_hold(sheet, found.plan.steps) }
+
   var search = Search { sheet, network: Network(sheet), limits }
   unexplored = search.run()
   best = search.best else return if unexplored is none { :impossible } else { :undecided }

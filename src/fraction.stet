@@ -36,7 +36,20 @@ pub fn Fraction.compare(self, other: Fraction) -> Int {
   @top.mul(other.bottom).compare(other.top.mul(@bottom))
 }
 
-pub fn Fraction.exceeds(self, other: Fraction) -> Bool { @compare(other) > 0 }
+pub fn Fraction.exceeds(self, other: Fraction) -> Bool {
+  claim result == not @is_at_most(other)
+
+  @compare(other) > 0
+}
+
+pub spec fn Fraction.is_at_most(self, other: Fraction) -> Bool {
+  @top.value() * other.bottom.value() <= other.top.value() * @bottom.value()
+}
+
+pub proof fn order_is_transitive(a: Fraction, b: Fraction, c: Fraction) {
+  require a.is_at_most(b), b.is_at_most(c)
+  claim a.is_at_most(c)
+}
 
 pub fn Fraction.plus(self, other: Fraction) -> Fraction {
   if @bottom == other.bottom {

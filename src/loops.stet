@@ -1,53 +1,110 @@
 // Finds quotes that would turn money into more of the same money.
+part proofs/loops
+
 import ./fraction { Fraction }
-import ./quotes { Quote }
+import ./loop_rules { brought, is_closed, is_connected, is_offered, is_profitable_loop, staked }
+import ./quotes { Quote, Tier }
 import ./sheet { Sheet }
 
-// `quotes` are in the order of travel, and `growth` is what one unit becomes on the way round.
-pub data Loop { quotes: List<Quote>, growth: Fraction }
+// A quote, taken at one of its tiers.
+pub data Leg { quote: Quote, tier: Tier }
+
+// `legs` are in the order of travel, and `growth` is what one unit becomes on the way round.
+pub data Loop { legs: List<Leg>, growth: Fraction }
 
 // Returns profitable loops that share no quote, and without whose quotes no such loop is left. Each
 // quote counts at its best tier, and with no flat fee.
 pub fn suspects(sheet: Sheet) -> List<Loop> {
+  // No profitable loop goes unflagged.
+  claim every route: List<Leg> {
+    if is_profitable_loop(sheet.quotes, route) {
+      any leg in route { is_listed(result, leg.quote) }
+    }
+  }
+
   var left = sheet.quotes, found = List<Loop>()
-  while find_loop(left, sheet.currencies.size) is some(positions) {
-    var growth = fraction.whole(1)
-    for at in positions { growth = growth.times(left[at].best_rate()) }
-    found.push(Loop { quotes: positions.map(at => left[at]), growth })
-    for at in reverse positions.sorted() { _ = left.remove(at) }
+  while find_loop(left, sheet.currencies.size) is some(legs) {
+    invariant every quote in sheet.quotes { left.has(quote) or is_listed(found, quote) }
+
+    left.retain(quote => not legs.any(leg => leg.quote == quote))
+    found.push(Loop { legs, growth: growth(legs) })
   }
 
   found
 }
 
+spec fn is_listed(found: [Loop], quote: Quote) -> Bool {
+  any each in found {
+    any leg in each.legs { leg.quote == quote }
+  }
+}
+
+fn growth(legs: [Leg]) -> Fraction {
+  var product = fraction.whole(1)
+  for leg in legs { product = product.times(leg.tier.rate) }
+  product
+}
+
+fn best_legs(offered: [Quote]) -> List<Leg> {
+  claim are_best_legs(offered, result)
+
+  offered.filter_map(quote => Leg { quote, tier: try quote.best_tier() })
+}
+
+spec fn are_best_legs(offered: [Quote], legs: [Leg]) -> Bool {
+  (every leg in legs { offered.has(leg.quote) and leg.quote.is_best(leg.tier) })
+    and every quote in offered {
+      quote.tiers.size == 0 or any leg in legs { leg.quote == quote }
+    }
+}
+
 // This is Bellman-Ford, with products in place of sums. Starting from one unit of any currency, it
 // tracks the most of each that can be reached. Only a loop can keep that growing for as many rounds
 // as there are currencies.
-fn find_loop(offered: [Quote], currency_count: Size) -> List<Int>? {
-  rates = offered.map(quote => quote.best_rate())
+fn find_loop(offered: [Quote], currency_count: Size) -> List<Leg>? {
+  require currency_count > 0
+  claim if result is none {
+    every route: List<Leg> { not is_profitable_loop(offered, route) }
+  }
+
+  legs = best_legs(offered)
   var most = List.filled(currency_count, fraction.whole(1))
   var reached_by = List<Int?>.filled(currency_count, none)
   var last_grown: Int? = none
-  for _ in 0..currency_count {
+  for round in 0..currency_count {
+    invariant every amount in most { amount.top.value() > 0 }
+    invariant round == 0 or last_grown is not none
+
     last_grown = none
-    for at, quote in offered {
-      reached = most[quote.from].times(rates[at])
-      if reached.exceeds(most[quote.to]) {
-        most[quote.to] = reached
-        reached_by[quote.to] = at
-        last_grown = quote.to
+    for at, leg in legs {
+      invariant every amount in most { amount.top.value() > 0 }
+      invariant if last_grown is none {
+        every tried in legs[..at] { adds_nothing(most, tried) }
+      }
+
+      reached = most[leg.quote.from].times(leg.tier.rate)
+      if reached.exceeds(most[leg.quote.to]) {
+        most[leg.quote.to] = reached
+        reached_by[leg.quote.to] = at
+        last_grown = leg.quote.to
       }
     }
 
-    if last_grown is none { break }
+    if last_grown is none {
+      prove every route: List<Leg> { not is_profitable_loop(offered, route) } by {
+        nothing_pays(offered, legs, most, route)
+      }
+
+      return none
+    }
   }
 
-  trace_back(offered, reached_by, try last_grown)
+  trace_back(legs, reached_by, try last_grown).map(at => legs[at])
 }
 
 // Follows the quotes backward from a currency until one comes up again. Returns the loop, starting
 // with the quote that's first in the sheet.
-fn trace_back(offered: [Quote], reached_by: [Int?], start: Int) -> List<Int> {
+fn trace_back(legs: [Leg], reached_by: [Int?], start: Int) -> List<Int> {
   var trail = List<Int>(), currency = start
   loop {
     at = reached_by[currency] else panic("a currency that keeps growing is fed by a loop")
@@ -58,6 +115,6 @@ fn trace_back(offered: [Quote], reached_by: [Int?], start: Int) -> List<Int> {
     }
 
     trail.push(at)
-    currency = offered[at].from
+    currency = legs[at].quote.from
   }
 }

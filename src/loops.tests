@@ -1,4 +1,3 @@
-import ./quotes { Tier }
 import ./reader
 
 fn names_in_loops(back_rate: Str) -> List<Text> {
@@ -20,7 +19,7 @@ fn names_in_loops(back_rate: Str) -> List<Text> {
       rate {back_rate} ARS per USD
       settles T+0
     """)
-  suspects(sheet).map(found => found.quotes.map(quote => quote.name).join(" "))
+  suspects(sheet).map(found => found.legs.map(leg => leg.quote.name).join(" "))
 }
 
 test "a loop that breaks even is fine, and one that gains a hair at its best tier is suspect" {
@@ -55,8 +54,9 @@ test "every loop that's reported pays, and none is left without them" (drawn: Li
   var flagged = Set<Text>()
   for found in suspects(sheet) {
     expect found.growth.exceeds(fraction.whole(1))
-    for at, quote in found.quotes {
-      expect quote.to == found.quotes[(at + 1) % found.quotes.size].from
+    route = found.legs.map(leg => leg.quote)
+    for at, quote in route {
+      expect quote.to == route[(at + 1) % route.size].from
       expect not flagged.has(quote.name)
       flagged.add(quote.name)
     }

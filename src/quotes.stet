@@ -86,11 +86,28 @@ pub fn Quote.sure_payout(self, spend: Amount) -> Amount {
   @payout(spend) else panic("the amount is within a tier, and is more than the fees")
 }
 
-pub fn Quote.best_rate(self) -> Fraction {
-  var best = fraction.whole(0)
-  for tier in @tiers {
-    if tier.rate.exceeds(best) { best = tier.rate }
+pub fn Quote.best_rate(self) -> Fraction { @best_tier()?.rate else fraction.whole(0) }
+
+// Returns none if the quote has been closed, and has no tiers.
+pub fn Quote.best_tier(self) -> Tier? {
+  claim if result is some(tier) { @is_best(tier) } else { @tiers.is_empty() }
+
+  var best = try @tiers.first()
+  for at, tier in @tiers {
+    invariant @tiers.has(best) and every seen in @tiers[..at] { seen.rate.is_at_most(best.rate) }
+
+    if tier.rate.exceeds(best.rate) {
+      prove every seen in @tiers[..at] { seen.rate.is_at_most(tier.rate) } by {
+        fraction.order_is_transitive(seen.rate, best.rate, tier.rate)
+      }
+
+      best = tier
+    }
   }
 
   best
+}
+
+pub spec fn Quote.is_best(self, tier: Tier) -> Bool {
+  @tiers.has(tier) and every other in @tiers { other.rate.is_at_most(tier.rate) }
 }

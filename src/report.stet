@@ -12,9 +12,9 @@ import ./what_if { NextDollar, Shortfall }
 pub fn suspects(sheet: Sheet, found: [Loop]) -> Text {
   var text = ""
   for each in found {
-    var route = sheet.currencies[each.quotes[0].from].code
-    for quote in each.quotes {
-      route.add(" -[{quote.name}]-> {sheet.currencies[quote.to].code}")
+    var route = sheet.currencies[each.legs[0].quote.from].code
+    for leg in each.legs {
+      route.add(" -[{leg.quote.name}]-> {sheet.currencies[leg.quote.to].code}")
     }
 
     percent = each.growth.minus(whole(1)).times_int(100).fixed(4)

@@ -22,9 +22,20 @@ pub fn suspects(sheet: Sheet) -> List<Loop> {
     }
   }
 
+  // And no quote is blamed for nothing.
+  claim every each in result { is_true_to(sheet.quotes, each) }
+  claim every at, each in result {
+    every leg in each.legs { not is_listed(result[..at], leg.quote) }
+  }
+
   var left = sheet.quotes, found = List<Loop>()
   while find_loop(left, sheet.currencies.size) is some(legs) {
     invariant every quote in sheet.quotes { left.has(quote) or is_listed(found, quote) }
+    invariant every quote in left { sheet.quotes.has(quote) and not is_listed(found, quote) }
+    invariant every each in found { is_true_to(sheet.quotes, each) }
+    invariant every at, each in found {
+      every leg in each.legs { not is_listed(found[..at], leg.quote) }
+    }
 
     left.retain(quote => not legs.any(leg => leg.quote == quote))
     found.push(Loop { legs, growth: growth(legs) })
@@ -39,9 +50,27 @@ spec fn is_listed(found: [Loop], quote: Quote) -> Bool {
   }
 }
 
+// The loop pays, and by as much as it says.
+spec fn is_true_to(offered: [Quote], found: Loop) -> Bool {
+  is_profitable_loop(offered, found.legs)
+    and (every leg in found.legs { leg.quote.is_best(leg.tier) })
+    and is_growth_of(found.legs, found.growth)
+}
+
+spec fn is_growth_of(legs: [Leg], product: Fraction) -> Bool {
+  product.top.value() == brought(legs) and product.bottom.value() == staked(legs)
+}
+
 fn growth(legs: [Leg]) -> Fraction {
+  claim is_growth_of(legs, result)
+
   var product = fraction.whole(1)
-  for leg in legs { product = product.times(leg.tier.rate) }
+  for at, leg in legs {
+    invariant is_growth_of(legs[..at], product)
+
+    product = product.times(leg.tier.rate)
+  }
+
   product
 }
 
@@ -67,23 +96,36 @@ fn find_loop(offered: [Quote], currency_count: Size) -> List<Leg>? {
     every route: List<Leg> { not is_profitable_loop(offered, route) }
   }
 
+  claim if result is some(route) {
+    is_profitable_loop(offered, route) and every leg in route { leg.quote.is_best(leg.tier) }
+  }
+
   legs = best_legs(offered)
   var most = List.filled(currency_count, fraction.whole(1))
   var reached_by = List<Int?>.filled(currency_count, none)
   var last_grown: Int? = none
+  spec var grown_at = range_list(0, currency_count).map(_ => 0)
+  spec var now = 1
   for round in 0..currency_count {
     invariant every amount in most { amount.top.value() > 0 }
+    invariant grown_at.size == most.size and every time in grown_at { time < now }
+    invariant leads_back(legs, reached_by) and all_feed(legs, reached_by, most, grown_at)
     invariant round == 0 or last_grown is not none
 
     last_grown = none
     for at, leg in legs {
       invariant every amount in most { amount.top.value() > 0 }
+      invariant grown_at.size == most.size and every time in grown_at { time < now }
+      invariant leads_back(legs, reached_by) and all_feed(legs, reached_by, most, grown_at)
       invariant if last_grown is none {
         every tried in legs[..at] { adds_nothing(most, tried) }
       }
 
       reached = most[leg.quote.from].times(leg.tier.rate)
       if reached.exceeds(most[leg.quote.to]) {
+        proof growing_keeps_all_fed(legs, reached_by, most, grown_at, now, at, reached)
+        spec grown_at = grown_at.with_item_at(leg.quote.to, now)
+        spec now += 1
         most[leg.quote.to] = reached
         reached_by[leg.quote.to] = at
         last_grown = leg.quote.to
@@ -99,14 +141,24 @@ fn find_loop(offered: [Quote], currency_count: Size) -> List<Leg>? {
     }
   }
 
-  trace_back(legs, reached_by, try last_grown).map(at => legs[at])
+  route = trace_back(legs, reached_by, try last_grown).map(at => legs[at])
+  proof fed_loop_pays(most, grown_at, route)
+  route
 }
 
 // Follows the quotes backward from a currency until one comes up again. Returns the loop, starting
 // with the quote that's first in the sheet.
 fn trace_back(legs: [Leg], reached_by: [Int?], start: Int) -> List<Int> {
+  proved require leads_back(legs, reached_by)
+  claim every at in result { 0 <= at < legs.size and reached_by.has(at) }
+  claim is_closed(result.map(at => legs[at]))
+
   var trail = List<Int>(), currency = start
   loop {
+    invariant every at in trail { 0 <= at < legs.size and reached_by.has(at) }
+    invariant every i in 1..trail.size { legs[trail[i]].quote.to == legs[trail[i - 1]].quote.from }
+    invariant if trail.last() is some(at) { legs[at].quote.from == currency }
+
     at = reached_by[currency] else panic("a currency that keeps growing is fed by a loop")
     if trail.find(at) is some(repeat) {
       circle = trail[repeat..].reversed()

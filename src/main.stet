@@ -40,10 +40,29 @@ fn read_sheet(file: cli.File?) -> Sheet {
     else fail reader.BadSheet { line: none, message: "the sheet isn't UTF-8" })
 }
 
+fn flag(sheet: Sheet, suspects: [loops.Loop]) {
+  claim if succeeds { io.write_stdout returned _ }
+
+  io.write_stdout(report.suspects(sheet, suspects) + "\n")
+}
+
+// So that nothing gets round `advise`'s claim.
+claim never uses search.cheapest except [advise]
+
 fn advise(sheet: Sheet, options: Options) -> Ending {
+  // No search starts until the loops have been looked for. If there are any, they've been printed,
+  // and the user has chosen to go on.
+  claim before search.cheapest(_, _) {
+    any loops.suspects(examined) returned found {
+      identical(examined, sheet)
+        and (found.is_empty()
+          or (options.trust_quotes and any flag(_, flagged) returned _ { flagged == found }))
+    }
+  }
+
   suspects = loops.suspects(sheet)
   if not suspects.is_empty() {
-    io.write_stdout(report.suspects(sheet, suspects) + "\n")
+    flag(sheet, suspects)
     if not options.trust_quotes {
       io.write_stdout("No plan was made. Correct or remove these quotes, or pass --trust-quotes.\n")
       return :suspect

@@ -1,0 +1,94 @@
+"""Carries out a printed plan in exact arithmetic, and checks its tables and totals."""
+import datetime
+import re
+from collections import namedtuple
+from fractions import Fraction
+from graphlib import TopologicalSorter
+
+from sheets import CURRENCIES, TODAY, is_open, open_days, show, unit, worth
+
+Step = namedtuple("Step", "name source target day arrives spend receive shown_cost")
+
+
+def read_units(number, code="USD"):
+    return Fraction(number.replace(",", "")) * unit(code)
+
+
+def read_steps(table):
+    for at, row in enumerate(table.splitlines()[1:]):
+        number, day, name, spend, source, receive, target, arrives, cost, _ = row.split()
+        assert int(number) == at + 1, row
+        day, arrives = map(datetime.date.fromisoformat, (day, arrives))
+        spend, receive = read_units(spend, source), read_units(receive, target)
+        assert spend.denominator == 1, row
+        yield Step(name, source, target, day, arrives, int(spend), receive, read_units(cost))
+
+
+def balance(sheet, steps, code, by):
+    """Bills aren't taken off."""
+    return int(
+        sum(units for day, each, units in sheet.holdings if each == code and day <= by)
+        + sum(step.receive for step in steps if step.target == code and step.arrives <= by)
+        - sum(step.spend for step in steps if step.source == code and step.day <= by)
+    )
+
+
+def cost_of(steps):
+    return sum(worth(step.spend, step.source) - worth(step.receive, step.target) for step in steps)
+
+
+def check_steps(sheet, steps):
+    unused, day = dict(sheet.quotes), TODAY
+    for at, step in enumerate(steps):
+        quote = unused.pop(step.name)
+        assert (step.source, step.target) == (quote.source, quote.target), step
+        assert step.source != "USD" and step.day >= day and is_open(step.day), step
+        assert step.spend <= balance(sheet, steps[:at], step.source, step.day), step
+        assert step.receive == quote.payout(step.spend) and step.receive > 0, step
+        assert step.arrives == quote.settlement(step.day) <= sheet.last_due(), step
+        day = step.day
+
+    # This raises an error if there's a round trip.
+    TopologicalSorter({
+        code: [step.source for step in steps if step.target == code] for code in CURRENCIES
+    }).prepare()
+
+
+def check_none_could_be_sooner(sheet, steps):
+    for step in steps:
+        for sooner in open_days(step.day)[:-1]:
+            moved = [each._replace(day=sooner) if each is step else each for each in steps]
+            assert any(balance(sheet, moved, each.source, each.day) < 0 for each in moved), step
+
+
+def check_bills(sheet, steps, table):
+    by_date = sorted((day, at, cents) for at, (day, cents) in enumerate(sheet.bills))
+    paid = 0
+    for row, (day, at, cents) in zip(table.splitlines()[1:], by_date, strict=True):
+        paid += cents
+        left = balance(sheet, steps, "USD", day) - paid
+        expected = f"{day} Supplier {at} {show(cents, 'USD')} {show(left, 'USD')}"
+        assert left >= 0 and row.split() == expected.split(), (row, expected)
+
+
+def check_totals(sheet, steps, totals):
+    total = read_units(re.search(r"Total cost: (\S+) USD", totals)[1])
+    assert total == sum(step.shown_cost for step in steps)
+    assert abs(total - cost_of(steps)) <= Fraction(1, 2)
+    assert all(abs(step.shown_cost - cost_of([step])) <= 1 for step in steps)
+
+    left = {code: balance(sheet, steps, code, datetime.date.max) for code in CURRENCIES}
+    left["USD"] -= sum(cents for _, cents in sheet.bills)
+    kept = " + ".join(show(units, code) for code, units in left.items() if units != 0)
+    assert totals.startswith(f"Kept: {kept or 'nothing'}\n"), kept
+
+
+def replay(sheet, printed):
+    """Returns the plan's steps."""
+    conversions, bills, totals = printed.split("\n\n")
+    steps = list(read_steps(conversions))
+    check_steps(sheet, steps)
+    check_none_could_be_sooner(sheet, steps)
+    check_bills(sheet, steps, bills)
+    check_totals(sheet, steps, totals)
+    return steps

@@ -1,0 +1,180 @@
+"""Random sheets, and what their terms mean according to README.md and NOTES.md.
+
+The checks start from these numbers, and not from what the program made of their text. Amounts are
+whole minor units, and worths are exact fractions of a US cent.
+"""
+import datetime
+import math
+import os
+import subprocess
+from dataclasses import dataclass
+from fractions import Fraction
+
+TODAY = datetime.date(2027, 1, 8)
+HOLIDAY = datetime.date(2027, 1, 12)
+
+# Each currency's decimals, and its worth.
+CURRENCIES = {
+    "USD": (2, "1 USD per USD"), "ARS": (2, "1450 ARS per USD"), "EUR": (2, "1.08 USD per EUR"),
+    "BRL": (2, "5.6 BRL per USD"), "USDC": (6, "1 USDC per USD"), "CLP": (0, "950 CLP per USD"),
+    "MXN": (2, "18.2 MXN per USD"), "GBP": (2, "0.79 GBP per USD"), "BTC": (8, "100000 USD per BTC"),
+}
+FOREIGN = list(CURRENCIES)[1:]
+
+
+def unit(code):
+    return 10 ** CURRENCIES[code][0]
+
+
+def minor_rate(rate, source, target):
+    """What one minor unit buys at a rate such as '1450 ARS per USD'."""
+    number, top, _, _ = rate.split()
+    return Fraction(number) ** (1 if top == target else -1) * unit(target) / unit(source)
+
+
+def share(percent):
+    return Fraction(percent.removesuffix("%")) / 100
+
+
+def worth(units, code):
+    return units * minor_rate(CURRENCIES[code][1], code, "USD")
+
+
+def units_worth(dollars, code):
+    return round(dollars * 100 / worth(1, code))
+
+
+def show(units, code):
+    whole, part = divmod(units, unit(code))
+    places = CURRENCIES[code][0]
+    return f"{whole:,}.{part:0{places}} {code}" if places else f"{whole:,} {code}"
+
+
+def days_on(count):
+    return TODAY + datetime.timedelta(count)
+
+
+def is_open(day):
+    return day.weekday() < 5 and day != HOLIDAY
+
+
+def open_days(last):
+    return [day for day in map(days_on, range((last - TODAY).days + 1)) if is_open(day)]
+
+
+@dataclass
+class Quote:
+    source: str
+    target: str
+    prices: list  # (start, rate, spread), first for the quote itself and then for each `tier` line
+    lag: int = 0
+    percent_fees: tuple = ()
+    flat_fees: tuple = ()  # (units, currency)
+    least: int = None
+    most: int = None
+
+    def lines(self, name):
+        (_, rate, spread), *tiers = self.prices
+        yield f"quote {name} {self.source} to {self.target}"
+        yield from (f"fee {percent}" for percent in self.percent_fees)
+        yield from given(rate=rate, spread=spread, settles=f"T+{self.lag}")
+        for start, rate, spread in tiers:
+            yield " ".join(given(tier=show(start, self.source), rate=rate, spread=spread))
+        yield from (f"fee {show(*fee)}" for fee in self.flat_fees)
+        yield from given(min=self.least and show(self.least, self.source))
+        yield from given(max=self.most and show(self.most, self.source))
+
+    def tiers(self):
+        """Yields each range of spends, with its rate after the spread and the percentage fees."""
+        rate, spread = None, "0%"
+        ends = [start - 1 for start, _, _ in self.prices[1:]] + [10 ** 18]
+        for (start, own_rate, own_spread), end in zip(self.prices, ends):
+            rate, spread = own_rate or rate, own_spread or spread
+            kept = (1 - share(spread)) * (1 - sum(map(share, self.percent_fees)))
+            low, high = max(start, self.least or 1), min(end, self.most or end)
+            if low <= high:
+                yield low, high, minor_rate(rate, self.source, self.target) * kept
+
+    def unrounded_payout(self, spend, rate):
+        before, after = (
+            sum(units for units, code in self.flat_fees if code == side)
+            for side in (self.source, self.target)
+        )
+        return (spend - before) * rate - after
+
+    def payout(self, spend):
+        """Returns None if the quote doesn't take this amount."""
+        for low, high, rate in self.tiers():
+            if low <= spend <= high:
+                return math.floor(self.unrounded_payout(spend, rate))
+        return None
+
+    def settlement(self, day):
+        later = (day + datetime.timedelta(count) for count in range(30))
+        return [each for each in later if is_open(each)][self.lag]
+
+
+def given(**terms):
+    return [f"{word} {value}" for word, value in terms.items() if value]
+
+
+@dataclass
+class Sheet:
+    holdings: list  # (day, currency, units)
+    bills: list  # (day, cents)
+    quotes: dict  # by name
+
+    def last_due(self):
+        return max(day for day, _ in self.bills)
+
+    def text(self):
+        lines = [f"today {TODAY}", f"holiday {HOLIDAY}"]
+        for code in FOREIGN:
+            places, rate = CURRENCIES[code]
+            lines.append(f"currency {code} decimals {places} worth {rate}")
+        lines += [f"hold {show(units, code)} from {day}" for day, code, units in self.holdings]
+        for at, (day, cents) in enumerate(self.bills):
+            lines.append(f"bill {show(cents, 'USD')} due {day} Supplier {at}")
+        for name, quote in self.quotes.items():
+            lines += quote.lines(name)
+        return "\n".join(lines)
+
+    def run(self, *options):
+        """Gives the sheet to the built program, and returns its exit code and output."""
+        run = subprocess.run(
+            [os.environ["PROGRAM"], *options], input=self.text(), capture_output=True, text=True
+        )
+        assert not run.stderr, run.stderr
+        return run.returncode, run.stdout
+
+
+def random_quote(rng, source, target, most_tiers=3):
+    """Draws every kind of term. No rate beats the worths, so the quotes form no profitable loop."""
+    def percent(low, high):
+        return f"{rng.uniform(low, high):.2f}%"
+
+    def size(low, high, code=source):
+        return units_worth(rng.uniform(low, high), code)
+
+    def rate():
+        fair = worth(unit(source), source) / worth(unit(target), target)
+        offered = fair * rng.uniform(0.995, 0.9999)
+        return rng.choice([
+            f"{offered:.14f} {target} per {source}", f"{1 / offered:.14f} {source} per {target}"
+        ])
+
+    start, prices = 0, [(1, rate(), percent(0.2, 2.5) if rng.random() < 0.9 else None)]
+    for _ in range(rng.randint(0, most_tiers)):
+        start += size(3000, 15000)
+        spread = percent(0, 1.2)
+        prices.append((start, *rng.choice([(None, spread), (rate(), None), (rate(), spread)])))
+    payers = rng.choices([source, target], k=rng.choice([0, 0, 1, 1, 2]))
+    least = size(1000, 35000) if rng.random() < 0.5 else None
+    return Quote(
+        source, target, prices,
+        lag=rng.choice([0, 0, 1, 1, 2, 3]),
+        percent_fees=[percent(0.05, 0.4) for _ in range(rng.choice([0, 0, 1, 2]))],
+        flat_fees=[(size(2, 25, code), code) for code in payers],
+        least=least,
+        most=(least or 0) + size(20000, 90000) if rng.random() < 0.8 else None,
+    )

@@ -6,12 +6,13 @@ The replay starts from the numbers that went into the sheet, so it also covers r
 import random
 from collections import Counter
 from dataclasses import replace
+from functools import partial
 
 from replay import replay
-from sheets import FOREIGN, TODAY, Sheet, days_on, random_quote, units_worth
+from sheets import FOREIGN, TODAY, Sheet, days_on, random_quote, tally, units_worth
 
 
-def random_sheet(rng, quote_count, bill_count):
+def random_sheet(quote_count, bill_count, rng):
     holdings = [(TODAY, code, units_worth(rng.uniform(20000, 60000), code)) for code in FOREIGN]
     for code in ["USD"] + FOREIGN[:3]:
         holdings.append((days_on(rng.randint(1, 10)), code, units_worth(9000, code)))
@@ -61,13 +62,16 @@ def steps_that_a_min_forbids(sheet):
     return sum(step.spend < (sheet.quotes[step.name].least or 0) for step in steps)
 
 
-seen = Counter()
-for seed, (quote_count, bill_count) in enumerate([(20, 8)] * 20 + [(60, 30), (20, 2000)]):
-    sheet = random_sheet(random.Random(seed), quote_count, bill_count)
-    print("seed", seed)
-    seen["a min"] += steps_that_a_min_forbids(sheet)
+def check(sheet):
+    seen = Counter({"a min": steps_that_a_min_forbids(sheet)})
     for step in planned_steps(sheet):
         seen.update(terms_at_work(sheet.quotes[step.name], step))
+    return seen
 
-# A term is only tested if a plan has used it.
-assert min(seen.values()) >= 3, seen
+
+if __name__ == "__main__":
+    sizes = [(20, 8)] * 20 + [(60, 30), (20, 2000)]
+    seen = tally([(partial(random_sheet, *size), check) for size in sizes])
+
+    # A term is only tested if it has made a difference to a plan.
+    assert min(seen.values()) >= 3, seen

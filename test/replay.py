@@ -92,3 +92,13 @@ def replay(sheet, printed):
     check_bills(sheet, steps, bills)
     check_totals(sheet, steps, totals)
     return steps
+
+
+def features(sheet, steps):
+    """What a plan has in it, so that a script can tell whether its sheets were hard enough."""
+    brought = {step.target for step in steps}
+    return {
+        "a route of two steps": any(step.source in brought for step in steps),
+        "a split": sum(step.target == "USD" for step in steps) > 1,
+        "a higher tier": any(step.spend > next(sheet.quotes[step.name].tiers())[1] for step in steps),
+    }

@@ -6,7 +6,10 @@ whole minor units, and worths are exact fractions of a US cent.
 import datetime
 import math
 import os
+import random
 import subprocess
+from collections import Counter
+from concurrent.futures import ProcessPoolExecutor
 from dataclasses import dataclass
 from fractions import Fraction
 
@@ -178,3 +181,40 @@ def random_quote(rng, source, target, most_tiers=3):
         least=least,
         most=(least or 0) + size(20000, 90000) if rng.random() < 0.8 else None,
     )
+
+
+def short_sheet(rng):
+    """Real amounts, but few enough quotes for the model. `in` and `out` are a route of two steps."""
+    start, middle, other = foreign = rng.sample(FOREIGN, 3)
+    pairs = {
+        "in": (start, middle), "out": (middle, "USD"),
+        "direct": (rng.choice([start, other]), "USD"), "any": rng.sample(foreign + ["USD"], 2),
+    }
+    holdings = []
+    for code in [start, other] + rng.sample(foreign + ["USD"], rng.randint(0, 2)):
+        day = TODAY if rng.random() < 0.8 else days_on(rng.randint(1, 5))
+        holdings.append((day, code, units_worth(rng.uniform(5000, 50000), code)))
+    bills = [
+        (days_on(rng.randint(3, 10)), rng.randint(1_000_00, 22_000_00))
+        for _ in range(rng.randint(1, 3))
+    ]
+    quotes = {name: random_quote(rng, *pair, most_tiers=2) for name, pair in pairs.items()}
+    return Sheet(holdings, bills, quotes)
+
+
+def tally(cases):
+    """Each case draws a sheet and checks it. Adds up what the checks say that they came across."""
+    seen = Counter()
+    with ProcessPoolExecutor(4) as pool:
+        for found in pool.map(try_case, range(len(cases)), cases):
+            seen.update(found)
+    return seen
+
+
+def try_case(seed, case):
+    draw, check = case
+    sheet = draw(random.Random(seed))
+    try:
+        return check(sheet)
+    except Exception as error:
+        raise AssertionError(f"on this sheet:\n{sheet.text()}") from error

@@ -1,0 +1,152 @@
+"""The cheapest plan for a sheet of a few quotes, found the slow and plain way, at any size.
+
+It tries every choice of quotes, tiers and days, and solves a small linear program for the amounts.
+It shares nothing with the program, and mustn't.
+"""
+import itertools
+import math
+from collections import namedtuple
+from fractions import Fraction
+from graphlib import CycleError, TopologicalSorter
+
+from sheets import open_days, worth
+
+Deal = namedtuple("Deal", "quote day arrives low high rate")
+
+
+def unrounded_cost(sheet):
+    """The least cost in cents if minor units could be split, or None if even then there's no plan."""
+    answers = (minimize(*program(sheet, deals)) for deals in choices(sheet))
+    return min((cost for cost, _ in filter(None, answers)), default=None)
+
+
+def has_plan(sheet, under=math.inf):
+    """Says whether a plan in whole minor units costs less than so many cents."""
+    return any(has_whole_answer(*program(sheet, deals), under) for deals in choices(sheet))
+
+
+def choices(sheet):
+    days = open_days(sheet.last_due())
+    options = [
+        [None] + [
+            Deal(quote, day, quote.settlement(day), *tier)
+            for day in days if quote.settlement(day) in days for tier in quote.tiers()
+        ]
+        for quote in sheet.quotes.values() if quote.source != "USD"
+    ]
+    for choice in itertools.product(*options):
+        deals = list(filter(None, choice))
+        if all(is_prompt(sheet, days, deals, deal) for deal in deals) and not has_round_trip(deals):
+            yield deals
+
+
+def is_prompt(sheet, days, deals, deal):
+    """If none of its currency has come in since the business day before, it could be made then."""
+    arrivals = [day for day, code, _ in sheet.holdings if code == deal.quote.source]
+    arrivals += [each.arrives for each in deals if each.quote.target == deal.quote.source]
+    return any(deal.day == next((day for day in days if day >= each), None) for each in arrivals)
+
+
+def has_round_trip(deals):
+    order = TopologicalSorter()
+    for deal in deals:
+        order.add(deal.quote.target, deal.quote.source)
+    try:
+        order.prepare()
+    except CycleError:
+        return True
+    return False
+
+
+def program(sheet, deals):
+    """Returns the cost, and the sums that mustn't be negative.
+
+    Each is a list: a factor for what each deal receives, one for what each spends, and a constant.
+    """
+    def row(receive=lambda _: 0, spend=lambda _: 0, constant=0):
+        return [*map(receive, deals), *map(spend, deals), constant]
+
+    def balance(code, by):
+        held = sum(units for day, each, units in sheet.holdings if each == code and day <= by)
+        owed = sum(cents for day, cents in sheet.bills if code == "USD" and day <= by)
+        return row(
+            lambda deal: int(deal.quote.target == code and deal.arrives <= by),
+            lambda deal: -int(deal.quote.source == code and deal.day <= by),
+            held - owed,
+        )
+
+    def terms(deal):
+        def only(factor):
+            return lambda each: factor if each is deal else 0
+
+        return [
+            row(spend=only(1), constant=-deal.low),
+            row(spend=only(-1), constant=deal.high),
+            row(receive=only(1), constant=-1),
+            row(only(-1), only(deal.rate), deal.quote.unrounded_payout(0, deal.rate)),
+        ]
+
+    cost = row(lambda deal: -worth(1, deal.quote.target), lambda deal: worth(1, deal.quote.source))
+    limits = [each for deal in deals for each in terms(deal)]
+    limits += [balance(deal.quote.source, deal.day) for deal in deals]
+    limits += [balance("USD", day) for day, _ in sheet.bills]
+    return cost, limits
+
+
+def has_whole_answer(cost, limits, under):
+    """Splits on the first amount that isn't whole, and tries the parts breadth first."""
+    waiting = [limits]
+    for current in waiting:
+        assert len(waiting) < 20_000, "this is too close a call for the model"
+        least, amounts = minimize(cost, current) or (math.inf, [])
+        if least >= under:
+            continue
+        at = next((at for at, amount in enumerate(amounts) if amount % 1), None)
+        if at is None:
+            return True
+        for sign in (1, -1):
+            factors = [sign * (other == at) for other in range(len(amounts))]
+            waiting.append(current + [factors + [math.floor(-sign * amounts[at])]])
+    return False
+
+
+def minimize(cost, limits):
+    """Returns the least cost and its amounts, or None if the limits can't be met.
+
+    This is the criss-cross method. Each row gives one variable in terms of the columns' variables,
+    which are 0. The first variable that's negative, or that would lower the cost, is swapped with
+    the first that can mend that.
+    """
+    count = len(cost) - 1
+    columns, rows = list(range(count)), list(range(count, count + len(limits)))
+    table = limits + [cost]
+    while True:
+        faults = [(name, at, None) for at, name in enumerate(rows) if table[at][-1] < 0]
+        faults += [(name, None, at) for at, name in enumerate(columns) if table[-1][at] < 0]
+        if not faults:
+            values = {name: table[at][-1] for at, name in enumerate(rows)}
+            return table[-1][-1], [values.get(name, 0) for name in range(count)]
+
+        _, row, column = min(faults)
+        if column is None:
+            mends = [(name, row, at) for at, name in enumerate(columns) if table[row][at] > 0]
+        else:
+            mends = [(name, at, column) for at, name in enumerate(rows) if table[at][column] < 0]
+        if not mends:
+            return None  # Every amount has a limit, so the cost can't be unbounded.
+
+        _, row, column = min(mends)
+        table = pivot(table, row, column)
+        rows[row], columns[column] = columns[column], rows[row]
+
+
+def pivot(table, row, column):
+    inverse = 1 / Fraction(table[row][column])
+    solved = [-each * inverse if each else 0 for each in table[row]]
+    solved[column] = inverse
+
+    def substituted(old):
+        factor, rest = old[column], old[:column] + [0] + old[column + 1:]
+        return [a + factor * b if b else a for a, b in zip(rest, solved)] if factor else old
+
+    return [solved if at == row else substituted(old) for at, old in enumerate(table)]

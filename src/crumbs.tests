@@ -1,4 +1,5 @@
 import ./reader
+import ./small_sheets { least_cost, random_sheet, sixths }
 
 // Returns the quotes that are used before and after the sweep. The last 5 cents are a little
 // cheaper through `spare` than through `main`, unless `main` can't bring them at all.
@@ -25,4 +26,32 @@ fn quotes_used(euros: Str) -> (List<Int>, List<Int>) {
 test "a crumb goes, unless a bill depends on it" {
   expect quotes_used("2,000") == ([0, 1], [0])
   expect quotes_used("1,000") == ([0, 1], [0, 1])
+}
+
+// Returns how many steps the sweep took out.
+fn expect_near_the_best(sheet: Sheet) -> Int {
+  least = least_cost(sheet) else return 0
+
+  // A search that's cut short may be further off, but by no more than it admits.
+  for branches in [3, 6] {
+    :found(early) = search.cheapest(sheet, Limits { branches }) else continue
+    shown = sweep(sheet, early, Limits { branches })
+    expect sixths(shown.cost.minus(shown.doubt else whole(25))) <= least
+  }
+
+  :found(found) = search.cheapest(sheet) else panic("a plan was missed")
+  swept = sweep(sheet, found, Limits {})
+  cost = swept.plan.steps.sum(
+    step => step.spend * sixths(sheet.currencies[step.from].worth)
+      - step.receive * sixths(sheet.currencies[step.to].worth)
+  )
+  expect sixths(swept.cost) == cost and swept.doubt is none
+  expect least <= cost <= least + 6 * 25
+  found.plan.steps.size - swept.plan.steps.size
+}
+
+test "rounding and sweeping together lose no more than 25 cents against every other plan" {
+  set_time_limit(120s)
+  removed = List.filled_by(1000, seed => expect_near_the_best(random_sheet(seed, 10 + seed % 50)))
+  expect removed.count(count => count > 0) > 20
 }

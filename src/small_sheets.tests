@@ -1,0 +1,142 @@
+// Sheets of so few minor units that every plan can be tried, and the model that tries them.
+import random
+import ./fraction { Fraction }
+import ./quotes { Quote, Tier }
+import ./sheet { Bill, Currency, Holding, Sheet }
+
+const thursday = 0
+const last_day = 5  // the Tuesday after
+
+// A foreign unit is worth a few cents, times `scale`. At 20 or so, the allowance of 25 cents is
+// about a unit, and some steps are crumbs.
+pub fn random_sheet(seed: Int, scale: Int = 1) -> Sheet {
+  var rng = random.new(seed), sheet = Sheet { today: thursday }
+  for code in ["A", "B", "C"][..rng.between(2, 3)] {
+    worth = fraction.ratio(rng.between(2, 6) * scale, rng.between(1, 3))
+    sheet.currencies.push(Currency { code, places: 0, worth })
+  }
+
+  count = sheet.currencies.size
+  for _ in 0..rng.between(2, 4) {
+    day = if rng.chance(0.7) { thursday } else { rng.below(last_day) }
+    currency = rng.below(count)
+    amount = rng.between(2, 9) * if currency == 0 { scale } else { 1 }
+    sheet.holdings.push(Holding { currency, amount, day })
+  }
+
+  for _ in 0..rng.between(1, 3) {
+    cents = rng.between(scale, 6 * scale)
+    sheet.bills.push(Bill { name: "bill", cents, due: rng.between(0, last_day) })
+  }
+
+  for at in 0..rng.between(2, 5) {
+    from = if rng.chance(0.05) { 0 } else { rng.between(1, count - 1) }
+    to = if from != 0 and rng.chance(0.5) { 0 } else { (from + rng.between(1, count - 1)) % count }
+    fair = sheet.currencies[from].worth.over(sheet.currencies[to].worth)
+    var tiers = List<Tier>(), low = rng.between(1, 3)
+    for _ in 0..rng.between(1, 3) {
+      high = low + rng.below(4)
+      tiers.push(Tier { low, high, rate: fair.times(fraction.ratio(rng.between(6, 12), 10)) })
+      low = high + 1
+    }
+
+    (fee_before, fee_after, lag) =
+      (rng.below(3) / 2, rng.below(3) / 2, rng.below(4) / 2 + rng.below(5) / 4)
+    sheet.quotes.push(Quote { name: "{at}", from, to, lag, fee_before, fee_after, tiers })
+  }
+
+  sheet
+}
+
+// The model, which shares no logic with the search or with the check of a plan.
+const open_days: List<Int> = [0, 1, 4, 5]
+
+data Trade { from: Int, to: Int, day: Int, arrives: Int, spend: Int, receive: Int }
+
+fn every_trade(sheet: Sheet, quote: Quote) -> List<Trade> {
+  var found = List<Trade>()
+  for tier in quote.tiers {
+    (top, bottom) =
+      (tier.rate.top.to_int() else panic("small"), tier.rate.bottom.to_int() else panic("small"))
+    for spend in tier.low..=tier.high {
+      receive = (spend - quote.fee_before) * top / bottom - quote.fee_after
+      for at, day in open_days {
+        arrives = open_days.get(at + quote.lag) else continue
+        if receive > 0 and sheet.bills.any(bill => arrives <= bill.due) {
+          found.push(Trade { from: quote.from, to: quote.to, day, arrives, spend, receive })
+        }
+      }
+    }
+  }
+
+  found
+}
+
+fn cash(sheet: Sheet, trades: [Trade], currency: Int, day: Int) -> Int {
+  var total = 0
+  for each in sheet.holdings {
+    if each.currency == currency and each.day <= day { total += each.amount }
+  }
+
+  for each in sheet.bills {
+    if currency == 0 and each.due <= day { total -= each.cents }
+  }
+
+  for each in trades {
+    if each.to == currency and each.arrives <= day { total += each.receive }
+    if each.from == currency and each.day <= day { total -= each.spend }
+  }
+
+  total
+}
+
+// Worths have bottoms of 1 to 3, so costs are whole in sixths of a cent.
+pub fn sixths(cents: Fraction) -> Int {
+  cents.times_int(6).rounded(:floor).to_int() else panic("small")
+}
+
+// Adds trades in every possible order in which no currency comes in after some of it has gone out.
+// Those are the plans without a round trip.
+fn least_after(
+  sheet: Sheet,
+  options: [List<Trade>],
+  edit trades: List<Trade>,
+  edit used: List<Int>,
+) -> Int? {
+  var best: Int? = none
+  if sheet.bills.all(bill => cash(sheet, trades, 0, bill.due) >= 0) {
+    best = trades.sum(
+      each => each.spend * sixths(sheet.currencies[each.from].worth)
+        - each.receive * sixths(sheet.currencies[each.to].worth)
+    )
+  }
+
+  for at, choices in options {
+    quote = sheet.quotes[at]
+    if quote.from == 0 or used.has(at) or trades.any(each => each.from == quote.to) { continue }
+
+    // Neighbors that don't feed each other only need trying in one order.
+    if used.last() is some(last) and last > at and sheet.quotes[last].to != quote.from { continue }
+    used.push(at)
+    for trade in choices {
+      trades.push(trade)
+      if open_days.all(day => cash(sheet, trades, trade.from, day) >= 0) {
+        if least_after(sheet, options, edit trades, edit used) is some(cost) {
+          best = min(cost, best else cost)
+        }
+      }
+
+      _ = trades.pop()
+    }
+
+    _ = used.pop()
+  }
+
+  best
+}
+
+// Returns the cost of the best plan in sixths of a cent, or none if there's no plan.
+pub fn least_cost(sheet: Sheet) -> Int? {
+  var trades = List<Trade>(), used = List<Int>()
+  least_after(sheet, sheet.quotes.map(quote => every_trade(sheet, quote)), edit trades, edit used)
+}

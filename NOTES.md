@@ -37,7 +37,9 @@
   below if it doesn't give its own.
 - A step that brings less than a dollar's worth is left out if the other steps can do without it,
   within the 25 cents.
-- The cost of one more dollar is worked out before rounding to minor units.
+- The cost of one more dollar is worked out before rounding to minor units, and is never below a
+  dollar. Only 25 cents of a plan's loss to rounding are left out, so where a minor unit is worth more
+  than that, the cost includes having to convert a whole one.
 - Loops are judged at each quote's best tier, after its spread and percentage fees. The loops that are
   listed share no quote, and removing their quotes leaves no profitable loop.
 - A sheet needs a bill. Bills are in dollars, and an overdue one is refused. A holding that's dated

@@ -18,10 +18,17 @@ pub fn next_dollar(sheet: Sheet, found: Found, limits: Limits) -> NextDollar {
   extra = Bill { name: "one more dollar", cents: cents_in_a_dollar, due: sheet.last_due() }
   match search.cheapest(Sheet { ..sheet, bills: sheet.bills + [extra] }, limits) {
     :found(more) if more.doubt is none =>
-      :costs(more.unrounded_cost.minus(found.unrounded_cost).plus(whole(cents_in_a_dollar)))
+      :costs(added_cost(found, more).plus(whole(cents_in_a_dollar)))
     :found(_) | :undecided => :unknown
     :impossible => :impossible
   }
+}
+
+// Owing more never makes the conversions cheaper. It can only look that way when the second search
+// leaves out a larger loss to rounding than the first did.
+fn added_cost(found: Found, more: Found) -> Fraction {
+  difference = more.unrounded_cost.minus(found.unrounded_cost)
+  if difference.sign() < 0 { whole(0) } else { difference }
 }
 
 // `owed` is the total of the bills that are due by `day`, and `raised` is the most dollars that

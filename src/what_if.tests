@@ -1,4 +1,5 @@
 import ./reader
+import ./small_sheets { least_cost, random_sheet, sixths }
 
 // The cheap route brings up to 990 dollars. The other has a fee, and brings up to 945 more.
 fn two_routes(bill: Str) -> Sheet {
@@ -51,4 +52,66 @@ test "the shortfall is on the first date that can't be met" {
 
   sheet.bills.push(Bill { name: "a cent too many", cents: 1, due: today })
   expect shortfall(sheet, Limits {}) == Shortfall { day: today, owed: 1000_01, raised: 1000_00 }
+}
+
+// Returns true if there's another dollar to be had.
+fn expect_true_next_dollar(sheet: Sheet) -> Bool {
+  least = least_cost(sheet) else return false
+  :found(found) = search.cheapest(sheet) else panic("a plan was missed")
+  answer = next_dollar(sheet, found, Limits {})
+
+  var higher = copy sheet
+  higher.bills.sort_by(bill => -bill.due)
+  higher.bills[0].cents += 100
+  more = least_cost(higher) else {
+    expect answer is :impossible
+    return false
+  }
+
+  :costs(cents) = answer else panic("a plan for one more dollar was missed")
+  expect (sixths(cents) - (6 * 100 + more - least)).abs() <= 6 * 25
+  expect sixths(cents) >= 6 * 100  // Owing more never makes the conversions cheaper.
+  true
+}
+
+test "the next dollar is within the rounding of what trying every plan finds" {
+  set_time_limit(120s)
+  had = List.filled_by(1500, seed => expect_true_next_dollar(random_sheet(seed, 30 + seed % 200)))
+  expect had.count(it => it) > 200
+}
+
+test "a dollar that the plan has left over costs a dollar, and not less" {
+  // Whole units are worth dollars here, so each search leaves out a different loss to rounding.
+  sheet = reader.read("""
+    today 2027-01-07
+    currency AAA decimals 0 worth 3.0667 USD per AAA
+    currency BBB decimals 0 worth 3.68 USD per BBB
+    hold 7 AAA
+    bill 6.51 USD due 2027-01-08 Acme
+    bill 8.24 USD due 2027-01-12 Bolt
+    quote swap AAA to BBB
+      rate 0.5834 BBB per AAA
+      min 3 AAA
+      max 6 AAA
+      settles T+1
+    quote slow AAA to USD
+      rate 3.68 USD per AAA
+      fee 1 AAA
+      max 3 AAA
+      settles T+2
+    quote later BBB to USD
+      rate 4.416 USD per BBB
+      tier 3 BBB spread 50%
+      tier 4 BBB spread 0%
+      settles T+1
+    quote now BBB to USD
+      rate 4.416 USD per BBB
+      tier 4 BBB spread 25%
+      fee 0.01 USD
+      min 2 BBB
+      settles T+0
+    """)
+  :found(found) = search.cheapest(sheet) else panic("the bills can be covered")
+  :costs(cents) = next_dollar(sheet, found, Limits {}) else panic("there's a dollar to spare")
+  expect cents.fixed(2) == "100.00"
 }

@@ -40,6 +40,9 @@
 - The cost of one more dollar is worked out before rounding to minor units, and is never below a
   dollar. Only 25 cents of a plan's loss to rounding are left out, so where a minor unit is worth more
   than that, the cost includes having to convert a whole one.
+- In a shortfall, the dollars that are said to arrive in time can really be raised, and are within 25
+  cents of the most that can. If a search stops before it's sure of the date or that amount, the
+  output says only that the bills can't be covered.
 - Loops are judged at each quote's best tier, after its spread and percentage fees. The loops that are
   listed share no quote, and removing their quotes leaves no profitable loop.
 - A sheet needs a bill. Bills are in dollars, and an overdue one is refused. A holding that's dated

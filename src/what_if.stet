@@ -39,7 +39,7 @@ pub data Shortfall { day: Day, owed: i128, raised: i128 }
 // none if a search stopped before it could tell.
 pub fn shortfall(sheet: Sheet, limits: Limits) -> Shortfall? {
   dates = Set.of(sheet.bills.map(bill => bill.due)).keys().sorted()
-  met = dates[..dates.size - 1].partition_point(day => can_meet(sheet, day, limits))
+  met = dates[..dates.size - 1].partition_point(day => may_be_met(sheet, day, limits))
   day = dates[met]
 
   // If only dollars are worth anything, the cheapest plan is the one that brings the most of them.
@@ -56,8 +56,10 @@ pub fn shortfall(sheet: Sheet, limits: Limits) -> Shortfall? {
   if most.doubt is none and raised < owed { Shortfall { day, owed, raised } } else { none }
 }
 
-fn can_meet(sheet: Sheet, day: Day, limits: Limits) -> Bool {
+// A search that stops early doesn't rule its date out. If that date can't be met after all, the
+// search for the most dollars finds no plan, so no later date is named in its place.
+fn may_be_met(sheet: Sheet, day: Day, limits: Limits) -> Bool {
   var shorter = copy sheet
   shorter.bills.retain(bill => bill.due <= day)
-  search.cheapest(shorter, limits) is :found(_)
+  search.cheapest(shorter, limits) is not :impossible
 }

@@ -115,3 +115,57 @@ test "a dollar that the plan has left over costs a dollar, and not less" {
   :costs(cents) = next_dollar(sheet, found, Limits {}) else panic("there's a dollar to spare")
   expect cents.fixed(2) == "100.00"
 }
+
+// The sheet with no later bills, and with this much due by this day in all.
+fn can_raise(sheet: Sheet, day: Day, total: Int) -> Bool {
+  earlier = sheet.bills.filter(bill => bill.due < day)
+  last = Bill { name: "the rest", cents: total - earlier.sum(bill => Int(bill.cents)), due: day }
+  least_cost(Sheet { ..sheet, bills: earlier + [last] }) is not none
+}
+
+// Returns true if a shortfall was named.
+fn expect_true_shortfall(sheet: Sheet, branches: Int) -> Bool {
+  if search.cheapest(sheet, Limits { branches }) is not :impossible { return false }
+  gap = shortfall(sheet, Limits { branches }) else {
+    expect branches < search.usual_branches
+    return false
+  }
+
+  expect sheet.bills.any(bill => bill.due == gap.day)
+  expect gap.owed == sheet.bills.filter(bill => bill.due <= gap.day).sum(bill => Int(bill.cents))
+  expect can_raise(sheet, gap.day, Int(gap.raised))
+  expect not can_raise(sheet, gap.day, Int(gap.owed))
+  expect not can_raise(sheet, gap.day, Int(gap.raised) + 26)
+  true
+}
+
+test "a shortfall is real and is the first, even if the search is cut short" {
+  set_time_limit(120s)
+  branches = each(1, 3, 6, search.usual_branches)
+  named = List.filled_by(
+    1500,
+    seed => expect_true_shortfall(random_sheet(seed, 1 + seed % 3 * 10), branches),
+  )
+  expect named.count(it => it) > 200
+}
+
+test "a date isn't blamed just because the search for it was cut short" {
+  // The first bill takes all 6 AAA through `even`, which a short search doesn't get to.
+  sheet = reader.read("""
+    today 2027-01-07
+    currency AAA decimals 0 worth 75 AAA per USD
+    hold 6 AAA
+    bill 0.08 USD due 2027-01-07 Acme
+    bill 0.18 USD due 2027-01-08 Bolt
+    quote even AAA to USD
+      rate 75 AAA per USD
+      min 2 AAA
+      settles T+0
+    quote uneven AAA to USD
+      rate 0.0147 USD per AAA
+      max 4 AAA
+      settles T+0
+    """)
+  expect shortfall(sheet, Limits { branches: 1 }) is none
+  expect shortfall(sheet, Limits {}) == Shortfall { day: sheet.today + 1, owed: 26, raised: 8 }
+}

@@ -21,6 +21,9 @@ pub type Terms {
   most: Amount? = none,
   tier_lines: List<TierLine> = [],
 }
+  claim every at, line in @tier_lines {
+    line.start >= 1 and every below in @tier_lines[..at] { below.start < line.start }
+  }
 
 pub fn is_term(word: Str) -> Bool {
   word is "rate" | "spread" | "fee" | "settles" | "min" | "max" | "tier"
@@ -108,6 +111,8 @@ fn Terms.add_tier(edit self, start: Amount, price: [Str]) {
 }
 
 pub fn Terms.finish(self) -> Quote {
+  claim if succeeds { @are_sound(result.tiers) }
+
   lag = @lag else fail mistake("{@name} needs a line such as 'settles T+1'")
   tiers = @tiers()
   if tiers.is_empty() {
@@ -125,7 +130,17 @@ pub fn Terms.finish(self) -> Quote {
   }
 }
 
+// No tier takes an amount below the min or above the max, and no amount has two prices.
+spec fn Terms.are_sound(self, tiers: [Tier]) -> Bool {
+  every at, tier in tiers {
+    (@least else 1) <= tier.low <= tier.high <= (@most else max_amount)
+      and every below in tiers[..at] { below.high < tier.low }
+  }
+}
+
 fn Terms.tiers(self) -> List<Tier> {
+  claim if succeeds { @are_sound(result) }
+
   one = fraction.whole(1)
   if not one.exceeds(@fee_share) { fail mistake("{@name} has fees of 100% or more") }
   var rate = @rate else fail mistake("{@name} needs a 'rate' line")
@@ -133,6 +148,11 @@ fn Terms.tiers(self) -> List<Tier> {
   var tiers = List<Tier>()
   lines = [TierLine { start: 1 }] + @tier_lines
   for index, line in lines {
+    invariant @are_sound(tiers)
+    invariant if lines.get(index) is some(next) {
+      every tier in tiers { tier.high < next.start }
+    }
+
     if line.rate is some(given) { rate = given }
     if line.spread is some(given) { spread = given }
     end = if lines.get(index + 1) is some(next) { next.start - 1 } else { max_amount }

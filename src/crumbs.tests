@@ -1,10 +1,10 @@
 import ./reader
 import ./small_sheets { least_cost, random_sheet, sixths }
 
-// Returns the quotes that are used before and after the sweep. The last 5 cents are a little
-// cheaper through `spare` than through `main`, unless `main` can't bring them at all.
-fn quotes_used(euros: Str) -> (List<Int>, List<Int>) {
-  sheet = reader.read("""
+// The last 5 cents are a little cheaper through `spare` than through `main`, unless `main` can't
+// bring them at all.
+fn with_a_crumb(euros: Str) -> Sheet {
+  reader.read("""
     today 2027-01-04
     currency EUR decimals 2 worth 1 EUR per USD
     currency BRL decimals 2 worth 5 BRL per USD
@@ -18,6 +18,11 @@ fn quotes_used(euros: Str) -> (List<Int>, List<Int>) {
       rate 5 BRL per USD
       settles T+0
     """)
+}
+
+// Returns the quotes that are used before and after the sweep.
+fn quotes_used(euros: Str) -> (List<Int>, List<Int>) {
+  sheet = with_a_crumb(euros)
   :found(found) = search.cheapest(sheet) else panic("the bill can be covered")
   swept = sweep(sheet, found, Limits {})
   (found.plan.steps.map(step => Int(step.quote)), swept.plan.steps.map(step => Int(step.quote)))
@@ -26,6 +31,14 @@ fn quotes_used(euros: Str) -> (List<Int>, List<Int>) {
 test "a crumb goes, unless a bill depends on it" {
   expect quotes_used("2,000") == ([0, 1], [0])
   expect quotes_used("1,000") == ([0, 1], [0, 1])
+}
+
+test "what a sweep gives up is added to the doubt of a search that was cut short" {
+  sheet = with_a_crumb("2,000")
+  :found(found) = search.cheapest(sheet) else panic("the bill can be covered")
+  swept = sweep(sheet, Found { ..found, doubt: whole(100) }, Limits {})
+  expect swept.cost.minus(found.cost).reduced() == whole(1)
+  expect swept.doubt?.reduced() == whole(101)
 }
 
 // Returns how many steps the sweep took out.

@@ -83,6 +83,22 @@ test "a quote that beats the worths is pointed out" with scenarios {
   })
 }
 
+test "holdings and bills may add up to more than the largest amount" with scenarios {
+  most = "10,000,000,000,000,000"
+  var input = "today 2027-01-08\ncurrency EUR decimals 2 worth 1 USD per EUR\n"
+  for name in ["a", "b"] {
+    input.add("hold {most} EUR\nhold {most} EUR\nbill {most} USD due 2027-01-08 Acme\n")
+    input.add("quote {name} EUR to USD\nrate 1 USD per EUR\nsettles T+0\n")
+  }
+
+  with_tool(() => {
+    run = run_command("", input: input)
+    expect run.exit_code == 0
+    expect run.stdout.contains("Kept: 20,000,000,000,000,000.00 EUR\nTotal cost: 0.00 USD\n")
+    expect run.stdout.ends_with("One more dollar by 2027-01-08 can't be had\n")
+  })
+}
+
 test "a search that stops early says so" with scenarios {
   with_tool(() => {
     run = run_command("startup --effort 1")

@@ -78,7 +78,7 @@ test "money isn't spent before it has arrived" {
 
 test "a step has to be what its quote offers" {
   expect not is_approved([Step { ..buy, spend: 99_999 }, wire])
-  expect not is_approved([Step { ..buy, quote: each(1, 2, 3) }, wire])
+  expect not is_approved([Step { ..buy, quote: each(1, 2, 3, 7) }, wire])
   expect not is_approved([Step { ..buy, day: friday - 1, arrives: friday - 1 }, wire])
   expect not is_approved([buy, Step { ..wire, day: friday + 1 }])
   expect not is_approved([buy, Step { ..wire, arrives: friday }])

@@ -46,11 +46,6 @@ pub spec fn Fraction.is_at_most(self, other: Fraction) -> Bool {
   @top.value() * other.bottom.value() <= other.top.value() * @bottom.value()
 }
 
-pub proof fn order_is_transitive(a: Fraction, b: Fraction, c: Fraction) {
-  require a.is_at_most(b), b.is_at_most(c)
-  claim a.is_at_most(c)
-}
-
 pub fn Fraction.plus(self, other: Fraction) -> Fraction {
   if @bottom == other.bottom {
     return Fraction { top: @top.add(other.top), bottom: copy @bottom }

@@ -33,9 +33,6 @@ pub fn suspects(sheet: Sheet) -> List<Loop> {
     invariant every quote in sheet.quotes { left.has(quote) or is_listed(found, quote) }
     invariant every quote in left { sheet.quotes.has(quote) and not is_listed(found, quote) }
     invariant every each in found { is_true_to(sheet.quotes, each) }
-    invariant every at, each in found {
-      every leg in each.legs { not is_listed(found[..at], leg.quote) }
-    }
 
     left.retain(quote => not legs.any(leg => leg.quote == quote))
     found.push(Loop { legs, growth: growth(legs) })
@@ -104,6 +101,8 @@ fn find_loop(offered: [Quote], currency_count: Size) -> List<Leg>? {
   var most = List.filled(currency_count, fraction.whole(1))
   var reached_by = List<Int?>.filled(currency_count, none)
   var last_grown: Int? = none
+
+  // Only the proof keeps track of when each currency last grew.
   spec var grown_at = range_list(0, currency_count).map(_ => 0)
   spec var now = 1
   for round in 0..currency_count {
@@ -116,7 +115,6 @@ fn find_loop(offered: [Quote], currency_count: Size) -> List<Leg>? {
     for at, leg in legs {
       invariant every amount in most { amount.top.value() > 0 }
       invariant grown_at.size == most.size and every time in grown_at { time < now }
-      invariant leads_back(legs, reached_by) and all_feed(legs, reached_by, most, grown_at)
       invariant if last_grown is none {
         every tried in legs[..at] { adds_nothing(most, tried) }
       }

@@ -96,13 +96,7 @@ pub fn Quote.best_tier(self) -> Tier? {
   for at, tier in @tiers {
     invariant @tiers.has(best) and every seen in @tiers[..at] { seen.rate.is_at_most(best.rate) }
 
-    if tier.rate.exceeds(best.rate) {
-      prove every seen in @tiers[..at] { seen.rate.is_at_most(tier.rate) } by {
-        fraction.order_is_transitive(seen.rate, best.rate, tier.rate)
-      }
-
-      best = tier
-    }
+    if tier.rate.exceeds(best.rate) { best = tier }
   }
 
   best

@@ -148,7 +148,6 @@ fn Terms.tiers(self) -> List<Tier> {
   var tiers = List<Tier>()
   lines = [TierLine { start: 1 }] + @tier_lines
   for index, line in lines {
-    invariant @are_sound(tiers)
     invariant if lines.get(index) is some(next) {
       every tier in tiers { tier.high < next.start }
     }

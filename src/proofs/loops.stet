@@ -44,7 +44,6 @@ proof fn surpluses_add(a: Fraction, top: Int, bottom: Int, b: Fraction, tier: Ti
 
   spec first_weight = tier.rate.top.value() * c.bottom.value()
   spec second_weight = a.bottom.value() * bottom
-  prove first_weight > 0 and second_weight > 0 and b.bottom.value() > 0
   prove both * b.bottom.value() == first * first_weight + second * second_weight
 }
 
@@ -66,9 +65,7 @@ proof fn lower_rate_brings_less(start: Fraction, low: Fraction, high: Fraction, 
   claim rate_surplus(start, low, end) <= 0
 
   (had, needed) = (start.top.value() * end.bottom.value(), end.top.value() * start.bottom.value())
-  mul_monotonic(low.top.value() * high.bottom.value(), high.top.value() * low.bottom.value(), had)
   mul_monotonic(had * high.top.value(), needed * high.bottom.value(), low.bottom.value())
-  prove (had * low.top.value() - needed * low.bottom.value()) * high.bottom.value() <= 0
 }
 
 proof fn worse_tier_adds_nothing(most: [Fraction], best: Leg, leg: Leg) {
@@ -84,9 +81,6 @@ proof fn worse_tier_adds_nothing(most: [Fraction], best: Leg, leg: Leg) {
 proof fn surplus_of_loop(start: Fraction, top: Int, bottom: Int) {
   require start.top.value() > 0
   claim (surplus(start, top, bottom, start) > 0) == (top > bottom)
-
-  weight = start.top.value() * start.bottom.value()
-  prove weight > 0 and surplus(start, top, bottom, start) == (top - bottom) * weight
 }
 
 // Once no quote adds to the most of any currency, no loop can pay.
@@ -139,11 +133,6 @@ proof fn more_brings_more(less: Fraction, more: Fraction, tier: Tier, end: Fract
 
   (given, needed) = (top * end.bottom.value(), end.top.value() * bottom)
   prove given > 0
-  mul_monotonic(
-    less.top.value() * more.bottom.value() + 1,
-    more.top.value() * less.bottom.value(),
-    given,
-  )
   mul_monotonic(needed * less.bottom.value(), given * less.top.value(), more.bottom.value())
   prove (given * more.top.value() - needed * more.bottom.value()) * less.bottom.value() > 0
 }

@@ -39,7 +39,7 @@
   within the 25 cents.
 - The cost of one more dollar is worked out before rounding to minor units, and is never below a
   dollar. Only 25 cents of a plan's loss to rounding are left out, so where a minor unit is worth more
-  than that, the cost includes having to convert a whole one.
+  than that, the cost can include having to convert a whole one.
 - In a shortfall, the dollars that are said to arrive in time can really be raised, and are within 25
   cents of the most that can. If a search stops before it's sure of the date or that amount, the
   output says only that the bills can't be covered.

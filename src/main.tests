@@ -99,6 +99,27 @@ test "holdings and bills may add up to more than the largest amount" with scenar
   })
 }
 
+test "a bill is paid through a coin that has 18 decimals" with scenarios {
+  input = """
+    today 2027-01-08
+    currency ARS decimals 2 worth 1450 ARS per USD
+    currency DAI decimals 18 worth 1 USD per DAI
+    hold 30,000,000 ARS
+    bill 12,000 USD due 2027-01-15 Acme
+    quote buy ARS to DAI
+      rate 1460 ARS per DAI
+      settles T+0
+    quote sell DAI to USD
+      rate 0.999 USD per DAI
+      settles T+1
+    """
+  with_tool(() => {
+    run = run_command("", input: input)
+    expect run.exit_code == 0
+    expect run.stdout.contains("Total cost: 94.85 USD\n")
+  })
+}
+
 test "a search that stops early says so" with scenarios {
   with_tool(() => {
     run = run_command("startup --effort 1")

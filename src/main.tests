@@ -120,6 +120,41 @@ test "a bill is paid through a coin that has 18 decimals" with scenarios {
   })
 }
 
+type Places = Int where 0 <= it <= 18
+type Zeros = Int where 0 <= it <= 15
+
+test "a sheet of any size gets its plan, or is refused as too large" (
+  places: Places,
+  price_zeros: Zeros,
+  bill_zeros: Zeros,
+  is_held: Bool,
+) with scenarios {
+  // The bill takes all the money, at no cost. That's either held as coins or has to buy them first.
+  (price, bill) = ("1" + "0".repeat(price_zeros), "1" + "0".repeat(bill_zeros))
+  coins = bill + "0".repeat(price_zeros)
+  input = """
+    today 2027-01-08
+    currency EUR decimals 2 worth 1 EUR per USD
+    currency COIN decimals {places} worth {price} COIN per USD
+    hold {if is_held { "{coins} COIN" } else { "{bill} EUR" }}
+    bill {bill} USD due 2027-01-08 Acme
+    quote buy EUR to COIN
+      rate {price} COIN per EUR
+      settles T+0
+    quote sell COIN to USD
+      rate {price} COIN per USD
+      settles T+0
+    """
+  with_tool(() => {
+    run = run_command("", input: input)
+    if places + price_zeros + bill_zeros <= 30 {
+      expect run.exit_code == 0 and run.stdout.contains("Kept: nothing\nTotal cost: 0.00 USD\n")
+    } else {
+      expect run.exit_code == 2 and run.stderr.contains("more than the largest amount")
+    }
+  })
+}
+
 test "a search that stops early says so" with scenarios {
   with_tool(() => {
     run = run_command("startup --effort 1")

@@ -49,5 +49,6 @@
   before today is there today.
 - Commas may set off thousands in an amount, but not in a rate. An amount with more decimals than its
   currency has is refused, so that 1.500 ARS isn't taken for a peso and a half.
-- An amount in a line or a step is at most 10^18 minor units. A currency has at most 18 decimals, and
-  settlement takes at most 9,999 days.
+- An amount is at most 10^30 minor units. A sheet is refused if all its money, at its best rates, could
+  come to more than that in any currency. A currency has at most 18 decimals, and settlement takes at
+  most 9,999 days.

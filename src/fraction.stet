@@ -63,8 +63,8 @@ pub fn Fraction.times(self, other: Fraction) -> Fraction {
   Fraction { top: @top.mul(other.top), bottom: @bottom.mul(other.bottom) }
 }
 
-pub fn Fraction.times_int(self, factor: Int) -> Fraction {
-  Fraction { top: @top.mul_int(factor), bottom: @bottom }
+pub fn Fraction.times_int(self, factor: i128) -> Fraction {
+  Fraction { top: @top.mul(Integer.from_i128(factor)), bottom: @bottom }
 }
 
 pub fn Fraction.over(self, divisor: Fraction) -> Fraction {
@@ -83,7 +83,7 @@ pub fn Fraction.rounded(self, rounding: Round) -> Integer {
 }
 
 // `floor` is this fraction of `amount`, rounded down.
-pub spec fn Fraction.floors_to(self, amount: Int, floor: Int) -> Bool {
+pub spec fn Fraction.floors_to(self, amount: i128, floor: i128) -> Bool {
   floor * @bottom.value() <= amount * @top.value() < (floor + 1) * @bottom.value()
 }
 

@@ -7,6 +7,7 @@ import io
 import system
 import ./crumbs
 import ./loops
+import ./reach
 import ./reader
 import ./report
 import ./search { Limits }
@@ -69,6 +70,11 @@ fn advise(sheet: Sheet, options: Options) -> Ending {
     }
   }
 
+  // This comes after the loops, since a mistyped rate is the likeliest cause.
+  if reach.too_plentiful(sheet) is some(currency) {
+    fail reader.BadSheet { line: none, message: report.too_plentiful(sheet.currencies[currency]) }
+  }
+
   limits = Limits { branches: options.effort }
   match search.cheapest(sheet, limits) {
     :found(cheapest) => {
@@ -92,21 +98,27 @@ fn complain(ending: Ending, message: Str) -> u8 {
   io.report(ending.code, "cheapest-way: {system.unquoted_line(message)}")
 }
 
+fn refuse(bad: reader.BadSheet) -> u8 {
+  complain(
+    :bad_input,
+    if bad.line is some(line) { "line {line}: {bad.message}" } else { bad.message },
+  )
+}
+
 fn main() -> u8 {
   options = cli.read<Options>("cheapest-way") catch e { return cli.report(e) }
   sheet = read_sheet(options.sheet) catch e {
-    return complain(:bad_input, match e {
-      reader.BadSheet(bad) => if bad.line is some(line) {
-        "line {line}: {bad.message}"
-      } else {
-        bad.message
-      }
-      io.Error(reason) => "{reason}"
-    })
+    return match e {
+      reader.BadSheet(bad) => refuse(bad)
+      io.Error(reason) => complain(:bad_input, "{reason}")
+    }
   }
 
   ending = advise(sheet, options) catch e {
-    return complain(:output_lost, "the output is incomplete: {e.text()}")
+    return match e {
+      reader.BadSheet(bad) => refuse(bad)
+      io.Error(reason) => complain(:output_lost, "the output is incomplete: {reason.text()}")
+    }
   }
 
   ending.code

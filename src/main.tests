@@ -83,7 +83,7 @@ test "a quote that beats the worths is pointed out" with scenarios {
   })
 }
 
-test "holdings and bills may add up to more than the largest amount" with scenarios {
+test "holdings and bills may add up to tens of quadrillions" with scenarios {
   most = "10,000,000,000,000,000"
   var input = "today 2027-01-08\ncurrency EUR decimals 2 worth 1 USD per EUR\n"
   for name in ["a", "b"] {
@@ -95,7 +95,23 @@ test "holdings and bills may add up to more than the largest amount" with scenar
     run = run_command("", input: input)
     expect run.exit_code == 0
     expect run.stdout.contains("Kept: 20,000,000,000,000,000.00 EUR\nTotal cost: 0.00 USD\n")
-    expect run.stdout.ends_with("One more dollar by 2027-01-08 can't be had\n")
+    expect run.stdout.ends_with("One more dollar by 2027-01-08 costs 1.0000 USD\n")
+  })
+}
+
+test "bills may add up to more than the largest amount, but holdings may not" with scenarios {
+  most = "10,000,000,000,000,000,000,000,000,000.00"
+  input = euros + "hold {most} EUR\nbill 600 USD due 2027-01-11 Acme\n"
+  complaint = "at these rates there could be more than the largest amount, {most} USD"
+  with_tool(() => {
+    owing = run_command("", input: euros + "bill {most} USD due 2027-01-11 Acme\n".repeat(2))
+    expect owing.exit_code == 1 and owing.stdout.contains("only about 1,194.00 USD can arrive")
+    expect run_command("", input: input)
+      == CommandResult { exit_code: 2, stderr: "cheapest-way: {complaint}\n" }
+
+    // A loop is still flagged first.
+    expect run_command("", input: input + way_back).exit_code == 4
+    expect run_command("--trust-quotes", input: input + way_back).exit_code == 2
   })
 }
 

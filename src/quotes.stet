@@ -1,10 +1,11 @@
 // A quote, and what it pays for each amount.
+import big { Integer }
 import ./fraction { Fraction }
 
-// The largest amount of one currency in a line of the sheet or in a step, in minor units.
-pub const max_amount = 1_000_000_000_000_000_000
+// The largest amount of one currency, in minor units. It's a trillion coins that have 18 decimals.
+pub const max_amount: i128 = 1_000_000_000_000_000_000_000_000_000_000
 
-pub type Amount = Int where 0 <= it <= max_amount
+pub type Amount = i128 where 0 <= it <= max_amount
 
 // A position in the sheet's list of currencies.
 pub type CurrencyId = Size
@@ -30,12 +31,12 @@ pub fn Quote.payout(self, spend: Amount) -> Amount? {
 
   tier = try @tiers.first_where(each => each.low <= spend <= each.high)
   converted = tier.rate.times_int(spend - @fee_before).rounded(:floor)
-  received = try converted.sub_int(@fee_after).to_int()
+  received = try converted.sub(Integer.from_i128(@fee_after)).to_i128()
   if 1 <= received <= max_amount { received } else { none }
 }
 
 // A tier takes this spend, and `receive` is the last whole unit that it pays after both fees.
-pub spec fn Quote.offers(self, spend: Int, receive: Int) -> Bool {
+pub spec fn Quote.offers(self, spend: i128, receive: i128) -> Bool {
   receive >= 1 and any tier in @tiers {
     tier.low <= spend <= tier.high
       and tier.rate.floors_to(spend - @fee_before, receive + @fee_after)
@@ -49,9 +50,9 @@ pub fn Quote.unrounded_payout(self, tier: Tier, spend: Fraction) -> Fraction {
 
 // Returns the least spend that brings `wanted` at a tier's rate, whatever the tier's range. Returns
 // none if that's more than any amount.
-pub fn Quote.spend_for(self, tier: Tier, wanted: Int) -> Amount? {
+pub fn Quote.spend_for(self, tier: Tier, wanted: i128) -> Amount? {
   converted = fraction.whole(wanted + @fee_after).over(tier.rate).rounded(:ceiling)
-  Amount.of(try converted.add_int(@fee_before).to_int())
+  Amount.of(try converted.add(Integer.from_i128(@fee_before)).to_i128())
 }
 
 // Returns the parts of the tiers that lie from `low` to `high`, and that `payout` accepts. Each is

@@ -3,7 +3,7 @@
 import ./calendar { Day }
 import ./fraction { Fraction }
 import ./plan
-import ./quotes { Amount, CurrencyId, max_amount }
+import ./quotes { Amount, CurrencyId }
 import ./sheet { Sheet, dollar }
 
 // Returns the days on which each quote is worth trying, in order. None settles after the last bill.
@@ -69,8 +69,18 @@ fn latest_for_each(sheet: Sheet, days: [Day], lag: Size, needs: [Day]) -> List<D
   kept.reversed()
 }
 
+// Returns a currency of which there could be more than the largest amount. Such a sheet mustn't be
+// searched, since the plans that need so much would be missed.
+pub fn too_plentiful(sheet: Sheet) -> CurrencyId? {
+  most_of_each(sheet).find_where(most => most is none)
+}
+
 // Returns the most of each currency that a step could ever have to spend.
 pub fn ceilings(sheet: Sheet) -> List<Amount> {
+  most_of_each(sheet).map(most => most else panic("no currency is too plentiful"))
+}
+
+fn most_of_each(sheet: Sheet) -> List<Amount?> {
   var totals = List.filled(sheet.currencies.size, fraction.whole(0))
   for source in 0..sheet.currencies.size {
     held = plan.balance(sheet, [], source, sheet.last_due())
@@ -79,13 +89,7 @@ pub fn ceilings(sheet: Sheet) -> List<Amount> {
     }
   }
 
-  totals.map(
-    total => if total.rounded(:floor).to_int() is some(units) and 0 <= units <= max_amount {
-      units
-    } else {
-      max_amount
-    }
-  )
+  totals.map(total => Amount.of(try total.rounded(:floor).to_i128()))
 }
 
 // No route from the source pays more for each unit than these rates.

@@ -4,9 +4,10 @@ import ./calendar { date }
 import ./fraction { Fraction, whole }
 import ./loops { Loop }
 import ./plan { Plan }
+import ./quotes { max_amount }
 import ./rules
 import ./search { Found }
-import ./sheet { Sheet, dollar }
+import ./sheet { Currency, Sheet, dollar }
 import ./what_if { NextDollar, Shortfall }
 
 pub fn suspects(sheet: Sheet, found: [Loop]) -> Text {
@@ -23,6 +24,10 @@ pub fn suspects(sheet: Sheet, found: [Loop]) -> Text {
   }
 
   text
+}
+
+pub fn too_plentiful(currency: Currency) -> Text {
+  "at these rates there could be more than the largest amount, {currency.show(max_amount)}"
 }
 
 pub fn not_covered(sheet: Sheet, shortfall: Shortfall?) -> Text {

@@ -17,14 +17,14 @@ pub fn tier_of(quote: Quote, window: Window, flow: Flow) -> Tier? {
 
 // Returns the least spend that brings as much as the flow's does when it's rounded down.
 pub fn round_down(quote: Quote, tier: Tier, flow: Flow) -> Amount {
-  spend = flow.spend.rounded(:floor).to_int() else panic("the flow is within its tier")
+  spend = flow.spend.rounded(:floor).to_i128() else panic("the flow is within its tier")
   part = quote.tiers_within(tier.low, spend).last() else panic("the flow is within its tier")
   part.high
 }
 
 // Returns the least spend that brings all that the flow does, if the tier has one.
 fn round_up(quote: Quote, tier: Tier, flow: Flow) -> Amount? {
-  spend = try quote.spend_for(tier, try flow.receive.rounded(:ceiling).to_int())
+  spend = try quote.spend_for(tier, try flow.receive.rounded(:ceiling).to_i128())
   if spend <= tier.high { max(spend, tier.low) } else { none }
 }
 

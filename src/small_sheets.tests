@@ -58,8 +58,8 @@ fn every_trade(sheet: Sheet, quote: Quote) -> List<Trade> {
   for tier in quote.tiers {
     (top, bottom) =
       (tier.rate.top.to_int() else panic("small"), tier.rate.bottom.to_int() else panic("small"))
-    for spend in tier.low..=tier.high {
-      receive = (spend - quote.fee_before) * top / bottom - quote.fee_after
+    for spend in Int(tier.low)..=Int(tier.high) {
+      receive = (spend - Int(quote.fee_before)) * top / bottom - Int(quote.fee_after)
       for at, day in open_days {
         arrives = open_days.get(at + quote.lag) else continue
         if receive > 0 and sheet.bills.any(bill => arrives <= bill.due) {
@@ -75,11 +75,11 @@ fn every_trade(sheet: Sheet, quote: Quote) -> List<Trade> {
 fn cash(sheet: Sheet, trades: [Trade], currency: Int, day: Int) -> Int {
   var total = 0
   for each in sheet.holdings {
-    if each.currency == currency and each.day <= day { total += each.amount }
+    if each.currency == currency and each.day <= day { total += Int(each.amount) }
   }
 
   for each in sheet.bills {
-    if currency == 0 and each.due <= day { total -= each.cents }
+    if currency == 0 and each.due <= day { total -= Int(each.cents) }
   }
 
   for each in trades {

@@ -41,7 +41,7 @@ pub fn amount(word: Str, unit: Currency) -> Amount {
   }
 
   units = number.times(fraction.power_of_ten(unit.places)).rounded(:floor)
-  if units.to_int() is some(count) and Amount.of(count) is some(fitting) { return fitting }
+  if units.to_i128() is some(count) and Amount.of(count) is some(fitting) { return fitting }
   fail mistake("'{word}' is more than the largest amount, {unit.show(quotes.max_amount)}")
 }
 

@@ -4,7 +4,7 @@ test "amounts are whole minor units" {
   expect amount("12,500.5", unit("ARS", 2)) == 1_250_050
   expect amount("12500", unit("CLP", 0)) == 12_500
   expect amount("0.00000001", unit("BTC", 8)) == 1
-  expect amount("10,000,000,000,000,000", unit("ARS", 2)) == quotes.max_amount
+  expect amount("1,000,000,000,000", unit("DAI", 18)) == quotes.max_amount
 }
 
 test "an amount that could be misread is refused" {
@@ -12,7 +12,7 @@ test "an amount that could be misread is refused" {
   expect amount(word, unit("ARS", 2)) fails Mistake { .. }
 }
 
-expect amount("10,000,000,000,000,000.01", unit("ARS", 2)) fails Mistake { .. }
+expect amount("1,000,000,000,000.000000000000000001", unit("DAI", 18)) fails Mistake { .. }
 
 test "an amount reads back as it's printed" (units: Amount) {
   pesos = unit("ARS", each(0, 2, 8, 18))

@@ -90,7 +90,7 @@ class Quote:
     def tiers(self):
         """Yields each range of spends, with its rate after the spread and the percentage fees."""
         rate, spread = None, "0%"
-        ends = [start - 1 for start, _, _ in self.prices[1:]] + [10 ** 18]
+        ends = [start - 1 for start, _, _ in self.prices[1:]] + [10 ** 30]
         for (start, own_rate, own_spread), end in zip(self.prices, ends):
             rate, spread = own_rate or rate, own_spread or spread
             kept = (1 - share(spread)) * (1 - sum(map(share, self.percent_fees)))

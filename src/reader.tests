@@ -50,6 +50,11 @@ expect read("# nothing") fails BadSheet { line: none, message: "the sheet is emp
 expect read("today 2027-01-08") fails BadSheet { line: none, message: "the sheet has no bill" }
 expect read("hold 5 USD") fails BadSheet { line: some(1), .. }
 
+test "a bill after a lone carriage return isn't taken into the name of the one before" {
+  expect complaint("bill 5 USD due 2027-01-15 One\rbill 500 USD due 2027-01-15 Two")
+    == "4: a line has to end with LF or CR LF, but this one holds another kind of line break"
+}
+
 const bank = """
   quote bank ARS to USD
     rate 1000 ARS per USD

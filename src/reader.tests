@@ -62,6 +62,21 @@ const bank = """
 
   """
 
+test "no kind of line break hides a line, wherever it is" {
+  // These are all the characters that Unicode says must break a line.
+  ending = each("\n", "\r", "\u{B}", "\u{C}", "\u{85}", "\u{2028}", "\u{2029}")
+  comment = each("", " # a comment")
+  text = top + bank + "fee 3 USD\nhold 5 ARS\n\nholiday 2027-01-11\nbill 7 USD due 2027-01-12 Bolt"
+  lines = text.lines()
+  at = each(1..lines.size)
+  sheet = read(lines[..at].join("\n") + comment + ending + lines[at..].join("\n")) catch e {
+    expect ending != "\n" and e.line == at
+    return
+  }
+
+  expect sheet == read(text)
+}
+
 test "a quote's spread, fees, limits and tiers all count" {
   quote = read(
     top + bank + """

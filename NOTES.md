@@ -47,6 +47,7 @@
   listed share no quote, and removing their quotes leaves no profitable loop.
 - A sheet needs a bill. Bills are in dollars, and an overdue one is refused. A holding that's dated
   before today is there today.
+- Lines end with LF or CR LF. Any other line break inside a line is refused, even in a comment.
 - Commas may set off thousands in an amount, but not in a rate. An amount with more decimals than its
   currency has is refused, so that 1.500 ARS isn't taken for a peso and a half.
 - An amount is at most 10^30 minor units. A sheet is refused if all its money, at its best rates, could

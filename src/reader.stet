@@ -38,11 +38,21 @@ pub fn read(text: Str) -> Sheet {
 fn split_lines(text: Str) -> List<Line> {
   var lines = List<Line>()
   for index, line in text.trim_prefix("\u{FEFF}").lines() {
+    // An editor may show what follows as a line of its own, where we'd see a comment or a name.
+    if line.trim().chars.any(is_stray_break) {
+      message = "a line has to end with LF or CR LF, but this one holds another kind of line break"
+      fail BadSheet { line: index + 1, message }
+    }
+
     found = line.cut('#').0.words().list()
     if not found.is_empty() { lines.push(Line { number: index + 1, words: found }) }
   }
 
   lines
+}
+
+fn is_stray_break(char: Char) -> Bool {
+  char is '\r' | '\u{B}' | '\u{C}' | '\u{85}' | '\u{2028}' | '\u{2029}'
 }
 
 // Blames this line for any mistake that `work` finds.

@@ -61,3 +61,28 @@ test "a step isn't paid for with its own proceeds, to reach a quote's minimum" {
     """)
   expect cheapest(sheet) is :impossible
 }
+
+test "two banks with the same rate don't keep a plan from being found" {
+  sheet = reader.read("""
+    today 2027-01-08
+    currency EUR decimals 2 worth 1.08 USD per EUR
+    currency CLP decimals 0 worth 950 CLP per USD
+    currency MXN decimals 2 worth 18.2 MXN per USD
+    hold 183,732.77 MXN
+    hold 1,778.89 EUR
+    bill 5,615.98 USD due 2027-01-08 Acme
+    quote cross MXN to CLP
+      rate 52.407 CLP per MXN
+      settles T+0
+    quote one MXN to USD
+      rate 18.458 MXN per USD
+      settles T+0
+    quote other MXN to USD
+      rate 18.458 MXN per USD
+      settles T+0
+    quote wire EUR to USD
+      rate 1.0692 USD per EUR
+      settles T+0
+    """)
+  expect cheapest(sheet) is :found(found) and found.doubt is none
+}

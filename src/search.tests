@@ -1,5 +1,9 @@
 // Compares the search with trying every plan, on sheets that are small enough for that.
+import random
+import ./fraction
+import ./quotes { Quote, Tier, max_amount }
 import ./reader
+import ./sheet { Bill, Currency, Holding }
 import ./small_sheets { least_cost, random_sheet, sixths }
 
 fn expect_as_good_as_any_plan(sheet: Sheet) -> Int {
@@ -85,4 +89,46 @@ test "two banks with the same rate don't keep a plan from being found" {
       settles T+0
     """)
   expect cheapest(sheet) is :found(found) and found.doubt is none
+}
+
+// Real amounts and rates around the worths. The first currency alone can easily cover the bill.
+fn roomy_sheet(seed: Int) -> Sheet {
+  var rng = random.new(seed), sheet = Sheet { today: 0 }
+  sheet.bills.push(Bill { name: "bill", cents: rng.between(1000_00, 9000_00), due: 0 })
+  for from in 1..=3 {
+    units_per_dollar = rng.between(50, 300) * 10.pow(rng.below(5))
+    worth = fraction.ratio(100, units_per_dollar)
+    sheet.currencies.push(Currency { code: "{from}", places: 0, worth })
+    dollars = if from == 1 { rng.between(10_000, 20_000) } else { rng.below(5000) }
+    sheet.holdings.push(Holding { currency: from, amount: dollars * units_per_dollar, day: 0 })
+  }
+
+  for (from, to) in [(1, 0), (2, 0), (3, 0), (1, 2), (1, 3), (2, 3)] {
+    if to != 0 and rng.chance(0.3) { continue }
+    fair = sheet.currencies[from].worth.over(sheet.currencies[to].worth)
+    rate = fair.times(fraction.ratio(rng.between(980, 1005), 1000))
+    is_limited = (from, to) != (1, 0) and rng.chance(0.4)
+    high = if is_limited { sheet.holdings[from - 1].amount / 3 + 1 } else { max_amount / 2 }
+    sheet.quotes.push(Quote { name: "q", from, to, tiers: [Tier { low: 1, high, rate }] })
+  }
+
+  sheet
+}
+
+fn sure_cost(sheet: Sheet) -> Fraction {
+  :found(found) = cheapest(sheet) else panic("a plan was missed")
+  expect found.doubt is none
+  found.cost
+}
+
+test "two equal quotes are as good as one of twice the size" {
+  set_time_limit(120s)
+  for seed in 0..2000 {
+    sheet = roomy_sheet(seed)
+    var larger = copy sheet
+    for edit quote in larger.quotes { quote.tiers[0].high *= 2 }
+    difference =
+      sure_cost(Sheet { ..sheet, quotes: sheet.quotes + sheet.quotes }).minus(sure_cost(larger))
+    expect difference.rounded(:ceiling).abs().to_int() is some(cents) and cents <= 25
+  }
 }

@@ -12,8 +12,15 @@ import ./reach
 import ./sheet { Sheet, dollar }
 import ./simplex { Column, Program }
 
-// The deals that a quote is still allowed. It may go unused only if `low` is 0.
-pub data Window { low: Amount, high: Amount, first_day: Day, last_day: Day }
+// The deals that a quote is still allowed. It may go unused only if `low` is 0. With a margin, its
+// flow counts only on what it's sure to bring once it's rounded down.
+pub data Window {
+  low: Amount,
+  high: Amount,
+  first_day: Day,
+  last_day: Day,
+  has_margin: Bool = false,
+}
 
 data Corner { day: Day, spend: Amount, receive: Fraction }
 
@@ -180,8 +187,10 @@ fn corner_amounts(quote: Quote, window: Window) -> List<(Amount, Fraction)> {
     if tier.low == tier.high {
       found.push((tier.low, whole(quote.sure_payout(tier.low))))
     } else {
+      // Rounding down takes less than a unit off what's spent, and again off what's received.
+      margin = if window.has_margin { tier.rate.plus(whole(1)) } else { whole(0) }
       for spend in [tier.low, tier.high] {
-        found.push((spend, quote.unrounded_payout(tier, whole(spend))))
+        found.push((spend, quote.unrounded_payout(tier, whole(spend)).minus(margin)))
       }
     }
   }

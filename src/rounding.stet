@@ -16,7 +16,7 @@ pub fn tier_of(quote: Quote, window: Window, flow: Flow) -> Tier? {
 }
 
 // Returns the least spend that brings as much as the flow's does when it's rounded down.
-pub fn round_down(quote: Quote, tier: Tier, flow: Flow) -> Amount {
+fn round_down(quote: Quote, tier: Tier, flow: Flow) -> Amount {
   spend = flow.spend.rounded(:floor).to_i128() else panic("the flow is within its tier")
   part = quote.tiers_within(tier.low, spend).last() else panic("the flow is within its tier")
   part.high
@@ -29,9 +29,15 @@ fn round_up(quote: Quote, tier: Tier, flow: Flow) -> Amount? {
 }
 
 // Each of `flows` has to be a real deal, and come after those that feed it. The steps are in the
-// same order. This is quick and loses little, but it can miss a rounding that exists.
+// same order. It can miss a rounding that exists, but not if each deal has a unit or two to spare.
 pub fn whole_steps(sheet: Sheet, network: Network, from: Relaxation, flows: [Flow]) -> List<Step>? {
-  var current = try network.narrow(from, only_these_deals(sheet, from, flows))
+  deals = try network.narrow(from, only_these_deals(sheet, from, flows))
+  one_at_a_time(sheet, network, deals, flows) else with_margins(sheet, network, deals, flows)
+}
+
+// This loses little, but the amounts that it fixes first can leave no room for the last.
+fn one_at_a_time(sheet: Sheet, network: Network, deals: Relaxation, flows: [Flow]) -> List<Step>? {
+  var current = deals
 
   // A deal that drains its source has to be rounded down, which leaves less for the deals after it.
   for flow in flows {
@@ -47,6 +53,25 @@ pub fn whole_steps(sheet: Sheet, network: Network, from: Relaxation, flows: [Flo
   }
 
   flows.map(flow => Step(sheet, flow.quote, flow.blend.first_day, current.windows[flow.quote].low))
+}
+
+// Finds amounts that still cover the bills when all of them are rounded down.
+fn with_margins(sheet: Sheet, network: Network, deals: Relaxation, flows: [Flow]) -> List<Step>? {
+  changes =
+    flows.map(flow => (Int(flow.quote), Window { ..deals.windows[flow.quote], has_margin: true }))
+  safe = try network.narrow(deals, changes)
+  flows.map(flow => floored(sheet, safe, flow_through(safe, flow.quote)))
+}
+
+// Returns the step that a real deal becomes when it's rounded down.
+pub fn floored(sheet: Sheet, from: Relaxation, flow: Flow) -> Step {
+  quote = sheet.quotes[flow.quote]
+  tier = tier_of(quote, from.windows[flow.quote], flow) else panic("the flow is a real deal")
+  Step(sheet, flow.quote, flow.blend.first_day, round_down(quote, tier, flow))
+}
+
+fn flow_through(from: Relaxation, at: Size) -> Flow {
+  from.flows().first_where(each => each.quote == at) else panic("the quote has to be used")
 }
 
 // Holds each flow to its tier and its day, and closes every other quote.
@@ -74,7 +99,7 @@ fn candidates(
 ) -> (Relaxation?, Relaxation?)? {
   (quote, window) = (sheet.quotes[at], from.windows[at])
   if window.low == window.high { return none }
-  flow = from.flows().first_where(each => each.quote == at) else panic("the quote has to be used")
+  flow = flow_through(from, at)
   tier = tier_of(quote, window, flow) else panic("the quote has only one tier left")
   down = pinned(network, from, at, round_down(quote, tier, flow))
   up = if round_up(quote, tier, flow) is some(spend) {

@@ -138,9 +138,7 @@ fn in_feeding_order(sheet: Sheet, flows: [Flow]) -> graph.SortResult<Int> {
 fn Search.round(edit self, current: Relaxation, flows: [Flow]) -> List<Branch> {
   var floored = List<Step>(), losses = List<(Step, Fraction)>()
   for flow in flows {
-    (quote, window) = (@sheet.quotes[flow.quote], current.windows[flow.quote])
-    tier = rounding.tier_of(quote, window, flow) else panic("no flow is a blend")
-    step = Step(@sheet, flow.quote, flow.blend.first_day, rounding.round_down(quote, tier, flow))
+    step = rounding.floored(@sheet, current, flow)
     floored.push(step)
     lost = flow.receive.minus(whole(step.receive))
     if lost.sign() > 0 { losses.push((step, @worth_of(flow, lost))) }

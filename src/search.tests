@@ -132,3 +132,32 @@ test "two equal quotes are as good as one of twice the size" {
     expect difference.rounded(:ceiling).abs().to_int() is some(cents) and cents <= 25
   }
 }
+
+test "a few quotes each way between two currencies don't use up the search" {
+  var text = """
+    today 2027-01-08
+    currency ARS decimals 2 worth 1450 ARS per USD
+    currency CLP decimals 0 worth 950 CLP per USD
+    currency MXN decimals 2 worth 18.2 MXN per USD
+    hold 600,000 CLP
+    bill 200 USD due 2027-01-15 Acme
+    quote sell MXN to USD
+      rate 18.2 MXN per USD
+      settles T+0
+    """
+  offers = [
+    ("MXN to CLP", "52.72", 2),
+    ("CLP to MXN", "52.198", 0),
+    ("CLP to MXN", "51.681", 0),
+    ("CLP to MXN", "51.681", 1),
+    ("CLP to MXN", "51.681", 2),
+    ("MXN to CLP", "52.198", 0),
+    ("MXN to CLP", "52.198", 0),
+  ]
+  for at, (pair, rate, lag) in offers {
+    text.add("\nquote q{at} {pair}\nrate {rate} CLP per MXN\nsettles T+{lag}")
+  }
+
+  // The best is to sell all the CLP at 51.681.
+  expect sure_cost(reader.read(text)).over(whole(100)).fixed(1) == "-6.3"
+}

@@ -161,3 +161,22 @@ test "a few quotes each way between two currencies don't use up the search" {
   // The best is to sell all the CLP at 51.681.
   expect sure_cost(reader.read(text)).over(whole(100)).fixed(1) == "-6.3"
 }
+
+test "quotes that offer round trips never make a plan dearer, or leave it in doubt" {
+  set_time_limit(120s)
+  for seed in 0..300 {
+    var rng = random.new(seed), sheet = roomy_sheet(seed)
+    sheet.bills[0].due = 7
+    before = sure_cost(sheet)
+    for _ in 0..6 {
+      from = rng.between(1, 3)
+      to = (from + rng.below(2)) % 3 + 1
+      fair = sheet.currencies[from].worth.over(sheet.currencies[to].worth)
+      rate = fair.times(fraction.ratio(rng.between(995, 1015), 1000))
+      tier = Tier { low: 1, high: max_amount, rate }
+      sheet.quotes.push(Quote { name: "q", from, to, lag: rng.below(3), tiers: [tier] })
+    }
+
+    expect not sure_cost(sheet).exceeds(before.plus(whole(25)))
+  }
+}

@@ -89,10 +89,12 @@ fn Search.target(self, best: Best) -> Fraction {
 // its fractions, it also tries rounding them.
 fn Search.examine(edit self, current: Relaxation) -> List<Branch> {
   flows = current.flows()
-  if @blend_branches(current, flows) is some(branches) { return branches }
+
+  // A round trip goes first, since it's ruled out whatever its tiers and days turn out to be.
   match in_feeding_order(@sheet, flows) {
     :cycle(quotes) => quotes.map(at => (at, Window { ..current.windows[at], high: 0 }))
     :sorted(quotes) => {
+      if @blend_branches(current, flows) is some(branches) { return branches }
       ordered = quotes.flat_map(at => flows.filter(flow => flow.quote == at))
       @round(current, ordered)
     }

@@ -68,3 +68,36 @@ test "rounding and sweeping together lose no more than 25 cents against every ot
   removed = List.filled_by(1000, seed => expect_near_the_best(random_sheet(seed, 10 + seed % 50)))
   expect removed.count(count => count > 0) > 20
 }
+
+test "a step that shrinks to a crumb when another is swept goes too" {
+  // Without `sell`, more of the pounds go through `wire`, which leaves 43 pence for `coin`.
+  sheet = reader.read("""
+    today 2027-01-08
+    currency USDC decimals 6 worth 1 USDC per USD
+    currency MXN decimals 2 worth 18.2 MXN per USD
+    currency GBP decimals 2 worth 0.79 GBP per USD
+    hold 40 USDC
+    hold 9 GBP
+    bill 10 USD due 2027-01-10 Acme
+    bill 10 USD due 2027-01-13 Bolt
+    quote sell USDC to USD
+      rate 1 USD per USDC
+      settles T+2
+    quote wire GBP to USD
+      rate 1.2785 USD per GBP
+      settles T+0
+    quote cross USDC to MXN
+      rate 18.2 MXN per USDC
+      max 9 USDC
+      settles T+0
+    quote coin GBP to USDC
+      rate 1.2785 USDC per GBP
+      settles T+0
+    quote pesos MXN to USD
+      rate 18.02 MXN per USD
+      settles T+2
+    """)
+  :found(found) = search.cheapest(sheet) else panic("the bills can be covered")
+  steps = sweep(sheet, found, Limits {}).plan.steps
+  expect steps.map(step => sheet.quotes[step.quote].name).sorted() == ["cross", "pesos", "wire"]
+}

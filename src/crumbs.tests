@@ -1,4 +1,8 @@
+import random
+import ./fraction
+import ./quotes { Quote, Tier }
 import ./reader
+import ./sheet { Bill, Currency, Holding }
 import ./small_sheets { least_cost, random_sheet, sixths }
 
 // The last 5 cents are a little cheaper through `spare` than through `main`, unless `main` can't
@@ -100,4 +104,46 @@ test "a step that shrinks to a crumb when another is swept goes too" {
   :found(found) = search.cheapest(sheet) else panic("the bills can be covered")
   steps = sweep(sheet, found, Limits {}).plan.steps
   expect steps.map(step => sheet.quotes[step.quote].name).sorted() == ["cross", "pesos", "wire"]
+}
+
+// A few dollars in each of three currencies, and quotes that take about as much as a crumb or two.
+fn pocket_money(seed: Int) -> Sheet {
+  var rng = random.new(seed), sheet = Sheet { today: 0 }
+  sheet.bills.push(Bill { name: "bill", cents: rng.between(200, 600), due: 0 })
+  for currency in 1..=3 {
+    sheet.currencies.push(Currency { code: "{currency}", places: 2, worth: whole(1) })
+    sheet.holdings.push(Holding { currency, amount: rng.between(100, 400), day: 0 })
+  }
+
+  for _ in 0..8 {
+    from = rng.between(1, 3)
+    to = if rng.chance(0.7) { 0 } else { from % 3 + 1 }
+    rate = fraction.ratio(rng.between(900, 1020), 1000)
+    tier = Tier { low: 1, high: rng.between(50, 400), rate }
+    sheet.quotes.push(Quote { name: "q", from, to, tiers: [tier] })
+  }
+
+  sheet
+}
+
+// Returns how many crumbs are left.
+fn expect_only_needed_crumbs(sheet: Sheet) -> Int {
+  :found(found) = search.cheapest(sheet) else return 0
+  steps = sweep(sheet, found, Limits {}).plan.steps
+  left = steps.filter(step => step.receive < 100)
+  for crumb in left {
+    others = steps.filter(step => step != crumb).map(step => sheet.quotes[step.quote])
+    :found(other) = search.cheapest(Sheet { ..sheet, quotes: others }) else continue
+
+    // The allowance is 25 cents, of which rounding can take up to a cent for each step.
+    expect other.cost.exceeds(found.unrounded_cost.plus(whole(25 - steps.size)))
+  }
+
+  left.size
+}
+
+test "every crumb that's left is one that the plan can't do without" {
+  set_time_limit(120s)
+  left = List.filled_by(2000, seed => expect_only_needed_crumbs(pocket_money(seed)))
+  expect left.count(count => count > 0) > 100
 }

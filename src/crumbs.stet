@@ -15,8 +15,13 @@ pub fn sweep(sheet: Sheet, take found: Found, limits: Limits) -> Found {
   claim rules.all_hold(sheet, result.plan.steps)
 
   allowed = found.unrounded_cost.plus(whole(limits.rounding_cents))
-  crumbs = found.plan.steps.filter(step => is_crumb(sheet, step))
-  for crumb in crumbs {
+  var tried = Set<Size>()
+  loop {
+    // Planning again can shrink another step to a crumb, so each is picked from the latest plan.
+    crumb = found.plan.steps.first_where(
+      step => is_crumb(sheet, step) and not tried.has(step.quote)
+    ) else break
+    tried.add(crumb.quote)
     :found(other) = search.cheapest(without(sheet, found.plan.steps, crumb), limits) else continue
     if other.cost.exceeds(allowed) { continue }
     found.doubt = found.doubt.map(doubt => doubt.plus(other.cost).minus(found.cost))

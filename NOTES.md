@@ -5,15 +5,22 @@
   conversion, as a bank's desk quotes it. An order book's depth can be entered as several quotes,
   each with a `max`.
 - **May a quote be used twice?** No: a quote is one deal. So a plan never slices a conversion to get
-  around a limit or a tier. To allow two deals, enter the quote twice under different names.
+  around a limit or a tier. To allow two deals, enter the quote twice under different names. But with
+  one bank's quote, and pesos that come in before each of two bills, I'm told that the bills can't be
+  covered, and not why. The alternative is to allow a quote once on each day.
 - **What is "value"?** What's left after the bills, at the worth in dollars that the user gives each
   currency. Argentina has several exchange rates, so the program doesn't guess one. If a quote pays
   more than the worths say, the plan may convert more than the bills need, and notes that.
 - **May a plan go out of a currency and back into it?** No, and it never sells dollars. That gives up
   a rare saving (buying a few euros to reach a better tier for selling euros), but no plan can trade
-  on a loop, or pay for a step with that step's own proceeds.
+  on a loop, or pay for a step with that step's own proceeds. It also means that 990 EUR can't be
+  topped up to a `min` of 1,000, even if that's the only way to cover a bill.
 - **Is a loop suspect if only a flat fee or a size limit keeps it from paying?** Yes. Its rates are
   just as likely to be mistyped.
+- **Should a rate that's far from the worths be refused?** Only loops are. `1.460 ARS per USD`, with
+  the Argentine point for thousands, is read as 1.46. If it forms no loop, the plan counts on it, with
+  only a note that it pays more than the worths say. If the worth is written that way too, there may
+  be no note.
 
 ## Rules that must always hold
 1. Every bill is paid in full, with dollars that have arrived by the day it's due.
@@ -23,7 +30,7 @@
 4. If my quotes form a profitable loop, I'm told before I see any plan.
 5. No other plan keeps more value, beyond 25 cents of rounding. If the search can't be sure of that,
    it says so.
-6. I'm never told that the bills can't be covered when they can.
+6. I'm never told that the bills can't be covered when they can, by a plan of the kind allowed above.
 
 ## Other rules
 - Money that arrives on a due date is in time. A bill that's due on a closed day needs its dollars by
@@ -36,10 +43,11 @@
   received comes off last. Fees of one kind add up. A tier keeps the rate or the spread of the tier
   below if it doesn't give its own.
 - A step that brings less than a dollar's worth is left out if the other steps can do without it,
-  within the 25 cents.
+  within the 25 cents. Where a minor unit is worth tens of cents, one is now and then left in.
 - The cost of one more dollar is worked out before rounding to minor units, and is never below a
   dollar. Only 25 cents of a plan's loss to rounding are left out, so where a minor unit is worth more
-  than that, the cost can include having to convert a whole one.
+  than that, the cost can include having to convert a whole one. Where a route runs out, or a deal has
+  only one size, it can include the rounding of that deal, which for dollars is under a cent.
 - In a shortfall, the dollars that are said to arrive in time can really be raised, and are within 25
   cents of the most that can. If a search stops before it's sure of the date or that amount, the
   output says only that the bills can't be covered.

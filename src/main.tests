@@ -74,6 +74,31 @@ test "a profitable loop is flagged first, and is never traded" with scenarios {
   })
 }
 
+const pesos = """
+  today 2027-01-08
+  currency ARS decimals 2 worth 1450 ARS per USD
+
+  """
+
+const mistyped = pesos + """
+  hold 10,000,000 ARS
+  bill 12,000 USD due 2027-01-15 Hosting
+  quote bank ARS to USD
+    rate 1.460 ARS per USD
+    settles T+0
+
+  """
+
+const no_plan = "\nNo plan was made. Correct or remove these quotes, or pass --trust-quotes.\n"
+
+test "a rate with a point for the thousands isn't planned on" with scenarios {
+  flag = "Suspect: bank has a rate far from your worths.\n"
+  with_tool(() => {
+    expect run_command("", input: mistyped)
+      == CommandResult { exit_code: 4, stdout: flag + no_plan }
+  })
+}
+
 test "a quote that beats the worths is pointed out" with scenarios {
   input = euros.replace("worth 1.25", "worth 1.10") + "bill 600 USD due 2027-01-11 Acme"
   with_tool(() => {

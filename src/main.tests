@@ -99,6 +99,54 @@ test "a rate with a point for the thousands isn't planned on" with scenarios {
   })
 }
 
+// Each place where a quote can have a rate, including those that no plan could use.
+const rate_places: List<Text> = [
+  "rate ODD",
+  "rate ODD\nspread 90%\nfee 50%",
+  "rate ODD\nmin 9 FROM\ntier 5 FROM rate FAIR",
+  "rate FAIR\ntier 5 FROM rate ODD spread 90%",
+  "rate FAIR\ntier 5 FROM rate ODD\ntier 7 FROM rate FAIR\nmax 3 FROM",
+]
+
+// A rate that's so many millionths of what the worths below imply.
+fn rate_off_by(millionths: Int, top: Str, bottom: Str) -> Text {
+  worths = Map.of_pairs([("USD", 1250), ("ARS", 1), ("COIN", 50_000)])
+  rate = fraction.ratio(worths[bottom] * millionths, worths[top] * 1_000_000)
+  "{rate.fixed(12).replace(",", "")} {top} per {bottom}"
+}
+
+fn sheet_with_rate(millionths: Int, from: Str, to: Str, is_inverse: Bool, terms: Str) -> Text {
+  (top, bottom) = if is_inverse { (from, to) } else { (to, from) }
+  (odd, fair) = (rate_off_by(millionths, top, bottom), rate_off_by(1_000_000, top, bottom))
+  """
+    today 2027-01-08
+    currency ARS decimals 2 worth 1250 ARS per USD
+    currency COIN decimals 18 worth 40 USD per COIN
+    hold 1 USD
+    bill 1 USD due 2027-01-08 Acme
+    quote q {from} to {to}
+    settles T+0
+    {terms.replace("ODD", odd).replace("FAIR", fair).replace("FROM", from)}
+    """
+}
+
+test "a rate is flagged just if it's over five times off, wherever it's written" with scenarios {
+  (terms, is_inverse) = (each(rate_places), each(false, true))
+  flag = "Suspect: q has a rate far from your worths.\n"
+  with_tool(() => {
+    for (from, to) in [("ARS", "USD"), ("USD", "COIN"), ("COIN", "ARS")] {
+      for millionths in [1000, 199_999, 200_000, 1_000_000, 5_000_000, 5_000_001, 1_000_000_000] {
+        run = run_command("", input: sheet_with_rate(millionths, from, to, is_inverse, terms))
+        if 200_000 <= millionths <= 5_000_000 {
+          expect run.exit_code == 0 and run.stdout.starts_with("No conversions are needed.")
+        } else {
+          expect run == CommandResult { exit_code: 4, stdout: flag + no_plan }
+        }
+      }
+    }
+  })
+}
+
 test "a quote that beats the worths is pointed out" with scenarios {
   input = euros.replace("worth 1.25", "worth 1.10") + "bill 600 USD due 2027-01-11 Acme"
   with_tool(() => {

@@ -17,10 +17,6 @@
   topped up to a `min` of 1,000, even if that's the only way to cover a bill.
 - **Is a loop suspect if only a flat fee or a size limit keeps it from paying?** Yes. Its rates are
   just as likely to be mistyped.
-- **Should a rate that's far from the worths be refused?** Only loops are. `1.460 ARS per USD`, with
-  the Argentine point for thousands, is read as 1.46. If it forms no loop, the plan counts on it, with
-  only a note that it pays more than the worths say. If the worth is written that way too, there may
-  be no note.
 
 ## Rules that must always hold
 1. Every bill is paid in full, with dollars that have arrived by the day it's due.
@@ -31,6 +27,7 @@
 5. No other plan keeps more value, beyond 25 cents of rounding. If the search can't be sure of that,
    it says so.
 6. I'm never told that the bills can't be covered when they can, by a plan of the kind allowed above.
+7. If a rate is far from my worths, I'm told before I see any plan.
 
 ## Other rules
 - Money that arrives on a due date is in time. A bill that's due on a closed day needs its dollars by
@@ -53,6 +50,9 @@
   output says only that the bills can't be covered.
 - Loops are judged at each quote's best tier, after its spread and percentage fees. The loops that are
   listed share no quote, and removing their quotes leaves no profitable loop.
+- A rate is judged against the worths as it's written, before spread and fees, even in a quote or a
+  tier that no plan could use. Exactly five times, or a fifth, passes. Each such quote gets one line,
+  after the loops and in the sheet's order, even if it's in a loop too.
 - A sheet needs a bill. Bills are in dollars, and an overdue one is refused. A holding that's dated
   before today is there today.
 - Lines end with LF or CR LF. Any other line break inside a line is refused, even in a comment.

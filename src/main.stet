@@ -6,7 +6,9 @@ import cli
 import io
 import system
 import ./crumbs
+import ./far_rates
 import ./loops
+import ./quotes { Quote }
 import ./reach
 import ./reader
 import ./report
@@ -18,7 +20,7 @@ import ./what_if
 // Reads the sheet from standard input if none is named.
 data Options {
   sheet: cli.File?,
-  trust_quotes: Bool,                      // make a plan even if some quotes form a profitable loop
+  trust_quotes: Bool,                      // make a plan even if some quotes are suspect
   effort: Effort = search.usual_branches,  // the most branches that a search may try
 }
 
@@ -41,10 +43,10 @@ fn read_sheet(file: cli.File?) -> Sheet {
     else fail reader.BadSheet { line: none, message: "the sheet isn't UTF-8" })
 }
 
-fn flag(sheet: Sheet, suspects: [loops.Loop]) {
+fn flag(sheet: Sheet, suspects: [loops.Loop], far: [Quote]) {
   claim if succeeds { io.write_stdout returned _ }
 
-  io.write_stdout(report.suspects(sheet, suspects) + "\n")
+  io.write_stdout(report.suspects(sheet, suspects, far) + "\n")
 }
 
 // So that nothing gets round `advise`'s claim.
@@ -57,20 +59,29 @@ fn advise(sheet: Sheet, options: Options) -> Ending {
     any loops.suspects(examined) returned found {
       identical(examined, sheet)
         and (found.is_empty()
-          or (options.trust_quotes and any flag(_, flagged) returned _ { flagged == found }))
+          or (options.trust_quotes and any flag(_, flagged, _) returned _ { flagged == found }))
     }
   }
 
-  suspects = loops.suspects(sheet)
-  if not suspects.is_empty() {
-    flag(sheet, suspects)
+  // The same goes for rates that are far from the worths.
+  claim before search.cheapest(_, _) {
+    any far_rates.suspects(examined) returned found {
+      identical(examined, sheet)
+        and (found.is_empty()
+          or (options.trust_quotes and any flag(_, _, flagged) returned _ { flagged == found }))
+    }
+  }
+
+  (suspects, far) = (loops.suspects(sheet), far_rates.suspects(sheet))
+  if not suspects.is_empty() or not far.is_empty() {
+    flag(sheet, suspects, far)
     if not options.trust_quotes {
       io.write_stdout("No plan was made. Correct or remove these quotes, or pass --trust-quotes.\n")
       return :suspect
     }
   }
 
-  // This comes after the loops, since a mistyped rate is the likeliest cause.
+  // This comes after the suspects, since a mistyped rate is the likeliest cause.
   if reach.too_plentiful(sheet) is some(currency) {
     fail reader.BadSheet { line: none, message: report.too_plentiful(sheet.currencies[currency]) }
   }

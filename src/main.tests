@@ -99,6 +99,54 @@ test "a rate with a point for the thousands isn't planned on" with scenarios {
   })
 }
 
+test "far rates are flagged after loops" with scenarios {
+  back = "quote buy USD to ARS\nrate 1460 ARS per USD\nsettles T+0"
+  flags = """
+    Suspect: ARS -[bank]-> USD -[buy]-> ARS gains 99,900.0000% before flat fees.
+    Suspect: bank has a rate far from your worths.
+
+    """
+  with_tool(() => {
+    expect run_command("", input: mistyped + back)
+      == CommandResult { exit_code: 4, stdout: flags + no_plan }
+  })
+}
+
+test "far rates are flagged in the sheet's order, and may be trusted" with scenarios {
+  input = pesos + """
+    hold 10,000,000 ARS
+    bill 1,000 USD due 2027-01-15 Hosting
+    quote five ARS to USD
+      rate 7250 ARS per USD
+      settles T+0
+    quote over ARS to USD
+      rate 7250.01 ARS per USD
+      settles T+0
+    quote mep ARS to USD
+      rate 1500 ARS per USD
+      settles T+1
+      tier 5,000,000 ARS rate 14900 ARS per USD
+    """
+  stdout = """
+    Suspect: over has a rate far from your worths.
+    Suspect: mep has a rate far from your worths.
+
+    #  Trade on    Quote             Spend       Receive  Arrives          Cost
+    1  2027-01-08  mep    1,500,000.00 ARS  1,000.00 USD  2027-01-11  34.48 USD
+
+    Due         Bill           Amount  Dollars left
+    2027-01-15  Hosting  1,000.00 USD      0.00 USD
+
+    Kept: 8,500,000.00 ARS
+    Total cost: 34.48 USD
+    One more dollar by 2027-01-15 costs 1.0345 USD
+
+    """
+  with_tool(() => {
+    expect run_command("--trust-quotes", input: input) == CommandResult { stdout }
+  })
+}
+
 // Each place where a quote can have a rate, including those that no plan could use.
 const rate_places: List<Text> = [
   "rate ODD",
@@ -298,6 +346,6 @@ test "a damaged sheet is refused or planned, without a panic" (position: u16, by
   var input = copy startup
   input[Int(position) % input.size] = byte
   sheet = reader.read(input.utf8_lossy()) catch reader.BadSheet(_) { return }
-  _ = report.suspects(sheet, loops.suspects(sheet))
+  _ = report.suspects(sheet, loops.suspects(sheet), far_rates.suspects(sheet))
   if search.cheapest(sheet) is :found(found) { _ = report.plan_text(sheet, found, :unknown) }
 }

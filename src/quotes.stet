@@ -22,6 +22,8 @@ pub data Quote {
   fee_before: Amount = 0,  // taken out of what's spent
   fee_after: Amount = 0,   // taken out of what's received
   tiers: List<Tier>,       // in rising order, and not overlapping
+  // Every rate on the quote's lines, before spreads and fees, whether or not a tier has kept it.
+  written_rates: List<Fraction> = [],
 }
 
 // Returns what spending this much brings, rounded down. Returns none if the quote doesn't take that

@@ -4,13 +4,13 @@ import ./calendar { date }
 import ./fraction { Fraction, whole }
 import ./loops { Loop }
 import ./plan { Plan }
-import ./quotes { max_amount }
+import ./quotes { Quote, max_amount }
 import ./rules
 import ./search { Found }
 import ./sheet { Currency, Sheet, dollar }
 import ./what_if { NextDollar, Shortfall }
 
-pub fn suspects(sheet: Sheet, found: [Loop]) -> Text {
+pub fn suspects(sheet: Sheet, found: [Loop], far: [Quote]) -> Text {
   var text = ""
   for each in found {
     var route = sheet.currencies[each.legs[0].quote.from].code
@@ -21,6 +21,10 @@ pub fn suspects(sheet: Sheet, found: [Loop]) -> Text {
     percent = each.growth.minus(whole(1)).times_int(100).fixed(4)
     profit = if percent == "0.0000" { "under 0.0001" } else { percent }
     text.add("Suspect: {route} gains {profit}% before flat fees.\n")
+  }
+
+  for quote in far {
+    text.add("Suspect: {quote.name} has a rate far from your worths.\n")
   }
 
   text

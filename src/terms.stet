@@ -111,7 +111,9 @@ fn Terms.add_tier(edit self, start: Amount, price: [Str]) {
 }
 
 pub fn Terms.finish(self) -> Quote {
-  claim if succeeds { @are_sound(result.tiers) }
+  claim if succeeds {
+    @are_sound(result.tiers) and @has_no_rate_but(result.written_rates)
+  }
 
   lag = @lag else fail mistake("{@name} needs a line such as 'settles T+1'")
   tiers = @tiers()
@@ -127,6 +129,15 @@ pub fn Terms.finish(self) -> Quote {
     fee_before: @from.flat_fee,
     fee_after: @to.flat_fee,
     tiers,
+    written_rates: ([TierLine { start: 1, rate: @rate }] + @tier_lines).filter_map(
+      line => line.rate
+    ),
+  }
+}
+
+spec fn Terms.has_no_rate_but(self, rates: [Fraction]) -> Bool {
+  (if @rate is some(rate) { rates.has(rate) }) and every line in @tier_lines {
+    if line.rate is some(rate) { rates.has(rate) }
   }
 }
 

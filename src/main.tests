@@ -204,6 +204,51 @@ test "a quote that beats the worths is pointed out" with scenarios {
   })
 }
 
+const two_visits = pesos + """
+  hold 9,015,000 ARS
+  hold 10,000,000 ARS from 2027-02-01
+  bill 6,000 USD due 2027-01-15 Hosting
+  bill 6,000 USD due 2027-02-15 Chips
+  quote bank ARS to USD
+    rate 1500 ARS per USD
+    settles T+1
+    fee 10 USD
+
+  """
+
+const one_deal = "Note: a quote is one deal unless it's marked daily.\n"
+
+test "a shortfall says that a quote is one deal" with scenarios {
+  stdout = """
+    The bills can't be covered.
+    By 2027-02-15 you owe 12,000.00 USD, and only about 6,000.00 USD can arrive in time: 6,000.00 USD short.
+    {one_deal}
+    """
+  with_tool(() => {
+    expect run_command("", input: two_visits) == CommandResult { exit_code: 1, stdout }
+  })
+}
+
+test "a daily quote is used again when more money has come in" with scenarios {
+  stdout = """
+    #  Trade on    Quote             Spend       Receive  Arrives           Cost
+    1  2027-01-08  bank   9,015,000.00 ARS  6,000.00 USD  2027-01-11  217.24 USD
+    2  2027-02-01  bank   9,015,000.00 ARS  6,000.00 USD  2027-02-02  217.24 USD
+
+    Due         Bill           Amount  Dollars left
+    2027-01-15  Hosting  6,000.00 USD      0.00 USD
+    2027-02-15  Chips    6,000.00 USD      0.00 USD
+
+    Kept: 985,000.00 ARS
+    Total cost: 434.48 USD
+    One more dollar by 2027-02-15 costs 1.0345 USD
+
+    """
+  with_tool(() => {
+    expect run_command("", input: two_visits + "daily") == CommandResult { stdout }
+  })
+}
+
 test "holdings and bills may add up to tens of quadrillions" with scenarios {
   most = "10,000,000,000,000,000"
   var input = "today 2027-01-08\ncurrency EUR decimals 2 worth 1 USD per EUR\n"

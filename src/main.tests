@@ -60,7 +60,7 @@ test "a route that settles on Monday isn't used for Sunday's bill" with scenario
   gap = "By 2027-01-10 you owe 600.00 USD, and only about 0.00 USD can arrive in time: 600.00 USD short."
   with_tool(() => {
     expect run_command("", input: euros + "bill 600 USD due 2027-01-10 Acme")
-      == CommandResult { exit_code: 1, stdout: "The bills can't be covered.\n{gap}\n" }
+      == CommandResult { exit_code: 1, stdout: "The bills can't be covered.\n{gap}\n{one_deal}" }
   })
 }
 
@@ -227,6 +227,15 @@ test "a shortfall says that a quote is one deal" with scenarios {
   with_tool(() => {
     expect run_command("", input: two_visits) == CommandResult { exit_code: 1, stdout }
   })
+}
+
+test "so does a shortfall of no sure size, unless every quote is daily" {
+  headline = "The bills can't be covered.\n"
+  other = "quote other ARS to USD\nrate 1500 ARS per USD\nsettles T+0"
+  expect report.not_covered(reader.read(two_visits), none) == headline + one_deal
+  expect report.not_covered(reader.read(two_visits + "daily"), none) == headline
+  expect report.not_covered(reader.read("{two_visits}daily\n{other}"), none) == headline + one_deal
+  expect report.not_covered(reader.read(pesos + "bill 1 USD due 2027-01-15 A"), none) == headline
 }
 
 test "a daily quote is used again when more money has come in" with scenarios {

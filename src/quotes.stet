@@ -18,6 +18,7 @@ pub data Quote {
   name: Text,
   from: CurrencyId,
   to: CurrencyId,
+  is_daily: Bool = false,  // one deal on each business day, and not one in all
   lag: Size = 0,           // business days until the money arrives
   fee_before: Amount = 0,  // taken out of what's spent
   fee_after: Amount = 0,   // taken out of what's received

@@ -117,3 +117,17 @@ test "a quote that's incomplete or contradicts itself is refused" {
   expect complaint(bank + "tier 6 ARS spread 1%\ntier 6 ARS spread 2%").starts_with("8: a tier")
   expect complaint(bank + "tier 6 ARS").starts_with("7: expected 'tier AMOUNT CURRENCY'")
 }
+
+test "'daily' goes anywhere among a quote's terms, and marks only that quote" {
+  lines = bank.trim().lines()
+  at = each(1..=lines.size)
+  marked = (lines[..at] + [each("daily", "  daily  # standing")] + lines[at..]).join("\n")
+  sheet = read("{top}{marked}\n{bank.replace("bank", "other")}")
+  expect sheet.quotes.map(quote => quote.is_daily) == [true, false]
+}
+
+test "'daily' stands alone on its line, and only once" {
+  expect complaint(bank + "daily 5 ARS") == "7: expected nothing after 'daily'"
+  expect complaint(bank + "daily\nfee 1%\ndaily") == "9: the quote already has this term"
+  expect complaint("daily") == "4: 'daily' belongs under a 'quote' line"
+}

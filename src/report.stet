@@ -35,12 +35,20 @@ pub fn too_plentiful(currency: Currency) -> Text {
 }
 
 pub fn not_covered(sheet: Sheet, shortfall: Shortfall?) -> Text {
-  headline = "The bills can't be covered.\n"
-  gap = shortfall else return headline
+  var text = "The bills can't be covered.\n"
+  if shortfall is some(gap) { text.add(short_by(sheet, gap)) }
+  if sheet.quotes.any(quote => not quote.is_daily) {
+    text.add("Note: a quote is one deal unless it's marked daily.\n")
+  }
+
+  text
+}
+
+fn short_by(sheet: Sheet, gap: Shortfall) -> Text {
   usd = sheet.currencies[dollar]
   owed = "By {date(gap.day)} you owe {usd.show(gap.owed)}"
   raised = "only about {usd.show(gap.raised)} can arrive in time"
-  "{headline}{owed}, and {raised}: {usd.show(gap.owed - gap.raised)} short.\n"
+  "{owed}, and {raised}: {usd.show(gap.owed - gap.raised)} short.\n"
 }
 
 pub fn plan_text(sheet: Sheet, found: Found, next: NextDollar) -> Text {

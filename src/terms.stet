@@ -19,6 +19,7 @@ pub type Terms {
   lag: Size? = none,
   least: Amount? = none,
   most: Amount? = none,
+  is_daily: Bool = false,
   tier_lines: List<TierLine> = [],
 }
   claim every at, line in @tier_lines {
@@ -26,7 +27,7 @@ pub type Terms {
   }
 
 pub fn is_term(word: Str) -> Bool {
-  word is "rate" | "spread" | "fee" | "settles" | "min" | "max" | "tier"
+  word is "rate" | "spread" | "fee" | "settles" | "min" | "max" | "tier" | "daily"
 }
 
 // Starts a quote from its first line.
@@ -53,6 +54,8 @@ pub fn Terms.add(edit self, line: [Str]) {
     ["min", amount, code] => set_once(edit @least, @size(amount, code))
     ["max", amount, code] => set_once(edit @most, @size(amount, code))
     ["tier", amount, code, _, ..] => @add_tier(@size(amount, code), line[3..])
+    ["daily"] if @is_daily => fail repeated_term()
+    ["daily"] => @is_daily = true
     else => fail mistake("expected {usage(line[0])}")
   }
 }
@@ -62,13 +65,16 @@ table usage(term: Str) -> Str {
   "fee"     => "'fee PERCENT%' or 'fee AMOUNT CURRENCY'"
   "settles" => "'settles T+DAYS'"
   "tier"    => "'tier AMOUNT CURRENCY', and then a rate, a spread or both"
+  "daily"   => "nothing after 'daily'"
   else      => "an amount and its currency"
 }
 
 fn set_once<T: Owned>(edit slot: T?, take value: T) {
-  if slot is not none { fail mistake("the quote already has this term") }
+  if slot is not none { fail repeated_term() }
   slot = value
 }
+
+fn repeated_term() -> words.Mistake { mistake("the quote already has this term") }
 
 fn read_lag(word: Str) -> Size {
   lag = word.strip_prefix("T+")?.parse_digits(10)
@@ -115,6 +121,8 @@ pub fn Terms.finish(self) -> Quote {
     @are_sound(result.tiers) and @has_no_rate_but(result.written_rates)
   }
 
+  claim if succeeds { result.is_daily == @is_daily }
+
   lag = @lag else fail mistake("{@name} needs a line such as 'settles T+1'")
   tiers = @tiers()
   if tiers.is_empty() {
@@ -125,6 +133,7 @@ pub fn Terms.finish(self) -> Quote {
     name: @name,
     from: @from.id,
     to: @to.id,
+    is_daily: @is_daily,
     lag,
     fee_before: @from.flat_fee,
     fee_after: @to.flat_fee,

@@ -13,6 +13,7 @@ from sheets import short_sheet, tally
 SHORTFALL = re.compile(
     r"The bills can't be covered.\n"
     r"By (\S+) you owe (\S+) USD, and only about (\S+) USD can arrive in time: (\S+) USD short.\n"
+    r"Note: a quote is one deal unless it's marked daily.\n"
 )
 
 # The cost is printed to a hundredth of a cent.

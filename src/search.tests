@@ -4,7 +4,7 @@ import ./fraction
 import ./quotes { Quote, Tier, max_amount }
 import ./reader
 import ./sheet { Bill, Currency, Holding }
-import ./small_sheets { least_cost, random_sheet, sixths }
+import ./small_sheets { daily_sheet, least_cost, random_sheet, sixths }
 
 fn expect_as_good_as_any_plan(sheet: Sheet) -> Int {
   least = least_cost(sheet) else {
@@ -39,6 +39,17 @@ test "the same on fixed sheets, many of which take several steps" {
   sizes = List.filled_by(3000, seed => expect_as_good_as_any_plan(random_sheet(seed)))
   expect sizes.count(size => size >= 2) > 200
   expect sizes.count(size => size >= 3) > 20
+}
+
+test "nor is one cheaper or missed when quotes are daily" (seed: Int) {
+  _ = expect_as_good_as_any_plan(daily_sheet(seed))
+}
+
+test "the same on fixed sheets with daily quotes" {
+  set_time_limit(120s)
+  sizes = List.filled_by(3000, seed => expect_as_good_as_any_plan(daily_sheet(seed)))
+  expect sizes.count(size => size >= 2) > 200
+  expect sizes.count(size => size >= 4) > 20
 }
 
 test "a step isn't paid for with its own proceeds, to reach a quote's minimum" {

@@ -48,6 +48,24 @@ pub fn random_sheet(seed: Int, scale: Int = 1) -> Sheet {
   sheet
 }
 
+// Most of the quotes are daily. That makes many more plans, so there are at most three quotes. Half
+// of the sheets have tiers that only get better, where two deals are no use unless there's a max.
+pub fn daily_sheet(seed: Int, scale: Int = 1) -> Sheet {
+  var rng = random.new(seed / 2), sheet = random_sheet(seed, scale)
+  sheet.quotes.truncate(3)
+  for edit quote in sheet.quotes {
+    quote.is_daily = rng.chance(0.7)
+    if rng.chance(0.3) { quote.tiers[quote.tiers.size - 1].high = 15 }
+    if seed % 2 == 0 {
+      var rates = quote.tiers.map(tier => tier.rate)
+      rates.sort_with((a, b) => b.exceeds(a))
+      for at, edit tier in quote.tiers { tier.rate = rates[at] }
+    }
+  }
+
+  sheet
+}
+
 // The model, which shares no logic with the search or with the check of a plan.
 const open_days: List<Int> = [0, 1, 4, 5]
 
@@ -70,6 +88,12 @@ fn every_trade(sheet: Sheet, quote: Quote) -> List<Trade> {
   }
 
   found
+}
+
+// A plan takes at most one trade from each list. A daily quote has a list for each day.
+fn every_choice(sheet: Sheet, quote: Quote) -> List<List<Trade>> {
+  trades = every_trade(sheet, quote)
+  if quote.is_daily { trades.group_by(trade => trade.day).values() } else { [trades] }
 }
 
 fn cash(sheet: Sheet, trades: [Trade], currency: Int, day: Int) -> Int {
@@ -112,11 +136,11 @@ fn least_after(
   }
 
   for at, choices in options {
-    quote = sheet.quotes[at]
-    if quote.from == 0 or used.has(at) or trades.any(each => each.from == quote.to) { continue }
+    Trade { from, to, .. } = choices.first() else continue
+    if from == 0 or used.has(at) or trades.any(each => each.from == to) { continue }
 
     // Neighbors that don't feed each other only need trying in one order.
-    if used.last() is some(last) and last > at and sheet.quotes[last].to != quote.from { continue }
+    if used.last() is some(last) and last > at and options[last][0].to != from { continue }
     used.push(at)
     for trade in choices {
       trades.push(trade)
@@ -138,5 +162,6 @@ fn least_after(
 // Returns the cost of the best plan in sixths of a cent, or none if there's no plan.
 pub fn least_cost(sheet: Sheet) -> Int? {
   var trades = List<Trade>(), used = List<Int>()
-  least_after(sheet, sheet.quotes.map(quote => every_trade(sheet, quote)), edit trades, edit used)
+  options = sheet.quotes.flat_map(quote => every_choice(sheet, quote))
+  least_after(sheet, options, edit trades, edit used)
 }

@@ -33,7 +33,7 @@ pub fn approve(sheet: Sheet, steps: [Step]) -> Plan? {
 
   if not steps.all(step => is_as_quoted(sheet, step)) { return none }
   if not is_orderly(steps) or not is_funded(sheet, steps) { return none }
-  if not pays_bills(sheet, steps) { return none }
+  if not repeats_only_daily(sheet, steps) or not pays_bills(sheet, steps) { return none }
   if not settles_in_time(sheet, steps) or not is_one_way(steps) { return none }
   prove every currency: Int {
     every day: Int {
@@ -59,14 +59,25 @@ fn is_as_quoted(sheet: Sheet, step: Step) -> Bool {
     and quote.payout(step.spend) == step.receive
 }
 
-// The steps are in order of date, and each has a quote of its own.
 fn is_orderly(steps: [Step]) -> Bool {
   claim if result { rules.is_orderly(steps) }
 
   for at, step in steps {
-    if steps[..at].any(earlier => earlier.day > step.day or earlier.quote == step.quote) {
-      return false
-    }
+    if steps[..at].any(earlier => earlier.day > step.day) { return false }
+  }
+
+  true
+}
+
+fn repeats_only_daily(sheet: Sheet, steps: [Step]) -> Bool {
+  claim if result { rules.repeats_only_daily(sheet, steps) }
+
+  for at, step in steps {
+    quote = sheet.quotes.get(step.quote) else return false
+    is_taken = steps[..at].any(
+      earlier => earlier.quote == step.quote and (earlier.day == step.day or not quote.is_daily)
+    )
+    if is_taken { return false }
   }
 
   true

@@ -90,14 +90,22 @@ test "a quote is used once" {
 }
 
 // There's enough of everything in hand, so these steps are funded and the bills are paid anyway.
-fn is_approved_when_rich(deals: [(Str, Day)]) -> Bool {
-  sheet = example("2027-01-11", "hold 9,000 USD\nhold 9,000 USDT\nhold 9,000 EUR")
+fn is_approved_when_rich(deals: [(Str, Day)], daily: Str = "") -> Bool {
+  var sheet = example("2027-01-11", "hold 9,000 USD\nhold 9,000 USDT\nhold 9,000 EUR")
+  for edit quote in sheet.quotes { quote.is_daily = quote.name == daily }
   steps = deals.map(((name, day)) => {
     at = sheet.quotes.find_where(quote => quote.name == name) else panic("the sheet has that quote")
     Step(sheet, at, day, 1000)
   })
 
   approve(sheet, steps) is not none
+}
+
+test "only a daily quote is used again, and not on the same day" {
+  two_days: List<(Str, Day)> = [("exchange", friday), ("exchange", monday)]
+  expect is_approved_when_rich(two_days, daily: "exchange")
+  expect not is_approved_when_rich(two_days, daily: each("", "wire"))
+  expect not is_approved_when_rich(two_days + [("exchange", monday)], daily: "exchange")
 }
 
 test "no step settles after the last due date, even if no bill needs it" {

@@ -6,6 +6,7 @@ import ./sheet { Sheet, dollar }
 pub spec fn all_hold(sheet: Sheet, steps: [Step]) -> Bool {
   (every step in steps { is_quoted(sheet, step) })
     and is_orderly(steps)
+    and repeats_only_daily(sheet, steps)
     and spends_only_arrivals(sheet, steps)
     and pays_on_time(sheet, steps)
     and never_overdraws(sheet, steps)
@@ -25,11 +26,22 @@ pub spec fn is_quoted(sheet: Sheet, step: Step) -> Bool {
     and sheet.calendar.takes(step.day, quote.lag, step.arrives)
 }
 
-// The steps are in order of date, and no quote is used twice.
+// The steps are in order of date.
 pub spec fn is_orderly(steps: [Step]) -> Bool {
   every later in 0..steps.size {
+    every earlier in 0..later { steps[earlier].day <= steps[later].day }
+  }
+}
+
+// No quote is used twice on one day, and none more than once unless it's marked daily.
+pub spec fn repeats_only_daily(sheet: Sheet, steps: [Step]) -> Bool {
+  every later in 0..steps.size {
     every earlier in 0..later {
-      steps[earlier].day <= steps[later].day and steps[earlier].quote != steps[later].quote
+      if steps[earlier].quote == steps[later].quote {
+        steps[earlier].day != steps[later].day
+          and sheet.quotes.get(steps[later].quote) is some(quote)
+          and quote.is_daily
+      }
     }
   }
 }

@@ -1,18 +1,18 @@
 // The sheet as a generalized flow network, in which amounts change along every link.
 //
 // A node is a currency on a day. Holdings flow in, bills flow out, and money that isn't used is
-// carried to the currency's next node. A quote links the node where it's traded to the one where it
-// settles. Tiers, flat fees and whole units aren't linear, so the network relaxes them: a quote may
-// be any blend of its corners, which are the ends of each tier on each day, and not being used. So
-// no real plan gains more than the best flow does.
+// carried to the currency's next node. Each slot of a quote links the node where it's traded to the
+// one where it settles. Tiers, flat fees and whole units aren't linear, so the network relaxes
+// them: a slot may be any blend of its corners, which are the ends of each tier on each of its
+// days, and not being used. So no real plan gains more than the best flow does.
 import ./calendar { Day }
 import ./fraction { Fraction, whole }
 import ./quotes { Amount, CurrencyId, Quote }
-import ./reach
+import ./reach { Slot }
 import ./sheet { Sheet, dollar }
 import ./simplex { Column, Program }
 
-// The deals that a quote is still allowed. It may go unused only if `low` is 0. With a margin, its
+// The deals that a slot is still allowed. It may go unused only if `low` is 0. With a margin, its
 // flow counts only on what it's sure to bring once it's rounded down.
 pub data Window {
   low: Amount,
@@ -22,47 +22,48 @@ pub data Window {
   has_margin: Bool = false,
 }
 
-data Corner { day: Day, spend: Amount, receive: Fraction }
+data Corner { quote: Size, day: Day, spend: Amount, receive: Fraction }
 
 // A column's label is none if it converts nothing.
 type Link = Column<Corner?>
 
-// The program has a row and a group for each quote. Then come a row for each node, and one group
+// The program has a row and a group for each slot. Then come a row for each node, and one group
 // for all the links that carry money forward.
 pub type Network {
   sheet: Sheet,
-  trade_days: List<List<Day>>,  // by quote
-  node_days: List<List<Day>>,   // by currency
+  pub readonly slots: List<Slot>,
+  node_days: List<List<Day>>,  // by currency
 }
 
 // The best flow within some windows.
 pub type Relaxation { program: Program<Corner?>, pub readonly windows: List<Window> }
 
-// What goes through one quote. `blend` spans the corners that it's made of.
-pub data Flow { quote: Size, spend: Fraction, receive: Fraction, blend: Window }
+// What goes through one slot. `blend` spans the corners that it's made of.
+pub data Flow { slot: Size, quote: Size, spend: Fraction, receive: Fraction, blend: Window }
 
-pub fn Network.new(sheet: Sheet) -> Network {
-  trade_days = reach.trade_days(sheet)
+pub fn Network.new(sheet: Sheet, slots: [Slot]) -> Network {
+  var trade_days = List.filled(sheet.quotes.size, List<Day>())
+  for slot in slots { trade_days[slot.quote].extend(slot.days) }
   node_days = List.filled_by(
     sheet.currencies.size,
     currency => reach.spending_days(sheet, trade_days, currency),
   )
-  Network { sheet, trade_days, node_days }
+  Network { sheet, slots, node_days }
 }
 
 // Returns none if not even a flow can cover the bills.
 pub fn Network.relax(self) -> Relaxation? {
   ceilings = reach.ceilings(@sheet)
-  windows = @sheet.quotes.map(quote => Window {
+  windows = @slots.map(slot => Window {
     low: 0,
-    high: ceilings[quote.from],
+    high: ceilings[@sheet.quotes[slot.quote].from],
     first_day: @sheet.today,
     last_day: @sheet.last_due(),
   })
 
   var groups = List.filled_by(windows.size, at => @links(at, windows[at]))
 
-  // The method starts with each quote at its most gainful corner, whatever that overdraws.
+  // The method starts with each slot at its most gainful corner, whatever that overdraws.
   var start = List.filled_by(groups.size, at => (at, simplex.most_gainful(groups[at])))
   carries = @carries()
   for at in 0..carries.size { start.push((groups.size, at)) }
@@ -72,12 +73,12 @@ pub fn Network.relax(self) -> Relaxation? {
   if program.solve() { Relaxation { program, windows } } else { none }
 }
 
-// Returns the best flow once some quotes' windows have been made smaller, if there still is one.
+// Returns the best flow once some slots' windows have been made smaller, if there still is one.
 pub fn Network.narrow(self, from: Relaxation, changes: [(Int, Window)]) -> Relaxation? {
   var next = from
-  for (quote, window) in changes {
-    next.windows[quote] = window
-    next.program.narrow(quote, @links(quote, window))
+  for (slot, window) in changes {
+    next.windows[slot] = window
+    next.program.narrow(slot, @links(slot, window))
   }
 
   if next.program.solve() { next } else { none }
@@ -86,7 +87,7 @@ pub fn Network.narrow(self, from: Relaxation, changes: [(Int, Window)]) -> Relax
 // No plan within the windows gains more than this, in US cents.
 pub fn Relaxation.bound(self) -> Fraction { @program.gain() }
 
-// Returns a flow for each quote that's used, in the sheet's order.
+// Returns a flow for each slot that's used, in order.
 pub fn Relaxation.flows(self) -> List<Flow> {
   var found = Map<Size, Flow>(), partly_unused = Set<Size>()
   for each in @program.uses() {
@@ -98,17 +99,23 @@ pub fn Relaxation.flows(self) -> List<Flow> {
     }
   }
 
-  var flows = found.values().sorted_by(flow => flow.quote)
+  var flows = found.values().sorted_by(flow => flow.slot)
   for edit flow in flows {
-    if partly_unused.has(flow.quote) { flow.blend.low = 0 }
+    if partly_unused.has(flow.slot) { flow.blend.low = 0 }
   }
 
   flows
 }
 
-fn Corner.flow(self, quote: Size, share: Fraction) -> Flow {
+fn Corner.flow(self, slot: Size, share: Fraction) -> Flow {
   blend = Window { low: @spend, high: @spend, first_day: @day, last_day: @day }
-  Flow { quote, spend: share.times_int(@spend), receive: share.times(@receive), blend }
+  Flow {
+    slot,
+    quote: @quote,
+    spend: share.times_int(@spend),
+    receive: share.times(@receive),
+    blend,
+  }
 }
 
 fn Flow.plus(self, other: Flow) -> Flow {
@@ -120,6 +127,7 @@ fn Flow.plus(self, other: Flow) -> Flow {
   }
 
   Flow {
+    slot: @slot,
     quote: @quote,
     spend: @spend.plus(other.spend),
     receive: @receive.plus(other.receive),
@@ -130,12 +138,12 @@ fn Flow.plus(self, other: Flow) -> Flow {
 // The row of a currency's first node on or after this day.
 fn Network.node(self, currency: CurrencyId, day: Day) -> Int {
   earlier = @node_days[..currency].sum(days => days.size)
-  @sheet.quotes.size + earlier + @node_days[currency].partition_point(each => each < day)
+  @slots.size + earlier + @node_days[currency].partition_point(each => each < day)
 }
 
-// Each quote's corners share one unit between them.
+// Each slot's corners share one unit between them.
 fn Network.supplies(self) -> List<i128> {
-  var supplies = List.filled(@sheet.quotes.size, i128(1))
+  var supplies = List.filled(@slots.size, i128(1))
   supplies.grow_by(@node_days.sum(days => days.size), 0)
   last_due = @sheet.last_due()
   for holding in @sheet.holdings {
@@ -162,17 +170,18 @@ fn Network.carries(self) -> List<Link> {
 }
 
 fn Network.links(self, at: Int, window: Window) -> List<Link> {
-  quote = @sheet.quotes[at]
+  slot = @slots[at]
+  quote = @sheet.quotes[slot.quote]
   var links = List<Link>()
   if window.low == 0 { links.push(Link(none, whole(0), [(at, whole(1))])) }
-  days = @trade_days[at].filter(day => window.first_day <= day <= window.last_day)
+  days = slot.days.filter(day => window.first_day <= day <= window.last_day)
   for (spend, receive) in corner_amounts(quote, window) {
     gain = @sheet.gain(quote, whole(spend), receive).reduced()
     for day in days {
       source = @node(quote.from, day)
       target = @node(quote.to, @sheet.calendar.settlement(day, quote.lag))
       entries = [(at, whole(1)), (source, whole(spend)), (target, receive.times_int(-1))]
-      links.push(Link(Corner { day, spend, receive }, gain, entries))
+      links.push(Link(Corner { quote: slot.quote, day, spend, receive }, gain, entries))
     }
   }
 

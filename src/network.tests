@@ -2,7 +2,7 @@ import ./reader
 
 // The fast route costs a fifth of what it's given, and the slow one a flat 10 dollars.
 fn example(due: Str) -> Network {
-  Network(reader.read("""
+  sheet = reader.read("""
     today 2027-01-04
     currency EUR decimals 0 worth 1 EUR per USD
     hold 1,000 EUR
@@ -16,7 +16,8 @@ fn example(due: Str) -> Network {
       rate 1 EUR per USD
       fee 10 USD
       settles T+2
-    """))
+    """)
+  Network(sheet, reach.slots(sheet))
 }
 
 fn summary(relaxation: Relaxation?) -> Text {

@@ -90,6 +90,17 @@ pub fn Quote.sure_payout(self, spend: Amount) -> Amount {
   @payout(spend) else panic("the amount is within a tier, and is more than the fees")
 }
 
+// Up to this size, one deal pays at least as much as any two that it could be split into.
+pub fn Quote.merges_up_to(self) -> Amount {
+  var top = @tiers.first() else return max_amount
+  for tier in @tiers[1..] {
+    if tier.low != top.high + 1 or top.rate.exceeds(tier.rate) { break }
+    top = tier
+  }
+
+  top.high
+}
+
 pub fn Quote.best_rate(self) -> Fraction { @best_tier()?.rate else fraction.whole(0) }
 
 // Returns none if the quote has been closed, and has no tiers.

@@ -3,17 +3,38 @@
 import ./calendar { Day }
 import ./fraction { Fraction }
 import ./plan
-import ./quotes { Amount, CurrencyId }
+import ./quotes { Amount, CurrencyId, Quote }
 import ./sheet { Sheet, dollar }
 
+// A chance to use a quote once, on any one of these days.
+pub data Slot { quote: Size, days: List<Day> }
+
+// A daily quote has a slot for each day on which it's worth trying. Any other has just one.
+pub fn slots(sheet: Sheet) -> List<Slot> {
+  var found = List<Slot>()
+  for quote, days in trade_days(sheet) {
+    choices = if sheet.quotes[quote].is_daily {
+      days.map(day => List.filled(1, day))
+    } else {
+      [days]
+    }
+
+    found.append(choices.map(each => Slot { quote, days: each }))
+  }
+
+  found
+}
+
 // Returns the days on which each quote is worth trying, in order. None settles after the last bill.
-pub fn trade_days(sheet: Sheet) -> List<List<Day>> {
-  var days = earliest_days(sheet)
+fn trade_days(sheet: Sheet) -> List<List<Day>> {
+  most = ceilings(sheet)
+  runs = sheet.quotes.map(quote => longest_run(quote, most[quote.from]))
+  var days = earliest_days(sheet, runs)
   loop {
     needed = List.filled_by(sheet.currencies.size, currency => spending_days(sheet, days, currency))
     fewer = List.filled_by(days.size, at => {
       quote = sheet.quotes[at]
-      latest_for_each(sheet, days[at], quote.lag, needed[quote.to])
+      latest_for_each(sheet, days[at], quote.lag, needed[quote.to], runs[at])
     })
 
     if fewer == days { return days }
@@ -32,9 +53,17 @@ pub fn spending_days(sheet: Sheet, days: [List<Day>], currency: CurrencyId) -> L
   found.keys().sorted()
 }
 
-// Any step can be moved back to the last day on which its currency came in. A route visits no
-// currency twice, so it has fewer steps than there are currencies.
-fn earliest_days(sheet: Sheet) -> List<List<Day>> {
+// Returns the most deals of a quote that a plan needs while no money comes in, or while none of
+// their proceeds is used. Any two of them could be made as one, unless that would be too large.
+fn longest_run(quote: Quote, ceiling: Amount) -> i128 {
+  limit = quote.merges_up_to()
+  if not quote.is_daily or ceiling <= limit { 1 } else { 2 * ceiling / (limit + 1) + 1 }
+}
+
+// Any step can be moved back to the last day on which its currency came in, or else to the first
+// day after it that its quote is free. A route visits no currency twice, so it has fewer steps than
+// there are currencies.
+fn earliest_days(sheet: Sheet, runs: [i128]) -> List<List<Day>> {
   last_due = sheet.last_due()
   var arrivals = List.filled(sheet.currencies.size, Set<Day>())
   for holding in sheet.holdings { arrivals[holding.currency].add(holding.day) }
@@ -45,11 +74,13 @@ fn earliest_days(sheet: Sheet) -> List<List<Day>> {
     for at, quote in sheet.quotes {
       if quote.from == dollar { continue }
       for arrival in known[quote.from] {
-        day = sheet.calendar.first_open(arrival)
-        settles = sheet.calendar.settlement(day, quote.lag)
-        if settles <= last_due {
+        var day = sheet.calendar.first_open(arrival)
+        for _ in 0..runs[at] {
+          settles = sheet.calendar.settlement(day, quote.lag)
+          if settles > last_due { break }
           days[at].add(day)
           arrivals[quote.to].add(settles)
+          day = sheet.calendar.first_open(day + 1)
         }
       }
     }
@@ -58,15 +89,14 @@ fn earliest_days(sheet: Sheet) -> List<List<Day>> {
   days.map(each => each.keys().sorted())
 }
 
-// Of the days whose proceeds are in time for the same needs, the latest has the most to spend.
-fn latest_for_each(sheet: Sheet, days: [Day], lag: Size, needs: [Day]) -> List<Day> {
-  var kept = days.reversed()
-  kept.dedup_by(day => {
+// Of the days whose proceeds are in time for the same needs, the latest have the most to spend.
+fn latest_for_each(sheet: Sheet, days: [Day], lag: Size, needs: [Day], run: i128) -> List<Day> {
+  alike = days.group_by(day => {
     settles = sheet.calendar.settlement(day, lag)
     needs.partition_point(need => need < settles)
   })
 
-  kept.reversed()
+  alike.values().flat_map(each => copy each.last_items(Size.of(run) else each.size))
 }
 
 // Returns a currency of which there could be more than the largest amount. Such a sheet mustn't be

@@ -36,3 +36,29 @@ test "a quote is tried once for each due date that it can meet" {
 }
 
 expect ceilings(example("bill 1 USD due 2027-01-08 A")) == [607_00, 100_000, 107]
+
+// The days of the slots of a daily quote, for 1,000 EUR on each of two Mondays.
+fn daily_days(terms: Str, bills: [Str]) -> List<Int> {
+  sheet = reader.read("""
+    today 2027-01-04
+    currency EUR decimals 0 worth 1 EUR per USD
+    hold 1,000 EUR
+    hold 1,000 EUR from 2027-01-18
+    {bills.map(due => "bill 1 USD due {due} A").join("\n")}
+    quote sell EUR to USD
+      rate 1 EUR per USD
+      settles T+0
+      daily
+      {terms}
+    """)
+  slots(sheet).map(slot => slot.days[0] - sheet.today)
+}
+
+test "a daily quote is tried on days in a row only if one large deal may not do as well" {
+  expect daily_days(each("", "tier 900 EUR rate 1.1 USD per EUR"), ["2027-01-15", "2099-01-01"])
+    == [0, 14]
+  expect daily_days("", ["2099-01-01"]) == [14]
+  expect daily_days(each("max 1,500 EUR", "tier 1,501 EUR spread 1%"), ["2027-01-15", "2099-01-01"])
+    == [0, 1, 2, 14, 15, 16]
+  expect daily_days("max 1 EUR", ["2027-01-12"]) == [0, 1, 2, 3, 4, 7, 8]
+}

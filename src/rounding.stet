@@ -41,45 +41,45 @@ fn one_at_a_time(sheet: Sheet, network: Network, deals: Relaxation, flows: [Flow
 
   // A deal that drains its source has to be rounded down, which leaves less for the deals after it.
   for flow in flows {
-    (down, up) = candidates(sheet, network, current, flow.quote) else continue
+    (down, up) = candidates(sheet, network, current, flow.slot) else continue
     if up is none { current = try down }
   }
 
   // Any other can be rounded up, which asks more of the deals before it.
   for flow in reverse flows {
-    (down, up) = candidates(sheet, network, current, flow.quote) else continue
+    (down, up) = candidates(sheet, network, current, flow.slot) else continue
     is_down_better = down is some(less) and up is some(more) and less.bound().exceeds(more.bound())
     current = try if is_down_better { down } else { up else down }
   }
 
-  flows.map(flow => Step(sheet, flow.quote, flow.blend.first_day, current.windows[flow.quote].low))
+  flows.map(flow => Step(sheet, flow.quote, flow.blend.first_day, current.windows[flow.slot].low))
 }
 
 // Finds amounts that still cover the bills when all of them are rounded down.
 fn with_margins(sheet: Sheet, network: Network, deals: Relaxation, flows: [Flow]) -> List<Step>? {
   changes =
-    flows.map(flow => (Int(flow.quote), Window { ..deals.windows[flow.quote], has_margin: true }))
+    flows.map(flow => (Int(flow.slot), Window { ..deals.windows[flow.slot], has_margin: true }))
   safe = try network.narrow(deals, changes)
-  flows.map(flow => floored(sheet, safe, flow_through(safe, flow.quote)))
+  flows.map(flow => floored(sheet, safe, flow_through(safe, flow.slot)))
 }
 
 // Returns the step that a real deal becomes when it's rounded down.
 pub fn floored(sheet: Sheet, from: Relaxation, flow: Flow) -> Step {
   quote = sheet.quotes[flow.quote]
-  tier = tier_of(quote, from.windows[flow.quote], flow) else panic("the flow is a real deal")
+  tier = tier_of(quote, from.windows[flow.slot], flow) else panic("the flow is a real deal")
   Step(sheet, flow.quote, flow.blend.first_day, round_down(quote, tier, flow))
 }
 
 fn flow_through(from: Relaxation, at: Size) -> Flow {
-  from.flows().first_where(each => each.quote == at) else panic("the quote has to be used")
+  from.flows().first_where(each => each.slot == at) else panic("the slot has to be used")
 }
 
-// Holds each flow to its tier and its day, and closes every other quote.
+// Holds each flow to its tier and its day, and closes every other slot.
 fn only_these_deals(sheet: Sheet, from: Relaxation, flows: [Flow]) -> List<(Int, Window)> {
   var changes = List<(Int, Window)>()
   for at, window in from.windows {
-    if flows.first_where(each => each.quote == at) is some(flow) {
-      tier = tier_of(sheet.quotes[at], window, flow) else panic("the flow is a real deal")
+    if flows.first_where(each => each.slot == at) is some(flow) {
+      tier = tier_of(sheet.quotes[flow.quote], window, flow) else panic("the flow is a real deal")
       changes.push((at, Window { ..flow.blend, low: tier.low, high: tier.high }))
     } else {
       changes.push((at, Window { ..window, high: 0 }))
@@ -89,7 +89,7 @@ fn only_these_deals(sheet: Sheet, from: Relaxation, flows: [Flow]) -> List<(Int,
   changes
 }
 
-// Returns the best flows with this quote's amount rounded down, and up. Returns none if its amount
+// Returns the best flows with this slot's amount rounded down, and up. Returns none if its amount
 // is already fixed.
 fn candidates(
   sheet: Sheet,
@@ -97,10 +97,11 @@ fn candidates(
   from: Relaxation,
   at: Size,
 ) -> (Relaxation?, Relaxation?)? {
-  (quote, window) = (sheet.quotes[at], from.windows[at])
+  window = from.windows[at]
   if window.low == window.high { return none }
   flow = flow_through(from, at)
-  tier = tier_of(quote, window, flow) else panic("the quote has only one tier left")
+  quote = sheet.quotes[flow.quote]
+  tier = tier_of(quote, window, flow) else panic("the slot has only one tier left")
   down = pinned(network, from, at, round_down(quote, tier, flow))
   up = if round_up(quote, tier, flow) is some(spend) {
     pinned(network, from, at, spend)

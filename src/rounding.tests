@@ -1,3 +1,4 @@
+import ./reach
 import ./reader
 
 // The cheap way to dollars is from AAA through BBB, and the dear way is from CCC.
@@ -19,7 +20,7 @@ fn rounded(holdings: Str) -> List<(Int, Int)>? {
       rate 0.7 USD per CCC
       settles T+0
     """)
-  network = Network(sheet)
+  network = Network(sheet, reach.slots(sheet))
   root = network.relax() else panic("there's a flow")
   steps = try whole_steps(sheet, network, root, root.flows())
   steps.map(step => (Int(step.spend), Int(step.receive)))

@@ -1,9 +1,10 @@
 // Branch and bound over the network. Where the best flow does something that no plan could, the
-// search narrows a quote's window in each way that rules that out, and solves the flow again.
+// search narrows a slot's window in each way that rules that out, and solves the flow again.
 import graph
 import ./fraction { Fraction, whole }
 import ./network { Flow, Network, Relaxation, Window }
 import ./plan { Plan, Step }
+import ./reach
 import ./rounding
 import ./rules
 import ./sheet { Sheet }
@@ -27,15 +28,15 @@ pub type Outcome = found(Found) | impossible | undecided
 // `unrounded` is the most that was gained by any flow that could be rounded to a plan.
 data Best { steps: List<Step>, gain: Fraction, unrounded: Fraction }
 
-// One way to narrow a quote's window.
-type Branch = (Int, Window)
+// One way to narrow some slots' windows.
+type Branch = List<(Int, Window)>
 
 type Search { sheet: Sheet, network: Network, limits: Limits, best: Best? = none }
 
 pub fn cheapest(sheet: Sheet, limits: Limits = Limits {}) -> Outcome {
   claim if result is :found(found) { rules.all_hold(sheet, found.plan.steps) }
 
-  var search = Search { sheet, network: Network(sheet), limits }
+  var search = Search { sheet, network: Network(sheet, reach.slots(sheet)), limits }
   unexplored = search.run()
   best = search.best else return if unexplored is none { :impossible } else { :undecided }
   checked = plan.approve(sheet, timetable.earliest(sheet, best.steps))
@@ -66,7 +67,7 @@ fn Search.run(edit self) -> Fraction? {
     branches = @examine(current)
     if not @is_promising(current) { continue }
     tried += branches.size
-    var children = branches.filter_map(branch => @network.narrow(current, [branch]))
+    var children = branches.filter_map(branch => @network.narrow(current, branch))
     children.retain(child => @is_promising(child))
     children.sort_with((a, b) => is_higher(b, a))
     next = children.pop()
@@ -92,42 +93,53 @@ fn Search.examine(edit self, current: Relaxation) -> List<Branch> {
 
   // A round trip goes first, since it's ruled out whatever its tiers and days turn out to be.
   match in_feeding_order(@sheet, flows) {
-    :cycle(quotes) => quotes.map(at => (at, Window { ..current.windows[at], high: 0 }))
+    :cycle(quotes) => quotes.map(quote => @closing(current, quote))
     :sorted(quotes) => {
-      if @blend_branches(current, flows) is some(branches) { return branches }
-      ordered = quotes.flat_map(at => flows.filter(flow => flow.quote == at))
-      @round(current, ordered)
+      splits = @blend_splits(current, flows)
+        else @round(current, quotes.flat_map(at => flows.filter(flow => flow.quote == at)))
+      splits.map(split => List.filled(1, split))
     }
   }
 }
 
+fn Search.closing(self, current: Relaxation, quote: Int) -> Branch {
+  var changes = Branch()
+  for at, slot in @network.slots {
+    if slot.quote == quote {
+      changes.push((at, Window { ..current.windows[at], high: 0 }))
+    }
+  }
+
+  changes
+}
+
 // Splits the most valuable flow that blends tiers, or else one that blends days.
-fn Search.blend_branches(self, current: Relaxation, flows: [Flow]) -> List<Branch>? {
+fn Search.blend_splits(self, current: Relaxation, flows: [Flow]) -> List<(Int, Window)>? {
   blends = flows.filter(
-    flow => rounding.tier_of(@sheet.quotes[flow.quote], current.windows[flow.quote], flow) is none
+    flow => rounding.tier_of(@sheet.quotes[flow.quote], current.windows[flow.slot], flow) is none
   )
   if largest(blends, flow => @worth_of(flow, flow.receive)) is some(flow) {
-    window = current.windows[flow.quote]
+    window = current.windows[flow.slot]
     tiers = @sheet.quotes[flow.quote].tiers
     end = tiers.first_where(tier => tier.low <= flow.blend.low <= tier.high)?.high else 0
     return [
-      (flow.quote, Window { ..window, high: end }),
-      (flow.quote, Window { ..window, low: end + 1 }),
+      (flow.slot, Window { ..window, high: end }),
+      (flow.slot, Window { ..window, low: end + 1 }),
     ]
   }
 
   flow = try flows.first_where(each => each.blend.first_day < each.blend.last_day)
-  window = current.windows[flow.quote]
+  window = current.windows[flow.slot]
   middle = (flow.blend.first_day + flow.blend.last_day).floor_div(2)
   [
-    (flow.quote, Window { ..window, last_day: middle }),
-    (flow.quote, Window { ..window, first_day: middle + 1 }),
+    (flow.slot, Window { ..window, last_day: middle }),
+    (flow.slot, Window { ..window, first_day: middle + 1 }),
   ]
 }
 
 // Sorts the quotes so that each follows those that feed it, or finds some that make a round trip.
 fn in_feeding_order(sheet: Sheet, flows: [Flow]) -> graph.SortResult<Int> {
-  used = flows.map(flow => Int(flow.quote))
+  used = Set.of(flows.map(flow => Int(flow.quote))).keys()
   edges = used.flat_map(later => {
     feeders = used.filter(earlier => sheet.quotes[earlier].to == sheet.quotes[later].from)
     feeders.map(earlier => (later, earlier))
@@ -137,16 +149,16 @@ fn in_feeding_order(sheet: Sheet, flows: [Flow]) -> graph.SortResult<Int> {
 }
 
 // Records a plan that's near this flow, and splits the amount that loses most when it's rounded.
-fn Search.round(edit self, current: Relaxation, flows: [Flow]) -> List<Branch> {
-  var floored = List<Step>(), losses = List<(Step, Fraction)>()
+fn Search.round(edit self, current: Relaxation, flows: [Flow]) -> List<(Int, Window)> {
+  var floored = List<Step>(), losses = List<(Int, Step, Fraction)>()
   for flow in flows {
     step = rounding.floored(@sheet, current, flow)
     floored.push(step)
     lost = flow.receive.minus(whole(step.receive))
-    if lost.sign() > 0 { losses.push((step, @worth_of(flow, lost))) }
+    if lost.sign() > 0 { losses.push((flow.slot, step, @worth_of(flow, lost))) }
   }
 
-  (step, _) = largest(losses, ((_, loss)) => loss) else {
+  (slot, step, _) = largest(losses, ((_, _, loss)) => loss) else {
     @record(floored, current.bound())
     return []
   }
@@ -155,16 +167,16 @@ fn Search.round(edit self, current: Relaxation, flows: [Flow]) -> List<Branch> {
     @record(steps, current.bound())
   }
 
-  window = current.windows[step.quote]
-  var branches: List<Branch> = [
-    (step.quote, Window { ..window, low: step.spend, high: step.spend }),
-    (step.quote, Window { ..window, high: step.spend - 1 }),
+  window = current.windows[slot]
+  var splits: List<(Int, Window)> = [
+    (slot, Window { ..window, low: step.spend, high: step.spend }),
+    (slot, Window { ..window, high: step.spend - 1 }),
   ]
   if step.spend < window.high {
-    branches.push((step.quote, Window { ..window, low: step.spend + 1 }))
+    splits.push((slot, Window { ..window, low: step.spend + 1 }))
   }
 
-  branches
+  splits
 }
 
 fn Search.record(edit self, steps: [Step], unrounded: Fraction) {

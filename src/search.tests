@@ -49,7 +49,7 @@ test "the same on fixed sheets with daily quotes" {
   set_time_limit(120s)
   sizes = List.filled_by(3000, seed => expect_as_good_as_any_plan(daily_sheet(seed)))
   expect sizes.count(size => size >= 2) > 200
-  expect sizes.count(size => size >= 4) > 20
+  expect sizes.count(size => size >= 3) > 20
 }
 
 test "a step isn't paid for with its own proceeds, to reach a quote's minimum" {

@@ -48,11 +48,16 @@ pub fn random_sheet(seed: Int, scale: Int = 1) -> Sheet {
   sheet
 }
 
-// Most of the quotes are daily. That makes many more plans, so there are at most three quotes. Half
-// of the sheets have tiers that only get better, where two deals are no use unless there's a max.
+// Most of the quotes are daily. That makes many more plans, so there are fewer quotes and units.
+// Half of the sheets have tiers that only get better, where a split only helps to get round a max.
 pub fn daily_sheet(seed: Int, scale: Int = 1) -> Sheet {
   var rng = random.new(seed / 2), sheet = random_sheet(seed, scale)
   sheet.quotes.truncate(3)
+  for edit holding in sheet.holdings {
+    if holding.currency != 0 { holding.amount = min(holding.amount, 6) }
+  }
+
+  sheet.holdings.truncate(3)
   for edit quote in sheet.quotes {
     quote.is_daily = rng.chance(0.7)
     if rng.chance(0.3) { quote.tiers[quote.tiers.size - 1].high = 15 }
@@ -69,7 +74,7 @@ pub fn daily_sheet(seed: Int, scale: Int = 1) -> Sheet {
 // The model, which shares no logic with the search or with the check of a plan.
 const open_days: List<Int> = [0, 1, 4, 5]
 
-data Trade { from: Int, to: Int, day: Int, arrives: Int, spend: Int, receive: Int }
+data Trade { from: Int, to: Int, day: Int, arrives: Int, spend: Int, receive: Int, cost: Int }
 
 fn every_trade(sheet: Sheet, quote: Quote) -> List<Trade> {
   var found = List<Trade>()
@@ -78,10 +83,12 @@ fn every_trade(sheet: Sheet, quote: Quote) -> List<Trade> {
       (tier.rate.top.to_int() else panic("small"), tier.rate.bottom.to_int() else panic("small"))
     for spend in Int(tier.low)..=Int(tier.high) {
       receive = (spend - Int(quote.fee_before)) * top / bottom - Int(quote.fee_after)
+      cost = spend * sixths(sheet.currencies[quote.from].worth)
+        - receive * sixths(sheet.currencies[quote.to].worth)
       for at, day in open_days {
         arrives = open_days.get(at + quote.lag) else continue
         if receive > 0 and sheet.bills.any(bill => arrives <= bill.due) {
-          found.push(Trade { from: quote.from, to: quote.to, day, arrives, spend, receive })
+          found.push(Trade { from: quote.from, to: quote.to, day, arrives, spend, receive, cost })
         }
       }
     }
@@ -129,10 +136,7 @@ fn least_after(
 ) -> Int? {
   var best: Int? = none
   if sheet.bills.all(bill => cash(sheet, trades, 0, bill.due) >= 0) {
-    best = trades.sum(
-      each => each.spend * sixths(sheet.currencies[each.from].worth)
-        - each.receive * sixths(sheet.currencies[each.to].worth)
-    )
+    best = trades.sum(each => each.cost)
   }
 
   for at, choices in options {

@@ -32,6 +32,7 @@ type Link = Column<Corner?>
 pub type Network {
   sheet: Sheet,
   pub readonly slots: List<Slot>,
+  runs: List<Int>,             // by slot
   node_days: List<List<Day>>,  // by currency
 }
 
@@ -48,7 +49,7 @@ pub fn Network.new(sheet: Sheet, slots: [Slot]) -> Network {
     sheet.currencies.size,
     currency => reach.spending_days(sheet, trade_days, currency),
   )
-  Network { sheet, slots, node_days }
+  Network { sheet, slots, runs: reach.runs(sheet, slots), node_days }
 }
 
 // Returns none if not even a flow can cover the bills.
@@ -82,6 +83,29 @@ pub fn Network.narrow(self, from: Relaxation, changes: [(Int, Window)]) -> Relax
   }
 
   if next.program.solve() { next } else { none }
+}
+
+// Returns the change to a slot's window, and what follows from it if larger deals go first.
+pub fn Network.largest_first(
+  self,
+  from: Relaxation,
+  slot: Int,
+  window: Window,
+) -> List<(Int, Window)> {
+  var changes: List<(Int, Window)> = [(slot, window)]
+  for at, run in @runs {
+    if run != @runs[slot] { continue }
+    other = from.windows[at]
+    if at < slot and other.low < window.low {
+      changes.push((at, Window { ..other, low: window.low }))
+    }
+
+    if at > slot and other.high > window.high {
+      changes.push((at, Window { ..other, high: window.high }))
+    }
+  }
+
+  changes
 }
 
 // No plan within the windows gains more than this, in US cents.

@@ -25,16 +25,40 @@ pub fn slots(sheet: Sheet) -> List<Slot> {
   found
 }
 
+// Numbers the slots, so that neighbors share a number if they're of one quote and none of its
+// currency can come in between them. Their deals could swap days, so the larger may as well go
+// first.
+pub fn runs(sheet: Sheet, slots: [Slot]) -> List<Int> {
+  var arrivals = List.filled(sheet.currencies.size, Set<Day>())
+  for holding in sheet.holdings { arrivals[holding.currency].add(holding.day) }
+  for slot in slots {
+    quote = sheet.quotes[slot.quote]
+    arrivals[quote.to].extend(slot.days.map(day => sheet.calendar.settlement(day, quote.lag)))
+  }
+
+  var numbers = List.filled_by(slots.size, at => at)
+  for at in 1..slots.size {
+    (before, slot) = (slots[at - 1], slots[at])
+    if before.quote != slot.quote { continue }
+    source = sheet.quotes[slot.quote].from
+    if not arrivals[source].any(day => before.days[0] < day <= slot.days[0]) {
+      numbers[at] = numbers[at - 1]
+    }
+  }
+
+  numbers
+}
+
 // Returns the days on which each quote is worth trying, in order. None settles after the last bill.
 fn trade_days(sheet: Sheet) -> List<List<Day>> {
   most = ceilings(sheet)
-  runs = sheet.quotes.map(quote => longest_run(quote, most[quote.from]))
-  var days = earliest_days(sheet, runs)
+  longest = sheet.quotes.map(quote => longest_run(quote, most[quote.from]))
+  var days = earliest_days(sheet, longest)
   loop {
     needed = List.filled_by(sheet.currencies.size, currency => spending_days(sheet, days, currency))
     fewer = List.filled_by(days.size, at => {
       quote = sheet.quotes[at]
-      latest_for_each(sheet, days[at], quote.lag, needed[quote.to], runs[at])
+      latest_for_each(sheet, days[at], quote.lag, needed[quote.to], longest[at])
     })
 
     if fewer == days { return days }
@@ -63,7 +87,7 @@ fn longest_run(quote: Quote, ceiling: Amount) -> i128 {
 // Any step can be moved back to the last day on which its currency came in, or else to the first
 // day after it that its quote is free. A route visits no currency twice, so it has fewer steps than
 // there are currencies.
-fn earliest_days(sheet: Sheet, runs: [i128]) -> List<List<Day>> {
+fn earliest_days(sheet: Sheet, longest: [i128]) -> List<List<Day>> {
   last_due = sheet.last_due()
   var arrivals = List.filled(sheet.currencies.size, Set<Day>())
   for holding in sheet.holdings { arrivals[holding.currency].add(holding.day) }
@@ -75,7 +99,7 @@ fn earliest_days(sheet: Sheet, runs: [i128]) -> List<List<Day>> {
       if quote.from == dollar { continue }
       for arrival in known[quote.from] {
         var day = sheet.calendar.first_open(arrival)
-        for _ in 0..runs[at] {
+        for _ in 0..longest[at] {
           settles = sheet.calendar.settlement(day, quote.lag)
           if settles > last_due { break }
           days[at].add(day)

@@ -62,3 +62,11 @@ test "a daily quote is tried on days in a row only if one large deal may not do 
     == [0, 1, 2, 14, 15, 16]
   expect daily_days("max 1 EUR", ["2027-01-12"]) == [0, 1, 2, 3, 4, 7, 8]
 }
+
+test "a run of slots ends where money can come in, from a holding or from another quote" {
+  var sheet = example("bill 1 USD due 2027-01-15 A\nhold 1 ARS from 2027-01-09")
+  today = sheet.today
+  days: List<(Size, Int)> = [(0, 0), (0, 4), (0, 7), (0, 8), (1, 0), (1, 1), (1, 2), (1, 7), (1, 8)]
+  expect runs(sheet, days.map(((quote, day)) => Slot { quote, days: [today + day] }))
+    == [0, 0, 2, 2, 4, 4, 6, 6, 8]
+}

@@ -97,7 +97,7 @@ fn Search.examine(edit self, current: Relaxation) -> List<Branch> {
     :sorted(quotes) => {
       splits = @blend_splits(current, flows)
         else @round(current, quotes.flat_map(at => flows.filter(flow => flow.quote == at)))
-      splits.map(split => List.filled(1, split))
+      splits.map(((slot, window)) => @network.largest_first(current, slot, window))
     }
   }
 }

@@ -1,6 +1,7 @@
 // Compares the search with trying every plan, on sheets that are small enough for that.
 import random
 import ./fraction
+import ./long_sheets { least_cost_by_day, long_sheet }
 import ./quotes { Quote, Tier, max_amount }
 import ./reader
 import ./sheet { Bill, Currency, Holding }
@@ -50,6 +51,46 @@ test "the same on fixed sheets with daily quotes" {
   sizes = List.filled_by(3000, seed => expect_as_good_as_any_plan(daily_sheet(seed)))
   expect sizes.count(size => size >= 2) > 200
   expect sizes.count(size => size >= 3) > 20
+}
+
+// Returns none if the search stopped early, or else the number of steps.
+fn expect_as_good_as_by_day(sheet: Sheet) -> Int? {
+  least = least_cost_by_day(sheet)
+  match cheapest(sheet, Limits { branches: 2000, rounding_cents: 0 }) {
+    :found(found) => {
+      best = whole(least else panic("the model has missed a plan"))
+      expect not best.exceeds(found.cost)
+      expect not found.cost.minus(found.doubt else whole(0)).exceeds(best)
+      if found.doubt is none { found.plan.steps.size } else { none }
+    }
+    :impossible => if least is none { 0 } else { panic("a plan was ruled out") }
+    :undecided => none
+  }
+}
+
+test "three weeks of daily quotes get the plan that going through the days finds" {
+  set_time_limit(120s)
+  sizes = List.filled_by(300, seed => expect_as_good_as_by_day(long_sheet(seed)))
+  expect sizes.count(size => size is none) <= 20
+  expect sizes.count(size => (size else 0) >= 6) > 40
+}
+
+test "days that are all alike don't use up the search" {
+  sheet = reader.read("""
+    today 2027-01-04
+    currency EUR decimals 0 worth 1 EUR per USD
+    hold 100,000 EUR
+    bill 10,000 USD due 2027-02-05 Acme
+    quote bank EUR to USD
+      rate 1 EUR per USD
+      fee 10 USD
+      max 1,000 EUR
+      settles T+0
+      daily
+    """)
+  :found(found) = cheapest(sheet, Limits { branches: 100 }) else panic("a plan was missed")
+  expect found.doubt is none
+  expect found.plan.steps.map(step => Int(step.spend)).sorted() == [110] + List.filled(10, 1000)
 }
 
 test "a step isn't paid for with its own proceeds, to reach a quote's minimum" {

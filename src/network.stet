@@ -24,20 +24,31 @@ pub data Window {
 
 data Corner { quote: Size, day: Day, spend: Amount, receive: Fraction }
 
-// A column's label is none if it converts nothing.
-type Link = Column<Corner?>
+// How many deals a quote is still allowed.
+pub data Count { least: Int, most: Int }
 
-// The program has a row and a group for each slot. Then come a row for each node, and one group
-// for all the links that carry money forward.
+// A column converts nothing, or is a corner of a slot, or is one end of a quote's count.
+type Label = idle | corner(Corner) | count(Int)
+
+type Link = Column<Label>
+
+// The program has a row and a group for each slot, and for each count. Then come a row for each
+// node, one group for all the links that carry money forward, and a row for each count that holds
+// it equal to the use of its quote's slots.
 pub type Network {
   sheet: Sheet,
   pub readonly slots: List<Slot>,
-  runs: List<Int>,             // by slot
-  node_days: List<List<Day>>,  // by currency
+  pub readonly counted: List<Size>,  // the quotes that have a count
+  runs: List<Int>,                   // by slot
+  node_days: List<List<Day>>,        // by currency
 }
 
 // The best flow within some windows.
-pub type Relaxation { program: Program<Corner?>, pub readonly windows: List<Window> }
+pub type Relaxation {
+  program: Program<Label>,
+  pub readonly windows: List<Window>,
+  pub readonly counts: List<Count>,
+}
 
 // What goes through one slot. `blend` spans the corners that it's made of.
 pub data Flow { slot: Size, quote: Size, spend: Fraction, receive: Fraction, blend: Window }
@@ -49,7 +60,13 @@ pub fn Network.new(sheet: Sheet, slots: [Slot]) -> Network {
     sheet.currencies.size,
     currency => reach.spending_days(sheet, trade_days, currency),
   )
-  Network { sheet, slots, runs: reach.runs(sheet, slots), node_days }
+  Network { sheet, slots, counted: [], runs: reach.runs(sheet, slots), node_days }
+}
+
+// Returns a network that also counts the deals of each quote that has several slots.
+pub fn Network.with_counts(self) -> Network {
+  by_quote = @slots.group_by(slot => slot.quote).values()
+  Network { ..self, counted: by_quote.filter(each => each.size > 1).map(each => each[0].quote) }
 }
 
 // Returns none if not even a flow can cover the bills.
@@ -62,16 +79,20 @@ pub fn Network.relax(self) -> Relaxation? {
     last_day: @sheet.last_due(),
   })
 
+  counts =
+    @counted.map(quote => Count { least: 0, most: @slots.count(each => each.quote == quote) })
   var groups = List.filled_by(windows.size, at => @links(at, windows[at]))
+    + List.filled_by(counts.size, at => @count_links(at, counts[at]))
 
   // The method starts with each slot at its most gainful corner, whatever that overdraws.
   var start = List.filled_by(groups.size, at => (at, simplex.most_gainful(groups[at])))
   carries = @carries()
   for at in 0..carries.size { start.push((groups.size, at)) }
+  for at in 0..counts.size { start.push((windows.size + at, 1)) }
   groups.push(carries)
 
   var program = Program(@supplies(), groups, start)
-  if program.solve() { Relaxation { program, windows } } else { none }
+  if program.solve() { Relaxation { program, windows, counts } } else { none }
 }
 
 // Returns the best flow once some slots' windows have been made smaller, if there still is one.
@@ -108,6 +129,27 @@ pub fn Network.largest_first(
   changes
 }
 
+// Like `narrow`, for a quote's count.
+pub fn Network.narrow_count(self, from: Relaxation, at: Int, count: Count) -> Relaxation? {
+  var next = from
+  next.counts[at] = count
+  next.program.narrow(@slots.size + at, @count_links(at, count))
+  if next.program.solve() { next } else { none }
+}
+
+// Returns the position of this quote's count, and how many deals the flow makes with it.
+pub fn Network.deals_made(self, flow: Relaxation, quote: Size) -> (Int, Fraction)? {
+  at = try @counted.find(quote)
+  var total = whole(0)
+  for each in flow.program.uses() {
+    if each.group == @slots.size + at and each.label is :count(deals) {
+      total = total.plus(each.amount.times_int(deals))
+    }
+  }
+
+  (at, total)
+}
+
 // No plan within the windows gains more than this, in US cents.
 pub fn Relaxation.bound(self) -> Fraction { @program.gain() }
 
@@ -115,7 +157,7 @@ pub fn Relaxation.bound(self) -> Fraction { @program.gain() }
 pub fn Relaxation.flows(self) -> List<Flow> {
   var found = Map<Size, Flow>(), partly_unused = Set<Size>()
   for each in @program.uses() {
-    if each.label is some(corner) {
+    if each.label is :corner(corner) {
       part = corner.flow(each.group, each.amount)
       found[each.group] = if found.get(each.group) is some(sum) { sum.plus(part) } else { part }
     } else {
@@ -162,13 +204,18 @@ fn Flow.plus(self, other: Flow) -> Flow {
 // The row of a currency's first node on or after this day.
 fn Network.node(self, currency: CurrencyId, day: Day) -> Int {
   earlier = @node_days[..currency].sum(days => days.size)
-  @slots.size + earlier + @node_days[currency].partition_point(each => each < day)
+  @slots.size + @counted.size + earlier + @node_days[currency].partition_point(each => each < day)
 }
 
-// Each slot's corners share one unit between them.
+// The row that holds a count equal to the use of its quote's slots.
+fn Network.tally(self, at: Int) -> Int {
+  @slots.size + @counted.size + @node_days.sum(days => days.size) + at
+}
+
+// Each slot's corners share one unit between them, as do the ends of each count.
 fn Network.supplies(self) -> List<i128> {
-  var supplies = List.filled(@slots.size, i128(1))
-  supplies.grow_by(@node_days.sum(days => days.size), 0)
+  var supplies = List.filled(@slots.size + @counted.size, i128(1))
+  supplies.grow_to(@tally(@counted.size), 0)
   last_due = @sheet.last_due()
   for holding in @sheet.holdings {
     if holding.day <= last_due {
@@ -186,7 +233,7 @@ fn Network.carries(self) -> List<Link> {
     for at, day in days {
       row = @node(currency, day)
       entries = [(row, whole(1)), (row + 1, whole(-1))]
-      carries.push(Link(none, whole(0), entries[..if at + 1 < days.size { 2 } else { 1 }]))
+      carries.push(Link(:idle, whole(0), entries[..if at + 1 < days.size { 2 } else { 1 }]))
     }
   }
 
@@ -197,19 +244,31 @@ fn Network.links(self, at: Int, window: Window) -> List<Link> {
   slot = @slots[at]
   quote = @sheet.quotes[slot.quote]
   var links = List<Link>()
-  if window.low == 0 { links.push(Link(none, whole(0), [(at, whole(1))])) }
+  if window.low == 0 { links.push(Link(:idle, whole(0), [(at, whole(1))])) }
   days = slot.days.filter(day => window.first_day <= day <= window.last_day)
   for (spend, receive) in corner_amounts(quote, window) {
     gain = @sheet.gain(quote, whole(spend), receive).reduced()
     for day in days {
       source = @node(quote.from, day)
       target = @node(quote.to, @sheet.calendar.settlement(day, quote.lag))
-      entries = [(at, whole(1)), (source, whole(spend)), (target, receive.times_int(-1))]
-      links.push(Link(Corner { quote: slot.quote, day, spend, receive }, gain, entries))
+      var entries: List<(Int, Fraction)> = [
+        (at, whole(1)),
+        (source, whole(spend)),
+        (target, receive.times_int(-1)),
+      ]
+      if @counted.find(slot.quote) is some(count) { entries.push((@tally(count), whole(1))) }
+      links.push(Link(:corner(Corner { quote: slot.quote, day, spend, receive }), gain, entries))
     }
   }
 
   links
+}
+
+fn Network.count_links(self, at: Int, count: Count) -> List<Link> {
+  Set.of([count.least, count.most]).map(deals => Link(:count(deals), whole(0), [
+    (@slots.size + at, whole(1)),
+    (@tally(at), whole(-deals)),
+  ]))
 }
 
 // A tier's ends aren't rounded down, since the line between them has to pass above every payout in

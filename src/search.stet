@@ -2,7 +2,7 @@
 // search narrows a slot's window in each way that rules that out, and solves the flow again.
 import graph
 import ./fraction { Fraction, whole }
-import ./network { Flow, Network, Relaxation, Window }
+import ./network { Count, Flow, Network, Relaxation, Window }
 import ./plan { Plan, Step }
 import ./reach
 import ./rounding
@@ -28,8 +28,8 @@ pub type Outcome = found(Found) | impossible | undecided
 // `unrounded` is the most that was gained by any flow that could be rounded to a plan.
 data Best { steps: List<Step>, gain: Fraction, unrounded: Fraction }
 
-// One way to narrow some slots' windows.
-type Branch = List<(Int, Window)>
+// One way to narrow some slots' windows, or a quote's count.
+type Branch = windows(List<(Int, Window)>) | count(Int, Count)
 
 type Search { sheet: Sheet, network: Network, limits: Limits, best: Best? = none }
 
@@ -37,7 +37,7 @@ pub fn cheapest(sheet: Sheet, limits: Limits = Limits {}) -> Outcome {
   claim if result is :found(found) { rules.all_hold(sheet, found.plan.steps) }
 
   var search = Search { sheet, network: Network(sheet, reach.slots(sheet)), limits }
-  unexplored = search.run()
+  unexplored = search.explore()
   best = search.best else return if unexplored is none { :impossible } else { :undecided }
   checked = plan.approve(sheet, timetable.earliest(sheet, best.steps))
     else panic("the search's plan follows the rules")
@@ -49,17 +49,29 @@ pub fn cheapest(sheet: Sheet, limits: Limits = Limits {}) -> Outcome {
   })
 }
 
+// Counting the deals of daily quotes rules out far more plans at once, but makes each branch
+// slower. So the search finds its first plan without the counts, and then starts again with them.
+fn Search.explore(edit self) -> Fraction? {
+  counting = @network.with_counts()
+  if not counting.counted.is_empty() {
+    if @run(stops_at_a_plan: true) is none { return none }
+    @network = counting
+  }
+
+  @run(stops_at_a_plan: false)
+}
+
 fn is_higher(a: Relaxation, b: Relaxation) -> Bool { a.bound().exceeds(b.bound()) }
 
 // Takes the most promising flow, and follows its better branches down, so that there's soon a plan
 // to measure the rest against. If it gives up, it returns the highest bound that was left.
-fn Search.run(edit self) -> Fraction? {
+fn Search.run(edit self, stops_at_a_plan: Bool) -> Fraction? {
   var waiting = Heap<Relaxation>.of([], is_higher)
   var next = @network.relax(), tried = 0
   loop {
     current = next.take() else (try waiting.pop(is_higher))
     if not @is_promising(current) { continue }
-    if tried >= @limits.branches {
+    if tried >= @limits.branches or (stops_at_a_plan and @best is not none) {
       waiting.push(current, is_higher)
       return waiting.peek()?.bound()
     }
@@ -67,11 +79,18 @@ fn Search.run(edit self) -> Fraction? {
     branches = @examine(current)
     if not @is_promising(current) { continue }
     tried += branches.size
-    var children = branches.filter_map(branch => @network.narrow(current, branch))
+    var children = branches.filter_map(branch => @follow(current, branch))
     children.retain(child => @is_promising(child))
     children.sort_with((a, b) => is_higher(b, a))
     next = children.pop()
     for child in take children { waiting.push(child, is_higher) }
+  }
+}
+
+fn Search.follow(self, current: Relaxation, branch: Branch) -> Relaxation? {
+  match branch {
+    :windows(changes) => @network.narrow(current, changes)
+    :count(at, count) => @network.narrow_count(current, at, count)
   }
 }
 
@@ -95,29 +114,57 @@ fn Search.examine(edit self, current: Relaxation) -> List<Branch> {
   match in_feeding_order(@sheet, flows) {
     :cycle(quotes) => quotes.map(quote => @closing(current, quote))
     :sorted(quotes) => {
-      splits = @blend_splits(current, flows)
+      blends = flows.filter(flow => @is_blend(current, flow))
+      if @count_branches(current, blends) is some(branches) { return branches }
+      splits = @blend_splits(current, flows, blends)
         else @round(current, quotes.flat_map(at => flows.filter(flow => flow.quote == at)))
-      splits.map(((slot, window)) => @network.largest_first(current, slot, window))
+      splits.map(((slot, window)) => Branch.windows(@network.largest_first(current, slot, window)))
     }
   }
 }
 
+// A flow that leaves part of its slot unused may pay no more than a real deal, but counts as less.
+fn Search.is_blend(self, current: Relaxation, flow: Flow) -> Bool {
+  rounding.tier_of(@sheet.quotes[flow.quote], current.windows[flow.slot], flow) is none
+    or (flow.blend.low == 0 and @network.counted.has(flow.quote))
+}
+
+// Splits a count that isn't whole. Otherwise a part of a deal, which pays only a part of its fee,
+// would just move to another day at each branch.
+fn Search.count_branches(self, current: Relaxation, blends: [Flow]) -> List<Branch>? {
+  for quote in Set.of(blends.map(flow => flow.quote)) {
+    (at, made) = @network.deals_made(current, quote) else continue
+    fewer = made.rounded(:floor).to_int() else panic("a count is at most the number of slots")
+    if made.exceeds(whole(fewer)) {
+      count = current.counts[at]
+      return [
+        :count(at, Count { ..count, most: fewer }),
+        :count(at, Count { ..count, least: fewer + 1 }),
+      ]
+    }
+  }
+
+  none
+}
+
 fn Search.closing(self, current: Relaxation, quote: Int) -> Branch {
-  var changes = Branch()
+  var changes = List<(Int, Window)>()
   for at, slot in @network.slots {
     if slot.quote == quote {
       changes.push((at, Window { ..current.windows[at], high: 0 }))
     }
   }
 
-  changes
+  :windows(changes)
 }
 
 // Splits the most valuable flow that blends tiers, or else one that blends days.
-fn Search.blend_splits(self, current: Relaxation, flows: [Flow]) -> List<(Int, Window)>? {
-  blends = flows.filter(
-    flow => rounding.tier_of(@sheet.quotes[flow.quote], current.windows[flow.slot], flow) is none
-  )
+fn Search.blend_splits(
+  self,
+  current: Relaxation,
+  flows: [Flow],
+  blends: [Flow],
+) -> List<(Int, Window)>? {
   if largest(blends, flow => @worth_of(flow, flow.receive)) is some(flow) {
     window = current.windows[flow.slot]
     tiers = @sheet.quotes[flow.quote].tiers

@@ -1,5 +1,6 @@
 // Compares the search with trying every plan, on sheets that are small enough for that.
 import random
+import ./calendar
 import ./fraction
 import ./long_sheets { least_cost_by_day, long_sheet }
 import ./quotes { Quote, Tier, max_amount }
@@ -91,6 +92,28 @@ test "days that are all alike don't use up the search" {
   :found(found) = cheapest(sheet, Limits { branches: 100 }) else panic("a plan was missed")
   expect found.doubt is none
   expect found.plan.steps.map(step => Int(step.spend)).sorted() == [110] + List.filled(10, 1000)
+}
+
+test "nor do weeks that are all alike" {
+  var text = """
+    today 2027-01-04
+    currency EUR decimals 0 worth 1 EUR per USD
+    bill 20,000 USD due 2027-04-02 Acme
+    quote bank EUR to USD
+      rate 1 EUR per USD
+      fee 10 USD
+      max 1,000 EUR
+      settles T+0
+      daily
+    """
+  today = reader.read(text).today
+  for week in 0..13 {
+    text.add("\nhold 3,000 EUR from {calendar.date(today + 7 * week)}")
+  }
+
+  :found(found) =
+    cheapest(reader.read(text), Limits { branches: 500 }) else panic("a plan was missed")
+  expect found.doubt is none and found.cost.reduced() == whole(21 * 10_00)
 }
 
 test "a step isn't paid for with its own proceeds, to reach a quote's minimum" {

@@ -41,6 +41,7 @@ pub type Network {
   pub readonly counted: List<Size>,  // the quotes that have a count
   runs: List<Int>,                   // by slot
   node_days: List<List<Day>>,        // by currency
+  work_left: Int?,                   // for narrowing flows, if there's a limit
 }
 
 // The best flow within some windows.
@@ -53,14 +54,21 @@ pub type Relaxation {
 // What goes through one slot. `blend` spans the corners that it's made of.
 pub data Flow { slot: Size, quote: Size, spend: Fraction, receive: Fraction, blend: Window }
 
-pub fn Network.new(sheet: Sheet, slots: [Slot]) -> Network {
+pub fn Network.new(sheet: Sheet, slots: [Slot], most_work: Int? = none) -> Network {
   var trade_days = List.filled(sheet.quotes.size, List<Day>())
   for slot in slots { trade_days[slot.quote].extend(slot.days) }
   node_days = List.filled_by(
     sheet.currencies.size,
     currency => reach.spending_days(sheet, trade_days, currency),
   )
-  Network { sheet, slots, counted: [], runs: reach.runs(sheet, slots), node_days }
+  Network {
+    sheet,
+    slots,
+    counted: [],
+    runs: reach.runs(sheet, slots),
+    node_days,
+    work_left: most_work,
+  }
 }
 
 // Returns a network that also counts the deals of each quote that has several slots.
@@ -95,15 +103,24 @@ pub fn Network.relax(self) -> Relaxation? {
   if program.solve() { Relaxation { program, windows, counts } } else { none }
 }
 
+// From then on, a flow may be missed when it's narrowed.
+pub fn Network.is_out_of_work(self) -> Bool { @work_left is some(left) and left <= 0 }
+
+fn Network.solved(edit self, take flow: Relaxation) -> Relaxation? {
+  has_answer = flow.program.solve(most_work: @work_left)
+  @work_left = @work_left.map(left => left - flow.program.work)
+  if has_answer { flow } else { none }
+}
+
 // Returns the best flow once some slots' windows have been made smaller, if there still is one.
-pub fn Network.narrow(self, from: Relaxation, changes: [(Int, Window)]) -> Relaxation? {
+pub fn Network.narrow(edit self, from: Relaxation, changes: [(Int, Window)]) -> Relaxation? {
   var next = from
   for (slot, window) in changes {
     next.windows[slot] = window
     next.program.narrow(slot, @links(slot, window))
   }
 
-  if next.program.solve() { next } else { none }
+  @solved(next)
 }
 
 // Returns the change to a slot's window, and what follows from it if larger deals go first.
@@ -130,11 +147,11 @@ pub fn Network.largest_first(
 }
 
 // Like `narrow`, for a quote's count.
-pub fn Network.narrow_count(self, from: Relaxation, at: Int, count: Count) -> Relaxation? {
+pub fn Network.narrow_count(edit self, from: Relaxation, at: Int, count: Count) -> Relaxation? {
   var next = from
   next.counts[at] = count
   next.program.narrow(@slots.size + at, @count_links(at, count))
-  if next.program.solve() { next } else { none }
+  @solved(next)
 }
 
 // Returns the position of this quote's count, and how many deals the flow makes with it.

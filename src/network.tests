@@ -32,7 +32,7 @@ test "a route that settles too late has no link" {
 }
 
 test "a flow pays only a share of a flat fee, until its quote has to be used" {
-  network = example("2027-01-06")
+  var network = example("2027-01-06")
   root = network.relax() else panic("there's a flow")
   expect summary(root) == "1: 500.00 from 0..1000 gains -500"
 

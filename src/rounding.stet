@@ -30,24 +30,35 @@ fn round_up(quote: Quote, tier: Tier, flow: Flow) -> Amount? {
 
 // Each of `flows` has to be a real deal, and come after those that feed it. The steps are in the
 // same order. It can miss a rounding that exists, but not if each deal has a unit or two to spare.
-pub fn whole_steps(sheet: Sheet, network: Network, from: Relaxation, flows: [Flow]) -> List<Step>? {
+pub fn whole_steps(
+  sheet: Sheet,
+  edit network: Network,
+  from: Relaxation,
+  flows: [Flow],
+) -> List<Step>? {
   deals = try network.narrow(from, only_these_deals(sheet, from, flows))
-  one_at_a_time(sheet, network, deals, flows) else with_margins(sheet, network, deals, flows)
+  one_at_a_time(sheet, edit network, deals, flows)
+    else with_margins(sheet, edit network, deals, flows)
 }
 
 // This loses little, but the amounts that it fixes first can leave no room for the last.
-fn one_at_a_time(sheet: Sheet, network: Network, deals: Relaxation, flows: [Flow]) -> List<Step>? {
+fn one_at_a_time(
+  sheet: Sheet,
+  edit network: Network,
+  deals: Relaxation,
+  flows: [Flow],
+) -> List<Step>? {
   var current = deals
 
   // A deal that drains its source has to be rounded down, which leaves less for the deals after it.
   for flow in flows {
-    (down, up) = candidates(sheet, network, current, flow.slot) else continue
+    (down, up) = candidates(sheet, edit network, current, flow.slot) else continue
     if up is none { current = try down }
   }
 
   // Any other can be rounded up, which asks more of the deals before it.
   for flow in reverse flows {
-    (down, up) = candidates(sheet, network, current, flow.slot) else continue
+    (down, up) = candidates(sheet, edit network, current, flow.slot) else continue
     is_down_better = down is some(less) and up is some(more) and less.bound().exceeds(more.bound())
     current = try if is_down_better { down } else { up else down }
   }
@@ -56,7 +67,12 @@ fn one_at_a_time(sheet: Sheet, network: Network, deals: Relaxation, flows: [Flow
 }
 
 // Finds amounts that still cover the bills when all of them are rounded down.
-fn with_margins(sheet: Sheet, network: Network, deals: Relaxation, flows: [Flow]) -> List<Step>? {
+fn with_margins(
+  sheet: Sheet,
+  edit network: Network,
+  deals: Relaxation,
+  flows: [Flow],
+) -> List<Step>? {
   changes =
     flows.map(flow => (Int(flow.slot), Window { ..deals.windows[flow.slot], has_margin: true }))
   safe = try network.narrow(deals, changes)
@@ -93,7 +109,7 @@ fn only_these_deals(sheet: Sheet, from: Relaxation, flows: [Flow]) -> List<(Int,
 // is already fixed.
 fn candidates(
   sheet: Sheet,
-  network: Network,
+  edit network: Network,
   from: Relaxation,
   at: Size,
 ) -> (Relaxation?, Relaxation?)? {
@@ -102,9 +118,9 @@ fn candidates(
   flow = flow_through(from, at)
   quote = sheet.quotes[flow.quote]
   tier = tier_of(quote, window, flow) else panic("the slot has only one tier left")
-  down = pinned(network, from, at, round_down(quote, tier, flow))
+  down = pinned(edit network, from, at, round_down(quote, tier, flow))
   up = if round_up(quote, tier, flow) is some(spend) {
-    pinned(network, from, at, spend)
+    pinned(edit network, from, at, spend)
   } else {
     none
   }
@@ -112,6 +128,6 @@ fn candidates(
   (down, up)
 }
 
-fn pinned(network: Network, from: Relaxation, at: Size, spend: Amount) -> Relaxation? {
+fn pinned(edit network: Network, from: Relaxation, at: Size, spend: Amount) -> Relaxation? {
   network.narrow(from, [(at, Window { ..from.windows[at], low: spend, high: spend })])
 }

@@ -20,9 +20,9 @@ fn rounded(holdings: Str) -> List<(Int, Int)>? {
       rate 0.7 USD per CCC
       settles T+0
     """)
-  network = Network(sheet, reach.slots(sheet))
+  var network = Network(sheet, reach.slots(sheet))
   root = network.relax() else panic("there's a flow")
-  steps = try whole_steps(sheet, network, root, root.flows())
+  steps = try whole_steps(sheet, edit network, root, root.flows())
   steps.map(step => (Int(step.spend), Int(step.receive)))
 }
 

@@ -12,6 +12,10 @@ import ./timetable
 
 pub const usual_branches = 20_000
 
+// Daily quotes can make a branch a hundred times slower, so with them this much of the network's
+// work also counts as one. It takes about a third of a millisecond.
+const work_per_branch = 10_000
+
 pub data Limits {
   // Choosing among tiers and flat fees is NP-hard, so the search gives up after this many branches.
   branches: Int = usual_branches,
@@ -36,7 +40,7 @@ type Search { sheet: Sheet, network: Network, limits: Limits, best: Best? = none
 pub fn cheapest(sheet: Sheet, limits: Limits = Limits {}) -> Outcome {
   claim if result is :found(found) { rules.all_hold(sheet, found.plan.steps) }
 
-  var search = Search { sheet, network: Network(sheet, reach.slots(sheet)), limits }
+  var search = Search(sheet, limits)
   unexplored = search.explore()
   best = search.best else return if unexplored is none { :impossible } else { :undecided }
   checked = plan.approve(sheet, timetable.earliest(sheet, best.steps))
@@ -49,8 +53,15 @@ pub fn cheapest(sheet: Sheet, limits: Limits = Limits {}) -> Outcome {
   })
 }
 
+fn Search.new(sheet: Sheet, limits: Limits) -> Search {
+  is_daily = sheet.quotes.any(quote => quote.is_daily)
+  most_work = if is_daily { limits.branches.checked_mul(work_per_branch) } else { none }
+  Search { sheet, network: Network(sheet, reach.slots(sheet), most_work), limits }
+}
+
 // Counting the deals of daily quotes rules out far more plans at once, but makes each branch
-// slower. So the search finds its first plan without the counts, and then starts again with them.
+// slower. So the search finds its first plan without the counts, and then starts again with them,
+// and with its limits as they were at first.
 fn Search.explore(edit self) -> Fraction? {
   counting = @network.with_counts()
   if not counting.counted.is_empty() {
@@ -71,7 +82,8 @@ fn Search.run(edit self, stops_at_a_plan: Bool) -> Fraction? {
   loop {
     current = next.take() else (try waiting.pop(is_higher))
     if not @is_promising(current) { continue }
-    if tried >= @limits.branches or (stops_at_a_plan and @best is not none) {
+    is_spent = tried >= @limits.branches or @network.is_out_of_work()
+    if is_spent or (stops_at_a_plan and @best is not none) {
       waiting.push(current, is_higher)
       return waiting.peek()?.bound()
     }
@@ -80,6 +92,11 @@ fn Search.run(edit self, stops_at_a_plan: Bool) -> Fraction? {
     if not @is_promising(current) { continue }
     tried += branches.size
     var children = branches.filter_map(branch => @follow(current, branch))
+    if @network.is_out_of_work() {
+      next = current  // Some of its children may have been missed.
+      continue
+    }
+
     children.retain(child => @is_promising(child))
     children.sort_with((a, b) => is_higher(b, a))
     next = children.pop()
@@ -87,7 +104,7 @@ fn Search.run(edit self, stops_at_a_plan: Bool) -> Fraction? {
   }
 }
 
-fn Search.follow(self, current: Relaxation, branch: Branch) -> Relaxation? {
+fn Search.follow(edit self, current: Relaxation, branch: Branch) -> Relaxation? {
   match branch {
     :windows(changes) => @network.narrow(current, changes)
     :count(at, count) => @network.narrow_count(current, at, count)
@@ -210,7 +227,7 @@ fn Search.round(edit self, current: Relaxation, flows: [Flow]) -> List<(Int, Win
     return []
   }
 
-  if rounding.whole_steps(@sheet, @network, current, flows) is some(steps) {
+  if rounding.whole_steps(@sheet, edit @network, current, flows) is some(steps) {
     @record(steps, current.bound())
   }
 

@@ -116,6 +116,29 @@ test "nor do weeks that are all alike" {
   expect found.doubt is none and found.cost.reduced() == whole(21 * 10_00)
 }
 
+test "a search that runs out of work rules out no plan, and understates no doubt" {
+  set_time_limit(120s)
+  var cut_short = 0
+  for seed in 0..100 {
+    sheet = long_sheet(seed)
+    least = least_cost_by_day(sheet) else continue
+    for most_work in [1, 300, 1000, 3000, 10_000] {
+      var search = Search {
+        sheet,
+        network: Network(sheet, reach.slots(sheet), most_work),
+        limits: Limits { rounding_cents: 0 },
+      }
+
+      unexplored = search.explore()
+      bounds = [unexplored, search.best?.gain].filter_map(it => it)
+      expect bounds.any(gain => not whole(-least).exceeds(gain))
+      if unexplored is not none { cut_short += 1 }
+    }
+  }
+
+  expect cut_short > 100
+}
+
 test "a step isn't paid for with its own proceeds, to reach a quote's minimum" {
   // On paper, 1,000 ARS could go out and 900 come back on the same day. But only 100 are there.
   sheet = reader.read("""

@@ -50,7 +50,8 @@ pub type Program<T: Owned> {
   groups: List<Frozen<List<Frozen<Column<T>>>>>,
   rows: List<Frozen<Row>>,
   basics: List<Basic<T>>,
-  prices: Row,  // Its weights are the rows' prices, and its level is the total gain.
+  prices: Row,                 // Its weights are the rows' prices, and its level is the total gain.
+  pub readonly work: Int = 0,  // about how many machine words the last `solve` handled
 }
 
 pub data Use<T> { group: Size, label: T, amount: Fraction }
@@ -95,10 +96,17 @@ pub fn Program.narrow<T: Copy + Owned + Equal>(edit self, group: Size, columns: 
 }
 
 // Finds the best amounts. Returns false if there are none that meet the supplies. After `patience`
-// pivots for each row, it changes to the rule that's sure to end.
-pub fn Program.solve<T: Copy + Owned>(edit self, patience: Size = 2) -> Bool {
+// pivots for each row, it changes to the rule that's sure to end. It also returns false if it's
+// still going once it has done `most_work`.
+pub fn Program.solve<T: Copy + Owned>(
+  edit self,
+  patience: Size = 2,
+  most_work: Int? = none,
+) -> Bool {
+  @work = 0
   var pivots = 0
   while @leaving_row(is_careful: pivots >= patience * @rows.size) is some(at) {
+    if most_work is some(most) and @work >= most { return false }
     pivots += 1
     (group, index) = @entering_column(@rows[at]) else return false
     @pivot(at, group, index)
@@ -171,13 +179,21 @@ fn Program.pivot<T: Copy + Owned>(edit self, at: Size, group: Size, index: Size)
   for other, edit row in @rows {
     if other == at { continue }
     effect = row.dot(column.entries)
-    if not effect.is_zero() { row = Frozen.of(row.less(effect, lead)) }
+    @work += column.entries.size
+    if effect.is_zero() { continue }
+    row = Frozen.of(row.less(effect, lead))
+    @work += row.words()
   }
 
   loss = @loss(column)
   if not loss.is_zero() { @prices = @prices.less(loss, lead) }
   @rows[at] = Frozen.of(lead)
   @basics[at] = Basic { group, index, column }
+}
+
+// The weights of a row are of much the same length.
+fn Row.words(self) -> Int {
+  @weights.size * (1 + @weights[0].weight.magnitude.bit_length() / 64)
 }
 
 fn Row.weight_bits(self) -> Int {

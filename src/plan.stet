@@ -1,6 +1,7 @@
 // A plan, and the check that every plan has to pass. The search only proposes steps. Nothing
 // outside this module can make a Plan, so none is printed that hasn't been checked here.
 import ./calendar { Day }
+import ./fraction { Fraction, whole }
 import ./quotes { Amount, CurrencyId }
 import ./rules
 import ./sheet { Sheet, dollar }
@@ -155,4 +156,14 @@ pub fn due_by(sheet: Sheet, day: Day) -> i128 {
   claim result == rules.owed(sheet, day)
 
   sheet.bills.sum(bill => i128(if bill.due <= day { bill.cents } else { 0 }))
+}
+
+// What the steps add to the worth of the company's money, in US cents.
+pub fn gain(sheet: Sheet, steps: [Step]) -> Fraction {
+  var total = whole(0)
+  for step in steps {
+    total = total.plus(sheet.gain(sheet.quotes[step.quote], whole(step.spend), whole(step.receive)))
+  }
+
+  total
 }

@@ -42,9 +42,13 @@ pub fn cheapest(sheet: Sheet, limits: Limits = Limits {}) -> Outcome {
 
   var search = Search(sheet, limits)
   unexplored = search.explore()
-  best = search.best else return if unexplored is none { :impossible } else { :undecided }
-  checked = plan.approve(sheet, timetable.earliest(sheet, best.steps))
-    else panic("the search's plan follows the rules")
+  var best = copy search.best else return if unexplored is none { :impossible } else { :undecided }
+
+  // If the search stopped early, making one deal of two can save a fee.
+  steps = timetable.arrange(sheet, best.steps)
+  best.gain = plan.gain(sheet, steps)
+  if best.gain.exceeds(best.unrounded) { best.unrounded = best.gain }
+  checked = plan.approve(sheet, steps) else panic("the search's plan follows the rules")
   :found(Found {
     plan: checked,
     cost: best.gain.times_int(-1),
@@ -244,11 +248,7 @@ fn Search.round(edit self, current: Relaxation, flows: [Flow]) -> List<(Int, Win
 }
 
 fn Search.record(edit self, steps: [Step], unrounded: Fraction) {
-  var gain = whole(0)
-  for step in steps {
-    gain = gain.plus(@sheet.gain(@sheet.quotes[step.quote], whole(step.spend), whole(step.receive)))
-  }
-
+  gain = plan.gain(@sheet, steps)
   var best = @best else Best { steps, gain, unrounded }
   if gain.exceeds(best.gain) { best = Best { ..best, steps, gain } }
   if unrounded.exceeds(best.unrounded) { best.unrounded = unrounded }

@@ -91,7 +91,7 @@ test "days that are all alike don't use up the search" {
     """)
   :found(found) = cheapest(sheet, Limits { branches: 100 }) else panic("a plan was missed")
   expect found.doubt is none
-  expect found.plan.steps.map(step => Int(step.spend)).sorted() == [110] + List.filled(10, 1000)
+  expect found.plan.steps.map(step => Int(step.spend)) == List.filled(10, 1000) + [110]
 }
 
 test "nor do weeks that are all alike" {

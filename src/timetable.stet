@@ -1,28 +1,38 @@
 // Puts steps in the order in which they're to be carried out.
 import ./calendar { Day }
 import ./plan { Step }
-import ./sheet { Sheet }
+import ./quotes { Amount, CurrencyId }
+import ./sheet { Sheet, dollar }
 
-// Moves each step to the first day that its money allows and its quote is free, since a quote only
-// gets staler, and sorts the steps by date. Each of `steps` has to come after those that feed it,
-// and after the earlier steps of its quote.
-pub fn earliest(sheet: Sheet, take steps: List<Step>) -> List<Step> {
-  var moved = steps
-  for at in 0..moved.size {
-    step = moved[at]
+// Converts as soon as the money allows, since a quote only gets staler, and with no needless deals.
+// Each of `steps` has to come after those that feed it. The result costs no more, and is by date.
+pub fn arrange(sheet: Sheet, take steps: List<Step>) -> List<Step> {
+  loop {
+    before = copy steps
+    while with_two_made_one(sheet, steps) is some(fewer) { steps = fewer }
+    move_up(sheet, edit steps)
+    put_larger_first(sheet, edit steps)
+
+    // The sort is stable, so within a day a step still follows those that feed it.
+    if steps == before { return steps.sorted_by(step => step.day) }
+  }
+}
+
+// Moves each step to the first day that its money allows and its quote is free.
+fn move_up(sheet: Sheet, edit steps: List<Step>) {
+  for at in 0..steps.size {
+    step = steps[at]
     arrivals = sheet.holdings.filter(each => each.currency == step.from).map(each => each.day)
-      + moved.filter(each => each.to == step.from).map(each => each.arrives)
-    taken = moved[..at].filter(each => each.quote == step.quote).map(each => each.day)
+      + steps.filter(each => each.to == step.from).map(each => each.arrives)
+    taken =
+      steps.filter(each => each.quote == step.quote and each.day < step.day).map(each => each.day)
     for day in arrivals.map(each => first_free(sheet, taken, each)).sorted() {
       if day >= step.day { break }
-      moved[at] = Step(sheet, step.quote, day, step.spend)
-      if not is_overdrawn(sheet, moved) { break }
-      moved[at] = step
+      steps[at] = Step(sheet, step.quote, day, step.spend)
+      if spare(sheet, steps, step.from, day) >= 0 { break }
+      steps[at] = step
     }
   }
-
-  // The sort is stable, so within a day a step still follows those that feed it.
-  moved.sorted_by(step => step.day)
 }
 
 fn first_free(sheet: Sheet, taken: [Day], from: Day) -> Day {
@@ -31,6 +41,79 @@ fn first_free(sheet: Sheet, taken: [Day], from: Day) -> Day {
   day
 }
 
-fn is_overdrawn(sheet: Sheet, steps: [Step]) -> Bool {
-  steps.any(step => plan.balance(sheet, steps, step.from, step.day) < 0)
+// Swaps the days of a quote's steps, so that a daily limit is filled first and the rest comes last.
+fn put_larger_first(sheet: Sheet, edit steps: List<Step>) {
+  for (first, second) in pairs(steps) {
+    (early, late) = (steps[first], steps[second])
+    if late.spend <= early.spend or late.receive < early.receive { continue }
+    steps[first] = Step(sheet, early.quote, early.day, late.spend)
+    steps[second] = Step(sheet, late.quote, late.day, early.spend)
+    if spare(sheet, steps, early.from, early.day) < 0 {
+      steps[first] = early
+      steps[second] = late
+    }
+  }
+}
+
+// Returns the positions of any two steps of one quote, with the earlier step's first.
+fn pairs(steps: [Step]) -> List<(Int, Int)> {
+  var found = List<(Int, Int)>()
+  for first, early in steps {
+    for second, late in steps {
+      if early.quote == late.quote and early.day < late.day { found.push((first, second)) }
+    }
+  }
+
+  found
+}
+
+// Returns none unless one deal, on the earlier day, would do as well as some two steps.
+fn with_two_made_one(sheet: Sheet, steps: [Step]) -> List<Step>? {
+  for (first, second) in pairs(steps) {
+    var fewer = copy steps
+    fewer[first] = one_deal_for(sheet, steps, steps[first], steps[second]) else continue
+    _ = fewer.remove(second)
+    return fewer
+  }
+
+  none
+}
+
+// In each tier, tries bringing what the two did, bringing just what's needed, and spending the
+// most.
+fn one_deal_for(sheet: Sheet, steps: [Step], early: Step, late: Step) -> Step? {
+  quote = sheet.quotes[early.quote]
+  others = steps.filter(step => step != early and step != late)
+  needed = max(1, -spare(sheet, others, quote.to, early.arrives))
+  room = try Amount.of(spare(sheet, others, quote.from, early.day))
+  for tier in quote.tiers_within(1, room) {
+    exact =
+      [early.receive + late.receive, needed].filter_map(wanted => quote.spend_for(tier, wanted))
+    for spend in exact + [tier.high] {
+      deal = Step(sheet, early.quote, early.day, spend.clamp(tier.low, tier.high))
+      if deal.receive >= needed
+          and not plan.gain(sheet, [early, late]).exceeds(plan.gain(sheet, [deal])) {
+        return deal
+      }
+    }
+  }
+
+  none
+}
+
+// Returns the least that's left of a currency from this day on, once the bills are paid.
+fn spare(sheet: Sheet, steps: [Step], currency: CurrencyId, from: Day) -> i128 {
+  var days = steps.filter(step => step.from == currency).map(step => step.day)
+  if currency == dollar { days += sheet.bills.map(bill => bill.due) }
+  var least = left_on(sheet, steps, currency, from)
+  for day in days {
+    if day > from { least = min(least, left_on(sheet, steps, currency, day)) }
+  }
+
+  least
+}
+
+fn left_on(sheet: Sheet, steps: [Step], currency: CurrencyId, day: Day) -> i128 {
+  plan.balance(sheet, steps, currency, day)
+    - if currency == dollar { plan.due_by(sheet, day) } else { 0 }
 }

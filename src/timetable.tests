@@ -1,4 +1,7 @@
+import ./long_sheets { long_sheet }
 import ./reader
+import ./search { Limits }
+import ./small_sheets { daily_sheet }
 
 test "a step moves up to the day that its money arrives, but takes none that another needs" {
   sheet = reader.read("""
@@ -15,7 +18,7 @@ test "a step moves up to the day that its money arrives, but takes none that ano
       settles T+1
     """)
   today = sheet.today
-  moved = earliest(sheet, [Step(sheet, 0, today + 14, 60), Step(sheet, 1, today + 2, 70)])
+  moved = arrange(sheet, [Step(sheet, 0, today + 14, 60), Step(sheet, 1, today + 2, 70)])
   expect moved == [Step(sheet, 1, today, 70), Step(sheet, 0, today + 7, 60)]
 }
 
@@ -42,6 +45,82 @@ test "a step of a daily quote moves up to the first day that the quote is free" 
     Step(sheet, 0, today + 8, 30),
     Step(sheet, 0, today + 9, 20),
   ]
-  expect earliest(sheet, late).map(step => (step.day - today, Int(step.spend)))
+  expect arrange(sheet, late).map(step => (step.day - today, Int(step.spend)))
     == [(0, 40), (2, 30), (3, 20)]
+}
+
+// Takes and returns the day and the spend of each step.
+fn arranged(more: Str, deals: [(Int, Amount)]) -> List<(Int, Int)> {
+  sheet = daily_example(more)
+  steps = deals.map(((day, spend)) => Step(sheet, 0, sheet.today + day, spend))
+  arrange(sheet, steps).map(step => (step.day - sheet.today, Int(step.spend)))
+}
+
+const ninety = "bill 90 USD due 2027-01-29 Acme"
+
+test "two steps of a quote become one, if that does as well" {
+  expect arranged(ninety, [(2, 60), (7, 30)]) == [(0, 90)]
+  expect arranged("fee 5 USD\n{ninety}", [(0, 50), (2, 50)]) == [(0, 95)]
+  expect arranged("min 50 EUR\nmax 50 EUR\nbill 40 USD due 2027-01-29 A", [(0, 50), (2, 50)])
+    == [(0, 50)]
+}
+
+test "they stay two if one deal would be too large, get a worse price or lack the money" {
+  expect arranged("max 89 EUR\n{ninety}", [(0, 60), (2, 30)]) == [(0, 60), (2, 30)]
+  expect arranged("tier 61 EUR spread 1%\n{ninety}", [(0, 60), (2, 30)]) == [(0, 60), (2, 30)]
+  expect arranged("hold 9 EUR from 2027-01-11\nbill 101 USD due 2027-01-29 A", [(0, 71), (7, 30)])
+    == [(0, 71), (7, 30)]
+}
+
+test "a quote's larger steps go first, if their money is there" {
+  expect arranged("max 40 EUR\n{ninety}", [(0, 10), (2, 40), (3, 40)])
+    == [(0, 40), (2, 40), (3, 10)]
+  expect arranged("hold 200 EUR from 2027-01-11\nbill 250 USD due 2027-01-29 A", [
+    (0, 100),
+    (7, 150),
+  ]) == [(0, 100), (7, 150)]
+}
+
+fn is_covered(sheet: Sheet, steps: [Step]) -> Bool {
+  steps.all(step => plan.balance(sheet, steps, step.from, step.day) >= 0)
+    and sheet.bills.all(
+      bill => plan.balance(sheet, steps, 0, bill.due) >= plan.due_by(sheet, bill.due)
+    )
+}
+
+// Tries every sooner day for each step, and every single deal for each two. Returns how many twos.
+fn expect_nothing_sooner_or_simpler(sheet: Sheet, limits: Limits) -> Int {
+  :found(found) = search.cheapest(sheet, limits) else return 0
+  steps = found.plan.steps
+  expect found.cost.plus(plan.gain(sheet, steps)).sign() == 0
+
+  var twos = 0
+  for step in steps {
+    others = steps.filter(each => each != step)
+    earlier = others.filter(each => each.quote == step.quote and each.day < step.day)
+    for day in sheet.today..step.day {
+      if not sheet.calendar.is_open(day) or earlier.any(each => each.day == day) { continue }
+      expect not is_covered(sheet, others + [Step(sheet, step.quote, day, step.spend)])
+    }
+
+    quote = sheet.quotes[step.quote]
+    for first in earlier {
+      twos += 1
+      for spend in 1..=Int(quote.tiers[quote.tiers.size - 1].high) {
+        if quote.payout(spend) is none { continue }
+        one = others.filter(each => each != first) + [Step(sheet, step.quote, first.day, spend)]
+        expect not is_covered(sheet, one) or plan.gain(sheet, steps).exceeds(plan.gain(sheet, one))
+      }
+    }
+  }
+
+  twos
+}
+
+test "in no plan could a step be made sooner, or one deal do as well as two" {
+  set_time_limit(120s)
+  limits = Limits { branches: each(10, 200) }
+  short = List.filled_by(5000, seed => expect_nothing_sooner_or_simpler(daily_sheet(seed), limits))
+  long = List.filled_by(200, seed => expect_nothing_sooner_or_simpler(long_sheet(seed), limits))
+  expect short.count(twos => twos > 0) > 100 and long.count(twos => twos > 0) > 20
 }

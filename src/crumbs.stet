@@ -1,9 +1,11 @@
 // Removes conversions that nobody would bother to make. The cheapest plan sometimes sends the few
 // minor units that a large step left over through a quote with no flat fee, to gain part of a cent.
+import ./calendar { Day }
 import ./fraction { whole }
 import ./plan { Step }
+import ./reach { Slot }
 import ./rules
-import ./search { Found, Limits }
+import ./search { Found, Limits, Outcome }
 import ./sheet { Sheet }
 
 const crumb_cents = 100
@@ -15,14 +17,15 @@ pub fn sweep(sheet: Sheet, take found: Found, limits: Limits) -> Found {
   claim rules.all_hold(sheet, result.plan.steps)
 
   allowed = found.unrounded_cost.plus(whole(limits.rounding_cents))
-  var tried = Set<Size>()
+  var tried = Set<(Size, Day?)>()
   loop {
     // Planning again can shrink another step to a crumb, so each is picked from the latest plan.
     crumb = found.plan.steps.first_where(
-      step => is_crumb(sheet, step) and not tried.has(step.quote)
+      step => is_crumb(sheet, step) and not tried.has(slot_of(sheet, step))
     ) else break
-    tried.add(crumb.quote)
-    :found(other) = search.cheapest(without(sheet, found.plan.steps, crumb), limits) else continue
+    tried.add(slot_of(sheet, crumb))
+    others = found.plan.steps.filter(step => step != crumb)
+    :found(other) = plan_again(sheet, others, limits) else continue
     if other.cost.exceeds(allowed) { continue }
     found.doubt = found.doubt.map(doubt => doubt.plus(other.cost).minus(found.cost))
     found.plan = plan.approve(sheet, other.plan.steps)
@@ -37,11 +40,27 @@ fn is_crumb(sheet: Sheet, step: Step) -> Bool {
   whole(crumb_cents).exceeds(sheet.currencies[step.to].worth.times_int(step.receive))
 }
 
-// Leaves only the quotes of the other steps open. They keep their positions, which steps refer to.
-fn without(sheet: Sheet, steps: [Step], crumb: Step) -> Sheet {
+fn slot_of(sheet: Sheet, step: Step) -> (Size, Day?) {
+  (step.quote, if sheet.quotes[step.quote].is_daily { step.day } else { none })
+}
+
+// Finds the cheapest plan that has no steps but these, with any amounts. If one of their quotes is
+// daily, they all keep their days, or the crumb could come back on another.
+fn plan_again(sheet: Sheet, steps: [Step], limits: Limits) -> Outcome {
+  if not steps.any(step => sheet.quotes[step.quote].is_daily) {
+    return search.cheapest(with_only_quotes_of(sheet, steps), limits)
+  }
+
+  slots =
+    steps.sorted_by(step => step.quote).map(step => Slot { quote: step.quote, days: [step.day] })
+  search.cheapest_among(sheet, slots, limits)
+}
+
+// The quotes that are closed keep their positions, which steps refer to.
+fn with_only_quotes_of(sheet: Sheet, steps: [Step]) -> Sheet {
   var smaller = copy sheet
   for at, edit quote in smaller.quotes {
-    if at == crumb.quote or not steps.any(step => step.quote == at) { quote.tiers.clear() }
+    if not steps.any(step => step.quote == at) { quote.tiers.clear() }
   }
 
   smaller

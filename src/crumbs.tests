@@ -3,7 +3,7 @@ import ./fraction
 import ./quotes { Quote, Tier }
 import ./reader
 import ./sheet { Bill, Currency, Holding }
-import ./small_sheets { least_cost, random_sheet, sixths }
+import ./small_sheets { daily_sheet, least_cost, random_sheet, sixths }
 
 // The last 5 cents are a little cheaper through `spare` than through `main`, unless `main` can't
 // bring them at all.
@@ -71,6 +71,35 @@ test "rounding and sweeping together lose no more than 25 cents against every ot
   set_time_limit(120s)
   removed = List.filled_by(1000, seed => expect_near_the_best(random_sheet(seed, 10 + seed % 50)))
   expect removed.count(count => count > 0) > 20
+}
+
+test "nor do they when quotes are daily" {
+  set_time_limit(120s)
+  removed = List.filled_by(1500, seed => expect_near_the_best(daily_sheet(seed, 10 + seed % 50)))
+  expect removed.count(count => count > 0) > 20
+}
+
+test "a daily quote's crumb goes, and its other steps stay" {
+  sheet = reader.read("""
+    today 2027-01-04
+    currency EUR decimals 2 worth 1 EUR per USD
+    hold 9,000 EUR
+    bill 3,900 USD due 2027-01-06 Acme
+    quote cheap EUR to USD
+      rate 1 USD per EUR
+      max 1,000 EUR
+      settles T+0
+      daily
+    quote dear EUR to USD
+      rate 0.9 USD per EUR
+      settles T+0
+    bill 0.05 USD due 2027-01-07 Bolt
+    """)
+  :found(found) = search.cheapest(sheet) else panic("the bills can be covered")
+  expect found.plan.steps.map(step => Int(step.receive)).sorted()
+    == [5, 900_00] + List.filled(3, 1000_00)
+  expect sweep(sheet, found, Limits {}).plan.steps.map(step => Int(step.receive)).sorted()
+    == [900_05] + List.filled(3, 1000_00)
 }
 
 test "a step that shrinks to a crumb when another is swept goes too" {

@@ -51,6 +51,7 @@ fn flag(sheet: Sheet, suspects: [loops.Loop], far: [Quote]) {
 
 // So that nothing gets round `advise`'s claim.
 claim never uses search.cheapest except [advise]
+claim never uses search.cheapest_among except [advise]
 
 fn advise(sheet: Sheet, options: Options) -> Ending {
   // No search starts until the loops have been looked for. If there are any, they've been printed,

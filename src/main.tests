@@ -290,6 +290,14 @@ test "a daily quote's max is a limit for each business day" with scenarios {
   })
 }
 
+test "a note about a daily quote is printed once" with scenarios {
+  input = daily_limit.replace("rate 1500", "rate 1400") + "bill 6,000 USD due 2027-01-14 Factory"
+  with_tool(() => {
+    printed = run_command("", input: input).stdout
+    expect printed.count("  mep  ") == 3 and printed.count("Note: mep pays more") == 1
+  })
+}
+
 test "a shortfall counts every use of a daily quote" with scenarios {
   stdout = """
     The bills can't be covered.

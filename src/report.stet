@@ -118,12 +118,10 @@ fn next_dollar(sheet: Sheet, next: NextDollar) -> Text {
 
 fn warnings(sheet: Sheet, found: Found) -> Text {
   var text = ""
-  for step in found.plan.steps {
-    quote = sheet.quotes[step.quote]
-    if sheet.gain(quote, whole(step.spend), whole(step.receive)).sign() > 0 {
-      text.add("Note: {quote.name} pays more than your worths say, ")
-      text.add("so the plan may use it for more than the bills need.\n")
-    }
+  gainful = found.plan.steps.filter(step => plan.gain(sheet, [step]).sign() > 0)
+  for quote in Set.of(gainful.map(step => step.quote)) {
+    text.add("Note: {sheet.quotes[quote].name} pays more than your worths say, ")
+    text.add("so the plan may use it for more than the bills need.\n")
   }
 
   if found.doubt is some(doubt) {

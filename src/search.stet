@@ -4,7 +4,7 @@ import graph
 import ./fraction { Fraction, whole }
 import ./network { Count, Flow, Network, Relaxation, Window }
 import ./plan { Plan, Step }
-import ./reach
+import ./reach { Slot }
 import ./rounding
 import ./rules
 import ./sheet { Sheet }
@@ -40,7 +40,14 @@ type Search { sheet: Sheet, network: Network, limits: Limits, best: Best? = none
 pub fn cheapest(sheet: Sheet, limits: Limits = Limits {}) -> Outcome {
   claim if result is :found(found) { rules.all_hold(sheet, found.plan.steps) }
 
-  var search = Search(sheet, limits)
+  cheapest_among(sheet, reach.slots(sheet), limits)
+}
+
+// The slots have to be in order of quote, and then of day.
+pub fn cheapest_among(sheet: Sheet, slots: [Slot], limits: Limits) -> Outcome {
+  claim if result is :found(found) { rules.all_hold(sheet, found.plan.steps) }
+
+  var search = Search(sheet, slots, limits)
   unexplored = search.explore()
   var best = copy search.best else return if unexplored is none { :impossible } else { :undecided }
 
@@ -57,10 +64,10 @@ pub fn cheapest(sheet: Sheet, limits: Limits = Limits {}) -> Outcome {
   })
 }
 
-fn Search.new(sheet: Sheet, limits: Limits) -> Search {
+fn Search.new(sheet: Sheet, slots: [Slot], limits: Limits) -> Search {
   is_daily = sheet.quotes.any(quote => quote.is_daily)
   most_work = if is_daily { limits.branches.checked_mul(work_per_branch) } else { none }
-  Search { sheet, network: Network(sheet, reach.slots(sheet), most_work), limits }
+  Search { sheet, network: Network(sheet, slots, most_work), limits }
 }
 
 // Counting the deals of daily quotes rules out far more plans at once, but makes each branch

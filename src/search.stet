@@ -64,6 +64,12 @@ pub fn cheapest_among(sheet: Sheet, slots: [Slot], limits: Limits) -> Outcome {
   })
 }
 
+// Returns false just if `cheapest` would find that there's no plan, but stops at the first one.
+pub fn may_have_plan(sheet: Sheet, limits: Limits) -> Bool {
+  var search = Search(sheet, reach.slots(sheet), limits)
+  search.explore(stops_at_a_plan: true) is not none or search.best is not none
+}
+
 fn Search.new(sheet: Sheet, slots: [Slot], limits: Limits) -> Search {
   is_daily = sheet.quotes.any(quote => quote.is_daily)
   most_work = if is_daily { limits.branches.checked_mul(work_per_branch) } else { none }
@@ -73,14 +79,14 @@ fn Search.new(sheet: Sheet, slots: [Slot], limits: Limits) -> Search {
 // Counting the deals of daily quotes rules out far more plans at once, but makes each branch
 // slower. So the search finds its first plan without the counts, and then starts again with them,
 // and with its limits as they were at first.
-fn Search.explore(edit self) -> Fraction? {
+fn Search.explore(edit self, stops_at_a_plan: Bool = false) -> Fraction? {
   counting = @network.with_counts()
   if not counting.counted.is_empty() {
     if @run(stops_at_a_plan: true) is none { return none }
     @network = counting
   }
 
-  @run(stops_at_a_plan: false)
+  @run(stops_at_a_plan)
 }
 
 fn is_higher(a: Relaxation, b: Relaxation) -> Bool { a.bound().exceeds(b.bound()) }

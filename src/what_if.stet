@@ -61,5 +61,5 @@ pub fn shortfall(sheet: Sheet, limits: Limits) -> Shortfall? {
 fn may_be_met(sheet: Sheet, day: Day, limits: Limits) -> Bool {
   var shorter = copy sheet
   shorter.bills.retain(bill => bill.due <= day)
-  search.cheapest(shorter, limits) is not :impossible
+  search.may_have_plan(shorter, limits)
 }

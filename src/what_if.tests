@@ -1,5 +1,5 @@
 import ./reader
-import ./small_sheets { least_cost, random_sheet, sixths }
+import ./small_sheets { daily_sheet, least_cost, random_sheet, sixths }
 
 // The cheap route brings up to 990 dollars. The other has a fee, and brings up to 945 more.
 fn two_routes(bill: Str) -> Sheet {
@@ -80,6 +80,12 @@ test "the next dollar is within the rounding of what trying every plan finds" {
   expect had.count(it => it) > 200
 }
 
+test "the next dollar counts every use of a daily quote" {
+  set_time_limit(120s)
+  had = List.filled_by(1000, seed => expect_true_next_dollar(daily_sheet(seed, 30 + seed % 200)))
+  expect had.count(it => it) > 100
+}
+
 test "a dollar that the plan has left over costs a dollar, and not less" {
   // Whole units are worth dollars here, so each search leaves out a different loss to rounding.
   sheet = reader.read("""
@@ -147,6 +153,16 @@ test "a shortfall is real and is the first, even if the search is cut short" {
     seed => expect_true_shortfall(random_sheet(seed, 1 + seed % 3 * 10), branches),
   )
   expect named.count(it => it) > 200
+}
+
+test "so is a shortfall with daily quotes" {
+  set_time_limit(120s)
+  branches = each(1, 6, search.usual_branches)
+  named = List.filled_by(
+    600,
+    seed => expect_true_shortfall(daily_sheet(seed, 1 + seed % 3 * 10), branches),
+  )
+  expect named.count(it => it) > 100
 }
 
 test "a date isn't blamed just because the search for it was cut short" {

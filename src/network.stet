@@ -79,13 +79,7 @@ pub fn Network.with_counts(self) -> Network {
 
 // Returns none if not even a flow can cover the bills.
 pub fn Network.relax(self) -> Relaxation? {
-  ceilings = reach.ceilings(@sheet)
-  windows = @slots.map(slot => Window {
-    low: 0,
-    high: ceilings[@sheet.quotes[slot.quote].from],
-    first_day: @sheet.today,
-    last_day: @sheet.last_due(),
-  })
+  windows = @widest_windows()
 
   counts =
     @counted.map(quote => Count { least: 0, most: @slots.count(each => each.quote == quote) })
@@ -101,6 +95,21 @@ pub fn Network.relax(self) -> Relaxation? {
 
   var program = Program(@supplies(), groups, start)
   if program.solve() { Relaxation { program, windows, counts } } else { none }
+}
+
+// The lower a slot's ceiling, the more of a flat fee its flow pays, and the nearer that is to a
+// deal.
+fn Network.widest_windows(self) -> List<Window> {
+  last_due = @sheet.last_due()
+  var ceilings = Map<Day, List<Amount>>(), windows = List<Window>()
+  for slot in @slots {
+    quote = @sheet.quotes[slot.quote]
+    last_day = if quote.is_daily { slot.days[0] } else { last_due }
+    high = ceilings.get_or_insert_by(last_day, () => reach.ceilings(@sheet, last_day))[quote.from]
+    windows.push(Window { low: 0, high, first_day: @sheet.today, last_day })
+  }
+
+  windows
 }
 
 // From then on, a flow may be missed when it's narrowed.

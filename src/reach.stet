@@ -51,7 +51,7 @@ pub fn runs(sheet: Sheet, slots: [Slot]) -> List<Int> {
 
 // Returns the days on which each quote is worth trying, in order. None settles after the last bill.
 fn trade_days(sheet: Sheet) -> List<List<Day>> {
-  most = ceilings(sheet)
+  most = ceilings(sheet, sheet.last_due())
   longest = sheet.quotes.map(quote => longest_run(quote, most[quote.from]))
   var days = earliest_days(sheet, longest)
   loop {
@@ -126,18 +126,18 @@ fn latest_for_each(sheet: Sheet, days: [Day], lag: Size, needs: [Day], run: i128
 // Returns a currency of which there could be more than the largest amount. Such a sheet mustn't be
 // searched, since the plans that need so much would be missed.
 pub fn too_plentiful(sheet: Sheet) -> CurrencyId? {
-  most_of_each(sheet).find_where(most => most is none)
+  most_of_each(sheet, sheet.last_due()).find_where(most => most is none)
 }
 
-// Returns the most of each currency that a step could ever have to spend.
-pub fn ceilings(sheet: Sheet) -> List<Amount> {
-  most_of_each(sheet).map(most => most else panic("no currency is too plentiful"))
+// Returns the most of each currency that a step could have to spend by this day.
+pub fn ceilings(sheet: Sheet, day: Day) -> List<Amount> {
+  most_of_each(sheet, day).map(most => most else panic("no currency is too plentiful"))
 }
 
-fn most_of_each(sheet: Sheet) -> List<Amount?> {
+fn most_of_each(sheet: Sheet, day: Day) -> List<Amount?> {
   var totals = List.filled(sheet.currencies.size, fraction.whole(0))
   for source in 0..sheet.currencies.size {
-    held = plan.balance(sheet, [], source, sheet.last_due())
+    held = plan.balance(sheet, [], source, day)
     for at, rate in best_rates_from(sheet, source) {
       totals[at] = totals[at].plus(rate.times(fraction.whole(held)))
     }

@@ -35,7 +35,11 @@ test "a quote is tried once for each due date that it can meet" {
     == [[0], [0, 2], []]
 }
 
-expect ceilings(example("bill 1 USD due 2027-01-08 A")) == [607_00, 100_000, 107]
+test "a ceiling counts the money that's there by its day, at the best rates" {
+  sheet = example("bill 1 USD due 2027-01-08 A\nhold 2,000 ARS from 2027-01-06")
+  expect ceilings(sheet, sheet.today + 1) == [607_00, 100_000, 107]
+  expect ceilings(sheet, sheet.today + 2) == [609_00, 102_000, 109]
+}
 
 // The days of the slots of a daily quote, for 1,000 EUR on each of two Mondays.
 fn daily_days(terms: Str, bills: [Str]) -> List<Int> {

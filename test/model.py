@@ -6,6 +6,7 @@ It shares nothing with the program, and mustn't.
 import itertools
 import math
 from collections import namedtuple
+from datetime import timedelta
 from fractions import Fraction
 from graphlib import CycleError, TopologicalSorter
 
@@ -30,9 +31,10 @@ def choices(sheet):
     options = [
         [None] + [
             Deal(quote, day, quote.settlement(day), *tier)
-            for day in days if quote.settlement(day) in days for tier in quote.tiers()
+            for day in any_one_of if quote.settlement(day) in days for tier in quote.tiers()
         ]
         for quote in sheet.quotes.values() if quote.source != "USD"
+        for any_one_of in ([[day] for day in days] if quote.is_daily else [days])
     ]
     for choice in itertools.product(*options):
         deals = list(filter(None, choice))
@@ -41,9 +43,10 @@ def choices(sheet):
 
 
 def is_prompt(sheet, days, deals, deal):
-    """If none of its currency has come in since the business day before, it could be made then."""
+    """A deal could be made a business day sooner, unless money has come in or its quote is taken."""
     arrivals = [day for day, code, _ in sheet.holdings if code == deal.quote.source]
     arrivals += [each.arrives for each in deals if each.quote.target == deal.quote.source]
+    arrivals += [each.day + timedelta(1) for each in deals if each.quote is deal.quote]
     return any(deal.day == next((day for day in days if day >= each), None) for each in arrivals)
 
 

@@ -1,5 +1,6 @@
 """Carries out a printed plan in exact arithmetic, and checks its tables and totals."""
 import datetime
+import itertools
 import re
 from collections import namedtuple
 from fractions import Fraction
@@ -38,9 +39,11 @@ def cost_of(steps):
 
 
 def check_steps(sheet, steps):
-    unused, day = dict(sheet.quotes), TODAY
+    day = TODAY
     for at, step in enumerate(steps):
-        quote = unused.pop(step.name)
+        quote = sheet.quotes[step.name]
+        for earlier in steps[:at]:
+            assert earlier.name != step.name or (quote.is_daily and earlier.day != step.day), step
         assert (step.source, step.target) == (quote.source, quote.target), step
         assert step.source != "USD" and step.day >= day and is_open(step.day), step
         assert step.spend <= balance(sheet, steps[:at], step.source, step.day), step
@@ -56,9 +59,23 @@ def check_steps(sheet, steps):
 
 def check_none_could_be_sooner(sheet, steps):
     for step in steps:
-        for sooner in open_days(step.day)[:-1]:
+        taken = {each.day for each in steps if each.name == step.name}
+        for sooner in set(open_days(step.day)) - taken:
             moved = [each._replace(day=sooner) if each is step else each for each in steps]
-            assert any(balance(sheet, moved, each.source, each.day) < 0 for each in moved), step
+            assert is_overdrawn(sheet, moved, step.source), step
+
+
+def is_overdrawn(sheet, steps, code):
+    return any(balance(sheet, steps, code, step.day) < 0 for step in steps if step.source == code)
+
+
+def check_no_two_could_be_one(sheet, steps):
+    for early, late in itertools.combinations(steps, 2):
+        spend = early.spend + late.spend
+        paid = early.name == late.name and sheet.quotes[early.name].payout(spend)
+        if paid and paid >= early.receive + late.receive:
+            others = [each for each in steps if each not in (early, late)]
+            assert is_overdrawn(sheet, others + [early._replace(spend=spend)], early.source), late
 
 
 def check_bills(sheet, steps, table):
@@ -89,6 +106,7 @@ def replay(sheet, printed):
     steps = list(read_steps(conversions))
     check_steps(sheet, steps)
     check_none_could_be_sooner(sheet, steps)
+    check_no_two_could_be_one(sheet, steps)
     check_bills(sheet, steps, bills)
     check_totals(sheet, steps, totals)
     return steps

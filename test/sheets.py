@@ -75,6 +75,7 @@ class Quote:
     flat_fees: tuple = ()  # (units, currency)
     least: int = None
     most: int = None
+    is_daily: bool = False
 
     def lines(self, name):
         (_, rate, spread), *tiers = self.prices
@@ -83,6 +84,7 @@ class Quote:
         yield from given(rate=rate, spread=spread, settles=f"T+{self.lag}")
         for start, rate, spread in tiers:
             yield " ".join(given(tier=show(start, self.source), rate=rate, spread=spread))
+        yield from ["daily"] * self.is_daily
         yield from (f"fee {show(*fee)}" for fee in self.flat_fees)
         yield from given(min=self.least and show(self.least, self.source))
         yield from given(max=self.most and show(self.most, self.source))
@@ -200,6 +202,24 @@ def short_sheet(rng):
     ]
     quotes = {name: random_quote(rng, *pair, most_tiers=2) for name, pair in pairs.items()}
     return Sheet(holdings, bills, quotes)
+
+
+def short_daily_sheet(rng):
+    """Four business days. `standing` has a daily limit, and `once` either feeds it or stands in."""
+    start, other = rng.sample(FOREIGN, 2)
+    standing = random_quote(rng, start, "USD", most_tiers=1)
+    standing.is_daily, standing.lag, standing.least = True, rng.choice([0, 0, 1]), None
+    standing.most = units_worth(rng.uniform(5000, 15000), start)
+    once = random_quote(rng, other, rng.choice([start, "USD"]), most_tiers=0)
+    holdings = [
+        (day, code, units_worth(rng.uniform(5000, 20000), code))
+        for day, code in [(TODAY, start), (TODAY, other), (days_on(rng.randint(1, 6)), start)]
+    ]
+    bills = [
+        (days_on(rng.randint(3, 5)), rng.randint(1_000_00, 9_000_00)),
+        (days_on(6), rng.randint(5_000_00, 30_000_00)),
+    ]
+    return Sheet(holdings, bills, {"standing": standing, "once": once})
 
 
 def tally(cases):

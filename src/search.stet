@@ -7,7 +7,7 @@ import ./plan { Plan, Step }
 import ./reach { Slot }
 import ./rounding
 import ./rules
-import ./sheet { Sheet }
+import ./sheet { Bill, Sheet }
 import ./timetable
 
 pub const usual_branches = 20_000
@@ -83,10 +83,22 @@ fn Search.explore(edit self, stops_at_a_plan: Bool = false) -> Fraction? {
   counting = @network.with_counts()
   if not counting.counted.is_empty() {
     if @run(stops_at_a_plan: true) is none { return none }
+    if @best is none { @best = @plan_with_a_dollar_over() }
     @network = counting
   }
 
   @run(stops_at_a_plan)
+}
+
+// A search can settle on deals that cover a bill only with their fractions of a cent, and spend all
+// its work on rounding them. With a dollar more to raise, it settles on others.
+fn Search.plan_with_a_dollar_over(self) -> Best? {
+  var sheet = copy @sheet
+  due = try sheet.bills.map(bill => bill.due).min()
+  sheet.bills.push(Bill { name: "a dollar over", cents: 100, due })
+  var other = Search(sheet, @network.slots, @limits)
+  _ = other.run(stops_at_a_plan: true)
+  other.best
 }
 
 fn is_higher(a: Relaxation, b: Relaxation) -> Bool { a.bound().exceeds(b.bound()) }

@@ -1,6 +1,7 @@
 #!/usr/bin/env python3
 """Gives the built program 13-week sheets with daily quotes, and replays each printed plan."""
 import os
+import random
 from functools import partial
 
 from replay import features, replay
@@ -40,6 +41,22 @@ def quarter_sheet(limited, rng):
     return Sheet(holdings, bills, quotes)
 
 
+def with_small_limits(limited, rng):
+    """Each max is so low that its quote may be used on most days."""
+    sheet = quarter_sheet(limited, rng)
+    for quote in sheet.quotes.values():
+        if quote.most:
+            quote.least, quote.most = None, units_worth(rng.uniform(1000, 2500), quote.source)
+            quote.prices[1:] = [(start // 5, *price) for start, *price in quote.prices[1:]]
+        quote.flat_fees = [(units // 3, code) for units, code in quote.flat_fees]
+    return sheet
+
+
+def hard_to_round(_):
+    """The first deals that the search settles on cover a bill only with their fractions of a cent."""
+    return with_small_limits(2, random.Random(136))
+
+
 def check(sheet):
     # The program uses one core, and its own time doesn't depend on what else is running.
     before = os.times().children_user
@@ -50,5 +67,7 @@ def check(sheet):
 
 
 if __name__ == "__main__":
-    seen = tally([(partial(quarter_sheet, limited), check) for limited in [2, 4, 6, 8]])
+    draws = [hard_to_round, partial(with_small_limits, 6)]
+    draws += [partial(quarter_sheet, limited) for limited in [2, 4, 8]]
+    seen = tally([(draw, check) for draw in draws])
     assert min(seen.values()) >= 1, seen

@@ -41,7 +41,7 @@ pub type Network {
   pub readonly counted: List<Size>,  // the quotes that have a count
   runs: List<Int>,                   // by slot
   node_days: List<List<Day>>,        // by currency
-  work_left: Int?,                   // for narrowing flows, if there's a limit
+  pub work_left: Int?,               // for narrowing flows, if there's a limit
 }
 
 // The best flow within some windows.

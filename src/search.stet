@@ -35,7 +35,16 @@ data Best { steps: List<Step>, gain: Fraction, unrounded: Fraction }
 // One way to narrow some slots' windows, or a quote's count.
 type Branch = windows(List<(Int, Window)>) | count(Int, Count)
 
-type Search { sheet: Sheet, network: Network, limits: Limits, best: Best? = none }
+// How far a search goes.
+type Goal = any_deals | any_plan | cheapest_plan
+
+type Search {
+  sheet: Sheet,
+  network: Network,
+  limits: Limits,
+  has_deals: Bool = false,  // whether any flow has had no fault but its fractions
+  best: Best? = none,
+}
 
 pub fn cheapest(sheet: Sheet, limits: Limits = Limits {}) -> Outcome {
   claim if result is :found(found) { rules.all_hold(sheet, found.plan.steps) }
@@ -48,7 +57,7 @@ pub fn cheapest_among(sheet: Sheet, slots: [Slot], limits: Limits) -> Outcome {
   claim if result is :found(found) { rules.all_hold(sheet, found.plan.steps) }
 
   var search = Search(sheet, slots, limits)
-  unexplored = search.explore()
+  unexplored = search.explore(:cheapest_plan)
   var best = copy search.best else return if unexplored is none { :impossible } else { :undecided }
 
   // If the search stopped early, making one deal of two can save a fee.
@@ -67,7 +76,7 @@ pub fn cheapest_among(sheet: Sheet, slots: [Slot], limits: Limits) -> Outcome {
 // Returns false just if `cheapest` would find that there's no plan, but stops at the first one.
 pub fn may_have_plan(sheet: Sheet, limits: Limits) -> Bool {
   var search = Search(sheet, reach.slots(sheet), limits)
-  search.explore(stops_at_a_plan: true) is not none or search.best is not none
+  search.explore(:any_plan) is not none or search.best is not none
 }
 
 fn Search.new(sheet: Sheet, slots: [Slot], limits: Limits) -> Search {
@@ -77,42 +86,54 @@ fn Search.new(sheet: Sheet, slots: [Slot], limits: Limits) -> Search {
 }
 
 // Counting the deals of daily quotes rules out far more plans at once, but makes each branch
-// slower. So the search finds its first plan without the counts, and then starts again with them,
+// slower. So the search looks for a first plan without the counts, and then starts again with them,
 // and with its limits as they were at first.
-fn Search.explore(edit self, stops_at_a_plan: Bool = false) -> Fraction? {
+fn Search.explore(edit self, goal: Goal) -> Fraction? {
   counting = @network.with_counts()
   if not counting.counted.is_empty() {
-    if @run(stops_at_a_plan: true) is none { return none }
-    if @best is none { @best = @plan_with_a_dollar_over() }
+    if @dive() is none { return none }
+    if @has_deals and @best is none { @best = @plan_with_a_dollar_over() }
     @network = counting
   }
 
-  @run(stops_at_a_plan)
+  @run(goal)
 }
 
-// A search can settle on deals that cover a bill only with their fractions of a cent, and spend all
-// its work on rounding them. With a dollar more to raise, it settles on others.
+// Some plan matters more than a better one, so this may do more work.
+fn Search.dive(edit self) -> Fraction? {
+  @network.work_left = @network.work_left?.checked_mul(2)
+  @run(:any_deals)
+}
+
+// The first deals can cover a bill only with their fractions of a cent, and so can't be rounded.
+// With a dollar more to raise, a search settles on others.
 fn Search.plan_with_a_dollar_over(self) -> Best? {
-  var sheet = copy @sheet
-  due = try sheet.bills.map(bill => bill.due).min()
-  sheet.bills.push(Bill { name: "a dollar over", cents: 100, due })
-  var other = Search(sheet, @network.slots, @limits)
-  _ = other.run(stops_at_a_plan: true)
+  due = try @sheet.bills.map(bill => bill.due).min()
+  bills = @sheet.bills + [Bill { name: "a dollar over", cents: 100, due }]
+  var other = Search(Sheet { ..@sheet, bills }, @network.slots, @limits)
+  _ = other.dive()
   other.best
+}
+
+fn Search.has_reached(self, goal: Goal) -> Bool {
+  match goal {
+    :any_deals => @has_deals
+    :any_plan => @best is not none
+    :cheapest_plan => false
+  }
 }
 
 fn is_higher(a: Relaxation, b: Relaxation) -> Bool { a.bound().exceeds(b.bound()) }
 
 // Takes the most promising flow, and follows its better branches down, so that there's soon a plan
 // to measure the rest against. If it gives up, it returns the highest bound that was left.
-fn Search.run(edit self, stops_at_a_plan: Bool) -> Fraction? {
+fn Search.run(edit self, goal: Goal) -> Fraction? {
   var waiting = Heap<Relaxation>.of([], is_higher)
   var next = @network.relax(), tried = 0
   loop {
     current = next.take() else (try waiting.pop(is_higher))
     if not @is_promising(current) { continue }
-    is_spent = tried >= @limits.branches or @network.is_out_of_work()
-    if is_spent or (stops_at_a_plan and @best is not none) {
+    if tried >= @limits.branches or @network.is_out_of_work() or @has_reached(goal) {
       waiting.push(current, is_higher)
       return waiting.peek()?.bound()
     }
@@ -243,6 +264,7 @@ fn in_feeding_order(sheet: Sheet, flows: [Flow]) -> graph.SortResult<Int> {
 
 // Records a plan that's near this flow, and splits the amount that loses most when it's rounded.
 fn Search.round(edit self, current: Relaxation, flows: [Flow]) -> List<(Int, Window)> {
+  @has_deals = true
   var floored = List<Step>(), losses = List<(Int, Step, Fraction)>()
   for flow in flows {
     step = rounding.floored(@sheet, current, flow)

@@ -129,7 +129,7 @@ test "a search that runs out of work rules out no plan, and understates no doubt
         limits: Limits { rounding_cents: 0 },
       }
 
-      unexplored = search.explore()
+      unexplored = search.explore(:cheapest_plan)
       bounds = [unexplored, search.best?.gain].filter_map(it => it)
       expect bounds.any(gain => not whole(-least).exceeds(gain))
       if unexplored is not none { cut_short += 1 }

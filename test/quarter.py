@@ -57,6 +57,11 @@ def hard_to_round(_):
     return with_small_limits(2, random.Random(136))
 
 
+def slow_to_settle(_):
+    """The way down to the first plan takes more work than the search for a better one may."""
+    return with_small_limits(3, random.Random(1086))
+
+
 def check(sheet):
     # The program uses one core, and its own time doesn't depend on what else is running.
     before = os.times().children_user
@@ -67,7 +72,7 @@ def check(sheet):
 
 
 if __name__ == "__main__":
-    draws = [hard_to_round, partial(with_small_limits, 6)]
+    draws = [hard_to_round, slow_to_settle, partial(with_small_limits, 6)]
     draws += [partial(quarter_sheet, limited) for limited in [2, 4, 8]]
     seen = tally([(draw, check) for draw in draws])
     assert min(seen.values()) >= 1, seen

@@ -30,8 +30,8 @@ def quarter_sheet(limited, rng):
     codes = rng.sample(FOREIGN, 4)
     holdings = [(TODAY, code, units_worth(rng.uniform(10000, 20000), code)) for code in codes]
     for code in codes:
-        days = range(rng.randint(0, 6), 91, 7)
-        holdings += [(days_on(day), code, units_worth(rng.uniform(4000, 12000), code)) for day in days]
+        for day in range(rng.randint(0, 6), 91, 7):
+            holdings.append((days_on(day), code, units_worth(rng.uniform(4000, 12000), code)))
     bills = [(days_on(day), rng.randint(5_000_00, 18_000_00)) for day in range(4, 92, 3)]
     with_max, quotes = rng.sample(range(8), limited), {}
     for at, source in enumerate(codes * 2):

@@ -1,16 +1,16 @@
 # Notes
 
 ## Open questions about the spec
-- **Should a shortfall be named when the search isn't sure of it?** It isn't, as below. But a 13-week
-  sheet with daily quotes that falls short late in the quarter is usually too long to be sure of, so
-  I'm told only that the bills can't be covered. The alternative is to give the date and a range.
+None.
 
 ## Rules that must always hold
-A plan never sells dollars, and never goes out of a currency and back into it, even to reach a `min`
-or a better tier. So no plan can trade on a loop, or pay for a step with that step's own proceeds.
-These rules hold for daily quotes too.
+A plan never sells dollars, unless the sheet has a bill or a reserve in another currency. It never goes
+out of a currency and back into it, even weeks apart, or to reach a `min` or a better tier. So no plan
+can trade on a loop, or pay for a step with that step's own proceeds. These rules hold for daily quotes
+too.
 
-1. Every bill is paid in full, with dollars that have arrived by the day it's due.
+1. Every bill is paid in full in its own currency, with money that has arrived by the day it's due. No
+   money is both paid out and converted.
 2. No step spends money that I don't have yet.
 3. Every step is a deal that I was quoted, in whole minor units, and never counts on a fraction of a
    unit more than the quote pays, or on a day earlier than it settles.
@@ -20,6 +20,8 @@ These rules hold for daily quotes too.
 6. I'm never told that the bills can't be covered when they can, by a plan of the kind allowed above.
 7. If a rate is far from my worths, I'm told before I see any plan.
 8. No quote is used twice on one day, and none more than once unless I marked it daily.
+9. No plan leaves a currency below its reserve at the end of a day.
+10. I'm never told that I'm at least so much short when less is missing.
 
 ## Other rules
 - A tier prices the whole deal, as a bank's desk quotes it. An order book's depth can be entered as
@@ -28,8 +30,10 @@ These rules hold for daily quotes too.
   convert more than the bills need, and notes that, once for each such quote.
 - A loop is suspect on its rates alone, even if a flat fee or a size limit keeps it from paying.
 - A search may stop early if it says so.
-- Money that arrives on a due date is in time. A bill that's due on a closed day needs its dollars by
-  then, and not on the next business day.
+- Money that arrives on a due date is in time. A bill that's due on a closed day needs its money by
+  then, and not on the next business day. So does a reserve.
+- A day's bills are paid after its steps. Reserves are part of what's left, and of the value that's kept.
+- A bill or a reserve of 0 counts as one: it can let dollars be sold, and is named in a shortfall.
 - Quotes are taken to hold until the last due date. No conversion settles after it.
 - A step is made on the first day that its money allows and its quote is free. Steps on one day go in
   the printed order. A daily quote's larger steps go first, where their money allows.
@@ -37,7 +41,8 @@ These rules hold for daily quotes too.
   cost no more, and cover the bills with the other steps as they are.
 - Shortfalls and the cost of one more dollar count every use of a daily quote.
 - If any quote isn't daily, every answer that the bills can't be covered ends with a note that says
-  so, even if marking it wouldn't help.
+  so, even if marking it wouldn't help. The note about round trips likewise goes by the quotes'
+  currencies alone, even if a round trip wouldn't help.
 - One calendar serves every currency.
 - Tiers, `min` and `max` go by all that a step spends, including a flat fee in that currency.
 - A flat fee in the currency that's spent comes off before the rate, and one in the currency that's
@@ -50,16 +55,22 @@ These rules hold for daily quotes too.
   dollar. Only 25 cents of a plan's loss to rounding are left out, so where a minor unit is worth more
   than that, the cost can include having to convert a whole one. Where a route runs out, or a deal has
   only one size, it can include the rounding of that deal, which for dollars is under a cent.
-- In a shortfall, the dollars that are said to arrive in time can really be raised, and are within 25
-  cents of the most that can. If a search stops before it's sure of the date or that amount, the
-  output says that the bills can't be covered, and gives neither.
+- A shortfall takes bills and reserves by date, and within a date by currency: dollars, then the others
+  as listed. It names the first date and currency that can't be met along with all those before. What I
+  owe is all of that currency's bills up to that date, which is 0 if it has only a reserve.
+- In a shortfall, the money that's said to arrive in time can really be raised once those before are
+  met, and is within 25 cents' worth of the most that can. Dollars may be sold for it if the whole sheet
+  allows that.
+- If a search stops before it's sure of the date or that amount, I'm given the earliest date that it has
+  ruled out, and the most that it's sure is missing then. That may be just one minor unit.
 - Loops are judged at each quote's best tier, after its spread and percentage fees. The loops that are
   listed share no quote, and removing their quotes leaves no profitable loop.
 - A rate is judged against the worths as it's written, before spread and fees, even in a quote or a
   tier that no plan could use. Exactly five times, or a fifth, passes. Each such quote gets one line,
   after the loops and in the sheet's order, even if it's in a loop too.
-- A sheet needs a bill. Bills are in dollars, and an overdue one is refused. A holding that's dated
-  before today is there today.
+- A sheet needs a bill, and an overdue one is refused. A holding or a reserve that's dated before today
+  counts from today. A reserve that's dated after the last due date is refused. Reserves in one currency
+  add up.
 - Lines end with LF or CR LF. Any other line break inside a line is refused, even in a comment.
 - Commas may set off thousands in an amount, but not in a rate. An amount with more decimals than its
   currency has is refused, so that 1.500 ARS isn't taken for a peso and a half.

@@ -138,7 +138,7 @@ test "a step that shrinks to a crumb when another is swept goes too" {
 // A few dollars in each of three currencies, and quotes that take about as much as a crumb or two.
 fn pocket_money(seed: Int) -> Sheet {
   var rng = random.new(seed), sheet = Sheet { today: 0 }
-  sheet.bills.push(Bill { name: "bill", cents: rng.between(200, 600), due: 0 })
+  sheet.bills.push(Bill { name: "bill", currency: 0, amount: rng.between(200, 600), due: 0 })
   for currency in 1..=3 {
     sheet.currencies.push(Currency { code: "{currency}", places: 2, worth: whole(1) })
     sheet.holdings.push(Holding { currency, amount: rng.between(100, 400), day: 0 })

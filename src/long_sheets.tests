@@ -17,7 +17,12 @@ pub fn long_sheet(seed: Int) -> Sheet {
   }
 
   for _ in 0..rng.between(1, 4) {
-    sheet.bills.push(Bill { name: "bill", cents: rng.between(200, 1500), due: rng.below(days) })
+    sheet.bills.push(Bill {
+      name: "bill",
+      currency: 0,
+      amount: rng.between(200, 1500),
+      due: rng.below(days),
+    })
   }
 
   for at in 0..rng.between(1, 2) {
@@ -46,7 +51,7 @@ pub fn least_cost_by_day(sheet: Sheet) -> Int? {
       if not is_weekend { brought = with_one_more_deal(brought, quote, held) }
     }
 
-    owed = sheet.bills.filter(bill => bill.due <= day).sum(bill => Int(bill.cents))
+    owed = sheet.bills.filter(bill => bill.due <= day).sum(bill => Int(bill.amount))
     brought.retain((_, cents) => cents >= owed)
   }
 

@@ -16,7 +16,7 @@ import ./search { Limits }
 import ./sheet { Sheet }
 import ./what_if
 
-// Prints the currency conversions that cover a company's dollar bills and keep the most value.
+// Prints the currency conversions that cover a company's bills and keep the most value.
 // Reads the sheet from standard input if none is named.
 data Options {
   sheet: cli.File?,

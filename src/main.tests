@@ -338,6 +338,70 @@ test "a daily quote waits for more money, if that saves a fee" with scenarios {
   })
 }
 
+test "the pesos that payroll needs aren't sold" with scenarios {
+  input = pesos + """
+    currency EUR decimals 2 worth 1.08 USD per EUR
+    hold 10,000,000 ARS
+    hold 5,000 EUR from 2027-01-11
+    bill 7,000,000 ARS due 2027-01-29 Payroll
+    bill 6,000 USD due 2027-01-15 Hosting
+    quote bank ARS to USD
+      rate 1500 ARS per USD
+      settles T+1
+    quote euro EUR to USD
+      rate 1 USD per EUR
+      settles T+2
+    """
+  stdout = """
+    #  Trade on    Quote             Spend       Receive  Arrives           Cost
+    1  2027-01-08  bank   3,000,000.00 ARS  2,000.00 USD  2027-01-11   68.97 USD
+    2  2027-01-11  euro       4,000.00 EUR  4,000.00 USD  2027-01-13  320.00 USD
+
+    Due         Bill               Amount      Left
+    2027-01-15  Hosting      6,000.00 USD  0.00 USD
+    2027-01-29  Payroll  7,000,000.00 ARS  0.00 ARS
+
+    Kept: 1,000.00 EUR
+    Total cost: 388.97 USD
+    One more dollar by 2027-01-29 costs 1.0800 USD
+
+    """
+  with_tool(() => {
+    expect run_command("", input: input) == CommandResult { stdout }
+  })
+}
+
+test "pesos may be sold if more arrive in time for their bills" with scenarios {
+  input = pesos + """
+    hold 9,000,000 ARS
+    hold 8,000,000 ARS from 2027-01-15
+    bill 6,000 USD due 2027-01-12 Hosting
+    bill 7,000,000 ARS due 2027-01-15 Payroll
+    bill 500,000 ARS due 2027-01-15 Tax
+    quote bank ARS to USD
+      rate 1500 ARS per USD
+      settles T+0
+      daily
+    """
+  stdout = """
+    #  Trade on    Quote             Spend       Receive  Arrives           Cost
+    1  2027-01-08  bank   9,000,000.00 ARS  6,000.00 USD  2027-01-08  206.90 USD
+
+    Due         Bill               Amount              Left
+    2027-01-12  Hosting      6,000.00 USD          0.00 USD
+    2027-01-15  Payroll  7,000,000.00 ARS  1,000,000.00 ARS
+    2027-01-15  Tax        500,000.00 ARS    500,000.00 ARS
+
+    Kept: 500,000.00 ARS
+    Total cost: 206.90 USD
+    One more dollar by 2027-01-15 costs 1.0345 USD
+
+    """
+  with_tool(() => {
+    expect run_command("", input: input) == CommandResult { stdout }
+  })
+}
+
 test "holdings and bills may add up to tens of quadrillions" with scenarios {
   most = "10,000,000,000,000,000"
   var input = "today 2027-01-08\ncurrency EUR decimals 2 worth 1 USD per EUR\n"

@@ -9,7 +9,7 @@ import ./calendar { Day }
 import ./fraction { Fraction, whole }
 import ./quotes { Amount, CurrencyId, Quote }
 import ./reach { Slot }
-import ./sheet { Sheet, dollar }
+import ./sheet { Sheet }
 import ./simplex { Column, Program }
 
 // The deals that a slot is still allowed. It may go unused only if `low` is 0. With a margin, its
@@ -249,7 +249,7 @@ fn Network.supplies(self) -> List<i128> {
     }
   }
 
-  for bill in @sheet.bills { supplies[@node(dollar, bill.due)] -= bill.cents }
+  for bill in @sheet.bills { supplies[@node(bill.currency, bill.due)] -= bill.amount }
   supplies
 }
 

@@ -84,20 +84,23 @@ fn repeats_only_daily(sheet: Sheet, steps: [Step]) -> Bool {
   true
 }
 
-// A step can only count on the steps before it, even on the same day.
+// A step can only count on the steps before it, even on the same day, and not on what has been paid
+// out on the days before.
 fn is_funded(sheet: Sheet, steps: [Step]) -> Bool {
   proved require rules.is_orderly(steps)
   claim if result { rules.spends_only_arrivals(sheet, steps) }
 
   for at, step in steps {
-    if balance(sheet, steps[..at], step.from, step.day) < step.spend { return false }
+    paid_out = due_by(sheet, step.from, step.day - 1)
+    if balance(sheet, steps[..at], step.from, step.day) < paid_out + step.spend { return false }
   }
 
   true
 }
 
 fn pays_bills(sheet: Sheet, steps: [Step]) -> Bool {
-  sheet.bills.all(bill => due_by(sheet, bill.due) <= balance(sheet, steps, dollar, bill.due))
+  sheet.bills.all(bill => surplus(sheet, steps, bill.currency, bill.due) >= 0)
+    and steps.all(step => surplus(sheet, steps, step.from, step.day) >= 0)
 }
 
 fn settles_in_time(sheet: Sheet, steps: [Step]) -> Bool {
@@ -152,10 +155,17 @@ pub fn balance(sheet: Sheet, steps: [Step], currency: CurrencyId, day: Day) -> i
   held + received - spent
 }
 
-pub fn due_by(sheet: Sheet, day: Day) -> i128 {
-  claim result == rules.owed(sheet, day)
+pub fn due_by(sheet: Sheet, currency: CurrencyId, day: Day) -> i128 {
+  claim result == rules.owed(sheet, currency, day)
 
-  sheet.bills.sum(bill => i128(if bill.due <= day { bill.cents } else { 0 }))
+  sheet.bills.sum(
+    bill => i128(if bill.currency == currency and bill.due <= day { bill.amount } else { 0 })
+  )
+}
+
+// Returns what there is of a currency at the end of a day, beyond its bills.
+pub fn surplus(sheet: Sheet, steps: [Step], currency: CurrencyId, day: Day) -> i128 {
+  balance(sheet, steps, currency, day) - due_by(sheet, currency, day)
 }
 
 // What the steps add to the worth of the company's money, in US cents.

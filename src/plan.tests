@@ -76,6 +76,20 @@ test "money isn't spent before it has arrived" {
   expect not is_approved([Step { ..buy, spend: 100_001 }, wire])
 }
 
+test "a bill is paid in its own currency, with money that no step spends" {
+  pesos = "bill 1 ARS due {each("2027-01-08", "2027-01-11")} Payroll\n"
+  expect approve(example("2027-01-11", pesos + "hold 1 ARS"), [buy, wire]) is not none
+  expect approve(example("2027-01-11", pesos + "hold 9 USD"), [buy, wire]) is none
+  expect approve(example("2027-01-11", pesos + "hold 1 ARS from 2027-01-12"), [buy, wire]) is none
+}
+
+test "money that has been paid out isn't converted, even if more comes later that day" {
+  sheet = example("2027-01-11", "hold 100 USD\nhold 100 EUR\nbill 100,000 ARS due 2027-01-08 Pay")
+  (sell, refill) = (Step(sheet, 0, monday, 100_000), Step(sheet, 5, monday, 100))
+  expect approve(sheet, [refill, sell]) is not none
+  expect approve(sheet, [sell, refill]) is none
+}
+
 test "a step has to be what its quote offers" {
   expect not is_approved([Step { ..buy, spend: 99_999 }, wire])
   expect not is_approved([Step { ..buy, quote: each(1, 2, 3, 7) }, wire])

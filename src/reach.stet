@@ -69,7 +69,7 @@ fn trade_days(sheet: Sheet) -> List<List<Day>> {
 // Returns the days on which a currency's balance matters, in order. The last is the last due date.
 pub fn spending_days(sheet: Sheet, days: [List<Day>], currency: CurrencyId) -> List<Day> {
   var found = Set.of([sheet.last_due()])
-  if currency == dollar { found.extend(sheet.bills.map(bill => bill.due)) }
+  found.extend(sheet.deadlines(currency))
   for at, quote in sheet.quotes {
     if quote.from == currency { found.extend(days[at]) }
   }

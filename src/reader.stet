@@ -1,6 +1,6 @@
 // Reads a sheet from its text. README.md describes the format.
 import ./fraction
-import ./sheet { Bill, Currency, Holding, Sheet, dollar, us_dollar }
+import ./sheet { Bill, Currency, Holding, Sheet, us_dollar }
 import ./quotes { Quote }
 import ./terms { Terms }
 import ./words { Mistake, mistake }
@@ -107,15 +107,16 @@ fn read_holding(sheet: Sheet, line: [Str]) -> Holding {
 }
 
 fn read_bill(sheet: Sheet, line: [Str]) -> Bill {
-  [_, amount, "USD", "due", date, _, ..] =
-    line else fail mistake("expected 'bill AMOUNT USD due DATE SUPPLIER'")
+  [_, amount, code, "due", date, _, ..] =
+    line else fail mistake("expected 'bill AMOUNT CURRENCY due DATE SUPPLIER'")
   due = words.day(date)
   if due < sheet.today {
     fail mistake("this bill is overdue: give the date that you'll pay it by")
   }
 
   name = words.name(line[5..].join(" "))
-  Bill { name, cents: words.amount(amount, sheet.currencies[dollar]), due }
+  currency = words.currency(sheet.currencies, code)
+  Bill { name, currency, amount: words.amount(amount, sheet.currencies[currency]), due }
 }
 
 fn read_quote(sheet: Sheet, heading: Line, body: [Line]) -> Quote {

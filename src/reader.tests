@@ -1,3 +1,5 @@
+import ./sheet { dollar }
+
 const top = """
   today 2027-01-08
   currency ARS decimals 2 worth 1450 ARS per USD
@@ -29,14 +31,22 @@ test "reads currencies, holdings, bills and holidays" {
     Holding { currency: dollar, amount: 700, day: today + 4 },
     Holding { currency: dollar, amount: 800, day: today },
   ]
-  expect sheet.bills[1] == Bill { name: "Río Hosting", cents: 200_000, due: today }
+  expect sheet.bills[1]
+    == Bill { name: "Río Hosting", currency: dollar, amount: 200_000, due: today }
+}
+
+test "a bill is read in its own currency's minor units" {
+  sheet =
+    read(top + "currency CLP decimals 0 worth 950 CLP per USD\nbill 7,000 CLP due 2027-01-08 Tax")
+  expect sheet.bills[1] == Bill { name: "Tax", currency: 2, amount: 7000, due: sheet.today }
 }
 
 test "a mistake is reported with its line" {
   expect complaint("hold 5 EUR") == "4: EUR needs a 'currency' line above this one"
   expect complaint("\nhold 1.500 ARS") == "5: '1.500' has too many decimals, as ARS has 2"
-  expect complaint("bill 5 ARS due 2027-01-09 A")
-    == "4: expected 'bill AMOUNT USD due DATE SUPPLIER'"
+  expect complaint("bill 5 EUR due 2027-01-09 A") == "4: EUR needs a 'currency' line above this one"
+  expect complaint("bill 5 ARS 2027-01-09 A")
+    == "4: expected 'bill AMOUNT CURRENCY due DATE SUPPLIER'"
   expect complaint("bill 5 USD due 2027-01-07 A").starts_with("4: this bill is overdue")
   expect complaint("bill 5 USD due 2027-01-09 \u{1B}[2J").contains("control character")
   expect complaint("currency ARS decimals 2 worth 1 ARS per USD") == "4: ARS is listed twice"

@@ -45,10 +45,10 @@ pub fn not_covered(sheet: Sheet, shortfall: Shortfall?) -> Text {
 }
 
 fn short_by(sheet: Sheet, gap: Shortfall) -> Text {
-  usd = sheet.currencies[dollar]
-  owed = "By {date(gap.day)} you owe {usd.show(gap.owed)}"
-  raised = "only about {usd.show(gap.raised)} can arrive in time"
-  "{owed}, and {raised}: {usd.show(gap.owed - gap.raised)} short.\n"
+  unit = sheet.currencies[gap.currency]
+  owed = "By {date(gap.day)} you owe {unit.show(gap.owed)}"
+  raised = "only about {unit.show(gap.raised)} can arrive in time"
+  "{owed}, and {raised}: {unit.show(gap.owed - gap.raised)} short.\n"
 }
 
 pub fn plan_text(sheet: Sheet, found: Found, next: NextDollar) -> Text {
@@ -83,12 +83,14 @@ fn conversions(sheet: Sheet, chosen: Plan) -> Text {
 }
 
 fn bills(sheet: Sheet, chosen: Plan) -> Text {
-  usd = sheet.currencies[dollar]
-  var rows: List<List<Text>> = [["Due", "Bill", "Amount", "Dollars left"]], paid: i128 = 0
+  heading = if sheet.bills.all(bill => bill.currency == dollar) { "Dollars left" } else { "Left" }
+  var rows: List<List<Text>> = [["Due", "Bill", "Amount", heading]]
+  var paid = List.filled(sheet.currencies.size, i128(0))
   for bill in sheet.bills.sorted_by(each => each.due) {
-    paid += bill.cents
-    left = plan.balance(sheet, chosen.steps, dollar, bill.due) - paid
-    rows.push(["{date(bill.due)}", bill.name, usd.show(bill.cents), usd.show(left)])
+    unit = sheet.currencies[bill.currency]
+    paid[bill.currency] += bill.amount
+    left = plan.balance(sheet, chosen.steps, bill.currency, bill.due) - paid[bill.currency]
+    rows.push(["{date(bill.due)}", bill.name, unit.show(bill.amount), unit.show(left)])
   }
 
   unicode.format_table(rows, [:left, :left, :right, :right])
@@ -97,7 +99,7 @@ fn bills(sheet: Sheet, chosen: Plan) -> Text {
 fn totals(sheet: Sheet, found: Found) -> Text {
   var kept = List<Text>()
   for at, currency in sheet.currencies {
-    owed = if at == dollar { plan.due_by(sheet, sheet.last_due()) } else { 0 }
+    owed = plan.due_by(sheet, at, sheet.last_due())
     left = plan.balance(sheet, found.plan.steps, at, Int.max_value()) - owed
     if left != 0 { kept.push(currency.show(left)) }
   }

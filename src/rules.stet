@@ -46,20 +46,23 @@ pub spec fn repeats_only_daily(sheet: Sheet, steps: [Step]) -> Bool {
   }
 }
 
-// What a step spends, with all that was spent before it, has come from holdings or from earlier
-// steps by the step's day.
+// What a step spends, with all that was spent before it and the bills of earlier days, has come
+// from holdings or from earlier steps by the step's day.
 pub spec fn spends_only_arrivals(sheet: Sheet, steps: [Step]) -> Bool {
   every at in 0..steps.size {
-    spent(steps[..at], steps[at].from) + steps[at].spend
+    spent(steps[..at], steps[at].from)
+        + steps[at].spend
+        + owed(sheet, steps[at].from, steps[at].day - 1)
       <= arrived(sheet, steps[..at], steps[at].from, steps[at].day)
   }
 }
 
-// On each due date, the dollars that have arrived and weren't spent cover all that's due by then.
+// On each due date, what has arrived in the bill's currency and wasn't spent covers all of that
+// currency's bills by then.
 pub spec fn pays_on_time(sheet: Sheet, steps: [Step]) -> Bool {
   every bill in sheet.bills {
-    owed(sheet, bill.due)
-      <= arrived(sheet, steps, dollar, bill.due) - spent_by(steps, dollar, bill.due)
+    owed(sheet, bill.currency, bill.due)
+      <= arrived(sheet, steps, bill.currency, bill.due) - spent_by(steps, bill.currency, bill.due)
   }
 }
 
@@ -100,8 +103,12 @@ pub spec fn spent_by(steps: [Step], currency: Int, day: Int) -> Int {
   steps.sum(step => if step.from == currency and step.day <= day { step.spend } else { 0 })
 }
 
-pub spec fn owed(sheet: Sheet, day: Int) -> Int {
-  sheet.bills.sum(bill => if bill.due <= day { bill.cents } else { 0 })
+pub spec fn owed(sheet: Sheet, currency: Int, day: Int) -> Int {
+  sheet.bills.sum(bill => if bill.currency == currency and bill.due <= day {
+    bill.amount
+  } else {
+    0
+  })
 }
 
 // The harm that the rules are there to prevent: no account is ever overdrawn, on any day.

@@ -7,7 +7,7 @@ import ./plan { Plan, Step }
 import ./reach { Slot }
 import ./rounding
 import ./rules
-import ./sheet { Bill, Sheet }
+import ./sheet { Bill, Sheet, dollar }
 import ./timetable
 
 pub const usual_branches = 20_000
@@ -108,8 +108,8 @@ fn Search.dive(edit self) -> Fraction? {
 // The first deals can cover a bill only with their fractions of a cent, and so can't be rounded.
 // With a dollar more to raise, a search settles on others.
 fn Search.plan_with_a_dollar_over(self) -> Best? {
-  due = try @sheet.bills.map(bill => bill.due).min()
-  bills = @sheet.bills + [Bill { name: "a dollar over", cents: 100, due }]
+  due = try @sheet.deadlines(dollar).min()
+  bills = @sheet.bills + [Bill { name: "a dollar over", currency: dollar, amount: 100, due }]
   var other = Search(Sheet { ..@sheet, bills }, @network.slots, @limits)
   _ = other.dive()
   other.best

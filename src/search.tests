@@ -192,7 +192,13 @@ test "two banks with the same rate don't keep a plan from being found" {
 // Real amounts and rates around the worths. The first currency alone can easily cover the bill.
 fn roomy_sheet(seed: Int) -> Sheet {
   var rng = random.new(seed), sheet = Sheet { today: 0 }
-  sheet.bills.push(Bill { name: "bill", cents: rng.between(1000_00, 9000_00), due: 0 })
+  sheet.bills.push(Bill {
+    name: "bill",
+    currency: dollar,
+    amount: rng.between(1000_00, 9000_00),
+    due: 0,
+  })
+
   for from in 1..=3 {
     units_per_dollar = rng.between(50, 300) * 10.pow(rng.below(5))
     worth = fraction.ratio(100, units_per_dollar)

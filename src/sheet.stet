@@ -12,7 +12,7 @@ pub data Currency { code: Text, places: u8, worth: Fraction }
 // Money that can be spent from `day` on.
 pub data Holding { currency: CurrencyId, amount: Amount, day: Day }
 
-pub data Bill { name: Text, cents: Amount, due: Day }
+pub data Bill { name: Text, currency: CurrencyId, amount: Amount, due: Day }
 
 pub data Sheet {
   today: Day,
@@ -35,6 +35,11 @@ pub fn Currency.show(self, units: i128) -> Text {
 
 // The last day on which a conversion can help to pay a bill.
 pub fn Sheet.last_due(self) -> Day { @bills.map(bill => bill.due).max() else @today }
+
+// The days on which more of a currency has to be there, in no order.
+pub fn Sheet.deadlines(self, currency: CurrencyId) -> List<Day> {
+  @bills.filter_map(bill => if bill.currency == currency { bill.due } else { none })
+}
 
 // What a conversion adds to the worth of the company's money, in US cents. It's usually negative.
 pub fn Sheet.gain(self, quote: Quote, spend: Fraction, receive: Fraction) -> Fraction {

@@ -26,7 +26,12 @@ pub fn random_sheet(seed: Int, scale: Int = 1) -> Sheet {
 
   for _ in 0..rng.between(1, 3) {
     cents = rng.between(scale, 6 * scale)
-    sheet.bills.push(Bill { name: "bill", cents, due: rng.between(0, last_day) })
+    sheet.bills.push(Bill {
+      name: "bill",
+      currency: 0,
+      amount: cents,
+      due: rng.between(0, last_day),
+    })
   }
 
   for at in 0..rng.between(2, 5) {
@@ -110,7 +115,7 @@ fn cash(sheet: Sheet, trades: [Trade], currency: Int, day: Int) -> Int {
   }
 
   for each in sheet.bills {
-    if currency == 0 and each.due <= day { total -= Int(each.cents) }
+    if currency == 0 and each.due <= day { total -= Int(each.amount) }
   }
 
   for each in trades {

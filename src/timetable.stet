@@ -2,7 +2,7 @@
 import ./calendar { Day }
 import ./plan { Step }
 import ./quotes { Amount, CurrencyId }
-import ./sheet { Sheet, dollar }
+import ./sheet { Sheet }
 
 // Converts as soon as the money allows, since a quote only gets staler, and with no needless deals.
 // Each of `steps` has to come after those that feed it. The result costs no more, and is by date.
@@ -103,17 +103,14 @@ fn one_deal_for(sheet: Sheet, steps: [Step], early: Step, late: Step) -> Step? {
 
 // Returns the least that's left of a currency from this day on, once the bills are paid.
 fn spare(sheet: Sheet, steps: [Step], currency: CurrencyId, from: Day) -> i128 {
-  var days = steps.filter(step => step.from == currency).map(step => step.day)
-  if currency == dollar { days += sheet.bills.map(bill => bill.due) }
-  var least = left_on(sheet, steps, currency, from)
+  days =
+    steps.filter(step => step.from == currency).map(step => step.day) + sheet.deadlines(currency)
+  var least = plan.surplus(sheet, steps, currency, from)
   for day in days {
-    if day > from { least = min(least, left_on(sheet, steps, currency, day)) }
+    if day > from {
+      least = min(least, plan.surplus(sheet, steps, currency, day))
+    }
   }
 
   least
-}
-
-fn left_on(sheet: Sheet, steps: [Step], currency: CurrencyId, day: Day) -> i128 {
-  plan.balance(sheet, steps, currency, day)
-    - if currency == dollar { plan.due_by(sheet, day) } else { 0 }
 }

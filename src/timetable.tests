@@ -82,10 +82,8 @@ test "a quote's larger steps go first, if their money is there" {
 }
 
 fn is_covered(sheet: Sheet, steps: [Step]) -> Bool {
-  steps.all(step => plan.balance(sheet, steps, step.from, step.day) >= 0)
-    and sheet.bills.all(
-      bill => plan.balance(sheet, steps, 0, bill.due) >= plan.due_by(sheet, bill.due)
-    )
+  steps.all(step => plan.surplus(sheet, steps, step.from, step.day) >= 0)
+    and sheet.bills.all(bill => plan.surplus(sheet, steps, bill.currency, bill.due) >= 0)
 }
 
 // Tries every sooner day for each step, and every single deal for each two. Returns how many twos.

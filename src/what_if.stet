@@ -2,6 +2,7 @@
 import ./calendar { Day }
 import ./fraction { Fraction, whole }
 import ./plan
+import ./quotes { CurrencyId }
 import ./search { Found, Limits }
 import ./sheet { Bill, Sheet, dollar }
 
@@ -15,7 +16,13 @@ pub type NextDollar = costs(Fraction) | impossible | unknown
 // rounding, since a stray cent would be a whole percent of the answer.
 pub fn next_dollar(sheet: Sheet, found: Found, limits: Limits) -> NextDollar {
   if found.doubt is not none { return :unknown }
-  extra = Bill { name: "one more dollar", cents: cents_in_a_dollar, due: sheet.last_due() }
+  extra = Bill {
+    name: "one more dollar",
+    currency: dollar,
+    amount: cents_in_a_dollar,
+    due: sheet.last_due(),
+  }
+
   match search.cheapest(Sheet { ..sheet, bills: sheet.bills + [extra] }, limits) {
     :found(more) if more.doubt is none =>
       :costs(added_cost(found, more).plus(whole(cents_in_a_dollar)))
@@ -31,35 +38,49 @@ fn added_cost(found: Found, more: Found) -> Fraction {
   if difference.sign() < 0 { whole(0) } else { difference }
 }
 
-// `owed` is the total of the bills that are due by `day`, and `raised` is the most dollars that
-// were found for them, with the earlier bills paid on time. Both are in cents.
-pub data Shortfall { day: Day, owed: i128, raised: i128 }
+// `owed` is the total of the currency's bills that are due by `day`, and `raised` is the most that
+// was found for them, with all that comes before paid on time. Both are in minor units.
+pub data Shortfall { day: Day, currency: CurrencyId, owed: i128, raised: i128 }
 
-// For a sheet whose bills can't be covered, returns the first due date that can't be met. Returns
-// none if a search stopped before it could tell.
+// For a sheet whose bills can't be covered, returns the first date and currency that can't be met.
+// Returns none if a search stopped before it could tell.
 pub fn shortfall(sheet: Sheet, limits: Limits) -> Shortfall? {
-  dates = Set.of(sheet.bills.map(bill => bill.due)).keys().sorted()
-  met = dates[..dates.size - 1].partition_point(day => may_be_met(sheet, day, limits))
-  day = dates[met]
+  deadlines = Set.of(sheet.bills.map(bill => (bill.due, bill.currency))).keys().sorted()
+  met = deadlines[..deadlines.size - 1].partition_point(each => may_be_met(sheet, each, limits))
+  (day, currency) = deadlines[met]
 
-  // If only dollars are worth anything, the cheapest plan is the one that brings the most of them.
-  var for_dollars = sheet
-  for_dollars.bills.retain(bill => bill.due < day)
-  for_dollars.bills.push(Bill { name: "the deadline", cents: 0, due: day })
-  for at, edit currency in for_dollars.currencies {
-    if at != dollar { currency.worth = whole(0) }
+  // If only one currency is worth anything, the cheapest plan is the one that brings the most of
+  // it.
+  var for_one = cut_before(sheet, day, currency)
+  for at, edit other in for_one.currencies {
+    if at != currency { other.worth = whole(0) }
   }
 
-  :found(most) = search.cheapest(for_dollars, limits) else return none
+  :found(most) = search.cheapest(for_one, limits) else return none
 
-  (owed, raised) = (plan.due_by(sheet, day), plan.balance(sheet, most.plan.steps, dollar, day))
-  if most.doubt is none and raised < owed { Shortfall { day, owed, raised } } else { none }
+  owed = plan.due_by(sheet, currency, day)
+  raised = plan.balance(sheet, most.plan.steps, currency, day)
+  if most.doubt is none and raised < owed {
+    Shortfall { day, currency, owed, raised }
+  } else {
+    none
+  }
 }
 
 // A search that stops early doesn't rule its date out. If that date can't be met after all, the
-// search for the most dollars finds no plan, so no later date is named in its place.
-fn may_be_met(sheet: Sheet, day: Day, limits: Limits) -> Bool {
+// search for the most money finds no plan, so no later date is named in its place.
+fn may_be_met(sheet: Sheet, deadline: (Day, CurrencyId), limits: Limits) -> Bool {
+  (day, currency) = deadline
+  search.may_have_plan(cut_before(sheet, day, currency + 1), limits)
+}
+
+// Ends the sheet on this day, and waives all but what comes before this currency on it. What's
+// waived stays as a bill of 0, so that a plan may still take until that day.
+fn cut_before(sheet: Sheet, day: Day, currency: CurrencyId) -> Sheet {
   var shorter = copy sheet
-  shorter.bills.retain(bill => bill.due <= day)
-  search.may_have_plan(shorter, limits)
+  for edit bill in shorter.bills {
+    if (bill.due, bill.currency) >= (day, currency) { bill = Bill { ..bill, amount: 0, due: day } }
+  }
+
+  shorter
 }

@@ -44,14 +44,30 @@ test "the next dollar comes from savings, then from each route, and then can't b
 test "the shortfall is on the first date that can't be met" {
   var sheet = two_routes("2,000")
   today = sheet.today
-  expect shortfall(sheet, Limits {}) == Shortfall { day: today + 1, owed: 2000_00, raised: 1945_00 }
+  expect shortfall(sheet, Limits {})
+    == Shortfall { day: today + 1, currency: dollar, owed: 2000_00, raised: 1945_00 }
 
-  sheet.bills.push(Bill { name: "later", cents: 5, due: today + 9 })
-  sheet.bills.push(Bill { name: "sooner", cents: 1000_00, due: today })
-  expect shortfall(sheet, Limits {}) == Shortfall { day: today + 1, owed: 3000_00, raised: 1945_00 }
+  sheet.bills.push(Bill { name: "later", currency: dollar, amount: 5, due: today + 9 })
+  sheet.bills.push(Bill { name: "sooner", currency: dollar, amount: 1000_00, due: today })
+  expect shortfall(sheet, Limits {})
+    == Shortfall { day: today + 1, currency: dollar, owed: 3000_00, raised: 1945_00 }
 
-  sheet.bills.push(Bill { name: "a cent too many", cents: 1, due: today })
-  expect shortfall(sheet, Limits {}) == Shortfall { day: today, owed: 1000_01, raised: 1000_00 }
+  sheet.bills.push(Bill { name: "a cent too many", currency: dollar, amount: 1, due: today })
+  expect shortfall(sheet, Limits {})
+    == Shortfall { day: today, currency: dollar, owed: 1000_01, raised: 1000_00 }
+}
+
+test "within a date, dollars are met first, and then the others as listed" {
+  var sheet = two_routes("505")
+  day = sheet.today + 1
+  sheet.bills.insert(0, Bill { name: "euros", currency: 1, amount: 1600_00, due: day })
+  expect shortfall(sheet, Limits {})
+    == Shortfall { day, currency: 1, owed: 1600_00, raised: 1500_00 }
+
+  // A day sooner, the euros come first, and only 400 are left to sell.
+  sheet.bills[0].due -= 1
+  expect shortfall(sheet, Limits {})
+    == Shortfall { day, currency: dollar, owed: 505_00, raised: 406_00 }
 }
 
 // Returns true if there's another dollar to be had.
@@ -62,7 +78,7 @@ fn expect_true_next_dollar(sheet: Sheet) -> Bool {
 
   var higher = copy sheet
   higher.bills.sort_by(bill => -bill.due)
-  higher.bills[0].cents += 100
+  higher.bills[0].amount += 100
   more = least_cost(higher) else {
     expect answer is :impossible
     return false
@@ -125,7 +141,13 @@ test "a dollar that the plan has left over costs a dollar, and not less" {
 // The sheet with no later bills, and with this much due by this day in all.
 fn can_raise(sheet: Sheet, day: Day, total: Int) -> Bool {
   earlier = sheet.bills.filter(bill => bill.due < day)
-  last = Bill { name: "the rest", cents: total - earlier.sum(bill => Int(bill.cents)), due: day }
+  last = Bill {
+    name: "the rest",
+    currency: dollar,
+    amount: total - earlier.sum(bill => Int(bill.amount)),
+    due: day,
+  }
+
   least_cost(Sheet { ..sheet, bills: earlier + [last] }) is not none
 }
 
@@ -138,7 +160,7 @@ fn expect_true_shortfall(sheet: Sheet, branches: Int) -> Bool {
   }
 
   expect sheet.bills.any(bill => bill.due == gap.day)
-  expect gap.owed == sheet.bills.filter(bill => bill.due <= gap.day).sum(bill => Int(bill.cents))
+  expect gap.owed == sheet.bills.filter(bill => bill.due <= gap.day).sum(bill => Int(bill.amount))
   expect can_raise(sheet, gap.day, Int(gap.raised))
   expect not can_raise(sheet, gap.day, Int(gap.owed))
   expect not can_raise(sheet, gap.day, Int(gap.raised) + 26)
@@ -183,5 +205,6 @@ test "a date isn't blamed just because the search for it was cut short" {
       settles T+0
     """)
   expect shortfall(sheet, Limits { branches: 1 }) is none
-  expect shortfall(sheet, Limits {}) == Shortfall { day: sheet.today + 1, owed: 26, raised: 8 }
+  expect shortfall(sheet, Limits {})
+    == Shortfall { day: sheet.today + 1, currency: dollar, owed: 26, raised: 8 }
 }

@@ -402,6 +402,80 @@ test "pesos may be sold if more arrive in time for their bills" with scenarios {
   })
 }
 
+test "dollars are sold to pay a bill in euros" with scenarios {
+  input = pesos + """
+    currency EUR decimals 2 worth 1.08 USD per EUR
+    hold 20,000,000 ARS
+    bill 2,000 EUR due 2027-01-14 Design studio
+    quote bank ARS to USD
+      rate 1500 ARS per USD
+      settles T+1
+    quote wire USD to EUR
+      rate 1.10 USD per EUR
+      settles T+2
+      fee 20 USD
+    """
+  stdout = """
+    #  Trade on    Quote             Spend       Receive  Arrives          Cost
+    1  2027-01-08  bank   3,330,000.00 ARS  2,220.00 USD  2027-01-11  76.55 USD
+    2  2027-01-11  wire       2,220.00 USD  2,000.00 EUR  2027-01-13  60.00 USD
+
+    Due         Bill                 Amount      Left
+    2027-01-14  Design studio  2,000.00 EUR  0.00 EUR
+
+    Kept: 16,670,000.00 ARS
+    Total cost: 136.55 USD
+    One more dollar by 2027-01-14 costs 1.0345 USD
+
+    """
+  with_tool(() => {
+    expect run_command("", input: input) == CommandResult { stdout }
+  })
+}
+
+test "a shortfall says that pesos aren't sold and bought back weeks later" with scenarios {
+  input = pesos + """
+    hold 12,000,000 ARS
+    hold 10,000 USD from 2027-02-01
+    bill 6,000 USD due 2027-01-15 Hosting
+    bill 7,000,000 ARS due 2027-02-05 Payroll
+    quote bank ARS to USD
+      rate 1500 ARS per USD
+      settles T+1
+    quote buy USD to ARS
+      rate 1400 ARS per USD
+      settles T+0
+    """
+  stdout = """
+    The bills can't be covered.
+    By 2027-02-05 you owe 7,000,000.00 ARS, and only about 3,000,000.00 ARS can arrive in time: 4,000,000.00 ARS short.
+    Note: a plan never converts out of a currency and back into it.
+    Note: a quote is one deal unless it's marked daily.
+
+    """
+  with_tool(() => {
+    expect run_command("", input: input) == CommandResult { exit_code: 1, stdout }
+  })
+}
+
+test "that's said just if another currency is needed, and the quotes lead out of one and back" {
+  cases: List<(Text, List<Text>, Bool)> = [
+    ("ARS", ["ARS to USD", "USD to EUR", "EUR to ARS"], true),
+    ("EUR", ["ARS to USD", "USD to ARS"], true),
+    ("EUR", ["ARS to USD", "ARS to EUR", "EUR to ARS"], true),
+    ("ARS", ["ARS to USD", "USD to EUR", "ARS to EUR"], false),
+    ("USD", ["ARS to USD", "USD to ARS", "ARS to EUR", "EUR to ARS"], false),
+  ]
+  for (bill, pairs, is_noted) in cases {
+    var text = pesos + "currency EUR decimals 2 worth 1 USD per EUR\nbill 1 {bill} due 2027-01-15 A"
+    for at, pair in pairs {
+      text.add("\nquote q{at} {pair}\nrate 1 {pair.replace("to", "per")}\nsettles T+0")
+    }
+
+    expect report.not_covered(reader.read(text), none).contains("and back into it") == is_noted
+  }
+}
+
 test "holdings and bills may add up to tens of quadrillions" with scenarios {
   most = "10,000,000,000,000,000"
   var input = "today 2027-01-08\ncurrency EUR decimals 2 worth 1 USD per EUR\n"

@@ -53,7 +53,7 @@ fn is_as_quoted(sheet: Sheet, step: Step) -> Bool {
   quote = sheet.quotes.get(step.quote) else return false
   step.from == quote.from
     and step.to == quote.to
-    and step.from != dollar
+    and (step.from != dollar or sheet.needs_other_currencies())
     and step.day >= sheet.today
     and sheet.calendar.is_open(step.day)
     and step.arrives == sheet.calendar.settlement(step.day, quote.lag)

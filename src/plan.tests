@@ -104,8 +104,8 @@ test "a quote is used once" {
 }
 
 // There's enough of everything in hand, so these steps are funded and the bills are paid anyway.
-fn is_approved_when_rich(deals: [(Str, Day)], daily: Str = "") -> Bool {
-  var sheet = example("2027-01-11", "hold 9,000 USD\nhold 9,000 USDT\nhold 9,000 EUR")
+fn is_approved_when_rich(deals: [(Str, Day)], daily: Str = "", more: Str = "") -> Bool {
+  var sheet = example("2027-01-11", "hold 9,000 USD\nhold 9,000 USDT\nhold 9,000 EUR\n{more}")
   for edit quote in sheet.quotes { quote.is_daily = quote.name == daily }
   steps = deals.map(((name, day)) => {
     at = sheet.quotes.find_where(quote => quote.name == name) else panic("the sheet has that quote")
@@ -139,4 +139,12 @@ test "a currency may be sold and then bought from another, or bought twice" {
   expect is_approved_when_rich([("slow", friday), ("exchange", friday), ("aside", monday)])
 }
 
-expect not is_approved_when_rich([("sell", friday)])
+test "dollars are sold only if another currency is needed, and even then aren't bought back" {
+  more = "bill 1 ARS due 2027-01-11 Payroll"
+  expect not is_approved_when_rich([("sell", friday)])
+  expect is_approved_when_rich([("sell", friday)], more: more)
+  expect not is_approved_when_rich(
+    [("exchange", friday), ("wire", friday), ("sell", monday), ("home", monday)],
+    more: more,
+  )
+}

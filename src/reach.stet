@@ -88,7 +88,7 @@ fn longest_run(quote: Quote, ceiling: Amount) -> i128 {
 // day after it that its quote is free. A route visits no currency twice, so it has fewer steps than
 // there are currencies.
 fn earliest_days(sheet: Sheet, longest: [i128]) -> List<List<Day>> {
-  last_due = sheet.last_due()
+  (last_due, sells_dollars) = (sheet.last_due(), sheet.needs_other_currencies())
   var arrivals = List.filled(sheet.currencies.size, Set<Day>())
   for holding in sheet.holdings { arrivals[holding.currency].add(holding.day) }
 
@@ -96,7 +96,7 @@ fn earliest_days(sheet: Sheet, longest: [i128]) -> List<List<Day>> {
   for _ in 1..sheet.currencies.size {
     known = copy arrivals
     for at, quote in sheet.quotes {
-      if quote.from == dollar { continue }
+      if quote.from == dollar and not sells_dollars { continue }
       for arrival in known[quote.from] {
         var day = sheet.calendar.first_open(arrival)
         for _ in 0..longest[at] {
@@ -148,12 +148,13 @@ fn most_of_each(sheet: Sheet, day: Day) -> List<Amount?> {
 
 // No route from the source pays more for each unit than these rates.
 fn best_rates_from(sheet: Sheet, source: CurrencyId) -> List<Fraction> {
+  sells_dollars = sheet.needs_other_currencies()
   var rates = List.filled(sheet.currencies.size, fraction.whole(0))
   rates[source] = fraction.whole(1)
   for _ in 1..sheet.currencies.size {
     known = copy rates
     for quote in sheet.quotes {
-      if quote.from == dollar or quote.to == source { continue }
+      if (quote.from == dollar and not sells_dollars) or quote.to == source { continue }
       rate = known[quote.from].times(quote.best_rate())
       if rate.exceeds(rates[quote.to]) { rates[quote.to] = rate }
     }

@@ -1,4 +1,5 @@
 // Words the results for the finance lead.
+import graph
 import unicode
 import ./calendar { date }
 import ./fraction { Fraction, whole }
@@ -37,11 +38,20 @@ pub fn too_plentiful(currency: Currency) -> Text {
 pub fn not_covered(sheet: Sheet, shortfall: Shortfall?) -> Text {
   var text = "The bills can't be covered.\n"
   if shortfall is some(gap) { text.add(short_by(sheet, gap)) }
+  if sheet.needs_other_currencies() and offers_round_trip(sheet) {
+    text.add("Note: a plan never converts out of a currency and back into it.\n")
+  }
+
   if sheet.quotes.any(quote => not quote.is_daily) {
     text.add("Note: a quote is one deal unless it's marked daily.\n")
   }
 
   text
+}
+
+fn offers_round_trip(sheet: Sheet) -> Bool {
+  pairs = sheet.quotes.map(quote => (Int(quote.from), Int(quote.to)))
+  graph.dependency_order(List.filled_by(sheet.currencies.size, at => at), pairs) is :cycle(_)
 }
 
 fn short_by(sheet: Sheet, gap: Shortfall) -> Text {

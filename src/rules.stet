@@ -14,16 +14,21 @@ pub spec fn all_hold(sheet: Sheet, steps: [Step]) -> Bool {
     and makes_no_round_trip(steps)
 }
 
-// The step is a deal that the sheet offers, on a business day, and it doesn't sell dollars.
+// The step is a deal that the sheet offers, on a business day. It doesn't sell dollars if they're
+// all that's needed.
 pub spec fn is_quoted(sheet: Sheet, step: Step) -> Bool {
   quote = sheet.quotes.get(step.quote) else return false
   step.from == quote.from
     and step.to == quote.to
-    and step.from != dollar
+    and not (step.from == dollar and needs_only_dollars(sheet))
     and quote.offers(step.spend, step.receive)
     and step.day >= sheet.today
     and sheet.calendar.is_business_day(step.day)
     and sheet.calendar.takes(step.day, quote.lag, step.arrives)
+}
+
+pub spec fn needs_only_dollars(sheet: Sheet) -> Bool {
+  every bill in sheet.bills { bill.currency == dollar }
 }
 
 // The steps are in order of date.

@@ -36,6 +36,9 @@ pub fn Currency.show(self, units: i128) -> Text {
 // The last day on which a conversion can help to pay a bill.
 pub fn Sheet.last_due(self) -> Day { @bills.map(bill => bill.due).max() else @today }
 
+// Dollars may be sold only if this is true.
+pub fn Sheet.needs_other_currencies(self) -> Bool { @bills.any(bill => bill.currency != dollar) }
+
 // The days on which more of a currency has to be there, in no order.
 pub fn Sheet.deadlines(self, currency: CurrencyId) -> List<Day> {
   @bills.filter_map(bill => if bill.currency == currency { bill.due } else { none })

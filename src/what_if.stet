@@ -75,7 +75,8 @@ fn may_be_met(sheet: Sheet, deadline: (Day, CurrencyId), limits: Limits) -> Bool
 }
 
 // Ends the sheet on this day, and waives all but what comes before this currency on it. What's
-// waived stays as a bill of 0, so that a plan may still take until that day.
+// waived stays as a bill of 0, so that a plan may still take until that day, and sell dollars if it
+// could before.
 fn cut_before(sheet: Sheet, day: Day, currency: CurrencyId) -> Sheet {
   var shorter = copy sheet
   for edit bill in shorter.bills {

@@ -70,6 +70,22 @@ test "within a date, dollars are met first, and then the others as listed" {
     == Shortfall { day, currency: dollar, owed: 505_00, raised: 406_00 }
 }
 
+test "dollars may be sold for a shortfall, once their own bills are met" {
+  sheet = reader.read("""
+    today 2027-01-04
+    currency EUR decimals 2 worth 1 EUR per USD
+    hold 100 USD
+    bill 30 USD due 2027-01-04 Acme
+    bill 90 EUR due 2027-01-05 Bolt
+    bill 90 EUR due 2027-01-06 Bolt
+    quote buy USD to EUR
+      rate 1 EUR per USD
+      settles T+1
+    """)
+  expect shortfall(sheet, Limits {})
+    == Shortfall { day: sheet.today + 1, currency: 1, owed: 90_00, raised: 70_00 }
+}
+
 // Returns true if there's another dollar to be had.
 fn expect_true_next_dollar(sheet: Sheet) -> Bool {
   least = least_cost(sheet) else return false

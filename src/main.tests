@@ -476,6 +476,118 @@ test "that's said just if another currency is needed, and the quotes lead out of
   }
 }
 
+test "a good quote leaves the reserves, which add up" with scenarios {
+  input = pesos + """
+    hold 60,000,000 ARS
+    keep 40,000,000 ARS
+    keep 5,600,000 ARS from 2027-01-15
+    bill 5,000 USD due 2027-01-15 Hosting
+    quote bank ARS to USD
+      rate 1440 ARS per USD
+      settles T+1
+    """
+  stdout = """
+    #  Trade on    Quote              Spend        Receive  Arrives           Cost
+    1  2027-01-08  bank   14,400,000.00 ARS  10,000.00 USD  2027-01-11  -68.97 USD
+
+    Due         Bill           Amount  Dollars left
+    2027-01-15  Hosting  5,000.00 USD  5,000.00 USD
+
+    Kept: 5,000.00 USD + 45,600,000.00 ARS
+    Total cost: -68.97 USD
+    One more dollar by 2027-01-15 costs 1.0000 USD
+    Note: bank pays more than your worths say, so the plan may use it for more than the bills need.
+
+    """
+  with_tool(() => {
+    expect run_command("", input: input) == CommandResult { stdout }
+  })
+}
+
+test "a reserve in dollars is filled, and doesn't let dollars be sold" with scenarios {
+  input = pesos + """
+    currency EUR decimals 2 worth 1.08 USD per EUR
+    hold 2,000 EUR
+    hold 10,000 USD from 2027-01-19
+    keep 1,000 USD from 2027-01-12
+    bill 6,000 USD due 2027-01-20 Factory
+    quote euro EUR to USD
+      rate 1 USD per EUR
+      settles T+2
+    quote buy USD to ARS
+      rate 1480 ARS per USD
+      settles T+0
+    """
+  stdout = """
+    #  Trade on    Quote         Spend       Receive  Arrives          Cost
+    1  2027-01-08  euro   1,000.00 EUR  1,000.00 USD  2027-01-12  80.00 USD
+
+    Due         Bill           Amount  Dollars left
+    2027-01-20  Factory  6,000.00 USD  5,000.00 USD
+
+    Kept: 5,000.00 USD + 1,000.00 EUR
+    Total cost: 80.00 USD
+    One more dollar by 2027-01-20 costs 1.0000 USD
+
+    """
+  with_tool(() => {
+    expect run_command("", input: input) == CommandResult { stdout }
+  })
+}
+
+test "a shortfall names the reserve, and comes after that day's dollars" with scenarios {
+  input = pesos + """
+    hold 10,000,000 ARS
+    keep 1,000,000 ARS
+    bill 7,000,000 ARS due 2027-01-15 Payroll
+    bill 3,000 USD due 2027-01-15 Hosting
+    quote bank ARS to USD
+      rate 1500 ARS per USD
+      settles T+1
+      daily
+    """
+  stdout = """
+    The bills can't be covered.
+    By 2027-01-15 you owe 7,000,000.00 ARS and must keep 1,000,000.00 ARS, and only about 5,500,000.00 ARS can arrive in time: 2,500,000.00 ARS short.
+
+    """
+  with_tool(() => {
+    expect run_command("", input: input) == CommandResult { exit_code: 1, stdout }
+  })
+}
+
+test "a reserve alone can fall short, and a later one isn't named" with scenarios {
+  input = pesos + """
+    hold 5 ARS
+    hold 1 USD
+    keep 8 ARS from 2027-01-10
+    keep 9 ARS from 2027-01-11
+    bill 1 USD due 2027-01-15 Hosting
+    """
+  stdout = """
+    The bills can't be covered.
+    By 2027-01-10 you owe 0.00 ARS and must keep 8.00 ARS, and only about 5.00 ARS can arrive in time: 3.00 ARS short.
+
+    """
+  with_tool(() => {
+    expect run_command("", input: input) == CommandResult { exit_code: 1, stdout }
+    sooner = run_command("", input: input + "\nbill 6 ARS due 2027-01-09 Tax").stdout
+    expect sooner.contains("By 2027-01-09 you owe 6.00 ARS, and only about 5.00 ARS can arrive")
+  })
+}
+
+test "a reserve after the last due date is a mistake" with scenarios {
+  input = pesos + """
+    hold 10,000,000 ARS
+    bill 7,000,000 ARS due 2027-01-15 Payroll
+    keep 1,000,000 ARS from 2027-01-16
+    """
+  stderr = "cheapest-way: line 5: this reserve starts after the last due date, 2027-01-15\n"
+  with_tool(() => {
+    expect run_command("", input: input) == CommandResult { exit_code: 2, stderr }
+  })
+}
+
 test "holdings and bills may add up to tens of quadrillions" with scenarios {
   most = "10,000,000,000,000,000"
   var input = "today 2027-01-08\ncurrency EUR decimals 2 worth 1 USD per EUR\n"

@@ -1,10 +1,10 @@
 // The sheet as a generalized flow network, in which amounts change along every link.
 //
-// A node is a currency on a day. Holdings flow in, bills flow out, and money that isn't used is
-// carried to the currency's next node. Each slot of a quote links the node where it's traded to the
-// one where it settles. Tiers, flat fees and whole units aren't linear, so the network relaxes
-// them: a slot may be any blend of its corners, which are the ends of each tier on each of its
-// days, and not being used. So no real plan gains more than the best flow does.
+// A node is a currency on a day. Holdings flow in, bills and reserves flow out, and money that
+// isn't used is carried to the currency's next node. Each slot of a quote links the node where it's
+// traded to the one where it settles. Tiers, flat fees and whole units aren't linear, so the
+// network relaxes them: a slot may be any blend of its corners, which are the ends of each tier on
+// each of its days, and not being used. So no real plan gains more than the best flow does.
 import ./calendar { Day }
 import ./fraction { Fraction, whole }
 import ./quotes { Amount, CurrencyId, Quote }
@@ -250,6 +250,10 @@ fn Network.supplies(self) -> List<i128> {
   }
 
   for bill in @sheet.bills { supplies[@node(bill.currency, bill.due)] -= bill.amount }
+  for reserve in @sheet.reserves {
+    supplies[@node(reserve.currency, reserve.day)] -= reserve.amount
+  }
+
   supplies
 }
 

@@ -27,14 +27,15 @@ pub fn Step.new(sheet: Sheet, at: Size, day: Day, spend: Amount) -> Step {
 
 pub type Plan { pub readonly steps: List<Step> }
 
-// Returns none unless the steps can be carried out in this order, and pay every bill on time.
+// Returns none unless the steps can be carried out in this order, pay every bill on time and keep
+// the reserves.
 pub fn approve(sheet: Sheet, steps: [Step]) -> Plan? {
   claim if result is some(plan) { plan.steps == steps }
   claim if result is not none { rules.all_hold(sheet, steps) }
 
   if not steps.all(step => is_as_quoted(sheet, step)) { return none }
   if not is_orderly(steps) or not is_funded(sheet, steps) { return none }
-  if not repeats_only_daily(sheet, steps) or not pays_bills(sheet, steps) { return none }
+  if not repeats_only_daily(sheet, steps) or not meets_needs(sheet, steps) { return none }
   if not settles_in_time(sheet, steps) or not is_one_way(steps) { return none }
   prove every currency: Int {
     every day: Int {
@@ -98,8 +99,10 @@ fn is_funded(sheet: Sheet, steps: [Step]) -> Bool {
   true
 }
 
-fn pays_bills(sheet: Sheet, steps: [Step]) -> Bool {
+// A surplus can only fall on a day that has a bill, a new reserve or a step.
+fn meets_needs(sheet: Sheet, steps: [Step]) -> Bool {
   sheet.bills.all(bill => surplus(sheet, steps, bill.currency, bill.due) >= 0)
+    and sheet.reserves.all(each => surplus(sheet, steps, each.currency, each.day) >= 0)
     and steps.all(step => surplus(sheet, steps, step.from, step.day) >= 0)
 }
 
@@ -163,9 +166,19 @@ pub fn due_by(sheet: Sheet, currency: CurrencyId, day: Day) -> i128 {
   )
 }
 
-// Returns what there is of a currency at the end of a day, beyond its bills.
+pub fn reserved_by(sheet: Sheet, currency: CurrencyId, day: Day) -> i128 {
+  claim result == rules.reserved(sheet, currency, day)
+
+  sheet.reserves.sum(
+    each => i128(if each.currency == currency and each.day <= day { each.amount } else { 0 })
+  )
+}
+
+// Returns what there is of a currency at the end of a day, beyond its bills and reserves.
 pub fn surplus(sheet: Sheet, steps: [Step], currency: CurrencyId, day: Day) -> i128 {
-  balance(sheet, steps, currency, day) - due_by(sheet, currency, day)
+  balance(sheet, steps, currency, day)
+    - due_by(sheet, currency, day)
+    - reserved_by(sheet, currency, day)
 }
 
 // What the steps add to the worth of the company's money, in US cents.

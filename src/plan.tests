@@ -83,6 +83,23 @@ test "a bill is paid in its own currency, with money that no step spends" {
   expect approve(example("2027-01-11", pesos + "hold 1 ARS from 2027-01-12"), [buy, wire]) is none
 }
 
+test "a reserve is there at the end of its day and of every later one, on top of the others" {
+  for (more, is_kept) in [
+    ("keep 1 ARS\nhold 1 ARS", true),
+    ("keep 1 ARS\nkeep 1 ARS from 2027-01-10\nhold 1 ARS", false),
+    ("keep 1 ARS from 2027-01-09\nhold 1 ARS from 2027-01-10", false),
+    ("keep 1 ARS from 2027-01-10\nhold 1 ARS from 2027-01-10", true),
+    ("keep 1 USD\nhold 1 USD", true),
+    ("keep 1 USD\nhold 1 USD\nbill 0.01 USD due 2027-01-11 Tip", false),
+  ] {
+    expect (approve(example("2027-01-11", more), [buy, wire]) is not none) == is_kept
+  }
+
+  // On Monday, a step would take what was there on Friday.
+  expect is_approved_when_rich([("exchange", monday)], more: "keep 99,000 ARS")
+  expect not is_approved_when_rich([("exchange", monday)], more: "keep 99,001 ARS")
+}
+
 test "money that has been paid out isn't converted, even if more comes later that day" {
   sheet = example("2027-01-11", "hold 100 USD\nhold 100 EUR\nbill 100,000 ARS due 2027-01-08 Pay")
   (sell, refill) = (Step(sheet, 0, monday, 100_000), Step(sheet, 5, monday, 100))
@@ -140,8 +157,8 @@ test "a currency may be sold and then bought from another, or bought twice" {
 }
 
 test "dollars are sold only if another currency is needed, and even then aren't bought back" {
-  more = "bill 1 ARS due 2027-01-11 Payroll"
-  expect not is_approved_when_rich([("sell", friday)])
+  more = each("bill 1 ARS due 2027-01-11 Payroll", "keep 1 ARS")
+  expect not is_approved_when_rich([("sell", friday)], more: each("", "keep 1 USD"))
   expect is_approved_when_rich([("sell", friday)], more: more)
   expect not is_approved_when_rich(
     [("exchange", friday), ("wire", friday), ("sell", monday), ("home", monday)],

@@ -1,6 +1,7 @@
 // Reads a sheet from its text. README.md describes the format.
+import ./calendar
 import ./fraction
-import ./sheet { Bill, Currency, Holding, Sheet, us_dollar }
+import ./sheet { Bill, Currency, Holding, Reserve, Sheet, us_dollar }
 import ./quotes { Quote }
 import ./terms { Terms }
 import ./words { Mistake, mistake }
@@ -32,7 +33,18 @@ pub fn read(text: Str) -> Sheet {
     fail BadSheet { line: none, message: "the sheet has no bill" }
   }
 
+  refuse_late_reserves(sheet, lines)
   sheet
+}
+
+// The last bill may come below a reserve, so this has to wait for the whole sheet.
+fn refuse_late_reserves(sheet: Sheet, lines: [Line]) {
+  last_due = sheet.last_due()
+  late = sheet.reserves.find_where(reserve => reserve.day > last_due) else return
+  fail BadSheet {
+    line: lines.filter(line => line.words[0] == "keep")[late].number,
+    message: "this reserve starts after the last due date, {calendar.date(last_due)}",
+  }
 }
 
 fn split_lines(text: Str) -> List<Line> {
@@ -73,10 +85,15 @@ fn add_entry(edit sheet: Sheet, line: [Str]) {
     }
     "currency" => sheet.currencies.push(read_currency(sheet, line))
     "hold" => sheet.holdings.push(read_holding(sheet, line))
+    "keep" => {
+      Holding { currency, amount, day } = read_holding(sheet, line)
+      sheet.reserves.push(Reserve { currency, amount, day })
+    }
     "bill" => sheet.bills.push(read_bill(sheet, line))
     "today" => fail mistake("the sheet already has its date")
     word if terms.is_term(word) => fail mistake("'{word}' belongs under a 'quote' line")
-    word => fail mistake("expected holiday, currency, hold, bill or quote, but found '{word}'")
+    word =>
+      fail mistake("expected holiday, currency, hold, keep, bill or quote, but found '{word}'")
   }
 }
 
@@ -95,11 +112,12 @@ fn read_currency(sheet: Sheet, line: [Str]) -> Currency {
   Currency { ..unpriced, worth: words.rate(line[5..], unpriced, us_dollar()) }
 }
 
+// A `keep` line has the same form.
 fn read_holding(sheet: Sheet, line: [Str]) -> Holding {
   day = match line {
     [_, _, _] => sheet.today
     [_, _, _, "from", date] => max(words.day(date), sheet.today)
-    else => fail mistake("expected 'hold AMOUNT CURRENCY', and perhaps 'from DATE'")
+    else => fail mistake("expected '{line[0]} AMOUNT CURRENCY', and perhaps 'from DATE'")
   }
 
   currency = words.currency(sheet.currencies, line[2])

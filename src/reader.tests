@@ -41,6 +41,22 @@ test "a bill is read in its own currency's minor units" {
   expect sheet.bills[1] == Bill { name: "Tax", currency: 2, amount: 7000, due: sheet.today }
 }
 
+test "a reserve starts today, unless it has a later date" {
+  sheet = read(top + "keep 1,000.50 ARS\nkeep 7 USD from 2027-01-15\nkeep 8 USD from 2020-01-01")
+  expect sheet.holdings.is_empty()
+    and sheet.reserves == [
+      Reserve { currency: 1, amount: 100_050, day: sheet.today },
+      Reserve { currency: dollar, amount: 700, day: sheet.today + 7 },
+      Reserve { currency: dollar, amount: 800, day: sheet.today },
+    ]
+}
+
+test "a reserve can't start after the last due date, wherever that bill is" {
+  reserves = "keep 1 ARS\n\nhold 1 ARS\nkeep 1 ARS from 2027-01-16\n"
+  expect complaint(reserves) == "7: this reserve starts after the last due date, 2027-01-15"
+  expect complaint(reserves + "bill 1 ARS due 2027-01-16 Tax") == "accepted"
+}
+
 test "a mistake is reported with its line" {
   expect complaint("hold 5 EUR") == "4: EUR needs a 'currency' line above this one"
   expect complaint("\nhold 1.500 ARS") == "5: '1.500' has too many decimals, as ARS has 2"
@@ -53,11 +69,19 @@ test "a mistake is reported with its line" {
   expect complaint("currency X decimals 19 worth 1 X per USD").contains("0 to 18 decimals")
   expect complaint("holiday 9/1/2027") == "4: '9/1/2027' isn't a date such as 2027-01-15"
   expect complaint("today 2027-01-09") == "4: the sheet already has its date"
+  expect complaint("keep 5 ARS 2027-01-09")
+    == "4: expected 'keep AMOUNT CURRENCY', and perhaps 'from DATE'"
   expect complaint("owe 5 USD").ends_with("but found 'owe'")
 }
 
 expect read("# nothing") fails BadSheet { line: none, message: "the sheet is empty" }
 expect read("today 2027-01-08") fails BadSheet { line: none, message: "the sheet has no bill" }
+
+expect read("today 2027-01-08\nkeep 5 USD from 2027-01-09") fails BadSheet {
+  line: none,
+  message: "the sheet has no bill",
+}
+
 expect read("hold 5 USD") fails BadSheet { line: some(1), .. }
 
 test "a bill after a lone carriage return isn't taken into the name of the one before" {

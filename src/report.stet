@@ -56,9 +56,10 @@ fn offers_round_trip(sheet: Sheet) -> Bool {
 
 fn short_by(sheet: Sheet, gap: Shortfall) -> Text {
   unit = sheet.currencies[gap.currency]
-  owed = "By {date(gap.day)} you owe {unit.show(gap.owed)}"
+  var needed = "you owe {unit.show(gap.owed)}"
+  if gap.reserved is some(units) { needed.add(" and must keep {unit.show(units)}") }
   raised = "only about {unit.show(gap.raised)} can arrive in time"
-  "{owed}, and {raised}: {unit.show(gap.owed - gap.raised)} short.\n"
+  "By {date(gap.day)} {needed}, and {raised}: {unit.show(gap.missing())} short.\n"
 }
 
 pub fn plan_text(sheet: Sheet, found: Found, next: NextDollar) -> Text {

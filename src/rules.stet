@@ -28,7 +28,8 @@ pub spec fn is_quoted(sheet: Sheet, step: Step) -> Bool {
 }
 
 pub spec fn needs_only_dollars(sheet: Sheet) -> Bool {
-  every bill in sheet.bills { bill.currency == dollar }
+  (every bill in sheet.bills { bill.currency == dollar })
+    and every reserve in sheet.reserves { reserve.currency == dollar }
 }
 
 // The steps are in order of date.
@@ -111,6 +112,14 @@ pub spec fn spent_by(steps: [Step], currency: Int, day: Int) -> Int {
 pub spec fn owed(sheet: Sheet, currency: Int, day: Int) -> Int {
   sheet.bills.sum(bill => if bill.currency == currency and bill.due <= day {
     bill.amount
+  } else {
+    0
+  })
+}
+
+pub spec fn reserved(sheet: Sheet, currency: Int, day: Int) -> Int {
+  sheet.reserves.sum(each => if each.currency == currency and each.day <= day {
+    each.amount
   } else {
     0
   })

@@ -14,12 +14,16 @@ pub data Holding { currency: CurrencyId, amount: Amount, day: Day }
 
 pub data Bill { name: Text, currency: CurrencyId, amount: Amount, due: Day }
 
+// Money that has to be there at the end of `day`, and of every day after it.
+pub data Reserve { currency: CurrencyId, amount: Amount, day: Day }
+
 pub data Sheet {
   today: Day,
   calendar: Calendar = Calendar {},
   currencies: List<Currency> = [us_dollar()],
   holdings: List<Holding> = [],
   bills: List<Bill> = [],
+  reserves: List<Reserve> = [],  // none is after the last due date
   quotes: List<Quote> = [],
 }
 
@@ -37,11 +41,14 @@ pub fn Currency.show(self, units: i128) -> Text {
 pub fn Sheet.last_due(self) -> Day { @bills.map(bill => bill.due).max() else @today }
 
 // Dollars may be sold only if this is true.
-pub fn Sheet.needs_other_currencies(self) -> Bool { @bills.any(bill => bill.currency != dollar) }
+pub fn Sheet.needs_other_currencies(self) -> Bool {
+  @bills.any(bill => bill.currency != dollar) or @reserves.any(each => each.currency != dollar)
+}
 
 // The days on which more of a currency has to be there, in no order.
 pub fn Sheet.deadlines(self, currency: CurrencyId) -> List<Day> {
   @bills.filter_map(bill => if bill.currency == currency { bill.due } else { none })
+    + @reserves.filter_map(each => if each.currency == currency { each.day } else { none })
 }
 
 // What a conversion adds to the worth of the company's money, in US cents. It's usually negative.

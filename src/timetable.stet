@@ -101,7 +101,7 @@ fn one_deal_for(sheet: Sheet, steps: [Step], early: Step, late: Step) -> Step? {
   none
 }
 
-// Returns the least that's left of a currency from this day on, once the bills are paid.
+// Returns the least that's left of a currency from this day on, beyond its bills and reserves.
 fn spare(sheet: Sheet, steps: [Step], currency: CurrencyId, from: Day) -> i128 {
   days =
     steps.filter(step => step.from == currency).map(step => step.day) + sheet.deadlines(currency)

@@ -4,7 +4,7 @@ import ./fraction { Fraction, whole }
 import ./plan
 import ./quotes { CurrencyId }
 import ./search { Found, Limits }
-import ./sheet { Bill, Sheet, dollar }
+import ./sheet { Bill, Reserve, Sheet, dollar }
 
 const cents_in_a_dollar = 100
 
@@ -38,14 +38,26 @@ fn added_cost(found: Found, more: Found) -> Fraction {
   if difference.sign() < 0 { whole(0) } else { difference }
 }
 
-// `owed` is the total of the currency's bills that are due by `day`, and `raised` is the most that
-// was found for them, with all that comes before paid on time. Both are in minor units.
-pub data Shortfall { day: Day, currency: CurrencyId, owed: i128, raised: i128 }
+// The amounts are in the currency's minor units.
+pub data Shortfall {
+  day: Day,
+  currency: CurrencyId,
+  owed: i128,              // all its bills by then
+  reserved: i128? = none,  // all its reserves by then, if it has any
+  raised: i128,            // the most that was found for them, with all that comes before met
+}
+
+pub fn Shortfall.missing(self) -> i128 { @owed + (@reserved else 0) - @raised }
 
 // For a sheet whose bills can't be covered, returns the first date and currency that can't be met.
 // Returns none if a search stopped before it could tell.
 pub fn shortfall(sheet: Sheet, limits: Limits) -> Shortfall? {
-  deadlines = Set.of(sheet.bills.map(bill => (bill.due, bill.currency))).keys().sorted()
+  deadlines = Set.of(
+    sheet.bills.map(bill => (bill.due, bill.currency))
+      + sheet.reserves.map(each => (each.day, each.currency))
+  )
+    .keys()
+    .sorted()
   met = deadlines[..deadlines.size - 1].partition_point(each => may_be_met(sheet, each, limits))
   (day, currency) = deadlines[met]
 
@@ -58,13 +70,16 @@ pub fn shortfall(sheet: Sheet, limits: Limits) -> Shortfall? {
 
   :found(most) = search.cheapest(for_one, limits) else return none
 
-  owed = plan.due_by(sheet, currency, day)
-  raised = plan.balance(sheet, most.plan.steps, currency, day)
-  if most.doubt is none and raised < owed {
-    Shortfall { day, currency, owed, raised }
-  } else {
-    none
+  has_reserve = sheet.reserves.any(each => each.currency == currency and each.day <= day)
+  gap = Shortfall {
+    day,
+    currency,
+    owed: plan.due_by(sheet, currency, day),
+    reserved: if has_reserve { plan.reserved_by(sheet, currency, day) } else { none },
+    raised: plan.balance(sheet, most.plan.steps, currency, day),
   }
+
+  if most.doubt is none and gap.missing() > 0 { gap } else { none }
 }
 
 // A search that stops early doesn't rule its date out. If that date can't be met after all, the
@@ -75,12 +90,16 @@ fn may_be_met(sheet: Sheet, deadline: (Day, CurrencyId), limits: Limits) -> Bool
 }
 
 // Ends the sheet on this day, and waives all but what comes before this currency on it. What's
-// waived stays as a bill of 0, so that a plan may still take until that day, and sell dollars if it
-// could before.
+// waived stays with an amount of 0, so that a plan may still take until that day, and sell dollars
+// if it could before.
 fn cut_before(sheet: Sheet, day: Day, currency: CurrencyId) -> Sheet {
   var shorter = copy sheet
   for edit bill in shorter.bills {
     if (bill.due, bill.currency) >= (day, currency) { bill = Bill { ..bill, amount: 0, due: day } }
+  }
+
+  for edit each in shorter.reserves {
+    if (each.day, each.currency) >= (day, currency) { each = Reserve { ..each, amount: 0, day } }
   }
 
   shorter

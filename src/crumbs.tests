@@ -3,7 +3,7 @@ import ./fraction
 import ./quotes { Quote, Tier }
 import ./reader
 import ./sheet { Bill, Currency, Holding }
-import ./small_sheets { daily_sheet, least_cost, random_sheet, sixths }
+import ./small_sheets { daily_sheet, least_cost, mixed_sheet, random_sheet, sixths }
 
 // The last 5 cents are a little cheaper through `spare` than through `main`, unless `main` can't
 // bring them at all.
@@ -76,6 +76,12 @@ test "rounding and sweeping together lose no more than 25 cents against every ot
 test "nor do they when quotes are daily" {
   set_time_limit(120s)
   removed = List.filled_by(1500, seed => expect_near_the_best(daily_sheet(seed, 10 + seed % 50)))
+  expect removed.count(count => count > 0) > 20
+}
+
+test "nor with bills and reserves in any currency" {
+  set_time_limit(120s)
+  removed = List.filled_by(1500, seed => expect_near_the_best(mixed_sheet(seed, 10 + seed % 50)))
   expect removed.count(count => count > 0) > 20
 }
 

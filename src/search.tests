@@ -6,7 +6,7 @@ import ./long_sheets { least_cost_by_day, long_sheet }
 import ./quotes { Quote, Tier, max_amount }
 import ./reader
 import ./sheet { Bill, Currency, Holding }
-import ./small_sheets { daily_sheet, least_cost, random_sheet, sixths }
+import ./small_sheets { daily_sheet, least_cost, mixed_sheet, random_sheet, sixths }
 
 fn expect_as_good_as_any_plan(sheet: Sheet) -> Int {
   least = least_cost(sheet) else {
@@ -52,6 +52,23 @@ test "the same on fixed sheets with daily quotes" {
   sizes = List.filled_by(3000, seed => expect_as_good_as_any_plan(daily_sheet(seed)))
   expect sizes.count(size => size >= 2) > 200
   expect sizes.count(size => size >= 3) > 20
+}
+
+test "nor with bills and reserves in any currency" (seed: Int) {
+  _ = expect_as_good_as_any_plan(mixed_sheet(seed))
+}
+
+fn sells_dollars(sheet: Sheet) -> Bool {
+  cheapest(sheet) is :found(found) and found.plan.steps.any(step => step.from == dollar)
+}
+
+test "the same on fixed sheets with those, many of which sell dollars" {
+  set_time_limit(120s)
+  sheets = List.filled_by(3000, seed => mixed_sheet(seed))
+  sizes = sheets.map(sheet => expect_as_good_as_any_plan(sheet))
+  expect sizes.count(size => size >= 2) > 200
+  expect sizes.count(size => size >= 3) > 20
+  expect sheets.count(sheet => sells_dollars(sheet)) > 200
 }
 
 // Returns none if the search stopped early, or else the number of steps.

@@ -2,7 +2,7 @@
 import random
 import ./fraction { Fraction }
 import ./quotes { Quote, Tier }
-import ./sheet { Bill, Currency, Holding, Sheet }
+import ./sheet { Bill, Currency, Holding, Reserve, Sheet }
 
 const thursday = 0
 const last_day = 5  // the Tuesday after
@@ -76,6 +76,42 @@ pub fn daily_sheet(seed: Int, scale: Int = 1) -> Sheet {
   sheet
 }
 
+// Has bills and reserves in any currency, and quotes that sell dollars. One in three is daily.
+pub fn mixed_sheet(seed: Int, scale: Int = 1) -> Sheet {
+  var rng = random.new(~seed)
+  is_daily = seed % 3 == 0
+  var sheet = if is_daily { daily_sheet(seed, scale) } else { random_sheet(seed, scale) }
+  sheet.quotes.truncate(if is_daily { 2 } else { 4 })
+  count = sheet.currencies.size
+  sheet.holdings.push(Holding { currency: 0, amount: rng.below(9) * scale, day: rng.below(2) })
+  for edit bill in sheet.bills {
+    if rng.chance(0.4) { continue }
+    bill.currency = sheet.quotes[rng.below(sheet.quotes.size)].to
+    if bill.currency != 0 { bill.amount = rng.between(1, 3) }
+  }
+
+  for _ in 0..rng.below(3) {
+    currency = if rng.chance(0.7) { sheet.holdings[0].currency } else { rng.below(count) }
+    amount = rng.between(1, 2) * if currency == 0 { scale } else { 1 }
+    sheet.reserves.push(Reserve { currency, amount, day: rng.between(0, sheet.last_due()) })
+  }
+
+  for _ in 0..if is_daily { 1 } else { 2 } {
+    to = if sheet.bills[0].currency != 0 {
+      Int(sheet.bills[0].currency)
+    } else {
+      rng.between(1, count - 1)
+    }
+
+    rate = fraction.ratio(rng.between(6, 12), 10).over(sheet.currencies[to].worth)
+    low = rng.between(2, 6) * scale
+    tiers: List<Tier> = [Tier { low, high: low + rng.below(4), rate }]
+    sheet.quotes.push(Quote { name: "buy", from: 0, to, is_daily, lag: rng.below(3) / 2, tiers })
+  }
+
+  sheet
+}
+
 // The model, which shares no logic with the search or with the check of a plan.
 const open_days: List<Int> = [0, 1, 4, 5]
 
@@ -108,6 +144,7 @@ fn every_choice(sheet: Sheet, quote: Quote) -> List<List<Trade>> {
   if quote.is_daily { trades.group_by(trade => trade.day).values() } else { [trades] }
 }
 
+// What's there at the end of a day, beyond the reserves.
 fn cash(sheet: Sheet, trades: [Trade], currency: Int, day: Int) -> Int {
   var total = 0
   for each in sheet.holdings {
@@ -115,7 +152,11 @@ fn cash(sheet: Sheet, trades: [Trade], currency: Int, day: Int) -> Int {
   }
 
   for each in sheet.bills {
-    if currency == 0 and each.due <= day { total -= Int(each.amount) }
+    if each.currency == currency and each.due <= day { total -= Int(each.amount) }
+  }
+
+  for each in sheet.reserves {
+    if each.currency == currency and each.day <= day { total -= Int(each.amount) }
   }
 
   for each in trades {
@@ -140,13 +181,14 @@ fn least_after(
   edit used: List<Int>,
 ) -> Int? {
   var best: Int? = none
-  if sheet.bills.all(bill => cash(sheet, trades, 0, bill.due) >= 0) {
+  if sheet.bills.all(bill => cash(sheet, trades, bill.currency, bill.due) >= 0)
+      and sheet.reserves.all(each => cash(sheet, trades, each.currency, each.day) >= 0) {
     best = trades.sum(each => each.cost)
   }
 
   for at, choices in options {
     Trade { from, to, .. } = choices.first() else continue
-    if from == 0 or used.has(at) or trades.any(each => each.from == to) { continue }
+    if used.has(at) or trades.any(each => each.from == to) { continue }
 
     // Neighbors that don't feed each other only need trying in one order.
     if used.last() is some(last) and last > at and options[last][0].to != from { continue }
@@ -171,6 +213,8 @@ fn least_after(
 // Returns the cost of the best plan in sixths of a cent, or none if there's no plan.
 pub fn least_cost(sheet: Sheet) -> Int? {
   var trades = List<Trade>(), used = List<Int>()
-  options = sheet.quotes.flat_map(quote => every_choice(sheet, quote))
+  needed = sheet.bills.map(bill => bill.currency) + sheet.reserves.map(each => each.currency)
+  usable = sheet.quotes.filter(quote => quote.from != 0 or needed.any(currency => currency != 0))
+  options = usable.flat_map(quote => every_choice(sheet, quote))
   least_after(sheet, options, edit trades, edit used)
 }

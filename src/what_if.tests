@@ -1,5 +1,5 @@
 import ./reader
-import ./small_sheets { daily_sheet, least_cost, random_sheet, sixths }
+import ./small_sheets { daily_sheet, least_cost, mixed_sheet, random_sheet, sixths }
 
 // The cheap route brings up to 990 dollars. The other has a fee, and brings up to 945 more.
 fn two_routes(bill: Str) -> Sheet {
@@ -93,8 +93,8 @@ fn expect_true_next_dollar(sheet: Sheet) -> Bool {
   answer = next_dollar(sheet, found, Limits {})
 
   var higher = copy sheet
-  higher.bills.sort_by(bill => -bill.due)
-  higher.bills[0].amount += 100
+  due = sheet.bills.sorted_by(bill => -bill.due)[0].due
+  higher.bills.push(Bill { name: "more", currency: dollar, amount: 100, due })
   more = least_cost(higher) else {
     expect answer is :impossible
     return false
@@ -115,6 +115,12 @@ test "the next dollar is within the rounding of what trying every plan finds" {
 test "the next dollar counts every use of a daily quote" {
   set_time_limit(120s)
   had = List.filled_by(1000, seed => expect_true_next_dollar(daily_sheet(seed, 30 + seed % 200)))
+  expect had.count(it => it) > 100
+}
+
+test "the next dollar keeps the reserves, and is a dollar whatever the last bill is in" {
+  set_time_limit(120s)
+  had = List.filled_by(1000, seed => expect_true_next_dollar(mixed_sheet(seed, 30 + seed % 200)))
   expect had.count(it => it) > 100
 }
 
@@ -154,17 +160,26 @@ test "a dollar that the plan has left over costs a dollar, and not less" {
   expect cents.fixed(2) == "100.00"
 }
 
-// The sheet with no later bills, and with this much due by this day in all.
-fn can_raise(sheet: Sheet, day: Day, total: Int) -> Bool {
-  earlier = sheet.bills.filter(bill => bill.due < day)
-  last = Bill {
-    name: "the rest",
-    currency: dollar,
-    amount: total - earlier.sum(bill => Int(bill.amount)),
-    due: day,
-  }
+// Reserves are among them, since what has to stay is no more use than what's paid out.
+fn needs(sheet: Sheet) -> List<Bill> {
+  sheet.bills + sheet.reserves.map(each => Bill {
+    name: "reserve",
+    currency: each.currency,
+    amount: each.amount,
+    due: each.day,
+  })
+}
 
-  least_cost(Sheet { ..sheet, bills: earlier + [last] }) is not none
+// Says whether this much in all can be there for a currency by a day, once those before are met.
+fn can_raise(sheet: Sheet, day: Day, currency: CurrencyId, total: Int) -> Bool {
+  var bills =
+    needs(sheet).filter(bill => bill.due < day or (bill.due == day and bill.currency < currency))
+  rest = total - bills.filter(bill => bill.currency == currency).sum(bill => Int(bill.amount))
+  bills.push(Bill { name: "the rest", currency, amount: rest, due: day })
+
+  // It's the whole sheet that decides whether dollars may be sold.
+  bills += needs(sheet).map(bill => Bill { ..bill, amount: 0, due: day })
+  least_cost(Sheet { ..sheet, bills, reserves: [] }) is not none
 }
 
 // Returns true if a shortfall was named.
@@ -175,11 +190,18 @@ fn expect_true_shortfall(sheet: Sheet, branches: Int) -> Bool {
     return false
   }
 
-  expect sheet.bills.any(bill => bill.due == gap.day)
-  expect gap.owed == sheet.bills.filter(bill => bill.due <= gap.day).sum(bill => Int(bill.amount))
-  expect can_raise(sheet, gap.day, Int(gap.raised))
-  expect not can_raise(sheet, gap.day, Int(gap.owed))
-  expect not can_raise(sheet, gap.day, Int(gap.raised) + 26)
+  Shortfall { day, currency, .. } = gap
+  so_far = needs(sheet).filter(bill => bill.currency == currency and bill.due <= day)
+  (reserves, bills) =
+    (so_far.filter(bill => bill.name == "reserve"), so_far.filter(bill => bill.name != "reserve"))
+  expect so_far.any(bill => bill.due == day)
+  expect gap.owed == bills.sum(bill => bill.amount)
+  expect gap.reserved == if reserves.is_empty() { none } else { reserves.sum(bill => bill.amount) }
+
+  over_25_cents = 6 * 25 / sixths(sheet.currencies[currency].worth) + 1
+  expect can_raise(sheet, day, currency, Int(gap.raised))
+  expect not can_raise(sheet, day, currency, so_far.sum(bill => Int(bill.amount)))
+  expect not can_raise(sheet, day, currency, Int(gap.raised) + over_25_cents)
   true
 }
 
@@ -199,6 +221,16 @@ test "so is a shortfall with daily quotes" {
   named = List.filled_by(
     600,
     seed => expect_true_shortfall(daily_sheet(seed, 1 + seed % 3 * 10), branches),
+  )
+  expect named.count(it => it) > 100
+}
+
+test "so is a shortfall in any currency, with reserves" {
+  set_time_limit(120s)
+  branches = each(1, 6, search.usual_branches)
+  named = List.filled_by(
+    1000,
+    seed => expect_true_shortfall(mixed_sheet(seed, 1 + seed / 3 % 3 * 10), branches),
   )
   expect named.count(it => it) > 100
 }

@@ -1,7 +1,10 @@
 # Notes
 
 ## Open questions about the spec
-None.
+- **May a sheet with only dollar bills and no reserve have one more pair of steps made one?** Now and
+  then one deal does as well as two only because its amount rounds luckily, which is worth less than a
+  minor unit. Other sheets get that deal. These don't, since they have to keep their answers. If they
+  may change, remove the first line of `luckiest_spend` in src/timetable.stet.
 
 ## Rules that must always hold
 A plan never sells dollars, unless the sheet has a bill or a reserve in another currency. It never goes

@@ -1,7 +1,8 @@
 // Puts steps in the order in which they're to be carried out.
 import ./calendar { Day }
+import ./fraction { Fraction, whole }
 import ./plan { Step }
-import ./quotes { Amount, CurrencyId }
+import ./quotes { Amount, CurrencyId, Quote, Tier }
 import ./sheet { Sheet }
 
 // Converts as soon as the money allows, since a quote only gets staler, and with no needless deals.
@@ -79,8 +80,8 @@ fn with_two_made_one(sheet: Sheet, steps: [Step]) -> List<Step>? {
   none
 }
 
-// In each tier, tries bringing what the two did, bringing just what's needed, and spending the
-// most.
+// In each tier, tries bringing what the two did, bringing just what's needed, spending the most,
+// and then the amount that does best once it's rounded.
 fn one_deal_for(sheet: Sheet, steps: [Step], early: Step, late: Step) -> Step? {
   quote = sheet.quotes[early.quote]
   others = steps.filter(step => step != early and step != late)
@@ -89,7 +90,7 @@ fn one_deal_for(sheet: Sheet, steps: [Step], early: Step, late: Step) -> Step? {
   for tier in quote.tiers_within(1, room) {
     exact =
       [early.receive + late.receive, needed].filter_map(wanted => quote.spend_for(tier, wanted))
-    for spend in exact + [tier.high] {
+    for spend in exact + [tier.high] + luckiest_spend(sheet, quote, tier, needed) {
       deal = Step(sheet, early.quote, early.day, spend.clamp(tier.low, tier.high))
       if deal.receive >= needed
           and not plan.gain(sheet, [early, late]).exceeds(plan.gain(sheet, [deal])) {
@@ -99,6 +100,41 @@ fn one_deal_for(sheet: Sheet, steps: [Step], early: Step, late: Step) -> Step? {
   }
 
   none
+}
+
+// Returns the spend that gains most, if the tier has any that bring what's needed. A sheet with
+// only dollar bills and no reserve has to keep the plan that it always got (see NOTES.md).
+fn luckiest_spend(sheet: Sheet, quote: Quote, tier: Tier, needed: i128) -> List<Amount> {
+  if sheet.reserves.is_empty() and not sheet.needs_other_currencies() { return [] }
+  low = max(tier.low, quote.spend_for(tier, needed) else return [])
+  if low > tier.high { return [] }
+  (cost, worth) = (sheet.currencies[quote.from].worth, sheet.currencies[quote.to].worth)
+  fee = quote.fee_before
+  [fee + luckiest(low - fee, tier.high - fee, tier.rate, cost, worth)]
+}
+
+// Returns the x from `low` to `high` with the highest `worth * floor(rate * x) - cost * x`. Only
+// the first x for each floor can be best, and choosing among those is the same problem with the
+// rate turned over, so this ends as Euclid's algorithm does.
+fn luckiest(low: i128, high: i128, rate: Fraction, cost: Fraction, worth: Fraction) -> i128 {
+  whole_part = fraction.of(rate.rounded(:floor))
+  (rest, net_cost) = (rate.minus(whole_part), cost.minus(worth.times(whole_part)))
+  if net_cost.sign() <= 0 { return high }
+  (least, most) = (floor_of(rest, low), floor_of(rest, high))
+  if least == most { return low }
+
+  inverse = whole(1).over(rest)
+  brought = -luckiest(-most, -least - 1, inverse, worth, net_cost)
+  spent = -floor_of(inverse, -brought)
+  if worth.times_int(brought - least).exceeds(net_cost.times_int(spent - low)) {
+    spent
+  } else {
+    low
+  }
+}
+
+fn floor_of(rate: Fraction, units: i128) -> i128 {
+  rate.times_int(units).rounded(:floor).to_i128() else panic("it's no larger than an amount")
 }
 
 // Returns the least that's left of a currency from this day on, beyond its bills and reserves.

@@ -1,7 +1,7 @@
 import ./long_sheets { long_sheet }
 import ./reader
 import ./search { Limits }
-import ./small_sheets { daily_sheet }
+import ./small_sheets { daily_sheet, mixed_sheet }
 
 test "a step moves up to the day that its money arrives, but takes none that another needs" {
   sheet = reader.read("""
@@ -65,6 +65,37 @@ test "two steps of a quote become one, if that does as well" {
     == [(0, 50)]
 }
 
+test "they do so even if just one amount rounds well enough" {
+  sheet = reader.read("""
+    today 2027-01-07
+    currency AAA decimals 0 worth 150 AAA per USD
+    hold 0.07 USD
+    hold 0.02 USD from 2027-01-08
+    bill 1 AAA due 2027-01-08 Acme
+    quote buy USD to AAA
+      rate 180 AAA per USD
+      min 0.03 USD
+      max 0.06 USD
+      settles T+0
+      daily
+    """)
+  two = [Step(sheet, 0, sheet.today, 6), Step(sheet, 0, sheet.today + 1, 3)]
+  expect arrange(sheet, two) == [Step(sheet, 0, sheet.today, 5)]
+}
+
+test "no amount is luckier" (low: u8, more: u8, top: u8, bottom: u8, cost: u8, worth: u8) {
+  (rate, high) = (fraction.ratio(Int(top) + 1, Int(bottom) + 1), Int(low) + more)
+
+  // Rounding only matters when a unit costs about what it brings.
+  (unit_cost, unit_worth) = ((Int(top) + 1) * 100 + cost % 8, (Int(bottom) + 1) * 100 + worth % 8)
+  gains = List.filled_by(
+    high + 1,
+    x => unit_worth * (x * (Int(top) + 1) / (Int(bottom) + 1)) - unit_cost * x,
+  )
+  best = Int(luckiest(low, high, rate, whole(unit_cost), whole(unit_worth)))
+  expect low <= best <= high and gains[best] == gains[low..].max()
+}
+
 test "they stay two if one deal would be too large, get a worse price or lack the money" {
   expect arranged("max 89 EUR\n{ninety}", [(0, 60), (2, 30)]) == [(0, 60), (2, 30)]
   expect arranged("tier 61 EUR spread 1%\n{ninety}", [(0, 60), (2, 30)]) == [(0, 60), (2, 30)]
@@ -84,6 +115,7 @@ test "a quote's larger steps go first, if their money is there" {
 fn is_covered(sheet: Sheet, steps: [Step]) -> Bool {
   steps.all(step => plan.surplus(sheet, steps, step.from, step.day) >= 0)
     and sheet.bills.all(bill => plan.surplus(sheet, steps, bill.currency, bill.due) >= 0)
+    and sheet.reserves.all(each => plan.surplus(sheet, steps, each.currency, each.day) >= 0)
 }
 
 // Tries every sooner day for each step, and every single deal for each two. Returns how many twos.
@@ -121,4 +153,11 @@ test "in no plan could a step be made sooner, or one deal do as well as two" {
   short = List.filled_by(5000, seed => expect_nothing_sooner_or_simpler(daily_sheet(seed), limits))
   long = List.filled_by(200, seed => expect_nothing_sooner_or_simpler(long_sheet(seed), limits))
   expect short.count(twos => twos > 0) > 100 and long.count(twos => twos > 0) > 20
+}
+
+test "nor with bills and reserves in any currency" {
+  set_time_limit(120s)
+  twos =
+    List.filled_by(5000, seed => expect_nothing_sooner_or_simpler(mixed_sheet(3 * seed), Limits {}))
+  expect twos.count(count => count > 0) > 100
 }

@@ -13,7 +13,7 @@ def sheet_with_crumbs(rng):
     """Two bits of small change convert at no loss. Leaving one out costs up to about 40 cents."""
     sheet = short_sheet(rng)
     del sheet.quotes["any"]
-    sheet.bills = [(day, cents // 2) for day, cents in sheet.bills]
+    sheet.bills = [(day, code, units // 2) for day, code, units in sheet.bills]
     for name in ["out", "direct"]:
         sheet.quotes[name].percent_fees = [f"{rng.uniform(10, 30):.1f}%"]
     taken = [quote.source for quote in sheet.quotes.values()] + [each[1] for each in sheet.holdings]

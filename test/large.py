@@ -17,7 +17,7 @@ def random_sheet(quote_count, bill_count, rng):
     for code in ["USD"] + FOREIGN[:3]:
         holdings.append((days_on(rng.randint(1, 10)), code, units_worth(9000, code)))
     bills = [
-        (days_on(rng.randint(4, 30)), round(rng.uniform(0.4, 1.6) * 200_000_00 / bill_count))
+        (days_on(rng.randint(4, 30)), "USD", round(rng.uniform(0.4, 1.6) * 200_000_00 / bill_count))
         for _ in range(bill_count)
     ]
     quotes = {}

@@ -10,7 +10,7 @@ from datetime import timedelta
 from fractions import Fraction
 from graphlib import CycleError, TopologicalSorter
 
-from sheets import open_days, worth
+from sheets import open_days, total, worth
 
 Deal = namedtuple("Deal", "quote day arrives low high rate")
 
@@ -33,7 +33,7 @@ def choices(sheet):
             Deal(quote, day, quote.settlement(day), *tier)
             for day in any_one_of if quote.settlement(day) in days for tier in quote.tiers()
         ]
-        for quote in sheet.quotes.values() if quote.source != "USD"
+        for quote in sheet.quotes.values() if sheet.may_sell(quote.source)
         for any_one_of in ([[day] for day in days] if quote.is_daily else [days])
     ]
     for choice in itertools.product(*options):
@@ -70,12 +70,10 @@ def program(sheet, deals):
         return [*map(receive, deals), *map(spend, deals), constant]
 
     def balance(code, by):
-        held = sum(units for day, each, units in sheet.holdings if each == code and day <= by)
-        owed = sum(cents for day, cents in sheet.bills if code == "USD" and day <= by)
         return row(
             lambda deal: int(deal.quote.target == code and deal.arrives <= by),
             lambda deal: -int(deal.quote.source == code and deal.day <= by),
-            held - owed,
+            total(sheet.holdings, code, by) - total(sheet.needs(), code, by),
         )
 
     def terms(deal):
@@ -92,7 +90,7 @@ def program(sheet, deals):
     cost = row(lambda deal: -worth(1, deal.quote.target), lambda deal: worth(1, deal.quote.source))
     limits = [each for deal in deals for each in terms(deal)]
     limits += [balance(deal.quote.source, deal.day) for deal in deals]
-    limits += [balance("USD", day) for day, _ in sheet.bills]
+    limits += [balance(code, day) for day, code, _ in sheet.needs()]
     return cost, limits
 
 

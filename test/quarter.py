@@ -32,7 +32,7 @@ def quarter_sheet(limited, rng):
     for code in codes:
         for day in range(rng.randint(0, 6), 91, 7):
             holdings.append((days_on(day), code, units_worth(rng.uniform(4000, 12000), code)))
-    bills = [(days_on(day), rng.randint(5_000_00, 18_000_00)) for day in range(4, 92, 3)]
+    bills = [(days_on(day), "USD", rng.randint(5_000_00, 18_000_00)) for day in range(4, 92, 3)]
     with_max, quotes = rng.sample(range(8), limited), {}
     for at, source in enumerate(codes * 2):
         is_direct = at < 3 or (at > 3 and rng.random() < 0.5)

@@ -2,11 +2,11 @@
 import datetime
 import itertools
 import re
-from collections import namedtuple
+from collections import Counter, namedtuple
 from fractions import Fraction
 from graphlib import TopologicalSorter
 
-from sheets import CURRENCIES, TODAY, is_open, open_days, show, unit, worth
+from sheets import CURRENCIES, TODAY, is_open, open_days, show, total, unit, worth
 
 Step = namedtuple("Step", "name source target day arrives spend receive shown_cost")
 
@@ -28,7 +28,7 @@ def read_steps(table):
 def balance(sheet, steps, code, by):
     """Bills aren't taken off."""
     return int(
-        sum(units for day, each, units in sheet.holdings if each == code and day <= by)
+        total(sheet.holdings, code, by)
         + sum(step.receive for step in steps if step.target == code and step.arrives <= by)
         - sum(step.spend for step in steps if step.source == code and step.day <= by)
     )
@@ -45,8 +45,9 @@ def check_steps(sheet, steps):
         for earlier in steps[:at]:
             assert earlier.name != step.name or (quote.is_daily and earlier.day != step.day), step
         assert (step.source, step.target) == (quote.source, quote.target), step
-        assert step.source != "USD" and step.day >= day and is_open(step.day), step
-        assert step.spend <= balance(sheet, steps[:at], step.source, step.day), step
+        assert sheet.may_sell(step.source) and step.day >= day and is_open(step.day), step
+        paid_out = total(sheet.bills, step.source, step.day - datetime.timedelta(1))
+        assert step.spend <= balance(sheet, steps[:at], step.source, step.day) - paid_out, step
         assert step.receive == quote.payout(step.spend) and step.receive > 0, step
         assert step.arrives == quote.settlement(step.day) <= sheet.last_due(), step
         day = step.day
@@ -66,7 +67,10 @@ def check_none_could_be_sooner(sheet, steps):
 
 
 def is_overdrawn(sheet, steps, code):
-    return any(balance(sheet, steps, code, step.day) < 0 for step in steps if step.source == code)
+    """Says whether any day ends with less than the currency's bills and reserves need."""
+    needs = [each for each in sheet.needs() if each[1] == code]
+    days = {step.day for step in steps if step.source == code} | {day for day, _, _ in needs}
+    return any(balance(sheet, steps, code, day) < total(needs, code, day) for day in days)
 
 
 def check_no_two_could_be_one(sheet, steps):
@@ -79,23 +83,28 @@ def check_no_two_could_be_one(sheet, steps):
 
 
 def check_bills(sheet, steps, table):
-    by_date = sorted((day, at, cents) for at, (day, cents) in enumerate(sheet.bills))
-    paid = 0
-    for row, (day, at, cents) in zip(table.splitlines()[1:], by_date, strict=True):
-        paid += cents
-        left = balance(sheet, steps, "USD", day) - paid
-        expected = f"{day} Supplier {at} {show(cents, 'USD')} {show(left, 'USD')}"
+    heading, *rows = table.splitlines()
+    is_in_dollars = all(code == "USD" for _, code, _ in sheet.bills)
+    assert heading.split()[3:] == (["Dollars", "left"] if is_in_dollars else ["Left"]), heading
+
+    by_date = sorted((day, at, code, units) for at, (day, code, units) in enumerate(sheet.bills))
+    paid = Counter()
+    for row, (day, at, code, units) in zip(rows, by_date, strict=True):
+        paid[code] += units
+        left = balance(sheet, steps, code, day) - paid[code]
+        expected = f"{day} Supplier {at} {show(units, code)} {show(left, code)}"
         assert left >= 0 and row.split() == expected.split(), (row, expected)
 
 
 def check_totals(sheet, steps, totals):
-    total = read_units(re.search(r"Total cost: (\S+) USD", totals)[1])
-    assert total == sum(step.shown_cost for step in steps)
-    assert abs(total - cost_of(steps)) <= Fraction(1, 2)
+    cost = read_units(re.search(r"Total cost: (\S+) USD", totals)[1])
+    assert cost == sum(step.shown_cost for step in steps)
+    assert abs(cost - cost_of(steps)) <= Fraction(1, 2)
     assert all(abs(step.shown_cost - cost_of([step])) <= 1 for step in steps)
 
     left = {code: balance(sheet, steps, code, datetime.date.max) for code in CURRENCIES}
-    left["USD"] -= sum(cents for _, cents in sheet.bills)
+    for _, code, units in sheet.bills:
+        left[code] -= units
     kept = " + ".join(show(units, code) for code, units in left.items() if units != 0)
     assert totals.startswith(f"Kept: {kept or 'nothing'}\n"), kept
 
@@ -105,6 +114,7 @@ def replay(sheet, printed):
     conversions, bills, totals = printed.split("\n\n")
     steps = list(read_steps(conversions))
     check_steps(sheet, steps)
+    assert not any(is_overdrawn(sheet, steps, code) for code in CURRENCIES), printed
     check_none_could_be_sooner(sheet, steps)
     check_no_two_could_be_one(sheet, steps)
     check_bills(sheet, steps, bills)

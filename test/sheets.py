@@ -119,6 +119,11 @@ class Quote:
         return [each for each in later if is_open(each)][self.lag]
 
 
+def total(entries, code, by):
+    """Adds up the holdings, bills or reserves in a currency, up to a day."""
+    return sum(units for day, each, units in entries if each == code and day <= by)
+
+
 def given(**terms):
     return [f"{word} {value}" for word, value in terms.items() if value]
 
@@ -126,11 +131,18 @@ def given(**terms):
 @dataclass
 class Sheet:
     holdings: list  # (day, currency, units)
-    bills: list  # (day, cents)
+    bills: list  # the same
     quotes: dict  # by name
+    reserves: tuple = ()  # (day, currency, units)
 
     def last_due(self):
-        return max(day for day, _ in self.bills)
+        return max(day for day, _, _ in self.bills)
+
+    def needs(self):
+        return [*self.bills, *self.reserves]
+
+    def may_sell(self, code):
+        return code != "USD" or any(each != "USD" for _, each, _ in self.needs())
 
     def text(self):
         lines = [f"today {TODAY}", f"holiday {HOLIDAY}"]
@@ -138,8 +150,9 @@ class Sheet:
             places, rate = CURRENCIES[code]
             lines.append(f"currency {code} decimals {places} worth {rate}")
         lines += [f"hold {show(units, code)} from {day}" for day, code, units in self.holdings]
-        for at, (day, cents) in enumerate(self.bills):
-            lines.append(f"bill {show(cents, 'USD')} due {day} Supplier {at}")
+        lines += [f"keep {show(units, code)} from {day}" for day, code, units in self.reserves]
+        for at, (day, code, units) in enumerate(self.bills):
+            lines.append(f"bill {show(units, code)} due {day} Supplier {at}")
         for name, quote in self.quotes.items():
             lines += quote.lines(name)
         return "\n".join(lines)
@@ -197,7 +210,7 @@ def short_sheet(rng):
         day = TODAY if rng.random() < 0.8 else days_on(rng.randint(1, 5))
         holdings.append((day, code, units_worth(rng.uniform(5000, 50000), code)))
     bills = [
-        (days_on(rng.randint(3, 10)), rng.randint(1_000_00, 22_000_00))
+        (days_on(rng.randint(3, 10)), "USD", rng.randint(1_000_00, 22_000_00))
         for _ in range(rng.randint(1, 3))
     ]
     quotes = {name: random_quote(rng, *pair, most_tiers=2) for name, pair in pairs.items()}
@@ -216,10 +229,33 @@ def short_daily_sheet(rng):
         for day, code in [(TODAY, start), (TODAY, other), (days_on(rng.randint(1, 6)), start)]
     ]
     bills = [
-        (days_on(rng.randint(3, 5)), rng.randint(1_000_00, 9_000_00)),
-        (days_on(6), rng.randint(5_000_00, 30_000_00)),
+        (days_on(rng.randint(3, 5)), "USD", rng.randint(1_000_00, 9_000_00)),
+        (days_on(6), "USD", rng.randint(5_000_00, 30_000_00)),
     ]
     return Sheet(holdings, bills, {"standing": standing, "once": once})
+
+
+def short_mixed_sheet(rng):
+    """`buy` pays a bill in another currency, and `any` may offer a round trip."""
+    start, owed, other = rng.sample(FOREIGN, 3)
+
+    def entry(first, last, code, low, high):
+        return days_on(rng.randint(first, last)), code, units_worth(rng.uniform(low, high), code)
+
+    pairs = {
+        "sell": (start, "USD"), "buy": ("USD", owed), "direct": (other, rng.choice([owed, "USD"])),
+        "any": rng.choice([(owed, "USD"), ("USD", start), (owed, start), (start, owed)]),
+    }
+    holdings = [entry(0, 0, code, 20000, 60000) for code in [start, other]]
+    holdings += [entry(0, 7, code, 2000, 20000) for code in ["USD", owed]]
+    bills = [entry(6, 10, owed, 5000, 30000)]
+    bills += [entry(3, 10, code, 1000, 15000) for code in rng.sample(["USD", "USD", start, owed], 2)]
+    reserves = [
+        entry(0 if code == start else 4, 6, code, 1000, 12000)
+        for code in rng.choices(["USD", start, owed], k=rng.randint(0, 2))
+    ]
+    quotes = {name: random_quote(rng, *pair, most_tiers=1) for name, pair in pairs.items()}
+    return Sheet(holdings, bills, quotes, reserves)
 
 
 def tally(cases):

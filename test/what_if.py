@@ -8,11 +8,13 @@ from functools import partial
 
 import model
 from replay import features, read_units, replay
-from sheets import short_sheet, tally
+from sheets import CURRENCIES, short_sheet, tally, total, worth
 
 SHORTFALL = re.compile(
     r"The bills can't be covered.\n"
-    r"By (\S+) you owe (\S+) USD, and only about (\S+) USD can arrive in time: (\S+) USD short.\n"
+    r"By (?P<day>\S+) you owe (?P<owed>\S+) (?P<code>\w+)( and must keep (?P<kept>\S+) (?P=code))?, "
+    r"and only about (?P<raised>\S+) (?P=code) can arrive in time: (?P<short>\S+) (?P=code) short.\n"
+    r"(?P<note>Note: a plan never converts out of a currency and back into it.\n)?"
     r"Note: a quote is one deal unless it's marked daily.\n"
 )
 
@@ -24,19 +26,24 @@ LAST_DIGIT = Fraction(1, 200)
 LAST_FRACTION = Fraction(1, 10)
 
 
-def owing(sheet, day, total):
-    """The same sheet with no later bills, and with this much due by this day in all."""
-    earlier = [(due, cents) for due, cents in sheet.bills if due < day]
-    return replace(sheet, bills=earlier + [(day, total - owed_by(earlier, day))])
+def owing(sheet, day, code, units):
+    """The same sheet with nothing needed later, and this much of a currency by this day in all."""
+    order = list(CURRENCIES).index
 
+    def only_earlier(entries):
+        return [
+            (due, each, amount) if (due, order(each)) < (day, order(code)) else (day, each, 0)
+            for due, each, amount in entries
+        ]
 
-def owed_by(bills, day):
-    return sum(cents for due, cents in bills if due <= day)
+    shorter = replace(sheet, bills=only_earlier(sheet.bills), reserves=only_earlier(sheet.reserves))
+    shorter.bills.append((day, code, units - total(shorter.needs(), code, day)))
+    return shorter
 
 
 def check_next_dollar(sheet, printed, tolerance):
     steps = replay(sheet, printed)
-    more = replace(sheet, bills=sheet.bills + [(sheet.last_due(), 100)])
+    more = replace(sheet, bills=sheet.bills + [(sheet.last_due(), "USD", 100)])
     answer = re.search(f"One more dollar by {sheet.last_due()} (.*)", printed)[1]
     if not model.has_plan(more):
         assert answer == "can't be had", printed
@@ -50,18 +57,25 @@ def check_next_dollar(sheet, printed, tolerance):
 
 
 def check_shortfall(sheet, printed):
-    date, *amounts = SHORTFALL.fullmatch(printed).groups()
-    day = datetime.date.fromisoformat(date)
-    owed, raised, short = (int(read_units(each)) for each in amounts)
-    assert day in dict(sheet.bills) and owed == owed_by(sheet.bills, day) == raised + short, printed
+    said = SHORTFALL.fullmatch(printed)
+    day, currency = datetime.date.fromisoformat(said["day"]), said["code"]
+    owed, kept, raised, short = (
+        int(read_units(said[name] or "0", currency)) for name in ["owed", "kept", "raised", "short"]
+    )
+    assert (day, currency) in [each[:2] for each in sheet.needs()], printed
+    assert (owed, kept) == (total(sheet.bills, currency, day), total(sheet.reserves, currency, day))
+    assert owed + kept == raised + short and bool(said["kept"]) == (kept > 0), printed
+    every_quote = [model.Deal(quote, *[None] * 5) for quote in sheet.quotes.values()]
+    assert bool(said["note"]) == (sheet.may_sell("USD") and model.has_round_trip(every_quote))
 
-    # The earlier bills can be paid and that much raised, but not what's owed, or over 25 cents more.
-    earlier = owed_by(sheet.bills, day - datetime.timedelta(1))
-    assert raised >= earlier and model.has_plan(owing(sheet, day, raised)), printed
-    assert not model.has_plan(owing(sheet, day, min(owed, raised + 26))), printed
+    # Those before can be met and that much raised, but not what's needed, or over 25 cents more.
+    earlier = total(sheet.needs(), currency, day - datetime.timedelta(1))
+    too_much = min(owed + kept, raised + 25 // worth(1, currency) + 1)
+    assert raised >= earlier and model.has_plan(owing(sheet, day, currency, raised)), printed
+    assert not model.has_plan(owing(sheet, day, currency, too_much)), printed
 
     # She can act on it: a smaller bill gets a plan, and then the dollars run out.
-    reduced = owing(sheet, day, raised)
+    reduced = owing(sheet, day, currency, raised)
     code, printed = reduced.run()
     assert code == 0, printed
     found = features(reduced, replay(reduced, printed))
@@ -72,18 +86,18 @@ def check_shortfall(sheet, printed):
 
 def overdrawn_sheet(rng):
     sheet = short_sheet(rng)
-    return replace(sheet, bills=[(day, cents * 4) for day, cents in sheet.bills])
+    return replace(sheet, bills=[(day, code, units * 4) for day, code, units in sheet.bills])
 
 
 def sheet_where_a_route_runs_out(rng):
     """The bill is within a dollar of all that the route of two steps can bring."""
     sheet = short_sheet(rng)
     day, route = sheet.last_due(), {name: sheet.quotes[name] for name in ["in", "out"]}
-    _, printed = replace(sheet, bills=[(day, 10 ** 12)], quotes=route).run()
-    most = int(read_units(SHORTFALL.fullmatch(printed)[3]))
+    _, printed = replace(sheet, bills=[(day, "USD", 10 ** 12)], quotes=route).run()
+    most = int(read_units(SHORTFALL.fullmatch(printed)["raised"]))
     sheet.quotes["direct"].percent_fees = ["5%"]
     del sheet.quotes["any"]
-    return replace(sheet, bills=[(day, max(0, most - rng.choice([0, 1, 50, 99, 100])))])
+    return replace(sheet, bills=[(day, "USD", max(0, most - rng.choice([0, 1, 50, 99, 100])))])
 
 
 def check(sheet, tolerance=LAST_DIGIT):

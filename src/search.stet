@@ -91,12 +91,54 @@ fn Search.new(sheet: Sheet, slots: [Slot], limits: Limits) -> Search {
 fn Search.explore(edit self, goal: Goal) -> Fraction? {
   counting = @network.with_counts()
   if not counting.counted.is_empty() {
-    if @dive() is none { return none }
-    if @has_deals and @best is none { @best = @plan_with_a_dollar_over() }
+    if @sheet.needs_other_currencies() { @try_one_way_plans(goal) }
+    if @best is none and not @seek_first_plan() { return none }
     @network = counting
   }
 
   @run(goal)
+}
+
+// Returns false if that has left nothing to explore.
+fn Search.seek_first_plan(edit self) -> Bool {
+  if @dive() is none { return false }
+  if @has_deals and @best is none { @best = @plan_with_a_dollar_over() }
+  true
+}
+
+// Where dollars can be sold, most currencies can go both ways, on any day. A dive through all of
+// that is slow, and finds out too late that it has come to need a round trip. So this starts from a
+// flow that has none, and dives briefly among just its slots, and then among its quotes'.
+fn Search.try_one_way_plans(edit self, goal: Goal) {
+  var scout = copy self
+  flows = scout.one_way_flows() else return
+  (used, quotes) = (flows.map(flow => scout.network.slots[flow.slot]), quotes_of(flows))
+  @try_among(used, Limits { ..@limits, branches: @limits.branches.ceil_div(10) })
+
+  more = scout.network.slots.filter(slot => quotes.has(slot.quote))
+  if more.size > used.size and not @has_reached(goal) { @try_among(more, @limits) }
+}
+
+fn Search.try_among(edit self, slots: [Slot], limits: Limits) {
+  var other = Search(@sheet, slots, limits)
+  _ = other.seek_first_plan()
+  if other.best is some(best) { @record(best.steps, best.unrounded) }
+}
+
+// Takes the best branch until the flow has no round trip, and makes no deal on several days.
+fn Search.one_way_flows(edit self) -> List<Flow>? {
+  var current = try @network.relax()
+  loop {
+    flows = current.flows()
+    branches: List<Branch> = match in_feeding_order(@sheet, flows) {
+      :cycle(quotes) => quotes.map(quote => @closing(current, quote))
+      :sorted(_) =>
+        (day_splits(current, flows) else return flows).map(split => Branch.windows([split]))
+    }
+
+    children = branches.filter_map(branch => @follow(current, branch))
+    current = try largest(children, child => child.bound())
+  }
 }
 
 // Some plan matters more than a better one, so this may do more work.
@@ -138,7 +180,7 @@ fn Search.run(edit self, goal: Goal) -> Fraction? {
       return waiting.peek()?.bound()
     }
 
-    branches = @examine(current)
+    branches = @examine(current, goal)
     if not @is_promising(current) { continue }
     tried += branches.size
     var children = branches.filter_map(branch => @follow(current, branch))
@@ -174,7 +216,7 @@ fn Search.target(self, best: Best) -> Fraction {
 
 // Returns branches that between them keep every plan but not this flow. If the flow's only fault is
 // its fractions, it also tries rounding them.
-fn Search.examine(edit self, current: Relaxation) -> List<Branch> {
+fn Search.examine(edit self, current: Relaxation, goal: Goal) -> List<Branch> {
   flows = current.flows()
 
   // A round trip goes first, since it's ruled out whatever its tiers and days turn out to be.
@@ -183,7 +225,12 @@ fn Search.examine(edit self, current: Relaxation) -> List<Branch> {
     :sorted(quotes) => {
       blends = flows.filter(flow => @is_blend(current, flow))
       if @count_branches(current, blends) is some(branches) { return branches }
-      splits = @blend_splits(current, flows, blends)
+
+      // A dive that leaves days till last can come to need one deal for several paydays.
+      is_day_first = goal is :any_deals and @sheet.needs_other_currencies()
+      splits = (if is_day_first { day_splits(current, flows) } else { none })
+        else @tier_splits(current, blends)
+        else day_splits(current, flows)
         else @round(current, quotes.flat_map(at => flows.filter(flow => flow.quote == at)))
       splits.map(((slot, window)) => Branch.windows(@network.largest_first(current, slot, window)))
     }
@@ -225,23 +272,17 @@ fn Search.closing(self, current: Relaxation, quote: Int) -> Branch {
   :windows(changes)
 }
 
-// Splits the most valuable flow that blends tiers, or else one that blends days.
-fn Search.blend_splits(
-  self,
-  current: Relaxation,
-  flows: [Flow],
-  blends: [Flow],
-) -> List<(Int, Window)>? {
-  if largest(blends, flow => @worth_of(flow, flow.receive)) is some(flow) {
-    window = current.windows[flow.slot]
-    tiers = @sheet.quotes[flow.quote].tiers
-    end = tiers.first_where(tier => tier.low <= flow.blend.low <= tier.high)?.high else 0
-    return [
-      (flow.slot, Window { ..window, high: end }),
-      (flow.slot, Window { ..window, low: end + 1 }),
-    ]
-  }
+// Splits the most valuable flow that blends tiers.
+fn Search.tier_splits(self, current: Relaxation, blends: [Flow]) -> List<(Int, Window)>? {
+  flow = try largest(blends, each => @worth_of(each, each.receive))
+  window = current.windows[flow.slot]
+  tiers = @sheet.quotes[flow.quote].tiers
+  end = tiers.first_where(tier => tier.low <= flow.blend.low <= tier.high)?.high else 0
+  [(flow.slot, Window { ..window, high: end }), (flow.slot, Window { ..window, low: end + 1 })]
+}
 
+// Splits a flow that blends days.
+fn day_splits(current: Relaxation, flows: [Flow]) -> List<(Int, Window)>? {
   flow = try flows.first_where(each => each.blend.first_day < each.blend.last_day)
   window = current.windows[flow.slot]
   middle = (flow.blend.first_day + flow.blend.last_day).floor_div(2)
@@ -251,9 +292,11 @@ fn Search.blend_splits(
   ]
 }
 
+fn quotes_of(flows: [Flow]) -> List<Int> { Set.of(flows.map(flow => Int(flow.quote))).keys() }
+
 // Sorts the quotes so that each follows those that feed it, or finds some that make a round trip.
 fn in_feeding_order(sheet: Sheet, flows: [Flow]) -> graph.SortResult<Int> {
-  used = Set.of(flows.map(flow => Int(flow.quote))).keys()
+  used = quotes_of(flows)
   edges = used.flat_map(later => {
     feeders = used.filter(earlier => sheet.quotes[earlier].to == sheet.quotes[later].from)
     feeders.map(earlier => (later, earlier))

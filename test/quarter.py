@@ -25,9 +25,9 @@ def daily_quote(rng, source, target, has_max):
     return quote
 
 
-def quarter_sheet(limited, rng):
+def quarter_sheet(limited, rng, codes=None):
     """Weekly income in four currencies, 30 bills and eight quotes, of which so many have a max."""
-    codes = rng.sample(FOREIGN, 4)
+    codes = codes or rng.sample(FOREIGN, 4)
     holdings = [(TODAY, code, units_worth(rng.uniform(10000, 20000), code)) for code in codes]
     for code in codes:
         for day in range(rng.randint(0, 6), 91, 7):
@@ -41,9 +41,9 @@ def quarter_sheet(limited, rng):
     return Sheet(holdings, bills, quotes)
 
 
-def with_small_limits(limited, rng):
+def with_small_limits(limited, rng, codes=None):
     """Each max is so low that its quote may be used on most days."""
-    sheet = quarter_sheet(limited, rng)
+    sheet = quarter_sheet(limited, rng, codes)
     for quote in sheet.quotes.values():
         if quote.most:
             quote.least, quote.most = None, units_worth(rng.uniform(1000, 2500), quote.source)

@@ -1,0 +1,51 @@
+#!/usr/bin/env python3
+"""Like quarter.py, with bills and reserves in other currencies, and quotes that sell dollars."""
+import random
+
+from quarter import check, daily_quote, quarter_sheet, with_small_limits
+from sheets import FOREIGN, days_on, tally, units_worth
+
+
+def with_payroll(draw, limited, rng):
+    """Adds fortnightly peso payroll, three euro bills, two reserves and two ways to sell dollars."""
+    def entry(day, code, low, high):
+        return days_on(day), code, units_worth(rng.uniform(low, high), code)
+
+    codes = ["ARS", "EUR"] + rng.sample(FOREIGN[2:], 2)
+    sheet = draw(limited, rng, rng.sample(codes, 4))
+    payroll = rng.uniform(4000, 20000)
+    sheet.bills = [(day, code, cents * 2 // 3) for day, code, cents in sheet.bills]
+    sheet.bills += [entry(day, "ARS", payroll, payroll) for day in range(7, 92, 14)]
+    sheet.bills += [entry(rng.randint(day, day + 20), "EUR", 3000, 30000) for day in (10, 40, 70)]
+    sheet.reserves = [entry(0, "ARS", 1000, 5000), entry(rng.randint(7, 60), "USD", 2000, 10000)]
+    for code in ["ARS", "EUR"]:
+        sheet.quotes[f"buy-{code}"] = daily_quote(rng, "USD", code, rng.random() < 0.5)
+    return sheet
+
+
+def tempted_by_a_round_trip(_):
+    """A dive through all the slots comes to need a round trip."""
+    return with_payroll(quarter_sheet, 2, random.Random(14))
+
+
+def slow_to_branch(_):
+    """A dive through all the slots runs out of work within a hundred branches."""
+    return with_payroll(with_small_limits, 0, random.Random(49))
+
+
+def sells_dollars_once(_):
+    """The best flow spreads one deal over several paydays."""
+    sheet = with_payroll(quarter_sheet, 8, random.Random(2010))
+    for name in ["buy-ARS", "buy-EUR"]:
+        sheet.quotes[name].is_daily, sheet.quotes[name].most = False, None
+    return sheet
+
+
+def with_limits(rng):
+    return with_payroll(with_small_limits, 4, rng)
+
+
+if __name__ == "__main__":
+    draws = [tempted_by_a_round_trip, slow_to_branch, sells_dollars_once, with_limits]
+    seen = tally([(draw, check) for draw in draws])
+    assert min(seen.values()) >= 1, seen

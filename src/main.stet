@@ -97,7 +97,7 @@ fn advise(sheet: Sheet, options: Options) -> Ending {
       io.write_stdout(report.not_covered(sheet, what_if.shortfall(sheet, limits)))
       :not_covered
     }
-    :undecided => {
+    :undecided(_) => {
       io.write_stdout("The search stopped before it found a plan or ruled one out. ")
       io.write_stdout("A higher --effort searches longer.\n")
       :undecided

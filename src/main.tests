@@ -229,13 +229,26 @@ test "a shortfall says that a quote is one deal" with scenarios {
   })
 }
 
+const unsure = what_if.Shortfall {
+  day: 20_896,
+  currency: 0,
+  owed: 5000_00,
+  raised: 800_00,
+  is_sure: false,
+}
+
 test "so does a shortfall of no sure size, unless every quote is daily" {
-  headline = "The bills can't be covered.\n"
+  headline = """
+    The bills can't be covered.
+    By 2027-03-19 you're at least 4,200.00 USD short. It may be more, or sooner.
+
+    """
   other = "quote other ARS to USD\nrate 1500 ARS per USD\nsettles T+0"
-  expect report.not_covered(reader.read(two_visits), none) == headline + one_deal
-  expect report.not_covered(reader.read(two_visits + "daily"), none) == headline
-  expect report.not_covered(reader.read("{two_visits}daily\n{other}"), none) == headline + one_deal
-  expect report.not_covered(reader.read(pesos + "bill 1 USD due 2027-01-15 A"), none) == headline
+  expect report.not_covered(reader.read(two_visits), unsure) == headline + one_deal
+  expect report.not_covered(reader.read(two_visits + "daily"), unsure) == headline
+  expect report.not_covered(reader.read("{two_visits}daily\n{other}"), unsure)
+    == headline + one_deal
+  expect report.not_covered(reader.read(pesos + "bill 1 USD due 2027-01-15 A"), unsure) == headline
 }
 
 test "a daily quote is used again when more money has come in" with scenarios {
@@ -472,7 +485,7 @@ test "that's said just if another currency is needed, and the quotes lead out of
       text.add("\nquote q{at} {pair}\nrate 1 {pair.replace("to", "per")}\nsettles T+0")
     }
 
-    expect report.not_covered(reader.read(text), none).contains("and back into it") == is_noted
+    expect report.not_covered(reader.read(text), unsure).contains("and back into it") == is_noted
   }
 }
 
@@ -585,6 +598,37 @@ test "a reserve after the last due date is a mistake" with scenarios {
   stderr = "cheapest-way: line 5: this reserve starts after the last due date, 2027-01-15\n"
   with_tool(() => {
     expect run_command("", input: input) == CommandResult { exit_code: 2, stderr }
+  })
+}
+
+test "a shortfall that the search isn't sure of is the least that's missing" with scenarios {
+  // It takes both quotes and both fees, but a flow pays only half of the second.
+  input = """
+    today 2027-01-08
+    currency EUR decimals 2 worth 1 USD per EUR
+    hold 1,000 EUR
+    hold 1,000 EUR from 2027-01-11
+    bill 1,005 USD due 2027-01-08 Acme
+    bill 1 USD due 2027-01-11 Bolt
+    quote one EUR to USD
+      rate 1 USD per EUR
+      fee 10 USD
+      max 600 EUR
+      settles T+0
+    quote two EUR to USD
+      rate 1 USD per EUR
+      fee 10 USD
+      max 800 EUR
+      settles T+0
+    """
+  stdout = """
+    The bills can't be covered.
+    By 2027-01-08 you're at least 20.00 USD short. It may be more, or sooner.
+    {one_deal}
+    """
+  with_tool(() => {
+    expect run_command("--effort 1", input: input) == CommandResult { exit_code: 1, stdout }
+    expect run_command("", input: input).stdout.contains(": 25.00 USD short.")
   })
 }
 

@@ -35,9 +35,8 @@ pub fn too_plentiful(currency: Currency) -> Text {
   "at these rates there could be more than the largest amount, {currency.show(max_amount)}"
 }
 
-pub fn not_covered(sheet: Sheet, shortfall: Shortfall?) -> Text {
-  var text = "The bills can't be covered.\n"
-  if shortfall is some(gap) { text.add(short_by(sheet, gap)) }
+pub fn not_covered(sheet: Sheet, shortfall: Shortfall) -> Text {
+  var text = "The bills can't be covered.\n" + short_by(sheet, shortfall)
   if sheet.needs_other_currencies() and offers_round_trip(sheet) {
     text.add("Note: a plan never converts out of a currency and back into it.\n")
   }
@@ -56,10 +55,15 @@ fn offers_round_trip(sheet: Sheet) -> Bool {
 
 fn short_by(sheet: Sheet, gap: Shortfall) -> Text {
   unit = sheet.currencies[gap.currency]
+  (day, missing) = (date(gap.day), unit.show(gap.missing()))
+  if not gap.is_sure {
+    return "By {day} you're at least {missing} short. It may be more, or sooner.\n"
+  }
+
   var needed = "you owe {unit.show(gap.owed)}"
   if gap.reserved is some(units) { needed.add(" and must keep {unit.show(units)}") }
   raised = "only about {unit.show(gap.raised)} can arrive in time"
-  "By {date(gap.day)} {needed}, and {raised}: {unit.show(gap.missing())} short.\n"
+  "By {day} {needed}, and {raised}: {missing} short.\n"
 }
 
 pub fn plan_text(sheet: Sheet, found: Found, next: NextDollar) -> Text {

@@ -27,7 +27,11 @@ pub data Limits {
 // much cheaper a plan might be, if the search gave up.
 pub data Found { plan: Plan, cost: Fraction, unrounded_cost: Fraction, doubt: Fraction? }
 
-pub type Outcome = found(Found) | impossible | undecided
+// A search that's undecided still knows a cost that no plan is below.
+pub type Outcome = found(Found) | impossible | undecided(Fraction)
+
+// Whether there's any plan.
+pub type Prospect = possible | impossible | undecided
 
 // `unrounded` is the most that was gained by any flow that could be rounded to a plan.
 data Best { steps: List<Step>, gain: Fraction, unrounded: Fraction }
@@ -58,7 +62,12 @@ pub fn cheapest_among(sheet: Sheet, slots: [Slot], limits: Limits) -> Outcome {
 
   var search = Search(sheet, slots, limits)
   unexplored = search.explore(:cheapest_plan)
-  var best = copy search.best else return if unexplored is none { :impossible } else { :undecided }
+  var best = copy search.best
+    else return if unexplored is some(bound) {
+      :undecided(bound.times_int(-1))
+    } else {
+      :impossible
+    }
 
   // If the search stopped early, making one deal of two can save a fee.
   steps = timetable.arrange(sheet, best.steps)
@@ -73,10 +82,30 @@ pub fn cheapest_among(sheet: Sheet, slots: [Slot], limits: Limits) -> Outcome {
   })
 }
 
-// Returns false just if `cheapest` would find that there's no plan, but stops at the first one.
-pub fn may_have_plan(sheet: Sheet, limits: Limits) -> Bool {
+// This is as far as `cheapest` would get, but stops at the first plan.
+pub fn prospect(sheet: Sheet, limits: Limits) -> Prospect {
   var search = Search(sheet, reach.slots(sheet), limits)
-  search.explore(:any_plan) is not none or search.best is not none
+  unexplored = search.explore(:any_plan)
+  if search.best is not none {
+    :possible
+  } else if unexplored is none {
+    :impossible
+  } else {
+    :undecided
+  }
+}
+
+// Returns a cost that no plan is below, or none if there's no plan.
+pub fn Outcome.least_cost(self) -> Fraction? {
+  match self {
+    :found(found) => if found.doubt is some(doubt) {
+      found.cost.minus(doubt)
+    } else {
+      found.unrounded_cost
+    }
+    :undecided(cost) => cost
+    :impossible => none
+  }
 }
 
 fn Search.new(sheet: Sheet, slots: [Slot], limits: Limits) -> Search {

@@ -24,7 +24,7 @@ fn expect_as_good_as_any_plan(sheet: Sheet) -> Int {
   for branches in [1, 3, 6] {
     match cheapest(sheet, Limits { branches, rounding_cents: 0 }) {
       :found(early) => expect sixths(early.cost.minus(early.doubt else whole(0))) <= least
-      :undecided => {}
+      :undecided(cost) => expect sixths(cost) <= least
       :impossible => panic("a plan was ruled out")
     }
   }
@@ -82,7 +82,7 @@ fn expect_as_good_as_by_day(sheet: Sheet) -> Int? {
       if found.doubt is none { found.plan.steps.size } else { none }
     }
     :impossible => if least is none { 0 } else { panic("a plan was ruled out") }
-    :undecided => none
+    :undecided(_) => none
   }
 }
 

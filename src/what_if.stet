@@ -1,9 +1,9 @@
 // Questions that are answered by planning again with other bills.
 import ./calendar { Day }
 import ./fraction { Fraction, whole }
-import ./plan
+import ./plan { Step }
 import ./quotes { CurrencyId }
-import ./search { Found, Limits }
+import ./search { Found, Limits, Outcome, Prospect }
 import ./sheet { Bill, Reserve, Sheet, dollar }
 
 const cents_in_a_dollar = 100
@@ -26,7 +26,7 @@ pub fn next_dollar(sheet: Sheet, found: Found, limits: Limits) -> NextDollar {
   match search.cheapest(Sheet { ..sheet, bills: sheet.bills + [extra] }, limits) {
     :found(more) if more.doubt is none =>
       :costs(added_cost(found, more).plus(whole(cents_in_a_dollar)))
-    :found(_) | :undecided => :unknown
+    :found(_) | :undecided(_) => :unknown
     :impossible => :impossible
   }
 }
@@ -38,68 +38,126 @@ fn added_cost(found: Found, more: Found) -> Fraction {
   if difference.sign() < 0 { whole(0) } else { difference }
 }
 
-// The amounts are in the currency's minor units.
+// The amounts are in the currency's minor units. `raised` is the most that was found for it, with
+// all that comes before met. If the search isn't sure, it's instead an amount that no plan exceeds.
 pub data Shortfall {
   day: Day,
   currency: CurrencyId,
   owed: i128,              // all its bills by then
   reserved: i128? = none,  // all its reserves by then, if it has any
-  raised: i128,            // the most that was found for them, with all that comes before met
+  raised: i128,
+  is_sure: Bool = true,
 }
 
 pub fn Shortfall.missing(self) -> i128 { @owed + (@reserved else 0) - @raised }
 
-// For a sheet whose bills can't be covered, returns the first date and currency that can't be met.
-// Returns none if a search stopped before it could tell.
-pub fn shortfall(sheet: Sheet, limits: Limits) -> Shortfall? {
-  deadlines = Set.of(
-    sheet.bills.map(bill => (bill.due, bill.currency))
-      + sheet.reserves.map(each => (each.day, each.currency))
+// A currency's bills and reserves of one date. Deadlines are taken in this tuple's order.
+type Deadline = (Day, CurrencyId)
+
+// For a sheet whose bills can't be covered, returns the first date and currency that can't be met,
+// or the first that a search could rule out.
+pub fn shortfall(sheet: Sheet, limits: Limits) -> Shortfall {
+  of_bills = sheet.bills.map(bill => (bill.due, bill.currency))
+  of_reserves = sheet.reserves.map(each => (each.day, each.currency))
+  deadlines = Set.of(of_bills + of_reserves).keys().sorted()
+  (met, ruled_out) = narrow_down(sheet, deadlines, limits)
+  for at in reverse met..=ruled_out {
+    deadline = deadlines[at]
+    outcome = raise_most(sheet, deadline, deadline, limits)
+    match outcome {
+      :found(most) if most.doubt is none => return gap_after(sheet, deadline, most.plan.steps)
+      // If some that come before can't be met, this one mustn't be blamed for their money too.
+      :undecided(_) if at > met =>
+        return least_gap(sheet, deadline, raise_most(sheet, deadline, deadlines[met], limits))
+      :found(_) | :undecided(_) => return least_gap(sheet, deadline, outcome)
+      :impossible => {}  // That rules out the deadline before.
+    }
+  }
+
+  panic("the deadlines that have a plan aren't ruled out")
+}
+
+// Returns how many of the first deadlines have a plan, and the position of the first that's ruled
+// out. Any between them are undecided. The last is known to be ruled out.
+fn narrow_down(sheet: Sheet, deadlines: [Deadline], limits: Limits) -> (Int, Int) {
+  var known = Map.of_pairs([(deadlines[deadlines.size - 1], Prospect.impossible)])
+  first = deadlines[..deadlines.size - 1].partition_point(
+    each => prospect(sheet, each, edit known, limits) is not :impossible
   )
-    .keys()
-    .sorted()
-  met = deadlines[..deadlines.size - 1].partition_point(each => may_be_met(sheet, each, limits))
-  (day, currency) = deadlines[met]
+
+  // This searches again only if a search above was undecided, and so may have passed an earlier
+  // one.
+  met = deadlines[..first].partition_point(
+    each => prospect(sheet, each, edit known, limits) is :possible
+  )
+  (
+    met,
+    deadlines.find_where(each => known.get(each) is some(:impossible))
+      else panic("the last is ruled out"),
+  )
+}
+
+// Says whether a deadline can be met along with all those before.
+fn prospect(
+  sheet: Sheet,
+  deadline: Deadline,
+  edit known: Map<Deadline, Prospect>,
+  limits: Limits,
+) -> Prospect {
+  if known.any((other, found) => other >= deadline and found is :possible) { return :possible }
+  (day, currency) = deadline
+  known.get_or_insert_by(
+    deadline,
+    () => search.prospect(cut_short(sheet, day, (day, currency + 1)), limits),
+  )
+}
+
+// Searches for the most of a deadline's currency by its day, while meeting those before `waived`.
+fn raise_most(sheet: Sheet, deadline: Deadline, waived: Deadline, limits: Limits) -> Outcome {
+  (day, currency) = deadline
 
   // If only one currency is worth anything, the cheapest plan is the one that brings the most of
   // it.
-  var for_one = cut_before(sheet, day, currency)
+  var for_one = cut_short(sheet, day, waived)
   for at, edit other in for_one.currencies {
     if at != currency { other.worth = whole(0) }
   }
 
-  :found(most) = search.cheapest(for_one, limits) else return none
+  search.cheapest(for_one, limits)
+}
 
+fn gap_after(sheet: Sheet, deadline: Deadline, steps: [Step]) -> Shortfall {
+  (day, currency) = deadline
   has_reserve = sheet.reserves.any(each => each.currency == currency and each.day <= day)
-  gap = Shortfall {
+  Shortfall {
     day,
     currency,
     owed: plan.due_by(sheet, currency, day),
     reserved: if has_reserve { plan.reserved_by(sheet, currency, day) } else { none },
-    raised: plan.balance(sheet, most.plan.steps, currency, day),
+    raised: plan.balance(sheet, steps, currency, day),
   }
-
-  if most.doubt is none and gap.missing() > 0 { gap } else { none }
 }
 
-// A search that stops early doesn't rule its date out. If that date can't be met after all, the
-// search for the most money finds no plan, so no later date is named in its place.
-fn may_be_met(sheet: Sheet, deadline: (Day, CurrencyId), limits: Limits) -> Bool {
-  (day, currency) = deadline
-  search.may_have_plan(cut_before(sheet, day, currency + 1), limits)
+// Supposes that steps could bring all that `raise_most` couldn't rule out. The deadline itself has
+// been ruled out, so a minor unit is missing even so.
+fn least_gap(sheet: Sheet, deadline: Deadline, most: Outcome) -> Shortfall {
+  gap = gap_after(sheet, deadline, [])
+  cost = most.least_cost() else panic("the deadlines that have a plan aren't ruled out")
+  units = cost.times_int(-1).over(sheet.currencies[gap.currency].worth).rounded(:floor)
+  brought = units.to_i128() else panic("no deal brings more than the largest amount")
+  Shortfall { ..gap, raised: gap.raised + min(brought, gap.missing() - 1), is_sure: false }
 }
 
-// Ends the sheet on this day, and waives all but what comes before this currency on it. What's
-// waived stays with an amount of 0, so that a plan may still take until that day, and sell dollars
-// if it could before.
-fn cut_before(sheet: Sheet, day: Day, currency: CurrencyId) -> Sheet {
+// Ends the sheet on a day, and waives all from a deadline on. What's waived stays with an amount of
+// 0, so that a plan may still take until that day, and sell dollars if it could before.
+fn cut_short(sheet: Sheet, day: Day, waived: Deadline) -> Sheet {
   var shorter = copy sheet
   for edit bill in shorter.bills {
-    if (bill.due, bill.currency) >= (day, currency) { bill = Bill { ..bill, amount: 0, due: day } }
+    if (bill.due, bill.currency) >= waived { bill = Bill { ..bill, amount: 0, due: day } }
   }
 
   for edit each in shorter.reserves {
-    if (each.day, each.currency) >= (day, currency) { each = Reserve { ..each, amount: 0, day } }
+    if (each.day, each.currency) >= waived { each = Reserve { ..each, amount: 0, day } }
   }
 
   shorter

@@ -170,10 +170,16 @@ fn needs(sheet: Sheet) -> List<Bill> {
   })
 }
 
-// Says whether this much in all can be there for a currency by a day, once those before are met.
-fn can_raise(sheet: Sheet, day: Day, currency: CurrencyId, total: Int) -> Bool {
-  var bills =
-    needs(sheet).filter(bill => bill.due < day or (bill.due == day and bill.currency < currency))
+// Says whether this much in all can be there for a currency by a day, once those before are met, or
+// just those before `waived`.
+fn can_raise(
+  sheet: Sheet,
+  day: Day,
+  currency: CurrencyId,
+  total: Int,
+  waived: Deadline? = none,
+) -> Bool {
+  var bills = needs(sheet).filter(bill => (bill.due, bill.currency) < (waived else (day, currency)))
   rest = total - bills.filter(bill => bill.currency == currency).sum(bill => Int(bill.amount))
   bills.push(Bill { name: "the rest", currency, amount: rest, due: day })
 
@@ -182,14 +188,17 @@ fn can_raise(sheet: Sheet, day: Day, currency: CurrencyId, total: Int) -> Bool {
   least_cost(Sheet { ..sheet, bills, reserves: [] }) is not none
 }
 
-// Returns true if a shortfall was named.
-fn expect_true_shortfall(sheet: Sheet, branches: Int) -> Bool {
-  if search.cheapest(sheet, Limits { branches }) is not :impossible { return false }
-  gap = shortfall(sheet, Limits { branches }) else {
-    expect branches < search.usual_branches
-    return false
-  }
+fn first_unmet(sheet: Sheet) -> Deadline? {
+  needs(sheet).map(bill => (bill.due, bill.currency)).sorted().first_where(((day, currency)) => {
+    so_far = needs(sheet).filter(bill => bill.currency == currency and bill.due <= day)
+    not can_raise(sheet, day, currency, so_far.sum(bill => Int(bill.amount)))
+  })
+}
 
+// Returns whether the search was sure of the shortfall, if there is one.
+fn expect_true_shortfall(sheet: Sheet, branches: Int) -> Bool? {
+  if search.cheapest(sheet, Limits { branches }) is not :impossible { return none }
+  gap = shortfall(sheet, Limits { branches })
   Shortfall { day, currency, .. } = gap
   so_far = needs(sheet).filter(bill => bill.currency == currency and bill.due <= day)
   (reserves, bills) =
@@ -197,6 +206,17 @@ fn expect_true_shortfall(sheet: Sheet, branches: Int) -> Bool {
   expect so_far.any(bill => bill.due == day)
   expect gap.owed == bills.sum(bill => bill.amount)
   expect gap.reserved == if reserves.is_empty() { none } else { reserves.sum(bill => bill.amount) }
+
+  expect gap.missing() > 0
+  if not gap.is_sure {
+    expect branches < search.usual_branches
+    expect not can_raise(sheet, day, currency, Int(gap.raised) + 1)
+
+    // If it's really sooner, that doesn't make the sum any larger than what's missing on this day.
+    first = first_unmet(sheet)
+    expect gap.missing() == 1 or not can_raise(sheet, day, currency, Int(gap.raised) + 1, first)
+    return false
+  }
 
   over_25_cents = 6 * 25 / sixths(sheet.currencies[currency].worth) + 1
   expect can_raise(sheet, day, currency, Int(gap.raised))
@@ -212,7 +232,7 @@ test "a shortfall is real and is the first, even if the search is cut short" {
     1500,
     seed => expect_true_shortfall(random_sheet(seed, 1 + seed % 3 * 10), branches),
   )
-  expect named.count(it => it) > 200
+  expect named.count(it => it == true) > 200
 }
 
 test "so is a shortfall with daily quotes" {
@@ -222,7 +242,7 @@ test "so is a shortfall with daily quotes" {
     600,
     seed => expect_true_shortfall(daily_sheet(seed, 1 + seed % 3 * 10), branches),
   )
-  expect named.count(it => it) > 100
+  expect named.count(it => it == true) > 100
 }
 
 test "so is a shortfall in any currency, with reserves" {
@@ -232,7 +252,7 @@ test "so is a shortfall in any currency, with reserves" {
     1000,
     seed => expect_true_shortfall(mixed_sheet(seed, 1 + seed / 3 % 3 * 10), branches),
   )
-  expect named.count(it => it) > 100
+  expect named.count(it => it == true) > 100
 }
 
 test "a date isn't blamed just because the search for it was cut short" {
@@ -252,7 +272,58 @@ test "a date isn't blamed just because the search for it was cut short" {
       max 4 AAA
       settles T+0
     """)
-  expect shortfall(sheet, Limits { branches: 1 }) is none
+  expect shortfall(sheet, Limits { branches: 1 })
+    == Shortfall { day: sheet.today + 1, currency: dollar, owed: 26, raised: 8, is_sure: false }
   expect shortfall(sheet, Limits {})
     == Shortfall { day: sheet.today + 1, currency: dollar, owed: 26, raised: 8 }
+}
+
+test "a search that's cut short names the earliest date that it can, and no more than is missing" {
+  set_time_limit(120s)
+  var unsure = 0, too_late = 0
+  for seed in 0..4000 {
+    (sheet, limits) = (mixed_sheet(seed, 1 + seed / 3 % 3 * 10), Limits { branches: 1 })
+    is_sure = expect_true_shortfall(sheet, limits.branches) else continue
+    gap = shortfall(sheet, limits)
+    (day, currency) = first_unmet(sheet) else panic("the bills can't be covered")
+    if not is_sure { unsure += 1 }
+    if (gap.day, gap.currency) != (day, currency) {
+      too_late += 1
+      expect search.prospect(cut_short(sheet, day, (day, currency + 1)), limits) is :undecided
+    }
+  }
+
+  expect unsure > 100 and too_late > 3
+}
+
+test "an undecided date doesn't hide an earlier one that's ruled out" {
+  // Only `now` is in time for Acme, and 9 EUR is too few for it. With more bills, a short
+  // search is spent on the larger deals, until the last bill is plainly too much.
+  sheet = reader.read("""
+    today 2027-01-04
+    currency EUR decimals 0 worth 1 EUR per USD
+    currency GBP decimals 0 worth 1 GBP per USD
+    hold 9 EUR
+    hold 9,000 GBP
+    bill 5 USD due 2027-01-04 Acme
+    bill 1,000 USD due 2027-01-05 Bolt
+    bill 1,000 USD due 2027-01-06 Cog
+    bill 90,000 USD due 2027-01-07 Dart
+    quote now EUR to USD
+      rate 1 EUR per USD
+      min 10 EUR
+      settles T+0
+    quote slow GBP to USD
+      rate 1 GBP per USD
+      fee 10 USD
+      settles T+1
+    quote feed GBP to EUR
+      rate 0.9 EUR per GBP
+      settles T+5
+    """)
+  limits = Limits { branches: 2 }
+  expect search.prospect(cut_short(sheet, sheet.today + 1, (sheet.today + 1, 1)), limits)
+    is :undecided
+  expect shortfall(sheet, limits)
+    == Shortfall { day: sheet.today, currency: dollar, owed: 5_00, raised: 0, is_sure: false }
 }

@@ -21,6 +21,8 @@ pub data Limits {
   branches: Int = usual_branches,
   // The search doesn't try to win back a loss to rounding of up to this many cents.
   rounding_cents: Size = 25,
+  // Nor, within that, does it look for flows that beat a rounded one by this many cents or less.
+  near_enough: Fraction = whole(0),
 }
 
 // The amounts are in US cents. `unrounded_cost` leaves out what's lost to rounding. `doubt` is how
@@ -337,6 +339,7 @@ fn in_feeding_order(sheet: Sheet, flows: [Flow]) -> graph.SortResult<Int> {
 // Records a plan that's near this flow, and splits the amount that loses most when it's rounded.
 fn Search.round(edit self, current: Relaxation, flows: [Flow]) -> List<(Int, Window)> {
   @has_deals = true
+  unrounded = current.bound().plus(@limits.near_enough)
   var floored = List<Step>(), losses = List<(Int, Step, Fraction)>()
   for flow in flows {
     step = rounding.floored(@sheet, current, flow)
@@ -346,12 +349,12 @@ fn Search.round(edit self, current: Relaxation, flows: [Flow]) -> List<(Int, Win
   }
 
   (slot, step, _) = largest(losses, ((_, _, loss)) => loss) else {
-    @record(floored, current.bound())
+    @record(floored, unrounded)
     return []
   }
 
   if rounding.whole_steps(@sheet, edit @network, current, flows) is some(steps) {
-    @record(steps, current.bound())
+    @record(steps, unrounded)
   }
 
   window = current.windows[slot]

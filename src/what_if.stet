@@ -3,6 +3,7 @@ import ./calendar { Day }
 import ./fraction { Fraction, whole }
 import ./plan { Step }
 import ./quotes { CurrencyId }
+import ./reach
 import ./search { Found, Limits, Outcome, Prospect }
 import ./sheet { Bill, Reserve, Sheet, dollar }
 
@@ -119,11 +120,29 @@ fn raise_most(sheet: Sheet, deadline: Deadline, waived: Deadline, limits: Limits
   // If only one currency is worth anything, the cheapest plan is the one that brings the most of
   // it.
   var for_one = cut_short(sheet, day, waived)
-  for at, edit other in for_one.currencies {
-    if at != currency { other.worth = whole(0) }
+  others_worth = trace_cents(sheet)
+  var all_money = whole(1)
+  for at, most in reach.ceilings(for_one, day) {
+    all_money = all_money.plus(sheet.currencies[at].worth.times_int(most))
   }
 
-  search.cheapest(for_one, limits)
+  share = others_worth.over(fraction.of(all_money.rounded(:ceiling)))
+  for at, edit other in for_one.currencies {
+    if at != currency { other.worth = other.worth.times(share).reduced() }
+  }
+
+  if others_worth.sign() == 0 { return search.cheapest(for_one, limits) }
+  search.cheapest(for_one, Limits {
+    ..limits,
+    rounding_cents: max(limits.rounding_cents - 1, 0),
+    near_enough: others_worth,
+  })
+}
+
+// What all the other currencies are worth together, at most, while one is being raised. If there
+// are bills in them and they're worth nothing, so many flows tie that finding one can take minutes.
+fn trace_cents(sheet: Sheet) -> Fraction {
+  if sheet.needs_other_currencies() { fraction.ratio(1, 1000) } else { whole(0) }
 }
 
 fn gap_after(sheet: Sheet, deadline: Deadline, steps: [Step]) -> Shortfall {
@@ -143,7 +162,7 @@ fn gap_after(sheet: Sheet, deadline: Deadline, steps: [Step]) -> Shortfall {
 fn least_gap(sheet: Sheet, deadline: Deadline, most: Outcome) -> Shortfall {
   gap = gap_after(sheet, deadline, [])
   cost = most.least_cost() else panic("the deadlines that have a plan aren't ruled out")
-  units = cost.times_int(-1).over(sheet.currencies[gap.currency].worth).rounded(:floor)
+  units = trace_cents(sheet).minus(cost).over(sheet.currencies[gap.currency].worth).rounded(:floor)
   brought = units.to_i128() else panic("no deal brings more than the largest amount")
   Shortfall { ..gap, raised: gap.raised + min(brought, gap.missing() - 1), is_sure: false }
 }

@@ -21,6 +21,7 @@ def check(sheet):
         "short of dollars": "USD short" in printed,
         "short of another currency": code == 1 and "USD short" not in printed,
         "short with a reserve": "must keep" in printed,
+        "an unsure shortfall": what_if.check_least_missing(sheet),
         "a round trip noted": "back into it" in printed,
     }
 

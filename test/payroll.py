@@ -1,9 +1,11 @@
 #!/usr/bin/env python3
 """Like quarter.py, with bills and reserves in other currencies, and quotes that sell dollars."""
+import os
 import random
 
 from quarter import check, daily_quote, quarter_sheet, with_small_limits
 from sheets import FOREIGN, days_on, tally, units_worth
+from what_if import LEAST_MISSING
 
 
 def with_payroll(draw, limited, rng):
@@ -33,12 +35,28 @@ def slow_to_branch(_):
     return with_payroll(with_small_limits, 0, random.Random(49))
 
 
-def sells_dollars_once(_):
-    """The best flow spreads one deal over several paydays."""
-    sheet = with_payroll(quarter_sheet, 8, random.Random(2010))
+def sells_dollars_once(sheet):
     for name in ["buy-ARS", "buy-EUR"]:
         sheet.quotes[name].is_daily, sheet.quotes[name].most = False, None
     return sheet
+
+
+def spread_over_paydays(_):
+    """The best flow makes one deal on several days."""
+    return sells_dollars_once(with_payroll(quarter_sheet, 8, random.Random(2010)))
+
+
+def short_of_pesos(_):
+    """If only pesos were worth anything, finding the flow that brings the most would take minutes."""
+    return sells_dollars_once(with_payroll(with_small_limits, 3, random.Random(2013)))
+
+
+def check_short(sheet):
+    before = os.times().children_user
+    code, printed = sheet.run()
+    assert code == 1 and os.times().children_user - before < 60, printed
+    assert LEAST_MISSING.match(printed).group(1, 3) == ("2027-02-26", "ARS"), printed
+    return {}
 
 
 def with_limits(rng):
@@ -46,6 +64,6 @@ def with_limits(rng):
 
 
 if __name__ == "__main__":
-    draws = [tempted_by_a_round_trip, slow_to_branch, sells_dollars_once, with_limits]
-    seen = tally([(draw, check) for draw in draws])
+    draws = [tempted_by_a_round_trip, slow_to_branch, spread_over_paydays, with_limits]
+    seen = tally([(draw, check) for draw in draws] + [(short_of_pesos, check_short)])
     assert min(seen.values()) >= 1, seen

@@ -18,6 +18,11 @@ SHORTFALL = re.compile(
     r"Note: a quote is one deal unless it's marked daily.\n"
 )
 
+LEAST_MISSING = re.compile(
+    r"The bills can't be covered.\n"
+    r"By (\S+) you're at least (\S+) (\w+) short. It may be more, or sooner.\n"
+)
+
 # The cost is printed to a hundredth of a cent.
 LAST_DIGIT = Fraction(1, 200)
 
@@ -82,6 +87,17 @@ def check_shortfall(sheet, printed):
     found |= {"an earlier bill": earlier > 0, "a later bill": day < sheet.last_due()}
     names = [f"a shortfall with {name}" for name, is_there in found.items() if is_there]
     return names + check_next_dollar(reduced, printed, LAST_DIGIT)
+
+
+def check_least_missing(sheet):
+    """Returns true if a short search wasn't sure of a shortfall."""
+    said = LEAST_MISSING.match(sheet.run("--effort", "2")[1])
+    if said:
+        day, code = datetime.date.fromisoformat(said[1]), said[3]
+        missing = int(read_units(said[2], code))
+        too_much = total(sheet.needs(), code, day) - missing + 1
+        assert missing > 0 and not model.has_plan(owing(sheet, day, code, too_much)), said[0]
+    return bool(said)
 
 
 def overdrawn_sheet(rng):

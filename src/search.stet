@@ -211,7 +211,7 @@ fn Search.run(edit self, goal: Goal) -> Fraction? {
       return waiting.peek()?.bound()
     }
 
-    branches = @examine(current, goal)
+    branches = @examine(current)
     if not @is_promising(current) { continue }
     tried += branches.size
     var children = branches.filter_map(branch => @follow(current, branch))
@@ -247,7 +247,7 @@ fn Search.target(self, best: Best) -> Fraction {
 
 // Returns branches that between them keep every plan but not this flow. If the flow's only fault is
 // its fractions, it also tries rounding them.
-fn Search.examine(edit self, current: Relaxation, goal: Goal) -> List<Branch> {
+fn Search.examine(edit self, current: Relaxation) -> List<Branch> {
   flows = current.flows()
 
   // A round trip goes first, since it's ruled out whatever its tiers and days turn out to be.
@@ -257,9 +257,10 @@ fn Search.examine(edit self, current: Relaxation, goal: Goal) -> List<Branch> {
       blends = flows.filter(flow => @is_blend(current, flow))
       if @count_branches(current, blends) is some(branches) { return branches }
 
-      // A dive that leaves days till last can come to need one deal for several paydays.
-      is_day_first = goal is :any_deals and @sheet.needs_other_currencies()
-      splits = (if is_day_first { day_splits(current, flows) } else { none })
+      // A search that leaves days till last can come to need one sale of dollars for several
+      // paydays.
+      sales = flows.filter(flow => @sheet.quotes[flow.quote].from == dollar)
+      splits = day_splits(current, sales)
         else @tier_splits(current, blends)
         else day_splits(current, flows)
         else @round(current, quotes.flat_map(at => flows.filter(flow => flow.quote == at)))

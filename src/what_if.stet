@@ -2,7 +2,7 @@
 import ./calendar { Day }
 import ./fraction { Fraction, whole }
 import ./plan { Step }
-import ./quotes { CurrencyId }
+import ./quotes { Amount, CurrencyId }
 import ./reach
 import ./search { Found, Limits, Outcome, Prospect }
 import ./sheet { Bill, Reserve, Sheet, dollar }
@@ -50,7 +50,8 @@ pub data Shortfall {
   is_sure: Bool = true,
 }
 
-pub fn Shortfall.missing(self) -> i128 { @owed + (@reserved else 0) - @raised }
+fn Shortfall.needed(self) -> i128 { @owed + (@reserved else 0) }
+pub fn Shortfall.missing(self) -> i128 { @needed() - @raised }
 
 // A currency's bills and reserves of one date. Deadlines are taken in this tuple's order.
 type Deadline = (Day, CurrencyId)
@@ -68,9 +69,17 @@ pub fn shortfall(sheet: Sheet, limits: Limits) -> Shortfall {
     match outcome {
       :found(most) if most.doubt is none => return gap_after(sheet, deadline, most.plan.steps)
       // If some that come before can't be met, this one mustn't be blamed for their money too.
-      :undecided(_) if at > met =>
-        return least_gap(sheet, deadline, raise_most(sheet, deadline, deadlines[met], limits))
-      :found(_) | :undecided(_) => return least_gap(sheet, deadline, outcome)
+      :undecided(_) if at > met => {
+        waived = deadlines[met]
+        return least_gap(
+          sheet,
+          deadline,
+          waived,
+          raise_most(sheet, deadline, waived, limits),
+          limits,
+        )
+      }
+      :found(_) | :undecided(_) => return least_gap(sheet, deadline, deadline, outcome, limits)
       :impossible => {}  // That rules out the deadline before.
     }
   }
@@ -157,14 +166,41 @@ fn gap_after(sheet: Sheet, deadline: Deadline, steps: [Step]) -> Shortfall {
   }
 }
 
-// Supposes that steps could bring all that `raise_most` couldn't rule out. The deadline itself has
-// been ruled out, so a minor unit is missing even so.
-fn least_gap(sheet: Sheet, deadline: Deadline, most: Outcome) -> Shortfall {
+// Supposes that steps could bring all that `raise_most` couldn't rule out.
+fn least_gap(
+  sheet: Sheet,
+  deadline: Deadline,
+  waived: Deadline,
+  most: Outcome,
+  limits: Limits,
+) -> Shortfall {
   gap = gap_after(sheet, deadline, [])
   cost = most.least_cost() else panic("the deadlines that have a plan aren't ruled out")
   units = trace_cents(sheet).minus(cost).over(sheet.currencies[gap.currency].worth).rounded(:floor)
-  brought = units.to_i128() else panic("no deal brings more than the largest amount")
-  Shortfall { ..gap, raised: gap.raised + min(brought, gap.missing() - 1), is_sure: false }
+  var missing =
+    gap.missing() - (units.to_i128() else panic("no deal brings more than the largest amount"))
+  if missing <= 0 { missing = missing_by_trial(sheet, gap, waived, limits) }
+  Shortfall { ..gap, raised: gap.needed() - missing, is_sure: false }
+}
+
+// Ruling out a sum can be far easier than finding the most that can be raised. So this tries short
+// searches with smaller bills, to within a thousandth. The whole has been ruled out already.
+fn missing_by_trial(sheet: Sheet, gap: Shortfall, waived: Deadline, limits: Limits) -> i128 {
+  Shortfall { day, currency, .. } = gap
+  var shorter = cut_short(sheet, day, waived)
+  rest =
+    gap.needed() - plan.due_by(shorter, currency, day) - plan.reserved_by(shorter, currency, day)
+  brief = Limits { ..limits, branches: limits.branches.ceil_div(20) }
+  var missing: i128 = 1, step = rest
+  for _ in 0..10 {
+    step -= step / 2
+    amount = Amount.of(rest + 1 - (missing + step)) else continue
+    shorter.bills.push(Bill { name: "a part", currency, amount, due: day })
+    if search.prospect(shorter, brief) is :impossible { missing += step }
+    _ = shorter.bills.pop()
+  }
+
+  missing
 }
 
 // Ends the sheet on a day, and waives all from a deadline on. What's waived stays with an amount of

@@ -4,6 +4,7 @@ import os
 import random
 
 from quarter import check, daily_quote, quarter_sheet, with_small_limits
+from replay import read_units
 from sheets import FOREIGN, days_on, tally, units_worth
 from what_if import LEAST_MISSING
 
@@ -55,7 +56,11 @@ def check_short(sheet):
     before = os.times().children_user
     code, printed = sheet.run()
     assert code == 1 and os.times().children_user - before < 60, printed
-    assert LEAST_MISSING.match(printed).group(1, 3) == ("2027-02-26", "ARS"), printed
+    day, missing, currency = LEAST_MISSING.match(printed).groups()
+    assert (day, currency) == ("2027-02-26", "ARS"), printed
+
+    # The search for the most pesos can't show that any are missing, but trying smaller bills can.
+    assert read_units(missing, "ARS") > units_worth(1000, "ARS"), printed
     return {}
 
 

@@ -45,6 +45,12 @@ pub fn approve(sheet: Sheet, steps: [Step]) -> Plan? {
     rules.stays_in_credit(sheet, steps, currency, day)
   }
 
+  prove every currency: Int {
+    every day: Int { rules.covers_needs(sheet, steps, currency, day) }
+  } by {
+    rules.stays_covered(sheet, steps, currency, day)
+  }
+
   Plan { steps }
 }
 
@@ -101,6 +107,8 @@ fn is_funded(sheet: Sheet, steps: [Step]) -> Bool {
 
 // A surplus can only fall on a day that has a bill, a new reserve or a step.
 fn meets_needs(sheet: Sheet, steps: [Step]) -> Bool {
+  claim if result { rules.covers_needs_when_they_grow(sheet, steps) }
+
   sheet.bills.all(bill => surplus(sheet, steps, bill.currency, bill.due) >= 0)
     and sheet.reserves.all(each => surplus(sheet, steps, each.currency, each.day) >= 0)
     and steps.all(step => surplus(sheet, steps, step.from, step.day) >= 0)

@@ -10,6 +10,7 @@ pub spec fn all_hold(sheet: Sheet, steps: [Step]) -> Bool {
     and spends_only_arrivals(sheet, steps)
     and pays_on_time(sheet, steps)
     and never_overdraws(sheet, steps)
+    and always_covers_needs(sheet, steps)
     and settles_in_time(sheet, steps)
     and makes_no_round_trip(steps)
 }
@@ -142,4 +143,35 @@ pub proof fn stays_in_credit(sheet: Sheet, steps: [Step], currency: Int, day: In
   if steps.size > 0 {
     stays_in_credit(sheet, steps[..steps.size - 1], currency, day)
   }
+}
+
+// Nor does any day end with less of a currency than its reserves, once its steps are made and its
+// bills are paid. So no money is both paid out and converted.
+pub spec fn always_covers_needs(sheet: Sheet, steps: [Step]) -> Bool {
+  every currency: Int {
+    every day: Int { covers_needs(sheet, steps, currency, day) }
+  }
+}
+
+pub spec fn covers_needs(sheet: Sheet, steps: [Step], currency: Int, day: Int) -> Bool {
+  reserved(sheet, currency, day)
+    <= arrived(sheet, steps, currency, day)
+      - spent_by(steps, currency, day)
+      - owed(sheet, currency, day)
+}
+
+// The same, for just the days on which a currency has a bill, a new reserve or a step.
+pub spec fn covers_needs_when_they_grow(sheet: Sheet, steps: [Step]) -> Bool {
+  (every bill in sheet.bills { covers_needs(sheet, steps, bill.currency, bill.due) })
+    and (every each in sheet.reserves { covers_needs(sheet, steps, each.currency, each.day) })
+    and every step in steps { covers_needs(sheet, steps, step.from, step.day) }
+}
+
+pub proof fn stays_covered(sheet: Sheet, steps: [Step], currency: Int, day: Int) {
+  require covers_needs_when_they_grow(sheet, steps)
+  claim covers_needs(sheet, steps, currency, day)
+  decreases max(day - Int.min_value() + 1, 0)
+
+  // On any other day, money can only come in.
+  if day >= Int.min_value() { stays_covered(sheet, steps, currency, day - 1) }
 }

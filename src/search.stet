@@ -257,16 +257,20 @@ fn Search.examine(edit self, current: Relaxation) -> List<Branch> {
       blends = flows.filter(flow => @is_blend(current, flow))
       if @count_branches(current, blends) is some(branches) { return branches }
 
-      // A search that leaves days till last can come to need one sale of dollars for several
-      // paydays.
-      sales = flows.filter(flow => @sheet.quotes[flow.quote].from == dollar)
-      splits = day_splits(current, sales)
+      // Sales of dollars go first. Left till last, one can turn out to be needed on several days,
+      // or to have a min that the other deals have left no dollars for.
+      splits = day_splits(current, @sales_of_dollars(flows))
+        else @tier_splits(current, @sales_of_dollars(blends))
         else @tier_splits(current, blends)
         else day_splits(current, flows)
         else @round(current, quotes.flat_map(at => flows.filter(flow => flow.quote == at)))
       splits.map(((slot, window)) => Branch.windows(@network.largest_first(current, slot, window)))
     }
   }
+}
+
+fn Search.sales_of_dollars(self, flows: [Flow]) -> List<Flow> {
+  flows.filter(flow => @sheet.quotes[flow.quote].from == dollar)
 }
 
 // A flow that leaves part of its slot unused may pay no more than a real deal, but counts as less.

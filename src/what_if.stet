@@ -71,13 +71,8 @@ pub fn shortfall(sheet: Sheet, limits: Limits) -> Shortfall {
       // If some that come before can't be met, this one mustn't be blamed for their money too.
       :undecided(_) if at > met => {
         waived = deadlines[met]
-        return least_gap(
-          sheet,
-          deadline,
-          waived,
-          raise_most(sheet, deadline, waived, limits),
-          limits,
-        )
+        freer = raise_most(sheet, deadline, waived, limits)
+        return least_gap(sheet, deadline, waived, freer, limits)
       }
       :found(_) | :undecided(_) => return least_gap(sheet, deadline, deadline, outcome, limits)
       :impossible => {}  // That rules out the deadline before.
@@ -95,16 +90,12 @@ fn narrow_down(sheet: Sheet, deadlines: [Deadline], limits: Limits) -> (Int, Int
     each => prospect(sheet, each, edit known, limits) is not :impossible
   )
 
-  // This searches again only if a search above was undecided, and so may have passed an earlier
-  // one.
+  // This only searches again if a date above was undecided, which may have hidden an earlier one.
   met = deadlines[..first].partition_point(
     each => prospect(sheet, each, edit known, limits) is :possible
   )
-  (
-    met,
-    deadlines.find_where(each => known.get(each) is some(:impossible))
-      else panic("the last is ruled out"),
-  )
+  ruled_out = deadlines.find_where(each => known.get(each) is some(:impossible))
+  (met, ruled_out else panic("the last is ruled out"))
 }
 
 // Says whether a deadline can be met along with all those before.
@@ -126,8 +117,7 @@ fn prospect(
 fn raise_most(sheet: Sheet, deadline: Deadline, waived: Deadline, limits: Limits) -> Outcome {
   (day, currency) = deadline
 
-  // If only one currency is worth anything, the cheapest plan is the one that brings the most of
-  // it.
+  // If the others are worth next to nothing, the cheapest plan brings the most of this currency.
   var for_one = cut_short(sheet, day, waived)
   others_worth = trace_cents(sheet)
   var all_money = whole(1)

@@ -1,10 +1,7 @@
 # Notes
 
 ## Open questions about the spec
-- **May a sheet with only dollar bills and no reserve have one more pair of steps made one?** Now and
-  then one deal does as well as two only because its amount rounds luckily, which is worth less than a
-  minor unit. Other sheets get that deal. These don't, since they have to keep their answers. If they
-  may change, remove the first line of `luckiest_spend` in src/timetable.stet.
+None.
 
 ## Rules that must always hold
 A plan never sells dollars, unless the sheet has a bill or a reserve in another currency. It never goes
@@ -25,6 +22,7 @@ too.
 8. No quote is used twice on one day, and none more than once unless I marked it daily.
 9. No plan leaves a currency below its reserve at the end of a day.
 10. I'm never told that I'm at least so much short when less is missing.
+11. No step of a quote with a lot spends part of a lot.
 
 ## Other rules
 - A tier prices the whole deal, as a bank's desk quotes it. An order book's depth can be entered as
@@ -41,13 +39,16 @@ too.
 - A step is made on the first day that its money allows and its quote is free. Steps on one day go in
   the printed order. A daily quote's larger steps go first, where their money allows.
 - Two steps of a quote aren't printed where one deal, on the earlier day, would do as well: it would
-  cost no more, and cover the bills with the other steps as they are.
+  cost no more, and cover the bills with the other steps as they are. That's so on every sheet, even if
+  it's only by lucky rounding.
 - Shortfalls and the cost of one more dollar count every use of a daily quote.
 - If any quote isn't daily, every answer that the bills can't be covered ends with a note that says
   so, even if marking it wouldn't help. The note about round trips likewise goes by the quotes'
   currencies alone, even if a round trip wouldn't help.
 - One calendar serves every currency.
-- Tiers, `min` and `max` go by all that a step spends, including a flat fee in that currency.
+- Tiers, `min`, `max` and `lot` go by all that a step spends, including a flat fee in that currency.
+- A deal is at least one lot. A quote with no such deal between its `min` and `max` is refused. A tier
+  with no whole lot in it is never used, but still counts for loops and far rates.
 - A flat fee in the currency that's spent comes off before the rate, and one in the currency that's
   received comes off last. Fees of one kind add up. A tier keeps the rate or the spread of the tier
   below if it doesn't give its own.
@@ -58,6 +59,8 @@ too.
   dollar. Only 25 cents of a plan's loss to rounding are left out, so where a minor unit is worth more
   than that, the cost can include having to convert a whole one. Where a route runs out, or a deal has
   only one size, it can include the rounding of that deal, which for dollars is under a cent.
+- One more dollar counts whole lots, however little a lot costs. On a sheet with a lot, it costs just
+  the dollar if the printed plan leaves one beyond the reserves, even if the search stopped early.
 - A shortfall takes bills and reserves by date, and within a date by currency: dollars, then the others
   as listed. It names the first date and currency that can't be met along with all those before. What I
   owe is all of that currency's bills up to that date, which is 0 if it has only a reserve.

@@ -102,10 +102,8 @@ fn one_deal_for(sheet: Sheet, steps: [Step], early: Step, late: Step) -> Step? {
   none
 }
 
-// Returns the spend that gains most, if the tier has any that bring what's needed. A sheet with
-// only dollar bills and no reserve has to keep the plan that it always got (see NOTES.md).
+// Returns the spend that gains most, if the tier has any that bring what's needed.
 fn luckiest_spend(sheet: Sheet, quote: Quote, tier: Tier, needed: i128) -> List<Amount> {
-  if sheet.reserves.is_empty() and not sheet.needs_other_currencies() { return [] }
   low = max(tier.low, quote.spend_for(tier, needed) else return [])
   if low > tier.high { return [] }
   (cost, worth) = (sheet.currencies[quote.from].worth, sheet.currencies[quote.to].worth)

@@ -83,6 +83,24 @@ test "they do so even if just one amount rounds well enough" {
   expect arrange(sheet, two) == [Step(sheet, 0, sheet.today, 5)]
 }
 
+test "that goes for a sheet with only dollar bills too" {
+  sheet = reader.read("""
+    today 2027-01-07
+    currency AAA decimals 0 worth 0.015 USD per AAA
+    hold 7 AAA
+    hold 2 AAA from 2027-01-08
+    bill 0.01 USD due 2027-01-08 Acme
+    quote sell AAA to USD
+      rate 0.018 USD per AAA
+      min 3 AAA
+      max 6 AAA
+      settles T+0
+      daily
+    """)
+  two = [Step(sheet, 0, sheet.today, 6), Step(sheet, 0, sheet.today + 1, 3)]
+  expect arrange(sheet, two) == [Step(sheet, 0, sheet.today, 5)]
+}
+
 test "no amount is luckier" (low: u8, more: u8, top: u8, bottom: u8, cost: u8, worth: u8) {
   (rate, high) = (fraction.ratio(Int(top) + 1, Int(bottom) + 1), Int(low) + more)
 

@@ -309,8 +309,14 @@ fn corner_amounts(quote: Quote, window: Window) -> List<(Amount, Fraction)> {
     if tier.low == tier.high {
       found.push((tier.low, whole(quote.sure_payout(tier.low))))
     } else {
-      // Rounding down takes less than a unit off what's spent, and again off what's received.
-      margin = if window.has_margin { tier.rate.plus(whole(1)) } else { whole(0) }
+      // Rounding down takes less than a unit or a lot off what's spent, and less than a unit more
+      // off what's received.
+      margin = if window.has_margin {
+        tier.rate.times_int(quote.increment()).plus(whole(1))
+      } else {
+        whole(0)
+      }
+
       for spend in [tier.low, tier.high] {
         found.push((spend, quote.unrounded_payout(tier, whole(spend)).minus(margin)))
       }

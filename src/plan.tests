@@ -115,6 +115,14 @@ test "a step has to be what its quote offers" {
   expect not is_approved([buy, Step { ..wire, arrives: friday }])
 }
 
+test "no step spends part of a lot" {
+  var sheet = example("2027-01-11")
+  sheet.quotes[0].lot = 25_000
+  expect approve(sheet, [buy, wire]) is not none
+  sheet.quotes[0].lot = each(30_000, 99_999, 200_000)
+  expect approve(sheet, [buy, wire]) is none
+}
+
 test "a quote is used once" {
   half = Step { ..buy, spend: 50_000, receive: 50 }
   expect not is_approved([half, half, wire])

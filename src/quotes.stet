@@ -7,6 +7,8 @@ pub const max_amount: i128 = 1_000_000_000_000_000_000_000_000_000_000
 
 pub type Amount = i128 where 0 <= it <= max_amount
 
+pub type Lot = i128 where 1 <= it <= max_amount
+
 // A position in the sheet's list of currencies.
 pub type CurrencyId = Size
 
@@ -22,25 +24,38 @@ pub data Quote {
   lag: Size = 0,           // business days until the money arrives
   fee_before: Amount = 0,  // taken out of what's spent
   fee_after: Amount = 0,   // taken out of what's received
+  lot: Lot? = none,        // what's spent is a whole number of these
   tiers: List<Tier>,       // in rising order, and not overlapping
   // Every rate on the quote's lines, before spreads and fees, whether or not a tier has kept it.
   written_rates: List<Fraction> = [],
 }
+
+// Whatever the quote takes is a multiple of this.
+pub fn Quote.increment(self) -> Lot { @lot else 1 }
+
+// These return the nearest multiple of the increment, at or below an amount and at or above it.
+pub fn Quote.lots_down(self, amount: i128) -> i128 {
+  if @lot is some(lot) { amount - amount.floor_mod(lot) } else { amount }
+}
+
+pub fn Quote.lots_up(self, amount: i128) -> i128 { -@lots_down(-amount) }
 
 // Returns what spending this much brings, rounded down. Returns none if the quote doesn't take that
 // amount, or if the fees would leave nothing.
 pub fn Quote.payout(self, spend: Amount) -> Amount? {
   claim if result is some(paid) { @offers(spend, paid) }
 
+  if @lots_down(spend) != spend { return none }
   tier = try @tiers.first_where(each => each.low <= spend <= each.high)
   converted = tier.rate.times_int(spend - @fee_before).rounded(:floor)
   received = try converted.sub(Integer.from_i128(@fee_after)).to_i128()
   if 1 <= received <= max_amount { received } else { none }
 }
 
-// A tier takes this spend, and `receive` is the last whole unit that it pays after both fees.
+// A tier takes this spend, which is in whole lots, and `receive` is the last whole unit that it
+// pays after both fees.
 pub spec fn Quote.offers(self, spend: i128, receive: i128) -> Bool {
-  receive >= 1 and any tier in @tiers {
+  receive >= 1 and (if @lot is some(lot) { spend % lot == 0 }) and any tier in @tiers {
     tier.low <= spend <= tier.high
       and tier.rate.floors_to(spend - @fee_before, receive + @fee_after)
   }
@@ -51,23 +66,26 @@ pub fn Quote.unrounded_payout(self, tier: Tier, spend: Fraction) -> Fraction {
   tier.rate.times(spend.minus(fraction.whole(@fee_before))).minus(fraction.whole(@fee_after))
 }
 
-// Returns the least spend that brings `wanted` at a tier's rate, whatever the tier's range. Returns
-// none if that's more than any amount.
+// Returns the least spend in whole lots that brings `wanted` at a tier's rate, whatever the tier's
+// range. Returns none if that's more than any amount.
 pub fn Quote.spend_for(self, tier: Tier, wanted: i128) -> Amount? {
   converted = fraction.whole(wanted + @fee_after).over(tier.rate).rounded(:ceiling)
-  Amount.of(try converted.add(Integer.from_i128(@fee_before)).to_i128())
+  least = try Amount.of(try converted.add(Integer.from_i128(@fee_before)).to_i128())
+  Amount.of(@lots_up(least))
 }
 
 // Returns the parts of the tiers that lie from `low` to `high`, and that `payout` accepts. Each is
-// trimmed at both ends to a spend that wastes nothing, where a unit less would bring less.
+// trimmed at both ends to a spend that wastes nothing, where a unit or a lot less would bring less.
 pub fn Quote.tiers_within(self, low: Amount, high: Amount) -> List<Tier> {
-  @tiers.filter_map(tier => @trimmed(tier, max(low, tier.low), min(high, tier.high)))
+  @tiers.filter_map(
+    tier => @trimmed(tier, @lots_up(max(low, tier.low)), @lots_down(min(high, tier.high)))
+  )
 }
 
-fn Quote.trimmed(self, tier: Tier, low: Amount, high: Amount) -> Tier? {
-  first_paying = max(tier.low, try @spend_for(tier, 1))
+fn Quote.trimmed(self, tier: Tier, low: i128, high: i128) -> Tier? {
+  first_paying = max(@lots_up(tier.low), try @spend_for(tier, 1))
   last_paying = if @spend_for(tier, max_amount + 1) is some(too_much) {
-    min(high, too_much - 1)
+    min(high, too_much - @increment())
   } else {
     high
   }
@@ -79,7 +97,7 @@ fn Quote.trimmed(self, tier: Tier, low: Amount, high: Amount) -> Tier? {
   bottom = if low <= first_paying {
     first_paying
   } else {
-    try @spend_for(tier, @sure_payout(low - 1) + 1)
+    try @spend_for(tier, @sure_payout(low - @increment()) + 1)
   }
 
   if bottom <= top { Tier { low: bottom, high: top, rate: tier.rate } } else { none }

@@ -1,4 +1,4 @@
-// Turns a flow whose routes are settled into steps in whole minor units.
+// Turns a flow whose routes are settled into steps in whole minor units and whole lots.
 import ./fraction { whole }
 import ./network { Flow, Network, Relaxation, Window }
 import ./plan { Step }
@@ -15,6 +15,20 @@ pub fn tier_of(quote: Quote, window: Window, flow: Flow) -> Tier? {
   if flow.receive.exceeds(quote.unrounded_payout(tier, flow.spend)) { none } else { tier }
 }
 
+// Returns the whole lots that a flow spends, and whether it spends a part of one more. Returns none
+// if its quote has no lot.
+pub fn lots_of(sheet: Sheet, flow: Flow) -> (Amount, Bool)? {
+  quote = sheet.quotes[flow.quote]
+  if quote.lot is none { return none }
+  spend = flow.spend.rounded(:floor).to_i128() else panic("a flow spends no more than an amount")
+  lots = quote.lots_down(spend)
+  (lots, flow.spend.exceeds(whole(lots)))
+}
+
+pub fn has_part_of_a_lot(sheet: Sheet, flow: Flow) -> Bool {
+  lots_of(sheet, flow) is some((_, true))
+}
+
 // Returns the least spend that brings as much as the flow's does when it's rounded down.
 fn round_down(quote: Quote, tier: Tier, flow: Flow) -> Amount {
   spend = flow.spend.rounded(:floor).to_i128() else panic("the flow is within its tier")
@@ -29,7 +43,8 @@ fn round_up(quote: Quote, tier: Tier, flow: Flow) -> Amount? {
 }
 
 // Each of `flows` has to be a real deal, and come after those that feed it. The steps are in the
-// same order. It can miss a rounding that exists, but not if each deal has a unit or two to spare.
+// same order. It can miss a rounding that exists, but not if each deal has a unit or two to spare,
+// or a lot. If all the lots are whole already, they stay as they are.
 pub fn whole_steps(
   sheet: Sheet,
   edit network: Network,
@@ -92,11 +107,18 @@ fn flow_through(from: Relaxation, at: Size) -> Flow {
 
 // Holds each flow to its tier and its day, and closes every other slot.
 fn only_these_deals(sheet: Sheet, from: Relaxation, flows: [Flow]) -> List<(Int, Window)> {
+  keeps_lots = not flows.any(flow => has_part_of_a_lot(sheet, flow))
   var changes = List<(Int, Window)>()
   for at, window in from.windows {
     if flows.first_where(each => each.slot == at) is some(flow) {
       tier = tier_of(sheet.quotes[flow.quote], window, flow) else panic("the flow is a real deal")
-      changes.push((at, Window { ..flow.blend, low: tier.low, high: tier.high }))
+      (low, high) = if keeps_lots and lots_of(sheet, flow) is some((lots, _)) {
+        (lots, lots)
+      } else {
+        (tier.low, tier.high)
+      }
+
+      changes.push((at, Window { ..flow.blend, low, high }))
     } else {
       changes.push((at, Window { ..window, high: 0 }))
     }

@@ -5,6 +5,7 @@ import ./sheet { Sheet, dollar }
 
 pub spec fn all_hold(sheet: Sheet, steps: [Step]) -> Bool {
   (every step in steps { is_quoted(sheet, step) })
+    and spends_whole_lots(sheet, steps)
     and is_orderly(steps)
     and repeats_only_daily(sheet, steps)
     and spends_only_arrivals(sheet, steps)
@@ -31,6 +32,15 @@ pub spec fn is_quoted(sheet: Sheet, step: Step) -> Bool {
 pub spec fn needs_only_dollars(sheet: Sheet) -> Bool {
   (every bill in sheet.bills { bill.currency == dollar })
     and every reserve in sheet.reserves { reserve.currency == dollar }
+}
+
+// No step of a quote with a lot spends part of a lot.
+pub spec fn spends_whole_lots(sheet: Sheet, steps: [Step]) -> Bool {
+  every step in steps {
+    if sheet.quotes.get(step.quote) is some(quote) and quote.lot is some(lot) {
+      step.spend % lot == 0
+    }
+  }
 }
 
 // The steps are in order of date.

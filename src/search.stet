@@ -257,13 +257,16 @@ fn Search.examine(edit self, current: Relaxation) -> List<Branch> {
       blends = flows.filter(flow => @is_blend(current, flow))
       if @count_branches(current, blends) is some(branches) { return branches }
 
+      in_order = quotes.flat_map(at => flows.filter(flow => flow.quote == at))
+
       // Sales of dollars go first. Left till last, one can turn out to be needed on several days,
       // or to have a min that the other deals have left no dollars for.
       splits = day_splits(current, @sales_of_dollars(flows))
         else @tier_splits(current, @sales_of_dollars(blends))
         else @tier_splits(current, blends)
         else day_splits(current, flows)
-        else @round(current, quotes.flat_map(at => flows.filter(flow => flow.quote == at)))
+        else @lot_splits(current, in_order)
+        else @round(current, in_order)
       splits.map(((slot, window)) => Branch.windows(@network.largest_first(current, slot, window)))
     }
   }
@@ -339,6 +342,20 @@ fn in_feeding_order(sheet: Sheet, flows: [Flow]) -> graph.SortResult<Int> {
   })
 
   graph.dependency_order(used, edges)
+}
+
+// Splits a flow that spends part of a lot, and records a plan that's near it. What such a plan
+// loses to whole lots is a real cost, and doesn't count as rounding.
+fn Search.lot_splits(edit self, current: Relaxation, flows: [Flow]) -> List<(Int, Window)>? {
+  flow = try flows.first_where(each => rounding.has_part_of_a_lot(@sheet, each))
+  (lots, _) = try rounding.lots_of(@sheet, flow)
+  if @best is none and rounding.whole_steps(@sheet, edit @network, current, flows) is some(steps) {
+    @has_deals = true
+    @record(steps, plan.gain(@sheet, steps))
+  }
+
+  window = current.windows[flow.slot]
+  [(flow.slot, Window { ..window, high: lots }), (flow.slot, Window { ..window, low: lots + 1 })]
 }
 
 // Records a plan that's near this flow, and splits the amount that loses most when it's rounded.

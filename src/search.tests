@@ -6,7 +6,7 @@ import ./long_sheets { least_cost_by_day, long_sheet }
 import ./quotes { Quote, Tier, max_amount }
 import ./reader
 import ./sheet { Bill, Currency, Holding }
-import ./small_sheets { daily_sheet, least_cost, mixed_sheet, random_sheet, sixths }
+import ./small_sheets { daily_sheet, least_cost, lot_sheet, mixed_sheet, random_sheet, sixths }
 
 fn expect_as_good_as_any_plan(sheet: Sheet) -> Int {
   least = least_cost(sheet) else {
@@ -69,6 +69,15 @@ test "the same on fixed sheets with those, many of which sell dollars" {
   expect sizes.count(size => size >= 2) > 200
   expect sizes.count(size => size >= 3) > 20
   expect sheets.count(sheet => sells_dollars(sheet)) > 200
+}
+
+test "nor with lots" (seed: Int) { _ = expect_as_good_as_any_plan(lot_sheet(seed)) }
+
+test "the same on fixed sheets with lots" {
+  set_time_limit(120s)
+  sizes = List.filled_by(3000, seed => expect_as_good_as_any_plan(lot_sheet(seed)))
+  expect sizes.count(size => size >= 2) > 200
+  expect sizes.count(size => size >= 3) > 20
 }
 
 // Returns none if the search stopped early, or else the number of steps.

@@ -112,6 +112,26 @@ pub fn mixed_sheet(seed: Int, scale: Int = 1) -> Sheet {
   sheet
 }
 
+// Any of those three kinds, with a lot in most quotes. Fewer amounts are on offer, so there's more
+// money, and the tiers are wider.
+pub fn lot_sheet(seed: Int, scale: Int = 1) -> Sheet {
+  var rng = random.new(seed / 3)
+  var sheet = match seed.floor_mod(3) {
+    0 => random_sheet(seed, scale)
+    1 => daily_sheet(seed, scale)
+    else => mixed_sheet(seed / 3, scale)
+  }
+
+  for edit holding in sheet.holdings { holding.amount += rng.below(4) }
+  for edit quote in sheet.quotes {
+    if rng.chance(0.2) { continue }
+    quote.lot = rng.between(1, 4)
+    quote.tiers[quote.tiers.size - 1].high += rng.below(4)
+  }
+
+  sheet
+}
+
 // The model, which shares no logic with the search or with the check of a plan.
 const open_days: List<Int> = [0, 1, 4, 5]
 
@@ -123,6 +143,7 @@ fn every_trade(sheet: Sheet, quote: Quote) -> List<Trade> {
     (top, bottom) =
       (tier.rate.top.to_int() else panic("small"), tier.rate.bottom.to_int() else panic("small"))
     for spend in Int(tier.low)..=Int(tier.high) {
+      if quote.lot is some(lot) and spend % lot != 0 { continue }
       receive = (spend - Int(quote.fee_before)) * top / bottom - Int(quote.fee_after)
       cost = spend * sixths(sheet.currencies[quote.from].worth)
         - receive * sixths(sheet.currencies[quote.to].worth)

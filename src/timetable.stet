@@ -107,23 +107,30 @@ fn luckiest_spend(sheet: Sheet, quote: Quote, tier: Tier, needed: i128) -> List<
   low = max(tier.low, quote.spend_for(tier, needed) else return [])
   if low > tier.high { return [] }
   (cost, worth) = (sheet.currencies[quote.from].worth, sheet.currencies[quote.to].worth)
-  fee = quote.fee_before
-  [fee + luckiest(low - fee, tier.high - fee, tier.rate, cost, worth)]
+  lot = quote.increment()
+  payout = Line { slope: tier.rate.times_int(lot), start: tier.rate.times_int(-quote.fee_before) }
+  [lot * luckiest(low / lot, tier.high / lot, payout, cost.times_int(lot), worth)]
 }
 
-// Returns the x from `low` to `high` with the highest `worth * floor(rate * x) - cost * x`. Only
+data Line { slope: Fraction, start: Fraction }
+
+// Returns the x from `low` to `high` with the highest `worth * line.floor_at(x) - cost * x`. Only
 // the first x for each floor can be best, and choosing among those is the same problem with the
-// rate turned over, so this ends as Euclid's algorithm does.
-fn luckiest(low: i128, high: i128, rate: Fraction, cost: Fraction, worth: Fraction) -> i128 {
-  whole_part = fraction.of(rate.rounded(:floor))
-  (rest, net_cost) = (rate.minus(whole_part), cost.minus(worth.times(whole_part)))
+// line turned over, so this ends as Euclid's algorithm does.
+fn luckiest(low: i128, high: i128, line: Line, cost: Fraction, worth: Fraction) -> i128 {
+  net_cost = cost.minus(worth.times(whole_part(line.slope)))
   if net_cost.sign() <= 0 { return high }
-  (least, most) = (floor_of(rest, low), floor_of(rest, high))
+  rest = Line {
+    slope: line.slope.minus(whole_part(line.slope)),
+    start: line.start.minus(whole_part(line.start)),
+  }
+
+  (least, most) = (rest.floor_at(low), rest.floor_at(high))
   if least == most { return low }
 
-  inverse = whole(1).over(rest)
+  inverse = Line { slope: whole(1).over(rest.slope), start: rest.start.over(rest.slope).reduced() }
   brought = -luckiest(-most, -least - 1, inverse, worth, net_cost)
-  spent = -floor_of(inverse, -brought)
+  spent = -inverse.floor_at(-brought)
   if worth.times_int(brought - least).exceeds(net_cost.times_int(spent - low)) {
     spent
   } else {
@@ -131,8 +138,11 @@ fn luckiest(low: i128, high: i128, rate: Fraction, cost: Fraction, worth: Fracti
   }
 }
 
-fn floor_of(rate: Fraction, units: i128) -> i128 {
-  rate.times_int(units).rounded(:floor).to_i128() else panic("it's no larger than an amount")
+fn whole_part(number: Fraction) -> Fraction { fraction.of(number.rounded(:floor)) }
+
+fn Line.floor_at(self, x: i128) -> i128 {
+  @slope.times_int(x).plus(@start).rounded(:floor).to_i128()
+    else panic("it's no larger than an amount")
 }
 
 // Returns the least that's left of a currency from this day on, beyond its bills and reserves.

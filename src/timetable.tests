@@ -1,7 +1,7 @@
 import ./long_sheets { long_sheet }
 import ./reader
 import ./search { Limits }
-import ./small_sheets { daily_sheet, mixed_sheet }
+import ./small_sheets { daily_sheet, lot_sheet, mixed_sheet }
 
 test "a step moves up to the day that its money arrives, but takes none that another needs" {
   sheet = reader.read("""
@@ -101,16 +101,25 @@ test "that goes for a sheet with only dollar bills too" {
   expect arrange(sheet, two) == [Step(sheet, 0, sheet.today, 5)]
 }
 
-test "no amount is luckier" (low: u8, more: u8, top: u8, bottom: u8, cost: u8, worth: u8) {
+test "no amount is luckier" (
+  low: u8,
+  more: u8,
+  start: u8,
+  top: u8,
+  bottom: u8,
+  cost: u8,
+  worth: u8,
+) {
   (rate, high) = (fraction.ratio(Int(top) + 1, Int(bottom) + 1), Int(low) + more)
 
   // Rounding only matters when a unit costs about what it brings.
   (unit_cost, unit_worth) = ((Int(top) + 1) * 100 + cost % 8, (Int(bottom) + 1) * 100 + worth % 8)
   gains = List.filled_by(
     high + 1,
-    x => unit_worth * (x * (Int(top) + 1) / (Int(bottom) + 1)) - unit_cost * x,
+    x => unit_worth * (x * (Int(top) + 1) - start).floor_div(Int(bottom) + 1) - unit_cost * x,
   )
-  best = Int(luckiest(low, high, rate, whole(unit_cost), whole(unit_worth)))
+  line = Line { slope: rate, start: fraction.ratio(-Int(start), Int(bottom) + 1) }
+  best = Int(luckiest(low, high, line, whole(unit_cost), whole(unit_worth)))
   expect low <= best <= high and gains[best] == gains[low..].max()
 }
 
@@ -177,5 +186,14 @@ test "nor with bills and reserves in any currency" {
   set_time_limit(120s)
   twos =
     List.filled_by(5000, seed => expect_nothing_sooner_or_simpler(mixed_sheet(3 * seed), Limits {}))
+  expect twos.count(count => count > 0) > 100
+}
+
+test "nor with lots" {
+  set_time_limit(120s)
+  twos = List.filled_by(
+    5000,
+    seed => expect_nothing_sooner_or_simpler(lot_sheet(3 * seed + 1), Limits {}),
+  )
   expect twos.count(count => count > 0) > 100
 }

@@ -165,3 +165,27 @@ test "'daily' stands alone on its line, and only once" {
   expect complaint(bank + "daily\nfee 1%\ndaily") == "9: the quote already has this term"
   expect complaint("daily") == "4: 'daily' belongs under a 'quote' line"
 }
+
+test "'lot' goes anywhere among a quote's terms, and is only that quote's" {
+  lines = bank.trim().lines()
+  at = each(1..=lines.size)
+  marked = (lines[..at] + ["lot 100,000.50 ARS"] + lines[at..]).join("\n")
+  sheet = read("{top}{marked}\n{bank.replace("bank", "other")}")
+  expect sheet.quotes[0].lot == 100_000_50 and sheet.quotes[1].lot is none
+}
+
+test "a lot is more than 0, in the currency that's spent, and given once" {
+  expect complaint(bank + "lot 0.00 ARS") == "7: a lot has to be more than 0"
+  expect complaint(bank + "lot 100 USD") == "7: a size is in the currency that's spent, ARS"
+  expect complaint(bank + "lot 5 ARS\nfee 1%\nlot 5 ARS") == "9: the quote already has this term"
+  expect complaint(bank + "lot 5") == "7: expected an amount and its currency"
+  expect complaint("lot 5 ARS") == "4: 'lot' belongs under a 'quote' line"
+}
+
+test "a quote needs a whole number of lots between its min and its max" {
+  lots = bank + "lot 100 ARS\n"
+  expect complaint(lots + each("min 100.01 ARS\nmax 199.99 ARS", "min 0 ARS\nmax 99.99 ARS"))
+    == "4: bank takes no whole number of lots between its min and its max"
+  expect complaint(lots + "min 100 ARS\nmax 199.99 ARS") == "accepted"
+  expect complaint(lots + "min 100.01 ARS\ntier 150 ARS spread 1%\nmax 200 ARS") == "accepted"
+}

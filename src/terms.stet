@@ -1,6 +1,6 @@
 // Gathers the lines of one quote, and folds its rates, spreads and percentage fees into tiers.
 import ./fraction { Fraction }
-import ./quotes { Amount, CurrencyId, Quote, Tier, max_amount }
+import ./quotes { Amount, CurrencyId, Lot, Quote, Tier, max_amount }
 import ./sheet { Currency, Sheet }
 import ./words { mistake }
 
@@ -19,6 +19,7 @@ pub type Terms {
   lag: Size? = none,
   least: Amount? = none,
   most: Amount? = none,
+  lot: Lot? = none,
   is_daily: Bool = false,
   tier_lines: List<TierLine> = [],
 }
@@ -27,7 +28,7 @@ pub type Terms {
   }
 
 pub fn is_term(word: Str) -> Bool {
-  word is "rate" | "spread" | "fee" | "settles" | "min" | "max" | "tier" | "daily"
+  word is "rate" | "spread" | "fee" | "settles" | "min" | "max" | "lot" | "tier" | "daily"
 }
 
 // Starts a quote from its first line.
@@ -53,6 +54,10 @@ pub fn Terms.add(edit self, line: [Str]) {
     ["settles", lag] => set_once(edit @lag, read_lag(lag))
     ["min", amount, code] => set_once(edit @least, @size(amount, code))
     ["max", amount, code] => set_once(edit @most, @size(amount, code))
+    ["lot", amount, code] => set_once(
+      edit @lot,
+      Lot.of(@size(amount, code)) else fail mistake("a lot has to be more than 0"),
+    )
     ["tier", amount, code, _, ..] => @add_tier(@size(amount, code), line[3..])
     ["daily"] if @is_daily => fail repeated_term()
     ["daily"] => @is_daily = true
@@ -121,12 +126,16 @@ pub fn Terms.finish(self) -> Quote {
     @are_sound(result.tiers) and @has_no_rate_but(result.written_rates)
   }
 
-  claim if succeeds { result.is_daily == @is_daily }
+  claim if succeeds { result.is_daily == @is_daily and result.lot == @lot }
 
   lag = @lag else fail mistake("{@name} needs a line such as 'settles T+1'")
   tiers = @tiers()
   if tiers.is_empty() {
     fail mistake("{@name} takes no amount between its min and its max")
+  }
+
+  if @lot is some(lot) and not tiers.any(tier => tier.low <= tier.high - tier.high % lot) {
+    fail mistake("{@name} takes no whole number of lots between its min and its max")
   }
 
   Quote {
@@ -137,6 +146,7 @@ pub fn Terms.finish(self) -> Quote {
     lag,
     fee_before: @from.flat_fee,
     fee_after: @to.flat_fee,
+    lot: @lot,
     tiers,
     written_rates: ([TierLine { start: 1, rate: @rate }] + @tier_lines).filter_map(
       line => line.rate

@@ -3,7 +3,7 @@ import ./fraction
 import ./quotes { Quote, Tier }
 import ./reader
 import ./sheet { Bill, Currency, Holding }
-import ./small_sheets { daily_sheet, least_cost, mixed_sheet, random_sheet, sixths }
+import ./small_sheets { daily_sheet, least_cost, lot_sheet, mixed_sheet, random_sheet, sixths }
 
 // The last 5 cents are a little cheaper through `spare` than through `main`, unless `main` can't
 // bring them at all.
@@ -82,6 +82,12 @@ test "nor do they when quotes are daily" {
 test "nor with bills and reserves in any currency" {
   set_time_limit(120s)
   removed = List.filled_by(1500, seed => expect_near_the_best(mixed_sheet(seed, 10 + seed % 50)))
+  expect removed.count(count => count > 0) > 20
+}
+
+test "nor with lots" {
+  set_time_limit(120s)
+  removed = List.filled_by(1500, seed => expect_near_the_best(lot_sheet(seed, 10 + seed % 50)))
   expect removed.count(count => count > 0) > 20
 }
 

@@ -45,6 +45,8 @@ pub fn Sheet.needs_other_currencies(self) -> Bool {
   @bills.any(bill => bill.currency != dollar) or @reserves.any(each => each.currency != dollar)
 }
 
+pub fn Sheet.has_lots(self) -> Bool { @quotes.any(quote => quote.lot is not none) }
+
 // The days on which more of a currency has to be there, in no order.
 pub fn Sheet.deadlines(self, currency: CurrencyId) -> List<Day> {
   @bills.filter_map(bill => if bill.currency == currency { bill.due } else { none })

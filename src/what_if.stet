@@ -14,8 +14,10 @@ pub type NextDollar = costs(Fraction) | impossible | unknown
 
 // Returns the worth that would be given up if a dollar more were due with the last bill. A price
 // from the flow would miss a new fee or tier, so this plans again. It compares the costs before
-// rounding, since a stray cent would be a whole percent of the answer.
+// rounding, since a stray cent would be a whole percent of the answer. Lots are whole in both.
 pub fn next_dollar(sheet: Sheet, found: Found, limits: Limits) -> NextDollar {
+  spare = plan.surplus(sheet, found.plan.steps, dollar, sheet.last_due())
+  if sheet.has_lots() and spare >= cents_in_a_dollar { return :costs(whole(cents_in_a_dollar)) }
   if found.doubt is not none { return :unknown }
   extra = Bill {
     name: "one more dollar",

@@ -1,5 +1,5 @@
 import ./reader
-import ./small_sheets { daily_sheet, least_cost, mixed_sheet, random_sheet, sixths }
+import ./small_sheets { daily_sheet, least_cost, lot_sheet, mixed_sheet, random_sheet, sixths }
 
 // The cheap route brings up to 990 dollars. The other has a fee, and brings up to 945 more.
 fn two_routes(bill: Str) -> Sheet {
@@ -22,8 +22,9 @@ fn two_routes(bill: Str) -> Sheet {
     """)
 }
 
-fn next_after(bill: Str) -> Text {
-  sheet = two_routes(bill)
+fn next_after(bill: Str) -> Text { next_on(two_routes(bill)) }
+
+fn next_on(sheet: Sheet) -> Text {
   :found(found) = search.cheapest(sheet) else panic("the bill can be covered")
   match next_dollar(sheet, found, Limits {}) {
     :costs(cents) => cents.fixed(2)
@@ -39,6 +40,47 @@ test "the next dollar comes from savings, then from each route, and then can't b
   expect next_after("1,500.37") == "103.09"  // 100 / 0.97
   expect next_after("1,944") == "103.09"
   expect next_after("1,944.01") == "impossible"
+}
+
+// Each 1,500 ARS bring a dollar, and cost 3.45 cents more than that.
+fn in_lots(lot: Str, bill: Str, more: Str = "") -> Sheet {
+  reader.read("""
+    today 2027-01-04
+    currency ARS decimals 2 worth 1450 ARS per USD
+    hold 12,000,000 ARS
+    bill {bill} USD due 2027-01-06 Acme
+    quote bank ARS to USD
+      rate 1500 ARS per USD
+      settles T+0
+      lot {lot} ARS
+    {more}
+    """)
+}
+
+test "the next dollar includes a further lot, even one that costs under 25 cents" {
+  expect next_on(in_lots("150,000", "1,999")) == "100.00"
+  expect next_on(in_lots("150,000", "1,999.01")) == "444.83"
+  expect next_on(in_lots("150,000", "1,999", "keep 0.01 USD")) == "444.83"
+  expect next_on(in_lots("7,500", "2,000")) == "117.24"
+  expect next_on(in_lots("7,500", "2,001")) == "100.00"
+  expect next_on(in_lots("600", "2,000")) == "104.14"  // three lots
+  expect next_on(in_lots("150,000", "7,999.01")) == "impossible"
+}
+
+test "it does so even if the lot is needed only for a cent that's lost to rounding" {
+  // Three deals of 5,000 ARS bring 9.99 USD.
+  daily = "daily\nmax 5,000 ARS\nbill 0 USD due 2027-01-07 Later"
+  var sheet = in_lots("5,000", "0", daily)
+  sheet.bills[1].amount = 9_00
+  :found(found) = search.cheapest(sheet) else panic("the bill can be covered")
+  :costs(cents) = next_dollar(sheet, found, Limits {}) else panic("there's a fourth day")
+  expect 111 * 6 <= sixths(cents) <= 113 * 6
+}
+
+test "with lots, a dollar that the plan leaves costs a dollar even if the search stopped early" {
+  sheet = in_lots("150,000", "1,999")
+  :found(found) = search.cheapest(sheet) else panic("the bill can be covered")
+  expect next_dollar(sheet, Found { ..found, doubt: whole(99) }, Limits {}) == :costs(whole(100))
 }
 
 test "the shortfall is on the first date that can't be met" {
@@ -121,6 +163,12 @@ test "the next dollar counts every use of a daily quote" {
 test "the next dollar keeps the reserves, and is a dollar whatever the last bill is in" {
   set_time_limit(120s)
   had = List.filled_by(1000, seed => expect_true_next_dollar(mixed_sheet(seed, 30 + seed % 200)))
+  expect had.count(it => it) > 100
+}
+
+test "the next dollar counts whole lots" {
+  set_time_limit(120s)
+  had = List.filled_by(1000, seed => expect_true_next_dollar(lot_sheet(seed, 30 + seed % 200)))
   expect had.count(it => it) > 100
 }
 
@@ -251,6 +299,16 @@ test "so is a shortfall in any currency, with reserves" {
   named = List.filled_by(
     1000,
     seed => expect_true_shortfall(mixed_sheet(seed, 1 + seed / 3 % 3 * 10), branches),
+  )
+  expect named.count(it => it == true) > 100
+}
+
+test "so is a shortfall with lots" {
+  set_time_limit(120s)
+  branches = each(1, 6, search.usual_branches)
+  named = List.filled_by(
+    1000,
+    seed => expect_true_shortfall(lot_sheet(seed, 1 + seed / 3 % 3 * 10), branches),
   )
   expect named.count(it => it == true) > 100
 }

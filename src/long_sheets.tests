@@ -40,6 +40,16 @@ pub fn long_sheet(seed: Int) -> Sheet {
   sheet
 }
 
+pub fn long_sheet_with_lots(seed: Int) -> Sheet {
+  var rng = random.new(~seed), sheet = long_sheet(seed)
+  for edit quote in sheet.quotes {
+    quote.lot = rng.between(2, 3)
+    quote.tiers[quote.tiers.size - 1].high += 2
+  }
+
+  sheet
+}
+
 // Returns the cost of the best plan in cents, or none if there's no plan. Of the ways to have spent
 // so many coins by a day, only the one that has brought the most cents matters.
 pub fn least_cost_by_day(sheet: Sheet) -> Int? {
@@ -64,6 +74,7 @@ fn with_one_more_deal(before: Map<Int, Int>, quote: Quote, held: Int) -> Map<Int
     rate = tier.rate.top.to_int() else panic("small")
     for coins, cents in before {
       for spend in Int(tier.low)..=min(Int(tier.high), held - coins) {
+        if quote.lot is some(lot) and spend % lot != 0 { continue }
         total = cents + spend * rate - Int(quote.fee_after)
         after[coins + spend] = max(total, after.get(coins + spend) else 0)
       }

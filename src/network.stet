@@ -5,9 +5,10 @@
 // traded to the one where it settles. Tiers, flat fees and whole units aren't linear, so the
 // network relaxes them: a slot may be any blend of its corners, which are the ends of each tier on
 // each of its days, and not being used. So no real plan gains more than the best flow does.
+import big { Integer }
 import ./calendar { Day }
 import ./fraction { Fraction, whole }
-import ./quotes { Amount, CurrencyId, Quote }
+import ./quotes { Amount, CurrencyId, Lot, Quote }
 import ./reach { Slot }
 import ./sheet { Sheet }
 import ./simplex { Column, Program }
@@ -24,24 +25,28 @@ pub data Window {
 
 data Corner { quote: Size, day: Day, spend: Amount, receive: Fraction }
 
-// How many deals a quote is still allowed.
-pub data Count { least: Int, most: Int }
+// What's counted, because it's whole in every plan: a quote's deals, or the lots that some quotes
+// spend between them.
+pub type Counted = deals(Size) | lots(List<Size>, Lot)
 
-// A column converts nothing, or is a corner of a slot, or is one end of a quote's count.
-type Label = idle | corner(Corner) | count(Int)
+// How many deals or lots are still allowed.
+pub data Count { least: i128, most: i128 }
+
+// A column converts nothing, or is a corner of a slot, or is one end of a count.
+type Label = idle | corner(Corner) | count(i128)
 
 type Link = Column<Label>
 
 // The program has a row and a group for each slot, and for each count. Then come a row for each
 // node, one group for all the links that carry money forward, and a row for each count that holds
-// it equal to the use of its quote's slots.
+// it equal to the use of its quotes' slots.
 pub type Network {
   sheet: Sheet,
   pub readonly slots: List<Slot>,
-  pub readonly counted: List<Size>,  // the quotes that have a count
-  runs: List<Int>,                   // by slot
-  node_days: List<List<Day>>,        // by currency
-  pub work_left: Int?,               // for narrowing flows, if there's a limit
+  pub readonly counted: List<Counted>,
+  runs: List<Int>,             // by slot
+  node_days: List<List<Day>>,  // by currency
+  pub work_left: Int?,         // for narrowing flows, if there's a limit
 }
 
 // The best flow within some windows.
@@ -71,18 +76,44 @@ pub fn Network.new(sheet: Sheet, slots: [Slot], most_work: Int? = none) -> Netwo
   }
 }
 
-// Returns a network that also counts the deals of each quote that has several slots.
+// Returns a network that also counts the deals of each quote that has several slots, and the lots
+// of each such quote, and of all the quotes from one currency to another.
 pub fn Network.with_counts(self) -> Network {
   by_quote = @slots.group_by(slot => slot.quote).values()
-  Network { ..self, counted: by_quote.filter(each => each.size > 1).map(each => each[0].quote) }
+  repeated = by_quote.filter(each => each.size > 1).map(each => each[0].quote)
+  with_lots = Set.of(@slots.filter(slot => not slot.days.is_empty()).map(slot => slot.quote))
+    .keys()
+    .filter(at => @sheet.quotes[at].lot is not none)
+  rivals = with_lots.group_by(at => (@sheet.quotes[at].from, @sheet.quotes[at].to)).values()
+  groups = rivals.filter(each => each.size > 1)
+    + with_lots.filter(at => repeated.has(at)).map(at => List.filled(1, at))
+  counted = repeated.map(at => Counted.deals(at))
+    + groups.map(each => Counted.lots(each, @common_lot(each)))
+  Network { ..self, counted }
+}
+
+fn Network.common_lot(self, quotes: [Size]) -> Lot {
+  var common = Integer.from_int(0)
+  for at in quotes {
+    common = fraction.gcd(common, Integer.from_i128(@sheet.quotes[at].increment()))
+  }
+
+  common.to_i128() else panic("it's no larger than any of the lots")
+}
+
+// Returns what a deal adds to the count, if it's one of those that are counted.
+fn Counted.weight(self, quote: Size, spend: Amount) -> i128? {
+  match self {
+    :deals(counted) => if counted == quote { 1 } else { none }
+    :lots(quotes, lot) => if quotes.has(quote) { spend / lot } else { none }
+  }
 }
 
 // Returns none if not even a flow can cover the bills.
 pub fn Network.relax(self) -> Relaxation? {
   windows = @widest_windows()
 
-  counts =
-    @counted.map(quote => Count { least: 0, most: @slots.count(each => each.quote == quote) })
+  counts = @counted.map(counted => @widest_count(counted, windows))
   var groups = List.filled_by(windows.size, at => @links(at, windows[at]))
     + List.filled_by(counts.size, at => @count_links(at, counts[at]))
 
@@ -110,6 +141,13 @@ fn Network.widest_windows(self) -> List<Window> {
   }
 
   windows
+}
+
+// Its ends have to differ, as the method starts from the second.
+fn Network.widest_count(self, counted: Counted, windows: [Window]) -> Count {
+  var most: i128 = 0
+  for at, slot in @slots { most += counted.weight(slot.quote, windows[at].high) else 0 }
+  Count { least: 0, most: max(most, 1) }
 }
 
 // From then on, a flow may be missed when it's narrowed.
@@ -155,7 +193,7 @@ pub fn Network.largest_first(
   changes
 }
 
-// Like `narrow`, for a quote's count.
+// Like `narrow`, for a count.
 pub fn Network.narrow_count(edit self, from: Relaxation, at: Int, count: Count) -> Relaxation? {
   var next = from
   next.counts[at] = count
@@ -163,17 +201,16 @@ pub fn Network.narrow_count(edit self, from: Relaxation, at: Int, count: Count) 
   @solved(next)
 }
 
-// Returns the position of this quote's count, and how many deals the flow makes with it.
-pub fn Network.deals_made(self, flow: Relaxation, quote: Size) -> (Int, Fraction)? {
-  at = try @counted.find(quote)
+// Returns how many deals or lots the flow has in the count at this position.
+pub fn Network.count_in(self, flow: Relaxation, at: Int) -> Fraction {
   var total = whole(0)
   for each in flow.program.uses() {
-    if each.group == @slots.size + at and each.label is :count(deals) {
-      total = total.plus(each.amount.times_int(deals))
+    if each.group == @slots.size + at and each.label is :count(end) {
+      total = total.plus(each.amount.times_int(end))
     }
   }
 
-  (at, total)
+  total
 }
 
 // No plan within the windows gains more than this, in US cents.
@@ -233,7 +270,7 @@ fn Network.node(self, currency: CurrencyId, day: Day) -> Int {
   @slots.size + @counted.size + earlier + @node_days[currency].partition_point(each => each < day)
 }
 
-// The row that holds a count equal to the use of its quote's slots.
+// The row that holds a count equal to the use of its quotes' slots.
 fn Network.tally(self, at: Int) -> Int {
   @slots.size + @counted.size + @node_days.sum(days => days.size) + at
 }
@@ -286,7 +323,12 @@ fn Network.links(self, at: Int, window: Window) -> List<Link> {
         (source, whole(spend)),
         (target, receive.times_int(-1)),
       ]
-      if @counted.find(slot.quote) is some(count) { entries.push((@tally(count), whole(1))) }
+      for count, counted in @counted {
+        if counted.weight(slot.quote, spend) is some(weight) {
+          entries.push((@tally(count), whole(weight)))
+        }
+      }
+
       links.push(Link(:corner(Corner { quote: slot.quote, day, spend, receive }), gain, entries))
     }
   }
@@ -295,9 +337,9 @@ fn Network.links(self, at: Int, window: Window) -> List<Link> {
 }
 
 fn Network.count_links(self, at: Int, count: Count) -> List<Link> {
-  Set.of([count.least, count.most]).map(deals => Link(:count(deals), whole(0), [
+  Set.of([count.least, count.most]).map(end => Link(:count(end), whole(0), [
     (@slots.size + at, whole(1)),
-    (@tally(at), whole(-deals)),
+    (@tally(at), whole(-end)),
   ]))
 }
 

@@ -38,7 +38,7 @@ pub type Prospect = possible | impossible | undecided
 // `unrounded` is the most that was gained by any flow that could be rounded to a plan.
 data Best { steps: List<Step>, gain: Fraction, unrounded: Fraction }
 
-// One way to narrow some slots' windows, or a quote's count.
+// One way to narrow some slots' windows, or a count.
 type Branch = windows(List<(Int, Window)>) | count(Int, Count)
 
 // How far a search goes.
@@ -116,7 +116,7 @@ fn Search.new(sheet: Sheet, slots: [Slot], limits: Limits) -> Search {
   Search { sheet, network: Network(sheet, slots, most_work), limits }
 }
 
-// Counting the deals of daily quotes rules out far more plans at once, but makes each branch
+// Counting deals and lots rules out far more plans at once, but makes each branch
 // slower. So the search looks for a first plan without the counts, and then starts again with them,
 // and with its limits as they were at first.
 fn Search.explore(edit self, goal: Goal) -> Fraction? {
@@ -279,15 +279,24 @@ fn Search.sales_of_dollars(self, flows: [Flow]) -> List<Flow> {
 // A flow that leaves part of its slot unused may pay no more than a real deal, but counts as less.
 fn Search.is_blend(self, current: Relaxation, flow: Flow) -> Bool {
   rounding.tier_of(@sheet.quotes[flow.quote], current.windows[flow.slot], flow) is none
-    or (flow.blend.low == 0 and @network.counted.has(flow.quote))
+    or (flow.blend.low == 0 and @network.counted.has(:deals(flow.quote)))
 }
 
 // Splits a count that isn't whole. Otherwise a part of a deal, which pays only a part of its fee,
-// would just move to another day at each branch.
+// would just move to another day at each branch. So would a part of a lot, or to a quote that ties.
 fn Search.count_branches(self, current: Relaxation, blends: [Flow]) -> List<Branch>? {
-  for quote in Set.of(blends.map(flow => flow.quote)) {
-    (at, made) = @network.deals_made(current, quote) else continue
-    fewer = made.rounded(:floor).to_int() else panic("a count is at most the number of slots")
+  counted = @network.counted
+  blended = quotes_of(blends)
+  var positions = blended.filter_map(quote => counted.find(:deals(quote)))
+
+  // The tier of a quote that's used once goes first, since it changes far more than a lot does.
+  if positions.size == blended.size {
+    positions += List.filled_by(counted.size, at => at).filter(at => counted[at] is :lots(_, _))
+  }
+
+  for at in positions {
+    made = @network.count_in(current, at)
+    fewer = made.rounded(:floor).to_i128() else panic("a count is between its ends")
     if made.exceeds(whole(fewer)) {
       count = current.counts[at]
       return [

@@ -2,7 +2,7 @@
 import random
 import ./calendar
 import ./fraction
-import ./long_sheets { least_cost_by_day, long_sheet }
+import ./long_sheets { least_cost_by_day, long_sheet, long_sheet_with_lots }
 import ./quotes { Quote, Tier, max_amount }
 import ./reader
 import ./sheet { Bill, Currency, Holding }
@@ -102,6 +102,13 @@ test "three weeks of daily quotes get the plan that going through the days finds
   expect sizes.count(size => (size else 0) >= 6) > 40
 }
 
+test "so do three weeks of daily quotes with lots" {
+  set_time_limit(120s)
+  sizes = List.filled_by(200, seed => expect_as_good_as_by_day(long_sheet_with_lots(seed)))
+  expect sizes.count(size => size is none) <= 10
+  expect sizes.count(size => (size else 0) >= 6) > 10
+}
+
 test "days that are all alike don't use up the search" {
   sheet = reader.read("""
     today 2027-01-04
@@ -140,6 +147,31 @@ test "nor do weeks that are all alike" {
   :found(found) =
     cheapest(reader.read(text), Limits { branches: 500 }) else panic("a plan was missed")
   expect found.doubt is none and found.cost.reduced() == whole(21 * 10_00)
+}
+
+// Each quote has these terms, and a spread of 2%. The bill takes 20,408.17 EUR.
+fn spent_in_lots(terms: [Str]) -> Int {
+  var text = """
+    today 2027-01-04
+    currency EUR decimals 2 worth 1 EUR per USD
+    hold 100,000 EUR
+    bill 20,000 USD due 2027-02-05 Acme
+    """
+  for at, more in terms {
+    text.add("\nquote bank{at} EUR to USD\nrate 1 EUR per USD\nspread 2%\nsettles T+0\n{more}")
+  }
+
+  :found(found) =
+    cheapest(reader.read(text), Limits { branches: 100 }) else panic("a plan was missed")
+  expect found.doubt is none
+  found.plan.steps.sum(step => Int(step.spend))
+}
+
+test "nor does a part of a lot that could be spent on any day, or with any of several banks" {
+  expect spent_in_lots(["lot 100 EUR\nmax 3,000 EUR\ndaily"]) == 20_500_00
+  expect spent_in_lots(["lot 100 EUR\nmax 3,000 EUR\ndaily\nfee 1 USD"]) == 20_500_00
+  expect spent_in_lots(["lot 100 EUR", "lot 100 EUR", "lot 100 EUR"]) == 20_500_00
+  expect spent_in_lots(["lot 100 EUR", "lot 250 EUR"]) == 20_450_00
 }
 
 test "a search that runs out of work rules out no plan, and understates no doubt" {

@@ -76,6 +76,7 @@ class Quote:
     least: int = None
     most: int = None
     is_daily: bool = False
+    lot: int = None
 
     def lines(self, name):
         (_, rate, spread), *tiers = self.prices
@@ -88,6 +89,7 @@ class Quote:
         yield from (f"fee {show(*fee)}" for fee in self.flat_fees)
         yield from given(min=self.least and show(self.least, self.source))
         yield from given(max=self.most and show(self.most, self.source))
+        yield from given(lot=self.lot and show(self.lot, self.source))
 
     def tiers(self):
         """Yields each range of spends, with its rate after the spread and the percentage fees."""
@@ -110,7 +112,7 @@ class Quote:
     def payout(self, spend):
         """Returns None if the quote doesn't take this amount."""
         for low, high, rate in self.tiers():
-            if low <= spend <= high:
+            if low <= spend <= high and spend % (self.lot or 1) == 0:
                 return math.floor(self.unrounded_payout(spend, rate))
         return None
 
@@ -256,6 +258,17 @@ def short_mixed_sheet(rng):
     ]
     quotes = {name: random_quote(rng, *pair, most_tiers=1) for name, pair in pairs.items()}
     return Sheet(holdings, bills, quotes, reserves)
+
+
+def with_lots(draw, low, high, share, rng):
+    """Gives a share of a sheet's quotes a round lot, worth about `low` to `high` dollars."""
+    sheet = draw(rng)
+    for quote in sheet.quotes.values():
+        units = max(1, units_worth(low * (high / low) ** rng.random(), quote.source))
+        lot = round(units, 1 - len(str(units)))
+        if rng.random() < share and any(start <= end - end % lot for start, end, _ in quote.tiers()):
+            quote.lot = lot
+    return sheet
 
 
 def tally(cases):

@@ -61,6 +61,8 @@ too.
   only one size, it can include the rounding of that deal, which for dollars is under a cent.
 - One more dollar counts whole lots, however little a lot costs. On a sheet with a lot, it costs just
   the dollar if the printed plan leaves one beyond the reserves, even if the search stopped early.
+- On a sheet with a lot, a plan gets no note that the search stopped early if it's sure to be within
+  the 25 cents. One more dollar then has no sure cost if other lots might have saved a cent or more.
 - A shortfall takes bills and reserves by date, and within a date by currency: dollars, then the others
   as listed. It names the first date and currency that can't be met along with all those before. What I
   owe is all of that currency's bills up to that date, which is 0 if it has only a reserve.

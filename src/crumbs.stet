@@ -16,7 +16,7 @@ pub fn sweep(sheet: Sheet, take found: Found, limits: Limits) -> Found {
   proved require rules.all_hold(sheet, found.plan.steps)
   claim rules.all_hold(sheet, result.plan.steps)
 
-  allowed = found.unrounded_cost.plus(whole(limits.rounding_cents))
+  allowed = found.unrounded_cost.minus(found.leeway).plus(whole(limits.rounding_cents))
   var tried = Set<(Size, Day?)>()
   loop {
     // Planning again can shrink another step to a crumb, so each is picked from the latest plan.

@@ -26,8 +26,16 @@ pub data Limits {
 }
 
 // The amounts are in US cents. `unrounded_cost` leaves out what's lost to rounding. `doubt` is how
-// much cheaper a plan might be, if the search gave up.
-pub data Found { plan: Plan, cost: Fraction, unrounded_cost: Fraction, doubt: Fraction? }
+// much cheaper a plan might be, if the search gave up. If it gave up on lots that could save no
+// more than rounding may lose, there's no doubt, and `leeway` is how much lower `unrounded_cost`
+// might be.
+pub data Found {
+  plan: Plan,
+  cost: Fraction,
+  unrounded_cost: Fraction,
+  doubt: Fraction?,
+  leeway: Fraction = whole(0),
+}
 
 // A search that's undecided still knows a cost that no plan is below.
 pub type Outcome = found(Found) | impossible | undecided(Fraction)
@@ -76,12 +84,22 @@ pub fn cheapest_among(sheet: Sheet, slots: [Slot], limits: Limits) -> Outcome {
   best.gain = plan.gain(sheet, steps)
   if best.gain.exceeds(best.unrounded) { best.unrounded = best.gain }
   checked = plan.approve(sheet, steps) else panic("the search's plan follows the rules")
-  :found(Found {
+  var found = Found {
     plan: checked,
     cost: best.gain.times_int(-1),
     unrounded_cost: search.target(best).times_int(-1),
     doubt: unexplored.map(bound => bound.minus(best.gain)),
-  })
+  }
+
+  // Lots that are small, or that tie, can be combined in too many ways to try them all.
+  if sheet.has_lots()
+      and found.doubt is some(doubt)
+      and not doubt.exceeds(whole(limits.rounding_cents)) {
+    found.leeway = found.unrounded_cost.minus(found.cost.minus(doubt))
+    found.doubt = none
+  }
+
+  :found(found)
 }
 
 // This is as far as `cheapest` would get, but stops at the first plan.
@@ -103,7 +121,7 @@ pub fn Outcome.least_cost(self) -> Fraction? {
     :found(found) => if found.doubt is some(doubt) {
       found.cost.minus(doubt)
     } else {
-      found.unrounded_cost
+      found.unrounded_cost.minus(found.leeway)
     }
     :undecided(cost) => cost
     :impossible => none

@@ -174,6 +174,27 @@ test "nor does a part of a lot that could be spent on any day, or with any of se
   expect spent_in_lots(["lot 100 EUR", "lot 250 EUR"]) == 20_450_00
 }
 
+test "lots that could save less than rounding may lose leave no doubt" {
+  terms = ["lot 1.01 EUR", "lot 1.03 EUR", "lot 1.07 EUR", "lot 1.09 EUR"]
+  expect 20_408_17 <= spent_in_lots(terms) <= 20_408_17 + 25 * 50
+}
+
+test "a search with lots that's cut short understates neither its doubt nor its leeway" {
+  set_time_limit(120s)
+  var with_leeway = 0
+  for seed in 0..8000 {
+    sheet = lot_sheet(seed, 10)
+    outcome = cheapest(sheet, Limits { branches: 4 })
+    :found(found) = outcome else continue
+    least = least_cost(sheet) else panic("the model has missed a plan")
+    expect sixths(found.cost.minus(found.doubt else whole(25))) <= least
+    expect outcome.least_cost() is some(cost) and sixths(cost) <= least
+    if found.leeway.sign() > 0 { with_leeway += 1 }
+  }
+
+  expect with_leeway > 20
+}
+
 test "a search that runs out of work rules out no plan, and understates no doubt" {
   set_time_limit(120s)
   var cut_short = 0

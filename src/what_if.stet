@@ -18,7 +18,7 @@ pub type NextDollar = costs(Fraction) | impossible | unknown
 pub fn next_dollar(sheet: Sheet, found: Found, limits: Limits) -> NextDollar {
   spare = plan.surplus(sheet, found.plan.steps, dollar, sheet.last_due())
   if sheet.has_lots() and spare >= cents_in_a_dollar { return :costs(whole(cents_in_a_dollar)) }
-  if found.doubt is not none { return :unknown }
+  if not is_sure(found) { return :unknown }
   extra = Bill {
     name: "one more dollar",
     currency: dollar,
@@ -27,12 +27,14 @@ pub fn next_dollar(sheet: Sheet, found: Found, limits: Limits) -> NextDollar {
   }
 
   match search.cheapest(Sheet { ..sheet, bills: sheet.bills + [extra] }, limits) {
-    :found(more) if more.doubt is none =>
-      :costs(added_cost(found, more).plus(whole(cents_in_a_dollar)))
+    :found(more) if is_sure(more) => :costs(added_cost(found, more).plus(whole(cents_in_a_dollar)))
     :found(_) | :undecided(_) => :unknown
     :impossible => :impossible
   }
 }
+
+// A leeway of under a cent is no more than one deal's rounding can be.
+fn is_sure(found: Found) -> Bool { found.doubt is none and whole(1).exceeds(found.leeway) }
 
 // Owing more never makes the conversions cheaper. It can only look that way when the second search
 // leaves out a larger loss to rounding than the first did.

@@ -83,6 +83,13 @@ test "with lots, a dollar that the plan leaves costs a dollar even if the search
   expect next_dollar(sheet, Found { ..found, doubt: whole(99) }, Limits {}) == :costs(whole(100))
 }
 
+test "the next dollar has no sure cost if other lots might have saved a cent" {
+  sheet = in_lots("150,000", "2,000")
+  :found(found) = search.cheapest(sheet) else panic("the bill can be covered")
+  expect next_dollar(sheet, Found { ..found, leeway: whole(1) }, Limits {}) is :unknown
+  expect next_dollar(sheet, Found { ..found, leeway: fraction.ratio(1, 2) }, Limits {}) is :costs(_)
+}
+
 test "the shortfall is on the first date that can't be met" {
   var sheet = two_routes("2,000")
   today = sheet.today

@@ -77,19 +77,28 @@ pub fn Network.new(sheet: Sheet, slots: [Slot], most_work: Int? = none) -> Netwo
 }
 
 // Returns a network that also counts the deals of each quote that has several slots, and the lots
-// of each such quote, and of all the quotes from one currency to another.
+// of each such quote, and of each set of rivals.
 pub fn Network.with_counts(self) -> Network {
-  by_quote = @slots.group_by(slot => slot.quote).values()
-  repeated = by_quote.filter(each => each.size > 1).map(each => each[0].quote)
-  with_lots = Set.of(@slots.filter(slot => not slot.days.is_empty()).map(slot => slot.quote))
-    .keys()
-    .filter(at => @sheet.quotes[at].lot is not none)
-  rivals = with_lots.group_by(at => (@sheet.quotes[at].from, @sheet.quotes[at].to)).values()
-  groups = rivals.filter(each => each.size > 1)
-    + with_lots.filter(at => repeated.has(at)).map(at => List.filled(1, at))
+  by_quote = @slots.filter(slot => not slot.days.is_empty()).group_by(slot => slot.quote)
+  repeated = by_quote.keys().filter(at => by_quote[at].size > 1)
+  with_lots = by_quote.keys().filter(at => @sheet.quotes[at].lot is not none)
+  groups =
+    @rivals(with_lots) + with_lots.filter(at => repeated.has(at)).map(at => List.filled(1, at))
   counted = repeated.map(at => Counted.deals(at))
     + groups.map(each => Counted.lots(each, @common_lot(each)))
   Network { ..self, counted }
+}
+
+// Rivals are between the same currencies, and have the same rate or the same lot. Counting other
+// quotes together only slows the search.
+fn Network.rivals(self, quotes: [Size]) -> List<List<Size>> {
+  by_pair = quotes.group_by(at => (@sheet.quotes[at].from, @sheet.quotes[at].to)).values()
+  groups = by_pair.flat_map(pair => {
+    pair.group_by(at => @sheet.quotes[at].best_rate()).values()
+      + pair.group_by(at => @sheet.quotes[at].increment()).values()
+  })
+
+  Set.of(groups.filter(each => each.size > 1)).keys()
 }
 
 fn Network.common_lot(self, quotes: [Size]) -> Lot {

@@ -15,18 +15,17 @@ pub fn tier_of(quote: Quote, window: Window, flow: Flow) -> Tier? {
   if flow.receive.exceeds(quote.unrounded_payout(tier, flow.spend)) { none } else { tier }
 }
 
-// Returns the whole lots that a flow spends, and whether it spends a part of one more. Returns none
-// if its quote has no lot.
-pub fn lots_of(sheet: Sheet, flow: Flow) -> (Amount, Bool)? {
+// Returns what a flow spends, less any part of a lot. Returns none if its quote has no lot.
+pub fn whole_lots(sheet: Sheet, flow: Flow) -> Amount? {
   quote = sheet.quotes[flow.quote]
   if quote.lot is none { return none }
   spend = flow.spend.rounded(:floor).to_i128() else panic("a flow spends no more than an amount")
-  lots = quote.lots_down(spend)
-  (lots, flow.spend.exceeds(whole(lots)))
+  quote.lots_down(spend)
 }
 
-pub fn has_part_of_a_lot(sheet: Sheet, flow: Flow) -> Bool {
-  lots_of(sheet, flow) is some((_, true))
+// Returns the flows that spend part of a lot.
+pub fn parts_of_lots(sheet: Sheet, flows: [Flow]) -> List<Flow> {
+  flows.filter(flow => whole_lots(sheet, flow) is some(lots) and flow.spend.exceeds(whole(lots)))
 }
 
 // Returns the least spend that brings as much as the flow's does when it's rounded down.
@@ -107,12 +106,12 @@ fn flow_through(from: Relaxation, at: Size) -> Flow {
 
 // Holds each flow to its tier and its day, and closes every other slot.
 fn only_these_deals(sheet: Sheet, from: Relaxation, flows: [Flow]) -> List<(Int, Window)> {
-  keeps_lots = not flows.any(flow => has_part_of_a_lot(sheet, flow))
+  keeps_lots = parts_of_lots(sheet, flows).is_empty()
   var changes = List<(Int, Window)>()
   for at, window in from.windows {
     if flows.first_where(each => each.slot == at) is some(flow) {
       tier = tier_of(sheet.quotes[flow.quote], window, flow) else panic("the flow is a real deal")
-      (low, high) = if keeps_lots and lots_of(sheet, flow) is some((lots, _)) {
+      (low, high) = if keeps_lots and whole_lots(sheet, flow) is some(lots) {
         (lots, lots)
       } else {
         (tier.low, tier.high)

@@ -58,6 +58,7 @@ type Search {
   limits: Limits,
   has_deals: Bool = false,  // whether any flow has had no fault but its fractions
   best: Best? = none,
+  rounded: Set<List<Size>> = Set(),  // the slots of each flow that had parts of lots rounded
 }
 
 pub fn cheapest(sheet: Sheet, limits: Limits = Limits {}) -> Outcome {
@@ -240,9 +241,18 @@ fn Search.run(edit self, goal: Goal) -> Fraction? {
 
     children.retain(child => @is_promising(child))
     children.sort_with((a, b) => is_higher(b, a))
-    next = children.pop()
+    next = @take_next(edit children)
     for child in take children { waiting.push(child, is_higher) }
   }
+}
+
+// Takes the best of the sorted children, or the best that's in whole lots. Where quotes tie, the
+// very best may only pass a part of a lot on, for ever.
+fn Search.take_next(self, edit children: List<Relaxation>) -> Relaxation? {
+  if not @sheet.has_lots() { return children.pop() }
+  at = children.find_last_where(child => rounding.parts_of_lots(@sheet, child.flows()).is_empty())
+    else return children.pop()
+  children.remove(at)
 }
 
 fn Search.follow(edit self, current: Relaxation, branch: Branch) -> Relaxation? {
@@ -371,12 +381,15 @@ fn in_feeding_order(sheet: Sheet, flows: [Flow]) -> graph.SortResult<Int> {
   graph.dependency_order(used, edges)
 }
 
-// Splits a flow that spends part of a lot, and records a plan that's near it. What such a plan
-// loses to whole lots is a real cost, and doesn't count as rounding.
+// Splits the flow that spends part of the most valuable lot. The first time that a flow has these
+// slots, it also records a plan that's near it. What that loses to whole lots isn't rounding.
 fn Search.lot_splits(edit self, current: Relaxation, flows: [Flow]) -> List<(Int, Window)>? {
-  flow = try flows.first_where(each => rounding.has_part_of_a_lot(@sheet, each))
-  (lots, _) = try rounding.lots_of(@sheet, flow)
-  if @best is none and rounding.whole_steps(@sheet, edit @network, current, flows) is some(steps) {
+  flow = try largest(rounding.parts_of_lots(@sheet, flows), each => @worth_of_lot(each.quote))
+  lots = try rounding.whole_lots(@sheet, flow)
+  slots = flows.map(each => each.slot)
+  is_new = not @rounded.has(slots)
+  @rounded.add(slots)
+  if is_new and rounding.whole_steps(@sheet, edit @network, current, flows) is some(steps) {
     @has_deals = true
     @record(steps, plan.gain(@sheet, steps))
   }
@@ -429,6 +442,11 @@ fn Search.record(edit self, steps: [Step], unrounded: Fraction) {
 // What so many units of the currency that a flow brings are worth.
 fn Search.worth_of(self, flow: Flow, units: Fraction) -> Fraction {
   units.times(@sheet.currencies[@sheet.quotes[flow.quote].to].worth)
+}
+
+fn Search.worth_of_lot(self, at: Size) -> Fraction {
+  quote = @sheet.quotes[at]
+  @sheet.currencies[quote.from].worth.times_int(quote.increment())
 }
 
 fn largest<T: Copy>(items: [T], size: fn(T) -> Fraction) -> T? {

@@ -16,14 +16,21 @@ Deal = namedtuple("Deal", "quote day arrives low high rate")
 
 
 def unrounded_cost(sheet):
-    """The least cost in cents if minor units could be split, or None if even then there's no plan."""
-    answers = (minimize(*program(sheet, deals)) for deals in choices(sheet))
-    return min((cost for cost, _ in filter(None, answers)), default=None)
+    """The least cost in cents if minor units could be split but lots couldn't, or None if even then
+    there's no plan."""
+    best = math.inf
+    for deals in choices(sheet):
+        best = min(whole_answers(*program(sheet, deals), lots_in(deals), best), default=best)
+    return None if best == math.inf else best
 
 
 def has_plan(sheet, under=math.inf):
     """Says whether a plan in whole minor units costs less than so many cents."""
-    return any(has_whole_answer(*program(sheet, deals), under) for deals in choices(sheet))
+    def answers(deals):
+        positions = [*lots_in(deals), *range(2 * len(deals))]
+        return whole_answers(*program(sheet, deals), positions, under)
+
+    return any(True for deals in choices(sheet) for _ in answers(deals))
 
 
 def choices(sheet):
@@ -65,9 +72,10 @@ def program(sheet, deals):
     """Returns the cost, and the sums that mustn't be negative.
 
     Each is a list: a factor for what each deal receives, one for what each spends, and a constant.
+    A deal with a lot spends a number of lots.
     """
     def row(receive=lambda _: 0, spend=lambda _: 0, constant=0):
-        return [*map(receive, deals), *map(spend, deals), constant]
+        return [*map(receive, deals), *(spend(deal) * (deal.quote.lot or 1) for deal in deals), constant]
 
     def balance(code, by):
         return row(
@@ -94,21 +102,30 @@ def program(sheet, deals):
     return cost, limits
 
 
-def has_whole_answer(cost, limits, under):
-    """Splits on the first amount that isn't whole, and tries the parts breadth first."""
+def lots_in(deals):
+    """The positions of the amounts that are numbers of lots."""
+    return [len(deals) + at for at, deal in enumerate(deals) if deal.quote.lot]
+
+
+def whole_answers(cost, limits, positions, under):
+    """Yields ever lower costs at which the amounts in these positions are whole, down to the least.
+
+    It splits on the first that isn't whole, and tries the parts breadth first.
+    """
     waiting = [limits]
     for current in waiting:
         assert len(waiting) < 20_000, "this is too close a call for the model"
         least, amounts = minimize(cost, current) or (math.inf, [])
         if least >= under:
             continue
-        at = next((at for at, amount in enumerate(amounts) if amount % 1), None)
+        at = next((at for at in positions if amounts[at] % 1), None)
         if at is None:
-            return True
+            under = least
+            yield least
+            continue
         for sign in (1, -1):
             factors = [sign * (other == at) for other in range(len(amounts))]
             waiting.append(current + [factors + [math.floor(-sign * amounts[at])]])
-    return False
 
 
 def minimize(cost, limits):

@@ -28,6 +28,23 @@ pub fn parts_of_lots(sheet: Sheet, flows: [Flow]) -> List<Flow> {
   flows.filter(flow => whole_lots(sheet, flow) is some(lots) and flow.spend.exceeds(whole(lots)))
 }
 
+// Rounds parts of lots up or down, so that no quote has brought less by any day than it did, or
+// spent much over a lot more. The flows have to be real deals, with each quote's in order of day.
+pub fn with_lots_made_up(sheet: Sheet, take flows: List<Flow>) -> List<Flow> {
+  var ahead = List.filled(sheet.quotes.size, whole(0))
+  for edit flow in flows {
+    down = whole_lots(sheet, flow) else continue
+    quote = sheet.quotes[flow.quote]
+    owed = flow.receive.minus(ahead[flow.quote])
+    is_short = flow.spend.exceeds(whole(down)) and owed.exceeds(whole(quote.sure_payout(down)))
+    spend = if is_short { down + quote.increment() } else { down }
+    (flow.spend, flow.receive) = (whole(spend), whole(quote.sure_payout(spend)))
+    ahead[flow.quote] = flow.receive.minus(owed)
+  }
+
+  flows
+}
+
 // Returns the least spend that brings as much as the flow's does when it's rounded down.
 fn round_down(quote: Quote, tier: Tier, flow: Flow) -> Amount {
   spend = flow.spend.rounded(:floor).to_i128() else panic("the flow is within its tier")

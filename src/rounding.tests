@@ -39,3 +39,27 @@ test "a flow that only just covers the bill may have no whole version" {
   later = "hold 50 BBB from 2027-01-05\nbill 0 USD due 2027-01-05 Later"
   expect rounded("hold 106 AAA\n{later}") is none
 }
+
+test "lots are rounded up only when a quote would otherwise fall behind" {
+  sheet = reader.read("""
+    today 2027-01-04
+    currency EUR decimals 0 worth 1 USD per EUR
+    bill 1 USD due 2027-01-08 Acme
+    quote bank EUR to USD
+      rate 1 USD per EUR
+      settles T+0
+      daily
+      lot 10 EUR
+    """)
+  blend = Window { low: 10, high: 50, first_day: sheet.today, last_day: sheet.today }
+  flows = [13, 24, 30, 15, 18].map(euros => Flow {
+    slot: 0,
+    quote: 0,
+    spend: whole(euros),
+    receive: whole(100 * euros),
+    blend,
+  })
+
+  expect with_lots_made_up(sheet, flows).map(flow => flow.spend.fixed(0)).join(" ")
+    == "20 20 30 20 10"
+}

@@ -56,7 +56,7 @@ type Search {
   sheet: Sheet,
   network: Network,
   limits: Limits,
-  has_deals: Bool = false,  // whether any flow has had no fault but its fractions
+  deals: List<Flow>? = none,  // the last flows that had no fault but their fractions
   best: Best? = none,
   rounded: Set<List<Size>> = Set(),  // the slots of each flow that had parts of lots rounded
 }
@@ -135,9 +135,9 @@ fn Search.new(sheet: Sheet, slots: [Slot], limits: Limits) -> Search {
   Search { sheet, network: Network(sheet, slots, most_work), limits }
 }
 
-// Counting deals and lots rules out far more plans at once, but makes each branch
-// slower. So the search looks for a first plan without the counts, and then starts again with them,
-// and with its limits as they were at first.
+// Counting deals and lots rules out far more plans at once, but makes each branch slower. So the
+// search looks for a first plan without the counts, and then starts again with them, and with its
+// limits as they were at first.
 fn Search.explore(edit self, goal: Goal) -> Fraction? {
   counting = @network.with_counts()
   if not counting.counted.is_empty() {
@@ -152,7 +152,11 @@ fn Search.explore(edit self, goal: Goal) -> Fraction? {
 // Returns false if that has left nothing to explore.
 fn Search.seek_first_plan(edit self) -> Bool {
   if @dive() is none { return false }
-  if @has_deals and @best is none { @best = @plan_with_a_dollar_over() }
+  if @deals is none or @best is not none { return true }
+  @best = if @sheet.has_lots() { @plan_with_lots_over() } else { @plan_with_a_dollar_over() }
+
+  // A sheet that's near its limit has no lots to hold back, so this dives on past the first deals.
+  if @best is none and @sheet.has_lots() { _ = @run(:any_plan) }
   true
 }
 
@@ -207,9 +211,28 @@ fn Search.plan_with_a_dollar_over(self) -> Best? {
   other.best
 }
 
+// They can also count on a currency's last part of a lot. With a lot of each quote held back as
+// well, a search settles on deals that have room to be rounded up.
+fn Search.plan_with_lots_over(self) -> Best? {
+  var lean = copy @sheet
+  lean.hold_back(dollar, 100)
+  for quote in @sheet.quotes {
+    if quote.lot is some(lot) { lean.hold_back(quote.from, lot) }
+  }
+
+  var other = Search(lean, @network.slots, @limits)
+  _ = other.dive()
+  deals = rounding.with_lots_made_up(@sheet, try other.deals)
+  var network = Network(@sheet, @network.slots)
+  steps =
+    rounding.whole_steps(@sheet, edit network, try network.relax(), deals) else return other.best
+  gain = plan.gain(@sheet, steps)
+  Best { steps, gain, unrounded: gain }
+}
+
 fn Search.has_reached(self, goal: Goal) -> Bool {
   match goal {
-    :any_deals => @has_deals
+    :any_deals => @deals is not none
     :any_plan => @best is not none
     :cheapest_plan => false
   }
@@ -293,8 +316,7 @@ fn Search.examine(edit self, current: Relaxation) -> List<Branch> {
         else @tier_splits(current, @sales_of_dollars(blends))
         else @tier_splits(current, blends)
         else day_splits(current, flows)
-        else @lot_splits(current, in_order)
-        else @round(current, in_order)
+        else @whole_splits(current, in_order)
       splits.map(((slot, window)) => Branch.windows(@network.largest_first(current, slot, window)))
     }
   }
@@ -381,6 +403,12 @@ fn in_feeding_order(sheet: Sheet, flows: [Flow]) -> graph.SortResult<Int> {
   graph.dependency_order(used, edges)
 }
 
+// For deals whose tiers and days are settled. Lots are made whole first, and then minor units.
+fn Search.whole_splits(edit self, current: Relaxation, deals: [Flow]) -> List<(Int, Window)> {
+  @deals = copy deals
+  @lot_splits(current, deals) else @round(current, deals)
+}
+
 // Splits the flow that spends part of the most valuable lot. The first time that a flow has these
 // slots, it also records a plan that's near it. What that loses to whole lots isn't rounding.
 fn Search.lot_splits(edit self, current: Relaxation, flows: [Flow]) -> List<(Int, Window)>? {
@@ -390,7 +418,6 @@ fn Search.lot_splits(edit self, current: Relaxation, flows: [Flow]) -> List<(Int
   is_new = not @rounded.has(slots)
   @rounded.add(slots)
   if is_new and rounding.whole_steps(@sheet, edit @network, current, flows) is some(steps) {
-    @has_deals = true
     @record(steps, plan.gain(@sheet, steps))
   }
 
@@ -400,7 +427,6 @@ fn Search.lot_splits(edit self, current: Relaxation, flows: [Flow]) -> List<(Int
 
 // Records a plan that's near this flow, and splits the amount that loses most when it's rounded.
 fn Search.round(edit self, current: Relaxation, flows: [Flow]) -> List<(Int, Window)> {
-  @has_deals = true
   unrounded = current.bound().plus(@limits.near_enough)
   var floored = List<Step>(), losses = List<(Int, Step, Fraction)>()
   for flow in flows {

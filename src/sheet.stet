@@ -53,6 +53,21 @@ pub fn Sheet.deadlines(self, currency: CurrencyId) -> List<Day> {
     + @reserves.filter_map(each => if each.currency == currency { each.day } else { none })
 }
 
+// Takes an amount off a currency's earliest holdings. What they lack is due on its first deadline.
+pub fn Sheet.hold_back(edit self, currency: CurrencyId, amount: Amount) {
+  var rest = amount
+  @holdings.sort_by(holding => holding.day)
+  for edit holding in @holdings {
+    if holding.currency != currency { continue }
+    taken = min(rest, holding.amount)
+    holding.amount -= taken
+    rest -= taken
+  }
+
+  due = @deadlines(currency).min() else return
+  @bills.push(Bill { name: "held back", currency, amount: rest, due })
+}
+
 // What a conversion adds to the worth of the company's money, in US cents. It's usually negative.
 pub fn Sheet.gain(self, quote: Quote, spend: Fraction, receive: Fraction) -> Fraction {
   receive.times(@currencies[quote.to].worth).minus(spend.times(@currencies[quote.from].worth))

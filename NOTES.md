@@ -58,7 +58,8 @@ too.
 - The cost of one more dollar is worked out before rounding to minor units, and is never below a
   dollar. Only 25 cents of a plan's loss to rounding are left out, so where a minor unit is worth more
   than that, the cost can include having to convert a whole one. Where a route runs out, or a deal has
-  only one size, it can include the rounding of that deal, which for dollars is under a cent.
+  only one size or one number of lots that will do, it can include the rounding of that deal, which
+  for dollars is under a cent.
 - One more dollar counts whole lots, however little a lot costs. On a sheet with a lot, it costs just
   the dollar if the printed plan leaves one beyond the reserves, even if the search stopped early.
 - On a sheet with a lot, a plan gets no note that the search stopped early if it's sure to be within

@@ -601,6 +601,67 @@ test "a reserve after the last due date is a mistake" with scenarios {
   })
 }
 
+// 2027-01-11 is a Monday. The lines that are given begin at line 3.
+fn with_bank(lines: Str, today: Str = "2027-01-11") -> Text {
+  """
+    today {today}
+    currency ARS decimals 2 worth 1450 ARS per USD
+    {lines}
+    quote bank ARS to USD
+      rate 1500 ARS per USD
+      settles T+1
+    """
+}
+
+const hosting = "bill 1,000 USD due 2027-01-15 Hosting"
+
+const hosting_plan = """
+  #  Trade on    Quote             Spend       Receive  Arrives          Cost
+  1  2027-01-11  bank   1,500,000.00 ARS  1,000.00 USD  2027-01-12  34.48 USD
+
+  Due         Bill           Amount  Dollars left
+  2027-01-15  Hosting  1,000.00 USD      0.00 USD
+
+  Kept: 3,500,000.00 ARS
+  Total cost: 34.48 USD
+  One more dollar by 2027-01-15 costs 1.0345 USD
+
+  """
+
+fn wrong_year(line: Int, date: Str) -> CommandResult {
+  message = "{date} is in an earlier year, and more than 90 days ago: check the year"
+  CommandResult { exit_code: 2, stderr: "cheapest-way: line {line}: {message}\n" }
+}
+
+test "last year's date on a holding, a holiday or a reserve is a mistake" with scenarios {
+  holding = "today 2027-01-11\nhold 5,000 USD from 2026-01-20\n{hosting}"
+  holiday = with_bank("""
+    holiday 2026-01-18
+    hold 5,000,000 ARS from 2027-01-15
+    bill 1,000 USD due 2027-01-18 Hosting
+    """)
+  reserve = with_bank("hold 5,000,000 ARS\nkeep 500 USD from 2026-10-12\n{hosting}")
+  with_tool(() => {
+    expect run_command("", input: holding) == wrong_year(2, "2026-01-20")
+    expect run_command("", input: holiday) == wrong_year(3, "2026-01-18")
+    expect run_command("", input: reserve) == wrong_year(4, "2026-10-12")
+  })
+}
+
+test "a date in the last 90 days isn't, and nor is one earlier this year" with scenarios {
+  recent = with_bank("holiday 2026-12-25\nhold 5,000,000 ARS from 2026-10-13\n{hosting}")
+  in_november = with_bank(
+    "holiday 2027-01-18\nhold 5,000,000 ARS from 2027-01-20\n{hosting.replace("01-15", "11-15")}",
+    today: "2027-11-10",
+  )
+  stdout =
+    hosting_plan.replace("01-11", "11-10").replace("01-12", "11-11").replace("01-15", "11-15")
+  with_tool(() => {
+    expect run_command("", input: recent) == CommandResult { stdout: hosting_plan }
+    expect run_command("", input: in_november) == CommandResult { stdout }
+  })
+}
+
 test "a shortfall that the search isn't sure of is the least that's missing" with scenarios {
   // It takes both quotes and both fees, but a flow pays only half of the second.
   input = """

@@ -1,3 +1,4 @@
+import time
 import ./sheet { dollar }
 
 const top = """
@@ -55,6 +56,26 @@ test "a reserve can't start after the last due date, wherever that bill is" {
   reserves = "keep 1 ARS\n\nhold 1 ARS\nkeep 1 ARS from 2027-01-16\n"
   expect complaint(reserves) == "7: this reserve starts after the last due date, 2027-01-15"
   expect complaint(reserves + "bill 1 ARS due 2027-01-16 Tax") == "accepted"
+}
+
+type DaysAgo = Int where 0 <= it <= 800
+
+test "a past date is refused just if it's of an earlier year and over 90 days ago" (
+  season: DaysAgo,
+  drawn: DaysAgo,
+) {
+  entry = each("hold 5 USD from", "keep 5 USD from", "holiday")
+  today = time.Date.read("2029-04-10")?.plus_days(-season) else panic("that's a date")
+  for ago in [drawn, 90, 91, today.day_of_year() - 1, today.day_of_year()] {
+    date = today.plus_days(-ago) else panic("that's a date")
+    is_slip = ago >= today.day_of_year() and ago > 90
+    _ = read("today {today}\nbill 1 USD due {today} Acme\n{entry} {date}") catch e {
+      expect is_slip and e.line == 3 and e.message.ends_with("check the year")
+      continue
+    }
+
+    expect not is_slip
+  }
 }
 
 test "a mistake is reported with its line" {

@@ -79,8 +79,8 @@ too.
   tier that no plan could use. Exactly five times, or a fifth, passes. Each such quote gets one line,
   after the loops and in the sheet's order, even if it's in a loop too.
 - A sheet needs a bill, and an overdue one is refused. A holding or a reserve that's dated before today
-  counts from today. A reserve that's dated after the last due date is refused. Reserves in one currency
-  add up.
+  counts from today, unless it's refused for its year. A reserve that's dated after the last due date is
+  refused. Reserves in one currency add up.
 - Lines end with LF or CR LF. Any other line break inside a line is refused, even in a comment.
 - Commas may set off thousands in an amount, but not in a rate. An amount with more decimals than its
   currency has is refused, so that 1.500 ARS isn't taken for a peso and a half.

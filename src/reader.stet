@@ -1,10 +1,13 @@
 // Reads a sheet from its text. README.md describes the format.
-import ./calendar
+import ./calendar { Day }
 import ./fraction
 import ./sheet { Bill, Currency, Holding, Reserve, Sheet, us_dollar }
 import ./quotes { Quote }
 import ./terms { Terms }
 import ./words { Mistake, mistake }
+
+// In an earlier year, a date that's more days ago than this is taken for a slip.
+const most_days_ago = 90
 
 // `line` is none if the fault is in the sheet as a whole.
 pub data BadSheet { line: Int?, message: Text }
@@ -81,7 +84,7 @@ fn add_entry(edit sheet: Sheet, line: [Str]) {
   match line[0] {
     "holiday" => {
       [_, date] = line else fail mistake("expected 'holiday DATE'")
-      sheet.calendar.holidays.add(words.day(date))
+      sheet.calendar.holidays.add(recent_day(sheet, date))
     }
     "currency" => sheet.currencies.push(read_currency(sheet, line))
     "hold" => sheet.holdings.push(read_holding(sheet, line))
@@ -95,6 +98,19 @@ fn add_entry(edit sheet: Sheet, line: [Str]) {
     word =>
       fail mistake("expected holiday, currency, hold, keep, bill or quote, but found '{word}'")
   }
+}
+
+// Reads a date that may be in the past, but not one that looks as if it has the wrong year.
+fn recent_day(sheet: Sheet, word: Str) -> Day {
+  day = words.day(word)
+  is_earlier_year = calendar.date(day).year < calendar.date(sheet.today).year
+  if is_earlier_year and sheet.today - day > most_days_ago {
+    fail mistake(
+      "{word} is in an earlier year, and more than {most_days_ago} days ago: check the year"
+    )
+  }
+
+  day
 }
 
 fn read_currency(sheet: Sheet, line: [Str]) -> Currency {
@@ -116,7 +132,7 @@ fn read_currency(sheet: Sheet, line: [Str]) -> Currency {
 fn read_holding(sheet: Sheet, line: [Str]) -> Holding {
   day = match line {
     [_, _, _] => sheet.today
-    [_, _, _, "from", date] => max(words.day(date), sheet.today)
+    [_, _, _, "from", date] => max(recent_day(sheet, date), sheet.today)
     else => fail mistake("expected '{line[0]} AMOUNT CURRENCY', and perhaps 'from DATE'")
   }
 

@@ -20,7 +20,7 @@ test "reads currencies, holdings, bills and holidays" {
       holiday 2027-01-11  # a comment
       hold 1,000.50 ARS\r
       hold 7 USD from 2027-01-12
-      hold 8 USD from 2020-01-01
+      hold 8 USD from 2026-12-01
       bill 2,000 USD due 2027-01-08 Río  Hosting
       """
   )
@@ -43,7 +43,7 @@ test "a bill is read in its own currency's minor units" {
 }
 
 test "a reserve starts today, unless it has a later date" {
-  sheet = read(top + "keep 1,000.50 ARS\nkeep 7 USD from 2027-01-15\nkeep 8 USD from 2020-01-01")
+  sheet = read(top + "keep 1,000.50 ARS\nkeep 7 USD from 2027-01-15\nkeep 8 USD from 2026-12-01")
   expect sheet.holdings.is_empty()
     and sheet.reserves == [
       Reserve { currency: 1, amount: 100_050, day: sheet.today },

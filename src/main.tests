@@ -662,6 +662,46 @@ test "a date in the last 90 days isn't, and nor is one earlier this year" with s
   })
 }
 
+test "a # in a bill's name is part of it" with scenarios {
+  input = with_bank("""
+    hold 5,000,000 ARS
+    bill 100 USD due 2027-01-13 Invoice #4411
+    bill 200 USD due 2027-01-14 Invoice #4412  # by wire, see #7
+    bill 300 USD due 2027-01-15 C# course
+    bill 400 USD due 2027-01-18 #77
+    """)
+  stdout = """
+    #  Trade on    Quote             Spend       Receive  Arrives          Cost
+    1  2027-01-11  bank   1,500,000.00 ARS  1,000.00 USD  2027-01-12  34.48 USD
+
+    Due         Bill               Amount  Dollars left
+    2027-01-13  Invoice #4411  100.00 USD    900.00 USD
+    2027-01-14  Invoice #4412  200.00 USD    700.00 USD
+    2027-01-15  C# course      300.00 USD    400.00 USD
+    2027-01-18  #77            400.00 USD      0.00 USD
+
+    Kept: 3,500,000.00 ARS
+    Total cost: 34.48 USD
+    One more dollar by 2027-01-18 costs 1.0345 USD
+
+    """
+  with_tool(() => {
+    expect run_command("", input: input) == CommandResult { stdout }
+  })
+}
+
+test "a # that stands alone, or is anywhere else, starts a comment" with scenarios {
+  input = with_bank("""
+    hold 5,000,000 ARS#savings
+    #bill 9,000 USD due 2027-01-14 Invoice #1
+    {hosting} #
+    """)
+    .replace("1500 ARS per USD", "1500 ARS per USD #desk")
+  with_tool(() => {
+    expect run_command("", input: input) == CommandResult { stdout: hosting_plan }
+  })
+}
+
 test "a shortfall that the search isn't sure of is the least that's missing" with scenarios {
   // It takes both quotes and both fees, but a flow pays only half of the second.
   input = """

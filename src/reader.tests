@@ -132,6 +132,32 @@ test "no kind of line break hides a line, wherever it is" {
   expect sheet == read(text)
 }
 
+// None of these is a # alone.
+table NameWord | text: Str {
+  plain        | "Río"
+  number       | "#77"
+  ending       | "C#"
+  inner        | "a#b"
+  doubled      | "##"
+}
+
+test "a bill's name is all its words up to a lone #" (first: NameWord, rest: List<NameWord>) {
+  (gap, comment) = (each(" ", "\t", "  "), each("", " #", "\t# monthly", " # see #7 # too"))
+  name = [first.text] + rest.map(word => word.text)
+  sheet = read("{top}  bill 5 USD due 2027-01-09{gap}{name.join(gap)}{comment}")
+  expect sheet.bills[1].name == name.join(" ")
+}
+
+test "up to a bill's name, and on every other line, any # hides the rest of the line" {
+  line = each(
+    "bill 5 USD due 2027-01-09",
+    "hold 5 USD from 2027-01-09 ",
+    "currency EUR decimals 2 worth 1 EUR per USD ",
+  )
+  at = each(0..=line.size)
+  expect complaint("{line[..at]}#x{line[at..]} Acme") == complaint(line[..at])
+}
+
 test "a quote's spread, fees, limits and tiers all count" {
   quote = read(
     top + bank + """

@@ -59,11 +59,20 @@ fn split_lines(text: Str) -> List<Line> {
       fail BadSheet { line: index + 1, message }
     }
 
-    found = line.cut('#').0.words().list()
+    found = words_before_comment(line)
     if not found.is_empty() { lines.push(Line { number: index + 1, words: found }) }
   }
 
   lines
+}
+
+// In a bill's name, which starts at its sixth word, only a # that stands alone starts a comment.
+fn words_before_comment(line: Str) -> List<Str> {
+  var found = line.words().list()
+  has_name = found.size > 5 and found[0] == "bill" and not found[..5].any(word => word.has('#'))
+  if not has_name { return line.cut('#').0.words().list() }
+  found.truncate(found.find("#") else found.size)
+  found
 }
 
 fn is_stray_break(char: Char) -> Bool {

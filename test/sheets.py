@@ -7,6 +7,7 @@ import datetime
 import math
 import os
 import random
+import resource
 import subprocess
 from collections import Counter
 from concurrent.futures import ProcessPoolExecutor
@@ -166,6 +167,16 @@ class Sheet:
         )
         assert not run.stderr, run.stderr
         return run.returncode, run.stdout
+
+
+def run_for_a_minute(text):
+    """Like Sheet.run, but fails once the program has had a minute of processor time."""
+    run = subprocess.run(
+        [os.environ["PROGRAM"]], input=text, capture_output=True, text=True,
+        preexec_fn=lambda: resource.setrlimit(resource.RLIMIT_CPU, (60, 60)),
+    )
+    assert run.returncode >= 0 and not run.stderr, run.stderr or "there was no answer in a minute"
+    return run.returncode, run.stdout
 
 
 def random_quote(rng, source, target, most_tiers=3):

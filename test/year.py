@@ -4,9 +4,12 @@ import datetime
 import random
 import re
 from concurrent.futures import ProcessPoolExecutor
+from dataclasses import replace
 
-from replay import read_units
-from sheets import run_for_a_minute
+from replay import check_steps, is_overdrawn, read_steps, read_units
+from sheets import (
+    FOREIGN, TODAY, Sheet, days_on, open_days, random_quote, run_for_a_minute, tally, units_worth
+)
 
 # By seed, what a plan is known to cost, and what one costs if it uses only the bank.
 KNOWN_COSTS = {
@@ -41,20 +44,55 @@ def reviewed_year(seed):
     ])
 
 
-def planned_cost(text):
+def planned(text):
+    """Returns the plan's steps and its cost."""
     code, printed = run_for_a_minute(text)
     assert code == 0, printed
-    return read_units(re.search(r"Total cost: (\S+) USD", printed)[1])
+    steps = list(read_steps(printed.split("\n\n")[0]))
+    return steps, read_units(re.search(r"Total cost: (\S+) USD", printed)[1])
 
 
 def check_reviewed(seed):
-    cost = planned_cost(reviewed_year(seed))
+    _, cost = planned(reviewed_year(seed))
     if seed in BANK_ALONE:
         assert cost < read_units(BANK_ALONE[seed]), (seed, cost)
     else:
         assert cost <= read_units(KNOWN_COSTS[seed]) + 25, (seed, cost)
 
 
+def random_year(rng):
+    """Any currencies, rates and lags. The route of two steps is cheaper, but has a daily limit."""
+    def plain_quote(source, target, spread):
+        quote = random_quote(rng, source, target, most_tiers=0)
+        prices = [(1, quote.prices[0][1], spread)]
+        return replace(
+            quote, prices=prices, lag=quote.lag % 2, flat_fees=(), least=None, most=None, is_daily=True
+        )
+
+    start, middle = rng.sample(FOREIGN, 2)
+    holdings = [(TODAY, start, units_worth(4000, start))] + [
+        (day, start, units_worth(rng.uniform(700, 1300), start)) for day in open_days(days_on(364))
+    ]
+    bills = [(days_on(day), "USD", rng.randint(3600_00, 4400_00)) for day in range(7, 364, 7)]
+    quotes = {
+        "bank": plain_quote(start, "USD", "3%"),
+        "in": plain_quote(start, middle, None), "out": plain_quote(middle, "USD", None),
+    }
+    quotes["in"].most = units_worth(rng.uniform(300, 700), start)
+    return Sheet(holdings, bills, quotes)
+
+
+def check_random(sheet):
+    steps, cost = planned(sheet.text())
+    check_steps(sheet, steps)
+    assert not any(is_overdrawn(sheet, steps, code) for code in ["USD", *FOREIGN])
+    _, with_bank = planned(replace(sheet, quotes={"bank": sheet.quotes["bank"]}).text())
+    assert cost < with_bank, (cost, with_bank)
+    return {"over 300 steps": len(steps) > 300}
+
+
 if __name__ == "__main__":
     with ProcessPoolExecutor(4) as pool:
         list(pool.map(check_reviewed, [*BANK_ALONE, *KNOWN_COSTS]))
+    seen = tally([(random_year, check_random)] * 8)
+    assert min(seen.values()) >= 4, seen

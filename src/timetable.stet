@@ -70,9 +70,11 @@ fn pairs(steps: [Step]) -> List<(Int, Int)> {
 
 // Returns none unless one deal, on the earlier day, would do as well as some two steps.
 fn with_two_made_one(sheet: Sheet, steps: [Step]) -> List<Step>? {
+  ledgers = List.filled_by(sheet.currencies.size, currency => Ledger(sheet, steps, currency))
   for (first, second) in pairs(steps) {
+    deal = one_deal_for(sheet, ledgers, steps[first], steps[second]) else continue
     var fewer = copy steps
-    fewer[first] = one_deal_for(sheet, steps, steps[first], steps[second]) else continue
+    fewer[first] = deal
     _ = fewer.remove(second)
     return fewer
   }
@@ -82,11 +84,12 @@ fn with_two_made_one(sheet: Sheet, steps: [Step]) -> List<Step>? {
 
 // In each tier, tries bringing what the two did, bringing just what's needed, spending the most,
 // and then the amount that does best once it's rounded.
-fn one_deal_for(sheet: Sheet, steps: [Step], early: Step, late: Step) -> Step? {
+fn one_deal_for(sheet: Sheet, ledgers: [Ledger], early: Step, late: Step) -> Step? {
   quote = sheet.quotes[early.quote]
-  others = steps.filter(step => step != early and step != late)
-  needed = max(1, -spare(sheet, others, quote.to, early.arrives))
-  room = try Amount.of(spare(sheet, others, quote.from, early.day))
+  unreceived: List<(Day, i128)> = [(early.arrives, -early.receive), (late.arrives, -late.receive)]
+  unspent: List<(Day, i128)> = [(early.day, early.spend), (late.day, late.spend)]
+  needed = max(1, -ledgers[quote.to].least_left(early.arrives, unreceived))
+  room = try Amount.of(ledgers[quote.from].least_left(early.day, unspent))
   for tier in quote.tiers_within(1, room) {
     exact =
       [early.receive + late.receive, needed].filter_map(wanted => quote.spend_for(tier, wanted))
@@ -145,16 +148,50 @@ fn Line.floor_at(self, x: i128) -> i128 {
     else panic("it's no larger than an amount")
 }
 
-// Returns the least that's left of a currency from this day on, beyond its bills and reserves.
+// Returns the least that's left of a currency, beyond its bills and reserves, from the day of one
+// of its steps on.
 fn spare(sheet: Sheet, steps: [Step], currency: CurrencyId, from: Day) -> i128 {
-  days =
-    steps.filter(step => step.from == currency).map(step => step.day) + sheet.deadlines(currency)
-  var least = plan.surplus(sheet, steps, currency, from)
-  for day in days {
-    if day > from {
-      least = min(least, plan.surplus(sheet, steps, currency, day))
-    }
+  Ledger(sheet, steps, currency).least_left(from)
+}
+
+// What's left of a currency, beyond its bills and reserves, at the end of each day on which any
+// comes in or goes out.
+data Ledger { closes: List<(Day, i128)> }
+
+fn Ledger.new(sheet: Sheet, steps: [Step], currency: CurrencyId) -> Ledger {
+  var changes = Map<Day, i128>()
+  for each in sheet.holdings {
+    if each.currency == currency { changes.get_or_insert(each.day, 0) += each.amount }
   }
 
-  least
+  for bill in sheet.bills {
+    if bill.currency == currency { changes.get_or_insert(bill.due, 0) -= bill.amount }
+  }
+
+  for each in sheet.reserves {
+    if each.currency == currency { changes.get_or_insert(each.day, 0) -= each.amount }
+  }
+
+  for step in steps {
+    if step.to == currency { changes.get_or_insert(step.arrives, 0) += step.receive }
+    if step.from == currency { changes.get_or_insert(step.day, 0) -= step.spend }
+  }
+
+  var closes = List<(Day, i128)>(), left: i128 = 0
+  for day in changes.keys().sorted() {
+    left += changes[day]
+    closes.push((day, left))
+  }
+
+  Ledger { closes }
+}
+
+// Returns the least that would be left from a day on, with these amounts added on their days. All
+// those days have to be in the ledger.
+fn Ledger.least_left(self, from: Day, added: [(Day, i128)] = []) -> i128 {
+  later = @closes[@closes.partition_point(((day, _)) => day < from)..]
+  later
+      .map(((day, left)) => left + added.sum(((on, units)) => if on <= day { units } else { 0 }))
+      .min()
+    else panic("the day is in the ledger")
 }

@@ -5,6 +5,10 @@ import ./plan { Step }
 import ./quotes { Amount, Quote, Tier }
 import ./sheet { Sheet }
 
+// Giving deals their margins all at once takes work that grows with the cube of their number. Past
+// this many, it's done a deal at a time.
+const most_margins_at_once = 200
+
 // Returns the tier whose deal this flow is, apart from fractions of a unit. Returns none if it's a
 // blend that pays more than the quote really does for that amount.
 pub fn tier_of(quote: Quote, window: Window, flow: Flow) -> Tier? {
@@ -106,7 +110,9 @@ fn with_margins(
 ) -> List<Step>? {
   changes =
     flows.map(flow => (Int(flow.slot), Window { ..deals.windows[flow.slot], has_margin: true }))
-  safe = try network.narrow(deals, changes)
+  at_once = if changes.size <= most_margins_at_once { max(changes.size, 1) } else { 1 }
+  var safe = deals
+  for batch in changes.chunks(at_once) { safe = try network.narrow(copy safe, batch) }
   flows.map(flow => floored(sheet, safe, flow_through(safe, flow.slot)))
 }
 

@@ -2,6 +2,7 @@
 // minor units that a large step left over through a quote with no flat fee, to gain part of a cent.
 import ./calendar { Day }
 import ./fraction { whole }
+import ./network { Budget }
 import ./plan { Step }
 import ./reach { Slot }
 import ./rules
@@ -53,7 +54,8 @@ fn plan_again(sheet: Sheet, steps: [Step], limits: Limits) -> Outcome {
 
   slots =
     steps.sorted_by(step => step.quote).map(step => Slot { quote: step.quote, days: [step.day] })
-  search.cheapest_among(sheet, slots, limits)
+  var budget = Budget {}
+  search.cheapest_among(sheet, slots, limits, edit budget)
 }
 
 // The quotes that are closed keep their positions, which steps refer to.

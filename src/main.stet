@@ -55,7 +55,7 @@ claim never uses search.cheapest_among except [advise]
 fn advise(sheet: Sheet, options: Options) -> Ending {
   // No search starts until the loops have been looked for. If there are any, they've been printed,
   // and the user has chosen to go on.
-  claim before search.cheapest_among(_, _, _) {
+  claim before search.cheapest_among(_, _, _, _) {
     any loops.suspects(examined) returned found {
       identical(examined, sheet)
         and (found.is_empty()
@@ -64,7 +64,7 @@ fn advise(sheet: Sheet, options: Options) -> Ending {
   }
 
   // The same goes for rates that are far from the worths.
-  claim before search.cheapest_among(_, _, _) {
+  claim before search.cheapest_among(_, _, _, _) {
     any far_rates.suspects(examined) returned found {
       identical(examined, sheet)
         and (found.is_empty()

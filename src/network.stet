@@ -47,7 +47,11 @@ pub type Network {
   runs: List<Int>,             // by slot
   node_days: List<List<Day>>,  // by currency
   pub work_left: Int?,         // for narrowing flows, if there's a limit
+  pub budget: Budget = Budget {},
 }
+
+// The work that's left for all of a search's networks between them. Each hands it to the next.
+pub data Budget { left: Int = Int.max_value() }
 
 // The best flow within some windows.
 pub type Relaxation {
@@ -160,11 +164,14 @@ fn Network.widest_count(self, counted: Counted, windows: [Window]) -> Count {
 }
 
 // From then on, a flow may be missed when it's narrowed.
-pub fn Network.is_out_of_work(self) -> Bool { @work_left is some(left) and left <= 0 }
+pub fn Network.is_out_of_work(self) -> Bool { @most_work() <= 0 }
+
+fn Network.most_work(self) -> Int { min(@work_left else @budget.left, @budget.left) }
 
 fn Network.solved(edit self, take flow: Relaxation) -> Relaxation? {
-  has_answer = flow.program.solve(most_work: @work_left)
+  has_answer = flow.program.solve(most_work: @most_work())
   @work_left = @work_left.map(left => left - flow.program.work)
+  @budget.left -= flow.program.work
   if has_answer { flow } else { none }
 }
 

@@ -2,7 +2,7 @@
 // search narrows a slot's window in each way that rules that out, and solves the flow again.
 import graph
 import ./fraction { Fraction, whole }
-import ./network { Count, Flow, Network, Relaxation, Window }
+import ./network { Budget, Count, Flow, Network, Relaxation, Window }
 import ./plan { Plan, Step }
 import ./reach { Slot }
 import ./rounding
@@ -64,15 +64,17 @@ type Search {
 pub fn cheapest(sheet: Sheet, limits: Limits = Limits {}) -> Outcome {
   claim if result is :found(found) { rules.all_hold(sheet, found.plan.steps) }
 
-  cheapest_among(sheet, reach.slots(sheet), limits)
+  var budget = Budget {}
+  cheapest_among(sheet, reach.slots(sheet), limits, edit budget)
 }
 
 // The slots have to be in order of quote, and then of day.
-pub fn cheapest_among(sheet: Sheet, slots: [Slot], limits: Limits) -> Outcome {
+pub fn cheapest_among(sheet: Sheet, slots: [Slot], limits: Limits, edit budget: Budget) -> Outcome {
   claim if result is :found(found) { rules.all_hold(sheet, found.plan.steps) }
 
-  var search = Search(sheet, slots, limits)
+  var search = Search(sheet, slots, limits, budget)
   unexplored = search.explore(:cheapest_plan)
+  budget = search.network.budget
   var best = copy search.best
     else return if unexplored is some(bound) {
       :undecided(bound.times_int(-1))
@@ -104,9 +106,10 @@ pub fn cheapest_among(sheet: Sheet, slots: [Slot], limits: Limits) -> Outcome {
 }
 
 // This is as far as `cheapest` would get, but stops at the first plan.
-pub fn prospect(sheet: Sheet, limits: Limits) -> Prospect {
-  var search = Search(sheet, reach.slots(sheet), limits)
+pub fn prospect(sheet: Sheet, limits: Limits, edit budget: Budget) -> Prospect {
+  var search = Search(sheet, reach.slots(sheet), limits, budget)
   unexplored = search.explore(:any_plan)
+  budget = search.network.budget
   if search.best is not none {
     :possible
   } else if unexplored is none {
@@ -129,20 +132,23 @@ pub fn Outcome.least_cost(self) -> Fraction? {
   }
 }
 
-fn Search.new(sheet: Sheet, slots: [Slot], limits: Limits) -> Search {
+fn Search.new(sheet: Sheet, slots: [Slot], limits: Limits, budget: Budget) -> Search {
   is_daily = sheet.quotes.any(quote => quote.is_daily)
   most_work = if is_daily { limits.branches.checked_mul(work_per_branch) } else { none }
-  Search { sheet, network: Network(sheet, slots, most_work), limits }
+  var network = Network(sheet, slots, most_work)
+  network.budget = budget
+  Search { sheet, network, limits }
 }
 
 // Counting deals and lots rules out far more plans at once, but makes each branch slower. So the
 // search looks for a first plan without the counts, and then starts again with them, and with its
 // limits as they were at first.
 fn Search.explore(edit self, goal: Goal) -> Fraction? {
-  counting = @network.with_counts()
+  var counting = @network.with_counts()
   if not counting.counted.is_empty() {
     if @sheet.needs_other_currencies() { @try_one_way_plans(goal) }
     if @best is none and not @seek_first_plan() { return none }
+    counting.budget = @network.budget
     @network = counting
   }
 
@@ -165,7 +171,9 @@ fn Search.seek_first_plan(edit self) -> Bool {
 // flow that has none, and dives briefly among just its slots, and then among its quotes'.
 fn Search.try_one_way_plans(edit self, goal: Goal) {
   var scout = copy self
-  flows = scout.one_way_flows() else return
+  found = scout.one_way_flows()
+  @network.budget = scout.network.budget
+  flows = found else return
   (used, quotes) = (flows.map(flow => scout.network.slots[flow.slot]), quotes_of(flows))
   @try_among(used, Limits { ..@limits, branches: @limits.branches.ceil_div(10) })
 
@@ -174,8 +182,9 @@ fn Search.try_one_way_plans(edit self, goal: Goal) {
 }
 
 fn Search.try_among(edit self, slots: [Slot], limits: Limits) {
-  var other = Search(@sheet, slots, limits)
+  var other = Search(@sheet, slots, limits, @network.budget)
   _ = other.seek_first_plan()
+  @network.budget = other.network.budget
   if other.best is some(best) { @record(best.steps, best.unrounded) }
 }
 
@@ -201,27 +210,32 @@ fn Search.dive(edit self) -> Fraction? {
   @run(:any_deals)
 }
 
+// Dives through the same slots for a sheet that needs a little more.
+fn Search.dive_on(edit self, harder: Sheet) -> Search {
+  var other = Search(harder, @network.slots, @limits, @network.budget)
+  _ = other.dive()
+  @network.budget = other.network.budget
+  other
+}
+
 // The first deals can cover a bill only with their fractions of a cent, and so can't be rounded.
 // With a dollar more to raise, a search settles on others.
-fn Search.plan_with_a_dollar_over(self) -> Best? {
+fn Search.plan_with_a_dollar_over(edit self) -> Best? {
   due = try @sheet.deadlines(dollar).min()
   bills = @sheet.bills + [Bill { name: "a dollar over", currency: dollar, amount: 100, due }]
-  var other = Search(Sheet { ..@sheet, bills }, @network.slots, @limits)
-  _ = other.dive()
-  other.best
+  @dive_on(Sheet { ..@sheet, bills }).best
 }
 
 // They can also count on a currency's last part of a lot. With a lot of each quote held back as
 // well, a search settles on deals that have room to be rounded up.
-fn Search.plan_with_lots_over(self) -> Best? {
+fn Search.plan_with_lots_over(edit self) -> Best? {
   var lean = copy @sheet
   lean.hold_back(dollar, 100)
   for quote in @sheet.quotes {
     if quote.lot is some(lot) { lean.hold_back(quote.from, lot) }
   }
 
-  var other = Search(lean, @network.slots, @limits)
-  _ = other.dive()
+  other = @dive_on(lean)
   deals = rounding.with_lots_made_up(@sheet, try other.deals)
   var network = Network(@sheet, @network.slots)
   steps =

@@ -218,6 +218,29 @@ test "a search that runs out of work rules out no plan, and understates no doubt
   expect cut_short > 100
 }
 
+test "nor does one whose budget runs out" {
+  set_time_limit(120s)
+  var cut_short = 0
+  for seed in 0..1500 {
+    sheet = lot_sheet(seed)
+    least = least_cost(sheet) else continue
+    var unlimited = Budget {}
+    _ = cheapest_among(sheet, reach.slots(sheet), Limits {}, edit unlimited)
+    needed = Budget {}.left - unlimited.left
+    for allowed in [0, needed / 10, needed / 2] {
+      var budget = Budget { left: allowed }
+      outcome = cheapest_among(sheet, reach.slots(sheet), Limits {}, edit budget)
+      expect outcome.least_cost() is some(cost) and sixths(cost) <= least
+
+      // It may finish the pivot that it's in.
+      expect -1000 <= budget.left <= 0
+      if outcome is :undecided(_) { cut_short += 1 }
+    }
+  }
+
+  expect cut_short > 100
+}
+
 test "a step isn't paid for with its own proceeds, to reach a quote's minimum" {
   // On paper, 1,000 ARS could go out and 900 come back on the same day. But only 100 are there.
   sheet = reader.read("""

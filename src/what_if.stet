@@ -1,6 +1,7 @@
 // Questions that are answered by planning again with other bills.
 import ./calendar { Day }
 import ./fraction { Fraction, whole }
+import ./network { Budget }
 import ./plan { Step }
 import ./quotes { Amount, CurrencyId }
 import ./reach
@@ -111,9 +112,10 @@ fn prospect(
 ) -> Prospect {
   if known.any((other, found) => other >= deadline and found is :possible) { return :possible }
   (day, currency) = deadline
+  var budget = Budget {}
   known.get_or_insert_by(
     deadline,
-    () => search.prospect(cut_short(sheet, day, (day, currency + 1)), limits),
+    () => search.prospect(cut_short(sheet, day, (day, currency + 1)), limits, edit budget),
   )
 }
 
@@ -185,12 +187,12 @@ fn missing_by_trial(sheet: Sheet, gap: Shortfall, waived: Deadline, limits: Limi
   rest =
     gap.needed() - plan.due_by(shorter, currency, day) - plan.reserved_by(shorter, currency, day)
   brief = Limits { ..limits, branches: limits.branches.ceil_div(20) }
-  var missing: i128 = 1, step = rest
+  var missing: i128 = 1, step = rest, budget = Budget {}
   for _ in 0..10 {
     step -= step / 2
     amount = Amount.of(rest + 1 - (missing + step)) else continue
     shorter.bills.push(Bill { name: "a part", currency, amount, due: day })
-    if search.prospect(shorter, brief) is :impossible { missing += step }
+    if search.prospect(shorter, brief, edit budget) is :impossible { missing += step }
     _ = shorter.bills.pop()
   }
 

@@ -343,6 +343,12 @@ test "a date isn't blamed just because the search for it was cut short" {
     == Shortfall { day: sheet.today + 1, currency: dollar, owed: 26, raised: 8 }
 }
 
+fn is_undecided(sheet: Sheet, deadline: Deadline, limits: Limits) -> Bool {
+  (day, currency) = deadline
+  var budget = Budget {}
+  search.prospect(cut_short(sheet, day, (day, currency + 1)), limits, edit budget) is :undecided
+}
+
 test "a search that's cut short names the earliest date that it can, and no more than is missing" {
   set_time_limit(120s)
   var unsure = 0, too_late = 0
@@ -354,7 +360,7 @@ test "a search that's cut short names the earliest date that it can, and no more
     if not is_sure { unsure += 1 }
     if (gap.day, gap.currency) != (day, currency) {
       too_late += 1
-      expect search.prospect(cut_short(sheet, day, (day, currency + 1)), limits) is :undecided
+      expect is_undecided(sheet, (day, currency), limits)
     }
   }
 
@@ -387,8 +393,7 @@ test "an undecided date doesn't hide an earlier one that's ruled out" {
       settles T+5
     """)
   limits = Limits { branches: 2 }
-  expect search.prospect(cut_short(sheet, sheet.today + 1, (sheet.today + 1, 1)), limits)
-    is :undecided
+  expect is_undecided(sheet, (sheet.today + 1, dollar), limits)
   expect shortfall(sheet, limits)
     == Shortfall { day: sheet.today, currency: dollar, owed: 5_00, raised: 0, is_sure: false }
 }

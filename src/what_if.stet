@@ -61,25 +61,68 @@ pub fn Shortfall.missing(self) -> i128 { @needed() - @raised }
 // A currency's bills and reserves of one date. Deadlines are taken in this tuple's order.
 type Deadline = (Day, CurrencyId)
 
+// A shortfall takes many searches. Those for its date share this much work for each branch of the
+// effort, and then those for its sum do. At the usual effort, each is about ten seconds and a
+// gigabyte.
+const date_work_per_branch = 9000
+const sum_work_per_branch = 14_000
+
+// Once either has run out, each search that's left is brief, and gets this much.
+const brief_work_per_branch = 2000
+
+// What the searches for a shortfall may still do.
+data Effort { limits: Limits, shared_work: Int = 0 }
+
+// A low effort has few branches, which end its searches soon enough.
+fn Effort.allow(edit self, work_per_branch: Int) {
+  @shared_work = max(@limits.branches, search.usual_branches).saturating_mul(work_per_branch)
+}
+
+fn Effort.is_spent(self) -> Bool { @shared_work <= 0 }
+
+// Runs a search of so many branches, and takes its work off what's shared.
+fn Effort.spend<T: Owned>(edit self, branches: Int, run: fn(edit Budget) -> T) -> T {
+  allowed = max(@shared_work, branches.saturating_mul(brief_work_per_branch))
+  var budget = Budget { left: allowed }
+  result = run(edit budget)
+  @shared_work -= allowed - budget.left
+  result
+}
+
+fn Effort.prospect(edit self, sheet: Sheet, branches: Int) -> Prospect {
+  limits = Limits { ..@limits, branches }
+  @spend(branches, budget => search.prospect(sheet, limits, edit budget))
+}
+
+// A search for the most of a deadline's currency, while meeting those before `waived`.
+data Attempt { deadline: Deadline, waived: Deadline, outcome: Outcome }
+
 // For a sheet whose bills can't be covered, returns the first date and currency that can't be met,
 // or the first that a search could rule out.
 pub fn shortfall(sheet: Sheet, limits: Limits) -> Shortfall {
   of_bills = sheet.bills.map(bill => (bill.due, bill.currency))
   of_reserves = sheet.reserves.map(each => (each.day, each.currency))
   deadlines = Set.of(of_bills + of_reserves).keys().sorted()
-  (met, ruled_out) = narrow_down(sheet, deadlines, limits)
-  for at in reverse met..=ruled_out {
-    deadline = deadlines[at]
-    outcome = raise_most(sheet, deadline, deadline, limits)
-    match outcome {
-      :found(most) if most.doubt is none => return gap_after(sheet, deadline, most.plan.steps)
+  var effort = Effort { limits }
+  effort.allow(date_work_per_branch)
+  (met, ruled_out) = narrow_down(sheet, deadlines, edit effort)
+  if not effort.is_spent() { effort.allow(sum_work_per_branch) }
+  most = raise_first_unmet(sheet, deadlines[met..=ruled_out], edit effort)
+  if most.waived == most.deadline and most.outcome is :found(found) and found.doubt is none {
+    return gap_after(sheet, most.deadline, found.plan.steps)
+  }
+
+  least_gap(sheet, most, edit effort)
+}
+
+// Those before these deadlines have to have a plan, and the last has to be ruled out.
+fn raise_first_unmet(sheet: Sheet, deadlines: [Deadline], edit effort: Effort) -> Attempt {
+  for at, deadline in reverse deadlines {
+    most = raise_most(sheet, deadline, deadline, edit effort)
+    match most.outcome {
       // If some that come before can't be met, this one mustn't be blamed for their money too.
-      :undecided(_) if at > met => {
-        waived = deadlines[met]
-        freer = raise_most(sheet, deadline, waived, limits)
-        return least_gap(sheet, deadline, waived, freer, limits)
-      }
-      :found(_) | :undecided(_) => return least_gap(sheet, deadline, deadline, outcome, limits)
+      :undecided(_) if at > 0 => return raise_most(sheet, deadline, deadlines[0], edit effort)
+      :found(_) | :undecided(_) => return most
       :impossible => {}  // That rules out the deadline before.
     }
   }
@@ -89,15 +132,15 @@ pub fn shortfall(sheet: Sheet, limits: Limits) -> Shortfall {
 
 // Returns how many of the first deadlines have a plan, and the position of the first that's ruled
 // out. Any between them are undecided. The last is known to be ruled out.
-fn narrow_down(sheet: Sheet, deadlines: [Deadline], limits: Limits) -> (Int, Int) {
+fn narrow_down(sheet: Sheet, deadlines: [Deadline], edit effort: Effort) -> (Int, Int) {
   var known = Map.of_pairs([(deadlines[deadlines.size - 1], Prospect.impossible)])
   first = deadlines[..deadlines.size - 1].partition_point(
-    each => prospect(sheet, each, edit known, limits) is not :impossible
+    each => prospect(sheet, each, edit known, edit effort) is not :impossible
   )
 
   // This only searches again if a date above was undecided, which may have hidden an earlier one.
   met = deadlines[..first].partition_point(
-    each => prospect(sheet, each, edit known, limits) is :possible
+    each => prospect(sheet, each, edit known, edit effort) is :possible
   )
   ruled_out = deadlines.find_where(each => known.get(each) is some(:impossible))
   (met, ruled_out else panic("the last is ruled out"))
@@ -108,19 +151,18 @@ fn prospect(
   sheet: Sheet,
   deadline: Deadline,
   edit known: Map<Deadline, Prospect>,
-  limits: Limits,
+  edit effort: Effort,
 ) -> Prospect {
   if known.any((other, found) => other >= deadline and found is :possible) { return :possible }
   (day, currency) = deadline
-  var budget = Budget {}
   known.get_or_insert_by(
     deadline,
-    () => search.prospect(cut_short(sheet, day, (day, currency + 1)), limits, edit budget),
+    () => effort.prospect(cut_short(sheet, day, (day, currency + 1)), effort.limits.branches),
   )
 }
 
 // Searches for the most of a deadline's currency by its day, while meeting those before `waived`.
-fn raise_most(sheet: Sheet, deadline: Deadline, waived: Deadline, limits: Limits) -> Outcome {
+fn raise_most(sheet: Sheet, deadline: Deadline, waived: Deadline, edit effort: Effort) -> Attempt {
   (day, currency) = deadline
 
   // If the others are worth next to nothing, the cheapest plan brings the most of this currency.
@@ -136,12 +178,16 @@ fn raise_most(sheet: Sheet, deadline: Deadline, waived: Deadline, limits: Limits
     if at != currency { other.worth = other.worth.times(share).reduced() }
   }
 
-  if others_worth.sign() == 0 { return search.cheapest(for_one, limits) }
-  search.cheapest(for_one, Limits {
-    ..limits,
-    rounding_cents: max(limits.rounding_cents - 1, 0),
-    near_enough: others_worth,
-  })
+  var near = copy effort.limits
+  if others_worth.sign() > 0 {
+    near.rounding_cents = max(near.rounding_cents - 1, 0)
+    near.near_enough = others_worth
+  }
+
+  slots = reach.slots(for_one)
+  outcome =
+    effort.spend(near.branches, budget => search.cheapest_among(for_one, slots, near, edit budget))
+  Attempt { deadline, waived, outcome }
 }
 
 // What all the other currencies are worth together, at most, while one is being raised. If there
@@ -163,36 +209,33 @@ fn gap_after(sheet: Sheet, deadline: Deadline, steps: [Step]) -> Shortfall {
 }
 
 // Supposes that steps could bring all that `raise_most` couldn't rule out.
-fn least_gap(
-  sheet: Sheet,
-  deadline: Deadline,
-  waived: Deadline,
-  most: Outcome,
-  limits: Limits,
-) -> Shortfall {
-  gap = gap_after(sheet, deadline, [])
-  cost = most.least_cost() else panic("the deadlines that have a plan aren't ruled out")
+fn least_gap(sheet: Sheet, most: Attempt, edit effort: Effort) -> Shortfall {
+  gap = gap_after(sheet, most.deadline, [])
+  cost = most.outcome.least_cost() else panic("the deadlines that have a plan aren't ruled out")
   units = trace_cents(sheet).minus(cost).over(sheet.currencies[gap.currency].worth).rounded(:floor)
   var missing =
     gap.missing() - (units.to_i128() else panic("no deal brings more than the largest amount"))
-  if missing <= 0 { missing = missing_by_trial(sheet, gap, waived, limits) }
+  if missing <= 0 {
+    missing = missing_by_trial(sheet, gap, most.waived, edit effort)
+  }
+
   Shortfall { ..gap, raised: gap.needed() - missing, is_sure: false }
 }
 
 // Ruling out a sum can be far easier than finding the most that can be raised. So this tries short
 // searches with smaller bills, to within a thousandth. The whole has been ruled out already.
-fn missing_by_trial(sheet: Sheet, gap: Shortfall, waived: Deadline, limits: Limits) -> i128 {
+fn missing_by_trial(sheet: Sheet, gap: Shortfall, waived: Deadline, edit effort: Effort) -> i128 {
   Shortfall { day, currency, .. } = gap
   var shorter = cut_short(sheet, day, waived)
   rest =
     gap.needed() - plan.due_by(shorter, currency, day) - plan.reserved_by(shorter, currency, day)
-  brief = Limits { ..limits, branches: limits.branches.ceil_div(20) }
-  var missing: i128 = 1, step = rest, budget = Budget {}
+  branches = effort.limits.branches.ceil_div(20)
+  var missing: i128 = 1, step = rest
   for _ in 0..10 {
     step -= step / 2
     amount = Amount.of(rest + 1 - (missing + step)) else continue
     shorter.bills.push(Bill { name: "a part", currency, amount, due: day })
-    if search.prospect(shorter, brief, edit budget) is :impossible { missing += step }
+    if effort.prospect(shorter, branches) is :impossible { missing += step }
     _ = shorter.bills.pop()
   }
 

@@ -320,6 +320,30 @@ test "so is a shortfall with lots" {
   expect named.count(it => it == true) > 100
 }
 
+test "a higher effort allows more work, and a lower one no less" {
+  allowed = [1, search.usual_branches, 10 * search.usual_branches, Int.max_value()].map(
+    branches => {
+      var effort = Effort { limits: Limits { branches } }
+      effort.allow(date_work_per_branch)
+      effort.shared_work
+    }
+  )
+
+  expect allowed[0] == allowed[1] and allowed[2] == 10 * allowed[1] and allowed[3] > allowed[2]
+  expect shortfall(two_routes("2,000"), Limits { branches: Int.max_value() }).is_sure
+}
+
+test "searches share their work, and once it has gone each gets only a little" {
+  var effort = Effort { limits: Limits {}, shared_work: 5 * brief_work_per_branch }
+  allowed = List.filled_by(4, _ => effort.spend(1, budget => {
+    given = budget.left
+    budget.left -= min(given, 3 * brief_work_per_branch)
+    given / brief_work_per_branch
+  }))
+
+  expect allowed == [5, 2, 1, 1] and effort.is_spent()
+}
+
 test "a date isn't blamed just because the search for it was cut short" {
   // The first bill takes all 6 AAA through `even`, which a short search doesn't get to.
   sheet = reader.read("""

@@ -122,8 +122,8 @@ fn Counted.weight(self, quote: Size, spend: Amount) -> i128? {
   }
 }
 
-// Returns none if not even a flow can cover the bills.
-pub fn Network.relax(self) -> Relaxation? {
+// Returns none if not even a flow can cover the bills, or if finding one takes over `most_work`.
+pub fn Network.relax(self, most_work: Int? = none) -> Relaxation? {
   windows = @widest_windows()
 
   counts = @counted.map(counted => @widest_count(counted, windows))
@@ -138,7 +138,7 @@ pub fn Network.relax(self) -> Relaxation? {
   groups.push(carries)
 
   var program = Program(@supplies(), groups, start)
-  if program.solve() { Relaxation { program, windows, counts } } else { none }
+  if program.solve(most_work: most_work) { Relaxation { program, windows, counts } } else { none }
 }
 
 // The lower a slot's ceiling, the more of a flat fee its flow pays, and the nearer that is to a

@@ -1,10 +1,10 @@
 // Questions that are answered by planning again with other bills.
 import ./calendar { Day }
 import ./fraction { Fraction, whole }
-import ./network { Budget }
+import ./network { Budget, Network }
 import ./plan { Step }
 import ./quotes { Amount, CurrencyId }
-import ./reach
+import ./reach { Slot }
 import ./search { Found, Limits, Outcome, Prospect }
 import ./sheet { Bill, Reserve, Sheet, dollar }
 
@@ -70,6 +70,9 @@ const sum_work_per_branch = 14_000
 // Once either has run out, each search that's left is brief, and gets this much.
 const brief_work_per_branch = 2000
 
+// A first flow that takes more work than this is taken to be stuck among ties.
+const first_flow_work = 40_000_000
+
 // What the searches for a shortfall may still do.
 data Effort { limits: Limits, shared_work: Int = 0 }
 
@@ -95,7 +98,7 @@ fn Effort.prospect(edit self, sheet: Sheet, branches: Int) -> Prospect {
 }
 
 // A search for the most of a deadline's currency, while meeting those before `waived`.
-data Attempt { deadline: Deadline, waived: Deadline, outcome: Outcome }
+data Attempt { deadline: Deadline, waived: Deadline, others_worth: Fraction, outcome: Outcome }
 
 // For a sheet whose bills can't be covered, returns the first date and currency that can't be met,
 // or the first that a search could rule out.
@@ -164,12 +167,25 @@ fn prospect(
 // Searches for the most of a deadline's currency by its day, while meeting those before `waived`.
 fn raise_most(sheet: Sheet, deadline: Deadline, waived: Deadline, edit effort: Effort) -> Attempt {
   (day, currency) = deadline
+  shorter = cut_short(sheet, day, waived)
+  slots = reach.slots(shorter)
+  others_worth = trace_cents(shorter, slots, currency)
+  var near = copy effort.limits
+  if others_worth.sign() > 0 {
+    near.rounding_cents = max(near.rounding_cents - 1, 0)
+    near.near_enough = others_worth
+  }
 
-  // If the others are worth next to nothing, the cheapest plan brings the most of this currency.
-  var for_one = cut_short(sheet, day, waived)
-  others_worth = trace_cents(sheet)
-  var all_money = whole(1)
-  for at, most in reach.ceilings(for_one, day) {
+  for_one = valuing_only(shorter, currency, others_worth)
+  outcome =
+    effort.spend(near.branches, budget => search.cheapest_among(for_one, slots, near, edit budget))
+  Attempt { deadline, waived, others_worth, outcome }
+}
+
+// If the others are worth next to nothing, the cheapest plan brings the most of this currency.
+fn valuing_only(sheet: Sheet, currency: CurrencyId, others_worth: Fraction) -> Sheet {
+  var for_one = copy sheet, all_money = whole(1)
+  for at, most in reach.ceilings(sheet, sheet.last_due()) {
     all_money = all_money.plus(sheet.currencies[at].worth.times_int(most))
   }
 
@@ -178,22 +194,17 @@ fn raise_most(sheet: Sheet, deadline: Deadline, waived: Deadline, edit effort: E
     if at != currency { other.worth = other.worth.times(share).reduced() }
   }
 
-  var near = copy effort.limits
-  if others_worth.sign() > 0 {
-    near.rounding_cents = max(near.rounding_cents - 1, 0)
-    near.near_enough = others_worth
-  }
-
-  slots = reach.slots(for_one)
-  outcome =
-    effort.spend(near.branches, budget => search.cheapest_among(for_one, slots, near, edit budget))
-  Attempt { deadline, waived, outcome }
+  for_one
 }
 
-// What all the other currencies are worth together, at most, while one is being raised. If there
-// are bills in them and they're worth nothing, so many flows tie that finding one can take minutes.
-fn trace_cents(sheet: Sheet) -> Fraction {
-  if sheet.needs_other_currencies() { fraction.ratio(1, 1000) } else { whole(0) }
+// What all the other currencies are worth together, at most, while one is being raised. If they're
+// worth nothing, a search is usually quickest. But with bills in them, or with many quotes, so many
+// flows can tie that finding the first takes minutes.
+fn trace_cents(sheet: Sheet, slots: [Slot], currency: CurrencyId) -> Fraction {
+  trace = fraction.ratio(1, 1000)
+  if sheet.needs_other_currencies() { return trace }
+  network = Network(valuing_only(sheet, currency, whole(0)), slots)
+  if network.relax(most_work: first_flow_work) is none { trace } else { whole(0) }
 }
 
 fn gap_after(sheet: Sheet, deadline: Deadline, steps: [Step]) -> Shortfall {
@@ -212,7 +223,7 @@ fn gap_after(sheet: Sheet, deadline: Deadline, steps: [Step]) -> Shortfall {
 fn least_gap(sheet: Sheet, most: Attempt, edit effort: Effort) -> Shortfall {
   gap = gap_after(sheet, most.deadline, [])
   cost = most.outcome.least_cost() else panic("the deadlines that have a plan aren't ruled out")
-  units = trace_cents(sheet).minus(cost).over(sheet.currencies[gap.currency].worth).rounded(:floor)
+  units = most.others_worth.minus(cost).over(sheet.currencies[gap.currency].worth).rounded(:floor)
   var missing =
     gap.missing() - (units.to_i128() else panic("no deal brings more than the largest amount"))
   if missing <= 0 {

@@ -4,6 +4,7 @@ import random
 from dataclasses import replace
 from functools import partial
 
+from large import random_sheet
 from payroll import with_payroll
 from quarter import quarter_sheet
 from sheets import (
@@ -39,6 +40,11 @@ def one_deal_each(count, percent, rng):
     return owing_more(percent, Sheet(holdings, bills, quotes))
 
 
+def stuck_among_ties(_):
+    """If only dollars were worth anything, finding the flow that brings the most would take minutes."""
+    return owing_more(200, random_sheet(30, 8, random.Random(0)))
+
+
 def seeded(seed, draw, arguments, _):
     return draw(*arguments, random.Random(seed))
 
@@ -61,4 +67,5 @@ if __name__ == "__main__":
         (partial(seeded, 0, one_deal_each, [12, 160]), check),
         (partial(seeded, 214, in_lots, [1000, 5000, 130]), check),
         (partial(seeded, 13, in_lots, [1000, 5000, 100]), check),
+        (stuck_among_ties, check),
     ])

@@ -251,6 +251,28 @@ test "so does a shortfall of no sure size, unless every quote is daily" {
   expect report.not_covered(reader.read(pesos + "bill 1 USD due 2027-01-15 A"), unsure) == headline
 }
 
+test "a sum that's unsure and under a dollar isn't printed" {
+  sheet = reader.read(two_visits)
+  gap = what_if.Shortfall { ..unsure, day: unsure.day + 21, currency: 1, raised: unsure.owed - 1 }
+  expect report.not_covered(sheet, gap) == """
+    The bills can't be covered.
+    By 2027-04-09 you're short of ARS. The search couldn't tell by how much, and it may be sooner.
+    {one_deal}
+    """
+}
+
+test "a sure one is, however small" with scenarios {
+  stdout = """
+    The bills can't be covered.
+    By 2027-01-15 you owe 1,000.00 USD, and only about 999.99 USD can arrive in time: 0.01 USD short.
+
+    """
+  with_tool(() => {
+    expect run_command("", input: "today 2027-01-11\nhold 999.99 USD\n{hosting}")
+      == CommandResult { exit_code: 1, stdout }
+  })
+}
+
 test "a daily quote is used again when more money has come in" with scenarios {
   stdout = """
     #  Trade on    Quote             Spend       Receive  Arrives           Cost

@@ -7,9 +7,11 @@ from functools import partial
 from large import random_sheet
 from payroll import with_payroll
 from quarter import quarter_sheet
+from replay import read_units
 from sheets import (
     TODAY, Sheet, days_on, random_quote, run_for_a_minute, tally, units_worth, with_lots
 )
+from what_if import LEAST_MISSING
 
 
 def owing_more(percent, sheet):
@@ -60,12 +62,21 @@ def check(sheet):
     return {}
 
 
+def check_sum(sheet):
+    """Without its lots, this sheet is at least 841,189.71 ARS short."""
+    printed = shortfall(sheet)
+    day, missing, code = LEAST_MISSING.match(printed).groups()
+    assert (day, code) == ("2027-03-26", "ARS"), printed
+    assert read_units(missing, code) >= read_units("800,000", code), printed
+    return {}
+
+
 if __name__ == "__main__":
     tally([
         (partial(seeded, 0, one_deal_each, [8, 160]), check),
         (partial(seeded, 203, in_lots, [50, 1000, 130]), check),
         (partial(seeded, 0, one_deal_each, [12, 160]), check),
         (partial(seeded, 214, in_lots, [1000, 5000, 130]), check),
-        (partial(seeded, 13, in_lots, [1000, 5000, 100]), check),
+        (partial(seeded, 13, in_lots, [1000, 5000, 100]), check_sum),
         (stuck_among_ties, check),
     ])

@@ -261,6 +261,29 @@ test "a sum that's unsure and under a dollar isn't printed" {
     """
 }
 
+type UnitsPerDollar = Int where 1 <= it <= 5000
+
+test "whatever the currency, a sum is printed just if it's sure or worth a dollar" (
+  per_dollar: UnitsPerDollar,
+  drawn: u32,
+  is_sure: Bool,
+) {
+  places = each(0, 2, 6)
+  sheet = reader.read("""
+    today 2027-01-08
+    currency AAA decimals {places} worth {per_dollar} AAA per USD
+    bill 1 AAA due 2027-01-15 Acme
+    """)
+  a_dollar = per_dollar * 10.pow(places)
+  for missing in [1, a_dollar - 1, a_dollar, Int(drawn)].filter(units => units > 0) {
+    gap = what_if.Shortfall { day: sheet.today, currency: 1, owed: missing, raised: 0, is_sure }
+    printed = report.not_covered(sheet, gap)
+    has_sum = is_sure or missing >= a_dollar
+    expect printed.contains("{sheet.currencies[1].show(missing)} short") == has_sum
+    expect printed.contains("By 2027-01-08 you're short of AAA. The search") == not has_sum
+  }
+}
+
 test "a sure one is, however small" with scenarios {
   stdout = """
     The bills can't be covered.

@@ -71,8 +71,9 @@ too.
   met, and is within 25 cents' worth of the most that can. Dollars may be sold for it if the whole sheet
   allows that.
 - If a search stops before it's sure of the date or that amount, I'm given the earliest date that it has
-  ruled out, and the most that it's sure is missing then. That may be just one minor unit. The sum
-  doesn't count on meeting any earlier bills and reserves that the search isn't sure can be met.
+  ruled out, and the most that it's sure is missing then. If that's under a dollar at my worths, I'm
+  given no sum. The sum doesn't count on meeting any earlier bills and reserves that the search isn't
+  sure can be met.
 - Loops are judged at each quote's best tier, after its spread and percentage fees. The loops that are
   listed share no quote, and removing their quotes leaves no profitable loop.
 - A rate is judged against the worths as it's written, before spread and fees, even in a quote or a

@@ -56,6 +56,11 @@ fn offers_round_trip(sheet: Sheet) -> Bool {
 fn short_by(sheet: Sheet, gap: Shortfall) -> Text {
   unit = sheet.currencies[gap.currency]
   (day, missing) = (date(gap.day), unit.show(gap.missing()))
+  if not gap.is_telling(sheet) {
+    doubt = "The search couldn't tell by how much, and it may be sooner."
+    return "By {day} you're short of {unit.code}. {doubt}\n"
+  }
+
   if not gap.is_sure {
     return "By {day} you're at least {missing} short. It may be more, or sooner.\n"
   }

@@ -58,6 +58,13 @@ pub data Shortfall {
 fn Shortfall.needed(self) -> i128 { @owed + (@reserved else 0) }
 pub fn Shortfall.missing(self) -> i128 { @needed() - @raised }
 
+// Says whether the sum is worth printing. One that's unsure and under a dollar looks like rounding,
+// though far more may be missing.
+pub fn Shortfall.is_telling(self, sheet: Sheet) -> Bool {
+  worth = sheet.currencies[@currency].worth.times_int(@missing())
+  @is_sure or not whole(cents_in_a_dollar).exceeds(worth)
+}
+
 // A currency's bills and reserves of one date. Deadlines are taken in this tuple's order.
 type Deadline = (Day, CurrencyId)
 

@@ -74,6 +74,9 @@ too.
   ruled out, and the most that it's sure is missing then. If that's under a dollar at my worths, I'm
   given no sum. The sum doesn't count on meeting any earlier bills and reserves that the search isn't
   sure can be met.
+- If a shortfall's searches run out of work on a sheet with lots, I may be given the date and sum that
+  it would have without them. That sum counts on meeting the earlier bills that could be met without
+  lots.
 - Loops are judged at each quote's best tier, after its spread and percentage fees. The loops that are
   listed share no quote, and removing their quotes leaves no profitable loop.
 - A rate is judged against the worths as it's written, before spread and fees, even in a quote or a

@@ -81,7 +81,7 @@ const brief_work_per_branch = 2000
 const first_flow_work = 40_000_000
 
 // What the searches for a shortfall may still do.
-data Effort { limits: Limits, shared_work: Int = 0 }
+data Effort { limits: Limits, shared_work: Int = 0, brief_work: Int = brief_work_per_branch }
 
 // A low effort has few branches, which end its searches soon enough.
 fn Effort.allow(edit self, work_per_branch: Int) {
@@ -92,7 +92,7 @@ fn Effort.is_spent(self) -> Bool { @shared_work <= 0 }
 
 // Runs a search of so many branches, and takes its work off what's shared.
 fn Effort.spend<T: Owned>(edit self, branches: Int, run: fn(edit Budget) -> T) -> T {
-  allowed = max(@shared_work, branches.saturating_mul(brief_work_per_branch))
+  allowed = max(@shared_work, branches.saturating_mul(@brief_work))
   var budget = Budget { left: allowed }
   result = run(edit budget)
   @shared_work -= allowed - budget.left
@@ -110,19 +110,51 @@ data Attempt { deadline: Deadline, waived: Deadline, others_worth: Fraction, out
 // For a sheet whose bills can't be covered, returns the first date and currency that can't be met,
 // or the first that a search could rule out.
 pub fn shortfall(sheet: Sheet, limits: Limits) -> Shortfall {
-  of_bills = sheet.bills.map(bill => (bill.due, bill.currency))
-  of_reserves = sheet.reserves.map(each => (each.day, each.currency))
-  deadlines = Set.of(of_bills + of_reserves).keys().sorted()
+  deadlines = all_deadlines(sheet)
   var effort = Effort { limits }
   effort.allow(date_work_per_branch)
+
+  // With lots, brief searches seldom get anywhere, so the time is saved for those without.
+  if sheet.has_lots() { effort.brief_work /= 10 }
   (met, ruled_out) = narrow_down(sheet, deadlines, edit effort)
-  if not effort.is_spent() { effort.allow(sum_work_per_branch) }
+  if not effort.is_spent() {
+    effort.allow(sum_work_per_branch)
+  } else if gap_without_lots(sheet, deadlines[..=ruled_out], limits) is some(gap) {
+    return gap
+  }
+
   most = raise_first_unmet(sheet, deadlines[met..=ruled_out], edit effort)
   if most.waived == most.deadline and most.outcome is :found(found) and found.doubt is none {
     return gap_after(sheet, most.deadline, found.plan.steps)
   }
 
-  least_gap(sheet, most, edit effort)
+  gap = least_gap(sheet, most, edit effort)
+  if gap.is_telling(sheet) or not effort.is_spent() { return gap }
+  gap_without_lots(sheet, deadlines.filter(each => each <= most.deadline), limits) else gap
+}
+
+fn all_deadlines(sheet: Sheet) -> List<Deadline> {
+  of_bills = sheet.bills.map(bill => (bill.due, bill.currency))
+  of_reserves = sheet.reserves.map(each => (each.day, each.currency))
+  Set.of(of_bills + of_reserves).keys().sorted()
+}
+
+// Lots can only add to a shortfall, and without them a brief search gets much further. Returns none
+// if the sheet has no lots, or if without them the last of these deadlines can't be ruled out.
+fn gap_without_lots(sheet: Sheet, deadlines: [Deadline], limits: Limits) -> Shortfall? {
+  if not sheet.has_lots() { return none }
+  var freer = copy sheet, effort = Effort { limits }, known = Map<Deadline, Prospect>()
+  for edit quote in freer.quotes { quote.lot = none }
+  if prospect(freer, try deadlines.last(), edit known, edit effort) is not :impossible {
+    return none
+  }
+
+  (met, ruled_out) = narrow_down(freer, deadlines, edit effort)
+  most = raise_first_unmet(freer, deadlines[met..=ruled_out], edit effort)
+
+  // Even if that search is sure, its plan may fall 25 cents short of the most, so this takes its
+  // bound.
+  least_gap(freer, most, edit effort)
 }
 
 // Those before these deadlines have to have a plan, and the last has to be ruled out.

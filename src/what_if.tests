@@ -1,3 +1,4 @@
+import ./quotes { Quote }
 import ./reader
 import ./small_sheets { daily_sheet, least_cost, lot_sheet, mixed_sheet, random_sheet, sixths }
 
@@ -318,6 +319,34 @@ test "so is a shortfall with lots" {
     seed => expect_true_shortfall(lot_sheet(seed, 1 + seed / 3 % 3 * 10), branches),
   )
   expect named.count(it => it == true) > 100
+}
+
+test "the sum without lots is never more than is missing, with them or without" {
+  set_time_limit(120s)
+  limits = Limits { branches: each(1, 6, search.usual_branches) }
+  var given = 0
+  for seed in 0..1000 {
+    sheet = lot_sheet(seed, 1 + seed / 3 % 3 * 10)
+    gap = gap_without_lots(sheet, all_deadlines(sheet), limits) else continue
+    Shortfall { day, currency, raised, .. } = gap
+    expect gap.missing() > 0 and not gap.is_sure
+    expect not can_raise(sheet, day, currency, Int(raised) + 1)
+
+    // It counts on no earlier bill that can't be met even without lots.
+    freer = Sheet { ..sheet, quotes: sheet.quotes.map(quote => Quote { ..quote, lot: none }) }
+    first = first_unmet(freer)
+    expect first is not none
+    expect gap.missing() == 1 or not can_raise(freer, day, currency, Int(raised) + 1, first)
+    given += 1
+  }
+
+  expect given > 200
+}
+
+test "there's no such sum if only the lots are to blame" {
+  sheet = in_lots("7,500,000", "6,000")
+  expect shortfall(sheet, Limits {}).missing() == 1000_00
+  expect gap_without_lots(sheet, all_deadlines(sheet), Limits {}) is none
 }
 
 test "a higher effort allows more work, and a lower one no less" {

@@ -110,7 +110,7 @@ fn with_margins(
 ) -> List<Step>? {
   changes =
     flows.map(flow => (Int(flow.slot), Window { ..deals.windows[flow.slot], has_margin: true }))
-  at_once = if changes.size <= most_margins_at_once { max(changes.size, 1) } else { 1 }
+  at_once = if changes.size <= most_margins_at_once { most_margins_at_once } else { 1 }
   var safe = deals
   for batch in changes.chunks(at_once) { safe = try network.narrow(copy safe, batch) }
   flows.map(flow => floored(sheet, safe, flow_through(safe, flow.slot)))

@@ -52,7 +52,8 @@ fn flag(sheet: Sheet, suspects: [loops.Loop], far: [Quote]) {
 // So that nothing gets round `advise`'s claim.
 claim never uses search.cheapest_among except [advise]
 
-fn advise(sheet: Sheet, options: Options) -> Ending {
+// It can't read a clock, so the same sheet and effort get the same answer on a busy machine.
+fn advise(sheet: Sheet, options: Options) -> Ending uses Stdout {
   // No search starts until the loops have been looked for. If there are any, they've been printed,
   // and the user has chosen to go on.
   claim before search.cheapest_among(_, _, _, _) {

@@ -23,6 +23,7 @@ too.
 9. No plan leaves a currency below its reserve at the end of a day.
 10. I'm never told that I'm at least so much short when less is missing.
 11. No step of a quote with a lot spends part of a lot.
+12. The same sheet and effort get the same answer, however busy the machine is.
 
 ## Other rules
 - A tier prices the whole deal, as a bank's desk quotes it. An order book's depth can be entered as
@@ -85,6 +86,8 @@ too.
 - A sheet needs a bill, and an overdue one is refused. A holding or a reserve that's dated before today
   counts from today, unless it's refused for its year. A reserve that's dated after the last due date is
   refused. Reserves in one currency add up.
+- A `#` that's joined to a bill's date, or comes before it, starts a comment. In the name, `##` and
+  `#monthly` are words like any other.
 - Lines end with LF or CR LF. Any other line break inside a line is refused, even in a comment.
 - Commas may set off thousands in an amount, but not in a rate. An amount with more decimals than its
   currency has is refused, so that 1.500 ARS isn't taken for a peso and a half.

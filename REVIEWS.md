@@ -1,5 +1,8 @@
 # Reviews
 
+Each review describes the program as it was then. The three bugs below have since been fixed, as have
+the first review's point 1, and the second's points 1, 3 and 4.
+
 ## 2027-01-09, after lots were added (4bbf7d3)
 
 I found one bug, in running time. I found no wrong plan, wrong amount or panic.

@@ -747,34 +747,234 @@ test "a # that stands alone, or is anywhere else, starts a comment" with scenari
   })
 }
 
-test "a shortfall that the search isn't sure of is the least that's missing" with scenarios {
-  // It takes both quotes and both fees, but a flow pays only half of the second.
-  input = """
-    today 2027-01-08
+// It takes both quotes and both fees, but a flow pays only half of the second.
+fn two_fees(bill: Str, fee: Str) -> Text {
+  """
+    today 2027-01-11
     currency EUR decimals 2 worth 1 USD per EUR
     hold 1,000 EUR
-    hold 1,000 EUR from 2027-01-11
-    bill 1,005 USD due 2027-01-08 Acme
-    bill 1 USD due 2027-01-11 Bolt
+    hold 1,000 EUR from 2027-01-12
+    bill {bill} due 2027-01-11 Hosting
+    bill 1 USD due 2027-01-12 Domain
     quote one EUR to USD
       rate 1 USD per EUR
-      fee 10 USD
+      fee {fee}
       max 600 EUR
       settles T+0
     quote two EUR to USD
       rate 1 USD per EUR
-      fee 10 USD
+      fee {fee}
       max 800 EUR
       settles T+0
     """
+}
+
+test "a shortfall that the search isn't sure of is the least that's missing" with scenarios {
+  input = two_fees("1,005 USD", "10 USD")
   stdout = """
     The bills can't be covered.
-    By 2027-01-08 you're at least 20.00 USD short. It may be more, or sooner.
+    By 2027-01-11 you're at least 20.00 USD short. It may be more, or sooner.
     {one_deal}
     """
   with_tool(() => {
     expect run_command("--effort 1", input: input) == CommandResult { exit_code: 1, stdout }
     expect run_command("", input: input).stdout.contains(": 25.00 USD short.")
+  })
+}
+
+test "a shortfall gets no sum if the search is sure of less than a dollar" with scenarios {
+  stdout = """
+    The bills can't be covered.
+    By 2027-01-11 you're short of USD. The search couldn't tell by how much, and it may be sooner.
+    {one_deal}
+    """
+  with_tool(() => {
+    expect run_command("--effort 1", input: two_fees("999 USD", "1 USD"))
+      == CommandResult { exit_code: 1, stdout }
+  })
+}
+
+test "a holiday delays a route, and a slower one pays the later bill, on a sheet in a file"
+    with scenarios {
+  week = """
+    today 2027-01-11
+    currency ARS decimals 2 worth 1450 ARS per USD
+    hold 10,000,000 ARS
+    holiday 2027-01-13
+    bill 1,000 USD due 2027-01-13 Hosting
+    bill 2,000 USD due 2027-01-14 Chips
+    quote bank ARS to USD
+      rate 1500 ARS per USD
+      settles T+1
+    quote mep ARS to USD
+      rate 1460 ARS per USD
+      settles T+2
+    """
+  stdout = """
+    #  Trade on    Quote             Spend       Receive  Arrives          Cost
+    1  2027-01-11  bank   1,500,000.00 ARS  1,000.00 USD  2027-01-12  34.48 USD
+    2  2027-01-11  mep    2,920,000.00 ARS  2,000.00 USD  2027-01-14  13.80 USD
+
+    Due         Bill           Amount  Dollars left
+    2027-01-13  Hosting  1,000.00 USD      0.00 USD
+    2027-01-14  Chips    2,000.00 USD      0.00 USD
+
+    Kept: 5,580,000.00 ARS
+    Total cost: 48.28 USD
+    One more dollar by 2027-01-14 costs 1.0069 USD
+
+    """
+  scenarios.run(main, autostart: false, files: [("week.txt", week.bytes)], () => {
+    expect run_command("week.txt") == CommandResult { stdout }
+  })
+}
+
+test "a step is raised to a better tier, and what it brings beyond the bill is kept"
+    with scenarios {
+  input = """
+    today 2027-01-11
+    currency ARS decimals 2 worth 1450 ARS per USD
+    hold 10,000,000 ARS
+    bill 1,900 USD due 2027-01-15 Hosting
+    quote bank ARS to USD
+      rate 1500 ARS per USD
+      settles T+1
+      tier 2,920,000 ARS rate 1460 ARS per USD
+    """
+  stdout = """
+    #  Trade on    Quote             Spend       Receive  Arrives          Cost
+    1  2027-01-11  bank   2,920,000.00 ARS  2,000.00 USD  2027-01-12  13.79 USD
+
+    Due         Bill           Amount  Dollars left
+    2027-01-15  Hosting  1,900.00 USD    100.00 USD
+
+    Kept: 100.00 USD + 7,080,000.00 ARS
+    Total cost: 13.79 USD
+    One more dollar by 2027-01-15 costs 1.0000 USD
+
+    """
+  with_tool(() => {
+    expect run_command("", input: input) == CommandResult { stdout }
+  })
+}
+
+test "a spread, a percentage fee and flat fees in both currencies all come off" with scenarios {
+  input = """
+    today 2027-01-11
+    currency ARS decimals 2 worth 1450 ARS per USD
+    hold 10,000,000 ARS
+    bill 970.10 USD due 2027-01-15 Hosting
+    quote bank ARS to USD
+      rate 1500 ARS per USD
+      settles T+1
+      spread 2%
+      fee 0.5%
+      fee 10,000 ARS
+      fee 5 USD
+    """
+  stdout = """
+    #  Trade on    Quote             Spend     Receive  Arrives          Cost
+    1  2027-01-11  bank   1,510,000.00 ARS  970.10 USD  2027-01-12  71.28 USD
+
+    Due         Bill         Amount  Dollars left
+    2027-01-15  Hosting  970.10 USD      0.00 USD
+
+    Kept: 8,490,000.00 ARS
+    Total cost: 71.28 USD
+    One more dollar by 2027-01-15 costs 1.0609 USD
+
+    """
+  with_tool(() => {
+    expect run_command("", input: input) == CommandResult { stdout }
+  })
+}
+
+test "a step is raised to its quote's min, and the cheaper quote brings only the rest"
+    with scenarios {
+  input = """
+    today 2027-01-11
+    currency ARS decimals 2 worth 1450 ARS per USD
+    hold 10,000,000 ARS
+    bill 1,200 USD due 2027-01-15 Hosting
+    quote bank ARS to USD
+      rate 1500 ARS per USD
+      settles T+1
+      min 750,000 ARS
+    quote mep ARS to USD
+      rate 1460 ARS per USD
+      settles T+2
+      max 1,460,000 ARS
+    """
+  stdout = """
+    #  Trade on    Quote             Spend     Receive  Arrives          Cost
+    1  2027-01-11  bank     750,000.00 ARS  500.00 USD  2027-01-12  17.24 USD
+    2  2027-01-11  mep    1,022,000.00 ARS  700.00 USD  2027-01-13   4.83 USD
+
+    Due         Bill           Amount  Dollars left
+    2027-01-15  Hosting  1,200.00 USD      0.00 USD
+
+    Kept: 8,228,000.00 ARS
+    Total cost: 22.07 USD
+    One more dollar by 2027-01-15 costs 1.0069 USD
+
+    """
+  with_tool(() => {
+    expect run_command("", input: input) == CommandResult { stdout }
+  })
+}
+
+test "a loop through dollars may be trusted, and isn't traded" with scenarios {
+  input = """
+    today 2027-01-11
+    currency ARS decimals 2 worth 1450 ARS per USD
+    hold 10,000,000 ARS
+    bill 1,000 USD due 2027-01-15 Hosting
+    quote bank ARS to USD
+      rate 1500 ARS per USD
+      settles T+1
+    quote buy USD to ARS
+      rate 1530 ARS per USD
+      settles T+0
+    """
+  stdout = """
+    Suspect: ARS -[bank]-> USD -[buy]-> ARS gains 2.0000% before flat fees.
+
+    #  Trade on    Quote             Spend       Receive  Arrives          Cost
+    1  2027-01-11  bank   1,500,000.00 ARS  1,000.00 USD  2027-01-12  34.48 USD
+
+    Due         Bill           Amount  Dollars left
+    2027-01-15  Hosting  1,000.00 USD      0.00 USD
+
+    Kept: 8,500,000.00 ARS
+    Total cost: 34.48 USD
+    One more dollar by 2027-01-15 costs 1.0345 USD
+
+    """
+  with_tool(() => {
+    expect run_command("--trust-quotes", input: input) == CommandResult { stdout }
+  })
+}
+
+test "a point in an amount of USDC isn't taken for thousands" with scenarios {
+  input = """
+    today 2027-01-11
+    currency USDC decimals 6 worth 1 USD per USDC
+    hold 2 USDC
+    bill 1.500 USDC due 2027-01-15 Hosting
+    """
+  stdout = """
+    No conversions are needed.
+
+    Due         Bill            Amount           Left
+    2027-01-15  Hosting  1.500000 USDC  0.500000 USDC
+
+    Kept: 0.500000 USDC
+    Total cost: 0.00 USD
+    One more dollar by 2027-01-15 can't be had
+
+    """
+  with_tool(() => {
+    expect run_command("", input: input) == CommandResult { stdout }
   })
 }
 

@@ -2,12 +2,12 @@
 // minor units that a large step left over through a quote with no flat fee, to gain part of a cent.
 import ./calendar { Day }
 import ./fraction { whole }
-import ./network { Budget }
 import ./plan { Step }
 import ./reach { Slot }
 import ./rules
-import ./search { Found, Limits, Outcome }
+import ./search { Found, Outcome }
 import ./sheet { Sheet }
+import ./work { Budget, Limits }
 
 const crumb_cents = 100
 
@@ -54,7 +54,7 @@ fn plan_again(sheet: Sheet, steps: [Step], limits: Limits) -> Outcome {
 
   slots =
     steps.sorted_by(step => step.quote).map(step => Slot { quote: step.quote, days: [step.day] })
-  var budget = Budget {}
+  var budget = Budget.unlimited()
   search.cheapest_among(sheet, slots, limits, edit budget)
 }
 

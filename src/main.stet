@@ -12,16 +12,17 @@ import ./quotes { Quote }
 import ./reach
 import ./reader
 import ./report
-import ./search { Limits }
+import ./search
 import ./sheet { Sheet }
 import ./what_if
+import ./work { Limits }
 
 // Prints the currency conversions that cover a company's bills and keep the most value.
 // Reads the sheet from standard input if none is named.
 data Options {
   sheet: cli.File?,
-  trust_quotes: Bool,                      // make a plan even if some quotes are suspect
-  effort: Effort = search.usual_branches,  // the most branches that a search may try
+  trust_quotes: Bool,                    // make a plan even if some quotes are suspect
+  effort: Effort = work.usual_branches,  // the most branches that a search may try
 }
 
 type Effort = Int where it >= 1

@@ -12,6 +12,7 @@ import ./quotes { Amount, CurrencyId, Lot, Quote }
 import ./reach { Slot }
 import ./sheet { Sheet }
 import ./simplex { Column, Program }
+import ./work { Budget }
 
 // The deals that a slot is still allowed. It may go unused only if `low` is 0. With a margin, its
 // flow counts only on what it's sure to bring once it's rounded down.
@@ -41,17 +42,12 @@ type Link = Column<Label>
 // node, one group for all the links that carry money forward, and a row for each count that holds
 // it equal to the use of its quotes' slots.
 pub type Network {
-  sheet: Sheet,
+  pub readonly sheet: Sheet,
   pub readonly slots: List<Slot>,
   pub readonly counted: List<Counted>,
   runs: List<Int>,             // by slot
   node_days: List<List<Day>>,  // by currency
-  pub work_left: Int?,         // for narrowing flows, if there's a limit
-  pub budget: Budget = Budget {},
 }
-
-// The work that's left for all of a search's networks between them. Each hands it to the next.
-pub data Budget { left: Int = Int.max_value() }
 
 // The best flow within some windows.
 pub type Relaxation {
@@ -63,21 +59,14 @@ pub type Relaxation {
 // What goes through one slot. `blend` spans the corners that it's made of.
 pub data Flow { slot: Size, quote: Size, spend: Fraction, receive: Fraction, blend: Window }
 
-pub fn Network.new(sheet: Sheet, slots: [Slot], most_work: Int? = none) -> Network {
+pub fn Network.new(sheet: Sheet, slots: [Slot]) -> Network {
   var trade_days = List.filled(sheet.quotes.size, List<Day>())
   for slot in slots { trade_days[slot.quote].extend(slot.days) }
   node_days = List.filled_by(
     sheet.currencies.size,
     currency => reach.spending_days(sheet, trade_days, currency),
   )
-  Network {
-    sheet,
-    slots,
-    counted: [],
-    runs: reach.runs(sheet, slots),
-    node_days,
-    work_left: most_work,
-  }
+  Network { sheet, slots, counted: [], runs: reach.runs(sheet, slots), node_days }
 }
 
 // Returns a network that also counts the deals of each quote that has several slots, and the lots
@@ -122,8 +111,15 @@ fn Counted.weight(self, quote: Size, spend: Amount) -> i128? {
   }
 }
 
-// Returns none if not even a flow can cover the bills, or if finding one takes over `most_work`.
-pub fn Network.relax(self, most_work: Int? = none) -> Relaxation? {
+// Returns the flow that a pass starts from, or none if not even a flow can cover the bills. This
+// isn't charged to any search, for the reason that work.stet gives.
+pub fn Network.relax(self) -> Relaxation? {
+  var uncharged = Budget.unlimited()
+  @relax_within(edit uncharged)
+}
+
+// Like `relax`, but also returns none if the budget runs out.
+pub fn Network.relax_within(self, edit budget: Budget) -> Relaxation? {
   windows = @widest_windows()
 
   counts = @counted.map(counted => @widest_count(counted, windows))
@@ -138,7 +134,7 @@ pub fn Network.relax(self, most_work: Int? = none) -> Relaxation? {
   groups.push(carries)
 
   var program = Program(@supplies(), groups, start)
-  if program.solve(most_work: most_work) { Relaxation { program, windows, counts } } else { none }
+  if program.solve(edit budget) { Relaxation { program, windows, counts } } else { none }
 }
 
 // The lower a slot's ceiling, the more of a flat fee its flow pays, and the nearer that is to a
@@ -163,27 +159,21 @@ fn Network.widest_count(self, counted: Counted, windows: [Window]) -> Count {
   Count { least: 0, most: max(most, 1) }
 }
 
-// From then on, a flow may be missed when it's narrowed.
-pub fn Network.is_out_of_work(self) -> Bool { @most_work() <= 0 }
-
-fn Network.most_work(self) -> Int { min(@work_left else @budget.left, @budget.left) }
-
-fn Network.solved(edit self, take flow: Relaxation) -> Relaxation? {
-  has_answer = flow.program.solve(most_work: @most_work())
-  @work_left = @work_left.map(left => left - flow.program.work)
-  @budget.left -= flow.program.work
-  if has_answer { flow } else { none }
-}
-
 // Returns the best flow once some slots' windows have been made smaller, if there still is one.
-pub fn Network.narrow(edit self, from: Relaxation, changes: [(Int, Window)]) -> Relaxation? {
+// Once the budget is spent, that flow may be missed.
+pub fn Network.narrow(
+  self,
+  from: Relaxation,
+  changes: [(Int, Window)],
+  edit budget: Budget,
+) -> Relaxation? {
   var next = from
   for (slot, window) in changes {
     next.windows[slot] = window
     next.program.narrow(slot, @links(slot, window))
   }
 
-  @solved(next)
+  if next.program.solve(edit budget) { next } else { none }
 }
 
 // Returns the change to a slot's window, and what follows from it if larger deals go first.
@@ -210,11 +200,17 @@ pub fn Network.largest_first(
 }
 
 // Like `narrow`, for a count.
-pub fn Network.narrow_count(edit self, from: Relaxation, at: Int, count: Count) -> Relaxation? {
+pub fn Network.narrow_count(
+  self,
+  from: Relaxation,
+  at: Int,
+  count: Count,
+  edit budget: Budget,
+) -> Relaxation? {
   var next = from
   next.counts[at] = count
   next.program.narrow(@slots.size + at, @count_links(at, count))
-  @solved(next)
+  if next.program.solve(edit budget) { next } else { none }
 }
 
 // Returns how many deals or lots the flow has in the count at this position.

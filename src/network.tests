@@ -32,14 +32,16 @@ test "a route that settles too late has no link" {
 }
 
 test "a flow pays only a share of a flat fee, until its quote has to be used" {
-  var network = example("2027-01-06")
+  network = example("2027-01-06")
+  var budget = Budget.unlimited()
   root = network.relax() else panic("there's a flow")
   expect summary(root) == "1: 500.00 from 0..1000 gains -500"
 
   used = (1, Window { ..root.windows[1], low: 1 })
-  expect summary(network.narrow(root, [used])) == "1: 505.00 from 11..1000 gains -1,000"
+  expect summary(network.narrow(root, [used], edit budget))
+    == "1: 505.00 from 11..1000 gains -1,000"
 
   unused = (1, Window { ..root.windows[1], high: 0 })
   small = (0, Window { ..root.windows[0], high: 618 })
-  expect summary(network.narrow(root, [unused, small])) == "no flow"
+  expect summary(network.narrow(root, [unused, small], edit budget)) == "no flow"
 }

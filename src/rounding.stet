@@ -4,6 +4,7 @@ import ./network { Flow, Network, Relaxation, Window }
 import ./plan { Step }
 import ./quotes { Amount, Quote, Tier }
 import ./sheet { Sheet }
+import ./work { Budget }
 
 // Giving deals their margins all at once takes work that grows with the cube of their number. Past
 // this many, it's done a deal at a time.
@@ -66,54 +67,56 @@ fn round_up(quote: Quote, tier: Tier, flow: Flow) -> Amount? {
 // same order. It can miss a rounding that exists, but not if each deal has a unit or two to spare,
 // or a lot. If all the lots are whole already, they stay as they are.
 pub fn whole_steps(
-  sheet: Sheet,
-  edit network: Network,
+  network: Network,
   from: Relaxation,
   flows: [Flow],
+  edit budget: Budget,
 ) -> List<Step>? {
-  deals = try network.narrow(from, only_these_deals(sheet, from, flows))
-  one_at_a_time(sheet, edit network, deals, flows)
-    else with_margins(sheet, edit network, deals, flows)
+  deals = try network.narrow(from, only_these_deals(network.sheet, from, flows), edit budget)
+  one_at_a_time(network, deals, flows, edit budget)
+    else with_margins(network, deals, flows, edit budget)
 }
 
 // This loses little, but the amounts that it fixes first can leave no room for the last.
 fn one_at_a_time(
-  sheet: Sheet,
-  edit network: Network,
+  network: Network,
   deals: Relaxation,
   flows: [Flow],
+  edit budget: Budget,
 ) -> List<Step>? {
   var current = deals
 
   // A deal that drains its source has to be rounded down, which leaves less for the deals after it.
   for flow in flows {
-    (down, up) = candidates(sheet, edit network, current, flow.slot) else continue
+    (down, up) = candidates(network, current, flow.slot, edit budget) else continue
     if up is none { current = try down }
   }
 
   // Any other can be rounded up, which asks more of the deals before it.
   for flow in reverse flows {
-    (down, up) = candidates(sheet, edit network, current, flow.slot) else continue
+    (down, up) = candidates(network, current, flow.slot, edit budget) else continue
     is_down_better = down is some(less) and up is some(more) and less.bound().exceeds(more.bound())
     current = try if is_down_better { down } else { up else down }
   }
 
-  flows.map(flow => Step(sheet, flow.quote, flow.blend.first_day, current.windows[flow.slot].low))
+  flows.map(
+    flow => Step(network.sheet, flow.quote, flow.blend.first_day, current.windows[flow.slot].low)
+  )
 }
 
 // Finds amounts that still cover the bills when all of them are rounded down.
 fn with_margins(
-  sheet: Sheet,
-  edit network: Network,
+  network: Network,
   deals: Relaxation,
   flows: [Flow],
+  edit budget: Budget,
 ) -> List<Step>? {
   changes =
     flows.map(flow => (Int(flow.slot), Window { ..deals.windows[flow.slot], has_margin: true }))
   at_once = if changes.size <= most_margins_at_once { most_margins_at_once } else { 1 }
   var safe = deals
-  for batch in changes.chunks(at_once) { safe = try network.narrow(copy safe, batch) }
-  flows.map(flow => floored(sheet, safe, flow_through(safe, flow.slot)))
+  for batch in changes.chunks(at_once) { safe = try network.narrow(copy safe, batch, edit budget) }
+  flows.map(flow => floored(network.sheet, safe, flow_through(safe, flow.slot)))
 }
 
 // Returns the step that a real deal becomes when it's rounded down.
@@ -152,19 +155,19 @@ fn only_these_deals(sheet: Sheet, from: Relaxation, flows: [Flow]) -> List<(Int,
 // Returns the best flows with this slot's amount rounded down, and up. Returns none if its amount
 // is already fixed.
 fn candidates(
-  sheet: Sheet,
-  edit network: Network,
+  network: Network,
   from: Relaxation,
   at: Size,
+  edit budget: Budget,
 ) -> (Relaxation?, Relaxation?)? {
   window = from.windows[at]
   if window.low == window.high { return none }
   flow = flow_through(from, at)
-  quote = sheet.quotes[flow.quote]
+  quote = network.sheet.quotes[flow.quote]
   tier = tier_of(quote, window, flow) else panic("the slot has only one tier left")
-  down = pinned(edit network, from, at, round_down(quote, tier, flow))
+  down = pinned(network, from, at, round_down(quote, tier, flow), edit budget)
   up = if round_up(quote, tier, flow) is some(spend) {
-    pinned(edit network, from, at, spend)
+    pinned(network, from, at, spend, edit budget)
   } else {
     none
   }
@@ -172,6 +175,12 @@ fn candidates(
   (down, up)
 }
 
-fn pinned(edit network: Network, from: Relaxation, at: Size, spend: Amount) -> Relaxation? {
-  network.narrow(from, [(at, Window { ..from.windows[at], low: spend, high: spend })])
+fn pinned(
+  network: Network,
+  from: Relaxation,
+  at: Size,
+  spend: Amount,
+  edit budget: Budget,
+) -> Relaxation? {
+  network.narrow(from, [(at, Window { ..from.windows[at], low: spend, high: spend })], edit budget)
 }

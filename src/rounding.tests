@@ -20,9 +20,10 @@ fn rounded(holdings: Str) -> List<(Int, Int)>? {
       rate 0.7 USD per CCC
       settles T+0
     """)
-  var network = Network(sheet, reach.slots(sheet))
+  network = Network(sheet, reach.slots(sheet))
   root = network.relax() else panic("there's a flow")
-  steps = try whole_steps(sheet, edit network, root, root.flows())
+  var budget = Budget.unlimited()
+  steps = try whole_steps(network, root, root.flows(), edit budget)
   steps.map(step => (Int(step.spend), Int(step.receive)))
 }
 

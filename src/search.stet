@@ -2,28 +2,14 @@
 // search narrows a slot's window in each way that rules that out, and solves the flow again.
 import graph
 import ./fraction { Fraction, whole }
-import ./network { Budget, Count, Flow, Network, Relaxation, Window }
+import ./network { Count, Flow, Network, Relaxation, Window }
 import ./plan { Plan, Step }
 import ./reach { Slot }
 import ./rounding
 import ./rules
 import ./sheet { Bill, Sheet, dollar }
 import ./timetable
-
-pub const usual_branches = 20_000
-
-// Daily quotes can make a branch a hundred times slower, so with them this much of the network's
-// work also counts as one. It takes about a third of a millisecond.
-const work_per_branch = 10_000
-
-pub data Limits {
-  // Choosing among tiers and flat fees is NP-hard, so the search gives up after this many branches.
-  branches: Int = usual_branches,
-  // The search doesn't try to win back a loss to rounding of up to this many cents.
-  rounding_cents: Size = 25,
-  // Nor, within that, does it look for flows that beat a rounded one by this many cents or less.
-  near_enough: Fraction = whole(0),
-}
+import ./work { Budget, Limits }
 
 // The amounts are in US cents. `unrounded_cost` leaves out what's lost to rounding. `doubt` is how
 // much cheaper a plan might be, if the search gave up. If it gave up on lots that could save no
@@ -64,7 +50,7 @@ type Search {
 pub fn cheapest(sheet: Sheet, limits: Limits = Limits {}) -> Outcome {
   claim if result is :found(found) { rules.all_hold(sheet, found.plan.steps) }
 
-  var budget = Budget {}
+  var budget = Budget.unlimited()
   cheapest_among(sheet, reach.slots(sheet), limits, edit budget)
 }
 
@@ -72,9 +58,8 @@ pub fn cheapest(sheet: Sheet, limits: Limits = Limits {}) -> Outcome {
 pub fn cheapest_among(sheet: Sheet, slots: [Slot], limits: Limits, edit budget: Budget) -> Outcome {
   claim if result is :found(found) { rules.all_hold(sheet, found.plan.steps) }
 
-  var search = Search(sheet, slots, limits, budget)
-  unexplored = search.explore(:cheapest_plan)
-  budget = search.network.budget
+  var search = Search(sheet, slots, limits)
+  unexplored = search.explore(:cheapest_plan, edit budget)
   var best = copy search.best
     else return if unexplored is some(bound) {
       :undecided(bound.times_int(-1))
@@ -107,9 +92,8 @@ pub fn cheapest_among(sheet: Sheet, slots: [Slot], limits: Limits, edit budget: 
 
 // This is as far as `cheapest` would get, but stops at the first plan.
 pub fn prospect(sheet: Sheet, limits: Limits, edit budget: Budget) -> Prospect {
-  var search = Search(sheet, reach.slots(sheet), limits, budget)
-  unexplored = search.explore(:any_plan)
-  budget = search.network.budget
+  var search = Search(sheet, reach.slots(sheet), limits)
+  unexplored = search.explore(:any_plan, edit budget)
   if search.best is not none {
     :possible
   } else if unexplored is none {
@@ -132,64 +116,64 @@ pub fn Outcome.least_cost(self) -> Fraction? {
   }
 }
 
-fn Search.new(sheet: Sheet, slots: [Slot], limits: Limits, budget: Budget) -> Search {
-  is_daily = sheet.quotes.any(quote => quote.is_daily)
-  most_work = if is_daily { limits.branches.checked_mul(work_per_branch) } else { none }
-  var network = Network(sheet, slots, most_work)
-  network.budget = budget
-  Search { sheet, network, limits }
+fn Search.new(sheet: Sheet, slots: [Slot], limits: Limits) -> Search {
+  Search { sheet, network: Network(sheet, slots), limits }
 }
 
 // Counting deals and lots rules out far more plans at once, but makes each branch slower. So the
 // search looks for a first plan without the counts, and then starts again with them, and with its
 // limits as they were at first.
-fn Search.explore(edit self, goal: Goal) -> Fraction? {
-  var counting = @network.with_counts()
+fn Search.explore(edit self, goal: Goal, edit budget: Budget) -> Fraction? {
+  counting = @network.with_counts()
   if not counting.counted.is_empty() {
-    if @sheet.needs_other_currencies() { @try_one_way_plans(goal) }
-    if @best is none and not @seek_first_plan() { return none }
-    counting.budget = @network.budget
+    if @sheet.needs_other_currencies() { @try_one_way_plans(goal, edit budget) }
+    if @best is none and not @seek_first_plan(edit budget) { return none }
     @network = counting
   }
 
-  @run(goal)
+  budget.lend(@limits.pass_work(@sheet), part => @run(goal, edit part))
 }
 
 // Returns false if that has left nothing to explore.
-fn Search.seek_first_plan(edit self) -> Bool {
-  if @dive() is none { return false }
+fn Search.seek_first_plan(edit self, edit budget: Budget) -> Bool {
+  spent_before = budget.spent
+  if @dive(edit budget) is none { return false }
   if @deals is none or @best is not none { return true }
-  @best = if @sheet.has_lots() { @plan_with_lots_over() } else { @plan_with_a_dollar_over() }
+  unspent = @limits.dive_work(@sheet) - (budget.spent - spent_before)
+  @best = if @sheet.has_lots() {
+    @plan_with_lots_over(edit budget)
+  } else {
+    @plan_with_a_dollar_over(edit budget)
+  }
 
   // A sheet that's near its limit has no lots to hold back, so this dives on past the first deals.
-  if @best is none and @sheet.has_lots() { _ = @run(:any_plan) }
+  if @best is none and @sheet.has_lots() {
+    _ = budget.lend(unspent, part => @run(:any_plan, edit part))
+  }
+
   true
 }
 
 // Where dollars can be sold, most currencies can go both ways, on any day. A dive through all of
 // that is slow, and finds out too late that it has come to need a round trip. So this starts from a
 // flow that has none, and dives briefly among just its slots, and then among its quotes'.
-fn Search.try_one_way_plans(edit self, goal: Goal) {
-  var scout = copy self
-  found = scout.one_way_flows()
-  @network.budget = scout.network.budget
-  flows = found else return
-  (used, quotes) = (flows.map(flow => scout.network.slots[flow.slot]), quotes_of(flows))
-  @try_among(used, Limits { ..@limits, branches: @limits.branches.ceil_div(10) })
+fn Search.try_one_way_plans(edit self, goal: Goal, edit budget: Budget) {
+  flows = budget.lend(@limits.pass_work(@sheet), part => @one_way_flows(edit part)) else return
+  (used, quotes) = (flows.map(flow => @network.slots[flow.slot]), quotes_of(flows))
+  @try_among(used, @limits.for_few_slots(), edit budget)
 
-  more = scout.network.slots.filter(slot => quotes.has(slot.quote))
-  if more.size > used.size and not @has_reached(goal) { @try_among(more, @limits) }
+  more = @network.slots.filter(slot => quotes.has(slot.quote))
+  if more.size > used.size and not @has_reached(goal) { @try_among(more, @limits, edit budget) }
 }
 
-fn Search.try_among(edit self, slots: [Slot], limits: Limits) {
-  var other = Search(@sheet, slots, limits, @network.budget)
-  _ = other.seek_first_plan()
-  @network.budget = other.network.budget
+fn Search.try_among(edit self, slots: [Slot], limits: Limits, edit budget: Budget) {
+  var other = Search(@sheet, slots, limits)
+  _ = other.seek_first_plan(edit budget)
   if other.best is some(best) { @record(best.steps, best.unrounded) }
 }
 
 // Takes the best branch until the flow has no round trip, and makes no deal on several days.
-fn Search.one_way_flows(edit self) -> List<Flow>? {
+fn Search.one_way_flows(self, edit budget: Budget) -> List<Flow>? {
   var current = try @network.relax()
   loop {
     flows = current.flows()
@@ -199,47 +183,44 @@ fn Search.one_way_flows(edit self) -> List<Flow>? {
         (day_splits(current, flows) else return flows).map(split => Branch.windows([split]))
     }
 
-    children = branches.filter_map(branch => @follow(current, branch))
+    children = branches.filter_map(branch => @follow(current, branch, edit budget))
     current = try largest(children, child => child.bound())
   }
 }
 
-// Some plan matters more than a better one, so this may do more work.
-fn Search.dive(edit self) -> Fraction? {
-  @network.work_left = @network.work_left?.checked_mul(2)
-  @run(:any_deals)
+fn Search.dive(edit self, edit budget: Budget) -> Fraction? {
+  budget.lend(@limits.dive_work(@sheet), part => @run(:any_deals, edit part))
 }
 
 // Dives through the same slots for a sheet that needs a little more.
-fn Search.dive_on(edit self, harder: Sheet) -> Search {
-  var other = Search(harder, @network.slots, @limits, @network.budget)
-  _ = other.dive()
-  @network.budget = other.network.budget
+fn Search.dive_on(self, harder: Sheet, edit budget: Budget) -> Search {
+  var other = Search(harder, @network.slots, @limits)
+  _ = other.dive(edit budget)
   other
 }
 
 // The first deals can cover a bill only with their fractions of a cent, and so can't be rounded.
 // With a dollar more to raise, a search settles on others.
-fn Search.plan_with_a_dollar_over(edit self) -> Best? {
+fn Search.plan_with_a_dollar_over(self, edit budget: Budget) -> Best? {
   due = try @sheet.deadlines(dollar).min()
   bills = @sheet.bills + [Bill { name: "a dollar over", currency: dollar, amount: 100, due }]
-  @dive_on(Sheet { ..@sheet, bills }).best
+  @dive_on(Sheet { ..@sheet, bills }, edit budget).best
 }
 
 // They can also count on a currency's last part of a lot. With a lot of each quote held back as
 // well, a search settles on deals that have room to be rounded up.
-fn Search.plan_with_lots_over(edit self) -> Best? {
+fn Search.plan_with_lots_over(self, edit budget: Budget) -> Best? {
   var lean = copy @sheet
   lean.hold_back(dollar, 100)
   for quote in @sheet.quotes {
     if quote.lot is some(lot) { lean.hold_back(quote.from, lot) }
   }
 
-  other = @dive_on(lean)
+  other = @dive_on(lean, edit budget)
   deals = rounding.with_lots_made_up(@sheet, try other.deals)
-  var network = Network(@sheet, @network.slots)
-  steps =
-    rounding.whole_steps(@sheet, edit network, try network.relax(), deals) else return other.best
+  var uncharged = Budget.unlimited()  // work.stet says why.
+  steps = rounding.whole_steps(@network, try @network.relax(), deals, edit uncharged)
+    else return other.best
   gain = plan.gain(@sheet, steps)
   Best { steps, gain, unrounded: gain }
 }
@@ -256,22 +237,22 @@ fn is_higher(a: Relaxation, b: Relaxation) -> Bool { a.bound().exceeds(b.bound()
 
 // Takes the most promising flow, and follows its better branches down, so that there's soon a plan
 // to measure the rest against. If it gives up, it returns the highest bound that was left.
-fn Search.run(edit self, goal: Goal) -> Fraction? {
+fn Search.run(edit self, goal: Goal, edit budget: Budget) -> Fraction? {
   var waiting = Heap<Relaxation>.of([], is_higher)
   var next = @network.relax(), tried = 0
   loop {
     current = next.take() else (try waiting.pop(is_higher))
     if not @is_promising(current) { continue }
-    if tried >= @limits.branches or @network.is_out_of_work() or @has_reached(goal) {
+    if tried >= @limits.branches or budget.is_spent() or @has_reached(goal) {
       waiting.push(current, is_higher)
       return waiting.peek()?.bound()
     }
 
-    branches = @examine(current)
+    branches = @examine(current, edit budget)
     if not @is_promising(current) { continue }
     tried += branches.size
-    var children = branches.filter_map(branch => @follow(current, branch))
-    if @network.is_out_of_work() {
+    var children = branches.filter_map(branch => @follow(current, branch, edit budget))
+    if budget.is_spent() {
       next = current  // Some of its children may have been missed.
       continue
     }
@@ -292,10 +273,10 @@ fn Search.take_next(self, edit children: List<Relaxation>) -> Relaxation? {
   children.remove(at)
 }
 
-fn Search.follow(edit self, current: Relaxation, branch: Branch) -> Relaxation? {
+fn Search.follow(self, current: Relaxation, branch: Branch, edit budget: Budget) -> Relaxation? {
   match branch {
-    :windows(changes) => @network.narrow(current, changes)
-    :count(at, count) => @network.narrow_count(current, at, count)
+    :windows(changes) => @network.narrow(current, changes, edit budget)
+    :count(at, count) => @network.narrow_count(current, at, count, edit budget)
   }
 }
 
@@ -312,7 +293,7 @@ fn Search.target(self, best: Best) -> Fraction {
 
 // Returns branches that between them keep every plan but not this flow. If the flow's only fault is
 // its fractions, it also tries rounding them.
-fn Search.examine(edit self, current: Relaxation) -> List<Branch> {
+fn Search.examine(edit self, current: Relaxation, edit budget: Budget) -> List<Branch> {
   flows = current.flows()
 
   // A round trip goes first, since it's ruled out whatever its tiers and days turn out to be.
@@ -330,7 +311,7 @@ fn Search.examine(edit self, current: Relaxation) -> List<Branch> {
         else @tier_splits(current, @sales_of_dollars(blends))
         else @tier_splits(current, blends)
         else day_splits(current, flows)
-        else @whole_splits(current, in_order)
+        else @whole_splits(current, in_order, edit budget)
       splits.map(((slot, window)) => Branch.windows(@network.largest_first(current, slot, window)))
     }
   }
@@ -418,20 +399,30 @@ fn in_feeding_order(sheet: Sheet, flows: [Flow]) -> graph.SortResult<Int> {
 }
 
 // For deals whose tiers and days are settled. Lots are made whole first, and then minor units.
-fn Search.whole_splits(edit self, current: Relaxation, deals: [Flow]) -> List<(Int, Window)> {
+fn Search.whole_splits(
+  edit self,
+  current: Relaxation,
+  deals: [Flow],
+  edit budget: Budget,
+) -> List<(Int, Window)> {
   @deals = copy deals
-  @lot_splits(current, deals) else @round(current, deals)
+  @lot_splits(current, deals, edit budget) else @round(current, deals, edit budget)
 }
 
 // Splits the flow that spends part of the most valuable lot. The first time that a flow has these
 // slots, it also records a plan that's near it. What that loses to whole lots isn't rounding.
-fn Search.lot_splits(edit self, current: Relaxation, flows: [Flow]) -> List<(Int, Window)>? {
+fn Search.lot_splits(
+  edit self,
+  current: Relaxation,
+  flows: [Flow],
+  edit budget: Budget,
+) -> List<(Int, Window)>? {
   flow = try largest(rounding.parts_of_lots(@sheet, flows), each => @worth_of_lot(each.quote))
   lots = try rounding.whole_lots(@sheet, flow)
   slots = flows.map(each => each.slot)
   is_new = not @rounded.has(slots)
   @rounded.add(slots)
-  if is_new and rounding.whole_steps(@sheet, edit @network, current, flows) is some(steps) {
+  if is_new and rounding.whole_steps(@network, current, flows, edit budget) is some(steps) {
     @record(steps, plan.gain(@sheet, steps))
   }
 
@@ -440,7 +431,12 @@ fn Search.lot_splits(edit self, current: Relaxation, flows: [Flow]) -> List<(Int
 }
 
 // Records a plan that's near this flow, and splits the amount that loses most when it's rounded.
-fn Search.round(edit self, current: Relaxation, flows: [Flow]) -> List<(Int, Window)> {
+fn Search.round(
+  edit self,
+  current: Relaxation,
+  flows: [Flow],
+  edit budget: Budget,
+) -> List<(Int, Window)> {
   unrounded = current.bound().plus(@limits.near_enough)
   var floored = List<Step>(), losses = List<(Int, Step, Fraction)>()
   for flow in flows {
@@ -455,7 +451,7 @@ fn Search.round(edit self, current: Relaxation, flows: [Flow]) -> List<(Int, Win
     return []
   }
 
-  if rounding.whole_steps(@sheet, edit @network, current, flows) is some(steps) {
+  if rounding.whole_steps(@network, current, flows, edit budget) is some(steps) {
     @record(steps, unrounded)
   }
 

@@ -202,13 +202,9 @@ test "a search that runs out of work rules out no plan, and understates no doubt
     sheet = long_sheet(seed)
     least = least_cost_by_day(sheet) else continue
     for most_work in [1, 300, 1000, 3000, 10_000] {
-      var search = Search {
-        sheet,
-        network: Network(sheet, reach.slots(sheet), most_work),
-        limits: Limits { rounding_cents: 0 },
-      }
-
-      unexplored = search.explore(:cheapest_plan)
+      limits = Limits { branches: most_work, work_per_branch: 1, rounding_cents: 0 }
+      var search = Search(sheet, reach.slots(sheet), limits), budget = Budget.unlimited()
+      unexplored = search.explore(:cheapest_plan, edit budget)
       bounds = [unexplored, search.best?.gain].filter_map(it => it)
       expect bounds.any(gain => not whole(-least).exceeds(gain))
       if unexplored is not none { cut_short += 1 }
@@ -224,16 +220,16 @@ test "nor does one whose budget runs out" {
   for seed in 0..1500 {
     sheet = lot_sheet(seed)
     least = least_cost(sheet) else continue
-    var unlimited = Budget {}
+    var unlimited = Budget.unlimited()
     _ = cheapest_among(sheet, reach.slots(sheet), Limits {}, edit unlimited)
-    needed = Budget {}.left - unlimited.left
+    needed = unlimited.spent
     for allowed in [0, needed / 10, needed / 2] {
-      var budget = Budget { left: allowed }
+      var budget = Budget(allowed)
       outcome = cheapest_among(sheet, reach.slots(sheet), Limits {}, edit budget)
       expect outcome.least_cost() is some(cost) and sixths(cost) <= least
 
       // It may finish the pivot that it's in.
-      expect -1000 <= budget.left <= 0
+      expect allowed <= budget.spent <= allowed + 1000
       if outcome is :undecided(_) { cut_short += 1 }
     }
   }

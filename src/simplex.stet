@@ -5,6 +5,7 @@
 // branching search needs. Its parts are shared, so a Program is cheap to copy.
 import big { Integer }
 import ./fraction { Fraction }
+import ./work { Budget }
 
 data Entry { row: Size, weight: Integer }
 
@@ -50,8 +51,7 @@ pub type Program<T: Owned> {
   groups: List<Frozen<List<Frozen<Column<T>>>>>,
   rows: List<Frozen<Row>>,
   basics: List<Basic<T>>,
-  prices: Row,                 // Its weights are the rows' prices, and its level is the total gain.
-  pub readonly work: Int = 0,  // about how many machine words the last `solve` handled
+  prices: Row,  // Its weights are the rows' prices, and its level is the total gain.
 }
 
 pub data Use<T> { group: Size, label: T, amount: Fraction }
@@ -81,7 +81,7 @@ pub fn Program.new<T: Copy + Owned>(
     program.basics.push(Basic { group, index, column: program.groups[group][index] })
   }
 
-  for at, (group, index) in start { program.pivot(at, group, index) }
+  for at, (group, index) in start { _ = program.pivot(at, group, index) }
   program
 }
 
@@ -97,19 +97,14 @@ pub fn Program.narrow<T: Copy + Owned + Equal>(edit self, group: Size, columns: 
 
 // Finds the best amounts. Returns false if there are none that meet the supplies. After `patience`
 // pivots for each row, it changes to the rule that's sure to end. It also returns false if it's
-// still going once it has done `most_work`.
-pub fn Program.solve<T: Copy + Owned>(
-  edit self,
-  patience: Size = 2,
-  most_work: Int? = none,
-) -> Bool {
-  @work = 0
+// still going once the budget is spent.
+pub fn Program.solve<T: Copy + Owned>(edit self, edit budget: Budget, patience: Size = 2) -> Bool {
   var pivots = 0
   while @leaving_row(is_careful: pivots >= patience * @rows.size) is some(at) {
-    if most_work is some(most) and @work >= most { return false }
+    if budget.is_spent() { return false }
     pivots += 1
     (group, index) = @entering_column(@rows[at]) else return false
-    @pivot(at, group, index)
+    budget.charge(@pivot(at, group, index))
   }
 
   true
@@ -173,22 +168,25 @@ fn Program.loss<T: Owned>(self, column: Column<T>) -> Integer {
   if column.gain.is_zero() { cost } else { cost.sub(column.gain.mul(@prices.scale)) }
 }
 
-fn Program.pivot<T: Copy + Owned>(edit self, at: Size, group: Size, index: Size) {
+// Returns about how many machine words it handled.
+fn Program.pivot<T: Copy + Owned>(edit self, at: Size, group: Size, index: Size) -> Int {
   column = @groups[group][index]
   lead = @rows[at].solved_for(column.entries)
+  var words = 0
   for other, edit row in @rows {
     if other == at { continue }
     effect = row.dot(column.entries)
-    @work += column.entries.size
+    words += column.entries.size
     if effect.is_zero() { continue }
     row = Frozen.of(row.less(effect, lead))
-    @work += row.words()
+    words += row.words()
   }
 
   loss = @loss(column)
   if not loss.is_zero() { @prices = @prices.less(loss, lead) }
   @rows[at] = Frozen.of(lead)
   @basics[at] = Basic { group, index, column }
+  words
 }
 
 // The weights of a row are of much the same length.

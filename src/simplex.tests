@@ -39,7 +39,8 @@ fn greedy(stock: Int, needed: Int, routes: [Route]) -> Fraction? {
 }
 
 fn best(edit program: Program<Int>, patience: Size) -> Fraction? {
-  if program.solve(patience) { program.gain().reduced() } else { none }
+  var budget = Budget.unlimited()
+  if program.solve(edit budget, patience) { program.gain().reduced() } else { none }
 }
 
 test "agrees with filling the best route first, also after a route is withdrawn" (
@@ -58,8 +59,8 @@ test "agrees with filling the best route first, also after a route is withdrawn"
 
 test "reports how much of each column is used" {
   routes = [Route { top: 1, bottom: 2, capacity: 9 }, Route { top: 2, bottom: 3, capacity: 2 }]
-  var program = routes_program(10, 3, routes)
-  expect program.solve()
+  var program = routes_program(10, 3, routes), budget = Budget.unlimited()
+  expect program.solve(edit budget)
   used = program.uses().filter(each => each.group == 1).sorted_by(each => each.label)
   expect used.map(each => each.amount.reduced()) == [ratio(10, 3), whole(2)]
 }

@@ -1,7 +1,8 @@
 import ./long_sheets { long_sheet }
 import ./reader
-import ./search { Limits }
+import ./search
 import ./small_sheets { daily_sheet, lot_sheet, mixed_sheet }
+import ./work { Limits }
 
 test "a step moves up to the day that its money arrives, but takes none that another needs" {
   sheet = reader.read("""

@@ -1,12 +1,13 @@
 // Questions that are answered by planning again with other bills.
 import ./calendar { Day }
 import ./fraction { Fraction, whole }
-import ./network { Budget, Network }
+import ./network { Network }
 import ./plan { Step }
 import ./quotes { Amount, CurrencyId }
 import ./reach { Slot }
-import ./search { Found, Limits, Outcome, Prospect }
+import ./search { Found, Outcome, Prospect }
 import ./sheet { Bill, Reserve, Sheet, dollar }
+import ./work { Budget, Limits }
 
 const cents_in_a_dollar = 100
 
@@ -85,7 +86,7 @@ data Effort { limits: Limits, shared_work: Int = 0, brief_work: Int = brief_work
 
 // A low effort has few branches, which end its searches soon enough.
 fn Effort.allow(edit self, work_per_branch: Int) {
-  @shared_work = max(@limits.branches, search.usual_branches).saturating_mul(work_per_branch)
+  @shared_work = max(@limits.branches, work.usual_branches).saturating_mul(work_per_branch)
 }
 
 fn Effort.is_spent(self) -> Bool { @shared_work <= 0 }
@@ -93,9 +94,9 @@ fn Effort.is_spent(self) -> Bool { @shared_work <= 0 }
 // Runs a search of so many branches, and takes its work off what's shared.
 fn Effort.spend<T: Owned>(edit self, branches: Int, run: fn(edit Budget) -> T) -> T {
   allowed = max(@shared_work, branches.saturating_mul(@brief_work))
-  var budget = Budget { left: allowed }
+  var budget = Budget(allowed)
   result = run(edit budget)
-  @shared_work -= allowed - budget.left
+  @shared_work -= budget.spent
   result
 }
 
@@ -243,7 +244,8 @@ fn trace_cents(sheet: Sheet, slots: [Slot], currency: CurrencyId) -> Fraction {
   trace = fraction.ratio(1, 1000)
   if sheet.needs_other_currencies() { return trace }
   network = Network(valuing_only(sheet, currency, whole(0)), slots)
-  if network.relax(most_work: first_flow_work) is none { trace } else { whole(0) }
+  var budget = Budget(first_flow_work)
+  if network.relax_within(edit budget) is none { trace } else { whole(0) }
 }
 
 fn gap_after(sheet: Sheet, deadline: Deadline, steps: [Step]) -> Shortfall {

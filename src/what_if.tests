@@ -265,7 +265,7 @@ fn expect_true_shortfall(sheet: Sheet, branches: Int) -> Bool? {
 
   expect gap.missing() > 0
   if not gap.is_sure {
-    expect branches < search.usual_branches
+    expect branches < work.usual_branches
     expect not can_raise(sheet, day, currency, Int(gap.raised) + 1)
 
     // If it's really sooner, that doesn't make the sum any larger than what's missing on this day.
@@ -283,7 +283,7 @@ fn expect_true_shortfall(sheet: Sheet, branches: Int) -> Bool? {
 
 test "a shortfall is real and is the first, even if the search is cut short" {
   set_time_limit(120s)
-  branches = each(1, 3, 6, search.usual_branches)
+  branches = each(1, 3, 6, work.usual_branches)
   named = List.filled_by(
     1500,
     seed => expect_true_shortfall(random_sheet(seed, 1 + seed % 3 * 10), branches),
@@ -293,7 +293,7 @@ test "a shortfall is real and is the first, even if the search is cut short" {
 
 test "so is a shortfall with daily quotes" {
   set_time_limit(120s)
-  branches = each(1, 6, search.usual_branches)
+  branches = each(1, 6, work.usual_branches)
   named = List.filled_by(
     600,
     seed => expect_true_shortfall(daily_sheet(seed, 1 + seed % 3 * 10), branches),
@@ -303,7 +303,7 @@ test "so is a shortfall with daily quotes" {
 
 test "so is a shortfall in any currency, with reserves" {
   set_time_limit(120s)
-  branches = each(1, 6, search.usual_branches)
+  branches = each(1, 6, work.usual_branches)
   named = List.filled_by(
     1000,
     seed => expect_true_shortfall(mixed_sheet(seed, 1 + seed / 3 % 3 * 10), branches),
@@ -313,7 +313,7 @@ test "so is a shortfall in any currency, with reserves" {
 
 test "so is a shortfall with lots" {
   set_time_limit(120s)
-  branches = each(1, 6, search.usual_branches)
+  branches = each(1, 6, work.usual_branches)
   named = List.filled_by(
     1000,
     seed => expect_true_shortfall(lot_sheet(seed, 1 + seed / 3 % 3 * 10), branches),
@@ -323,7 +323,7 @@ test "so is a shortfall with lots" {
 
 test "the sum without lots is never more than is missing, with them or without" {
   set_time_limit(120s)
-  limits = Limits { branches: each(1, 6, search.usual_branches) }
+  limits = Limits { branches: each(1, 6, work.usual_branches) }
   var given = 0
   for seed in 0..1000 {
     sheet = lot_sheet(seed, 1 + seed / 3 % 3 * 10)
@@ -350,13 +350,11 @@ test "there's no such sum if only the lots are to blame" {
 }
 
 test "a higher effort allows more work, and a lower one no less" {
-  allowed = [1, search.usual_branches, 10 * search.usual_branches, Int.max_value()].map(
-    branches => {
-      var effort = Effort { limits: Limits { branches } }
-      effort.allow(date_work_per_branch)
-      effort.shared_work
-    }
-  )
+  allowed = [1, work.usual_branches, 10 * work.usual_branches, Int.max_value()].map(branches => {
+    var effort = Effort { limits: Limits { branches } }
+    effort.allow(date_work_per_branch)
+    effort.shared_work
+  })
 
   expect allowed[0] == allowed[1] and allowed[2] == 10 * allowed[1] and allowed[3] > allowed[2]
   expect shortfall(two_routes("2,000"), Limits { branches: Int.max_value() }).is_sure
@@ -365,8 +363,8 @@ test "a higher effort allows more work, and a lower one no less" {
 test "searches share their work, and once it has gone each gets only a little" {
   var effort = Effort { limits: Limits {}, shared_work: 5 * brief_work_per_branch }
   allowed = List.filled_by(4, _ => effort.spend(1, budget => {
-    given = budget.left
-    budget.left -= min(given, 3 * brief_work_per_branch)
+    given = budget.most
+    budget.charge(min(given, 3 * brief_work_per_branch))
     given / brief_work_per_branch
   }))
 
@@ -398,7 +396,7 @@ test "a date isn't blamed just because the search for it was cut short" {
 
 fn is_undecided(sheet: Sheet, deadline: Deadline, limits: Limits) -> Bool {
   (day, currency) = deadline
-  var budget = Budget {}
+  var budget = Budget.unlimited()
   search.prospect(cut_short(sheet, day, (day, currency + 1)), limits, edit budget) is :undecided
 }
 

@@ -7,7 +7,7 @@ import ./quotes { Amount, CurrencyId }
 import ./reach { Slot }
 import ./search { Found, Outcome, Prospect }
 import ./sheet { Bill, Reserve, Sheet, dollar }
-import ./work { Budget, Limits }
+import ./work { Budget, Limits, Pool }
 
 const cents_in_a_dollar = 100
 
@@ -69,40 +69,11 @@ pub fn Shortfall.is_telling(self, sheet: Sheet) -> Bool {
 // A currency's bills and reserves of one date. Deadlines are taken in this tuple's order.
 type Deadline = (Day, CurrencyId)
 
-// A shortfall takes many searches. Those for its date share this much work for each branch of the
-// effort, and then those for its sum do. At the usual effort, each is about ten seconds and a
-// gigabyte.
-const date_work_per_branch = 9000
-const sum_work_per_branch = 14_000
+// The searches for one shortfall, and what they may still do.
+type Inquiry { limits: Limits, pool: Pool }
 
-// Once either has run out, each search that's left is brief, and gets this much.
-const brief_work_per_branch = 2000
-
-// A first flow that takes more work than this is taken to be stuck among ties.
-const first_flow_work = 40_000_000
-
-// What the searches for a shortfall may still do.
-data Effort { limits: Limits, shared_work: Int = 0, brief_work: Int = brief_work_per_branch }
-
-// A low effort has few branches, which end its searches soon enough.
-fn Effort.allow(edit self, work_per_branch: Int) {
-  @shared_work = max(@limits.branches, work.usual_branches).saturating_mul(work_per_branch)
-}
-
-fn Effort.is_spent(self) -> Bool { @shared_work <= 0 }
-
-// Runs a search of so many branches, and takes its work off what's shared.
-fn Effort.spend<T: Owned>(edit self, branches: Int, run: fn(edit Budget) -> T) -> T {
-  allowed = max(@shared_work, branches.saturating_mul(@brief_work))
-  var budget = Budget(allowed)
-  result = run(edit budget)
-  @shared_work -= budget.spent
-  result
-}
-
-fn Effort.prospect(edit self, sheet: Sheet, branches: Int) -> Prospect {
-  limits = Limits { ..@limits, branches }
-  @spend(branches, budget => search.prospect(sheet, limits, edit budget))
+fn Inquiry.prospect(edit self, sheet: Sheet, limits: Limits) -> Prospect {
+  @pool.lend(limits, budget => search.prospect(sheet, limits, edit budget))
 }
 
 // A search for the most of a deadline's currency, while meeting those before `waived`.
@@ -112,25 +83,21 @@ data Attempt { deadline: Deadline, waived: Deadline, others_worth: Fraction, out
 // or the first that a search could rule out.
 pub fn shortfall(sheet: Sheet, limits: Limits) -> Shortfall {
   deadlines = all_deadlines(sheet)
-  var effort = Effort { limits }
-  effort.allow(date_work_per_branch)
-
-  // With lots, brief searches seldom get anywhere, so the time is saved for those without.
-  if sheet.has_lots() { effort.brief_work /= 10 }
-  (met, ruled_out) = narrow_down(sheet, deadlines, edit effort)
-  if not effort.is_spent() {
-    effort.allow(sum_work_per_branch)
-  } else if gap_without_lots(sheet, deadlines[..=ruled_out], limits) is some(gap) {
+  var inquiry = Inquiry { limits, pool: Pool.for_date(sheet, limits) }
+  (met, ruled_out) = narrow_down(sheet, deadlines, edit inquiry)
+  if inquiry.pool.is_spent()
+      and gap_without_lots(sheet, deadlines[..=ruled_out], limits) is some(gap) {
     return gap
   }
 
-  most = raise_first_unmet(sheet, deadlines[met..=ruled_out], edit effort)
+  inquiry.pool.refill_for_sum(limits)
+  most = raise_first_unmet(sheet, deadlines[met..=ruled_out], edit inquiry)
   if most.waived == most.deadline and most.outcome is :found(found) and found.doubt is none {
     return gap_after(sheet, most.deadline, found.plan.steps)
   }
 
-  gap = least_gap(sheet, most, edit effort)
-  if gap.is_telling(sheet) or not effort.is_spent() { return gap }
+  gap = least_gap(sheet, most, edit inquiry)
+  if gap.is_telling(sheet) or not inquiry.pool.is_spent() { return gap }
   gap_without_lots(sheet, deadlines.filter(each => each <= most.deadline), limits) else gap
 }
 
@@ -144,27 +111,29 @@ fn all_deadlines(sheet: Sheet) -> List<Deadline> {
 // if the sheet has no lots, or if without them the last of these deadlines can't be ruled out.
 fn gap_without_lots(sheet: Sheet, deadlines: [Deadline], limits: Limits) -> Shortfall? {
   if not sheet.has_lots() { return none }
-  var freer = copy sheet, effort = Effort { limits }, known = Map<Deadline, Prospect>()
+  var freer = copy sheet
+  var inquiry = Inquiry { limits, pool: Pool.empty() }
+  var known = Map<Deadline, Prospect>()
   for edit quote in freer.quotes { quote.lot = none }
-  if prospect(freer, try deadlines.last(), edit known, edit effort) is not :impossible {
+  if prospect(freer, try deadlines.last(), edit known, edit inquiry) is not :impossible {
     return none
   }
 
-  (met, ruled_out) = narrow_down(freer, deadlines, edit effort)
-  most = raise_first_unmet(freer, deadlines[met..=ruled_out], edit effort)
+  (met, ruled_out) = narrow_down(freer, deadlines, edit inquiry)
+  most = raise_first_unmet(freer, deadlines[met..=ruled_out], edit inquiry)
 
   // Even if that search is sure, its plan may fall 25 cents short of the most, so this takes its
   // bound.
-  least_gap(freer, most, edit effort)
+  least_gap(freer, most, edit inquiry)
 }
 
 // Those before these deadlines have to have a plan, and the last has to be ruled out.
-fn raise_first_unmet(sheet: Sheet, deadlines: [Deadline], edit effort: Effort) -> Attempt {
+fn raise_first_unmet(sheet: Sheet, deadlines: [Deadline], edit inquiry: Inquiry) -> Attempt {
   for at, deadline in reverse deadlines {
-    most = raise_most(sheet, deadline, deadline, edit effort)
+    most = raise_most(sheet, deadline, deadline, edit inquiry)
     match most.outcome {
       // If some that come before can't be met, this one mustn't be blamed for their money too.
-      :undecided(_) if at > 0 => return raise_most(sheet, deadline, deadlines[0], edit effort)
+      :undecided(_) if at > 0 => return raise_most(sheet, deadline, deadlines[0], edit inquiry)
       :found(_) | :undecided(_) => return most
       :impossible => {}  // That rules out the deadline before.
     }
@@ -175,15 +144,15 @@ fn raise_first_unmet(sheet: Sheet, deadlines: [Deadline], edit effort: Effort) -
 
 // Returns how many of the first deadlines have a plan, and the position of the first that's ruled
 // out. Any between them are undecided. The last is known to be ruled out.
-fn narrow_down(sheet: Sheet, deadlines: [Deadline], edit effort: Effort) -> (Int, Int) {
+fn narrow_down(sheet: Sheet, deadlines: [Deadline], edit inquiry: Inquiry) -> (Int, Int) {
   var known = Map.of_pairs([(deadlines[deadlines.size - 1], Prospect.impossible)])
   first = deadlines[..deadlines.size - 1].partition_point(
-    each => prospect(sheet, each, edit known, edit effort) is not :impossible
+    each => prospect(sheet, each, edit known, edit inquiry) is not :impossible
   )
 
   // This only searches again if a date above was undecided, which may have hidden an earlier one.
   met = deadlines[..first].partition_point(
-    each => prospect(sheet, each, edit known, edit effort) is :possible
+    each => prospect(sheet, each, edit known, edit inquiry) is :possible
   )
   ruled_out = deadlines.find_where(each => known.get(each) is some(:impossible))
   (met, ruled_out else panic("the last is ruled out"))
@@ -194,23 +163,28 @@ fn prospect(
   sheet: Sheet,
   deadline: Deadline,
   edit known: Map<Deadline, Prospect>,
-  edit effort: Effort,
+  edit inquiry: Inquiry,
 ) -> Prospect {
   if known.any((other, found) => other >= deadline and found is :possible) { return :possible }
   (day, currency) = deadline
   known.get_or_insert_by(
     deadline,
-    () => effort.prospect(cut_short(sheet, day, (day, currency + 1)), effort.limits.branches),
+    () => inquiry.prospect(cut_short(sheet, day, (day, currency + 1)), copy inquiry.limits),
   )
 }
 
 // Searches for the most of a deadline's currency by its day, while meeting those before `waived`.
-fn raise_most(sheet: Sheet, deadline: Deadline, waived: Deadline, edit effort: Effort) -> Attempt {
+fn raise_most(
+  sheet: Sheet,
+  deadline: Deadline,
+  waived: Deadline,
+  edit inquiry: Inquiry,
+) -> Attempt {
   (day, currency) = deadline
   shorter = cut_short(sheet, day, waived)
   slots = reach.slots(shorter)
   others_worth = trace_cents(shorter, slots, currency)
-  var near = copy effort.limits
+  var near = copy inquiry.limits
   if others_worth.sign() > 0 {
     near.rounding_cents = max(near.rounding_cents - 1, 0)
     near.near_enough = others_worth
@@ -218,7 +192,7 @@ fn raise_most(sheet: Sheet, deadline: Deadline, waived: Deadline, edit effort: E
 
   for_one = valuing_only(shorter, currency, others_worth)
   outcome =
-    effort.spend(near.branches, budget => search.cheapest_among(for_one, slots, near, edit budget))
+    inquiry.pool.lend(near, budget => search.cheapest_among(for_one, slots, near, edit budget))
   Attempt { deadline, waived, others_worth, outcome }
 }
 
@@ -244,7 +218,7 @@ fn trace_cents(sheet: Sheet, slots: [Slot], currency: CurrencyId) -> Fraction {
   trace = fraction.ratio(1, 1000)
   if sheet.needs_other_currencies() { return trace }
   network = Network(valuing_only(sheet, currency, whole(0)), slots)
-  var budget = Budget(first_flow_work)
+  var budget = Budget.for_spotting_ties()
   if network.relax_within(edit budget) is none { trace } else { whole(0) }
 }
 
@@ -261,14 +235,14 @@ fn gap_after(sheet: Sheet, deadline: Deadline, steps: [Step]) -> Shortfall {
 }
 
 // Supposes that steps could bring all that `raise_most` couldn't rule out.
-fn least_gap(sheet: Sheet, most: Attempt, edit effort: Effort) -> Shortfall {
+fn least_gap(sheet: Sheet, most: Attempt, edit inquiry: Inquiry) -> Shortfall {
   gap = gap_after(sheet, most.deadline, [])
   cost = most.outcome.least_cost() else panic("the deadlines that have a plan aren't ruled out")
   units = most.others_worth.minus(cost).over(sheet.currencies[gap.currency].worth).rounded(:floor)
   var missing =
     gap.missing() - (units.to_i128() else panic("no deal brings more than the largest amount"))
   if missing <= 0 {
-    missing = missing_by_trial(sheet, gap, most.waived, edit effort)
+    missing = missing_by_trial(sheet, gap, most.waived, edit inquiry)
   }
 
   Shortfall { ..gap, raised: gap.needed() - missing, is_sure: false }
@@ -276,18 +250,18 @@ fn least_gap(sheet: Sheet, most: Attempt, edit effort: Effort) -> Shortfall {
 
 // Ruling out a sum can be far easier than finding the most that can be raised. So this tries short
 // searches with smaller bills, to within a thousandth. The whole has been ruled out already.
-fn missing_by_trial(sheet: Sheet, gap: Shortfall, waived: Deadline, edit effort: Effort) -> i128 {
+fn missing_by_trial(sheet: Sheet, gap: Shortfall, waived: Deadline, edit inquiry: Inquiry) -> i128 {
   Shortfall { day, currency, .. } = gap
   var shorter = cut_short(sheet, day, waived)
   rest =
     gap.needed() - plan.due_by(shorter, currency, day) - plan.reserved_by(shorter, currency, day)
-  branches = effort.limits.branches.ceil_div(20)
+  limits = inquiry.limits.for_trial()
   var missing: i128 = 1, step = rest
   for _ in 0..10 {
     step -= step / 2
     amount = Amount.of(rest + 1 - (missing + step)) else continue
     shorter.bills.push(Bill { name: "a part", currency, amount, due: day })
-    if effort.prospect(shorter, branches) is :impossible { missing += step }
+    if inquiry.prospect(shorter, limits) is :impossible { missing += step }
     _ = shorter.bills.pop()
   }
 

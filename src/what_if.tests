@@ -349,26 +349,8 @@ test "there's no such sum if only the lots are to blame" {
   expect gap_without_lots(sheet, all_deadlines(sheet), Limits {}) is none
 }
 
-test "a higher effort allows more work, and a lower one no less" {
-  allowed = [1, work.usual_branches, 10 * work.usual_branches, Int.max_value()].map(branches => {
-    var effort = Effort { limits: Limits { branches } }
-    effort.allow(date_work_per_branch)
-    effort.shared_work
-  })
-
-  expect allowed[0] == allowed[1] and allowed[2] == 10 * allowed[1] and allowed[3] > allowed[2]
+test "a shortfall is found at the highest effort, whose work is more than can be counted" {
   expect shortfall(two_routes("2,000"), Limits { branches: Int.max_value() }).is_sure
-}
-
-test "searches share their work, and once it has gone each gets only a little" {
-  var effort = Effort { limits: Limits {}, shared_work: 5 * brief_work_per_branch }
-  allowed = List.filled_by(4, _ => effort.spend(1, budget => {
-    given = budget.most
-    budget.charge(min(given, 3 * brief_work_per_branch))
-    given / brief_work_per_branch
-  }))
-
-  expect allowed == [5, 2, 1, 1] and effort.is_spent()
 }
 
 test "a date isn't blamed just because the search for it was cut short" {

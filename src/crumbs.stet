@@ -2,10 +2,11 @@
 // minor units that a large step left over through a quote with no flat fee, to gain part of a cent.
 import ./calendar { Day }
 import ./fraction { whole }
+import ./outcome { Found, Outcome }
 import ./plan { Step }
 import ./reach { Slot }
 import ./rules
-import ./search { Found, Outcome }
+import ./search
 import ./sheet { Sheet }
 import ./work { Budget, Limits }
 
@@ -17,7 +18,7 @@ pub fn sweep(sheet: Sheet, take found: Found, limits: Limits) -> Found {
   proved require rules.all_hold(sheet, found.plan.steps)
   claim rules.all_hold(sheet, result.plan.steps)
 
-  allowed = found.unrounded_cost.minus(found.leeway).plus(whole(limits.rounding_cents))
+  allowed = found.most_allowed(limits)
   var tried = Set<(Size, Day?)>()
   loop {
     // Planning again can shrink another step to a crumb, so each is picked from the latest plan.
@@ -28,7 +29,6 @@ pub fn sweep(sheet: Sheet, take found: Found, limits: Limits) -> Found {
     others = found.plan.steps.filter(step => step != crumb)
     :found(other) = plan_again(sheet, others, limits) else continue
     if other.cost.exceeds(allowed) { continue }
-    found.doubt = found.doubt.map(doubt => doubt.plus(other.cost).minus(found.cost))
     found.plan = plan.approve(sheet, other.plan.steps)
       else panic("a plan for some of the quotes is a plan for the whole sheet")
     found.cost = other.cost

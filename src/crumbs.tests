@@ -40,9 +40,10 @@ test "a crumb goes, unless a bill depends on it" {
 test "what a sweep gives up is added to the doubt of a search that was cut short" {
   sheet = with_a_crumb("2,000")
   :found(found) = search.cheapest(sheet) else panic("the bill can be covered")
-  swept = sweep(sheet, Found { ..found, doubt: whole(100) }, Limits {})
+  unsure = Found { ..found, certainty: :stopped_early(found.cost.minus(whole(100))) }
+  swept = sweep(sheet, unsure, Limits {})
   expect swept.cost.minus(found.cost).reduced() == whole(1)
-  expect swept.doubt?.reduced() == whole(101)
+  expect swept.doubt()?.reduced() == whole(101)
 }
 
 // Returns how many steps the sweep took out.
@@ -53,7 +54,7 @@ fn expect_near_the_best(sheet: Sheet) -> Int {
   for branches in [3, 6] {
     :found(early) = search.cheapest(sheet, Limits { branches }) else continue
     shown = sweep(sheet, early, Limits { branches })
-    expect sixths(shown.cost.minus(shown.doubt else whole(25))) <= least
+    expect sixths(shown.cost.minus(shown.doubt() else whole(25))) <= least
   }
 
   :found(found) = search.cheapest(sheet) else panic("a plan was missed")
@@ -62,7 +63,7 @@ fn expect_near_the_best(sheet: Sheet) -> Int {
     step => step.spend * sixths(sheet.currencies[step.from].worth)
       - step.receive * sixths(sheet.currencies[step.to].worth)
   )
-  expect sixths(swept.cost) == cost and swept.doubt is none
+  expect sixths(swept.cost) == cost and swept.doubt() is none
   expect least <= cost <= least + 6 * 25
   found.plan.steps.size - swept.plan.steps.size
 }

@@ -1,6 +1,7 @@
 // These tests run the real main on a simulated machine.
 import server/scenarios { CommandResult, run_command, start_command }
 import ./fraction
+import ./outcome { Found }
 
 const startup: [u8] = embed "../examples/startup.txt"
 
@@ -1229,7 +1230,7 @@ test "a search that stops early says so" with scenarios {
 test "a plan that may not be the best comes with its doubt, and no cost for the next dollar" {
   sheet = reader.read(euros + "bill 600 USD due 2027-01-11 Acme")
   :found(sure) = search.cheapest(sheet) else panic("the bill can be covered")
-  found = search.Found { ..sure, doubt: fraction.ratio(1001, 10) }
+  found = Found { ..sure, certainty: :stopped_early(sure.cost.minus(fraction.ratio(1001, 10))) }
   printed = report.plan_text(sheet, found, what_if.next_dollar(sheet, found, Limits {}))
   expect printed.contains("One more dollar by 2027-01-11 has no sure cost")
   expect printed.contains("stopped early, and another plan may cost up to 1.01 USD less.")

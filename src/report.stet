@@ -4,10 +4,10 @@ import unicode
 import ./calendar { date }
 import ./fraction { Fraction, whole }
 import ./loops { Loop }
+import ./outcome { Found }
 import ./plan { Plan }
 import ./quotes { Quote, max_amount }
 import ./rules
-import ./search { Found }
 import ./sheet { Currency, Sheet, dollar }
 import ./what_if { NextDollar, Shortfall }
 
@@ -146,7 +146,7 @@ fn warnings(sheet: Sheet, found: Found) -> Text {
     text.add("so the plan may use it for more than the bills need.\n")
   }
 
-  if found.doubt is some(doubt) {
+  if found.doubt() is some(doubt) {
     most = dollars(fraction.of(doubt.rounded(:ceiling)))
     text.add("Note: the search stopped early, and another plan may cost up to {most} less. ")
     text.add("A higher --effort searches longer.\n")

@@ -3,28 +3,14 @@
 import graph
 import ./fraction { Fraction, whole }
 import ./network { Count, Flow, Network, Relaxation, Window }
-import ./plan { Plan, Step }
+import ./outcome { Certainty, Found, Outcome }
+import ./plan { Step }
 import ./reach { Slot }
 import ./rounding
 import ./rules
 import ./sheet { Bill, Sheet, dollar }
 import ./timetable
 import ./work { Budget, Limits }
-
-// The amounts are in US cents. `unrounded_cost` leaves out what's lost to rounding. `doubt` is how
-// much cheaper a plan might be, if the search gave up. If it gave up on lots that could save no
-// more than rounding may lose, there's no doubt, and `leeway` is how much lower `unrounded_cost`
-// might be.
-pub data Found {
-  plan: Plan,
-  cost: Fraction,
-  unrounded_cost: Fraction,
-  doubt: Fraction?,
-  leeway: Fraction = whole(0),
-}
-
-// A search that's undecided still knows a cost that no plan is below.
-pub type Outcome = found(Found) | impossible | undecided(Fraction)
 
 // Whether there's any plan.
 pub type Prospect = possible | impossible | undecided
@@ -72,22 +58,21 @@ pub fn cheapest_among(sheet: Sheet, slots: [Slot], limits: Limits, edit budget: 
   best.gain = plan.gain(sheet, steps)
   if best.gain.exceeds(best.unrounded) { best.unrounded = best.gain }
   checked = plan.approve(sheet, steps) else panic("the search's plan follows the rules")
-  var found = Found {
+  cost = best.gain.times_int(-1)
+  :found(Found {
     plan: checked,
-    cost: best.gain.times_int(-1),
+    cost,
     unrounded_cost: search.target(best).times_int(-1),
-    doubt: unexplored.map(bound => bound.minus(best.gain)),
-  }
+    certainty: certainty_of(sheet, cost, unexplored, limits),
+  })
+}
+
+fn certainty_of(sheet: Sheet, cost: Fraction, unexplored: Fraction?, limits: Limits) -> Certainty {
+  least = (unexplored else return :finished).times_int(-1)
 
   // Lots that are small, or that tie, can be combined in too many ways to try them all.
-  if sheet.has_lots()
-      and found.doubt is some(doubt)
-      and not doubt.exceeds(whole(limits.rounding_cents)) {
-    found.leeway = found.unrounded_cost.minus(found.cost.minus(doubt))
-    found.doubt = none
-  }
-
-  :found(found)
+  is_close = sheet.has_lots() and not cost.minus(least).exceeds(whole(limits.rounding_cents))
+  if is_close { :close_enough(least) } else { :stopped_early(least) }
 }
 
 // This is as far as `cheapest` would get, but stops at the first plan.
@@ -100,19 +85,6 @@ pub fn prospect(sheet: Sheet, limits: Limits, edit budget: Budget) -> Prospect {
     :impossible
   } else {
     :undecided
-  }
-}
-
-// Returns a cost that no plan is below, or none if there's no plan.
-pub fn Outcome.least_cost(self) -> Fraction? {
-  match self {
-    :found(found) => if found.doubt is some(doubt) {
-      found.cost.minus(doubt)
-    } else {
-      found.unrounded_cost.minus(found.leeway)
-    }
-    :undecided(cost) => cost
-    :impossible => none
   }
 }
 

@@ -15,7 +15,7 @@ fn expect_as_good_as_any_plan(sheet: Sheet) -> Int {
   }
 
   :found(exact) = cheapest(sheet, Limits { rounding_cents: 0 }) else panic("a plan was missed")
-  expect sixths(exact.cost) == least and exact.doubt is none
+  expect sixths(exact.cost) == least and exact.doubt() is none
 
   :found(near) = cheapest(sheet, Limits { rounding_cents: 2 }) else panic("a plan was missed")
   expect least <= sixths(near.cost) <= least + 6 * 2
@@ -23,7 +23,7 @@ fn expect_as_good_as_any_plan(sheet: Sheet) -> Int {
   // A search that's cut short never rules a plan out, or understates what it may have missed.
   for branches in [1, 3, 6] {
     match cheapest(sheet, Limits { branches, rounding_cents: 0 }) {
-      :found(early) => expect sixths(early.cost.minus(early.doubt else whole(0))) <= least
+      :found(early) => expect sixths(early.cost.minus(early.doubt() else whole(0))) <= least
       :undecided(cost) => expect sixths(cost) <= least
       :impossible => panic("a plan was ruled out")
     }
@@ -87,8 +87,8 @@ fn expect_as_good_as_by_day(sheet: Sheet) -> Int? {
     :found(found) => {
       best = whole(least else panic("the model has missed a plan"))
       expect not best.exceeds(found.cost)
-      expect not found.cost.minus(found.doubt else whole(0)).exceeds(best)
-      if found.doubt is none { found.plan.steps.size } else { none }
+      expect not found.cost.minus(found.doubt() else whole(0)).exceeds(best)
+      if found.doubt() is none { found.plan.steps.size } else { none }
     }
     :impossible => if least is none { 0 } else { panic("a plan was ruled out") }
     :undecided(_) => none
@@ -123,7 +123,7 @@ test "days that are all alike don't use up the search" {
       daily
     """)
   :found(found) = cheapest(sheet, Limits { branches: 100 }) else panic("a plan was missed")
-  expect found.doubt is none
+  expect found.doubt() is none
   expect found.plan.steps.map(step => Int(step.spend)) == List.filled(10, 1000) + [110]
 }
 
@@ -146,7 +146,7 @@ test "nor do weeks that are all alike" {
 
   :found(found) =
     cheapest(reader.read(text), Limits { branches: 500 }) else panic("a plan was missed")
-  expect found.doubt is none and found.cost.reduced() == whole(21 * 10_00)
+  expect found.doubt() is none and found.cost.reduced() == whole(21 * 10_00)
 }
 
 // Each quote has these terms, and a spread of 2%. The bill takes 20,408.17 EUR.
@@ -163,7 +163,7 @@ fn spent_in_lots(terms: [Str]) -> Int {
 
   :found(found) =
     cheapest(reader.read(text), Limits { branches: 100 }) else panic("a plan was missed")
-  expect found.doubt is none
+  expect found.doubt() is none
   found.plan.steps.sum(step => Int(step.spend))
 }
 
@@ -179,20 +179,21 @@ test "lots that could save less than rounding may lose leave no doubt" {
   expect 20_408_17 <= spent_in_lots(terms) <= 20_408_17 + 25 * 50
 }
 
-test "a search with lots that's cut short understates neither its doubt nor its leeway" {
+test "a search with lots that's cut short understates no doubt, and overstates no least cost" {
   set_time_limit(120s)
-  var with_leeway = 0
+  var close_enough = 0
   for seed in 0..8000 {
     sheet = lot_sheet(seed, 10)
-    outcome = cheapest(sheet, Limits { branches: 4 })
-    :found(found) = outcome else continue
+    :found(found) = cheapest(sheet, Limits { branches: 4 }) else continue
     least = least_cost(sheet) else panic("the model has missed a plan")
-    expect sixths(found.cost.minus(found.doubt else whole(25))) <= least
-    expect outcome.least_cost() is some(cost) and sixths(cost) <= least
-    if found.leeway.sign() > 0 { with_leeway += 1 }
+    expect sixths(found.cost.minus(found.doubt() else whole(25))) <= least
+    expect sixths(found.least_cost()) <= least
+    if found.certainty is :close_enough(cost) and found.unrounded_cost.exceeds(cost) {
+      close_enough += 1
+    }
   }
 
-  expect with_leeway > 20
+  expect close_enough > 20
 }
 
 test "a search that runs out of work rules out no plan, and understates no doubt" {
@@ -284,7 +285,7 @@ test "two banks with the same rate don't keep a plan from being found" {
       rate 1.0692 USD per EUR
       settles T+0
     """)
-  expect cheapest(sheet) is :found(found) and found.doubt is none
+  expect cheapest(sheet) is :found(found) and found.doubt() is none
 }
 
 // Real amounts and rates around the worths. The first currency alone can easily cover the bill.
@@ -319,7 +320,7 @@ fn roomy_sheet(seed: Int) -> Sheet {
 
 fn sure_cost(sheet: Sheet) -> Fraction {
   :found(found) = cheapest(sheet) else panic("a plan was missed")
-  expect found.doubt is none
+  expect found.doubt() is none
   found.cost
 }
 

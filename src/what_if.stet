@@ -2,10 +2,11 @@
 import ./calendar { Day }
 import ./fraction { Fraction, whole }
 import ./network { Network }
+import ./outcome { Found, Outcome }
 import ./plan { Step }
 import ./quotes { Amount, CurrencyId }
 import ./reach { Slot }
-import ./search { Found, Outcome, Prospect }
+import ./search { Prospect }
 import ./sheet { Bill, Reserve, Sheet, dollar }
 import ./work { Budget, Limits, Pool }
 
@@ -20,7 +21,7 @@ pub type NextDollar = costs(Fraction) | impossible | unknown
 pub fn next_dollar(sheet: Sheet, found: Found, limits: Limits) -> NextDollar {
   spare = plan.surplus(sheet, found.plan.steps, dollar, sheet.last_due())
   if sheet.has_lots() and spare >= cents_in_a_dollar { return :costs(whole(cents_in_a_dollar)) }
-  if not is_sure(found) { return :unknown }
+  if not found.is_sure_to_a_cent() { return :unknown }
   extra = Bill {
     name: "one more dollar",
     currency: dollar,
@@ -29,14 +30,12 @@ pub fn next_dollar(sheet: Sheet, found: Found, limits: Limits) -> NextDollar {
   }
 
   match search.cheapest(Sheet { ..sheet, bills: sheet.bills + [extra] }, limits) {
-    :found(more) if is_sure(more) => :costs(added_cost(found, more).plus(whole(cents_in_a_dollar)))
+    :found(more) if more.is_sure_to_a_cent() =>
+      :costs(added_cost(found, more).plus(whole(cents_in_a_dollar)))
     :found(_) | :undecided(_) => :unknown
     :impossible => :impossible
   }
 }
-
-// A leeway of under a cent is no more than one deal's rounding can be.
-fn is_sure(found: Found) -> Bool { found.doubt is none and whole(1).exceeds(found.leeway) }
 
 // Owing more never makes the conversions cheaper. It can only look that way when the second search
 // leaves out a larger loss to rounding than the first did.
@@ -92,7 +91,7 @@ pub fn shortfall(sheet: Sheet, limits: Limits) -> Shortfall {
 
   inquiry.pool.refill_for_sum(limits)
   most = raise_first_unmet(sheet, deadlines[met..=ruled_out], edit inquiry)
-  if most.waived == most.deadline and most.outcome is :found(found) and found.doubt is none {
+  if most.waived == most.deadline and most.outcome is :found(found) and found.doubt() is none {
     return gap_after(sheet, most.deadline, found.plan.steps)
   }
 

@@ -81,14 +81,19 @@ test "it does so even if the lot is needed only for a cent that's lost to roundi
 test "with lots, a dollar that the plan leaves costs a dollar even if the search stopped early" {
   sheet = in_lots("150,000", "1,999")
   :found(found) = search.cheapest(sheet) else panic("the bill can be covered")
-  expect next_dollar(sheet, Found { ..found, doubt: whole(99) }, Limits {}) == :costs(whole(100))
+  unsure = Found { ..found, certainty: :stopped_early(found.cost.minus(whole(99))) }
+  expect next_dollar(sheet, unsure, Limits {}) == :costs(whole(100))
+}
+
+fn might_save(found: Found, cents: Fraction) -> Found {
+  Found { ..found, certainty: :close_enough(found.unrounded_cost.minus(cents)) }
 }
 
 test "the next dollar has no sure cost if other lots might have saved a cent" {
   sheet = in_lots("150,000", "2,000")
   :found(found) = search.cheapest(sheet) else panic("the bill can be covered")
-  expect next_dollar(sheet, Found { ..found, leeway: whole(1) }, Limits {}) is :unknown
-  expect next_dollar(sheet, Found { ..found, leeway: fraction.ratio(1, 2) }, Limits {}) is :costs(_)
+  expect next_dollar(sheet, might_save(found, whole(1)), Limits {}) is :unknown
+  expect next_dollar(sheet, might_save(found, fraction.ratio(1, 2)), Limits {}) is :costs(_)
 }
 
 test "the shortfall is on the first date that can't be met" {

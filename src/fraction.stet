@@ -97,6 +97,16 @@ pub fn Fraction.fixed(self, places: u8) -> Text {
   "{sign}{digits[..point].with_commas()}{rest}"
 }
 
+// Returns the first item of the greatest size.
+pub fn largest<T: Copy>(items: [T], size: fn(T) -> Fraction) -> T? {
+  var best = try items.first()
+  for item in items {
+    if size(item).exceeds(size(best)) { best = item }
+  }
+
+  best
+}
+
 pub fn gcd(a: Integer, b: Integer) -> Integer { a.magnitude.gcd(b.magnitude).to_integer() }
 
 // Divides by a number that's known to be a factor.

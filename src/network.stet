@@ -248,6 +248,8 @@ pub fn Relaxation.flows(self) -> List<Flow> {
   flows
 }
 
+pub fn quotes_of(flows: [Flow]) -> List<Int> { Set.of(flows.map(flow => Int(flow.quote))).keys() }
+
 fn Corner.flow(self, slot: Size, share: Fraction) -> Flow {
   blend = Window { low: @spend, high: @spend, first_day: @day, last_day: @day }
   Flow {

@@ -1,8 +1,8 @@
 // Branch and bound over the network. Where the best flow does something that no plan could, the
 // search narrows a slot's window in each way that rules that out, and solves the flow again.
-import graph
-import ./fraction { Fraction, whole }
-import ./network { Count, Flow, Network, Relaxation, Window }
+import ./branching { Branch }
+import ./fraction { Fraction, largest, whole }
+import ./network { Flow, Network, Relaxation, quotes_of }
 import ./outcome { Certainty, Found, Outcome }
 import ./plan { Step }
 import ./reach { Slot }
@@ -17,9 +17,6 @@ pub type Prospect = possible | impossible | undecided
 
 // `unrounded` is the most that was gained by any flow that could be rounded to a plan.
 data Best { steps: List<Step>, gain: Fraction, unrounded: Fraction }
-
-// One way to narrow some slots' windows, or a count.
-type Branch = windows(List<(Int, Window)>) | count(Int, Count)
 
 // How far a search goes.
 type Goal = any_deals | any_plan | cheapest_plan
@@ -148,14 +145,8 @@ fn Search.try_among(edit self, slots: [Slot], limits: Limits, edit budget: Budge
 fn Search.one_way_flows(self, edit budget: Budget) -> List<Flow>? {
   var current = try @network.relax()
   loop {
-    flows = current.flows()
-    branches: List<Branch> = match in_feeding_order(@sheet, flows) {
-      :cycle(quotes) => quotes.map(quote => @closing(current, quote))
-      :sorted(_) =>
-        (day_splits(current, flows) else return flows).map(split => Branch.windows([split]))
-    }
-
-    children = branches.filter_map(branch => @follow(current, branch, edit budget))
+    branches = branching.on_trips_and_days(@network, current) else return current.flows()
+    children = branching.follow(@network, current, branches, edit budget)
     current = try largest(children, child => child.bound())
   }
 }
@@ -223,7 +214,7 @@ fn Search.run(edit self, goal: Goal, edit budget: Budget) -> Fraction? {
     branches = @examine(current, edit budget)
     if not @is_promising(current) { continue }
     tried += branches.size
-    var children = branches.filter_map(branch => @follow(current, branch, edit budget))
+    var children = branching.follow(@network, current, branches, edit budget)
     if budget.is_spent() {
       next = current  // Some of its children may have been missed.
       continue
@@ -245,13 +236,6 @@ fn Search.take_next(self, edit children: List<Relaxation>) -> Relaxation? {
   children.remove(at)
 }
 
-fn Search.follow(self, current: Relaxation, branch: Branch, edit budget: Budget) -> Relaxation? {
-  match branch {
-    :windows(changes) => @network.narrow(current, changes, edit budget)
-    :count(at, count) => @network.narrow_count(current, at, count, edit budget)
-  }
-}
-
 fn Search.is_promising(self, relaxation: Relaxation) -> Bool {
   best = @best else return true
   relaxation.bound().exceeds(@target(best))
@@ -263,180 +247,40 @@ fn Search.target(self, best: Best) -> Fraction {
   if best.unrounded.exceeds(allowed) { allowed } else { best.unrounded }
 }
 
-// Returns branches that between them keep every plan but not this flow. If the flow's only fault is
-// its fractions, it also tries rounding them.
+// Returns the flow's branches. If its only fault is its fractions, this also tries rounding them.
 fn Search.examine(edit self, current: Relaxation, edit budget: Budget) -> List<Branch> {
-  flows = current.flows()
-
-  // A round trip goes first, since it's ruled out whatever its tiers and days turn out to be.
-  match in_feeding_order(@sheet, flows) {
-    :cycle(quotes) => quotes.map(quote => @closing(current, quote))
-    :sorted(quotes) => {
-      blends = flows.filter(flow => @is_blend(current, flow))
-      if @count_branches(current, blends) is some(branches) { return branches }
-
-      in_order = quotes.flat_map(at => flows.filter(flow => flow.quote == at))
-
-      // Sales of dollars go first. Left till last, one can turn out to be needed on several days,
-      // or to have a min that the other deals have left no dollars for.
-      splits = day_splits(current, @sales_of_dollars(flows))
-        else @tier_splits(current, @sales_of_dollars(blends))
-        else @tier_splits(current, blends)
-        else day_splits(current, flows)
-        else @whole_splits(current, in_order, edit budget)
-      splits.map(((slot, window)) => Branch.windows(@network.largest_first(current, slot, window)))
-    }
-  }
-}
-
-fn Search.sales_of_dollars(self, flows: [Flow]) -> List<Flow> {
-  flows.filter(flow => @sheet.quotes[flow.quote].from == dollar)
-}
-
-// A flow that leaves part of its slot unused may pay no more than a real deal, but counts as less.
-fn Search.is_blend(self, current: Relaxation, flow: Flow) -> Bool {
-  rounding.tier_of(@sheet.quotes[flow.quote], current.windows[flow.slot], flow) is none
-    or (flow.blend.low == 0 and @network.counted.has(:deals(flow.quote)))
-}
-
-// Splits a count that isn't whole. Otherwise a part of a deal, which pays only a part of its fee,
-// would just move to another day at each branch. So would a part of a lot, or to a quote that ties.
-fn Search.count_branches(self, current: Relaxation, blends: [Flow]) -> List<Branch>? {
-  counted = @network.counted
-  blended = quotes_of(blends)
-  var positions = blended.filter_map(quote => counted.find(:deals(quote)))
-
-  // The tier of a quote that's used once goes first, since it changes far more than a lot does.
-  if positions.size == blended.size {
-    positions += List.filled_by(counted.size, at => at).filter(at => counted[at] is :lots(_, _))
+  deals = match branching.on_routes(@network, current) {
+    :unsettled(branches) => return branches
+    :settled(deals) => deals
   }
 
-  for at in positions {
-    made = @network.count_in(current, at)
-    fewer = made.rounded(:floor).to_i128() else panic("a count is between its ends")
-    if made.exceeds(whole(fewer)) {
-      count = current.counts[at]
-      return [
-        :count(at, Count { ..count, most: fewer }),
-        :count(at, Count { ..count, least: fewer + 1 }),
-      ]
-    }
-  }
-
-  none
-}
-
-fn Search.closing(self, current: Relaxation, quote: Int) -> Branch {
-  var changes = List<(Int, Window)>()
-  for at, slot in @network.slots {
-    if slot.quote == quote {
-      changes.push((at, Window { ..current.windows[at], high: 0 }))
-    }
-  }
-
-  :windows(changes)
-}
-
-// Splits the most valuable flow that blends tiers.
-fn Search.tier_splits(self, current: Relaxation, blends: [Flow]) -> List<(Int, Window)>? {
-  flow = try largest(blends, each => @worth_of(each, each.receive))
-  window = current.windows[flow.slot]
-  tiers = @sheet.quotes[flow.quote].tiers
-  end = tiers.first_where(tier => tier.low <= flow.blend.low <= tier.high)?.high else 0
-  [(flow.slot, Window { ..window, high: end }), (flow.slot, Window { ..window, low: end + 1 })]
-}
-
-// Splits a flow that blends days.
-fn day_splits(current: Relaxation, flows: [Flow]) -> List<(Int, Window)>? {
-  flow = try flows.first_where(each => each.blend.first_day < each.blend.last_day)
-  window = current.windows[flow.slot]
-  middle = (flow.blend.first_day + flow.blend.last_day).floor_div(2)
-  [
-    (flow.slot, Window { ..window, last_day: middle }),
-    (flow.slot, Window { ..window, first_day: middle + 1 }),
-  ]
-}
-
-fn quotes_of(flows: [Flow]) -> List<Int> { Set.of(flows.map(flow => Int(flow.quote))).keys() }
-
-// Sorts the quotes so that each follows those that feed it, or finds some that make a round trip.
-fn in_feeding_order(sheet: Sheet, flows: [Flow]) -> graph.SortResult<Int> {
-  used = quotes_of(flows)
-  edges = used.flat_map(later => {
-    feeders = used.filter(earlier => sheet.quotes[earlier].to == sheet.quotes[later].from)
-    feeders.map(earlier => (later, earlier))
-  })
-
-  graph.dependency_order(used, edges)
-}
-
-// For deals whose tiers and days are settled. Lots are made whole first, and then minor units.
-fn Search.whole_splits(
-  edit self,
-  current: Relaxation,
-  deals: [Flow],
-  edit budget: Budget,
-) -> List<(Int, Window)> {
   @deals = copy deals
-  @lot_splits(current, deals, edit budget) else @round(current, deals, edit budget)
-}
-
-// Splits the flow that spends part of the most valuable lot. The first time that a flow has these
-// slots, it also records a plan that's near it. What that loses to whole lots isn't rounding.
-fn Search.lot_splits(
-  edit self,
-  current: Relaxation,
-  flows: [Flow],
-  edit budget: Budget,
-) -> List<(Int, Window)>? {
-  flow = try largest(rounding.parts_of_lots(@sheet, flows), each => @worth_of_lot(each.quote))
-  lots = try rounding.whole_lots(@sheet, flow)
-  slots = flows.map(each => each.slot)
-  is_new = not @rounded.has(slots)
-  @rounded.add(slots)
-  if is_new and rounding.whole_steps(@network, current, flows, edit budget) is some(steps) {
-    @record(steps, plan.gain(@sheet, steps))
+  if branching.on_lots(@network, current, deals) is some(branches) {
+    @round_lots(current, deals, edit budget)
+    return branches
   }
 
-  window = current.windows[flow.slot]
-  [(flow.slot, Window { ..window, high: lots }), (flow.slot, Window { ..window, low: lots + 1 })]
-}
-
-// Records a plan that's near this flow, and splits the amount that loses most when it's rounded.
-fn Search.round(
-  edit self,
-  current: Relaxation,
-  flows: [Flow],
-  edit budget: Budget,
-) -> List<(Int, Window)> {
   unrounded = current.bound().plus(@limits.near_enough)
-  var floored = List<Step>(), losses = List<(Int, Step, Fraction)>()
-  for flow in flows {
-    step = rounding.floored(@sheet, current, flow)
-    floored.push(step)
-    lost = flow.receive.minus(whole(step.receive))
-    if lost.sign() > 0 { losses.push((flow.slot, step, @worth_of(flow, lost))) }
-  }
-
-  (slot, step, _) = largest(losses, ((_, _, loss)) => loss) else {
-    @record(floored, unrounded)
+  branches = branching.on_units(@network, current, deals) else {
+    @record(deals.map(deal => rounding.floored(@sheet, current, deal)), unrounded)
     return []
   }
 
-  if rounding.whole_steps(@network, current, flows, edit budget) is some(steps) {
+  if rounding.whole_steps(@network, current, deals, edit budget) is some(steps) {
     @record(steps, unrounded)
   }
 
-  window = current.windows[slot]
-  var splits: List<(Int, Window)> = [
-    (slot, Window { ..window, low: step.spend, high: step.spend }),
-    (slot, Window { ..window, high: step.spend - 1 }),
-  ]
-  if step.spend < window.high {
-    splits.push((slot, Window { ..window, low: step.spend + 1 }))
-  }
+  branches
+}
 
-  splits
+// Records a plan that's near these deals, the first time that a flow has their slots. What that
+// loses to whole lots isn't rounding.
+fn Search.round_lots(edit self, current: Relaxation, deals: [Flow], edit budget: Budget) {
+  slots = deals.map(deal => deal.slot)
+  if @rounded.has(slots) { return }
+  @rounded.add(slots)
+  steps = rounding.whole_steps(@network, current, deals, edit budget) else return
+  @record(steps, plan.gain(@sheet, steps))
 }
 
 fn Search.record(edit self, steps: [Step], unrounded: Fraction) {
@@ -445,23 +289,4 @@ fn Search.record(edit self, steps: [Step], unrounded: Fraction) {
   if gain.exceeds(best.gain) { best = Best { ..best, steps, gain } }
   if unrounded.exceeds(best.unrounded) { best.unrounded = unrounded }
   @best = best
-}
-
-// What so many units of the currency that a flow brings are worth.
-fn Search.worth_of(self, flow: Flow, units: Fraction) -> Fraction {
-  units.times(@sheet.currencies[@sheet.quotes[flow.quote].to].worth)
-}
-
-fn Search.worth_of_lot(self, at: Size) -> Fraction {
-  quote = @sheet.quotes[at]
-  @sheet.currencies[quote.from].worth.times_int(quote.increment())
-}
-
-fn largest<T: Copy>(items: [T], size: fn(T) -> Fraction) -> T? {
-  var best = try items.first()
-  for item in items {
-    if size(item).exceeds(size(best)) { best = item }
-  }
-
-  best
 }

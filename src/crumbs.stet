@@ -7,10 +7,8 @@ import ./plan { Step }
 import ./reach { Slot }
 import ./rules
 import ./search
-import ./sheet { Sheet }
+import ./sheet { Sheet, cents_in_a_dollar }
 import ./work { Budget, Limits }
-
-const crumb_cents = 100
 
 // Plans again without each step that brings less than a dollar's worth. It keeps the new plan if
 // that's still within the allowance for rounding.
@@ -38,7 +36,7 @@ pub fn sweep(sheet: Sheet, take found: Found, limits: Limits) -> Found {
 }
 
 fn is_crumb(sheet: Sheet, step: Step) -> Bool {
-  whole(crumb_cents).exceeds(sheet.currencies[step.to].worth.times_int(step.receive))
+  whole(cents_in_a_dollar).exceeds(sheet.currencies[step.to].worth.times_int(step.receive))
 }
 
 fn slot_of(sheet: Sheet, step: Step) -> (Size, Day?) {

@@ -8,7 +8,7 @@ import ./outcome { Found }
 import ./plan { Plan }
 import ./quotes { Quote, max_amount }
 import ./rules
-import ./sheet { Currency, Sheet, dollar }
+import ./sheet { Currency, Sheet, cents_in_a_dollar, dollar }
 import ./what_if { NextDollar, Shortfall }
 
 pub fn suspects(sheet: Sheet, found: [Loop], far: [Quote]) -> Text {
@@ -130,7 +130,7 @@ fn totals(sheet: Sheet, found: Found) -> Text {
 
 fn next_dollar(sheet: Sheet, next: NextDollar) -> Text {
   answer = match next {
-    :costs(cents) => "costs {cents.over(whole(100)).fixed(4)} USD"
+    :costs(cents) => "costs {cents.over(whole(cents_in_a_dollar)).fixed(4)} USD"
     :impossible => "can't be had"
     :unknown => "has no sure cost, as the search stopped early"
   }
@@ -155,4 +155,4 @@ fn warnings(sheet: Sheet, found: Found) -> Text {
   text
 }
 
-fn dollars(cents: Fraction) -> Text { "{cents.over(whole(100)).fixed(2)} USD" }
+fn dollars(cents: Fraction) -> Text { "{cents.over(whole(cents_in_a_dollar)).fixed(2)} USD" }

@@ -5,7 +5,7 @@ import ./fraction
 import ./long_sheets { least_cost_by_day, long_sheet, long_sheet_with_lots }
 import ./quotes { Quote, Tier, max_amount }
 import ./reader
-import ./sheet { Bill, Currency, Holding }
+import ./sheet { Bill, Currency, Holding, dollar }
 import ./small_sheets { daily_sheet, least_cost, lot_sheet, mixed_sheet, random_sheet, sixths }
 
 fn expect_as_good_as_any_plan(sheet: Sheet) -> Int {
@@ -204,11 +204,9 @@ test "a search that runs out of work rules out no plan, and understates no doubt
     least = least_cost_by_day(sheet) else continue
     for most_work in [1, 300, 1000, 3000, 10_000] {
       limits = Limits { branches: most_work, work_per_branch: 1, rounding_cents: 0 }
-      var search = Search(sheet, reach.slots(sheet), limits), budget = Budget.unlimited()
-      unexplored = search.explore(:cheapest_plan, edit budget)
-      bounds = [unexplored, search.best?.gain].filter_map(it => it)
-      expect bounds.any(gain => not whole(-least).exceeds(gain))
-      if unexplored is not none { cut_short += 1 }
+      outcome = cheapest(sheet, limits)
+      expect outcome.least_cost() is some(cost) and not cost.exceeds(whole(least))
+      if not (outcome is :found(found) and found.certainty is :finished) { cut_short += 1 }
     }
   }
 

@@ -6,6 +6,8 @@ import ./quotes { Amount, CurrencyId, Quote }
 // Every sheet's first currency is the US dollar.
 pub const dollar: CurrencyId = 0
 
+pub const cents_in_a_dollar = 100
+
 // `worth` is what one minor unit is worth to the company, in US cents.
 pub data Currency { code: Text, places: u8, worth: Fraction }
 
@@ -53,19 +55,9 @@ pub fn Sheet.deadlines(self, currency: CurrencyId) -> List<Day> {
     + @reserves.filter_map(each => if each.currency == currency { each.day } else { none })
 }
 
-// Takes an amount off a currency's earliest holdings. What they lack is due on its first deadline.
-pub fn Sheet.hold_back(edit self, currency: CurrencyId, amount: Amount) {
-  var rest = amount
-  @holdings.sort_by(holding => holding.day)
-  for edit holding in @holdings {
-    if holding.currency != currency { continue }
-    taken = min(rest, holding.amount)
-    holding.amount -= taken
-    rest -= taken
-  }
-
-  due = @deadlines(currency).min() else return
-  @bills.push(Bill { name: "held back", currency, amount: rest, due })
+pub fn Sheet.with_a_dollar_due(self, due: Day) -> Sheet {
+  extra = Bill { name: "one more dollar", currency: dollar, amount: cents_in_a_dollar, due }
+  Sheet { ..self, bills: @bills + [extra] }
 }
 
 // What a conversion adds to the worth of the company's money, in US cents. It's usually negative.

@@ -7,10 +7,8 @@ import ./plan { Step }
 import ./quotes { Amount, CurrencyId }
 import ./reach { Slot }
 import ./search { Prospect }
-import ./sheet { Bill, Reserve, Sheet, dollar }
+import ./sheet { Bill, Reserve, Sheet, cents_in_a_dollar, dollar }
 import ./work { Budget, Limits, Pool }
-
-const cents_in_a_dollar = 100
 
 // The cost is in US cents, and includes the dollar itself.
 pub type NextDollar = costs(Fraction) | impossible | unknown
@@ -22,14 +20,7 @@ pub fn next_dollar(sheet: Sheet, found: Found, limits: Limits) -> NextDollar {
   spare = plan.surplus(sheet, found.plan.steps, dollar, sheet.last_due())
   if sheet.has_lots() and spare >= cents_in_a_dollar { return :costs(whole(cents_in_a_dollar)) }
   if not found.is_sure_to_a_cent() { return :unknown }
-  extra = Bill {
-    name: "one more dollar",
-    currency: dollar,
-    amount: cents_in_a_dollar,
-    due: sheet.last_due(),
-  }
-
-  match search.cheapest(Sheet { ..sheet, bills: sheet.bills + [extra] }, limits) {
+  match search.cheapest(sheet.with_a_dollar_due(sheet.last_due()), limits) {
     :found(more) if more.is_sure_to_a_cent() =>
       :costs(added_cost(found, more).plus(whole(cents_in_a_dollar)))
     :found(_) | :undecided(_) => :unknown

@@ -8,13 +8,14 @@ import system
 import ./crumbs
 import ./far_rates
 import ./loops
+import ./next_dollar
 import ./quotes { Quote }
 import ./reach
 import ./reader
 import ./report
 import ./search
 import ./sheet { Sheet }
-import ./what_if
+import ./shortfall
 import ./work { Limits }
 
 // Prints the currency conversions that cover a company's bills and keep the most value.
@@ -92,11 +93,11 @@ fn advise(sheet: Sheet, options: Options) -> Ending uses Stdout {
   match search.cheapest(sheet, limits) {
     :found(cheapest) => {
       found = crumbs.sweep(sheet, cheapest, limits)
-      io.write_stdout(report.plan_text(sheet, found, what_if.next_dollar(sheet, found, limits)))
+      io.write_stdout(report.plan_text(sheet, found, next_dollar.cost(sheet, found, limits)))
       :planned
     }
     :impossible => {
-      io.write_stdout(report.not_covered(sheet, what_if.shortfall(sheet, limits)))
+      io.write_stdout(report.not_covered(sheet, shortfall.find(sheet, limits)))
       :not_covered
     }
     :undecided(_) => {

@@ -230,7 +230,7 @@ test "a shortfall says that a quote is one deal" with scenarios {
   })
 }
 
-const unsure = what_if.Shortfall {
+const unsure = shortfall.Shortfall {
   day: 20_896,
   currency: 0,
   owed: 5000_00,
@@ -254,7 +254,7 @@ test "so does a shortfall of no sure size, unless every quote is daily" {
 
 test "a sum that's unsure and under a dollar isn't printed" {
   sheet = reader.read(two_visits)
-  gap = what_if.Shortfall { ..unsure, day: unsure.day + 21, currency: 1, raised: unsure.owed - 1 }
+  gap = shortfall.Shortfall { ..unsure, day: unsure.day + 21, currency: 1, raised: unsure.owed - 1 }
   expect report.not_covered(sheet, gap) == """
     The bills can't be covered.
     By 2027-04-09 you're short of ARS. The search couldn't tell by how much, and it may be sooner.
@@ -277,7 +277,7 @@ test "whatever the currency, a sum is printed just if it's sure or worth a dolla
     """)
   a_dollar = per_dollar * 10.pow(places)
   for missing in [1, a_dollar - 1, a_dollar, Int(drawn)].filter(units => units > 0) {
-    gap = what_if.Shortfall { day: sheet.today, currency: 1, owed: missing, raised: 0, is_sure }
+    gap = shortfall.Shortfall { day: sheet.today, currency: 1, owed: missing, raised: 0, is_sure }
     printed = report.not_covered(sheet, gap)
     has_sum = is_sure or missing >= a_dollar
     expect printed.contains("{sheet.currencies[1].show(missing)} short") == has_sum
@@ -1231,7 +1231,7 @@ test "a plan that may not be the best comes with its doubt, and no cost for the 
   sheet = reader.read(euros + "bill 600 USD due 2027-01-11 Acme")
   :found(sure) = search.cheapest(sheet) else panic("the bill can be covered")
   found = Found { ..sure, certainty: :stopped_early(sure.cost.minus(fraction.ratio(1001, 10))) }
-  printed = report.plan_text(sheet, found, what_if.next_dollar(sheet, found, Limits {}))
+  printed = report.plan_text(sheet, found, next_dollar.cost(sheet, found, Limits {}))
   expect printed.contains("One more dollar by 2027-01-11 has no sure cost")
   expect printed.contains("stopped early, and another plan may cost up to 1.01 USD less.")
 }

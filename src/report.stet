@@ -4,12 +4,13 @@ import unicode
 import ./calendar { date }
 import ./fraction { Fraction, whole }
 import ./loops { Loop }
+import ./next_dollar { NextDollar }
 import ./outcome { Found }
 import ./plan { Plan }
 import ./quotes { Quote, max_amount }
 import ./rules
 import ./sheet { Currency, Sheet, cents_in_a_dollar, dollar }
-import ./what_if { NextDollar, Shortfall }
+import ./shortfall { Shortfall }
 
 pub fn suspects(sheet: Sheet, found: [Loop], far: [Quote]) -> Text {
   var text = ""
@@ -35,8 +36,8 @@ pub fn too_plentiful(currency: Currency) -> Text {
   "at these rates there could be more than the largest amount, {currency.show(max_amount)}"
 }
 
-pub fn not_covered(sheet: Sheet, shortfall: Shortfall) -> Text {
-  var text = "The bills can't be covered.\n" + short_by(sheet, shortfall)
+pub fn not_covered(sheet: Sheet, gap: Shortfall) -> Text {
+  var text = "The bills can't be covered.\n" + short_by(sheet, gap)
   if sheet.needs_other_currencies() and offers_round_trip(sheet) {
     text.add("Note: a plan never converts out of a currency and back into it.\n")
   }
@@ -72,11 +73,11 @@ fn short_by(sheet: Sheet, gap: Shortfall) -> Text {
 }
 
 pub fn plan_text(sheet: Sheet, found: Found, next: NextDollar) -> Text {
-  // The what-ifs and the sweep approve plans for altered sheets, and those mustn't be shown.
+  // Plans are also approved for altered sheets, as in the sweep, and those mustn't be shown.
   proved require rules.all_hold(sheet, found.plan.steps)
 
   sections = [conversions(sheet, found.plan), bills(sheet, found.plan), totals(sheet, found)]
-  sections.join("\n") + next_dollar(sheet, next) + warnings(sheet, found)
+  sections.join("\n") + one_more_dollar(sheet, next) + warnings(sheet, found)
 }
 
 // Each step's cost is the change in the rounded running total, so that the column adds up.
@@ -128,7 +129,7 @@ fn totals(sheet: Sheet, found: Found) -> Text {
   "Kept: {kept_text}\nTotal cost: {dollars(found.cost)}\n"
 }
 
-fn next_dollar(sheet: Sheet, next: NextDollar) -> Text {
+fn one_more_dollar(sheet: Sheet, next: NextDollar) -> Text {
   answer = match next {
     :costs(cents) => "costs {cents.over(whole(cents_in_a_dollar)).fixed(4)} USD"
     :impossible => "can't be had"

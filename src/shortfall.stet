@@ -1,39 +1,15 @@
-// Questions that are answered by planning again with other bills.
+// For a sheet whose bills can't be covered, finds the first date and currency that can't be met,
+// and how much is missing. It does so by planning again with fewer or smaller bills.
 import ./calendar { Day }
 import ./fraction { Fraction, whole }
 import ./network { Network }
-import ./outcome { Found, Outcome }
+import ./outcome { Outcome }
 import ./plan { Step }
 import ./quotes { Amount, CurrencyId }
 import ./reach { Slot }
 import ./search { Prospect }
 import ./sheet { Bill, Reserve, Sheet, cents_in_a_dollar, dollar }
 import ./work { Budget, Limits, Pool }
-
-// The cost is in US cents, and includes the dollar itself.
-pub type NextDollar = costs(Fraction) | impossible | unknown
-
-// Returns the worth that would be given up if a dollar more were due with the last bill. A price
-// from the flow would miss a new fee or tier, so this plans again. It compares the costs before
-// rounding, since a stray cent would be a whole percent of the answer. Lots are whole in both.
-pub fn next_dollar(sheet: Sheet, found: Found, limits: Limits) -> NextDollar {
-  spare = plan.surplus(sheet, found.plan.steps, dollar, sheet.last_due())
-  if sheet.has_lots() and spare >= cents_in_a_dollar { return :costs(whole(cents_in_a_dollar)) }
-  if not found.is_sure_to_a_cent() { return :unknown }
-  match search.cheapest(sheet.with_a_dollar_due(sheet.last_due()), limits) {
-    :found(more) if more.is_sure_to_a_cent() =>
-      :costs(added_cost(found, more).plus(whole(cents_in_a_dollar)))
-    :found(_) | :undecided(_) => :unknown
-    :impossible => :impossible
-  }
-}
-
-// Owing more never makes the conversions cheaper. It can only look that way when the second search
-// leaves out a larger loss to rounding than the first did.
-fn added_cost(found: Found, more: Found) -> Fraction {
-  difference = more.unrounded_cost.minus(found.unrounded_cost)
-  if difference.sign() < 0 { whole(0) } else { difference }
-}
 
 // The amounts are in the currency's minor units. `raised` is the most that was found for it, with
 // all that comes before met. If the search isn't sure, it's instead an amount that no plan exceeds.
@@ -71,7 +47,7 @@ data Attempt { deadline: Deadline, waived: Deadline, others_worth: Fraction, out
 
 // For a sheet whose bills can't be covered, returns the first date and currency that can't be met,
 // or the first that a search could rule out.
-pub fn shortfall(sheet: Sheet, limits: Limits) -> Shortfall {
+pub fn find(sheet: Sheet, limits: Limits) -> Shortfall {
   deadlines = all_deadlines(sheet)
   var inquiry = Inquiry { limits, pool: Pool.for_date(sheet, limits) }
   (met, ruled_out) = narrow_down(sheet, deadlines, edit inquiry)

@@ -1,114 +1,21 @@
 import ./quotes { Quote }
 import ./reader
+import ./sample_sheets { in_lots, two_routes }
 import ./small_sheets { daily_sheet, least_cost, lot_sheet, mixed_sheet, random_sheet, sixths }
-
-// The cheap route brings up to 990 dollars. The other has a fee, and brings up to 945 more.
-fn two_routes(bill: Str) -> Sheet {
-  reader.read("""
-    today 2027-01-04
-    currency EUR decimals 2 worth 1 EUR per USD
-    hold 2,000 EUR
-    hold 10 USD
-    bill {bill} USD due 2027-01-05 Acme
-    quote cheap EUR to USD
-      rate 1 EUR per USD
-      spread 1%
-      max 1,000 EUR
-      settles T+0
-    quote dear EUR to USD
-      rate 1 EUR per USD
-      spread 3%
-      fee 25 USD
-      settles T+1
-    """)
-}
-
-fn next_after(bill: Str) -> Text { next_on(two_routes(bill)) }
-
-fn next_on(sheet: Sheet) -> Text {
-  :found(found) = search.cheapest(sheet) else panic("the bill can be covered")
-  match next_dollar(sheet, found, Limits {}) {
-    :costs(cents) => cents.fixed(2)
-    :impossible => "impossible"
-    :unknown => "unknown"
-  }
-}
-
-test "the next dollar comes from savings, then from each route, and then can't be had" {
-  expect next_after("9") == "100.00"
-  expect next_after("500.37") == "101.01"    // 100 / 0.99
-  expect next_after("1,000") == "2,680.41"   // (100 + 2500) / 0.97
-  expect next_after("1,500.37") == "103.09"  // 100 / 0.97
-  expect next_after("1,944") == "103.09"
-  expect next_after("1,944.01") == "impossible"
-}
-
-// Each 1,500 ARS bring a dollar, and cost 3.45 cents more than that.
-fn in_lots(lot: Str, bill: Str, more: Str = "") -> Sheet {
-  reader.read("""
-    today 2027-01-04
-    currency ARS decimals 2 worth 1450 ARS per USD
-    hold 12,000,000 ARS
-    bill {bill} USD due 2027-01-06 Acme
-    quote bank ARS to USD
-      rate 1500 ARS per USD
-      settles T+0
-      lot {lot} ARS
-    {more}
-    """)
-}
-
-test "the next dollar includes a further lot, even one that costs under 25 cents" {
-  expect next_on(in_lots("150,000", "1,999")) == "100.00"
-  expect next_on(in_lots("150,000", "1,999.01")) == "444.83"
-  expect next_on(in_lots("150,000", "1,999", "keep 0.01 USD")) == "444.83"
-  expect next_on(in_lots("7,500", "2,000")) == "117.24"
-  expect next_on(in_lots("7,500", "2,001")) == "100.00"
-  expect next_on(in_lots("600", "2,000")) == "104.14"  // three lots
-  expect next_on(in_lots("150,000", "7,999.01")) == "impossible"
-}
-
-test "it does so even if the lot is needed only for a cent that's lost to rounding" {
-  // Three deals of 5,000 ARS bring 9.99 USD.
-  daily = "daily\nmax 5,000 ARS\nbill 0 USD due 2027-01-07 Later"
-  var sheet = in_lots("5,000", "0", daily)
-  sheet.bills[1].amount = 9_00
-  :found(found) = search.cheapest(sheet) else panic("the bill can be covered")
-  :costs(cents) = next_dollar(sheet, found, Limits {}) else panic("there's a fourth day")
-  expect 111 * 6 <= sixths(cents) <= 113 * 6
-}
-
-test "with lots, a dollar that the plan leaves costs a dollar even if the search stopped early" {
-  sheet = in_lots("150,000", "1,999")
-  :found(found) = search.cheapest(sheet) else panic("the bill can be covered")
-  unsure = Found { ..found, certainty: :stopped_early(found.cost.minus(whole(99))) }
-  expect next_dollar(sheet, unsure, Limits {}) == :costs(whole(100))
-}
-
-fn might_save(found: Found, cents: Fraction) -> Found {
-  Found { ..found, certainty: :close_enough(found.unrounded_cost.minus(cents)) }
-}
-
-test "the next dollar has no sure cost if other lots might have saved a cent" {
-  sheet = in_lots("150,000", "2,000")
-  :found(found) = search.cheapest(sheet) else panic("the bill can be covered")
-  expect next_dollar(sheet, might_save(found, whole(1)), Limits {}) is :unknown
-  expect next_dollar(sheet, might_save(found, fraction.ratio(1, 2)), Limits {}) is :costs(_)
-}
 
 test "the shortfall is on the first date that can't be met" {
   var sheet = two_routes("2,000")
   today = sheet.today
-  expect shortfall(sheet, Limits {})
+  expect find(sheet, Limits {})
     == Shortfall { day: today + 1, currency: dollar, owed: 2000_00, raised: 1945_00 }
 
   sheet.bills.push(Bill { name: "later", currency: dollar, amount: 5, due: today + 9 })
   sheet.bills.push(Bill { name: "sooner", currency: dollar, amount: 1000_00, due: today })
-  expect shortfall(sheet, Limits {})
+  expect find(sheet, Limits {})
     == Shortfall { day: today + 1, currency: dollar, owed: 3000_00, raised: 1945_00 }
 
   sheet.bills.push(Bill { name: "a cent too many", currency: dollar, amount: 1, due: today })
-  expect shortfall(sheet, Limits {})
+  expect find(sheet, Limits {})
     == Shortfall { day: today, currency: dollar, owed: 1000_01, raised: 1000_00 }
 }
 
@@ -116,13 +23,11 @@ test "within a date, dollars are met first, and then the others as listed" {
   var sheet = two_routes("505")
   day = sheet.today + 1
   sheet.bills.insert(0, Bill { name: "euros", currency: 1, amount: 1600_00, due: day })
-  expect shortfall(sheet, Limits {})
-    == Shortfall { day, currency: 1, owed: 1600_00, raised: 1500_00 }
+  expect find(sheet, Limits {}) == Shortfall { day, currency: 1, owed: 1600_00, raised: 1500_00 }
 
   // A day sooner, the euros come first, and only 400 are left to sell.
   sheet.bills[0].due -= 1
-  expect shortfall(sheet, Limits {})
-    == Shortfall { day, currency: dollar, owed: 505_00, raised: 406_00 }
+  expect find(sheet, Limits {}) == Shortfall { day, currency: dollar, owed: 505_00, raised: 406_00 }
 }
 
 test "dollars may be sold for a shortfall, once their own bills are met" {
@@ -137,88 +42,8 @@ test "dollars may be sold for a shortfall, once their own bills are met" {
       rate 1 EUR per USD
       settles T+1
     """)
-  expect shortfall(sheet, Limits {})
+  expect find(sheet, Limits {})
     == Shortfall { day: sheet.today + 1, currency: 1, owed: 90_00, raised: 70_00 }
-}
-
-// Returns true if there's another dollar to be had.
-fn expect_true_next_dollar(sheet: Sheet) -> Bool {
-  least = least_cost(sheet) else return false
-  :found(found) = search.cheapest(sheet) else panic("a plan was missed")
-  answer = next_dollar(sheet, found, Limits {})
-
-  var higher = copy sheet
-  due = sheet.bills.sorted_by(bill => -bill.due)[0].due
-  higher.bills.push(Bill { name: "more", currency: dollar, amount: 100, due })
-  more = least_cost(higher) else {
-    expect answer is :impossible
-    return false
-  }
-
-  :costs(cents) = answer else panic("a plan for one more dollar was missed")
-  expect (sixths(cents) - (6 * 100 + more - least)).abs() <= 6 * 25
-  expect sixths(cents) >= 6 * 100  // Owing more never makes the conversions cheaper.
-  true
-}
-
-test "the next dollar is within the rounding of what trying every plan finds" {
-  set_time_limit(120s)
-  had = List.filled_by(1500, seed => expect_true_next_dollar(random_sheet(seed, 30 + seed % 200)))
-  expect had.count(it => it) > 200
-}
-
-test "the next dollar counts every use of a daily quote" {
-  set_time_limit(120s)
-  had = List.filled_by(1000, seed => expect_true_next_dollar(daily_sheet(seed, 30 + seed % 200)))
-  expect had.count(it => it) > 100
-}
-
-test "the next dollar keeps the reserves, and is a dollar whatever the last bill is in" {
-  set_time_limit(120s)
-  had = List.filled_by(1000, seed => expect_true_next_dollar(mixed_sheet(seed, 30 + seed % 200)))
-  expect had.count(it => it) > 100
-}
-
-test "the next dollar counts whole lots" {
-  set_time_limit(120s)
-  had = List.filled_by(1000, seed => expect_true_next_dollar(lot_sheet(seed, 30 + seed % 200)))
-  expect had.count(it => it) > 100
-}
-
-test "a dollar that the plan has left over costs a dollar, and not less" {
-  // Whole units are worth dollars here, so each search leaves out a different loss to rounding.
-  sheet = reader.read("""
-    today 2027-01-07
-    currency AAA decimals 0 worth 3.0667 USD per AAA
-    currency BBB decimals 0 worth 3.68 USD per BBB
-    hold 7 AAA
-    bill 6.51 USD due 2027-01-08 Acme
-    bill 8.24 USD due 2027-01-12 Bolt
-    quote swap AAA to BBB
-      rate 0.5834 BBB per AAA
-      min 3 AAA
-      max 6 AAA
-      settles T+1
-    quote slow AAA to USD
-      rate 3.68 USD per AAA
-      fee 1 AAA
-      max 3 AAA
-      settles T+2
-    quote later BBB to USD
-      rate 4.416 USD per BBB
-      tier 3 BBB spread 50%
-      tier 4 BBB spread 0%
-      settles T+1
-    quote now BBB to USD
-      rate 4.416 USD per BBB
-      tier 4 BBB spread 25%
-      fee 0.01 USD
-      min 2 BBB
-      settles T+0
-    """)
-  :found(found) = search.cheapest(sheet) else panic("the bills can be covered")
-  :costs(cents) = next_dollar(sheet, found, Limits {}) else panic("there's a dollar to spare")
-  expect cents.fixed(2) == "100.00"
 }
 
 // Reserves are among them, since what has to stay is no more use than what's paid out.
@@ -259,7 +84,7 @@ fn first_unmet(sheet: Sheet) -> Deadline? {
 // Returns whether the search was sure of the shortfall, if there is one.
 fn expect_true_shortfall(sheet: Sheet, branches: Int) -> Bool? {
   if search.cheapest(sheet, Limits { branches }) is not :impossible { return none }
-  gap = shortfall(sheet, Limits { branches })
+  gap = find(sheet, Limits { branches })
   Shortfall { day, currency, .. } = gap
   so_far = needs(sheet).filter(bill => bill.currency == currency and bill.due <= day)
   (reserves, bills) =
@@ -350,12 +175,12 @@ test "the sum without lots is never more than is missing, with them or without" 
 
 test "there's no such sum if only the lots are to blame" {
   sheet = in_lots("7,500,000", "6,000")
-  expect shortfall(sheet, Limits {}).missing() == 1000_00
+  expect find(sheet, Limits {}).missing() == 1000_00
   expect gap_without_lots(sheet, all_deadlines(sheet), Limits {}) is none
 }
 
 test "a shortfall is found at the highest effort, whose work is more than can be counted" {
-  expect shortfall(two_routes("2,000"), Limits { branches: Int.max_value() }).is_sure
+  expect find(two_routes("2,000"), Limits { branches: Int.max_value() }).is_sure
 }
 
 test "a date isn't blamed just because the search for it was cut short" {
@@ -375,9 +200,9 @@ test "a date isn't blamed just because the search for it was cut short" {
       max 4 AAA
       settles T+0
     """)
-  expect shortfall(sheet, Limits { branches: 1 })
+  expect find(sheet, Limits { branches: 1 })
     == Shortfall { day: sheet.today + 1, currency: dollar, owed: 26, raised: 8, is_sure: false }
-  expect shortfall(sheet, Limits {})
+  expect find(sheet, Limits {})
     == Shortfall { day: sheet.today + 1, currency: dollar, owed: 26, raised: 8 }
 }
 
@@ -393,7 +218,7 @@ test "a search that's cut short names the earliest date that it can, and no more
   for seed in 0..4000 {
     (sheet, limits) = (mixed_sheet(seed, 1 + seed / 3 % 3 * 10), Limits { branches: 1 })
     is_sure = expect_true_shortfall(sheet, limits.branches) else continue
-    gap = shortfall(sheet, limits)
+    gap = find(sheet, limits)
     (day, currency) = first_unmet(sheet) else panic("the bills can't be covered")
     if not is_sure { unsure += 1 }
     if (gap.day, gap.currency) != (day, currency) {
@@ -432,6 +257,6 @@ test "an undecided date doesn't hide an earlier one that's ruled out" {
     """)
   limits = Limits { branches: 2 }
   expect is_undecided(sheet, (sheet.today + 1, dollar), limits)
-  expect shortfall(sheet, limits)
+  expect find(sheet, limits)
     == Shortfall { day: sheet.today, currency: dollar, owed: 5_00, raised: 0, is_sure: false }
 }

@@ -234,8 +234,7 @@ const unsure = shortfall.Shortfall {
   day: 20_896,
   currency: 0,
   owed: 5000_00,
-  raised: 800_00,
-  is_sure: false,
+  missing: :at_least(4200_00),
 }
 
 test "so does a shortfall of no sure size, unless every quote is daily" {
@@ -254,7 +253,8 @@ test "so does a shortfall of no sure size, unless every quote is daily" {
 
 test "a sum that's unsure and under a dollar isn't printed" {
   sheet = reader.read(two_visits)
-  gap = shortfall.Shortfall { ..unsure, day: unsure.day + 21, currency: 1, raised: unsure.owed - 1 }
+  missing = shortfall.Missing.unsure(sheet.currencies[1], 1)
+  gap = shortfall.Shortfall { ..unsure, day: unsure.day + 21, currency: 1, missing }
   expect report.not_covered(sheet, gap) == """
     The bills can't be covered.
     By 2027-04-09 you're short of ARS. The search couldn't tell by how much, and it may be sooner.
@@ -277,7 +277,13 @@ test "whatever the currency, a sum is printed just if it's sure or worth a dolla
     """)
   a_dollar = per_dollar * 10.pow(places)
   for missing in [1, a_dollar - 1, a_dollar, Int(drawn)].filter(units => units > 0) {
-    gap = shortfall.Shortfall { day: sheet.today, currency: 1, owed: missing, raised: 0, is_sure }
+    told = if is_sure {
+      shortfall.Missing.about(missing)
+    } else {
+      shortfall.Missing.unsure(sheet.currencies[1], missing)
+    }
+
+    gap = shortfall.Shortfall { day: sheet.today, currency: 1, owed: missing, missing: told }
     printed = report.not_covered(sheet, gap)
     has_sum = is_sure or missing >= a_dollar
     expect printed.contains("{sheet.currencies[1].show(missing)} short") == has_sum

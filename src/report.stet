@@ -56,20 +56,22 @@ fn offers_round_trip(sheet: Sheet) -> Bool {
 
 fn short_by(sheet: Sheet, gap: Shortfall) -> Text {
   unit = sheet.currencies[gap.currency]
-  (day, missing) = (date(gap.day), unit.show(gap.missing()))
-  if not gap.is_telling(sheet) {
-    doubt = "The search couldn't tell by how much, and it may be sooner."
-    return "By {day} you're short of {unit.code}. {doubt}\n"
+  day = date(gap.day)
+  match gap.missing {
+    :about(missing) => {
+      var needed = "you owe {unit.show(gap.owed)}"
+      if gap.reserved is some(units) { needed.add(" and must keep {unit.show(units)}") }
+      raised =
+        "only about {unit.show(gap.owed + (gap.reserved else 0) - missing)} can arrive in time"
+      "By {day} {needed}, and {raised}: {unit.show(missing)} short.\n"
+    }
+    :at_least(missing) =>
+      "By {day} you're at least {unit.show(missing)} short. It may be more, or sooner.\n"
+    :unknown(_) => {
+      doubt = "The search couldn't tell by how much, and it may be sooner."
+      "By {day} you're short of {unit.code}. {doubt}\n"
+    }
   }
-
-  if not gap.is_sure {
-    return "By {day} you're at least {missing} short. It may be more, or sooner.\n"
-  }
-
-  var needed = "you owe {unit.show(gap.owed)}"
-  if gap.reserved is some(units) { needed.add(" and must keep {unit.show(units)}") }
-  raised = "only about {unit.show(gap.raised)} can arrive in time"
-  "By {day} {needed}, and {raised}: {missing} short.\n"
 }
 
 pub fn plan_text(sheet: Sheet, found: Found, next: NextDollar) -> Text {

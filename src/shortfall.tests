@@ -1,33 +1,36 @@
 import ./quotes { Quote }
 import ./reader
 import ./sample_sheets { in_lots, two_routes }
+import ./sheet { dollar }
 import ./small_sheets { daily_sheet, least_cost, lot_sheet, mixed_sheet, random_sheet, sixths }
 
 test "the shortfall is on the first date that can't be met" {
   var sheet = two_routes("2,000")
   today = sheet.today
   expect find(sheet, Limits {})
-    == Shortfall { day: today + 1, currency: dollar, owed: 2000_00, raised: 1945_00 }
+    == Shortfall { day: today + 1, currency: dollar, owed: 2000_00, missing: :about(55_00) }
 
   sheet.bills.push(Bill { name: "later", currency: dollar, amount: 5, due: today + 9 })
   sheet.bills.push(Bill { name: "sooner", currency: dollar, amount: 1000_00, due: today })
   expect find(sheet, Limits {})
-    == Shortfall { day: today + 1, currency: dollar, owed: 3000_00, raised: 1945_00 }
+    == Shortfall { day: today + 1, currency: dollar, owed: 3000_00, missing: :about(1055_00) }
 
   sheet.bills.push(Bill { name: "a cent too many", currency: dollar, amount: 1, due: today })
   expect find(sheet, Limits {})
-    == Shortfall { day: today, currency: dollar, owed: 1000_01, raised: 1000_00 }
+    == Shortfall { day: today, currency: dollar, owed: 1000_01, missing: :about(1) }
 }
 
 test "within a date, dollars are met first, and then the others as listed" {
   var sheet = two_routes("505")
   day = sheet.today + 1
   sheet.bills.insert(0, Bill { name: "euros", currency: 1, amount: 1600_00, due: day })
-  expect find(sheet, Limits {}) == Shortfall { day, currency: 1, owed: 1600_00, raised: 1500_00 }
+  expect find(sheet, Limits {})
+    == Shortfall { day, currency: 1, owed: 1600_00, missing: :about(100_00) }
 
   // A day sooner, the euros come first, and only 400 are left to sell.
   sheet.bills[0].due -= 1
-  expect find(sheet, Limits {}) == Shortfall { day, currency: dollar, owed: 505_00, raised: 406_00 }
+  expect find(sheet, Limits {})
+    == Shortfall { day, currency: dollar, owed: 505_00, missing: :about(99_00) }
 }
 
 test "dollars may be sold for a shortfall, once their own bills are met" {
@@ -43,7 +46,7 @@ test "dollars may be sold for a shortfall, once their own bills are met" {
       settles T+1
     """)
   expect find(sheet, Limits {})
-    == Shortfall { day: sheet.today + 1, currency: 1, owed: 90_00, raised: 70_00 }
+    == Shortfall { day: sheet.today + 1, currency: 1, owed: 90_00, missing: :about(20_00) }
 }
 
 // Reserves are among them, since what has to stay is no more use than what's paid out.
@@ -63,7 +66,7 @@ fn can_raise(
   day: Day,
   currency: CurrencyId,
   total: Int,
-  waived: Deadline? = none,
+  waived: (Day, CurrencyId)? = none,
 ) -> Bool {
   var bills = needs(sheet).filter(bill => (bill.due, bill.currency) < (waived else (day, currency)))
   rest = total - bills.filter(bill => bill.currency == currency).sum(bill => Int(bill.amount))
@@ -74,12 +77,21 @@ fn can_raise(
   least_cost(Sheet { ..sheet, bills, reserves: [] }) is not none
 }
 
-fn first_unmet(sheet: Sheet) -> Deadline? {
+fn first_unmet(sheet: Sheet) -> (Day, CurrencyId)? {
   needs(sheet).map(bill => (bill.due, bill.currency)).sorted().first_where(((day, currency)) => {
     so_far = needs(sheet).filter(bill => bill.currency == currency and bill.due <= day)
     not can_raise(sheet, day, currency, so_far.sum(bill => Int(bill.amount)))
   })
 }
+
+fn Missing.units(self) -> Int {
+  match self {
+    :about(units) | :at_least(units) | :unknown(units) => Int(units)
+  }
+}
+
+// The most that's said to arrive in time.
+fn Shortfall.raised(self) -> Int { Int(@owed + (@reserved else 0)) - @missing.units() }
 
 // Returns whether the search was sure of the shortfall, if there is one.
 fn expect_true_shortfall(sheet: Sheet, branches: Int) -> Bool? {
@@ -93,21 +105,21 @@ fn expect_true_shortfall(sheet: Sheet, branches: Int) -> Bool? {
   expect gap.owed == bills.sum(bill => bill.amount)
   expect gap.reserved == if reserves.is_empty() { none } else { reserves.sum(bill => bill.amount) }
 
-  expect gap.missing() > 0
-  if not gap.is_sure {
+  expect gap.missing.units() > 0
+  if gap.missing is not :about(_) {
     expect branches < work.usual_branches
-    expect not can_raise(sheet, day, currency, Int(gap.raised) + 1)
+    expect not can_raise(sheet, day, currency, gap.raised() + 1)
 
     // If it's really sooner, that doesn't make the sum any larger than what's missing on this day.
     first = first_unmet(sheet)
-    expect gap.missing() == 1 or not can_raise(sheet, day, currency, Int(gap.raised) + 1, first)
+    expect gap.missing.units() == 1 or not can_raise(sheet, day, currency, gap.raised() + 1, first)
     return false
   }
 
   over_25_cents = 6 * 25 / sixths(sheet.currencies[currency].worth) + 1
-  expect can_raise(sheet, day, currency, Int(gap.raised))
+  expect can_raise(sheet, day, currency, gap.raised())
   expect not can_raise(sheet, day, currency, so_far.sum(bill => Int(bill.amount)))
-  expect not can_raise(sheet, day, currency, Int(gap.raised) + over_25_cents)
+  expect not can_raise(sheet, day, currency, gap.raised() + over_25_cents)
   true
 }
 
@@ -151,22 +163,26 @@ test "so is a shortfall with lots" {
   expect named.count(it => it == true) > 100
 }
 
+fn last_deadline(sheet: Sheet) -> Deadline {
+  deadline.all(sheet).last() else panic("it has a bill")
+}
+
 test "the sum without lots is never more than is missing, with them or without" {
   set_time_limit(120s)
   limits = Limits { branches: each(1, 6, work.usual_branches) }
   var given = 0
   for seed in 0..1000 {
     sheet = lot_sheet(seed, 1 + seed / 3 % 3 * 10)
-    gap = gap_without_lots(sheet, all_deadlines(sheet), limits) else continue
-    Shortfall { day, currency, raised, .. } = gap
-    expect gap.missing() > 0 and not gap.is_sure
-    expect not can_raise(sheet, day, currency, Int(raised) + 1)
+    gap = without_lots(sheet, last_deadline(sheet), limits) else continue
+    Shortfall { day, currency, .. } = gap
+    expect gap.missing.units() > 0 and gap.missing is not :about(_)
+    expect not can_raise(sheet, day, currency, gap.raised() + 1)
 
     // It counts on no earlier bill that can't be met even without lots.
     freer = Sheet { ..sheet, quotes: sheet.quotes.map(quote => Quote { ..quote, lot: none }) }
     first = first_unmet(freer)
     expect first is not none
-    expect gap.missing() == 1 or not can_raise(freer, day, currency, Int(raised) + 1, first)
+    expect gap.missing.units() == 1 or not can_raise(freer, day, currency, gap.raised() + 1, first)
     given += 1
   }
 
@@ -175,12 +191,12 @@ test "the sum without lots is never more than is missing, with them or without" 
 
 test "there's no such sum if only the lots are to blame" {
   sheet = in_lots("7,500,000", "6,000")
-  expect find(sheet, Limits {}).missing() == 1000_00
-  expect gap_without_lots(sheet, all_deadlines(sheet), Limits {}) is none
+  expect find(sheet, Limits {}).missing == :about(1000_00)
+  expect without_lots(sheet, last_deadline(sheet), Limits {}) is none
 }
 
 test "a shortfall is found at the highest effort, whose work is more than can be counted" {
-  expect find(two_routes("2,000"), Limits { branches: Int.max_value() }).is_sure
+  expect find(two_routes("2,000"), Limits { branches: Int.max_value() }).missing is :about(_)
 }
 
 test "a date isn't blamed just because the search for it was cut short" {
@@ -201,15 +217,15 @@ test "a date isn't blamed just because the search for it was cut short" {
       settles T+0
     """)
   expect find(sheet, Limits { branches: 1 })
-    == Shortfall { day: sheet.today + 1, currency: dollar, owed: 26, raised: 8, is_sure: false }
+    == Shortfall { day: sheet.today + 1, currency: dollar, owed: 26, missing: :unknown(18) }
   expect find(sheet, Limits {})
-    == Shortfall { day: sheet.today + 1, currency: dollar, owed: 26, raised: 8 }
+    == Shortfall { day: sheet.today + 1, currency: dollar, owed: 26, missing: :about(18) }
 }
 
-fn is_undecided(sheet: Sheet, deadline: Deadline, limits: Limits) -> Bool {
-  (day, currency) = deadline
+fn is_undecided(sheet: Sheet, day: Day, currency: CurrencyId, limits: Limits) -> Bool {
   var budget = Budget.unlimited()
-  search.prospect(cut_short(sheet, day, (day, currency + 1)), limits, edit budget) is :undecided
+  search.prospect(Deadline { day, currency }.waiving_later(sheet), limits, edit budget)
+    is :undecided
 }
 
 test "a search that's cut short names the earliest date that it can, and no more than is missing" {
@@ -223,7 +239,7 @@ test "a search that's cut short names the earliest date that it can, and no more
     if not is_sure { unsure += 1 }
     if (gap.day, gap.currency) != (day, currency) {
       too_late += 1
-      expect is_undecided(sheet, (day, currency), limits)
+      expect is_undecided(sheet, day, currency, limits)
     }
   }
 
@@ -256,7 +272,7 @@ test "an undecided date doesn't hide an earlier one that's ruled out" {
       settles T+5
     """)
   limits = Limits { branches: 2 }
-  expect is_undecided(sheet, (sheet.today + 1, dollar), limits)
+  expect is_undecided(sheet, sheet.today + 1, dollar, limits)
   expect find(sheet, limits)
-    == Shortfall { day: sheet.today, currency: dollar, owed: 5_00, raised: 0, is_sure: false }
+    == Shortfall { day: sheet.today, currency: dollar, owed: 5_00, missing: :at_least(5_00) }
 }

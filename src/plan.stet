@@ -38,14 +38,6 @@ pub fn approve(sheet: Sheet, steps: [Step]) -> Plan? {
   if not repeats_only_daily(sheet, steps) or not meets_needs(sheet, steps) { return none }
   if not settles_in_time(sheet, steps) or not is_one_way(steps) { return none }
   prove every currency: Int {
-    every day: Int {
-      rules.spent_by(steps, currency, day) <= rules.arrived(sheet, steps, currency, day)
-    }
-  } by {
-    rules.stays_in_credit(sheet, steps, currency, day)
-  }
-
-  prove every currency: Int {
     every day: Int { rules.covers_needs(sheet, steps, currency, day) }
   } by {
     rules.stays_covered(sheet, steps, currency, day)

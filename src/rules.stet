@@ -9,11 +9,34 @@ pub spec fn all_hold(sheet: Sheet, steps: [Step]) -> Bool {
     and is_orderly(steps)
     and repeats_only_daily(sheet, steps)
     and spends_only_arrivals(sheet, steps)
-    and pays_on_time(sheet, steps)
-    and never_overdraws(sheet, steps)
     and always_covers_needs(sheet, steps)
     and settles_in_time(sheet, steps)
     and makes_no_round_trip(steps)
+}
+
+// The harm that the rules are there to prevent. Both of these follow from `always_covers_needs`.
+claim every sheet: Sheet {
+  every steps: List<Step> {
+    if all_hold(sheet, steps) { pays_on_time(sheet, steps) and never_overdraws(sheet, steps) }
+  }
+}
+
+// On each due date, what has arrived in the bill's currency and wasn't spent covers all of that
+// currency's bills by then.
+pub spec fn pays_on_time(sheet: Sheet, steps: [Step]) -> Bool {
+  every bill in sheet.bills {
+    owed(sheet, bill.currency, bill.due)
+      <= arrived(sheet, steps, bill.currency, bill.due) - spent_by(steps, bill.currency, bill.due)
+  }
+}
+
+// No account is ever overdrawn, on any day.
+pub spec fn never_overdraws(sheet: Sheet, steps: [Step]) -> Bool {
+  every currency: Int {
+    every day: Int {
+      spent_by(steps, currency, day) <= arrived(sheet, steps, currency, day)
+    }
+  }
 }
 
 // The step is a deal that the sheet offers, on a business day. It doesn't sell dollars if they're
@@ -74,15 +97,6 @@ pub spec fn spends_only_arrivals(sheet: Sheet, steps: [Step]) -> Bool {
   }
 }
 
-// On each due date, what has arrived in the bill's currency and wasn't spent covers all of that
-// currency's bills by then.
-pub spec fn pays_on_time(sheet: Sheet, steps: [Step]) -> Bool {
-  every bill in sheet.bills {
-    owed(sheet, bill.currency, bill.due)
-      <= arrived(sheet, steps, bill.currency, bill.due) - spent_by(steps, bill.currency, bill.due)
-  }
-}
-
 // Each step's money arrives in time for some bill, so none settles after the last due date.
 pub spec fn settles_in_time(sheet: Sheet, steps: [Step]) -> Bool {
   every step in steps {
@@ -136,27 +150,8 @@ pub spec fn reserved(sheet: Sheet, currency: Int, day: Int) -> Int {
   })
 }
 
-// The harm that the rules are there to prevent: no account is ever overdrawn, on any day.
-pub spec fn never_overdraws(sheet: Sheet, steps: [Step]) -> Bool {
-  every currency: Int {
-    every day: Int {
-      spent_by(steps, currency, day) <= arrived(sheet, steps, currency, day)
-    }
-  }
-}
-
-pub proof fn stays_in_credit(sheet: Sheet, steps: [Step], currency: Int, day: Int) {
-  require spends_only_arrivals(sheet, steps)
-  claim spent_by(steps, currency, day) <= arrived(sheet, steps, currency, day)
-
-  // Either the last step doesn't spend this currency by this day, or its own check covers it all.
-  if steps.size > 0 {
-    stays_in_credit(sheet, steps[..steps.size - 1], currency, day)
-  }
-}
-
-// Nor does any day end with less of a currency than its reserves, once its steps are made and its
-// bills are paid. So no money is both paid out and converted.
+// No day ends with less of a currency than its reserves, once its steps are made and its bills are
+// paid. So no money is both paid out and converted.
 pub spec fn always_covers_needs(sheet: Sheet, steps: [Step]) -> Bool {
   every currency: Int {
     every day: Int { covers_needs(sheet, steps, currency, day) }

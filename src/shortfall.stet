@@ -51,19 +51,12 @@ data Attempt { deadline: Deadline, waived: Deadline, others_worth: Fraction, out
 // Returns the first date and currency that can't be met, or the first that a search could rule out.
 pub fn find(sheet: Sheet, limits: Limits) -> Shortfall {
   var inquiry = Inquiry { sheet, limits, pool: Pool.for_date(sheet, limits) }
-  inquiry.answer(deadline.all(sheet).last() else panic("a sheet has a bill"))
-}
+  suspects = inquiry.find_date(deadline.all(sheet).last() else panic("a sheet has a bill"))
+  if inquiry.fall_back(suspects[suspects.size - 1]) is some(gap) { return gap }
 
-// Finds the date and then the sum, given a deadline that's been ruled out.
-fn Inquiry.answer(edit self, ruled_out: Deadline) -> Shortfall {
-  suspects = @narrow_down(ruled_out)
-  if @fall_back(suspects[suspects.size - 1]) is some(gap) { return gap }
-
-  @pool.refill_for_sum(@limits)
-  most = @raise_first_unmet(suspects)
-  missing = @missing_after(most)
-  if missing is :unknown(_) and @fall_back(most.deadline) is some(gap) { return gap }
-  gap_at(@sheet, most.deadline, missing)
+  gap = inquiry.find_sum(suspects)
+  if gap.missing is not :unknown(_) { return gap }
+  inquiry.fall_back(Deadline { day: gap.day, currency: gap.currency }) else gap
 }
 
 // Lots can only add to a shortfall, and without them a brief search gets much further. So once the
@@ -77,12 +70,14 @@ fn Inquiry.fall_back(self, ruled_out: Deadline) -> Shortfall? {
 fn without_lots(take sheet: Sheet, last: Deadline, limits: Limits) -> Shortfall? {
   for edit quote in sheet.quotes { quote.lot = none }
   var inquiry = Inquiry { sheet, limits, pool: Pool.empty(), is_stand_in: true }
-  if inquiry.try_meeting(last) is :impossible { inquiry.answer(last) } else { none }
+  if inquiry.try_meeting(last) is not :impossible { return none }
+  suspects = inquiry.find_date(last)
+  inquiry.find_sum(suspects)
 }
 
-// Returns the deadlines that may be the first that can't be met. Those before them have a plan, the
-// last of them is ruled out, and any others are undecided.
-fn Inquiry.narrow_down(edit self, ruled_out: Deadline) -> List<Deadline> {
+// Given a deadline that's ruled out, returns those that may be the first that can't be met. All
+// before them have a plan, the last of them is ruled out, and any others are undecided.
+fn Inquiry.find_date(edit self, ruled_out: Deadline) -> List<Deadline> {
   @known[ruled_out] = :impossible
   earlier = deadline.all(@sheet).filter(each => each < ruled_out)
   first = earlier.partition_point(each => @try_meeting(each) is not :impossible)
@@ -108,7 +103,14 @@ fn try_covering(sheet: Sheet, limits: Limits, edit pool: Pool) -> Prospect {
   pool.lend(limits, budget => search.prospect(sheet, limits, edit budget))
 }
 
-// Takes what `narrow_down` returns.
+// Takes the deadlines that `find_date` has left. It may rule out an earlier one of them.
+fn Inquiry.find_sum(edit self, suspects: [Deadline]) -> Shortfall {
+  @pool.refill_for_sum(@limits)
+  most = @raise_first_unmet(suspects)
+  missing = @missing_after(most)
+  gap_at(@sheet, most.deadline, missing)
+}
+
 fn Inquiry.raise_first_unmet(edit self, suspects: [Deadline]) -> Attempt {
   for at, due in reverse suspects {
     most = @raise_most(due, due)
@@ -176,14 +178,12 @@ fn Inquiry.missing_after(edit self, most: Attempt) -> Missing {
 
   // Suppose that steps could bring all that the search couldn't rule out.
   cost = most.outcome.least_cost() else panic("the deadlines that have a plan aren't ruled out")
-  brought = most.others_worth.minus(cost)
-      .over(@sheet.currencies[currency].worth)
-      .rounded(:floor)
-      .to_i128()
+  unit = copy @sheet.currencies[currency]
+  brought = most.others_worth.minus(cost).over(unit.worth).rounded(:floor).to_i128()
     else panic("no deal brings more than the largest amount")
   var units = -plan.surplus(@sheet, [], currency, day) - brought
   if units <= 0 { units = @missing_by_trial(most.deadline, most.waived) }
-  Missing.unsure(@sheet.currencies[currency], units)
+  Missing.unsure(unit, units)
 }
 
 // Ruling out a sum can be far easier than finding the most that can be raised. So this tries short

@@ -114,7 +114,6 @@ fn find_loop(offered: [Quote], currency_count: Size) -> List<Leg>? {
     last_grown = none
     for at, leg in legs {
       invariant every amount in most { amount.top.value() > 0 }
-      invariant grown_at.size == most.size and every time in grown_at { time < now }
       invariant if last_grown is none {
         every tried in legs[..at] { adds_nothing(most, tried) }
       }

@@ -3,8 +3,9 @@
 from dataclasses import replace
 
 import model
+from draws import short_sheet
 from replay import cost_of, features, replay
-from sheets import CURRENCIES, FOREIGN, TODAY, Quote, short_sheet, tally, units_worth, worth
+from sheets import CURRENCIES, FOREIGN, TODAY, Quote, tally, units_worth, worth
 
 ALLOWED_CENTS = 25
 

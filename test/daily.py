@@ -2,8 +2,9 @@
 """Compares what the built program prints for daily quotes with the model, at real sizes."""
 import cheapest
 import what_if
+from draws import short_daily_sheet
 from replay import replay
-from sheets import short_daily_sheet, tally
+from sheets import tally
 
 
 def check(sheet):

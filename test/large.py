@@ -3,30 +3,13 @@
 
 The replay starts from the numbers that went into the sheet, so it also covers reading and printing.
 """
-import random
 from collections import Counter
 from dataclasses import replace
 from functools import partial
 
+from draws import large_sheet
 from replay import replay
-from sheets import FOREIGN, TODAY, Sheet, days_on, random_quote, tally, units_worth
-
-
-def random_sheet(quote_count, bill_count, rng):
-    holdings = [(TODAY, code, units_worth(rng.uniform(20000, 60000), code)) for code in FOREIGN]
-    for code in ["USD"] + FOREIGN[:3]:
-        holdings.append((days_on(rng.randint(1, 10)), code, units_worth(9000, code)))
-    bills = [
-        (days_on(rng.randint(4, 30)), "USD", round(rng.uniform(0.4, 1.6) * 200_000_00 / bill_count))
-        for _ in range(bill_count)
-    ]
-    quotes = {}
-    for index in range(quote_count):
-        source = FOREIGN[index % len(FOREIGN)]
-        is_direct = index < len(FOREIGN) or rng.random() < 0.4
-        target = "USD" if is_direct else rng.choice([code for code in FOREIGN if code != source])
-        quotes[f"q{index}"] = random_quote(rng, source, target)
-    return Sheet(holdings, bills, quotes)
+from sheets import tally
 
 
 def terms_at_work(quote, step):
@@ -71,7 +54,7 @@ def check(sheet):
 
 if __name__ == "__main__":
     sizes = [(20, 8)] * 20 + [(60, 30), (20, 2000)]
-    seen = tally([(partial(random_sheet, *size), check) for size in sizes])
+    seen = tally([(partial(large_sheet, *size), check) for size in sizes])
 
     # A term is only tested if it has made a difference to a plan.
     assert min(seen.values()) >= 3, seen

@@ -5,9 +5,8 @@ from functools import partial
 
 import large
 import quarter
-from payroll import with_payroll
-from quarter import quarter_sheet, with_small_limits
-from sheets import tally, with_lots
+from draws import large_sheet, quarter_sheet, with_lots, with_payroll, with_small_limits
+from sheets import tally
 
 
 def drained_to_the_last_lot(_):
@@ -35,6 +34,6 @@ def check_sure(sheet):
 
 if __name__ == "__main__":
     draws = [drained_to_the_last_lot, the_same_with_payroll, near_its_limit]
-    twenty_quotes = partial(with_lots, partial(large.random_sheet, 20, 8), 50, 1000, 0.8)
+    twenty_quotes = partial(with_lots, partial(large_sheet, 20, 8), 50, 1000, 0.8)
     seen = tally([(draw, quarter.check) for draw in draws] + [(twenty_quotes, check_sure)] * 12)
     assert min(seen.values()) >= 1, seen

@@ -4,8 +4,9 @@ from functools import partial
 
 import cheapest
 import what_if
+from draws import short_daily_sheet, short_mixed_sheet, short_sheet, with_lots
 from replay import balance, replay
-from sheets import short_daily_sheet, short_mixed_sheet, short_sheet, tally, total, with_lots
+from sheets import tally, total
 
 
 def check(sheet):

@@ -2,8 +2,9 @@
 """Compares the built program with the model, for bills and reserves in any currency at real sizes."""
 import cheapest
 import what_if
+from draws import short_mixed_sheet
 from replay import balance, replay
-from sheets import short_mixed_sheet, tally, total, worth
+from sheets import tally, total, worth
 
 
 def check(sheet):

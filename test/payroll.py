@@ -1,29 +1,12 @@
 #!/usr/bin/env python3
 """Like quarter.py, with bills and reserves in other currencies, and quotes that sell dollars."""
-import os
 import random
 
-from quarter import check, daily_quote, quarter_sheet, with_small_limits
+from draws import quarter_sheet, with_payroll, with_small_limits
+from quarter import check
 from replay import read_units
-from sheets import FOREIGN, days_on, tally, units_worth
+from sheets import tally, units_worth
 from what_if import LEAST_MISSING
-
-
-def with_payroll(draw, limited, rng):
-    """Adds fortnightly peso payroll, three euro bills, two reserves and two ways to sell dollars."""
-    def entry(day, code, low, high):
-        return days_on(day), code, units_worth(rng.uniform(low, high), code)
-
-    codes = ["ARS", "EUR"] + rng.sample(FOREIGN[2:], 2)
-    sheet = draw(limited, rng, rng.sample(codes, 4))
-    payroll = rng.uniform(4000, 20000)
-    sheet.bills = [(day, code, cents * 2 // 3) for day, code, cents in sheet.bills]
-    sheet.bills += [entry(day, "ARS", payroll, payroll) for day in range(7, 92, 14)]
-    sheet.bills += [entry(rng.randint(day, day + 20), "EUR", 3000, 30000) for day in (10, 40, 70)]
-    sheet.reserves = [entry(0, "ARS", 1000, 5000), entry(rng.randint(7, 60), "USD", 2000, 10000)]
-    for code in ["ARS", "EUR"]:
-        sheet.quotes[f"buy-{code}"] = daily_quote(rng, "USD", code, rng.random() < 0.5)
-    return sheet
 
 
 def tempted_by_a_round_trip(_):
@@ -53,9 +36,8 @@ def short_of_pesos(_):
 
 
 def check_short(sheet):
-    before = os.times().children_user
     code, printed = sheet.run()
-    assert code == 1 and os.times().children_user - before < 60, printed
+    assert code == 1, printed
     day, missing, currency = LEAST_MISSING.match(printed).groups()
     assert (day, currency) == ("2027-02-26", "ARS"), printed
 

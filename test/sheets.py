@@ -1,4 +1,4 @@
-"""Random sheets, and what their terms mean according to README.md and NOTES.md.
+"""Sheets, and what their terms mean according to README.md and NOTES.md.
 
 The checks start from these numbers, and not from what the program made of their text. Amounts are
 whole minor units, and worths are exact fractions of a US cent.
@@ -162,124 +162,18 @@ class Sheet:
 
     def run(self, *options):
         """Gives the sheet to the built program, and returns its exit code and output."""
-        run = subprocess.run(
-            [os.environ["PROGRAM"], *options], input=self.text(), capture_output=True, text=True
-        )
-        assert not run.stderr, run.stderr
-        return run.returncode, run.stdout
+        return run(self.text(), *options)
 
 
-def run_for_a_minute(text):
-    """Like Sheet.run, but fails once the program has had a minute of processor time."""
-    run = subprocess.run(
-        [os.environ["PROGRAM"]], input=text, capture_output=True, text=True,
+def run(text, *options):
+    """Fails once the program has had a minute of processor time, however busy the machine is."""
+    ended = subprocess.run(
+        [os.environ["PROGRAM"], *options], input=text, capture_output=True, text=True,
         preexec_fn=lambda: resource.setrlimit(resource.RLIMIT_CPU, (60, 60)),
     )
-    assert run.returncode >= 0 and not run.stderr, run.stderr or "there was no answer in a minute"
-    return run.returncode, run.stdout
-
-
-def random_quote(rng, source, target, most_tiers=3):
-    """Draws every kind of term. No rate beats the worths, so the quotes form no profitable loop."""
-    def percent(low, high):
-        return f"{rng.uniform(low, high):.2f}%"
-
-    def size(low, high, code=source):
-        return units_worth(rng.uniform(low, high), code)
-
-    def rate():
-        fair = worth(unit(source), source) / worth(unit(target), target)
-        offered = fair * rng.uniform(0.995, 0.9999)
-        return rng.choice([
-            f"{offered:.14f} {target} per {source}", f"{1 / offered:.14f} {source} per {target}"
-        ])
-
-    start, prices = 0, [(1, rate(), percent(0.2, 2.5) if rng.random() < 0.9 else None)]
-    for _ in range(rng.randint(0, most_tiers)):
-        start += size(3000, 15000)
-        spread = percent(0, 1.2)
-        prices.append((start, *rng.choice([(None, spread), (rate(), None), (rate(), spread)])))
-    payers = rng.choices([source, target], k=rng.choice([0, 0, 1, 1, 2]))
-    least = size(1000, 35000) if rng.random() < 0.5 else None
-    return Quote(
-        source, target, prices,
-        lag=rng.choice([0, 0, 1, 1, 2, 3]),
-        percent_fees=[percent(0.05, 0.4) for _ in range(rng.choice([0, 0, 1, 2]))],
-        flat_fees=[(size(2, 25, code), code) for code in payers],
-        least=least,
-        most=(least or 0) + size(20000, 90000) if rng.random() < 0.8 else None,
-    )
-
-
-def short_sheet(rng):
-    """Real amounts, but few enough quotes for the model. `in` and `out` are a route of two steps."""
-    start, middle, other = foreign = rng.sample(FOREIGN, 3)
-    pairs = {
-        "in": (start, middle), "out": (middle, "USD"),
-        "direct": (rng.choice([start, other]), "USD"), "any": rng.sample(foreign + ["USD"], 2),
-    }
-    holdings = []
-    for code in [start, other] + rng.sample(foreign + ["USD"], rng.randint(0, 2)):
-        day = TODAY if rng.random() < 0.8 else days_on(rng.randint(1, 5))
-        holdings.append((day, code, units_worth(rng.uniform(5000, 50000), code)))
-    bills = [
-        (days_on(rng.randint(3, 10)), "USD", rng.randint(1_000_00, 22_000_00))
-        for _ in range(rng.randint(1, 3))
-    ]
-    quotes = {name: random_quote(rng, *pair, most_tiers=2) for name, pair in pairs.items()}
-    return Sheet(holdings, bills, quotes)
-
-
-def short_daily_sheet(rng):
-    """Four business days. `standing` has a daily limit, and `once` either feeds it or stands in."""
-    start, other = rng.sample(FOREIGN, 2)
-    standing = random_quote(rng, start, "USD", most_tiers=1)
-    standing.is_daily, standing.lag, standing.least = True, rng.choice([0, 0, 1]), None
-    standing.most = units_worth(rng.uniform(5000, 15000), start)
-    once = random_quote(rng, other, rng.choice([start, "USD"]), most_tiers=0)
-    holdings = [
-        (day, code, units_worth(rng.uniform(5000, 20000), code))
-        for day, code in [(TODAY, start), (TODAY, other), (days_on(rng.randint(1, 6)), start)]
-    ]
-    bills = [
-        (days_on(rng.randint(3, 5)), "USD", rng.randint(1_000_00, 9_000_00)),
-        (days_on(6), "USD", rng.randint(5_000_00, 30_000_00)),
-    ]
-    return Sheet(holdings, bills, {"standing": standing, "once": once})
-
-
-def short_mixed_sheet(rng):
-    """`buy` pays a bill in another currency, and `any` may offer a round trip."""
-    start, owed, other = rng.sample(FOREIGN, 3)
-
-    def entry(first, last, code, low, high):
-        return days_on(rng.randint(first, last)), code, units_worth(rng.uniform(low, high), code)
-
-    pairs = {
-        "sell": (start, "USD"), "buy": ("USD", owed), "direct": (other, rng.choice([owed, "USD"])),
-        "any": rng.choice([(owed, "USD"), ("USD", start), (owed, start), (start, owed)]),
-    }
-    holdings = [entry(0, 0, code, 20000, 60000) for code in [start, other]]
-    holdings += [entry(0, 7, code, 2000, 20000) for code in ["USD", owed]]
-    bills = [entry(6, 10, owed, 5000, 30000)]
-    bills += [entry(3, 10, code, 1000, 15000) for code in rng.sample(["USD", "USD", start, owed], 2)]
-    reserves = [
-        entry(0 if code == start else 4, 6, code, 1000, 12000)
-        for code in rng.choices(["USD", start, owed], k=rng.randint(0, 2))
-    ]
-    quotes = {name: random_quote(rng, *pair, most_tiers=1) for name, pair in pairs.items()}
-    return Sheet(holdings, bills, quotes, reserves)
-
-
-def with_lots(draw, low, high, share, rng):
-    """Gives a share of a sheet's quotes a round lot, worth about `low` to `high` dollars."""
-    sheet = draw(rng)
-    for quote in sheet.quotes.values():
-        units = max(1, units_worth(low * (high / low) ** rng.random(), quote.source))
-        lot = round(units, 1 - len(str(units)))
-        if rng.random() < share and any(start <= end - end % lot for start, end, _ in quote.tiers()):
-            quote.lot = lot
-    return sheet
+    assert not ended.stderr, ended.stderr
+    assert ended.returncode >= 0, "there was no answer in a minute"
+    return ended.returncode, ended.stdout
 
 
 def tally(cases):

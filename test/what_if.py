@@ -7,8 +7,9 @@ from fractions import Fraction
 from functools import partial
 
 import model
+from draws import short_sheet
 from replay import features, read_units, replay
-from sheets import CURRENCIES, short_sheet, tally, total, worth
+from sheets import CURRENCIES, tally, total, worth
 
 SHORTFALL = re.compile(
     r"The bills can't be covered.\n"

@@ -6,10 +6,9 @@ import re
 from concurrent.futures import ProcessPoolExecutor
 from dataclasses import replace
 
+from draws import random_quote
 from replay import check_steps, is_overdrawn, read_steps, read_units
-from sheets import (
-    FOREIGN, TODAY, Sheet, days_on, open_days, random_quote, run_for_a_minute, tally, units_worth
-)
+from sheets import FOREIGN, TODAY, Sheet, days_on, open_days, run, tally, units_worth
 
 # By seed, what a plan is known to cost, and what one costs if it uses only the bank.
 KNOWN_COSTS = {
@@ -19,8 +18,9 @@ KNOWN_COSTS = {
 BANK_ALONE = {2: "3,518.49", 10: "3,414.74"}
 
 
-def reviewed_year(seed):
-    """The sheet that year.py makes in REVIEWS.md."""
+def peso_year(seed):
+    """Pesos come in on each business day, and a dollar bill is due each week. There's a bank, and a
+    cheaper route through USDC that has a daily limit."""
     def day(count):
         return datetime.date(2027, 1, 11) + datetime.timedelta(count)
 
@@ -46,14 +46,14 @@ def reviewed_year(seed):
 
 def planned(text):
     """Returns the plan's steps and its cost."""
-    code, printed = run_for_a_minute(text)
+    code, printed = run(text)
     assert code == 0, printed
     steps = list(read_steps(printed.split("\n\n")[0]))
     return steps, read_units(re.search(r"Total cost: (\S+) USD", printed)[1])
 
 
-def check_reviewed(seed):
-    _, cost = planned(reviewed_year(seed))
+def check_peso_year(seed):
+    _, cost = planned(peso_year(seed))
     if seed in BANK_ALONE:
         assert cost < read_units(BANK_ALONE[seed]), (seed, cost)
     else:
@@ -93,6 +93,6 @@ def check_random(sheet):
 
 if __name__ == "__main__":
     with ProcessPoolExecutor(4) as pool:
-        list(pool.map(check_reviewed, [*BANK_ALONE, *KNOWN_COSTS]))
+        list(pool.map(check_peso_year, [*BANK_ALONE, *KNOWN_COSTS]))
     seen = tally([(random_year, check_random)] * 8)
     assert min(seen.values()) >= 4, seen

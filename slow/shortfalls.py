@@ -9,8 +9,8 @@ from draws import (
     large_sheet, one_deal_each, owing_more, payroll_in_lots, quarter_sheet, with_lots, with_payroll,
     with_small_limits,
 )
-from long_shortfalls import check
 from sheets import tally
+from without_model import check_not_covered
 
 
 def overdrawn(draw, rng):
@@ -27,4 +27,4 @@ if __name__ == "__main__":
     draws = [partial(one_deal_each, count, 200) for count in [8, 12, 24]]
     draws += [partial(payroll_in_lots, 50, 1000, 170), partial(payroll_in_lots, 1000, 5000, 170)]
     draws += [partial(overdrawn, draw) for draw in others]
-    tally([(draw, check) for draw in draws] * 3)
+    tally([(draw, check_not_covered) for draw in draws] * 3)

@@ -2,6 +2,54 @@
 import ./reader
 import ./sheet { Sheet }
 
+// 2027-01-08 is a Friday.
+pub const euros = """
+  today 2027-01-08
+  currency EUR decimals 2 worth 1.25 USD per EUR
+  hold 1,000 EUR
+  quote wire EUR to USD
+    rate 1.25 USD per EUR
+    spread 4%
+    fee 6 USD
+    settles T+1
+
+  """
+
+pub const way_back = """
+  quote back USD to EUR
+    rate 0.85 EUR per USD
+    settles T+0
+
+  """
+
+// 2027-01-08 is a Friday.
+pub const pesos = """
+  today 2027-01-08
+  currency ARS decimals 2 worth 1450 ARS per USD
+
+  """
+
+pub const pesos_on_monday = pesos.replace("2027-01-08", "2027-01-11")
+
+// More of its terms may follow on the next lines.
+pub const bank = "quote bank ARS to USD\nrate 1500 ARS per USD\nsettles T+1"
+pub const same_day_bank = bank.replace("T+1", "T+0")
+
+pub const hosting = "bill 1,000 USD due 2027-01-15 Hosting"
+
+// It takes two deals with the bank, which isn't daily.
+pub const two_visits = pesos + """
+  hold 9,015,000 ARS
+  hold 10,000,000 ARS from 2027-02-01
+  bill 6,000 USD due 2027-01-15 Hosting
+  bill 6,000 USD due 2027-02-15 Chips
+  {bank}
+    fee 10 USD
+
+  """
+
+pub const one_deal = "Note: a quote is one deal unless it's marked daily.\n"
+
 // The cheap route brings up to 990 dollars. The other has a fee, and brings up to 945 more.
 pub fn two_routes(bill: Str) -> Sheet {
   reader.read("""

@@ -1,13 +1,8 @@
 #!/usr/bin/env python3
 """Compares the plan that the built program prints with the model's best, at real sizes."""
-from dataclasses import replace
-
-import model
+from against_model import check_cheapest
 from draws import short_sheet
-from replay import cost_of, features, replay
-from sheets import CURRENCIES, FOREIGN, TODAY, Quote, tally, units_worth, worth
-
-ALLOWED_CENTS = 25
+from sheets import CURRENCIES, FOREIGN, TODAY, Quote, tally, units_worth
 
 
 def sheet_with_crumbs(rng):
@@ -24,32 +19,6 @@ def sheet_with_crumbs(rng):
     return sheet
 
 
-def check(sheet):
-    code, printed = sheet.run()
-    assert code == (0 if model.has_plan(sheet) else 1), printed
-    if code == 1:
-        return {"no plan": True}
-
-    assert "stopped early" not in printed, printed
-    steps = replay(sheet, printed)
-    cost, least = cost_of(steps), model.unrounded_cost(sheet)
-    assert least <= cost, "the model has missed a plan"
-    if cost > least + ALLOWED_CENTS:
-        assert not model.has_plan(sheet, under=cost - ALLOWED_CENTS), printed
-
-    crumbs = [step for step in steps if worth(step.receive, step.target) < 100]
-    for crumb in crumbs:
-        others = {step.name: sheet.quotes[step.name] for step in steps if step is not crumb}
-        assert not model.has_plan(replace(sheet, quotes=others), least + ALLOWED_CENTS), printed
-
-    was_swept = cost > least + 5
-    return features(sheet, steps) | {
-        "no plan": False,
-        "most of the allowance used": cost > least + 20,
-        "one crumb swept and one kept": was_swept and bool(crumbs),
-    }
-
-
 if __name__ == "__main__":
-    seen = tally([(short_sheet, check)] * 80 + [(sheet_with_crumbs, check)] * 80)
+    seen = tally([(short_sheet, check_cheapest)] * 80 + [(sheet_with_crumbs, check_cheapest)] * 80)
     assert min(seen.values()) >= 5, seen

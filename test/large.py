@@ -8,8 +8,8 @@ from dataclasses import replace
 from functools import partial
 
 from draws import large_sheet
-from replay import replay
 from sheets import tally
+from without_model import sure_steps
 
 
 def terms_at_work(quote, step):
@@ -32,22 +32,16 @@ def terms_at_work(quote, step):
     }
 
 
-def planned_steps(sheet):
-    code, printed = sheet.run()
-    assert code == 0 and "stopped early" not in printed, printed
-    return replay(sheet, printed)
-
-
 def steps_that_a_min_forbids(sheet):
     """A plan seldom spends just the min. Far more often, a min keeps its quote out of the plan."""
     quotes = {name: replace(quote, least=None) for name, quote in sheet.quotes.items()}
-    steps = planned_steps(replace(sheet, quotes=quotes))
+    steps = sure_steps(replace(sheet, quotes=quotes))
     return sum(step.spend < (sheet.quotes[step.name].least or 0) for step in steps)
 
 
 def check(sheet):
     seen = Counter({"a min": steps_that_a_min_forbids(sheet)})
-    for step in planned_steps(sheet):
+    for step in sure_steps(sheet):
         seen.update(terms_at_work(sheet.quotes[step.name], step))
     return seen
 

@@ -3,10 +3,9 @@
 import random
 from functools import partial
 
-import large
-import quarter
 from draws import large_sheet, quarter_sheet, with_lots, with_payroll, with_small_limits
 from sheets import tally
+from without_model import check_planned, sure_steps
 
 
 def drained_to_the_last_lot(_):
@@ -28,12 +27,12 @@ def near_its_limit(_):
 
 
 def check_sure(sheet):
-    steps = large.planned_steps(sheet)
+    steps = sure_steps(sheet)
     return {"five steps in lots": sum(bool(sheet.quotes[step.name].lot) for step in steps) >= 5}
 
 
 if __name__ == "__main__":
     draws = [drained_to_the_last_lot, the_same_with_payroll, near_its_limit]
     twenty_quotes = partial(with_lots, partial(large_sheet, 20, 8), 50, 1000, 0.8)
-    seen = tally([(draw, quarter.check) for draw in draws] + [(twenty_quotes, check_sure)] * 12)
+    seen = tally([(draw, check_planned) for draw in draws] + [(twenty_quotes, check_sure)] * 12)
     assert min(seen.values()) >= 1, seen

@@ -6,7 +6,7 @@ from functools import partial
 from draws import large_sheet, one_deal_each, owing_more, payroll_in_lots
 from replay import read_units
 from sheets import tally
-from what_if import LEAST_MISSING
+from without_model import check_not_covered, least_missing
 
 
 def stuck_among_ties(_):
@@ -18,32 +18,20 @@ def seeded(seed, draw, arguments, _):
     return draw(*arguments, random.Random(seed))
 
 
-def shortfall(sheet):
-    code, printed = sheet.run()
-    assert code == 1 and printed.startswith("The bills can't be covered.\nBy "), printed
-    return printed
-
-
-def check(sheet):
-    shortfall(sheet)
-    return {}
-
-
 def check_sum(sheet):
     """Without its lots, this sheet is at least 841,189.71 ARS short."""
-    printed = shortfall(sheet)
-    day, missing, code = LEAST_MISSING.match(printed).groups()
-    assert (day, code) == ("2027-03-26", "ARS"), printed
-    assert read_units(missing, code) >= read_units("800,000", code), printed
+    day, code, missing = least_missing(sheet)
+    assert (day, code) == ("2027-03-26", "ARS"), (day, code)
+    assert missing >= read_units("800,000", code), missing
     return {}
 
 
 if __name__ == "__main__":
     tally([
-        (partial(seeded, 0, one_deal_each, [8, 160]), check),
-        (partial(seeded, 203, payroll_in_lots, [50, 1000, 130]), check),
-        (partial(seeded, 0, one_deal_each, [12, 160]), check),
-        (partial(seeded, 214, payroll_in_lots, [1000, 5000, 130]), check),
+        (partial(seeded, 0, one_deal_each, [8, 160]), check_not_covered),
+        (partial(seeded, 203, payroll_in_lots, [50, 1000, 130]), check_not_covered),
+        (partial(seeded, 0, one_deal_each, [12, 160]), check_not_covered),
+        (partial(seeded, 214, payroll_in_lots, [1000, 5000, 130]), check_not_covered),
         (partial(seeded, 13, payroll_in_lots, [1000, 5000, 100]), check_sum),
-        (stuck_among_ties, check),
+        (stuck_among_ties, check_not_covered),
     ])

@@ -2,18 +2,14 @@
 """Compares the built program with the model, for quotes with lots at real sizes."""
 from functools import partial
 
-import cheapest
-import what_if
+from against_model import check_everything
 from draws import short_daily_sheet, short_mixed_sheet, short_sheet, with_lots
-from replay import balance, replay
+from replay import balance
 from sheets import tally, total
 
 
 def check(sheet):
-    cheapest.check(sheet)
-    what_if.check(sheet, what_if.LAST_FRACTION)
-    code, printed = sheet.run()
-    steps = replay(sheet, printed) if code == 0 else []
+    code, printed, steps = check_everything(sheet)
     in_lots = [step for step in steps if sheet.quotes[step.name].lot]
     day = sheet.last_due()
     spare = balance(sheet, steps, "USD", day) - total(sheet.needs(), "USD", day)

@@ -1,17 +1,13 @@
 #!/usr/bin/env python3
 """Compares the built program with the model, for bills and reserves in any currency at real sizes."""
-import cheapest
-import what_if
+from against_model import check_everything, check_least_missing
 from draws import short_mixed_sheet
-from replay import balance, replay
+from replay import balance
 from sheets import tally, total, worth
 
 
 def check(sheet):
-    cheapest.check(sheet)
-    what_if.check(sheet, what_if.LAST_FRACTION)
-    code, printed = sheet.run()
-    steps = replay(sheet, printed) if code == 0 else []
+    code, printed, steps = check_everything(sheet)
     surpluses = [
         worth(balance(sheet, steps, each, day) - total(sheet.needs(), each, day), each)
         for day in [sheet.last_due()] for _, each, _ in sheet.reserves
@@ -22,7 +18,7 @@ def check(sheet):
         "short of dollars": "USD short" in printed,
         "short of another currency": code == 1 and "USD short" not in printed,
         "short with a reserve": "must keep" in printed,
-        "an unsure shortfall": what_if.check_least_missing(sheet),
+        "an unsure shortfall": check_least_missing(sheet),
         "a round trip noted": "back into it" in printed,
     }
 

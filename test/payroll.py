@@ -3,10 +3,8 @@
 import random
 
 from draws import quarter_sheet, with_payroll, with_small_limits
-from quarter import check
-from replay import read_units
 from sheets import tally, units_worth
-from what_if import LEAST_MISSING
+from without_model import check_planned, least_missing
 
 
 def tempted_by_a_round_trip(_):
@@ -36,13 +34,11 @@ def short_of_pesos(_):
 
 
 def check_short(sheet):
-    code, printed = sheet.run()
-    assert code == 1, printed
-    day, missing, currency = LEAST_MISSING.match(printed).groups()
-    assert (day, currency) == ("2027-02-26", "ARS"), printed
+    day, code, missing = least_missing(sheet)
+    assert (day, code) == ("2027-02-26", "ARS"), (day, code)
 
     # The search for the most pesos can't show that any are missing, but trying smaller bills can.
-    assert read_units(missing, "ARS") > units_worth(1000, "ARS"), printed
+    assert missing > units_worth(1000, "ARS"), missing
     return {}
 
 
@@ -52,5 +48,5 @@ def with_limits(rng):
 
 if __name__ == "__main__":
     draws = [tempted_by_a_round_trip, slow_to_branch, spread_over_paydays, with_limits]
-    seen = tally([(draw, check) for draw in draws] + [(short_of_pesos, check_short)])
+    seen = tally([(draw, check_planned) for draw in draws] + [(short_of_pesos, check_short)])
     assert min(seen.values()) >= 1, seen

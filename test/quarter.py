@@ -4,8 +4,8 @@ import random
 from functools import partial
 
 from draws import quarter_sheet, with_small_limits
-from replay import features, replay
 from sheets import tally
+from without_model import check_planned
 
 
 def hard_to_round(_):
@@ -18,15 +18,8 @@ def slow_to_settle(_):
     return with_small_limits(3, random.Random(1086))
 
 
-def check(sheet):
-    code, printed = sheet.run()
-    assert code == 0, printed
-    steps = replay(sheet, printed)
-    return features(sheet, steps) | {"a quote used again": len(steps) > len(sheet.quotes)}
-
-
 if __name__ == "__main__":
     draws = [hard_to_round, slow_to_settle, partial(with_small_limits, 6)]
     draws += [partial(quarter_sheet, limited) for limited in [2, 4, 8]]
-    seen = tally([(draw, check) for draw in draws])
+    seen = tally([(draw, check_planned) for draw in draws])
     assert min(seen.values()) >= 1, seen

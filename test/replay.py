@@ -10,6 +10,11 @@ from sheets import CURRENCIES, TODAY, is_open, open_days, show, total, unit, wor
 
 Step = namedtuple("Step", "name source target day arrives spend receive shown_cost")
 
+LEAST_MISSING = re.compile(
+    r"The bills can't be covered.\n"
+    r"By (\S+) you're at least (\S+) (\w+) short. It may be more, or sooner.\n"
+)
+
 
 def read_units(number, code="USD"):
     return Fraction(number.replace(",", "")) * unit(code)

@@ -1,104 +1,12 @@
 #!/usr/bin/env python3
 """Compares the printed cost of one more dollar, and the shortfall, with the model's."""
-import datetime
-import re
 from dataclasses import replace
-from fractions import Fraction
 from functools import partial
 
-import model
+from against_model import LAST_FRACTION, SHORTFALL, check_what_if
 from draws import short_sheet
-from replay import features, read_units, replay
-from sheets import CURRENCIES, tally, total, worth
-
-SHORTFALL = re.compile(
-    r"The bills can't be covered.\n"
-    r"By (?P<day>\S+) you owe (?P<owed>\S+) (?P<code>\w+)( and must keep (?P<kept>\S+) (?P=code))?, "
-    r"and only about (?P<raised>\S+) (?P=code) can arrive in time: (?P<short>\S+) (?P=code) short.\n"
-    r"(?P<note>Note: a plan never converts out of a currency and back into it.\n)?"
-    r"Note: a quote is one deal unless it's marked daily.\n"
-)
-
-LEAST_MISSING = re.compile(
-    r"The bills can't be covered.\n"
-    r"By (\S+) you're at least (\S+) (\w+) short. It may be more, or sooner.\n"
-)
-
-# The cost is printed to a hundredth of a cent.
-LAST_DIGIT = Fraction(1, 200)
-
-# Where a route runs out within the dollar, the model also uses its last fraction of a cent. The
-# program buys that from the next route, which on these sheets is under a tenth dearer.
-LAST_FRACTION = Fraction(1, 10)
-
-
-def owing(sheet, day, code, units):
-    """The same sheet with nothing needed later, and this much of a currency by this day in all."""
-    order = list(CURRENCIES).index
-
-    def only_earlier(entries):
-        return [
-            (due, each, amount) if (due, order(each)) < (day, order(code)) else (day, each, 0)
-            for due, each, amount in entries
-        ]
-
-    shorter = replace(sheet, bills=only_earlier(sheet.bills), reserves=only_earlier(sheet.reserves))
-    shorter.bills.append((day, code, units - total(shorter.needs(), code, day)))
-    return shorter
-
-
-def check_next_dollar(sheet, printed, tolerance):
-    steps = replay(sheet, printed)
-    more = replace(sheet, bills=sheet.bills + [(sheet.last_due(), "USD", 100)])
-    answer = re.search(f"One more dollar by {sheet.last_due()} (.*)", printed)[1]
-    if not model.has_plan(more):
-        assert answer == "can't be had", printed
-        return ["no more dollars"]
-
-    cost = read_units(re.fullmatch(r"costs (\S+) USD", answer)[1])
-    expected = 100 + model.unrounded_cost(more) - model.unrounded_cost(sheet)
-    assert abs(cost - expected) <= tolerance, (printed, float(expected))
-    found = features(sheet, steps) | {"a new fee or min": cost > 200}
-    return [f"a dollar with {name}" for name, is_there in found.items() if is_there]
-
-
-def check_shortfall(sheet, printed):
-    said = SHORTFALL.fullmatch(printed)
-    day, currency = datetime.date.fromisoformat(said["day"]), said["code"]
-    owed, kept, raised, short = (
-        int(read_units(said[name] or "0", currency)) for name in ["owed", "kept", "raised", "short"]
-    )
-    assert (day, currency) in [each[:2] for each in sheet.needs()], printed
-    assert (owed, kept) == (total(sheet.bills, currency, day), total(sheet.reserves, currency, day))
-    assert owed + kept == raised + short and bool(said["kept"]) == (kept > 0), printed
-    every_quote = [model.Deal(quote, *[None] * 5) for quote in sheet.quotes.values()]
-    assert bool(said["note"]) == (sheet.may_sell("USD") and model.has_round_trip(every_quote))
-
-    # Those before can be met and that much raised, but not what's needed, or over 25 cents more.
-    earlier = total(sheet.needs(), currency, day - datetime.timedelta(1))
-    too_much = min(owed + kept, raised + 25 // worth(1, currency) + 1)
-    assert raised >= earlier and model.has_plan(owing(sheet, day, currency, raised)), printed
-    assert not model.has_plan(owing(sheet, day, currency, too_much)), printed
-
-    # She can act on it: a smaller bill gets a plan, and then the dollars run out.
-    reduced = owing(sheet, day, currency, raised)
-    code, printed = reduced.run()
-    assert code == 0, printed
-    found = features(reduced, replay(reduced, printed))
-    found |= {"an earlier bill": earlier > 0, "a later bill": day < sheet.last_due()}
-    names = [f"a shortfall with {name}" for name, is_there in found.items() if is_there]
-    return names + check_next_dollar(reduced, printed, LAST_DIGIT)
-
-
-def check_least_missing(sheet):
-    """Returns true if a short search wasn't sure of a shortfall."""
-    said = LEAST_MISSING.match(sheet.run("--effort", "2")[1])
-    if said:
-        day, code = datetime.date.fromisoformat(said[1]), said[3]
-        missing = int(read_units(said[2], code))
-        too_much = total(sheet.needs(), code, day) - missing + 1
-        assert missing > 0 and not model.has_plan(owing(sheet, day, code, too_much)), said[0]
-    return bool(said)
+from replay import read_units
+from sheets import tally
 
 
 def overdrawn_sheet(rng):
@@ -117,17 +25,9 @@ def sheet_where_a_route_runs_out(rng):
     return replace(sheet, bills=[(day, "USD", max(0, most - rng.choice([0, 1, 50, 99, 100])))])
 
 
-def check(sheet, tolerance=LAST_DIGIT):
-    code, printed = sheet.run()
-    assert code == (0 if model.has_plan(sheet) else 1), printed
-    if code == 1:
-        return check_shortfall(sheet, printed)
-    return check_next_dollar(sheet, printed, tolerance)
-
-
 if __name__ == "__main__":
     seen = tally(
-        [(short_sheet, check)] * 50 + [(overdrawn_sheet, check)] * 40
-        + [(sheet_where_a_route_runs_out, partial(check, tolerance=LAST_FRACTION))] * 40
+        [(short_sheet, check_what_if)] * 50 + [(overdrawn_sheet, check_what_if)] * 40
+        + [(sheet_where_a_route_runs_out, partial(check_what_if, tolerance=LAST_FRACTION))] * 40
     )
     assert len(seen) == 10 and min(seen.values()) >= 5, seen

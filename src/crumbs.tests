@@ -3,7 +3,7 @@ import ./fraction
 import ./quotes { Quote, Tier }
 import ./reader
 import ./sheet { Bill, Currency, Holding }
-import ./small_sheets { daily_sheet, least_cost, lot_sheet, mixed_sheet, random_sheet, sixths }
+import ./small_sheets { Kind, least_cost, sixths }
 
 // The last 5 cents are a little cheaper through `spare` than through `main`, unless `main` can't
 // bring them at all.
@@ -68,27 +68,11 @@ fn expect_near_the_best(sheet: Sheet) -> Int {
   found.plan.steps.size - swept.plan.steps.size
 }
 
-test "rounding and sweeping together lose no more than 25 cents against every other plan" {
+test "rounding and sweeping together lose no more than 25 cents, on any kind of sheet" {
   set_time_limit(120s)
-  removed = List.filled_by(1000, seed => expect_near_the_best(random_sheet(seed, 10 + seed % 50)))
-  expect removed.count(count => count > 0) > 20
-}
-
-test "nor do they when quotes are daily" {
-  set_time_limit(120s)
-  removed = List.filled_by(1500, seed => expect_near_the_best(daily_sheet(seed, 10 + seed % 50)))
-  expect removed.count(count => count > 0) > 20
-}
-
-test "nor with bills and reserves in any currency" {
-  set_time_limit(120s)
-  removed = List.filled_by(1500, seed => expect_near_the_best(mixed_sheet(seed, 10 + seed % 50)))
-  expect removed.count(count => count > 0) > 20
-}
-
-test "nor with lots" {
-  set_time_limit(120s)
-  removed = List.filled_by(1500, seed => expect_near_the_best(lot_sheet(seed, 10 + seed % 50)))
+  kind = each(Kind.all)
+  sheets = if kind is :plain { 1000 } else { 1500 }
+  removed = List.filled_by(sheets, seed => expect_near_the_best(kind.sheet(seed, 10 + seed % 50)))
   expect removed.count(count => count > 0) > 20
 }
 

@@ -1,7 +1,7 @@
 import ./reader
 import ./sample_sheets { in_lots, two_routes }
 import ./sheet { Bill }
-import ./small_sheets { daily_sheet, least_cost, lot_sheet, mixed_sheet, random_sheet, sixths }
+import ./small_sheets { Kind, least_cost, sixths }
 
 fn next_after(bill: Str) -> Text { next_on(two_routes(bill)) }
 
@@ -33,7 +33,7 @@ test "the next dollar includes a further lot, even one that costs under 25 cents
   expect next_on(in_lots("150,000", "7,999.01")) == "impossible"
 }
 
-test "it does so even if the lot is needed only for a cent that's lost to rounding" {
+test "the next dollar includes a lot that's needed only for a cent that's lost to rounding" {
   // Three deals of 5,000 ARS bring 9.99 USD.
   daily = "daily\nmax 5,000 ARS\nbill 0 USD due 2027-01-07 Later"
   var sheet = in_lots("5,000", "0", daily)
@@ -81,28 +81,12 @@ fn expect_true_next_dollar(sheet: Sheet) -> Bool {
   true
 }
 
-test "the next dollar is within the rounding of what trying every plan finds" {
+test "the next dollar is within the rounding of what trying every plan finds, on any kind of sheet" {
   set_time_limit(120s)
-  had = List.filled_by(1500, seed => expect_true_next_dollar(random_sheet(seed, 30 + seed % 200)))
-  expect had.count(it => it) > 200
-}
-
-test "the next dollar counts every use of a daily quote" {
-  set_time_limit(120s)
-  had = List.filled_by(1000, seed => expect_true_next_dollar(daily_sheet(seed, 30 + seed % 200)))
-  expect had.count(it => it) > 100
-}
-
-test "the next dollar keeps the reserves, and is a dollar whatever the last bill is in" {
-  set_time_limit(120s)
-  had = List.filled_by(1000, seed => expect_true_next_dollar(mixed_sheet(seed, 30 + seed % 200)))
-  expect had.count(it => it) > 100
-}
-
-test "the next dollar counts whole lots" {
-  set_time_limit(120s)
-  had = List.filled_by(1000, seed => expect_true_next_dollar(lot_sheet(seed, 30 + seed % 200)))
-  expect had.count(it => it) > 100
+  kind = each(Kind.all)
+  (sheets, enough) = if kind is :plain { (1500, 200) } else { (1000, 100) }
+  had = List.filled_by(sheets, seed => expect_true_next_dollar(kind.sheet(seed, 30 + seed % 200)))
+  expect had.count(it => it) > enough
 }
 
 test "a dollar that the plan has left over costs a dollar, and not less" {

@@ -22,7 +22,6 @@ pub const way_back = """
 
   """
 
-// 2027-01-08 is a Friday.
 pub const pesos = """
   today 2027-01-08
   currency ARS decimals 2 worth 1450 ARS per USD

@@ -6,7 +6,7 @@ import ./long_sheets { least_cost_by_day, long_sheet, long_sheet_with_lots }
 import ./quotes { Quote, Tier, max_amount }
 import ./reader
 import ./sheet { Bill, Currency, Holding, dollar }
-import ./small_sheets { daily_sheet, least_cost, lot_sheet, mixed_sheet, random_sheet, sixths }
+import ./small_sheets { Kind, least_cost, sixths }
 
 fn expect_as_good_as_any_plan(sheet: Sheet) -> Int {
   least = least_cost(sheet) else {
@@ -32,52 +32,38 @@ fn expect_as_good_as_any_plan(sheet: Sheet) -> Int {
   exact.plan.steps.size
 }
 
-test "no plan is cheaper, and none is missed" (seed: Int) {
-  _ = expect_as_good_as_any_plan(random_sheet(seed))
+// A test gets only so many drawn inputs, so each kind of sheet has one of its own here.
+test "no plan is cheaper, and none is missed, on a plain sheet" (seed: Int) {
+  _ = expect_as_good_as_any_plan(Kind.plain.sheet(seed))
 }
 
-test "the same on fixed sheets, many of which take several steps" {
+test "no plan is cheaper, and none is missed, when quotes are daily" (seed: Int) {
+  _ = expect_as_good_as_any_plan(Kind.daily.sheet(seed))
+}
+
+test "no plan is cheaper, and none is missed, with bills and reserves in any currency" (seed: Int) {
+  _ = expect_as_good_as_any_plan(Kind.mixed.sheet(seed))
+}
+
+test "no plan is cheaper, and none is missed, with lots" (seed: Int) {
+  _ = expect_as_good_as_any_plan(Kind.lots.sheet(seed))
+}
+
+test "no plan is cheaper or missed on fixed sheets of each kind, many of which take several steps" {
   set_time_limit(120s)
-  sizes = List.filled_by(3000, seed => expect_as_good_as_any_plan(random_sheet(seed)))
+  kind = each(Kind.all)
+  sizes = List.filled_by(3000, seed => expect_as_good_as_any_plan(kind.sheet(seed)))
   expect sizes.count(size => size >= 2) > 200
   expect sizes.count(size => size >= 3) > 20
-}
-
-test "nor is one cheaper or missed when quotes are daily" (seed: Int) {
-  _ = expect_as_good_as_any_plan(daily_sheet(seed))
-}
-
-test "the same on fixed sheets with daily quotes" {
-  set_time_limit(120s)
-  sizes = List.filled_by(3000, seed => expect_as_good_as_any_plan(daily_sheet(seed)))
-  expect sizes.count(size => size >= 2) > 200
-  expect sizes.count(size => size >= 3) > 20
-}
-
-test "nor with bills and reserves in any currency" (seed: Int) {
-  _ = expect_as_good_as_any_plan(mixed_sheet(seed))
 }
 
 fn sells_dollars(sheet: Sheet) -> Bool {
   cheapest(sheet) is :found(found) and found.plan.steps.any(step => step.from == dollar)
 }
 
-test "the same on fixed sheets with those, many of which sell dollars" {
+test "many of the fixed sheets with bills in any currency get a plan that sells dollars" {
   set_time_limit(120s)
-  sheets = List.filled_by(3000, seed => mixed_sheet(seed))
-  sizes = sheets.map(sheet => expect_as_good_as_any_plan(sheet))
-  expect sizes.count(size => size >= 2) > 200
-  expect sizes.count(size => size >= 3) > 20
-  expect sheets.count(sheet => sells_dollars(sheet)) > 200
-}
-
-test "nor with lots" (seed: Int) { _ = expect_as_good_as_any_plan(lot_sheet(seed)) }
-
-test "the same on fixed sheets with lots" {
-  set_time_limit(120s)
-  sizes = List.filled_by(3000, seed => expect_as_good_as_any_plan(lot_sheet(seed)))
-  expect sizes.count(size => size >= 2) > 200
-  expect sizes.count(size => size >= 3) > 20
+  expect List.filled_by(3000, seed => sells_dollars(Kind.mixed.sheet(seed))).count(it => it) > 200
 }
 
 // Returns none if the search stopped early, or else the number of steps.
@@ -95,18 +81,15 @@ fn expect_as_good_as_by_day(sheet: Sheet) -> Int? {
   }
 }
 
-test "three weeks of daily quotes get the plan that going through the days finds" {
+test "three weeks of daily quotes, with lots or without, get the plan that the slow model finds" {
   set_time_limit(120s)
-  sizes = List.filled_by(300, seed => expect_as_good_as_by_day(long_sheet(seed)))
-  expect sizes.count(size => size is none) <= 20
-  expect sizes.count(size => (size else 0) >= 6) > 40
-}
+  (has_lots, sheets, most_unsure, long_plans) = each((false, 300, 20, 40), (true, 200, 10, 10))
+  sizes = List.filled_by(sheets, seed => {
+    expect_as_good_as_by_day(if has_lots { long_sheet_with_lots(seed) } else { long_sheet(seed) })
+  })
 
-test "so do three weeks of daily quotes with lots" {
-  set_time_limit(120s)
-  sizes = List.filled_by(200, seed => expect_as_good_as_by_day(long_sheet_with_lots(seed)))
-  expect sizes.count(size => size is none) <= 10
-  expect sizes.count(size => (size else 0) >= 6) > 10
+  expect sizes.count(size => size is none) <= most_unsure
+  expect sizes.count(size => (size else 0) >= 6) > long_plans
 }
 
 test "days that are all alike don't use up the search" {
@@ -127,7 +110,7 @@ test "days that are all alike don't use up the search" {
   expect found.plan.steps.map(step => Int(step.spend)) == List.filled(10, 1000) + [110]
 }
 
-test "nor do weeks that are all alike" {
+test "weeks that are all alike don't use up the search" {
   var text = """
     today 2027-01-04
     currency EUR decimals 0 worth 1 EUR per USD
@@ -167,7 +150,7 @@ fn spent_in_lots(terms: [Str]) -> Int {
   found.plan.steps.sum(step => Int(step.spend))
 }
 
-test "nor does a part of a lot that could be spent on any day, or with any of several banks" {
+test "a part of a lot that could go to any day, or to any bank, doesn't use up the search" {
   expect spent_in_lots(["lot 100 EUR\nmax 3,000 EUR\ndaily"]) == 20_500_00
   expect spent_in_lots(["lot 100 EUR\nmax 3,000 EUR\ndaily\nfee 1 USD"]) == 20_500_00
   expect spent_in_lots(["lot 100 EUR", "lot 100 EUR", "lot 100 EUR"]) == 20_500_00
@@ -183,7 +166,7 @@ test "a search with lots that's cut short understates no doubt, and overstates n
   set_time_limit(120s)
   var close_enough = 0
   for seed in 0..8000 {
-    sheet = lot_sheet(seed, 10)
+    sheet = Kind.lots.sheet(seed, 10)
     :found(found) = cheapest(sheet, Limits { branches: 4 }) else continue
     least = least_cost(sheet) else panic("the model has missed a plan")
     expect sixths(found.cost.minus(found.doubt() else whole(25))) <= least
@@ -196,7 +179,7 @@ test "a search with lots that's cut short understates no doubt, and overstates n
   expect close_enough > 20
 }
 
-test "a search that runs out of work rules out no plan, and understates no doubt" {
+test "a search whose passes run out of work rules out no plan, and understates no doubt" {
   set_time_limit(120s)
   var cut_short = 0
   for seed in 0..100 {
@@ -213,11 +196,11 @@ test "a search that runs out of work rules out no plan, and understates no doubt
   expect cut_short > 100
 }
 
-test "nor does one whose budget runs out" {
+test "a search whose budget runs out rules out no plan, and spends little more than it had" {
   set_time_limit(120s)
   var cut_short = 0
   for seed in 0..1500 {
-    sheet = lot_sheet(seed)
+    sheet = Kind.lots.sheet(seed)
     least = least_cost(sheet) else continue
     var unlimited = Budget.unlimited()
     _ = cheapest_among(sheet, reach.slots(sheet), Limits {}, edit unlimited)

@@ -2,7 +2,7 @@ import ./quotes { Quote }
 import ./reader
 import ./sample_sheets { in_lots, two_routes }
 import ./sheet { dollar }
-import ./small_sheets { daily_sheet, least_cost, lot_sheet, mixed_sheet, random_sheet, sixths }
+import ./small_sheets { Kind, least_cost, sixths }
 
 test "the shortfall is on the first date that can't be met" {
   var sheet = two_routes("2,000")
@@ -123,44 +123,23 @@ fn expect_true_shortfall(sheet: Sheet, branches: Int) -> Bool? {
   true
 }
 
-test "a shortfall is real and is the first, even if the search is cut short" {
+// The scale takes turns, but not in step with the sorts of sheet that a kind takes turns among.
+fn at_some_scale(kind: Kind, seed: Int) -> Sheet {
+  turn = if kind is :mixed | :lots { seed / 3 } else { seed }
+  kind.sheet(seed, 1 + turn % 3 * 10)
+}
+
+test "a shortfall is real and is the first, on any kind of sheet, even if the search is cut short" {
   set_time_limit(120s)
+  (kind, sheets, enough) = each<(Kind, Int, Int)>(
+    (:plain, 1500, 200),
+    (:daily, 600, 100),
+    (:mixed, 1000, 100),
+    (:lots, 1000, 100),
+  )
   branches = each(1, 3, 6, work.usual_branches)
-  named = List.filled_by(
-    1500,
-    seed => expect_true_shortfall(random_sheet(seed, 1 + seed % 3 * 10), branches),
-  )
-  expect named.count(it => it == true) > 200
-}
-
-test "so is a shortfall with daily quotes" {
-  set_time_limit(120s)
-  branches = each(1, 6, work.usual_branches)
-  named = List.filled_by(
-    600,
-    seed => expect_true_shortfall(daily_sheet(seed, 1 + seed % 3 * 10), branches),
-  )
-  expect named.count(it => it == true) > 100
-}
-
-test "so is a shortfall in any currency, with reserves" {
-  set_time_limit(120s)
-  branches = each(1, 6, work.usual_branches)
-  named = List.filled_by(
-    1000,
-    seed => expect_true_shortfall(mixed_sheet(seed, 1 + seed / 3 % 3 * 10), branches),
-  )
-  expect named.count(it => it == true) > 100
-}
-
-test "so is a shortfall with lots" {
-  set_time_limit(120s)
-  branches = each(1, 6, work.usual_branches)
-  named = List.filled_by(
-    1000,
-    seed => expect_true_shortfall(lot_sheet(seed, 1 + seed / 3 % 3 * 10), branches),
-  )
-  expect named.count(it => it == true) > 100
+  named = List.filled_by(sheets, seed => expect_true_shortfall(at_some_scale(kind, seed), branches))
+  expect named.count(it => it == true) > enough
 }
 
 fn last_deadline(sheet: Sheet) -> Deadline {
@@ -172,7 +151,7 @@ test "the sum without lots is never more than is missing, with them or without" 
   limits = Limits { branches: each(1, 6, work.usual_branches) }
   var given = 0
   for seed in 0..1000 {
-    sheet = lot_sheet(seed, 1 + seed / 3 % 3 * 10)
+    sheet = at_some_scale(:lots, seed)
     gap = without_lots(sheet, last_deadline(sheet), limits) else continue
     Shortfall { day, currency, .. } = gap
     expect gap.missing.units() > 0 and gap.missing is not :about(_)
@@ -189,7 +168,7 @@ test "the sum without lots is never more than is missing, with them or without" 
   expect given > 200
 }
 
-test "there's no such sum if only the lots are to blame" {
+test "there's no sum without lots if only the lots are to blame" {
   sheet = in_lots("7,500,000", "6,000")
   expect find(sheet, Limits {}).missing == :about(1000_00)
   expect without_lots(sheet, last_deadline(sheet), Limits {}) is none
@@ -232,7 +211,7 @@ test "a search that's cut short names the earliest date that it can, and no more
   set_time_limit(120s)
   var unsure = 0, too_late = 0
   for seed in 0..4000 {
-    (sheet, limits) = (mixed_sheet(seed, 1 + seed / 3 % 3 * 10), Limits { branches: 1 })
+    (sheet, limits) = (at_some_scale(:mixed, seed), Limits { branches: 1 })
     is_sure = expect_true_shortfall(sheet, limits.branches) else continue
     gap = find(sheet, limits)
     (day, currency) = first_unmet(sheet) else panic("the bills can't be covered")

@@ -7,9 +7,20 @@ import ./sheet { Bill, Currency, Holding, Reserve, Sheet }
 const thursday = 0
 const last_day = 5  // the Tuesday after
 
+pub type Kind = plain | daily | mixed | lots
+
+pub fn Kind.sheet(self, seed: Int, scale: Int = 1) -> Sheet {
+  match self {
+    :plain => plain_sheet(seed, scale)
+    :daily => daily_sheet(seed, scale)
+    :mixed => mixed_sheet(seed, scale)
+    :lots => lot_sheet(seed, scale)
+  }
+}
+
 // A foreign unit is worth a few cents, times `scale`. At 20 or so, the allowance of 25 cents is
 // about a unit, and some steps are crumbs.
-pub fn random_sheet(seed: Int, scale: Int = 1) -> Sheet {
+fn plain_sheet(seed: Int, scale: Int = 1) -> Sheet {
   var rng = random.new(seed), sheet = Sheet { today: thursday }
   for code in ["A", "B", "C"][..rng.between(2, 3)] {
     worth = fraction.ratio(rng.between(2, 6) * scale, rng.between(1, 3))
@@ -55,8 +66,8 @@ pub fn random_sheet(seed: Int, scale: Int = 1) -> Sheet {
 
 // Most of the quotes are daily. That makes many more plans, so there are fewer quotes and units.
 // Half of the sheets have tiers that only get better, where a split only helps to get round a max.
-pub fn daily_sheet(seed: Int, scale: Int = 1) -> Sheet {
-  var rng = random.new(seed / 2), sheet = random_sheet(seed, scale)
+fn daily_sheet(seed: Int, scale: Int = 1) -> Sheet {
+  var rng = random.new(seed / 2), sheet = plain_sheet(seed, scale)
   sheet.quotes.truncate(3)
   for edit holding in sheet.holdings {
     if holding.currency != 0 { holding.amount = min(holding.amount, 6) }
@@ -77,10 +88,10 @@ pub fn daily_sheet(seed: Int, scale: Int = 1) -> Sheet {
 }
 
 // Has bills and reserves in any currency, and quotes that sell dollars. One in three is daily.
-pub fn mixed_sheet(seed: Int, scale: Int = 1) -> Sheet {
+fn mixed_sheet(seed: Int, scale: Int = 1) -> Sheet {
   var rng = random.new(~seed)
   is_daily = seed % 3 == 0
-  var sheet = if is_daily { daily_sheet(seed, scale) } else { random_sheet(seed, scale) }
+  var sheet = if is_daily { daily_sheet(seed, scale) } else { plain_sheet(seed, scale) }
   sheet.quotes.truncate(if is_daily { 2 } else { 4 })
   count = sheet.currencies.size
   sheet.holdings.push(Holding { currency: 0, amount: rng.below(9) * scale, day: rng.below(2) })
@@ -114,10 +125,10 @@ pub fn mixed_sheet(seed: Int, scale: Int = 1) -> Sheet {
 
 // Any of those three kinds, with a lot in most quotes. Fewer amounts are on offer, so there's more
 // money, and the tiers are wider.
-pub fn lot_sheet(seed: Int, scale: Int = 1) -> Sheet {
+fn lot_sheet(seed: Int, scale: Int = 1) -> Sheet {
   var rng = random.new(seed / 3)
   var sheet = match seed.floor_mod(3) {
-    0 => random_sheet(seed, scale)
+    0 => plain_sheet(seed, scale)
     1 => daily_sheet(seed, scale)
     else => mixed_sheet(seed / 3, scale)
   }

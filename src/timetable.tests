@@ -1,7 +1,7 @@
 import ./long_sheets { long_sheet }
 import ./reader
 import ./search
-import ./small_sheets { daily_sheet, lot_sheet, mixed_sheet }
+import ./small_sheets { Kind }
 import ./work { Limits }
 
 test "a step moves up to the day that its money arrives, but takes none that another needs" {
@@ -66,7 +66,7 @@ test "two steps of a quote become one, if that does as well" {
     == [(0, 50)]
 }
 
-test "they do so even if just one amount rounds well enough" {
+test "two sales of dollars become one, even if just one amount rounds well enough" {
   sheet = reader.read("""
     today 2027-01-07
     currency AAA decimals 0 worth 150 AAA per USD
@@ -84,7 +84,7 @@ test "they do so even if just one amount rounds well enough" {
   expect arrange(sheet, two) == [Step(sheet, 0, sheet.today, 5)]
 }
 
-test "that goes for a sheet with only dollar bills too" {
+test "two steps become one by lucky rounding on a sheet with only dollar bills" {
   sheet = reader.read("""
     today 2027-01-07
     currency AAA decimals 0 worth 0.015 USD per AAA
@@ -102,7 +102,7 @@ test "that goes for a sheet with only dollar bills too" {
   expect arrange(sheet, two) == [Step(sheet, 0, sheet.today, 5)]
 }
 
-test "no amount is luckier" (
+test "no amount gains more by rounding than the luckiest" (
   low: u8,
   more: u8,
   start: u8,
@@ -124,7 +124,7 @@ test "no amount is luckier" (
   expect low <= best <= high and gains[best] == gains[low..].max()
 }
 
-test "they stay two if one deal would be too large, get a worse price or lack the money" {
+test "two steps stay two if one deal would be too large, get a worse price or lack the money" {
   expect arranged("max 89 EUR\n{ninety}", [(0, 60), (2, 30)]) == [(0, 60), (2, 30)]
   expect arranged("tier 61 EUR spread 1%\n{ninety}", [(0, 60), (2, 30)]) == [(0, 60), (2, 30)]
   expect arranged("hold 9 EUR from 2027-01-11\nbill 101 USD due 2027-01-29 A", [(0, 71), (7, 30)])
@@ -175,26 +175,26 @@ fn expect_nothing_sooner_or_simpler(sheet: Sheet, limits: Limits) -> Int {
   twos
 }
 
-test "in no plan could a step be made sooner, or one deal do as well as two" {
+test "in no plan for a small sheet could a step be made sooner, or one deal do as well as two" {
+  set_time_limit(120s)
+
+  // The stride and the offset pick the seeds that give a kind daily quotes.
+  (kind, stride, offset, branches) = each<(Kind, Int, Int, Int)>(
+    (:daily, 1, 0, 10),
+    (:daily, 1, 0, 200),
+    (:mixed, 3, 0, work.usual_branches),
+    (:lots, 3, 1, work.usual_branches),
+  )
+  twos = List.filled_by(5000, at => {
+    expect_nothing_sooner_or_simpler(kind.sheet(stride * at + offset), Limits { branches })
+  })
+
+  expect twos.count(count => count > 0) > 100
+}
+
+test "in no plan for three weeks could a step be made sooner, or one deal do as well as two" {
   set_time_limit(120s)
   limits = Limits { branches: each(10, 200) }
-  short = List.filled_by(5000, seed => expect_nothing_sooner_or_simpler(daily_sheet(seed), limits))
-  long = List.filled_by(200, seed => expect_nothing_sooner_or_simpler(long_sheet(seed), limits))
-  expect short.count(twos => twos > 0) > 100 and long.count(twos => twos > 0) > 20
-}
-
-test "nor with bills and reserves in any currency" {
-  set_time_limit(120s)
-  twos =
-    List.filled_by(5000, seed => expect_nothing_sooner_or_simpler(mixed_sheet(3 * seed), Limits {}))
-  expect twos.count(count => count > 0) > 100
-}
-
-test "nor with lots" {
-  set_time_limit(120s)
-  twos = List.filled_by(
-    5000,
-    seed => expect_nothing_sooner_or_simpler(lot_sheet(3 * seed + 1), Limits {}),
-  )
-  expect twos.count(count => count > 0) > 100
+  twos = List.filled_by(200, seed => expect_nothing_sooner_or_simpler(long_sheet(seed), limits))
+  expect twos.count(count => count > 0) > 20
 }

@@ -1,5 +1,6 @@
 // Ways to find a first plan quickly, on sheets where the search for the cheapest might stop with
-// none. Each records what it finds in the tree that it's given, and may find nothing.
+// none. Each records what it finds in the tree that it's given, and may find nothing. A dive is a
+// pass that stops at the first flow that's made of real deals, apart from their fractions.
 import ./branching
 import ./fraction { largest }
 import ./network { Flow, Network, quotes_of }
@@ -29,8 +30,8 @@ pub fn seek(edit tree: Tree, edit budget: Budget) -> Progress {
   if found is some(best) {
     tree.record(best.steps, best.unrounded)
   } else if has_lots {
-    // A sheet that's near its limit has no lots to hold back, so this dives on past the first
-    // deals.
+    // A sheet that's near its limit has no lots to hold back, so the first dive goes further, with
+    // the work that it had left.
     _ = tree.pass(:any_plan, unspent, edit budget)
   }
 

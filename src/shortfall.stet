@@ -51,10 +51,10 @@ data Attempt { deadline: Deadline, waived: Deadline, others_worth: Fraction, out
 // Returns the first date and currency that can't be met, or the first that a search could rule out.
 pub fn find(sheet: Sheet, limits: Limits) -> Shortfall {
   var inquiry = Inquiry { sheet, limits, pool: Pool.for_date(sheet, limits) }
-  suspects = inquiry.find_date(deadline.all(sheet).last() else panic("a sheet has a bill"))
-  if inquiry.fall_back(suspects[suspects.size - 1]) is some(gap) { return gap }
+  candidates = inquiry.find_date(deadline.all(sheet).last() else panic("a sheet has a bill"))
+  if inquiry.fall_back(candidates[candidates.size - 1]) is some(gap) { return gap }
 
-  gap = inquiry.find_sum(suspects)
+  gap = inquiry.find_sum(candidates)
   if gap.missing is not :unknown(_) { return gap }
   inquiry.fall_back(Deadline { day: gap.day, currency: gap.currency }) else gap
 }
@@ -71,8 +71,8 @@ fn without_lots(take sheet: Sheet, last: Deadline, limits: Limits) -> Shortfall?
   for edit quote in sheet.quotes { quote.lot = none }
   var inquiry = Inquiry { sheet, limits, pool: Pool.empty(), is_stand_in: true }
   if inquiry.try_meeting(last) is not :impossible { return none }
-  suspects = inquiry.find_date(last)
-  inquiry.find_sum(suspects)
+  candidates = inquiry.find_date(last)
+  inquiry.find_sum(candidates)
 }
 
 // Given a deadline that's ruled out, returns those that may be the first that can't be met. All
@@ -104,19 +104,19 @@ fn try_covering(sheet: Sheet, limits: Limits, edit pool: Pool) -> Prospect {
 }
 
 // Takes the deadlines that `find_date` has left. It may rule out an earlier one of them.
-fn Inquiry.find_sum(edit self, suspects: [Deadline]) -> Shortfall {
+fn Inquiry.find_sum(edit self, candidates: [Deadline]) -> Shortfall {
   @pool.refill_for_sum(@limits)
-  most = @raise_first_unmet(suspects)
+  most = @raise_first_unmet(candidates)
   missing = @missing_after(most)
   gap_at(@sheet, most.deadline, missing)
 }
 
-fn Inquiry.raise_first_unmet(edit self, suspects: [Deadline]) -> Attempt {
-  for at, due in reverse suspects {
+fn Inquiry.raise_first_unmet(edit self, candidates: [Deadline]) -> Attempt {
+  for at, due in reverse candidates {
     most = @raise_most(due, due)
     match most.outcome {
       // If some that come before can't be met, this one mustn't be blamed for their money too.
-      :undecided(_) if at > 0 => return @raise_most(due, suspects[0])
+      :undecided(_) if at > 0 => return @raise_most(due, candidates[0])
       :found(_) | :undecided(_) => return most
       :impossible => {}  // That rules out the deadline before.
     }

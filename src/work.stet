@@ -30,7 +30,8 @@ const sum_work_per_branch = 14_000
 // Once either has run out, each search that's left is brief, and gets this much.
 const brief_work_per_branch = 2000
 
-// A first flow that takes more work than this is taken to be stuck among ties.
+// A first flow that takes more work than this is taken to be stuck among ties. A shortfall tries
+// one to find that out, with a budget of its own that isn't taken from the pool.
 const first_flow_work = 40_000_000
 
 pub data Limits {

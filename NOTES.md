@@ -30,8 +30,8 @@ These are the rules that neither SPEC.md nor README.md gives.
 - A bill or a reserve of 0 counts as one: it can let dollars be sold, and is named in a shortfall.
 - Lines end with LF or CR LF. Any other line break inside a line is refused, even in a comment.
 - A `#` that's joined to a bill's date starts a comment.
-- Commas may set off thousands in an amount, but not in a rate. An amount with more decimals than its
-  currency has is refused, so that 1.500 ARS isn't taken for a peso and a half.
+- A rate has no commas. An amount with more decimals than its currency has is refused, even if they're
+  zeros.
 - An amount is at most 10^30 minor units. A sheet is refused if all its money, at its best rates, could
   come to more than that in any currency. A currency has at most 18 decimals, and settlement takes at
   most 9,999 days.

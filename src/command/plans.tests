@@ -20,6 +20,19 @@ test "prints the conversions, the bills and the cost" with scenarios {
   expect run(euros + "bill 600 USD due 2027-01-11 Acme") == CommandResult { stdout: wire_plan }
 }
 
+const readme: [u8] = embed "../../README.md"
+const first_sheet: [u8] = embed "../../examples/week.txt"
+
+fn as_code_block(text: Str) -> Text {
+  text.lines().map(line => if line.is_empty() { "\n" } else { "    {line}\n" }).join("")
+}
+
+test "README.md shows its first sheet, and the plan that's printed for it" with scenarios {
+  ended = run(first_sheet.utf8_lossy())
+  expect ended.exit_code == 0 and readme.contains("\n\n{as_code_block(ended.stdout)}\n")
+  expect readme.contains("\n\n{as_code_block(first_sheet.utf8_lossy())}\n")
+}
+
 test "dollars in hand are used first" with scenarios {
   ended = run(euros + "hold 600 USD\nbill 600 USD due 2027-01-11 Acme")
   expect ended.stdout.starts_with("No conversions are needed.\n")
